@@ -1,0 +1,50 @@
+# Notes
+
+## Open questions
+The brief doesn't settle these. Each line says what the app does for now.
+
+- **May an amendment's wording name a resident who asked for it?** Someone may be correcting the spelling of their own name, so it isn't refused. The clerk is warned as she writes it, and nothing public says who asked.
+- **May the clerk issue the sheet before the last day for requests?** She may, after a warning, and that ends requests early.
+- **What of an amendment that's moved at the meeting itself?** The clerk recalls the sheet, adds it, and issues a new edition before she records the votes.
+- **Who counts as a resident?** Anyone who confirms an email address. The clerk can disable an account.
+
+## Rules that must always hold
+Who may see and do what:
+
+- **A visitor,** or a councillor, reads published drafts, issued amendment sheets and approved minutes, with no account.
+- **A resident** also sends and withdraws their own requests, and sees what came of them.
+- **The clerk** also prepares and publishes drafts, reads every request, keeps notes, recommends or declines, issues the sheet and records the votes. Nobody else does.
+- **An admin** is a clerk who also gives out roles.
+
+The record:
+
+1. A published draft is never altered or taken down.
+2. The approved minutes are the published draft plus exactly the amendments that carried.
+3. Approved minutes are closed. Their words, votes and dates never change.
+4. Two amendments that touch the same words never both carry.
+5. The votes that are recorded are on the sheet as it was issued, with one result for each amendment.
+6. Nobody sends or withdraws a request in someone else's name, and nobody rewords one.
+7. No request is sent or withdrawn while the sheet is out, or after approval.
+8. No sheet is issued while a request is unanswered.
+
+Privacy:
+
+9. A resident sees only their own requests and outcomes.
+10. The names of those who ask, and the clerk's notes, never reach a public page. No resident sees a note.
+11. Nobody but the clerk sees a draft before it's published, or a decision before the sheet is issued.
+
+## Other rules that a user would notice
+- A word is whatever lies between spaces, with its punctuation. A request or an amendment covers a run of words in one paragraph or heading.
+- An empty replacement strikes the words. To add words, choose a neighbouring word and keep it in the replacement. A replacement that changes nothing is refused.
+- Requests are taken to the end of their last day, by the town's clock (Europe/London). One can be withdrawn until the sheet is issued.
+- A resident can't have two requests on the same words, or more than 25 on one set of minutes.
+- The margin gathers everything that touches the same sentence.
+- The clerk may recommend a correction that nobody asked for. A recommendation stays if the requests behind it are withdrawn.
+- Recommending the same wording for the same words twice makes one amendment.
+- Rival wordings may both go on the sheet, which says that they can't both carry. Amendments to neighbouring words aren't rivals.
+- Amendments are numbered in the order of the text. If the words to strike appear twice in their paragraph, the sheet says which is meant.
+- Recalling a sheet takes back the answers that residents were given, and lets requests in again if their last day hasn't passed. The next sheet has a new edition number.
+- An amendment is carried, lost or not put. Votes can't be recorded before the day of the vote.
+- Minutes can't be published before their meeting, or with a last day for requests that has passed.
+- The last day for requests and the day of the vote can be moved until approval. They stay in order: meeting, last day, vote.
+- The sample meetings can be loaded only while nothing has been published, and they then stay, like any other record.
