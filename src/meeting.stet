@@ -1,0 +1,14 @@
+// The public record of one meeting.
+import time { Date }
+import ../share/paragraphs { Paragraph }
+
+pub type Name = Text
+  where not it.is_blank() and it.char_count() <= 100, "Enter a name of up to 100 characters."
+
+// Which meeting it was. `body` is the council or one of its committees.
+pub data Occasion { body: Name, place: Name, held_on: Date }
+
+// `closes_on` is the last day for requests, and `vote_on` is the day of the next meeting.
+pub data Timetable { closes_on: Date, vote_on: Date }
+
+pub data Meeting { occasion: Occasion, timetable: Timetable, draft: List<Paragraph> }
