@@ -1,5 +1,38 @@
-// The text of a set of minutes.
+// The text of a set of minutes, and how to point at part of it.
+import unicode
 
 // A word is whatever lies between spaces, with its punctuation. An item's heading is its paragraph
 // number 0, so that it can be corrected like any other.
 pub data Paragraph { item: Int, number: Int, words: List<Text> }
+
+pub fn Paragraph.is_heading(self) -> Bool { @number == 0 }
+
+pub fn Paragraph.label(self) -> Text {
+  if @is_heading() { "Item {@item}, heading" } else { "Item {@item}.{@number}" }
+}
+
+pub fn words_in(text: Str) -> List<Text> { unicode.words(text).map(word => Text(word)) }
+
+// The words from `start` up to but not including `end`, in the draft's paragraph at that position.
+// A published draft never changes, so a passage means the same words for good.
+pub data Passage { paragraph: Size, start: Size, end: Size } where start < end
+
+pub Passage is Ordered
+
+pub fn Passage.has(self, paragraph: Int, word: Int) -> Bool {
+  @paragraph == paragraph and @start <= word < @end
+}
+
+pub fn Passage.touches(self, other: Passage) -> Bool {
+  // Passages touch exactly when some word is in both.
+  claim result == any word in @start..@end { other.has(@paragraph, word) }
+
+  @paragraph == other.paragraph and max(@start, other.start) < min(@end, other.end)
+}
+
+// Returns none if the passage runs outside the draft.
+pub fn Passage.words(self, draft: [Paragraph]) -> List<Text>? {
+  paragraph = try draft.get(@paragraph)
+  if @end > paragraph.words.size { return none }
+  paragraph.words[@start..@end]
+}
