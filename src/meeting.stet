@@ -11,4 +11,11 @@ pub data Occasion { body: Name, place: Name, held_on: Date }
 // `closes_on` is the last day for requests, and `vote_on` is the day of the next meeting.
 pub data Timetable { closes_on: Date, vote_on: Date }
 
+pub type MinutesText = Text
+  where it.char_count() <= 100_000, "Keep the minutes to 100,000 characters."
+
+// Minutes as the clerk types them, before they're published.
+pub data Manuscript { occasion: Occasion, timetable: Timetable, text: MinutesText }
+pub data SavedManuscript { manuscript: Manuscript, saved_at: Moment }
+
 pub data Meeting { occasion: Occasion, timetable: Timetable, draft: List<Paragraph> }

@@ -1,9 +1,10 @@
 // What the server saves, and the rules that it follows. Rows are held in memory, and each change is
 // synced to a log on disk before the reply is sent.
 import server/members
+import server/private_rows { Private }
 import server/saved_state
 import server/store
-import ./meeting { Meeting }
+import ./meeting { Meeting, SavedManuscript }
 import ./roles { Role }
 
 // A form shows the message that follows each `where`.
@@ -15,6 +16,9 @@ pub type State {
 
   // The public record, by id. Nothing in it says who asked for what.
   pub meetings: store.Table<Text, Meeting> = store.Table(),
+
+  // The clerk's own papers.
+  pub manuscripts: store.Table<Text, Private<SavedManuscript>> = store.Table(),
 }
 
 pub State is store.Tables
@@ -40,11 +44,17 @@ pub State is saved_state.Stored {
   // This runs after every change, whichever mutation, job or sign-up made it. If a rule is broken,
   // nothing is saved. state.tests breaks each one on purpose.
   fn rules(before: State, after: State, edit tx: saved_state.Tx) {
-    State { names, meetings } = after
+    State { names, meetings, manuscripts } = after
     is_clerk = tx.role >= Role.clerk.rank()
 
     only_own_name = names.all_changes(before.names, (member_id, _, _) => member_id == tx.user_id)
     tx.guard_rule("only the clerk can set someone else's name", only_own_name or is_clerk)
+
+    clerks_work_untouched = meetings.all_changes(before.meetings, (_, _, _) => false)
+      and manuscripts.all_changes(before.manuscripts, (_, _, _) => false)
+    kept_clerks_work =
+      tx.keeps_rule("only the clerk does the clerk's work", is_clerk or clerks_work_untouched)
+    proved require kept_clerks_work
 
     draft_stands = meetings.all_changes(before.meetings, (_, old_meeting, new_meeting) => {
       was = old_meeting else return true

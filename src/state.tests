@@ -3,6 +3,7 @@
 import time { Date }
 import ../share/paragraphs { Paragraph }
 import ./meeting { Occasion, Timetable }
+import ./scenes { geese_minutes }
 
 const day = Date { year: 2027, month: 3, day: 1 }
 
@@ -36,6 +37,14 @@ fn may_become(was: Meeting, now: Meeting) -> Bool {
 test "only the clerk can set someone else's name" {
   expect is_allowed(State {}, each("ann", "clerk"), db => db.names.put("ann", "Ann"))
   expect not is_allowed(State {}, "bo", db => db.names.put("ann", "Ann"))
+}
+
+test "only the clerk does the clerk's work" {
+  user = each("clerk", "ann")
+  may = user == "clerk"
+  typed = SavedManuscript { manuscript: geese_minutes(), saved_at: Moment.epoch() }
+  expect may == is_allowed(State {}, user, db => db.meetings.put("march", published()))
+  expect may == is_allowed(State {}, user, db => db.manuscripts.put("m", Private(user, typed)))
 }
 
 test "a published draft is never altered or taken down" {

@@ -1,0 +1,78 @@
+// The clerk prepares minutes in private, and then publishes them as a draft.
+import calls { Edit, Seen }
+import time { Date }
+import server/backend { Staff, Tx }
+import ../share/manuscript { paragraphs_of }
+import ./access
+import ./calendar
+import ./meeting { Manuscript, Meeting, Occasion, SavedManuscript, Timetable }
+import ./state { State }
+
+pub data Unpublished { key id: Text, manuscript: Manuscript, saved_at: Moment }
+
+export query list(clerk: Staff, db: State) -> List<Unpublished> {
+  db.manuscripts.all().keys().map(id => find(db, clerk, id))
+}
+
+export query one(clerk: Staff, db: State, id: Text) -> Unpublished { find(db, clerk, id) }
+
+fn find(db: State, clerk: Staff, id: Str) -> Unpublished {
+  stored = db.manuscripts.get(id)
+    else fail calls.not_found("Those minutes have been published or discarded.")
+  SavedManuscript { manuscript, saved_at } = access.as_clerk(clerk, stored)
+  Unpublished { id, manuscript, saved_at }
+}
+
+// Unfinished work can always be saved. Its dates and its numbering are checked when it's published.
+export mutation add(_: Staff, edit db: State, edit tx: Tx, manuscript: Manuscript) -> Text {
+  id = tx.new_id()
+  db.manuscripts.insert(id, access.for_the_clerk(SavedManuscript { manuscript, saved_at: tx.now }))
+  id
+}
+
+export mutation save(
+  clerk: Staff,
+  edit db: State,
+  edit tx: Tx,
+  id: Text,
+  typed: Edit<Manuscript>,
+) -> Manuscript {
+  manuscript = typed.over(find(db, clerk, id).manuscript)
+  db.manuscripts.put(id, access.for_the_clerk(SavedManuscript { manuscript, saved_at: tx.now }))
+  manuscript
+}
+
+export mutation discard(clerk: Staff, edit db: State, seen: Seen<Unpublished>) {
+  seen.check_unchanged(find(db, clerk, seen.value.id))
+  db.manuscripts.remove(seen.value.id)
+}
+
+// The published minutes keep the manuscript's id.
+export mutation publish(clerk: Staff, edit db: State, edit tx: Tx, seen: Seen<Unpublished>) {
+  saved = find(db, clerk, seen.value.id)
+  seen.check_unchanged(saved)
+  Manuscript { occasion, timetable, text } = saved.manuscript
+  check_order(occasion, timetable)
+  check_timely(occasion, timetable, calendar.today(tx.now))
+  draft = paragraphs_of(text) catch problem { fail calls.invalid(problem.message) }
+
+  db.meetings.insert(saved.id, Meeting { occasion, timetable, draft })
+  db.manuscripts.remove(saved.id)
+}
+
+fn check_order(occasion: Occasion, timetable: Timetable) {
+  if timetable.closes_on < occasion.held_on {
+    fail calls.invalid("The last day for requests can't be before the meeting.")
+  }
+
+  if timetable.vote_on < timetable.closes_on {
+    fail calls.invalid("The vote can't be before the last day for requests.")
+  }
+}
+
+fn check_timely(occasion: Occasion, timetable: Timetable, today: Date) {
+  if today < occasion.held_on { fail calls.invalid("That meeting hasn't been held yet.") }
+  if timetable.closes_on < today {
+    fail calls.invalid("The last day for requests has already passed. Choose a later one.")
+  }
+}

@@ -1,0 +1,32 @@
+// What the scenes share. Each begins on Monday 1 March 2027.
+import calls { Seen }
+import time { Date }
+import server/scenarios { TestClient }
+import ./drafting
+import ./meeting { Manuscript, Occasion, Timetable }
+
+pub fn march(day: Int) -> Date { Date.of(2027, 3, day) else panic("March has that day") }
+
+// The paragraphs are at positions 0 to 4, counting the headings.
+const geese_text = """
+  1. Attendance
+  Cllr. Pike and Cllr. Moss attended.
+  2. The geese
+  Six geese chased the vicar across the green. Nobody was hurt.
+  The council agreed to buy a fence.
+  """
+
+pub fn geese_minutes() -> Manuscript {
+  Manuscript {
+    occasion: Occasion { body: "Full Council", place: "The Corn Hall", held_on: march(1) },
+    timetable: Timetable { closes_on: march(2), vote_on: march(4) },
+    text: geese_text,
+  }
+}
+
+// Returns the id of the published minutes.
+pub fn published_by(clerk: TestClient, manuscript: Manuscript = geese_minutes()) -> Text {
+  id = clerk.send(Server.drafting.add(manuscript))
+  clerk.send(Server.drafting.publish(Seen.of(clerk.send(Server.drafting.one(id)))))
+  id
+}
