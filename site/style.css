@@ -6,6 +6,11 @@
 :root {
   --font-book: "Iowan Old Style", "Palatino Linotype", Palatino, Charter, Georgia, "Liberation Serif", serif;
   --font-heading: var(--font-book);
+  --background: light-dark(#f6f2ea, #191614);
+  --paper: light-dark(#fffdf8, #24201d);
+  --rule: light-dark(#b9ab98, #5d5349);
+  --paper-width: 44rem;
+  --font-size: 15px;
   --radius: 0.375rem;
 }
 

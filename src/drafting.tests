@@ -1,3 +1,4 @@
+import test_tabs { css, open_tab }
 import server/scenarios { anonymous }
 import ./account { signed_in }
 import ./main { play }
@@ -60,5 +61,45 @@ test "minutes with impossible dates or no heading aren't published" {
     }
 
     expect anonymous().send(Server.minutes.list()).is_empty()
+  })
+}
+
+test "the clerk types minutes, mends their numbering and publishes them" with test_tabs {
+  play(() => {
+    tab = signed_in("admin").open_tab("/desk")
+    tab.click("New minutes")
+    tab.type("Council or committee", "Pond Committee")
+    tab.type("Place", "The boathouse")
+    tab.type("Held on", "2027-02-23")
+    tab.type("Last day for requests", "2027-03-05")
+    tab.type("Day of the vote", "2027-03-09")
+    tab.type("The minutes", "The pond is wet.")
+    tab.click("Save and read over")
+    expect tab.is_visible("Begin with a numbered heading, such as “1. Attendance”.")
+    expect tab.is_visible(
+      "Requests will be taken until Friday 5 March, for a vote on Tuesday 9 March."
+    )
+
+    tab.click("Edit")
+    tab.type("The minutes", "7. The pond\nThe pond is wet.")
+    tab.click("Save and read over")
+    tab.click("Publish the draft")
+    tab.click("Publish")
+
+    visitor = open_tab(tab.address(), browser: "visitor")
+    expect visitor.texts(css(".entry")) == ["7 The pond", "7.1 The pond is wet."]
+    expect visitor.has_text(css(".title-block"), "Pond Committee, Tuesday 23 February 2027")
+  })
+}
+
+test "the clerk finds unpublished minutes on her desk, and discards them" with test_tabs {
+  play(() => {
+    clerk = signed_in("admin")
+    _ = clerk.send(Server.drafting.add(geese_minutes()))
+    tab = clerk.open_tab("/desk")
+    tab.click("Full Council, 1 March 2027")
+    tab.click("Discard")
+    tab.click("Discard them")
+    expect tab.is_visible("No minutes are waiting to be published.")
   })
 }

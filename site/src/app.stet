@@ -4,7 +4,10 @@ import calls { CallError }
 import site
 import ./layout { NarrowPage }
 import ./account_screen
+import ./desk_screen
 import ./home_screen
+import ./manuscript_screens
+import ./minutes_screen
 import ./people_screen
 import ./reset_screens
 import ./sign_in { SignInForm }
