@@ -1,8 +1,9 @@
 // Who may see and do what. An export that takes `Staff` is for the clerk alone, and these are the
 // only ways to look inside a private row.
 import calls
-import server/backend { Staff }
+import server/backend { Staff, User }
 import server/private_rows { Private }
+import ./correction { Request }
 import ./meeting { Meeting }
 import ./state { State }
 
@@ -18,7 +19,38 @@ pub fn as_clerk<T>(_clerk: Staff, stored: Private<T>) -> read T {
   stored.read(private_rows.read_as(stored.owner)) else panic("a row's owner can read it")
 }
 
+// Returns none if the row is someone else's.
+pub fn own<T>(user: User, stored: Private<T>) -> read T? {
+  from stored
+
+  claim (result is not none) == (stored.owner == user.id)
+
+  stored.read(private_rows.read_as(user.id))
+}
+
 // Anyone may read a meeting's published record.
 pub fn published(db: State, id: Str) -> Meeting {
   db.meetings.get(id) else fail calls.not_found("There are no published minutes at this address.")
+}
+
+// Someone else's request gets the same answer as one that doesn't exist.
+pub fn own_request(db: State, user: User, meeting_id: Str, id: Str) -> Request {
+  if db.requests.get((meeting_id, id)) is some(stored) and own(user, stored) is some(request) {
+    return request
+  }
+
+  fail calls.not_found("You have no such request. It may have been withdrawn already.")
+}
+
+// Each request comes with its id.
+pub fn own_requests(db: State, user: User, meeting_id: Str) -> List<(Text, Request)> {
+  keys = db.requests.all_with_key(it => it.sender, user.id).keys()
+  keys
+    .filter(key => key.0 == meeting_id)
+    .map(((_, id)) => (id, own_request(db, user, meeting_id, id)))
+}
+
+pub fn meetings_asked_about(db: State, user: User) -> List<Text> {
+  keys = db.requests.all_with_key(it => it.sender, user.id).keys()
+  Set.of(keys.map(key => key.0)).keys()
 }

@@ -4,6 +4,7 @@ import server/two_worlds
 import ./account { joined, signed_in }
 import ./main { play }
 import ./people { invited }
+import ./scenes { asking, published_by, six }
 
 // This fails if a user can see or change what's another's, or use what's only for staff. It finds
 // each export by itself. What's meant for everyone is listed here.
@@ -13,6 +14,10 @@ test "each route keeps users apart" with scenarios {
     :shared("/_calls/account/join"),
     :shared("/_calls/reset/*"),
     :shared("/_calls/minutes/*"),
+
+    // Any resident may ask about any published minutes.
+    :shared_input("POST /_calls/requests/mine_on", "meeting_id"),
+    :shared_input("POST /_calls/requests/send", "meeting_id"),
   ])
 }
 
@@ -45,6 +50,7 @@ fn set_up_users(name: Str) -> Customer {
   expect signed_out.post("/_calls/sign_out", "").status() == 204
   ((clerk, _), (leaver, leaver_id)) =
     (invited("clerk-{name}", :clerk), invited("left-{name}", :clerk))
+  user.send(asking(published_by(admin), six, "Nine, says {name}"))
   Customer {
     people: [user],
     staff: [copy admin, copy clerk],  // They may see every user's data.

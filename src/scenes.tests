@@ -1,9 +1,12 @@
 // What the scenes share. Each begins on Monday 1 March 2027.
-import calls { Seen }
+import calls { ExportCall, Seen }
 import time { Date }
 import server/scenarios { TestClient }
+import ../share/basis { Basis }
+import ../share/paragraphs { Passage }
 import ./drafting
 import ./meeting { Manuscript, Occasion, Timetable }
+import ./requests
 
 pub fn march(day: Int) -> Date { Date.of(2027, 3, day) else panic("March has that day") }
 
@@ -15,6 +18,11 @@ const geese_text = """
   Six geese chased the vicar across the green. Nobody was hurt.
   The council agreed to buy a fence.
   """
+
+pub const six = Passage { paragraph: 3, start: 0, end: 1 }
+pub const six_geese = Passage { paragraph: 3, start: 0, end: 2 }
+pub const chased = Passage { paragraph: 3, start: 2, end: 3 }
+pub const fence = Passage { paragraph: 4, start: 6, end: 7 }
 
 pub fn geese_minutes() -> Manuscript {
   Manuscript {
@@ -29,4 +37,8 @@ pub fn published_by(clerk: TestClient, manuscript: Manuscript = geese_minutes())
   id = clerk.send(Server.drafting.add(manuscript))
   clerk.send(Server.drafting.publish(Seen.of(clerk.send(Server.drafting.one(id)))))
   id
+}
+
+pub fn asking(id: Str, passage: Passage, wording: Str, basis: Basis = :attended) -> ExportCall<()> {
+  Server.requests.send(id, passage, wording, basis, "")
 }

@@ -4,6 +4,7 @@ import server/members
 import server/private_rows { Private }
 import server/saved_state
 import server/store
+import ./correction { Request }
 import ./meeting { Meeting, SavedManuscript }
 import ./roles { Role }
 
@@ -11,11 +12,23 @@ import ./roles { Role }
 pub type UserName = Text
   where not it.is_blank() and it.char_count() <= 100, "Enter a name of up to 100 characters."
 
+// A meeting's id, and then the row's own.
+pub type Key = (Text, Text)
+
+pub data RequestIndexes { sender: store.Index<Text> }
+
+pub RequestIndexes is store.Indexes<Key, Private<Request>> {
+  fn add_keys(edit self, _key: Key, request: Private<Request>) { @sender.add(request.owner) }
+}
+
 pub type State {
   pub names: store.Table<Text, UserName> = store.Table(),  // by user id
 
   // The public record, by id. Nothing in it says who asked for what.
   pub meetings: store.Table<Text, Meeting> = store.Table(),
+
+  // Each of these belongs to a resident.
+  pub requests: store.Table<Key, Private<Request>, store.InMemory, RequestIndexes> = store.Table(),
 
   // The clerk's own papers.
   pub manuscripts: store.Table<Text, Private<SavedManuscript>> = store.Table(),
@@ -44,7 +57,7 @@ pub State is saved_state.Stored {
   // This runs after every change, whichever mutation, job or sign-up made it. If a rule is broken,
   // nothing is saved. state.tests breaks each one on purpose.
   fn rules(before: State, after: State, edit tx: saved_state.Tx) {
-    State { names, meetings, manuscripts } = after
+    State { names, meetings, requests, manuscripts } = after
     is_clerk = tx.role >= Role.clerk.rank()
 
     only_own_name = names.all_changes(before.names, (member_id, _, _) => member_id == tx.user_id)
@@ -63,5 +76,16 @@ pub State is saved_state.Stored {
 
     kept_draft = tx.keeps_rule("a published draft is never altered or taken down", draft_stands)
     proved require kept_draft
+
+    only_own_requests = requests.all_changes(before.requests, (_, was, now) => match (was, now) {
+      (none, some(request)) | (some(request), none) => request.owner == tx.user_id
+      else => was == now
+    })
+
+    kept_own_requests = tx.keeps_rule(
+      "only its sender sends or withdraws a request, and nobody rewords one",
+      only_own_requests,
+    )
+    proved require kept_own_requests
   }
 }

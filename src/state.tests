@@ -1,6 +1,7 @@
 // These tests break each rule in `State.rules` on purpose. The mutations never do, so nothing else
 // would notice if a rule were weakened or removed.
 import time { Date }
+import ../share/amending { change }
 import ../share/paragraphs { Paragraph }
 import ./meeting { Occasion, Timetable }
 import ./scenes { geese_minutes }
@@ -55,4 +56,24 @@ test "a published draft is never altered or taken down" {
   var moved = published()
   moved.occasion.place = "The pub"
   expect not may_become(published(), moved)
+}
+
+fn request_by(owner: Str, wording: Str) -> Private<Request> {
+  asked = change(0, 0, 1, wording)
+  Private(owner, Request { change: asked, basis: :spoke, explanation: "", sent_at: Moment.epoch() })
+}
+
+test "only its sender sends or withdraws a request, and nobody rewords one" {
+  var before = state_with(published())
+  before.requests.put(("march", "1"), request_by("ann", "Nine"))
+  user = each("ann", "bo", "clerk")
+  may = user == "ann"
+  expect may
+    == is_allowed(before, user, db => db.requests.put(("march", "2"), request_by("ann", "")))
+  expect may == is_allowed(before, user, db => db.requests.remove(("march", "1")))
+  expect not is_allowed(
+    before,
+    user,
+    db => db.requests.put(("march", "1"), request_by(user, "Ten")),
+  )
 }

@@ -1,0 +1,92 @@
+// A resident's own requests.
+import calls
+import server/backend { Tx, User }
+import server/private_rows { Private }
+import ../share/basis { Basis }
+import ../share/paragraphs { Passage }
+import ../share/quoting { Quote, quote }
+import ./access
+import ./calendar
+import ./correction { Explanation, Request, Wording, checked_change }
+import ./meeting { Meeting, Occasion }
+import ./state { State }
+
+// This keeps one person from burying everyone else's requests.
+const most_for_one_meeting = 25
+
+pub data OwnRequest {
+  key id: Text,
+  meeting_id: Text,
+  passage: Passage,
+  quote: Quote,
+  basis: Basis,
+  explanation: Text,
+}
+
+pub data MeetingRequests { key meeting_id: Text, occasion: Occasion, requests: List<OwnRequest> }
+
+// The latest meeting comes first.
+export query mine(user: User, db: State) -> List<MeetingRequests> {
+  found = access.meetings_asked_about(db, user).map(meeting_id => {
+    meeting = access.published(db, meeting_id)
+    requests = described(db, user, meeting_id, meeting)
+    MeetingRequests { meeting_id, occasion: meeting.occasion, requests }
+  })
+
+  found.sorted_by(it => it.occasion.held_on).reversed()
+}
+
+// A public screen asks for these, so a visitor gets an empty list and not a refusal.
+export query mine_on(user: User?, db: State, meeting_id: Text) -> List<OwnRequest> by anyone {
+  resident = user else return []
+  described(db, resident, meeting_id, access.published(db, meeting_id))
+}
+
+fn described(db: State, user: User, meeting_id: Str, meeting: Meeting) -> List<OwnRequest> {
+  requests = access.own_requests(db, user, meeting_id).map(((id, request)) => OwnRequest {
+    id,
+    meeting_id,
+    passage: request.change.passage,
+    quote: quote(meeting.draft, request.change),
+    basis: request.basis,
+    explanation: request.explanation,
+  })
+
+  requests.sorted_by(it => it.passage)
+}
+
+export mutation send(
+  user: User,
+  edit db: State,
+  edit tx: Tx,
+  meeting_id: Text,
+  passage: Passage,
+  wording: Wording,
+  basis: Basis,
+  explanation: Explanation,
+) {
+  meeting = access.published(db, meeting_id)
+  if meeting.timetable.closes_on < calendar.today(tx.now) {
+    fail calls.invalid("The last day for requests on these minutes has passed.")
+  }
+
+  change = checked_change(meeting.draft, passage, wording)
+  earlier = access.own_requests(db, user, meeting_id)
+  if earlier.any(((_, other)) => other.change.passage.touches(passage)) {
+    fail calls.invalid(
+      "You've already asked about some of these words. Withdraw that request first."
+    )
+  }
+
+  if earlier.size >= most_for_one_meeting {
+    fail calls.invalid("You can have up to {most_for_one_meeting} requests on one set of minutes.")
+  }
+
+  request = Request { change, basis, explanation, sent_at: tx.now }
+  db.requests.insert((meeting_id, tx.new_id()), Private(user.id, request))
+}
+
+export mutation withdraw(user: User, edit db: State, meeting_id: Text, id: Text) {
+  _ = access.own_request(db, user, meeting_id, id)
+  db.requests.remove((meeting_id, id))
+}

@@ -1,0 +1,91 @@
+import server/scenarios { anonymous, kill, start, wait }
+import ./account { joined, signed_in }
+import ./main { play }
+import ./scenes { asking, chased, fence, published_by, six, six_geese }
+
+with scenarios
+
+test "a resident sees their own requests in the order of the text, and nobody else's" {
+  play(() => {
+    (id, ann, bo) = (published_by(signed_in("admin")), joined("ann"), joined("bo"))
+    ann.send(asking(id, fence, "gate."))
+    bo.send(asking(id, six, "Nine"))
+    ann.send(asking(id, chased, " walked\n with "))
+
+    quotes = ann.send(Server.requests.mine())[0].requests.map(it => it.quote)
+    expect quotes.map(it => "{it.item}: {it.strike} > {it.insert}")
+      == ["Item 2.1: chased > walked with", "Item 2.2: fence. > gate."]
+    expect bo.send(Server.requests.mine_on(id)).map(it => it.quote.insert) == ["Nine"]
+    expect anonymous().send(Server.requests.mine_on(id)).is_empty()
+  })
+}
+
+test "only its sender can withdraw a request" {
+  play(() => {
+    (clerk, ann) = (signed_in("admin"), joined("ann"))
+    id = published_by(clerk)
+    ann.send(asking(id, six, "Nine"))
+    withdrawal = Server.requests.withdraw(id, ann.send(Server.requests.mine_on(id))[0].id)
+    for other in [joined("bo"), clerk] {
+      expect other.send(withdrawal) fails e and e.kind is :not_found
+    }
+
+    ann.send(withdrawal)
+    expect ann.send(Server.requests.mine()).is_empty()
+  })
+}
+
+test "a request has to change words that are in the draft, and that its sender hasn't asked about" {
+  play(() => {
+    (id, ann) = (published_by(signed_in("admin")), joined("ann"))
+    for outside in [Passage { ..fence, end: 8 }, Passage { ..fence, paragraph: 5 }] {
+      expect ann.send(asking(id, outside, "x")) fails e
+        and e.message.contains("aren't in the draft")
+    }
+
+    expect ann.send(asking(id, six_geese, " Six  geese")) fails e
+      and e.message.contains("already says")
+    expect ann.send(asking("nowhere", six, "Nine")) fails e and e.kind is :not_found
+    expect anonymous().send(asking(id, six, "Nine")) fails e and e.kind is :signed_out
+
+    ann.send(asking(id, six, "Nine"))
+    expect ann.send(asking(id, six_geese, "Swans")) fails e and e.message.contains("already asked")
+  })
+}
+
+test "a resident can have 25 requests on one set of minutes, and no more" {
+  play(() => {
+    var manuscript = scenes.geese_minutes()
+    manuscript.text = "1. {"honk ".repeat(26)}"
+    (id, ann) = (published_by(signed_in("admin"), manuscript), joined("ann"))
+    for at in 0..25 {
+      ann.send(asking(id, Passage { paragraph: 0, start: at, end: at + 1 }, ""))
+    }
+
+    last = asking(id, Passage { paragraph: 0, start: 25, end: 26 }, "")
+    expect ann.send(last) fails e and e.message.contains("up to 25 requests")
+    joined("bo").send(last)
+  })
+}
+
+test "requests are taken to the end of their last day" {
+  play(() => {
+    (id, ann) = (published_by(signed_in("admin")), joined("ann"))
+    wait(38h + 50m)
+    ann.send(asking(id, six, "Nine"))
+    wait(10m)
+    expect ann.send(asking(id, fence, "gate.")) fails e and e.message.contains("has passed")
+  })
+}
+
+test "a request is saved once, even if it's sent again after the server is killed" {
+  play(() => {
+    (id, ann) = (published_by(signed_in("admin")), joined("ann"))
+    same_call = ann.with_header("idempotency-key", "first")
+    same_call.send(asking(id, six, "Nine"))
+    kill()
+    start([])
+    same_call.send(asking(id, six, "Nine"))
+    expect ann.send(Server.requests.mine_on(id)).size == 1
+  })
+}
