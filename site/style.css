@@ -9,9 +9,34 @@
   --background: light-dark(#f6f2ea, #191614);
   --paper: light-dark(#fffdf8, #24201d);
   --rule: light-dark(#b9ab98, #5d5349);
+  --mark: light-dark(#f8e9e2, #432a26);
+  --highlighter: light-dark(#fbe08a, #6a5413);
+  --struck: light-dark(#a32a24, #f29b92);
+  --inserted: light-dark(#1b6340, #8bd6ac);
   --paper-width: 44rem;
   --font-size: 15px;
   --radius: 0.375rem;
+}
+
+.eyebrow { margin: 0; color: var(--muted-foreground); font-size: 0.72rem; font-weight: 600; letter-spacing: 0.1em; text-transform: uppercase }
+.remark { margin: 0; color: var(--muted-foreground); font-size: 0.875rem; white-space: pre-line; overflow-wrap: anywhere }
+.cards { display: grid; grid-template-columns: repeat(auto-fill, minmax(min(100%, 24rem), 1fr)); gap: 1rem }
+.cards > .card { --gap: 0.6rem; background: var(--paper) }
+
+/* The words of the minutes, where they appear in a form. */
+.excerpt { padding: 0.8rem 1rem; background: var(--background); border-radius: var(--radius); font: 1.05rem/1.55 var(--font-book) }
+textarea.wording { font: 1.1rem/1.45 var(--font-book) }
+.request-dialog { width: 36rem }
+
+.margin-note {
+  display: grid;
+  gap: 0.5rem;
+  padding: 0.7rem 0.9rem;
+  background: var(--paper);
+  border: 1px solid var(--border);
+  border-left: 3px solid var(--primary-text);
+  font-size: 0.875rem;
+  break-inside: avoid;
 }
 
 .sign-in-dialog { width: 24rem; padding: 0; border: 0 }

@@ -1,7 +1,8 @@
+import test_tabs { css, open_tab }
 import server/scenarios { anonymous, kill, start, wait }
 import ./account { joined, signed_in }
 import ./main { play }
-import ./scenes { asking, chased, fence, published_by, six, six_geese }
+import ./scenes { asking, chased, fence, published_by, six, six_geese, word }
 
 with scenarios
 
@@ -87,5 +88,60 @@ test "a request is saved once, even if it's sent again after the server is kille
     start([])
     same_call.send(asking(id, six, "Nine"))
     expect ann.send(Server.requests.mine_on(id)).size == 1
+  })
+}
+
+// ## Through the page
+
+test "a resident clicks on words, proposes others, and withdraws the request" with test_tabs {
+  play(() => {
+    tab = joined("ann").open_tab("/minutes/{published_by(signed_in("admin"))}")
+    tab.click(word("chased"))
+    tab.click(word("vicar"))
+    tab.click("Propose a correction")
+    expect tab.value("Your wording") == "chased the vicar"
+    tab.click("I heard it secondhand")
+    tab.click("Send to the clerk")
+    expect tab.is_visible("That's what the draft already says. Change the wording.")
+
+    tab.type("Your wording", "fled")
+    tab.type("Anything else the clerk should know (optional)", "My aunt saw it.")
+    tab.click("Send to the clerk")
+    expect tab.texts(css(".margin del")) == ["chased the vicar"]
+    expect tab.texts(css(".margin ins")) == ["fled"]
+    expect tab.texts(css(".word.marked")) == ["chased", "the", "vicar"]
+
+    tab.click("My requests")
+    expect tab.texts(css(".redline")) == ["Six geese chased the vicar fled across the green."]
+    expect tab.is_visible("Secondhand") and tab.is_visible("My aunt saw it.")
+    tab.click("Withdraw your request about “chased the vicar”")
+    tab.click("Withdraw it")
+    expect tab.is_visible("You haven’t asked for any corrections.")
+  })
+}
+
+test "words can be chosen with the keys, and are sent once whatever the network does"
+    with test_tabs {
+  play(() => {
+    (id, ann) = (published_by(signed_in("admin")), joined("ann"))
+    tab = ann.open_tab("/minutes/{id}")
+    for key in ["right", "right", "shift+right", "enter"] { tab.press_in("Item 2.2", key) }
+    tab.type("Your wording", "mayor refused")
+    tab.click("I spoke")
+    tab.set_network(each(:lost_request(1), :lost_reply(1)))
+    tab.click("Send to the clerk")
+    wait(45s)
+    expect ann.send(Server.requests.mine_on(id)).map(it => it.quote.strike) == ["council agreed"]
+    expect tab.texts(css(".margin ins")) == ["mayor refused"]
+  })
+}
+
+test "a visitor drags across words, and is asked to sign in" with test_tabs {
+  play(() => {
+    tab = open_tab("/minutes/{published_by(signed_in("admin"))}")
+    tab.drag(word("across"), word("chased"))
+    expect tab.texts(css(".choice-bar p span")) == ["“chased the vicar across”"]
+    tab.click("Sign in to correct this")
+    expect tab.is_visible("Create an account")
   })
 }

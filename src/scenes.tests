@@ -1,5 +1,6 @@
 // What the scenes share. Each begins on Monday 1 March 2027.
 import calls { ExportCall, Seen }
+import test_tabs { css }
 import time { Date }
 import server/scenarios { TestClient }
 import ../share/basis { Basis }
@@ -42,3 +43,5 @@ pub fn published_by(clerk: TestClient, manuscript: Manuscript = geese_minutes())
 pub fn asking(id: Str, passage: Passage, wording: Str, basis: Basis = :attended) -> ExportCall<()> {
   Server.requests.send(id, passage, wording, basis, "")
 }
+
+pub fn word(text: Str) -> Text { css(".paper .word", text: text) }

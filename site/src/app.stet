@@ -8,6 +8,7 @@ import ./desk_screen
 import ./home_screen
 import ./manuscript_screens
 import ./minutes_screen
+import ./own_requests
 import ./people_screen
 import ./reset_screens
 import ./sign_in { SignInForm }

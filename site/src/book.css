@@ -30,7 +30,7 @@
   text-wrap: pretty;
 }
 h3.entry { margin-top: 1.9rem; font-variant-caps: small-caps; font-weight: 700; letter-spacing: 0.04em; break-after: avoid }
-h3.entry + p.entry { margin-top: 0.25rem }
+h3.entry + p.entry, .text:has(h3) + .text .entry { margin-top: 0.25rem }
 
 .entry-number {
   position: absolute;
@@ -43,6 +43,22 @@ h3.entry + p.entry { margin-top: 0.25rem }
   user-select: none;
 }
 h3 .entry-number { color: var(--primary-text); font-size: inherit; line-height: inherit }
+
+.margin { display: grid; gap: 0.6rem; margin-block: 0.7rem }
+
+/* The text and the notes both float. A long note then runs on beside the paragraphs that follow,
+   and only the next paragraph with notes of its own has to wait for it. */
+@media screen and (min-width: 62rem) {
+  .with-margin { --margin-width: 24rem; width: calc(100% - var(--margin-width)); margin-inline: 0 }
+  .with-margin .text { float: left; clear: left; width: 100% }
+  .with-margin .noted, .with-margin .text:has(h3):has(+ .noted) { clear: both }
+  .with-margin .margin {
+    float: right;
+    clear: right;
+    width: calc(var(--margin-width) - 1rem);
+    margin: 0.4rem calc(-1 * (var(--margin-width) + var(--edge))) 0.2rem 0;
+  }
+}
 
 @media print {
   .paper { max-width: none; padding-block: 0; border: 0; background: none; box-shadow: none }

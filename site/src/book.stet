@@ -5,8 +5,8 @@ import ../../src/meeting { Occasion }
 import ./dates { weekday_date }
 
 // `kind` is what the paper is, such as "Draft minutes".
-pub view Paper(kind: Str, occasion: Occasion, children: view(), ...article) {
-  <article class="paper" ...>
+pub view Paper(kind: Str, occasion: Occasion, has_margin: Bool = false, children: view()) {
+  <article class="paper" class.with-margin={has_margin}>
     <div class="title-block">
       <p class="council">{town.council}</p>
       <h2>{kind}</h2>
@@ -30,6 +30,12 @@ pub view Entry(paragraph: Paragraph, children: view()) {
       children()
     </p>
   }
+}
+
+// An entry and the notes that go beside it. On a narrow screen they go under it.
+pub view Annotated(has_notes: Bool, margin: view(), children: view()) {
+  <div class="text" class.noted={has_notes}>children()</div>
+  if has_notes { <aside class="margin">margin()</aside> }
 }
 
 pub view PlainText(paragraphs: [Paragraph]) {

@@ -40,6 +40,11 @@ pub view Shell(children: view()) in Layout {
         <a href="/" aria-current={if @section == "minutes" { "page" }}>
           <Icon name={icons.book_open}/>"Minutes"
         </a>
+        if @viewer is not none {
+          <a href="/requests" aria-current={if @section == "requests" { "page" }}>
+            <Icon name={icons.mail}/>"My requests"
+          </a>
+        }
         if @viewer?.is_clerk == true {
           <a href="/desk" aria-current={if @section == "desk" { "page" }}>
             <Icon name={icons.feather}/>"Clerk’s desk"

@@ -1,13 +1,60 @@
-// The minutes of one meeting, as anyone may read them.
+// The published draft, where anyone may read it and a resident chooses the words to correct.
+import ../../share/paragraphs { Passage }
+import ../../src/account
 import ../../src/minutes
-import ./book { Paper, PlainText }
-import ./layout { WidePage }
+import ../../src/requests
+import ./book { Annotated, Entry, Paper }
+import ./layout { WidePage, offer_sign_in }
+import ./own_requests { MarginRequest }
+import ./request_form { RequestForm }
+import ./words { ChoiceBar, Words }
 
 view MinutesScreen(id: Text) at "/minutes/{id}" in WidePage {
   live record = await Server.minutes.record(id)
+  live mine = await Server.requests.mine_on(id)
+  live viewer = await Server.account.viewer()
+  var chosen: Passage? = none
+  var asking_about: Passage? = none
+
+  fn propose() {
+    if @viewer is none { offer_sign_in() } else { @asking_about = @chosen }
+  }
 
   <title>"Minutes of {@record.occasion.body}"</title>
-  <Paper kind="Draft minutes" occasion={@record.occasion}>
-    <PlainText paragraphs={@record.draft}/>
+  <Paper kind="Draft minutes" occasion={@record.occasion} has_margin={not @mine.is_empty()}>
+    for at, paragraph in @record.draft key at {
+      here = @mine.filter(request => request.passage.paragraph == at)
+      <Annotated has_notes={not here.is_empty()}>
+        <Entry paragraph={paragraph}>
+          <Words
+            paragraph={paragraph}
+            at={at}
+            marked={here.map(it => it.passage)}
+            chosen={edit @chosen}
+            on.confirm={propose()}
+          />
+        </Entry>
+        view margin() {
+          for request in here { <MarginRequest request={request}/> }
+        }
+      </Annotated>
+    }
   </Paper>
+  if @asking_about is some(passage) {
+    <RequestForm
+      meeting_id={id}
+      draft={@record.draft}
+      passage={passage}
+      on.close={@asking_about = none}
+      on.sent={
+        @asking_about = none
+        @chosen = none
+      }
+    />
+  }
+  <ChoiceBar draft={@record.draft} chosen={edit @chosen}>
+    <button class="primary" on.click={propose()}>
+      if @viewer is none { "Sign in to correct this" } else { "Propose a correction" }
+    </button>
+  </ChoiceBar>
 }

@@ -1,0 +1,66 @@
+// A resident's own requests, in the margin of the minutes and on a screen of their own.
+import widgets/dialog
+import ../../src/requests { OwnRequest }
+import ./dates { long_date }
+import ./layout { WidePage }
+import ./redline { BasisBadge, Redline, ShortRedline }
+
+view MyRequests() at "/requests" in WidePage {
+  live meetings = await Server.requests.mine()
+
+  <title>"My requests"</title>
+  <hgroup><h1>"My requests"</h1><p>"Only you and the clerk can see these."</p></hgroup>
+  if @meetings.is_empty() {
+    <div class="empty">
+      <p>"You haven’t asked for any corrections."</p>
+      <a href="/">"Read the latest minutes"</a>
+    </div>
+  }
+  for meeting in @meetings {
+    occasion = meeting.occasion
+    <section>
+      <h2>
+        <a href="/minutes/{meeting.meeting_id}">"{occasion.body}, {long_date(occasion.held_on)}"</a>
+      </h2>
+      <div class="cards">
+        for request in meeting.requests { <RequestCard request={request}/> }
+      </div>
+    </section>
+  }
+}
+
+view RequestCard(request: OwnRequest) {
+  <article class="card stack">
+    <div class="row"><strong>{request.quote.item}</strong><BasisBadge basis={request.basis}/></div>
+    <Redline quote={request.quote}/>
+    if not request.explanation.is_blank() { <p class="remark">{request.explanation}</p> }
+    <Standing request={request}/>
+  </article>
+}
+
+pub view MarginRequest(request: OwnRequest) {
+  <div class="margin-note">
+    <p class="eyebrow">"Your request"</p>
+    <ShortRedline quote={request.quote}/>
+    <Standing request={request}/>
+  </div>
+}
+
+view Standing(request: OwnRequest) {
+  fn withdraw() {
+    if await dialog.confirm("Withdraw this request?", accept: "Withdraw it", is_destructive: true) {
+      await Server.requests.withdraw(request.meeting_id, request.id)
+    }
+  }
+
+  <div class="row">
+    <span class="badge">"With the clerk"</span>
+    <button
+      class="link end"
+      aria-label="Withdraw your request about “{request.quote.strike}”"
+      on.click={await withdraw()}
+    >
+      "Withdraw"
+    </button>
+  </div>
+}

@@ -1,0 +1,34 @@
+.words { display: block; border-radius: 2px; outline-offset: 4px }
+.choosable .word { cursor: pointer }
+.choosable ::selection { background: transparent }
+
+.marked { background: var(--mark); box-shadow: 0 1.5px 0 var(--primary-text) }
+.chosen { background: var(--highlighter) }
+
+@media (hover: hover) {
+  .choosable .word:not(.chosen):hover { background: color-mix(in srgb, var(--highlighter) 45%, transparent) }
+}
+
+.choice-bar {
+  position: fixed;
+  z-index: 20;
+  inset: auto 0.75rem 1.25rem;
+  display: flex;
+  align-items: center;
+  gap: 0.5rem;
+  max-width: 40rem;
+  margin-inline: auto;
+  padding: 0.65rem 0.65rem 0.65rem 1.1rem;
+  background: var(--paper);
+  border: 1px solid var(--rule);
+  border-radius: 0.6rem;
+  box-shadow: 0 10px 36px #2a180c45;
+}
+.choice-bar p { display: grid; flex: 1; min-width: 0; margin: 0 }
+.choice-bar small { color: var(--muted-foreground) }
+.choice-bar p span { overflow: hidden; font: 1.1rem var(--font-book); text-overflow: ellipsis; white-space: nowrap }
+
+@media print {
+  .choice-bar { display: none }
+  .chosen { background: none }
+}
