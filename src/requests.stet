@@ -89,4 +89,5 @@ export mutation send(
 export mutation withdraw(user: User, edit db: State, meeting_id: Text, id: Text) {
   _ = access.own_request(db, user, meeting_id, id)
   db.requests.remove((meeting_id, id))
+  db.decisions.remove((meeting_id, id))
 }

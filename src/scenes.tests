@@ -5,9 +5,12 @@ import time { Date }
 import server/scenarios { TestClient }
 import ../share/basis { Basis }
 import ../share/paragraphs { Passage }
+import ./account { joined, signed_in }
 import ./drafting
 import ./meeting { Manuscript, Occasion, Timetable }
 import ./requests
+import ./review { Margin }
+import ./settling
 
 pub fn march(day: Int) -> Date { Date.of(2027, 3, day) else panic("March has that day") }
 
@@ -45,3 +48,31 @@ pub fn asking(id: Str, passage: Passage, wording: Str, basis: Basis = :attended)
 }
 
 pub fn word(text: Str) -> Text { css(".paper .word", text: text) }
+
+// `id` is that of the minutes about the geese.
+pub data Town { id: Text, clerk: TestClient, ann: TestClient, bo: TestClient, cy: TestClient }
+
+// Ann and Bo disagree about the geese, and Cy disputes the fence.
+pub fn disputing_town() -> Town {
+  (clerk, ann, bo, cy) = (signed_in("admin"), joined("ann"), joined("bo"), joined("cy"))
+  id = published_by(clerk)
+  cy.send(asking(id, fence, "gate.", :secondhand))
+  ann.send(asking(id, six, "Nine", :attended))
+  bo.send(asking(id, six_geese, "Two swans", :spoke))
+  Town { id, clerk, ann, bo, cy }
+}
+
+pub fn Town.margin(self) -> Margin { @clerk.send(Server.review.margin(@id)) }
+
+pub fn Town.requests_of(self, names: [Str]) -> List<Text> {
+  memories = @margin().memories
+  names.flat_map(name => memories.filter(it => it.name == name).map(it => it.id))
+}
+
+pub fn Town.recommend(self, names: [Str], passage: Passage, wording: Str) {
+  @clerk.send(Server.settling.recommend(@id, @requests_of(names), passage, wording))
+}
+
+pub fn Town.decline(self, names: [Str], reason: Str) {
+  @clerk.send(Server.settling.decline(@id, @requests_of(names), reason))
+}

@@ -4,7 +4,7 @@ import server/members
 import server/private_rows { Private }
 import server/saved_state
 import server/store
-import ./correction { Request }
+import ./correction { Decision, Note, Recommendation, Request }
 import ./meeting { Meeting, SavedManuscript }
 import ./roles { Role }
 
@@ -27,11 +27,14 @@ pub type State {
   // The public record, by id. Nothing in it says who asked for what.
   pub meetings: store.Table<Text, Meeting> = store.Table(),
 
-  // Each of these belongs to a resident.
+  // Each of these belongs to a resident. A decision has its request's key and owner.
   pub requests: store.Table<Key, Private<Request>, store.InMemory, RequestIndexes> = store.Table(),
+  pub decisions: store.Table<Key, Private<Decision>> = store.Table(),
 
   // The clerk's own papers.
   pub manuscripts: store.Table<Text, Private<SavedManuscript>> = store.Table(),
+  pub recommendations: store.Table<Key, Private<Recommendation>> = store.Table(),
+  pub notes: store.Table<Key, Private<Note>> = store.Table(),
 }
 
 pub State is store.Tables
@@ -57,14 +60,21 @@ pub State is saved_state.Stored {
   // This runs after every change, whichever mutation, job or sign-up made it. If a rule is broken,
   // nothing is saved. state.tests breaks each one on purpose.
   fn rules(before: State, after: State, edit tx: saved_state.Tx) {
-    State { names, meetings, requests, manuscripts } = after
+    State { names, meetings, requests, decisions, manuscripts, recommendations, notes } = after
     is_clerk = tx.role >= Role.clerk.rank()
 
     only_own_name = names.all_changes(before.names, (member_id, _, _) => member_id == tx.user_id)
     tx.guard_rule("only the clerk can set someone else's name", only_own_name or is_clerk)
 
+    // A decision goes with its request, which a resident may withdraw.
     clerks_work_untouched = meetings.all_changes(before.meetings, (_, _, _) => false)
       and manuscripts.all_changes(before.manuscripts, (_, _, _) => false)
+      and recommendations.all_changes(before.recommendations, (_, _, _) => false)
+      and notes.all_changes(before.notes, (_, _, _) => false)
+      and decisions.all_changes(
+        before.decisions,
+        (key, _, now) => now is none and not requests.has(key),
+      )
     kept_clerks_work =
       tx.keeps_rule("only the clerk does the clerk's work", is_clerk or clerks_work_untouched)
     proved require kept_clerks_work

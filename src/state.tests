@@ -1,7 +1,7 @@
 // These tests break each rule in `State.rules` on purpose. The mutations never do, so nothing else
 // would notice if a rule were weakened or removed.
 import time { Date }
-import ../share/amending { change }
+import ../share/amending { Change, change }
 import ../share/paragraphs { Paragraph }
 import ./meeting { Occasion, Timetable }
 import ./scenes { geese_minutes }
@@ -19,6 +19,34 @@ fn published() -> Meeting {
 fn state_with(meeting: Meeting) -> State {
   var db = State {}
   db.meetings.put("march", meeting)
+  db
+}
+
+fn nine() -> Change { change(0, 0, 1, "Nine") }
+
+const anns_key: Key = ("march", "1")
+
+fn request_by(owner: Str, wording: Str) -> Private<Request> {
+  wanted = change(0, 0, 1, wording)
+  Private(owner, Request {
+    change: wanted,
+    basis: :spoke,
+    explanation: "",
+    sent_at: Moment.epoch(),
+  })
+}
+
+fn refusal() -> Private<Decision> { Private("ann", Decision { ruling: :declined("No.") }) }
+
+fn asked() -> State {
+  var db = state_with(published())
+  db.requests.put(anns_key, request_by("ann", "Nine"))
+  db
+}
+
+fn answered() -> State {
+  var db = asked()
+  db.decisions.put(anns_key, refusal())
   db
 }
 
@@ -46,6 +74,13 @@ test "only the clerk does the clerk's work" {
   typed = SavedManuscript { manuscript: geese_minutes(), saved_at: Moment.epoch() }
   expect may == is_allowed(State {}, user, db => db.meetings.put("march", published()))
   expect may == is_allowed(State {}, user, db => db.manuscripts.put("m", Private(user, typed)))
+
+  note = Private(user, Note { passage: nine().passage, text: "Check the tape." })
+  expect may == is_allowed(asked(), user, db => db.notes.put(anns_key, note))
+  wording = Private(user, Recommendation { change: nine() })
+  expect may == is_allowed(asked(), user, db => db.recommendations.put(anns_key, wording))
+  expect may == is_allowed(asked(), user, db => db.decisions.put(anns_key, refusal()))
+  expect may == is_allowed(answered(), user, db => db.decisions.remove(anns_key))
 }
 
 test "a published draft is never altered or taken down" {
@@ -58,22 +93,12 @@ test "a published draft is never altered or taken down" {
   expect not may_become(published(), moved)
 }
 
-fn request_by(owner: Str, wording: Str) -> Private<Request> {
-  asked = change(0, 0, 1, wording)
-  Private(owner, Request { change: asked, basis: :spoke, explanation: "", sent_at: Moment.epoch() })
-}
-
 test "only its sender sends or withdraws a request, and nobody rewords one" {
-  var before = state_with(published())
-  before.requests.put(("march", "1"), request_by("ann", "Nine"))
+  before = asked()
   user = each("ann", "bo", "clerk")
   may = user == "ann"
   expect may
     == is_allowed(before, user, db => db.requests.put(("march", "2"), request_by("ann", "")))
-  expect may == is_allowed(before, user, db => db.requests.remove(("march", "1")))
-  expect not is_allowed(
-    before,
-    user,
-    db => db.requests.put(("march", "1"), request_by(user, "Ten")),
-  )
+  expect may == is_allowed(before, user, db => db.requests.remove(anns_key))
+  expect not is_allowed(before, user, db => db.requests.put(anns_key, request_by(user, "Ten")))
 }

@@ -1,0 +1,75 @@
+// What the clerk sees as she reviews a draft.
+import server/backend { Staff }
+import ../share/basis { Basis }
+import ../share/paragraphs { Passage }
+import ../share/amending { Change }
+import ./access
+import ./account
+import ./correction { Ruling }
+import ./state { Key, State }
+
+// One resident's request, with the clerk's ruling if she has made one.
+pub data Memory {
+  key id: Text,
+  name: Text,
+  basis: Basis,
+  change: Change,
+  explanation: Text,
+  ruling: Ruling?,
+}
+
+pub data Recommended { key id: Text, change: Change, request_count: Int }
+pub data Jotting { key id: Text, passage: Passage, text: Text }
+
+// All that goes in the margin of one set of minutes.
+pub data Margin { memories: List<Memory>, recommended: List<Recommended>, notes: List<Jotting> }
+
+export query margin(clerk: Staff, db: State, meeting_id: Text) -> Margin {
+  _ = access.published(db, meeting_id)
+  notes = db.notes.all().under(meeting_id).map(row => {
+    stored = row.value()
+    note = access.as_clerk(clerk, stored)
+    Jotting { id: row.key().1, passage: note.passage, text: note.text }
+  })
+
+  Margin {
+    memories: memories(db, clerk, meeting_id),
+    recommended: recommended(db, clerk, meeting_id),
+    notes,
+  }
+}
+
+// The nearest witnesses come first, and then those who wrote first.
+pub fn memories(db: State, clerk: Staff, meeting_id: Str) -> List<Memory> {
+  keys = db.requests.all().under(meeting_id).keys()
+  keys.filter_map(key => memory(db, clerk, key)).sorted_by(it => Int(it.basis))
+}
+
+pub fn memory(db: State, clerk: Staff, key: Key) -> Memory? {
+  stored = try db.requests.get(key)
+  request = access.as_clerk(clerk, stored)
+  Memory {
+    id: key.1,
+    name: account.name_of(db, stored.owner),
+    basis: request.basis,
+    change: request.change,
+    explanation: request.explanation,
+    ruling: db.decisions.get(key).map(decision => access.as_clerk(clerk, decision).ruling),
+  }
+}
+
+// These are in the order of the text.
+pub fn recommended(db: State, clerk: Staff, meeting_id: Str) -> List<Recommended> {
+  rulings = memories(db, clerk, meeting_id).filter_map(it => it.ruling)
+  found = db.recommendations.all().under(meeting_id).map(row => {
+    stored = row.value()
+    change = access.as_clerk(clerk, stored).change
+    Recommended {
+      id: row.key().1,
+      change,
+      request_count: rulings.count(it => it == :taken_up(change)),
+    }
+  })
+
+  found.sorted_by(it => it.change.passage)
+}
