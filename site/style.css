@@ -39,6 +39,14 @@ textarea.wording { font: 1.1rem/1.45 var(--font-book) }
   break-inside: avoid;
 }
 
+.recommended { display: grid; gap: 0.25rem; padding: 0.6rem 0.75rem; background: color-mix(in srgb, var(--inserted) 9%, transparent); border-radius: var(--radius) }
+.jotting { margin: 0; color: light-dark(#39508a, #a9bdf0); font: italic 1rem/1.4 var(--font-book); overflow-wrap: anywhere }
+.jotting::before { content: "✎ " / "Note: "; font-style: normal }
+
+@media print {
+  .screen-only { display: none }
+}
+
 .sign-in-dialog { width: 24rem; padding: 0; border: 0 }
 .sign-in { width: 100%; max-width: 24rem; margin-inline: auto }
 .signed-out { visibility: hidden }

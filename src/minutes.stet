@@ -17,6 +17,10 @@ export query list(_user: User?, db: State) -> List<Summary> by anyone {
   summaries.sorted_by(it => it.occasion.held_on).reversed()
 }
 
+export query summary(_user: User?, db: State, id: Text) -> Summary by anyone {
+  Summary(id, access.published(db, id))
+}
+
 pub data Record { id: Text, occasion: Occasion, timetable: Timetable, draft: List<Paragraph> }
 
 export query record(_user: User?, db: State, id: Text) -> Record by anyone {

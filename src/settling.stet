@@ -27,7 +27,8 @@ export mutation recommend(
     }))
   }
 
-  for id in request_ids { rule_on(edit db, clerk, (meeting_id, id), :taken_up(change)) }
+  ruling = Ruling.taken_up(change)
+  for id in request_ids { rule_on(edit db, clerk, (meeting_id, id), ruling) }
 }
 
 export mutation decline(
@@ -79,8 +80,9 @@ export mutation take_back(clerk: Staff, edit db: State, meeting_id: Text, seen: 
   seen.check_unchanged(saved)
 
   db.recommendations.remove((meeting_id, saved.id))
+  answered = some(Ruling.taken_up(saved.change))
   for memory in review.memories(db, clerk, meeting_id) {
-    if memory.ruling == :taken_up(saved.change) { db.decisions.remove((meeting_id, memory.id)) }
+    if memory.ruling == answered { db.decisions.remove((meeting_id, memory.id)) }
   }
 }
 

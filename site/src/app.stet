@@ -11,6 +11,7 @@ import ./minutes_screen
 import ./own_requests
 import ./people_screen
 import ./reset_screens
+import ./review_screen
 import ./sign_in { SignInForm }
 
 // The page's settings, which an ordinary app leaves as they are.

@@ -4,12 +4,13 @@ import ../../src/account
 import ../../src/minutes
 import ../../src/requests
 import ./book { Annotated, Entry, Paper }
-import ./layout { WidePage, offer_sign_in }
+import ./layout { offer_sign_in }
+import ./meeting_page { MeetingPage }
 import ./own_requests { MarginRequest }
 import ./request_form { RequestForm }
 import ./words { ChoiceBar, Words }
 
-view MinutesScreen(id: Text) at "/minutes/{id}" in WidePage {
+view MinutesScreen(id: Text) at "/minutes/{id}" in MeetingPage {
   live record = await Server.minutes.record(id)
   live mine = await Server.requests.mine_on(id)
   live viewer = await Server.account.viewer()
@@ -20,7 +21,6 @@ view MinutesScreen(id: Text) at "/minutes/{id}" in WidePage {
     if @viewer is none { offer_sign_in() } else { @asking_about = @chosen }
   }
 
-  <title>"Minutes of {@record.occasion.body}"</title>
   <Paper kind="Draft minutes" occasion={@record.occasion} has_margin={not @mine.is_empty()}>
     for at, paragraph in @record.draft key at {
       here = @mine.filter(request => request.passage.paragraph == at)

@@ -2,9 +2,14 @@
 import ../../share/basis { Basis }
 import ../../share/quoting { Quote }
 
+// A form starts with the draft's own words, which are no change yet.
 pub view Marks(strike: Str, insert: Str) {
-  <del>{strike}</del>
-  if not insert.is_empty() { " " <ins>{insert}</ins> }
+  if strike == insert {
+    <mark>{strike}</mark>
+  } else {
+    <del>{strike}</del>
+    if not insert.is_empty() { " " <ins>{insert}</ins> }
+  }
 }
 
 // The change, in its whole sentence.

@@ -1,0 +1,123 @@
+// The clerk's private copy of the draft, with requests gathered beside the sentences they dispute.
+import ../../share/paragraphs { Paragraph, Passage }
+import ../../share/quoting { quote }
+import ../../src/minutes
+import ../../src/review { Margin, Memory }
+import ./book { Annotated, Entry, Paper }
+import ./gathering { disputed_sentences, gathered_at, passages_in, unsettled }
+import ./meeting_page { MeetingPage }
+import ./redline { BasisBadge, ShortRedline }
+import ./settle_dialog { RulingBadge, SettleDialog }
+import ./words { ChoiceBar, Words }
+
+view ReviewScreen(id: Text) at "/minutes/{id}/review" in MeetingPage {
+  live record = await Server.minutes.record(id)
+  live papers = await Server.review.margin(id)
+  live marked = passages_in(@papers)
+  live disputes = disputed_sentences(@record.draft, @marked)
+  var chosen: Passage? = none
+  var settling: Passage? = none
+
+  fn settle(passage: Passage?) {
+    @settling = passage
+    @chosen = none
+  }
+
+  <Progress margin={@papers}/>
+  <Paper kind="The clerk’s copy" occasion={@record.occasion} has_margin>
+    for at, paragraph in @record.draft key at {
+      here = @disputes.filter(it => it.paragraph == at)
+      <Annotated has_notes={not here.is_empty()}>
+        <Entry paragraph={paragraph}>
+          <Words
+            paragraph={paragraph}
+            at={at}
+            marked={@marked}
+            chosen={edit @chosen}
+            on.confirm={settle(@chosen)}
+          />
+        </Entry>
+        view margin() {
+          for sentences in here key sentences.start {
+            <Dispute
+              draft={@record.draft}
+              sentences={sentences}
+              gathered={gathered_at(@papers, sentences)}
+              on.open={settle(sentences)}
+            />
+          }
+        }
+      </Annotated>
+    }
+  </Paper>
+  if @settling is some(passage) {
+    <SettleDialog record={@record} margin={@papers} passage={passage} on.close={@settling = none}/>
+  }
+  <ChoiceBar draft={@record.draft} chosen={edit @chosen}>
+    <button class="primary" on.click={settle(@chosen)}>"Correct or annotate"</button>
+  </ChoiceBar>
+}
+
+view Progress(margin: Margin) {
+  live total = margin.memories.size
+  live settled = @total - unsettled(margin).size
+
+  <div class="row tally">
+    if @total == 0 {
+      <p>"Nobody has asked for a correction."</p>
+    } else {
+      <progress aria-label="Requests settled" value={@settled} max={@total}></progress>
+      <p>"{@settled} of {@total.with_noun("request", "requests")} settled"</p>
+    }
+    <p class="muted">
+      "{margin.recommended.size.with_noun("amendment", "amendments")} recommended"
+    </p>
+  </div>
+}
+
+view Dispute(draft: [Paragraph], sentences: Passage, gathered: Margin, on.open) {
+  live is_settled = unsettled(gathered).is_empty()
+  live verb = if @is_settled { "Open" } else { "Settle" }
+  live opening = draft[sentences.paragraph].words[
+    sentences.start..min(sentences.end, sentences.start + 3)
+  ].join(" ")
+
+  <div class="margin-note" class.settled={@is_settled}>
+    <div class="row">
+      <p class="eyebrow">
+        match gathered.memories.size {
+          0 => "Your own"
+          1 => "One memory"
+          else => "{gathered.memories.size} memories"
+        }
+      </p>
+      <button
+        class="small end"
+        class.primary={not @is_settled}
+        aria-label="{@verb} “{@opening}…”"
+        on.click={on.open()}
+      >
+        {@verb}
+      </button>
+    </div>
+    for memory in gathered.memories { <MarginMemory draft={draft} memory={memory}/> }
+    for wording in gathered.recommended {
+      <div class="recommended">
+        <p class="eyebrow">"You recommend"</p>
+        <ShortRedline quote={quote(draft, wording.change)}/>
+      </div>
+    }
+    for note in gathered.notes { <p class="jotting">{note.text}</p> }
+  </div>
+}
+
+view MarginMemory(draft: [Paragraph], memory: Memory) {
+  <div class="memory">
+    <div class="row">
+      <strong>{memory.name}</strong>
+      <BasisBadge basis={memory.basis}/>
+      <RulingBadge ruling={memory.ruling}/>
+    </div>
+    <ShortRedline quote={quote(draft, memory.change)}/>
+  </div>
+}

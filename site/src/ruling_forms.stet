@@ -1,0 +1,147 @@
+// The two ways to settle requests: recommend a wording, or decline with a reason.
+import locale
+import widgets/tabs
+import widgets/toasts
+import ../../share/amending { Change }
+import ../../share/paragraphs { Passage, words_in }
+import ../../share/quoting { quote }
+import ../../src/minutes { Record }
+import ../../src/settling
+import ./gathering { named_in }
+import ./redline { Redline }
+import ./words { Words }
+
+pub table Way | title: Str {
+  recommend   | "Recommend a wording"
+  decline     | "Decline"
+}
+
+// What the clerk has in mind. Until she has `typed` a wording, it follows the words she chooses.
+pub data Proposal { way: Way = :recommend, passage: Passage?, typed: Text? = none }
+
+// `names` are those of all the residents who have asked about these minutes. `on.saved` is given
+// the ids of the requests that were settled.
+pub view RulingForms(
+  record: Record,
+  paragraph: Size,
+  request_ids: List<Text>,
+  names: [Text],
+  edit proposal: Proposal,
+  on.saved: List<Text>,
+) {
+  <tabs.Tabs
+    id="ways"
+    aria-label="Your ruling"
+    items={Way.all}
+    selected={@proposal.way}
+    on.select={@proposal.way = value}
+  >
+    view label(way) { {way.title} }
+  </tabs.Tabs>
+  <tabs.Panel id="ways">
+    match @proposal.way {
+      :recommend => <RecommendForm
+        record={record}
+        paragraph={paragraph}
+        request_ids={request_ids}
+        names={names}
+        proposal={edit @proposal}
+        on.saved={on.saved(value)}
+      />
+      :decline => <DeclineForm
+        meeting_id={record.id}
+        paragraph={paragraph}
+        request_ids={request_ids}
+        on.saved={on.saved(value)}
+      />
+    }
+  </tabs.Panel>
+}
+
+view RecommendForm(
+  record: Record,
+  paragraph: Size,
+  request_ids: List<Text>,
+  names: [Text],
+  edit proposal: Proposal,
+  on.saved: List<Text>,
+) {
+  live wording = @proposal.typed else @proposal.passage?.words(record.draft)?.join(" ") else ""
+  live named = named_in(@proposal.typed else "", names)
+
+  <form
+    key={paragraph}
+    on.submit={
+      passage = @proposal.passage else return
+      settled = request_ids
+      await Server.settling.recommend(record.id, settled, passage, form)
+      toasts.show("That wording will go on the sheet.", kind: :success)
+      await on.saved(settled)
+    }
+  >
+    <fieldset>
+      <legend>"Select the words to strike"</legend>
+      <p class="excerpt">
+        <Words
+          paragraph={record.draft[paragraph]}
+          at={paragraph}
+          marked={[]}
+          chosen={edit @proposal.passage}
+          on.confirm={Window.focus("wording")}
+        />
+      </p>
+    </fieldset>
+    <label>
+      "Words to insert"
+      <textarea
+        id="wording"
+        name="wording"
+        class="wording"
+        value={@wording}
+        on.input={@proposal.typed = value}
+      ></textarea>
+    </label>
+    if @proposal.passage is some(passage) {
+      <Redline quote={quote(record.draft, Change { passage, insert: words_in(@wording) })}/>
+    }
+    if not @named.is_empty() {
+      <p class="alert warning">
+        "This wording will be public, and it seems to name {locale.list(@named)}, who sent a request."
+      </p>
+    }
+    <button class="primary" disabled={@proposal.passage is none}>
+      if request_ids.is_empty() {
+        "Recommend as your own correction"
+      } else {
+        "Recommend for {request_ids.size.with_noun("request", "requests")}"
+      }
+    </button>
+  </form>
+}
+
+view DeclineForm(meeting_id: Text, paragraph: Size, request_ids: List<Text>, on.saved: List<Text>) {
+  <form
+    key={paragraph}
+    on.submit={
+      settled = request_ids
+      await Server.settling.decline(meeting_id, settled, form)
+      form.reset()
+      await on.saved(settled)
+    }
+  >
+    <label>
+      "Your reason"
+      <textarea name="reason" aria-label="Your reason"></textarea>
+      <small>
+        "Everyone you’ve ticked will read this once the sheet is issued, so name nobody else."
+      </small>
+    </label>
+    <button class="primary" disabled={request_ids.is_empty()}>
+      if request_ids.is_empty() {
+        "Tick a request to decline"
+      } else {
+        "Decline {request_ids.size.with_noun("request", "requests")}"
+      }
+    </button>
+  </form>
+}

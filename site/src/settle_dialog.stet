@@ -1,0 +1,156 @@
+// Where the clerk weighs every memory of a sentence, and settles them together.
+import calls
+import icons { Icon }
+import widgets/dialog
+import ../../share/amending { Change }
+import ../../share/paragraphs { Passage }
+import ../../share/quoting { quote, whole_sentences }
+import ../../src/correction { Ruling }
+import ../../src/minutes { Record }
+import ../../src/review { Jotting, Margin, Memory, Recommended }
+import ../../src/settling
+import ./gathering { gathered_at, unsettled }
+import ./redline { BasisBadge, Redline, ShortRedline }
+import ./ruling_forms { Proposal, RulingForms }
+
+pub view SettleDialog(record: Record, margin: Margin, passage: Passage, on.close) {
+  live gathered = gathered_at(margin, whole_sentences(record.draft, passage))
+  live waiting = unsettled(@gathered).map(it => it.id)
+
+  // A request that arrives later starts unticked, so that it isn't answered unread.
+  var ticked = Set.of(@waiting)
+  var proposal = Proposal { passage: unsettled(@gathered).first()?.change.passage else passage }
+
+  fn adopt(change: Change) {
+    @proposal = Proposal { passage: change.passage, typed: change.insert.join(" ") }
+    Window.focus("wording")
+  }
+
+  <dialog.AlertDialog aria-label="Settle this passage" class="settle-dialog" on.close={on.close()}>
+    <header class="row">
+      <h2 tabindex="-1" autofocus>{record.draft[passage.paragraph].label()}</h2>
+      <button class="ghost icon end" aria-label="Close" on.click={on.close()}>
+        <Icon name={icons.x}/>
+      </button>
+    </header>
+    <div class="halves">
+      <div class="stack">
+        for memory in @gathered.memories {
+          <MemoryCard
+            record={record}
+            memory={memory}
+            is_ticked={@ticked.has(memory.id)}
+            on.tick={if value { @ticked.add(memory.id) } else { @ticked.swap_remove(memory.id) }}
+            on.adopt={adopt(memory.change)}
+          />
+        }
+        <Notes meeting_id={record.id} passage={passage} notes={@gathered.notes}/>
+      </div>
+      <div class="stack deciding">
+        for wording in @gathered.recommended {
+          <RecommendedCard record={record} wording={wording} on.adopt={adopt(wording.change)}/>
+        }
+        <RulingForms
+          record={record}
+          paragraph={passage.paragraph}
+          request_ids={@waiting.filter(id => @ticked.has(id))}
+          names={margin.memories.map(it => it.name)}
+          proposal={edit @proposal}
+          on.saved={if @waiting.all(id => value.has(id)) { on.close() }}
+        />
+      </div>
+    </div>
+  </dialog.AlertDialog>
+}
+
+pub view RulingBadge(ruling: Ruling?) {
+  match ruling {
+    some(:taken_up(_)) => <span class="badge success end">"Taken up"</span>
+    some(:declined(_)) => <span class="badge end">"Declined"</span>
+    none => {}
+  }
+}
+
+view MemoryCard(record: Record, memory: Memory, is_ticked: Bool, on.tick: Bool, on.adopt) {
+  live decision = calls.deciding_on(memory)
+
+  <div class="memory-card">
+    <div class="row">
+      if memory.ruling is none {
+        <label>
+          <input type="checkbox" checked={is_ticked} on.change={on.tick(checked)}/>
+          <strong>{memory.name}</strong>
+        </label>
+        <BasisBadge basis={memory.basis}/>
+        <button class="link end" aria-label="Use {memory.name}’s wording" on.click={on.adopt()}>
+          "Use this wording"
+        </button>
+      } else {
+        <strong>{memory.name}</strong>
+        <BasisBadge basis={memory.basis}/>
+        <RulingBadge ruling={memory.ruling}/>
+        <button
+          class="link"
+          aria-label="Reopen {memory.name}’s request"
+          on.click={await Server.settling.reopen(record.id, @decision.seen)}
+        >
+          "Reopen"
+        </button>
+      }
+    </div>
+    <ShortRedline quote={quote(record.draft, memory.change)}/>
+    if not memory.explanation.is_blank() { <p class="remark">{memory.explanation}</p> }
+    if memory.ruling is some(:declined(reason)) {
+      <p class="remark"><b>"Your reason: "</b>{reason}</p>
+    }
+  </div>
+}
+
+view RecommendedCard(record: Record, wording: Recommended, on.adopt) {
+  live decision = calls.deciding_on(wording)
+
+  <div class="recommended">
+    <p class="eyebrow">"You recommend"</p>
+    <Redline quote={quote(record.draft, wording.change)}/>
+    <div class="row">
+      <span class="remark">"Answers {wording.request_count.with_noun("request", "requests")}"</span>
+      <button class="link end" on.click={on.adopt()}>"Use again"</button>
+      <button class="link" on.click={await Server.settling.take_back(record.id, @decision.seen)}>
+        "Take back"
+      </button>
+    </div>
+  </div>
+}
+
+view Notes(meeting_id: Text, passage: Passage, notes: [Jotting]) {
+  for note in notes {
+    <div class="note">
+      <p class="jotting">{note.text}</p>
+      <button
+        class="ghost icon small"
+        aria-label="Delete the note"
+        on.click={await Server.settling.remove_note(meeting_id, note.id)}
+      >
+        <Icon name={icons.trash_2}/>
+      </button>
+    </div>
+  }
+  <form
+    class="row"
+    key={passage}
+    on.submit={
+      await Server.settling.add_note(meeting_id, passage, form)
+      form.reset()
+    }
+  >
+    <div>
+      <input
+        name="text"
+        aria-label="Private note"
+        placeholder="A private note, which no resident sees"
+        required
+      />
+    </div>
+    <button>"Add note"</button>
+  </form>
+}
