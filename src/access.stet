@@ -3,9 +3,10 @@
 import calls
 import server/backend { Staff, User }
 import server/private_rows { Private }
-import ./correction { Request }
+import ../share/amending { Change }
+import ./correction { Request, Ruling }
 import ./meeting { Meeting }
-import ./state { State }
+import ./state { Key, State }
 
 // The owner of the rows that no resident may see. No account has this id.
 const clerks_office = "the clerk's office"
@@ -33,6 +34,25 @@ pub fn published(db: State, id: Str) -> Meeting {
   db.meetings.get(id) else fail calls.not_found("There are no published minutes at this address.")
 }
 
+// Requests and rulings can only change during the review.
+pub fn in_review(db: State, id: Str) -> Meeting {
+  meeting = published(db, id)
+  match meeting.stage {
+    :in_review => meeting
+    :issued(_) =>
+      fail calls.invalid("The amendment sheet for these minutes has already been issued.")
+  }
+}
+
+// Returns a meeting whose sheet is out, and the changes on that.
+pub fn issued(db: State, id: Str) -> (Meeting, List<Change>) {
+  meeting = published(db, id)
+  match meeting.stage {
+    :in_review => fail calls.invalid("No amendment sheet is out for these minutes.")
+    :issued(changes) => (meeting, changes)
+  }
+}
+
 // Someone else's request gets the same answer as one that doesn't exist.
 pub fn own_request(db: State, user: User, meeting_id: Str, id: Str) -> Request {
   if db.requests.get((meeting_id, id)) is some(stored) and own(user, stored) is some(request) {
@@ -53,4 +73,11 @@ pub fn own_requests(db: State, user: User, meeting_id: Str) -> List<(Text, Reque
 pub fn meetings_asked_about(db: State, user: User) -> List<Text> {
   keys = db.requests.all_with_key(it => it.sender, user.id).keys()
   Set.of(keys.map(key => key.0)).keys()
+}
+
+// A resident learns of a ruling only once the sheet has been issued.
+pub fn own_ruling(db: State, user: User, meeting: Meeting, key: Key) -> Ruling? {
+  if meeting.stage is :in_review { return none }
+  stored = try db.decisions.get(key)
+  own(user, stored)?.ruling
 }

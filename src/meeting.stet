@@ -1,6 +1,8 @@
 // The public record of one meeting.
 import time { Date }
+import ../share/amending { Change }
 import ../share/paragraphs { Paragraph }
+import ../share/sheet { Sheet }
 
 pub type Name = Text
   where not it.is_blank() and it.char_count() <= 100, "Enter a name of up to 100 characters."
@@ -18,4 +20,30 @@ pub type MinutesText = Text
 pub data Manuscript { occasion: Occasion, timetable: Timetable, text: MinutesText }
 pub data SavedManuscript { manuscript: Manuscript, saved_at: Moment }
 
-pub data Meeting { occasion: Occasion, timetable: Timetable, draft: List<Paragraph> }
+// An issued sheet's changes are in the order that they're numbered.
+pub type Stage = in_review | issued(List<Change>)
+
+pub data Meeting {
+  occasion: Occasion,
+  timetable: Timetable,
+  draft: List<Paragraph>,
+  stage: Stage = :in_review,
+  editions: Int = 0,  // how many sheets have been issued
+}
+
+pub fn Meeting.sheet(self) -> Sheet? {
+  match @stage {
+    :in_review => none
+    :issued(changes) => Sheet(@draft, changes, @editions)
+  }
+}
+
+// This is the stage as the public sees it, in which a review is open until its last day has passed.
+pub type Phase = open | with_the_clerk | issued
+
+pub fn Meeting.phase(self, today: Date) -> Phase {
+  match @stage {
+    :in_review => if today <= @timetable.closes_on { :open } else { :with_the_clerk }
+    :issued(_) => :issued
+  }
+}

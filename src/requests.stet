@@ -5,14 +5,17 @@ import server/private_rows { Private }
 import ../share/basis { Basis }
 import ../share/paragraphs { Passage }
 import ../share/quoting { Quote, quote }
+import ../share/sheet { Amendment }
 import ./access
 import ./calendar
-import ./correction { Explanation, Request, Wording, checked_change }
+import ./correction { Explanation, Request, Ruling, Wording, checked_change }
 import ./meeting { Meeting, Occasion }
 import ./state { State }
 
 // This keeps one person from burying everyone else's requests.
 const most_for_one_meeting = 25
+
+pub type Standing = waiting | on_the_sheet(Amendment) | declined(Text)
 
 pub data OwnRequest {
   key id: Text,
@@ -21,6 +24,7 @@ pub data OwnRequest {
   quote: Quote,
   basis: Basis,
   explanation: Text,
+  standing: Standing,
 }
 
 pub data MeetingRequests { key meeting_id: Text, occasion: Occasion, requests: List<OwnRequest> }
@@ -43,6 +47,7 @@ export query mine_on(user: User?, db: State, meeting_id: Text) -> List<OwnReques
 }
 
 fn described(db: State, user: User, meeting_id: Str, meeting: Meeting) -> List<OwnRequest> {
+  amendments = meeting.sheet()?.amendments else []
   requests = access.own_requests(db, user, meeting_id).map(((id, request)) => OwnRequest {
     id,
     meeting_id,
@@ -50,9 +55,22 @@ fn described(db: State, user: User, meeting_id: Str, meeting: Meeting) -> List<O
     quote: quote(meeting.draft, request.change),
     basis: request.basis,
     explanation: request.explanation,
+    standing: standing_of(access.own_ruling(db, user, meeting, (meeting_id, id)), amendments),
   })
 
   requests.sorted_by(it => it.passage)
+}
+
+fn standing_of(ruling: Ruling?, amendments: [Amendment]) -> Standing {
+  match ruling {
+    none => :waiting
+    some(:declined(reason)) => :declined(reason)
+    some(:taken_up(change)) => {
+      amendment = amendments.first_where(it => it.change == change)
+        else panic("taking a wording back reopens the requests that it answered")
+      :on_the_sheet(amendment)
+    }
+  }
 }
 
 export mutation send(
@@ -65,8 +83,8 @@ export mutation send(
   basis: Basis,
   explanation: Explanation,
 ) {
-  meeting = access.published(db, meeting_id)
-  if meeting.timetable.closes_on < calendar.today(tx.now) {
+  meeting = access.in_review(db, meeting_id)
+  if meeting.phase(calendar.today(tx.now)) is not :open {
     fail calls.invalid("The last day for requests on these minutes has passed.")
   }
 
@@ -88,6 +106,7 @@ export mutation send(
 
 export mutation withdraw(user: User, edit db: State, meeting_id: Text, id: Text) {
   _ = access.own_request(db, user, meeting_id, id)
+  _ = access.in_review(db, meeting_id)
   db.requests.remove((meeting_id, id))
   db.decisions.remove((meeting_id, id))
 }

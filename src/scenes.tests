@@ -2,15 +2,18 @@
 import calls { ExportCall, Seen }
 import test_tabs { css }
 import time { Date }
-import server/scenarios { TestClient }
+import server/scenarios { TestClient, anonymous }
 import ../share/basis { Basis }
 import ../share/paragraphs { Passage }
+import ../share/sheet { Sheet }
 import ./account { joined, signed_in }
 import ./drafting
 import ./meeting { Manuscript, Occasion, Timetable }
+import ./minutes { Record }
 import ./requests
 import ./review { Margin }
 import ./settling
+import ./sheets
 
 pub fn march(day: Int) -> Date { Date.of(2027, 3, day) else panic("March has that day") }
 
@@ -62,6 +65,18 @@ pub fn disputing_town() -> Town {
   Town { id, clerk, ann, bo, cy }
 }
 
+// The clerk has taken up all three. Ann's will be amendment 1, Bo's its rival 2, and Cy's 3, which
+// the clerk has reworded.
+pub fn settled_town() -> Town {
+  town = disputing_town()
+  town.recommend(["cy"], fence, "stout gate.")
+  town.recommend(["bo"], six_geese, "Two swans")
+  town.recommend(["ann"], six, "Nine")
+  town
+}
+
+pub fn Town.record(self) -> Record { anonymous().send(Server.minutes.record(@id)) }
+pub fn Town.sheet(self) -> Sheet { @record().sheet else panic("the scene has issued it") }
 pub fn Town.margin(self) -> Margin { @clerk.send(Server.review.margin(@id)) }
 
 pub fn Town.requests_of(self, names: [Str]) -> List<Text> {
@@ -76,3 +91,9 @@ pub fn Town.recommend(self, names: [Str], passage: Passage, wording: Str) {
 pub fn Town.decline(self, names: [Str], reason: Str) {
   @clerk.send(Server.settling.decline(@id, @requests_of(names), reason))
 }
+
+pub fn Town.issuing(self) -> ExportCall<()> {
+  Server.sheets.issue(@id, Seen.of(@clerk.send(Server.sheets.preview(@id)).sheet))
+}
+
+pub fn Town.issue(self) { @clerk.send(@issuing()) }

@@ -20,7 +20,7 @@ export mutation recommend(
   passage: Passage,
   wording: Wording,
 ) {
-  change = checked_change(access.published(db, meeting_id).draft, passage, wording)
+  change = checked_change(access.in_review(db, meeting_id).draft, passage, wording)
   if not review.recommended(db, clerk, meeting_id).any(it => it.change == change) {
     db.recommendations.insert((meeting_id, tx.new_id()), access.for_the_clerk(Recommendation {
       change,
@@ -38,7 +38,7 @@ export mutation decline(
   request_ids: List<Text>,
   reason: Reason,
 ) {
-  _ = access.published(db, meeting_id)
+  _ = access.in_review(db, meeting_id)
   if request_ids.is_empty() {
     fail calls.invalid("Tick the requests that you're declining.")
   }
@@ -63,7 +63,7 @@ fn rule_on(edit db: State, clerk: Staff, key: Key, ruling: Ruling) {
 
 // This undoes the ruling on one request. A wording that answered it stays recommended.
 export mutation reopen(clerk: Staff, edit db: State, meeting_id: Text, seen: Seen<Memory>) {
-  _ = access.published(db, meeting_id)
+  _ = access.in_review(db, meeting_id)
   key: Key = (meeting_id, seen.value.id)
   saved =
     review.memory(db, clerk, key) else fail calls.not_found("That request has been withdrawn.")
@@ -73,7 +73,7 @@ export mutation reopen(clerk: Staff, edit db: State, meeting_id: Text, seen: See
 
 // This also reopens the requests that the wording answered.
 export mutation take_back(clerk: Staff, edit db: State, meeting_id: Text, seen: Seen<Recommended>) {
-  _ = access.published(db, meeting_id)
+  _ = access.in_review(db, meeting_id)
   all_recommended = review.recommended(db, clerk, meeting_id)
   saved = all_recommended.first_where(it => it.id == seen.value.id)
     else fail calls.not_found("That wording has already been taken back.")

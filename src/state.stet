@@ -97,5 +97,28 @@ pub State is saved_state.Stored {
       only_own_requests,
     )
     proved require kept_own_requests
+
+    only_in_review = requests.all_changes(
+      before.requests,
+      (key, _, _) => not before.is_past_review(key.0),
+    ) and decisions.all_changes(before.decisions, (key, _, _) => not before.is_past_review(key.0))
+    kept_review =
+      tx.keeps_rule("requests and rulings change only during the review", only_in_review)
+    proved require kept_review
+
+    all_answered = meetings.all_changes(before.meetings, (id, _, _) => {
+      before.is_past_review(id) or not after.is_past_review(id) or after.count_unsettled(id) == 0
+    })
+
+    kept_answers = tx.keeps_rule("no sheet is issued while a request is unanswered", all_answered)
+    proved require kept_answers
   }
+}
+
+fn State.is_past_review(self, meeting_id: Str) -> Bool {
+  @meetings.get(meeting_id) is some(meeting) and meeting.stage is not :in_review
+}
+
+pub fn State.count_unsettled(self, meeting_id: Str) -> Int {
+  @requests.all().under(meeting_id).keys().count(key => not @decisions.has(key))
 }

@@ -102,3 +102,18 @@ test "only its sender sends or withdraws a request, and nobody rewords one" {
   expect may == is_allowed(before, user, db => db.requests.remove(anns_key))
   expect not is_allowed(before, user, db => db.requests.put(anns_key, request_by(user, "Ten")))
 }
+
+fn issued(changes: List<Change>) -> Meeting { Meeting { ..published(), stage: :issued(changes) } }
+
+test "requests and rulings change only during the review" {
+  var before = answered()
+  before.meetings.put("march", issued([]))
+  expect not is_allowed(before, "bo", db => db.requests.put(("march", "2"), request_by("bo", "")))
+  expect not is_allowed(before, "ann", db => db.requests.remove(anns_key))
+  expect not is_allowed(before, "clerk", db => db.decisions.remove(anns_key))
+}
+
+test "no sheet is issued while a request is unanswered" {
+  expect is_allowed(answered(), "clerk", db => db.meetings.put("march", issued([])))
+  expect not is_allowed(asked(), "clerk", db => db.meetings.put("march", issued([])))
+}
