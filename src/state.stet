@@ -120,5 +120,9 @@ fn State.is_past_review(self, meeting_id: Str) -> Bool {
 }
 
 pub fn State.count_unsettled(self, meeting_id: Str) -> Int {
+  claim (result == 0) == every key: Key {
+    if key.0 == meeting_id and @requests.row(key) is not none { @decisions.row(key) is not none }
+  }
+
   @requests.all().under(meeting_id).keys().count(key => not @decisions.has(key))
 }

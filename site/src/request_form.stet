@@ -14,6 +14,7 @@ pub view RequestForm(meeting_id: Text, draft: [Paragraph], passage: Passage, on.
 
   // A click outside doesn't close this, since that would lose what was typed.
   <dialog.AlertDialog aria-label="Your correction" class="request-dialog" on.close={on.close()}>
+    // allow(unchecked-edit): It starts from the draft's words, but only ever adds a request.
     <form
       key={passage}
       on.submit={

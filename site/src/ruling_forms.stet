@@ -69,6 +69,7 @@ view RecommendForm(
   live wording = @proposal.typed else @proposal.passage?.words(record.draft)?.join(" ") else ""
   live named = named_in(@proposal.typed else "", names)
 
+  // allow(unchecked-edit): It starts from saved words, but only ever adds a recommendation.
   <form
     key={paragraph}
     on.submit={

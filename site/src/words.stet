@@ -64,6 +64,7 @@ pub view Words(
         </span>
       }
       <span
+        role="presentation"
         class="word"
         class.marked={@marks.any(it => it.has(at, i))}
         class.chosen={@chosen?.has(at, i) == true}
