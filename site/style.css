@@ -20,6 +20,8 @@
 
 .eyebrow { margin: 0; color: var(--muted-foreground); font-size: 0.72rem; font-weight: 600; letter-spacing: 0.1em; text-transform: uppercase }
 .remark { margin: 0; color: var(--muted-foreground); font-size: 0.875rem; white-space: pre-line; overflow-wrap: anywhere }
+.toolbar { display: flex; flex-wrap: wrap; align-items: center; gap: 0.5rem 1rem }
+.toolbar > p { flex: 1 1 16rem; margin: 0; color: var(--muted-foreground) }
 .cards { display: grid; grid-template-columns: repeat(auto-fill, minmax(min(100%, 24rem), 1fr)); gap: 1rem }
 .cards > .card { --gap: 0.6rem; background: var(--paper) }
 
@@ -44,7 +46,7 @@ textarea.wording { font: 1.1rem/1.45 var(--font-book) }
 .jotting::before { content: "✎ " / "Note: "; font-style: normal }
 
 @media print {
-  .screen-only { display: none }
+  .screen-only, .toolbar { display: none }
 }
 
 .sign-in-dialog { width: 24rem; padding: 0; border: 0 }

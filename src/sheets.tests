@@ -1,9 +1,11 @@
 import tasks
-import server/scenarios { anonymous }
+import test_tabs { css, open_tab }
+import server/scenarios { anonymous, becomes_true }
+import ../share/paragraphs { Passage }
 import ./main { play }
 import ./minutes
 import ./requests
-import ./scenes { asking, chased, disputing_town, fence, settled_town, six }
+import ./scenes { asking, chased, disputing_town, fence, settled_town, six, word }
 import ./settling
 
 with scenarios
@@ -67,5 +69,69 @@ test "when a request races the sheet, exactly one of them goes through" {
     racers = [(copy town.clerk, town.issuing()), (copy town.cy, asking(town.id, chased, "met"))]
     replies = simulate(only: [], () => tasks.map_index(2, i => racers[i].0.post_call(racers[i].1)))
     expect replies.map(reply => reply.status()).sorted() == [200, 400]
+  })
+}
+
+// ## Through the page
+
+test "a councillor reads the item, the words to strike and the words to insert" with test_tabs {
+  play(() => {
+    town = settled_town()
+    town.recommend([], Passage { paragraph: 3, start: 6, end: 7 }, "")
+    town.issue()
+    tab = open_tab("/minutes/{town.id}/sheet")
+    expect tab.texts(css(".amendment h3")) == [
+      "1 Item 2.1: The geese",
+      "2 Item 2.1: The geese",
+      "3 Item 2.1: The geese",
+      "4 Item 2.2: The geese",
+    ]
+    expect tab.texts(css(".strike"))
+      == ["“Six”", "“Six geese”", "“the” (2nd appearance)", "“fence.”"]
+    expect tab.texts(css(".insert")) == ["“Nine”", "“Two swans”", "nothing", "“stout gate.”"]
+    expect tab.texts(css(".rivals"))
+      == [2, 1].map(rival => "Cannot carry with amendment {rival}, as they touch the same words.")
+  })
+}
+
+test "the clerk issues the sheet, a resident gets their answer, and she recalls it" with test_tabs {
+  play(() => {
+    town = disputing_town()
+    town.decline(["ann", "bo"], "The tape says six.")
+    (tab, bo) = (town.clerk.open_tab("/minutes/{town.id}/issue"), town.bo.open_tab("/requests"))
+    expect tab.is_disabled("Issue the sheet")
+      and tab.has_text(css(".toolbar"), "Settle 1 more request ")
+    town.recommend(["cy"], fence, "gate.")
+    tab.reload()
+    expect bo.texts(css(".card .badge")) == ["With the clerk"]
+
+    tab.click("Issue the sheet")
+    expect tab.has_text(css("dialog"), "until Tuesday 2 March, and this ends them early.")
+    tab.click("Issue it")
+    expect becomes_true(
+      5s,
+      () => bo.texts(css(".answer > *")) == ["Declined", "The tape says six."],
+    )
+
+    tab.click("Recall the sheet")
+    tab.click("Recall it")
+    tab.click("Preview the sheet")
+    expect tab.has_text(css(".preamble"), "Edition 2, which replaces any earlier sheet.")
+  })
+}
+
+test "a resident sees how the clerk reworded their request, and can't choose more words"
+    with test_tabs {
+  play(() => {
+    town = settled_town()
+    town.issue()
+    tab = town.cy.open_tab("/minutes/{town.id}")
+    expect tab.texts(css(".answer > *")) == [
+      "Going to a vote",
+      "The clerk recommended this wording as amendment 3.",
+      "fence. stout gate.",
+    ]
+    tab.click(word("vicar"))
+    expect not tab.is_visible("Propose a correction")
   })
 }

@@ -12,6 +12,7 @@ import ./own_requests
 import ./people_screen
 import ./reset_screens
 import ./review_screen
+import ./sheet_screens
 import ./sign_in { SignInForm }
 
 // The page's settings, which an ordinary app leaves as they are.

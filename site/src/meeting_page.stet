@@ -2,6 +2,7 @@
 import icons { Icon }
 import router
 import ../../src/account
+import ../../src/meeting { Phase }
 import ../../src/minutes
 import ./dates { long_date }
 import ./layout { WidePage }
@@ -10,7 +11,6 @@ pub view MeetingPage(id: Text, children: view()) at "/minutes/{id}" in WidePage 
   live summary = await Server.minutes.summary(id)
   live viewer = await Server.account.viewer()
   live name = "{@summary.occasion.body}, {long_date(@summary.occasion.held_on)}"
-  live section = Text(router.segments().get(2) else "")
 
   <title>{@name}</title>
   <header class="screen-only">
@@ -20,14 +20,37 @@ pub view MeetingPage(id: Text, children: view()) at "/minutes/{id}" in WidePage 
     </button>
   </header>
   <nav class="papers" aria-label="This meeting’s papers">
-    <a href="/minutes/{id}" aria-current={if @section == "" { "page" }}>
-      "Draft minutes"
-    </a>
-    if @viewer?.is_clerk == true {
-      <a href="/minutes/{id}/review" aria-current={if @section == "review" { "page" }}>
-        <Icon name={icons.lock}/>"Review"
-      </a>
+    for section in sections(@summary.phase, is_clerk: @viewer?.is_clerk == true) {
+      <SectionLink id={id} section={section}/>
     }
   </nav>
   children()
+}
+
+table Section | title: Str        | is_private: Bool {
+  draft       | "Draft minutes"   | false
+  review      | "Review"          | true
+  issue       | "Amendment sheet" | true
+  sheet       | "Amendment sheet" | false
+}
+
+table sections(phase: Phase, is_clerk: Bool) -> List<Section> {
+  :open or :with_the_clerk | true  => [:draft, :review, :issue]
+  :issued                  | true  => [:draft, :review, :sheet]
+  _                        | false => [:draft, :sheet]
+}
+
+view SectionLink(id: Text, section: Section) {
+  live address: Href = if section is :draft {
+    "/minutes/{id}"
+  } else {
+    "/minutes/{id}/{section.name}"
+  }
+
+  live is_current = (router.segments().get(2) else "draft") == section.name
+
+  <a href={@address} aria-current={if @is_current { "page" }}>
+    if section.is_private { <Icon name={icons.lock}/> }
+    {section.title}
+  </a>
 }

@@ -1,6 +1,7 @@
 // The published draft, where anyone may read it and a resident chooses the words to correct.
 import ../../share/paragraphs { Passage }
 import ../../src/account
+import ../../src/meeting { Phase }
 import ../../src/minutes
 import ../../src/requests
 import ./book { Annotated, Entry, Paper }
@@ -14,6 +15,7 @@ view MinutesScreen(id: Text) at "/minutes/{id}" in MeetingPage {
   live record = await Server.minutes.record(id)
   live mine = await Server.requests.mine_on(id)
   live viewer = await Server.account.viewer()
+  live summary = await Server.minutes.summary(id)
   var chosen: Passage? = none
   var asking_about: Passage? = none
 
@@ -21,6 +23,7 @@ view MinutesScreen(id: Text) at "/minutes/{id}" in MeetingPage {
     if @viewer is none { offer_sign_in() } else { @asking_about = @chosen }
   }
 
+  <div class="toolbar"><p>{advice(@summary.phase)}</p></div>
   <Paper kind="Draft minutes" occasion={@record.occasion} has_margin={not @mine.is_empty()}>
     for at, paragraph in @record.draft key at {
       here = @mine.filter(request => request.passage.paragraph == at)
@@ -30,6 +33,7 @@ view MinutesScreen(id: Text) at "/minutes/{id}" in MeetingPage {
             paragraph={paragraph}
             at={at}
             marked={here.map(it => it.passage)}
+            can_choose={@summary.phase is :open}
             chosen={edit @chosen}
             on.confirm={propose()}
           />
@@ -57,4 +61,10 @@ view MinutesScreen(id: Text) at "/minutes/{id}" in MeetingPage {
       if @viewer is none { "Sign in to correct this" } else { "Propose a correction" }
     </button>
   </ChoiceBar>
+}
+
+table advice(phase: Phase) -> Str {
+  :open           => "Is something wrong? Drag across the words, or tap the first and the last. Shift and the arrow keys work too."
+  :with_the_clerk => "The last day for requests has passed. The clerk is considering those she has."
+  :issued         => "The amendment sheet is out, so no more requests are being taken."
 }

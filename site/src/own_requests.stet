@@ -47,6 +47,32 @@ pub view MarginRequest(request: OwnRequest) {
 }
 
 view Standing(request: OwnRequest) {
+  match request.standing {
+    :waiting => <Waiting request={request}/>
+    :declined(reason) => {
+      <div class="answer">
+        <span class="badge">"Declined"</span>
+        <p>{reason}</p>
+      </div>
+    }
+    :on_the_sheet(amendment) => {
+      <div class="answer">
+        <span class="badge primary">"Going to a vote"</span>
+        <p>
+          if amendment.quote == request.quote {
+            "The clerk recommended your wording as "
+          } else {
+            "The clerk recommended this wording as "
+          }
+          <a href="/minutes/{request.meeting_id}/sheet">"amendment {amendment.number}"</a>"."
+        </p>
+        if amendment.quote != request.quote { <ShortRedline quote={amendment.quote}/> }
+      </div>
+    }
+  }
+}
+
+view Waiting(request: OwnRequest) {
   fn withdraw() {
     if await dialog.confirm("Withdraw this request?", accept: "Withdraw it", is_destructive: true) {
       await Server.requests.withdraw(request.meeting_id, request.id)

@@ -15,6 +15,7 @@ view ReviewScreen(id: Text) at "/minutes/{id}/review" in MeetingPage {
   live papers = await Server.review.margin(id)
   live marked = passages_in(@papers)
   live disputes = disputed_sentences(@record.draft, @marked)
+  live is_in_review = @record.sheet is none
   var chosen: Passage? = none
   var settling: Passage? = none
 
@@ -23,7 +24,14 @@ view ReviewScreen(id: Text) at "/minutes/{id}/review" in MeetingPage {
     @chosen = none
   }
 
-  <Progress margin={@papers}/>
+  <div class="toolbar">
+    <Progress margin={@papers}/>
+    if @is_in_review {
+      <a class="button" href="/minutes/{id}/issue">"Preview the sheet"</a>
+    } else {
+      <span class="muted">"These rulings went out with the sheet."</span>
+    }
+  </div>
   <Paper kind="The clerk’s copy" occasion={@record.occasion} has_margin>
     for at, paragraph in @record.draft key at {
       here = @disputes.filter(it => it.paragraph == at)
@@ -33,6 +41,7 @@ view ReviewScreen(id: Text) at "/minutes/{id}/review" in MeetingPage {
             paragraph={paragraph}
             at={at}
             marked={@marked}
+            can_choose={@is_in_review}
             chosen={edit @chosen}
             on.confirm={settle(@chosen)}
           />

@@ -46,19 +46,21 @@ pub view SettleDialog(record: Record, margin: Margin, passage: Passage, on.close
         }
         <Notes meeting_id={record.id} passage={passage} notes={@gathered.notes}/>
       </div>
-      <div class="stack deciding">
-        for wording in @gathered.recommended {
-          <RecommendedCard record={record} wording={wording} on.adopt={adopt(wording.change)}/>
-        }
-        <RulingForms
-          record={record}
-          paragraph={passage.paragraph}
-          request_ids={@waiting.filter(id => @ticked.has(id))}
-          names={margin.memories.map(it => it.name)}
-          proposal={edit @proposal}
-          on.saved={if @waiting.all(id => value.has(id)) { on.close() }}
-        />
-      </div>
+      if record.sheet is none {
+        <div class="stack deciding">
+          for wording in @gathered.recommended {
+            <RecommendedCard record={record} wording={wording} on.adopt={adopt(wording.change)}/>
+          }
+          <RulingForms
+            record={record}
+            paragraph={passage.paragraph}
+            request_ids={@waiting.filter(id => @ticked.has(id))}
+            names={margin.memories.map(it => it.name)}
+            proposal={edit @proposal}
+            on.saved={if @waiting.all(id => value.has(id)) { on.close() }}
+          />
+        </div>
+      }
     </div>
   </dialog.AlertDialog>
 }
@@ -89,13 +91,15 @@ view MemoryCard(record: Record, memory: Memory, is_ticked: Bool, on.tick: Bool, 
         <strong>{memory.name}</strong>
         <BasisBadge basis={memory.basis}/>
         <RulingBadge ruling={memory.ruling}/>
-        <button
-          class="link"
-          aria-label="Reopen {memory.name}’s request"
-          on.click={await Server.settling.reopen(record.id, @decision.seen)}
-        >
-          "Reopen"
-        </button>
+        if record.sheet is none {
+          <button
+            class="link"
+            aria-label="Reopen {memory.name}’s request"
+            on.click={await Server.settling.reopen(record.id, @decision.seen)}
+          >
+            "Reopen"
+          </button>
+        }
       }
     </div>
     <ShortRedline quote={quote(record.draft, memory.change)}/>

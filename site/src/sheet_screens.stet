@@ -1,0 +1,81 @@
+// The amendment sheet as the public reads it, and as the clerk checks it beforehand.
+import calls
+import router
+import widgets/dialog
+import widgets/toasts
+import ../../share/sheet { Sheet }
+import ../../src/account
+import ../../src/minutes
+import ../../src/sheets
+import ./dates { weekday_date }
+import ./meeting_page { MeetingPage }
+import ./sheet_paper { SheetPaper }
+
+view SheetScreen(id: Text) at "/minutes/{id}/sheet" in MeetingPage {
+  live record = await Server.minutes.record(id)
+  live viewer = await Server.account.viewer()
+
+  if @record.sheet is some(sheet) {
+    if @viewer?.is_clerk == true { <Recall meeting_id={id} sheet={sheet}/> }
+    <SheetPaper record={@record} sheet={sheet}/>
+  } else {
+    <p class="empty">
+      "The clerk will issue the amendment sheet for the vote on {weekday_date(@record.timetable.vote_on)}."
+    </p>
+  }
+}
+
+view Recall(meeting_id: Text, sheet: Sheet) {
+  live decision = calls.deciding_on(sheet)
+
+  fn recall() {
+    detail = "The sheet and residents’ answers will be hidden until you issue the next edition."
+    if await dialog.confirm("Recall this sheet?", detail: detail, accept: "Recall it") {
+      await Server.sheets.recall(meeting_id, @decision.seen)
+      router.push("/minutes/{meeting_id}/review")
+    }
+  }
+
+  <div class="toolbar">
+    <p>"This sheet is public. To change it, recall it and issue a new edition."</p>
+    <button on.click={await recall()}>"Recall the sheet"</button>
+  </div>
+}
+
+view IssueScreen(id: Text) at "/minutes/{id}/issue" in MeetingPage {
+  live record = await Server.minutes.record(id)
+  live summary = await Server.minutes.summary(id)
+  live preview = await Server.sheets.preview(id)
+  live decision = calls.deciding_on(@preview.sheet)
+
+  fn issue() {
+    var detail = "It becomes public, and each resident can read your answer to their own request."
+    if @summary.phase is :open {
+      detail += " Requests were to be taken until {weekday_date(@record.timetable.closes_on)}, and this ends them early."
+    }
+
+    if await dialog.confirm("Issue this sheet?", detail: detail, accept: "Issue it") {
+      await Server.sheets.issue(id, @decision.seen)
+      toasts.show("The sheet is issued.", kind: :success)
+      router.push("/minutes/{id}/sheet")
+    }
+  }
+
+  if @record.sheet is not none {
+    <p class="empty"><a href="/minutes/{id}/sheet">"The sheet has been issued."</a></p>
+    return
+  }
+  <div class="toolbar">
+    if @preview.unsettled > 0 {
+      <p>
+        "This is a private preview. Settle {@preview.unsettled.with_noun("more request", "more requests")} before you issue it."
+      </p>
+    } else {
+      <p>"This is a private preview, and it’s ready to issue."</p>
+    }
+    <button class="primary" disabled={@preview.unsettled > 0} on.click={await issue()}>
+      "Issue the sheet"
+    </button>
+  </div>
+  <SheetPaper record={@record} sheet={@preview.sheet}/>
+}
