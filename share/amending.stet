@@ -4,19 +4,6 @@ import ./paragraphs { Paragraph, Passage }
 // Strike the passage, and insert these words in its place.
 pub data Change { passage: Passage, insert: List<Text> }
 
-// Returns the positions of two changes that touch the same words, if there are any.
-pub fn find_clash(changes: [Change]) -> (Size, Size)? {
-  claim (result is none) == are_apart(changes)
-
-  for later, change in changes {
-    if changes[..later].find_where(it => it.passage.touches(change.passage)) is some(earlier) {
-      return (earlier, later)
-    }
-  }
-
-  none
-}
-
 pub spec fn are_apart(changes: [Change]) -> Bool {
   every later in 0..changes.size {
     every earlier in 0..later { not changes[earlier].passage.touches(changes[later].passage) }

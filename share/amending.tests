@@ -26,12 +26,6 @@ test "words can be struck at either end, or all together" {
   expect amended([change(1, 0, 10, "")])[1] == ""
 }
 
-test "changes clash if they share a word, and not if they're only neighbours" {
-  expect find_clash([change(1, 0, 3, "x"), change(1, 3, 5, "y"), change(0, 0, 3, "z")]) is none
-  expect find_clash([change(1, 0, 3, "x"), change(0, 0, 1, "y"), change(1, 2, 5, "z")]) == (0, 2)
-  expect find_clash([change(1, 0, 9, "x"), change(1, 4, 5, "y")]) == (0, 1)
-}
-
 test "amending matches cutting and pasting from the end" (cuts: List<(Bool, u8, u8, u8)>) {
   var changes = List<Change>()
   for (is_first, from, length, new_words) in cuts {
@@ -39,8 +33,8 @@ test "amending matches cutting and pasting from the end" (cuts: List<(Bool, u8, 
     size = draft()[paragraph].words.size
     start = Int(from) % size
     end = min(size, start + 1 + Int(length) % 4)
-    changes.push(change(paragraph, start, end, "w{from} ".repeat(Int(new_words) % 4)))
-    if find_clash(changes) is not none { _ = changes.pop() }
+    next = change(paragraph, start, end, "w{from} ".repeat(Int(new_words) % 4))
+    if not changes.any(it => it.passage.touches(next.passage)) { changes.push(next) }
   }
 
   var pasted = draft()

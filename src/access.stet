@@ -34,11 +34,14 @@ pub fn published(db: State, id: Str) -> Meeting {
   db.meetings.get(id) else fail calls.not_found("There are no published minutes at this address.")
 }
 
+const closed = "These minutes have been approved, and are closed to change."
+
 // Requests and rulings can only change during the review.
 pub fn in_review(db: State, id: Str) -> Meeting {
   meeting = published(db, id)
   match meeting.stage {
     :in_review => meeting
+    :approved(_) => fail calls.invalid(closed)
     :issued(_) =>
       fail calls.invalid("The amendment sheet for these minutes has already been issued.")
   }
@@ -50,6 +53,7 @@ pub fn issued(db: State, id: Str) -> (Meeting, List<Change>) {
   match meeting.stage {
     :in_review => fail calls.invalid("No amendment sheet is out for these minutes.")
     :issued(changes) => (meeting, changes)
+    :approved(_) => fail calls.invalid(closed)
   }
 }
 

@@ -1,8 +1,9 @@
 // The public record of one meeting.
 import time { Date }
-import ../share/amending { Change }
+import ../share/amending { Change, amend }
 import ../share/paragraphs { Paragraph }
 import ../share/sheet { Sheet }
+import ../share/votes { Outcome, Vote, carried }
 
 pub type Name = Text
   where not it.is_blank() and it.char_count() <= 100, "Enter a name of up to 100 characters."
@@ -21,7 +22,7 @@ pub data Manuscript { occasion: Occasion, timetable: Timetable, text: MinutesTex
 pub data SavedManuscript { manuscript: Manuscript, saved_at: Moment }
 
 // An issued sheet's changes are in the order that they're numbered.
-pub type Stage = in_review | issued(List<Change>)
+pub type Stage = in_review | issued(List<Change>) | approved(List<Vote>)
 
 pub data Meeting {
   occasion: Occasion,
@@ -35,15 +36,26 @@ pub fn Meeting.sheet(self) -> Sheet? {
   match @stage {
     :in_review => none
     :issued(changes) => Sheet(@draft, changes, @editions)
+    :approved(votes) => Sheet(@draft, votes.map(vote => vote.change), @editions)
   }
 }
 
+// `outcomes` are in the order of the sheet.
+pub data Approval { outcomes: List<Outcome>, text: List<Paragraph> }
+
+// The approved text isn't saved, so it can't come to differ from the draft and the votes.
+pub fn Meeting.approval(self) -> Approval? {
+  :approved(votes) = @stage else return none
+  Approval { outcomes: votes.map(vote => vote.outcome), text: amend(@draft, carried(votes)) }
+}
+
 // This is the stage as the public sees it, in which a review is open until its last day has passed.
-pub type Phase = open | with_the_clerk | issued
+pub type Phase = open | with_the_clerk | issued | approved
 
 pub fn Meeting.phase(self, today: Date) -> Phase {
   match @stage {
     :in_review => if today <= @timetable.closes_on { :open } else { :with_the_clerk }
     :issued(_) => :issued
+    :approved(_) => :approved
   }
 }

@@ -1,10 +1,12 @@
 // What anyone may read. These queries use no table but `meetings`.
 import server/backend { Now, User }
+import ../share/amending { amend }
 import ../share/paragraphs { Paragraph }
 import ../share/sheet { Sheet }
+import ../share/votes { carried }
 import ./access
 import ./calendar
-import ./meeting { Meeting, Occasion, Phase, Timetable }
+import ./meeting { Approval, Meeting, Occasion, Phase, Timetable }
 import ./state { State }
 
 pub data Summary { key id: Text, occasion: Occasion, timetable: Timetable, phase: Phase }
@@ -30,10 +32,20 @@ pub data Record {
   timetable: Timetable,
   draft: List<Paragraph>,
   sheet: Sheet?,
+  approval: Approval?,
 }
 
 export query record(_user: User?, db: State, id: Text) -> Record by anyone {
+  // What the public is sent as approved minutes is the draft plus the amendments that carried.
+  claim if succeeds and db.meetings.row(id) is some(saved) {
+    match saved.stage {
+      :approved(votes) =>
+        result.approval is some(it) and it.text == amend(saved.draft, carried(votes))
+      else => result.approval is none
+    }
+  }
+
   meeting = access.published(db, id)
   Meeting { occasion, timetable, draft, .. } = meeting
-  Record { id, occasion, timetable, draft, sheet: meeting.sheet() }
+  Record { id, occasion, timetable, draft, sheet: meeting.sheet(), approval: meeting.approval() }
 }

@@ -6,6 +6,7 @@ import ../share/basis { Basis }
 import ../share/paragraphs { Passage }
 import ../share/quoting { Quote, quote }
 import ../share/sheet { Amendment }
+import ../share/votes { Outcome }
 import ./access
 import ./calendar
 import ./correction { Explanation, Request, Ruling, Wording, checked_change }
@@ -15,7 +16,7 @@ import ./state { State }
 // This keeps one person from burying everyone else's requests.
 const most_for_one_meeting = 25
 
-pub type Standing = waiting | on_the_sheet(Amendment) | declined(Text)
+pub type Standing = waiting | on_the_sheet(Amendment, Outcome?) | declined(Text)
 
 pub data OwnRequest {
   key id: Text,
@@ -48,6 +49,7 @@ export query mine_on(user: User?, db: State, meeting_id: Text) -> List<OwnReques
 
 fn described(db: State, user: User, meeting_id: Str, meeting: Meeting) -> List<OwnRequest> {
   amendments = meeting.sheet()?.amendments else []
+  outcomes = meeting.approval()?.outcomes else []
   requests = access.own_requests(db, user, meeting_id).map(((id, request)) => OwnRequest {
     id,
     meeting_id,
@@ -55,20 +57,24 @@ fn described(db: State, user: User, meeting_id: Str, meeting: Meeting) -> List<O
     quote: quote(meeting.draft, request.change),
     basis: request.basis,
     explanation: request.explanation,
-    standing: standing_of(access.own_ruling(db, user, meeting, (meeting_id, id)), amendments),
+    standing: standing_of(
+      access.own_ruling(db, user, meeting, (meeting_id, id)),
+      amendments,
+      outcomes,
+    ),
   })
 
   requests.sorted_by(it => it.passage)
 }
 
-fn standing_of(ruling: Ruling?, amendments: [Amendment]) -> Standing {
+fn standing_of(ruling: Ruling?, amendments: [Amendment], outcomes: [Outcome]) -> Standing {
   match ruling {
     none => :waiting
     some(:declined(reason)) => :declined(reason)
     some(:taken_up(change)) => {
       amendment = amendments.first_where(it => it.change == change)
         else panic("taking a wording back reopens the requests that it answered")
-      :on_the_sheet(amendment)
+      :on_the_sheet(amendment, outcomes.get(amendment.number - 1))
     }
   }
 }

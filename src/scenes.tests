@@ -2,11 +2,13 @@
 import calls { ExportCall, Seen }
 import test_tabs { css }
 import time { Date }
-import server/scenarios { TestClient, anonymous }
+import server/scenarios { TestClient, anonymous, wait }
 import ../share/basis { Basis }
 import ../share/paragraphs { Passage }
 import ../share/sheet { Sheet }
+import ../share/votes { Outcome }
 import ./account { joined, signed_in }
+import ./approval
 import ./drafting
 import ./meeting { Manuscript, Occasion, Timetable }
 import ./minutes { Record }
@@ -75,6 +77,14 @@ pub fn settled_town() -> Town {
   town
 }
 
+// That sheet is out, and it's the day of the vote.
+pub fn voting_town() -> Town {
+  town = settled_town()
+  town.issue()
+  wait(72h)
+  town
+}
+
 pub fn Town.record(self) -> Record { anonymous().send(Server.minutes.record(@id)) }
 pub fn Town.sheet(self) -> Sheet { @record().sheet else panic("the scene has issued it") }
 pub fn Town.margin(self) -> Margin { @clerk.send(Server.review.margin(@id)) }
@@ -97,3 +107,9 @@ pub fn Town.issuing(self) -> ExportCall<()> {
 }
 
 pub fn Town.issue(self) { @clerk.send(@issuing()) }
+
+pub fn Town.approving(self, outcomes: List<Outcome>) -> ExportCall<()> {
+  Server.approval.approve(@id, Seen.of(@sheet()), outcomes)
+}
+
+pub fn Town.approve(self, outcomes: List<Outcome>) { @clerk.send(@approving(outcomes)) }

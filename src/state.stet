@@ -4,6 +4,7 @@ import server/members
 import server/private_rows { Private }
 import server/saved_state
 import server/store
+import ../share/votes { carried_rivals }
 import ./correction { Decision, Note, Recommendation, Request }
 import ./meeting { Meeting, SavedManuscript }
 import ./roles { Role }
@@ -87,6 +88,19 @@ pub State is saved_state.Stored {
     kept_draft = tx.keeps_rule("a published draft is never altered or taken down", draft_stands)
     proved require kept_draft
 
+    stays_closed = meetings.all_old_rows(before.meetings, was => was.stage is not :approved(_))
+    kept_closed = tx.keeps_rule("approved minutes never change", stays_closed)
+    proved require kept_closed
+
+    follows_sheet = meetings.all_changes(before.meetings, (_, old_meeting, new_meeting) => {
+      (some(was), some(now)) = (old_meeting, new_meeting) else return true
+      :approved(votes) = now.stage else return true
+      was.stage is :issued(changes) and votes.map(vote => vote.change) == changes
+    })
+
+    kept_sheet = tx.keeps_rule("the votes are on the sheet as it was issued", follows_sheet)
+    proved require kept_sheet
+
     only_own_requests = requests.all_changes(before.requests, (_, was, now) => match (was, now) {
       (none, some(request)) | (some(request), none) => request.owner == tx.user_id
       else => was == now
@@ -112,6 +126,17 @@ pub State is saved_state.Stored {
 
     kept_answers = tx.keeps_rule("no sheet is issued while a request is unanswered", all_answered)
     proved require kept_answers
+  }
+
+  fn invariants(before: State, after: State, edit checks: saved_state.Checks) {
+    no_rivals_carry = after.meetings.all_new_values(
+      before.meetings,
+      meeting => meeting.stage,
+      stage => if stage is :approved(votes) { carried_rivals(votes) is none } else { true },
+    )
+    kept_apart =
+      checks.keeps_rule("amendments that touch the same words never both carry", no_rivals_carry)
+    proved require kept_apart
   }
 }
 

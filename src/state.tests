@@ -3,6 +3,7 @@
 import time { Date }
 import ../share/amending { Change, change }
 import ../share/paragraphs { Paragraph }
+import ../share/votes { Outcome, Vote }
 import ./meeting { Occasion, Timetable }
 import ./scenes { geese_minutes }
 
@@ -116,4 +117,27 @@ test "requests and rulings change only during the review" {
 test "no sheet is issued while a request is unanswered" {
   expect is_allowed(answered(), "clerk", db => db.meetings.put("march", issued([])))
   expect not is_allowed(asked(), "clerk", db => db.meetings.put("march", issued([])))
+}
+
+fn approved(votes: List<Vote>) -> Meeting { Meeting { ..published(), stage: :approved(votes) } }
+
+test "approved minutes never change" {
+  closed = approved([Vote { change: nine(), outcome: :lost }])
+  var redated = copy closed
+  redated.timetable.vote_on = day.with_day(2)
+  for changed in [published(), issued([nine()]), redated] { expect not may_become(closed, changed) }
+}
+
+test "the votes are on the sheet as it was issued" {
+  voted = approved([Vote { change: nine(), outcome: :carried }])
+  expect may_become(issued([nine()]), voted)
+  for was in [published(), issued([]), issued([change(0, 0, 1, "Ten")])] {
+    expect not may_become(was, voted)
+  }
+}
+
+test "amendments that touch the same words never both carry" {
+  (swans, outcome) = (change(0, 0, 2, "Two swans"), each(Outcome.carried, Outcome.lost))
+  voted = approved([Vote { change: nine(), outcome: :carried }, Vote { change: swans, outcome }])
+  expect may_become(issued([nine(), swans]), voted) == (outcome is :lost)
 }

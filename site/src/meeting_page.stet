@@ -36,7 +36,7 @@ table Section | title: Str        | is_private: Bool {
 
 table sections(phase: Phase, is_clerk: Bool) -> List<Section> {
   :open or :with_the_clerk | true  => [:draft, :review, :issue]
-  :issued                  | true  => [:draft, :review, :sheet]
+  :issued or :approved     | true  => [:draft, :review, :sheet]
   _                        | false => [:draft, :sheet]
 }
 

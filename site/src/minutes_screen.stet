@@ -67,4 +67,5 @@ table advice(phase: Phase) -> Str {
   :open           => "Is something wrong? Drag across the words, or tap the first and the last. Shift and the arrow keys work too."
   :with_the_clerk => "The last day for requests has passed. The clerk is considering those she has."
   :issued         => "The amendment sheet is out, so no more requests are being taken."
+  :approved       => "This is the draft as it was published. The approved minutes replace it."
 }

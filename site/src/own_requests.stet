@@ -3,7 +3,7 @@ import widgets/dialog
 import ../../src/requests { OwnRequest }
 import ./dates { long_date }
 import ./layout { WidePage }
-import ./redline { BasisBadge, Redline, ShortRedline }
+import ./redline { BasisBadge, OutcomeBadge, Redline, ShortRedline }
 
 view MyRequests() at "/requests" in WidePage {
   live meetings = await Server.requests.mine()
@@ -55,9 +55,13 @@ view Standing(request: OwnRequest) {
         <p>{reason}</p>
       </div>
     }
-    :on_the_sheet(amendment) => {
+    :on_the_sheet(amendment, outcome) => {
       <div class="answer">
-        <span class="badge primary">"Going to a vote"</span>
+        if outcome is some(voted) {
+          <OutcomeBadge outcome={voted}/>
+        } else {
+          <span class="badge warning">"Going to a vote"</span>
+        }
         <p>
           if amendment.quote == request.quote {
             "The clerk recommended your wording as "

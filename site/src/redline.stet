@@ -1,6 +1,7 @@
 // Shows a change as a proofreader would mark it.
 import ../../share/basis { Basis }
 import ../../share/quoting { Quote }
+import ../../share/votes { Outcome }
 
 // A form starts with the draft's own words, which are no change yet.
 pub view Marks(strike: Str, insert: Str) {
@@ -27,3 +28,9 @@ pub view ShortRedline(quote: Quote) {
 }
 
 pub view BasisBadge(basis: Basis) { <span class="basis {basis.name}">{basis.label}</span> }
+
+pub view OutcomeBadge(outcome: Outcome) {
+  <span class="badge" class.success={outcome is :carried} class.danger={outcome is :lost}>
+    {outcome.label}
+  </span>
+}

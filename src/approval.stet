@@ -1,0 +1,50 @@
+// The clerk records the council's votes, which approves the minutes and closes them.
+import calls { Seen }
+import server/backend { Staff, Tx }
+import ../share/amending { Change }
+import ../share/sheet { Sheet }
+import ../share/votes { Outcome, Vote, carried_rivals }
+import ./access
+import ./calendar
+import ./meeting { Meeting }
+import ./state { State }
+
+// `outcomes` are in the order of the sheet that the clerk saw.
+export mutation approve(
+  _: Staff,
+  edit db: State,
+  edit tx: Tx,
+  meeting_id: Text,
+  seen: Seen<Sheet>,
+  outcomes: List<Outcome>,
+) {
+  (meeting, changes) = access.issued(db, meeting_id)
+  seen.check_unchanged(Sheet(meeting.draft, changes, meeting.editions))
+  if calendar.today(tx.now) < meeting.timetable.vote_on {
+    fail calls.invalid("The day of the vote hasn't come. If it was moved, change the dates first.")
+  }
+
+  db.meetings.put(meeting_id, Meeting {
+    ..meeting,
+    stage: :approved(checked_votes(changes, outcomes)),
+  })
+}
+
+fn checked_votes(changes: [Change], outcomes: [Outcome]) -> List<Vote> {
+  claim if succeeds {
+    result.map(vote => vote.change) == changes
+      and result.map(vote => vote.outcome) == outcomes
+      and carried_rivals(result) is none
+  }
+
+  if outcomes.size != changes.size { fail calls.invalid("Record one result for each amendment.") }
+
+  votes = List.filled_by(changes.size, at => Vote { change: changes[at], outcome: outcomes[at] })
+  if carried_rivals(votes) is some((first, second)) {
+    fail calls.invalid(
+      "Amendments {first} and {second} touch the same words, so they can't both carry."
+    )
+  }
+
+  votes
+}
