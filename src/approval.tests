@@ -1,8 +1,9 @@
 import tasks
+import test_tabs { css, open_tab }
 import server/scenarios { kill, start, wait }
 import ./main { play }
 import ./requests
-import ./scenes { Town, asking, chased, settled_town, voting_town }
+import ./scenes { Town, asking, chased, disputing_town, settled_town, voting_town }
 import ./settling
 import ./sheets
 
@@ -91,5 +92,70 @@ test "when rival results are recorded at the same moment, only one stands" {
     replies = simulate(only: [], () => tasks.map_index(2, i => town.clerk.post_call(rivals[i])))
     outcomes = town.record().approval?.outcomes else []
     expect outcomes[..2].map(it => it is :carried) == replies.map(reply => reply.status() == 200)
+  })
+}
+
+// ## Through the page
+
+test "the clerk records the votes, and everyone can read what came of them" with test_tabs {
+  play(() => {
+    town = voting_town()
+    tab = town.clerk.open_tab("/minutes/{town.id}/votes")
+    tab.click("Lost: amendment 3")
+    tab.click("Carried: amendment 2")
+    expect tab.is_disabled("Carried: amendment 1") and tab.is_disabled("Approve the minutes")
+    expect tab.has_text(css(".toolbar"), "Results entered: 2 of 3.")
+
+    expected: List<Text> = [
+      "1.1 Cllr. Pike and Cllr. Moss attended.",
+      "2.1 Two swans chased the vicar across the green. Nobody was hurt.",
+      "2.2 The council agreed to buy a fence.",
+    ]
+    expect tab.texts(css("p.entry")) == expected
+    tab.click("Not put: amendment 1")
+    tab.click("Approve the minutes")
+    expect tab.has_text(css("dialog"), "Amendments carried: 2.")
+    tab.click("Approve and close")
+
+    visitor = open_tab(tab.address(), browser: "visitor")
+    expect visitor.texts(css("p.entry")) == expected
+    expect visitor.is_visible("Approved on 4 March 2027 with 1 amendment, and closed to change.")
+    visitor.click("Show what was amended")
+    expect visitor.texts(css(".margin p")) == ["Amendment 2", "Six geese Two swans"]
+    visitor.click("Amendment sheet")
+    expect visitor.texts(css(".amendment .badge")) == ["Not put", "Carried", "Lost"]
+
+    for (resident, outcome) in [(town.ann, "Not put"), (town.bo, "Carried"), (town.cy, "Lost")] {
+      expect resident.open_tab("/requests").texts(css(".card .badge")) == [outcome]
+    }
+  })
+}
+
+test "minutes with no amendments are approved as drafted" with test_tabs {
+  play(() => {
+    town = disputing_town()
+    town.decline(["ann", "bo", "cy"], "No.")
+    town.issue()
+    wait(72h)
+    tab = town.clerk.open_tab("/minutes/{town.id}/votes")
+    tab.click("Approve the minutes")
+    tab.click("Approve and close")
+    expect tab.is_visible("Approved on 4 March 2027 as drafted, and closed to change.")
+    expect town.record().approval?.text == town.record().draft
+  })
+}
+
+test "results that were entered for one edition aren't carried over to the next" with test_tabs {
+  play(() => {
+    town = voting_town()
+    tab = town.clerk.open_tab("/minutes/{town.id}/votes")
+    tab.click("Carried: amendment 3")
+    tab.hide()
+    town.clerk.send(Server.sheets.recall(town.id, Seen.of(town.sheet())))
+    town.recommend([], chased, "met")
+    town.issue()
+    tab.show()
+    wait(5s)
+    expect tab.has_text(css(".toolbar"), "Results entered: 0 of 4.")
   })
 }

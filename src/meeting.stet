@@ -49,13 +49,14 @@ pub fn Meeting.approval(self) -> Approval? {
   Approval { outcomes: votes.map(vote => vote.outcome), text: amend(@draft, carried(votes)) }
 }
 
-// This is the stage as the public sees it, in which a review is open until its last day has passed.
-pub type Phase = open | with_the_clerk | issued | approved
+// This is the stage as the calendar divides it. A review is open until its last day has passed, and
+// from the day of the vote a sheet is only waiting for its results.
+pub type Phase = open | with_the_clerk | issued | awaiting_results | approved
 
 pub fn Meeting.phase(self, today: Date) -> Phase {
   match @stage {
     :in_review => if today <= @timetable.closes_on { :open } else { :with_the_clerk }
-    :issued(_) => :issued
+    :issued(_) => if today < @timetable.vote_on { :issued } else { :awaiting_results }
     :approved(_) => :approved
   }
 }

@@ -4,6 +4,7 @@ import calls { CallError }
 import site
 import ./layout { NarrowPage }
 import ./account_screen
+import ./approved_screen
 import ./desk_screen
 import ./home_screen
 import ./manuscript_screens
@@ -14,6 +15,7 @@ import ./reset_screens
 import ./review_screen
 import ./sheet_screens
 import ./sign_in { SignInForm }
+import ./votes_screen
 
 // The page's settings, which an ordinary app leaves as they are.
 const config = site.Config {}

@@ -40,6 +40,14 @@ pub view Annotated(has_notes: Bool, margin: view(), children: view()) {
 
 pub view PlainText(paragraphs: [Paragraph]) {
   for at, paragraph in paragraphs key at {
-    <Entry paragraph={paragraph}>{paragraph.words.join(" ")}</Entry>
+    <Entry paragraph={paragraph}><PlainWords paragraph={paragraph}/></Entry>
+  }
+}
+
+pub view PlainWords(paragraph: Paragraph) {
+  if paragraph.words.is_empty() {
+    <i class="muted">"[Struck out]"</i>
+  } else {
+    {paragraph.words.join(" ")}
   }
 }

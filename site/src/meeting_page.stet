@@ -27,17 +27,21 @@ pub view MeetingPage(id: Text, children: view()) at "/minutes/{id}" in WidePage 
   children()
 }
 
-table Section | title: Str        | is_private: Bool {
-  draft       | "Draft minutes"   | false
-  review      | "Review"          | true
-  issue       | "Amendment sheet" | true
-  sheet       | "Amendment sheet" | false
+table Section | title: Str         | is_private: Bool {
+  draft       | "Draft minutes"    | false
+  review      | "Review"           | true
+  issue       | "Amendment sheet"  | true
+  sheet       | "Amendment sheet"  | false
+  votes       | "Votes"            | true
+  approved    | "Approved minutes" | false
 }
 
 table sections(phase: Phase, is_clerk: Bool) -> List<Section> {
-  :open or :with_the_clerk | true  => [:draft, :review, :issue]
-  :issued or :approved     | true  => [:draft, :review, :sheet]
-  _                        | false => [:draft, :sheet]
+  :open or :with_the_clerk     | true  => [:draft, :review, :issue]
+  :issued or :awaiting_results | true  => [:draft, :review, :sheet, :votes]
+  :approved                    | true  => [:draft, :review, :sheet, :approved]
+  :approved                    | false => [:draft, :sheet, :approved]
+  _                            | false => [:draft, :sheet]
 }
 
 view SectionLink(id: Text, section: Section) {

@@ -23,7 +23,12 @@ view MinutesScreen(id: Text) at "/minutes/{id}" in MeetingPage {
     if @viewer is none { offer_sign_in() } else { @asking_about = @chosen }
   }
 
-  <div class="toolbar"><p>{advice(@summary.phase)}</p></div>
+  <div class="toolbar">
+    <p>{advice(@summary.phase)}</p>
+    if @summary.phase is :approved {
+      <a class="button primary" href="/minutes/{id}/approved">"Read the approved minutes"</a>
+    }
+  </div>
   <Paper kind="Draft minutes" occasion={@record.occasion} has_margin={not @mine.is_empty()}>
     for at, paragraph in @record.draft key at {
       here = @mine.filter(request => request.passage.paragraph == at)
@@ -64,8 +69,8 @@ view MinutesScreen(id: Text) at "/minutes/{id}" in MeetingPage {
 }
 
 table advice(phase: Phase) -> Str {
-  :open           => "Is something wrong? Drag across the words, or tap the first and the last. Shift and the arrow keys work too."
-  :with_the_clerk => "The last day for requests has passed. The clerk is considering those she has."
-  :issued         => "The amendment sheet is out, so no more requests are being taken."
-  :approved       => "This is the draft as it was published. The approved minutes replace it."
+  :open                        => "Is something wrong? Drag across the words, or tap the first and the last. Shift and the arrow keys work too."
+  :with_the_clerk              => "The last day for requests has passed. The clerk is considering those she has."
+  :issued or :awaiting_results => "The amendment sheet is out, so no more requests are being taken."
+  :approved                    => "This is the draft as it was published. The approved minutes replace it."
 }

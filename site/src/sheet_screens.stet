@@ -9,6 +9,7 @@ import ../../src/minutes
 import ../../src/sheets
 import ./dates { weekday_date }
 import ./meeting_page { MeetingPage }
+import ./redline { OutcomeBadge }
 import ./sheet_paper { SheetPaper }
 
 view SheetScreen(id: Text) at "/minutes/{id}/sheet" in MeetingPage {
@@ -16,8 +17,16 @@ view SheetScreen(id: Text) at "/minutes/{id}/sheet" in MeetingPage {
   live viewer = await Server.account.viewer()
 
   if @record.sheet is some(sheet) {
-    if @viewer?.is_clerk == true { <Recall meeting_id={id} sheet={sheet}/> }
-    <SheetPaper record={@record} sheet={sheet}/>
+    if @viewer?.is_clerk == true and @record.approval is none {
+      <Recall meeting_id={id} sheet={sheet}/>
+    }
+    <SheetPaper record={@record} sheet={sheet}>
+      view beside(amendment) {
+        if @record.approval?.outcomes.get(amendment.number - 1) is some(outcome) {
+          <OutcomeBadge outcome={outcome}/>
+        }
+      }
+    </SheetPaper>
   } else {
     <p class="empty">
       "The clerk will issue the amendment sheet for the vote on {weekday_date(@record.timetable.vote_on)}."
