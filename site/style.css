@@ -18,11 +18,12 @@
   --radius: 0.375rem;
 }
 
+section > h2 { font: 1.4rem var(--font-book) }
 .eyebrow { margin: 0; color: var(--muted-foreground); font-size: 0.72rem; font-weight: 600; letter-spacing: 0.1em; text-transform: uppercase }
 .remark { margin: 0; color: var(--muted-foreground); font-size: 0.875rem; white-space: pre-line; overflow-wrap: anywhere }
 .toolbar { display: flex; flex-wrap: wrap; align-items: center; gap: 0.5rem 1rem }
 .toolbar > p { flex: 1 1 16rem; margin: 0; color: var(--muted-foreground) }
-.cards { display: grid; grid-template-columns: repeat(auto-fill, minmax(min(100%, 24rem), 1fr)); gap: 1rem }
+.cards { display: grid; grid-template-columns: repeat(auto-fill, minmax(min(100%, 21rem), 1fr)); gap: 1rem }
 .cards > .card { --gap: 0.6rem; background: var(--paper) }
 
 /* The words of the minutes, where they appear in a form. */

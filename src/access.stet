@@ -34,27 +34,31 @@ pub fn published(db: State, id: Str) -> Meeting {
   db.meetings.get(id) else fail calls.not_found("There are no published minutes at this address.")
 }
 
-const closed = "These minutes have been approved, and are closed to change."
+pub fn unapproved(db: State, id: Str) -> Meeting {
+  meeting = published(db, id)
+  if meeting.stage is :approved(_) {
+    fail calls.invalid("These minutes have been approved, and are closed to change.")
+  }
+
+  meeting
+}
 
 // Requests and rulings can only change during the review.
 pub fn in_review(db: State, id: Str) -> Meeting {
-  meeting = published(db, id)
-  match meeting.stage {
-    :in_review => meeting
-    :approved(_) => fail calls.invalid(closed)
-    :issued(_) =>
-      fail calls.invalid("The amendment sheet for these minutes has already been issued.")
+  meeting = unapproved(db, id)
+  if meeting.stage is not :in_review {
+    fail calls.invalid("The amendment sheet for these minutes has already been issued.")
   }
+
+  meeting
 }
 
 // Returns a meeting whose sheet is out, and the changes on that.
 pub fn issued(db: State, id: Str) -> (Meeting, List<Change>) {
-  meeting = published(db, id)
-  match meeting.stage {
-    :in_review => fail calls.invalid("No amendment sheet is out for these minutes.")
-    :issued(changes) => (meeting, changes)
-    :approved(_) => fail calls.invalid(closed)
-  }
+  meeting = unapproved(db, id)
+  :issued(changes) =
+    meeting.stage else fail calls.invalid("No amendment sheet is out for these minutes.")
+  (meeting, changes)
 }
 
 // Someone else's request gets the same answer as one that doesn't exist.

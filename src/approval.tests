@@ -1,9 +1,12 @@
+import calls { Edit }
 import tasks
 import test_tabs { css, open_tab }
 import server/scenarios { kill, start, wait }
+import ./drafting
 import ./main { play }
+import ./meeting { Timetable }
 import ./requests
-import ./scenes { Town, asking, chased, disputing_town, settled_town, voting_town }
+import ./scenes { Town, asking, chased, disputing_town, march, settled_town, voting_town }
 import ./settling
 import ./sheets
 
@@ -80,6 +83,9 @@ test "approved minutes are closed to change" {
       expect town.clerk.send(attempt) fails e and e.message == refusal
     }
 
+    dates = Edit.of(town.record().timetable, Timetable { closes_on: march(8), vote_on: march(9) })
+    expect town.clerk.send(Server.drafting.reschedule(town.id, dates)) fails e
+      and e.message == refusal
     withdrawal = Server.requests.withdraw(town.id, town.requests_of(["ann"])[0])
     expect town.ann.send(withdrawal) fails e and e.message == refusal
   })

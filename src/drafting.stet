@@ -60,6 +60,19 @@ export mutation publish(clerk: Staff, edit db: State, edit tx: Tx, seen: Seen<Un
   db.manuscripts.remove(saved.id)
 }
 
+export mutation reschedule(
+  _: Staff,
+  edit db: State,
+  id: Text,
+  typed: Edit<Timetable>,
+) -> Timetable {
+  meeting = access.unapproved(db, id)
+  timetable = typed.over(meeting.timetable)
+  check_order(meeting.occasion, timetable)
+  db.meetings.put(id, Meeting { ..meeting, timetable })
+  timetable
+}
+
 fn check_order(occasion: Occasion, timetable: Timetable) {
   if timetable.closes_on < occasion.held_on {
     fail calls.invalid("The last day for requests can't be before the meeting.")

@@ -1,5 +1,5 @@
 import test_tabs { css, open_tab }
-import server/scenarios { anonymous }
+import server/scenarios { anonymous, wait }
 import ./account { signed_in }
 import ./main { play }
 import ./scenes { geese_minutes, march, published_by }
@@ -101,5 +101,22 @@ test "the clerk finds unpublished minutes on her desk, and discards them" with t
     tab.click("Discard")
     tab.click("Discard them")
     expect tab.is_visible("No minutes are waiting to be published.")
+  })
+}
+
+test "the clerk extends the time for requests, but not past the vote" with test_tabs {
+  play(() => {
+    clerk = signed_in("admin")
+    id = published_by(clerk)
+    wait(48h)
+    tab = clerk.open_tab("/minutes/{id}/issue")
+    expect tab.texts(css("hgroup .badge")) == ["With the clerk"]
+    tab.click("Change dates")
+    tab.type("Last day for requests", "2027-03-05")
+    tab.click("Save")
+    expect tab.is_visible("The vote can't be before the last day for requests.")
+    tab.type("Day of the vote", "2027-03-08")
+    tab.click("Save")
+    expect tab.texts(css("hgroup .badge")) == ["Open for corrections"]
   })
 }

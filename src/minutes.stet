@@ -9,11 +9,30 @@ import ./calendar
 import ./meeting { Approval, Meeting, Occasion, Phase, Timetable }
 import ./state { State }
 
-pub data Summary { key id: Text, occasion: Occasion, timetable: Timetable, phase: Phase }
+pub data Summary {
+  key id: Text,
+  occasion: Occasion,
+  timetable: Timetable,
+  phase: Phase,
+  amendments: Int,
+  carried: Int,
+}
 
 pub fn Summary.new(id: Str, meeting: Meeting, now: Moment) -> Summary {
-  phase = meeting.phase(calendar.today(now))
-  Summary { id, occasion: meeting.occasion, timetable: meeting.timetable, phase }
+  (amendments, carried_count) = match meeting.stage {
+    :in_review => (0, 0)
+    :issued(changes) => (changes.size, 0)
+    :approved(votes) => (votes.size, carried(votes).size)
+  }
+
+  Summary {
+    id,
+    occasion: meeting.occasion,
+    timetable: meeting.timetable,
+    phase: meeting.phase(calendar.today(now)),
+    amendments,
+    carried: carried_count,
+  }
 }
 
 // The latest meeting comes first.

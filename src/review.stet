@@ -1,12 +1,26 @@
 // What the clerk sees as she reviews a draft.
-import server/backend { Staff }
+import server/backend { Now, Staff }
 import ../share/basis { Basis }
 import ../share/paragraphs { Passage }
 import ../share/amending { Change }
 import ./access
 import ./account
 import ./correction { Ruling }
+import ./minutes { Summary }
 import ./state { Key, State }
+
+pub data Workload { meeting: Summary, requests: Int, unsettled: Int }
+
+// The minutes that aren't approved yet, with the nearest vote first.
+export query workloads(_: Staff, db: State, now: Now) -> List<Workload> {
+  meetings = db.meetings.all().map(row => Summary(row.key(), row.value(), now))
+  current = meetings.filter(it => it.phase is not :approved).sorted_by(it => it.timetable.vote_on)
+  current.map(meeting => Workload {
+    meeting,
+    requests: db.requests.count_under(meeting.id),
+    unsettled: db.count_unsettled(meeting.id),
+  })
+}
 
 // One resident's request, with the clerk's ruling if she has made one.
 pub data Memory {

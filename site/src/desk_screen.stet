@@ -2,10 +2,12 @@
 import icons { Icon }
 import locale
 import ../../src/drafting
-import ./dates { long_date }
+import ../../src/review { Workload }
 import ./layout { WidePage }
+import ./phases { PhaseBadge, title_of, what_next }
 
 view Desk() at "/desk" in WidePage {
+  live workloads = await Server.review.workloads()
   live unpublished = await Server.drafting.list()
 
   <title>"Clerk’s desk"</title>
@@ -14,16 +16,24 @@ view Desk() at "/desk" in WidePage {
     <a class="button primary" href="/desk/new"><Icon name={icons.plus}/>"New minutes"</a>
   </header>
   <section>
+    <h2>"Awaiting approval"</h2>
+    if @workloads.is_empty() {
+      <p class="empty">"No published minutes are awaiting approval."</p>
+    }
+    <div class="cards">
+      for workload in @workloads key workload.meeting.id { <WorkloadCard workload={workload}/> }
+    </div>
+  </section>
+  <section>
     <h2>"In preparation"</h2>
     if @unpublished.is_empty() {
       <p class="empty">"No minutes are waiting to be published."</p>
     }
     <ul class="list">
       for draft in @unpublished {
-        occasion = draft.manuscript.occasion
         <li>
           <div>
-            <a href="/desk/drafts/{draft.id}">"{occasion.body}, {long_date(occasion.held_on)}"</a>
+            <a href="/desk/drafts/{draft.id}">{title_of(draft.manuscript.occasion)}</a>
             <small>"Saved {locale.date_time(draft.saved_at)}"</small>
           </div>
           <span class="badge">"Unpublished"</span>
@@ -31,4 +41,32 @@ view Desk() at "/desk" in WidePage {
       }
     </ul>
   </section>
+}
+
+view WorkloadCard(workload: Workload) {
+  live meeting = workload.meeting
+
+  <article class="card stack">
+    <div><PhaseBadge phase={@meeting.phase}/></div>
+    <h3>{title_of(@meeting.occasion)}</h3>
+    <p class="muted">{what_next(@meeting)}</p>
+    <div class="row next-step">
+      <span>{workload.requests.with_noun("request", "requests")}</span>
+      match @meeting.phase {
+        :issued => <a class="button end" href="/minutes/{@meeting.id}/sheet">"Read the sheet"</a>
+        :awaiting_results => <a class="button end" href="/minutes/{@meeting.id}/votes">
+          "Record the votes"
+        </a>
+        :with_the_clerk if workload.unsettled == 0 => <a
+          class="button end"
+          href="/minutes/{@meeting.id}/issue"
+        >
+          "Check and issue the sheet"
+        </a>
+        else => <a class="button end" href="/minutes/{@meeting.id}/review">
+          "Review ({workload.unsettled} to settle)"
+        </a>
+      }
+    </div>
+  </article>
 }

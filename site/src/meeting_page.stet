@@ -4,27 +4,40 @@ import router
 import ../../src/account
 import ../../src/meeting { Phase }
 import ../../src/minutes
-import ./dates { long_date }
+import ./dates_form { DatesForm }
 import ./layout { WidePage }
+import ./phases { PhaseBadge, title_of, what_next }
 
 pub view MeetingPage(id: Text, children: view()) at "/minutes/{id}" in WidePage {
   live summary = await Server.minutes.summary(id)
   live viewer = await Server.account.viewer()
-  live name = "{@summary.occasion.body}, {long_date(@summary.occasion.held_on)}"
+  live is_clerk = @viewer?.is_clerk == true
+  var is_rescheduling = false
 
-  <title>{@name}</title>
+  <title>{title_of(@summary.occasion)}</title>
   <header class="screen-only">
-    <hgroup><h1>{@name}</h1></hgroup>
+    <hgroup>
+      <h1>{title_of(@summary.occasion)}</h1>
+      <p><PhaseBadge phase={@summary.phase}/>" {what_next(@summary)}"</p>
+    </hgroup>
+    if @is_clerk and @summary.phase is not :approved {
+      <button class="ghost" on.click={@is_rescheduling = true}>
+        <Icon name={icons.calendar}/>"Change dates"
+      </button>
+    }
     <button class="ghost wide-only" on.click={Window.print()}>
       <Icon name={icons.printer}/>"Print"
     </button>
   </header>
   <nav class="papers" aria-label="This meeting’s papers">
-    for section in sections(@summary.phase, is_clerk: @viewer?.is_clerk == true) {
+    for section in sections(@summary.phase, @is_clerk) {
       <SectionLink id={id} section={section}/>
     }
   </nav>
   children()
+  if @is_rescheduling {
+    <DatesForm meeting={@summary} on.close={@is_rescheduling = false}/>
+  }
 }
 
 table Section | title: Str         | is_private: Bool {

@@ -1,8 +1,8 @@
 // A resident's own requests, in the margin of the minutes and on a screen of their own.
 import widgets/dialog
 import ../../src/requests { OwnRequest }
-import ./dates { long_date }
 import ./layout { WidePage }
+import ./phases { title_of }
 import ./redline { BasisBadge, OutcomeBadge, Redline, ShortRedline }
 
 view MyRequests() at "/requests" in WidePage {
@@ -17,10 +17,9 @@ view MyRequests() at "/requests" in WidePage {
     </div>
   }
   for meeting in @meetings {
-    occasion = meeting.occasion
     <section>
       <h2>
-        <a href="/minutes/{meeting.meeting_id}">"{occasion.body}, {long_date(occasion.held_on)}"</a>
+        <a href="/minutes/{meeting.meeting_id}">{title_of(meeting.occasion)}</a>
       </h2>
       <div class="cards">
         for request in meeting.requests { <RequestCard request={request}/> }
