@@ -56,7 +56,7 @@ fn set_up_users(name: Str) -> Customer {
     staff: [copy admin, copy clerk],  // They may see every user's data.
     staff_only: [
       "/_calls/people/*", "/_calls/drafting/*", "/_calls/review/*", "/_calls/settling/*",
-      "/_calls/sheets/*", "/_calls/approval/*",
+      "/_calls/sheets/*", "/_calls/samples/*", "/_calls/approval/*",
     ],
     refused: [(signed_out, "/_calls/account/profile"), (clerk, only_for_admins)],
     leavers: [(leaver, admin.new_call(Server.people.set_disabled(leaver_id, true)))],

@@ -30,7 +30,7 @@ export mutation approve(
   })
 }
 
-fn checked_votes(changes: [Change], outcomes: [Outcome]) -> List<Vote> {
+pub fn checked_votes(changes: [Change], outcomes: [Outcome]) -> List<Vote> {
   claim if succeeds {
     result.map(vote => vote.change) == changes
       and result.map(vote => vote.outcome) == outcomes

@@ -10,6 +10,7 @@ import ./people
 import ./requests
 import ./reset
 import ./review
+import ./samples
 import ./settling
 import ./sheets
 import ./state { database }
@@ -31,6 +32,7 @@ pub fn add(edit router: backend.Router) {
   requests.add_routes(edit router)
   reset.add_routes(edit router)
   review.add_routes(edit router)
+  samples.add_routes(edit router)
   settling.add_routes(edit router)
   sheets.add_routes(edit router)
   backend.add_sign_out(edit router, database)

@@ -40,6 +40,9 @@ pub type State {
 
 pub State is store.Tables
 
+// The ids of the sample meetings' invented residents begin with this, and no account's does.
+pub const sample_prefix = "sample:"
+
 pub const database = saved_state.Database<State>.new()
 
 // Users sign in with an email address that they've shown is theirs. Their session is in a cookie.
@@ -101,8 +104,11 @@ pub State is saved_state.Stored {
     kept_sheet = tx.keeps_rule("the votes are on the sheet as it was issued", follows_sheet)
     proved require kept_sheet
 
+    may_load_samples = is_clerk and before.meetings.size() == 0
     only_own_requests = requests.all_changes(before.requests, (_, was, now) => match (was, now) {
-      (none, some(request)) | (some(request), none) => request.owner == tx.user_id
+      (none, some(request)) => request.owner == tx.user_id
+        or (may_load_samples and request.owner.starts_with(sample_prefix))
+      (some(request), none) => request.owner == tx.user_id
       else => was == now
     })
 
@@ -140,7 +146,7 @@ pub State is saved_state.Stored {
   }
 }
 
-fn State.is_past_review(self, meeting_id: Str) -> Bool {
+pub fn State.is_past_review(self, meeting_id: Str) -> Bool {
   @meetings.get(meeting_id) is some(meeting) and meeting.stage is not :in_review
 }
 

@@ -1,13 +1,17 @@
 // The clerk's desk, which lists the minutes that she has still to finish.
 import icons { Icon }
 import locale
+import widgets/dialog
 import ../../src/drafting
+import ../../src/minutes
 import ../../src/review { Workload }
+import ../../src/samples
 import ./layout { WidePage }
 import ./phases { PhaseBadge, title_of, what_next }
 
 view Desk() at "/desk" in WidePage {
   live workloads = await Server.review.workloads()
+  live published = await Server.minutes.list()
   live unpublished = await Server.drafting.list()
 
   <title>"Clerk’s desk"</title>
@@ -15,6 +19,7 @@ view Desk() at "/desk" in WidePage {
     <hgroup><h1>"Clerk’s desk"</h1><p>"Nothing here is public."</p></hgroup>
     <a class="button primary" href="/desk/new"><Icon name={icons.plus}/>"New minutes"</a>
   </header>
+  if @published.is_empty() { <SampleOffer/> }
   <section>
     <h2>"Awaiting approval"</h2>
     if @workloads.is_empty() {
@@ -69,4 +74,20 @@ view WorkloadCard(workload: Workload) {
       }
     </div>
   </article>
+}
+
+view SampleOffer() {
+  fn load() {
+    detail = "They’ll be public, and like any published minutes they can’t be taken down. Don’t load them on a real council’s site."
+    if await dialog.confirm("Load the sample meetings?", detail: detail, accept: "Load them") {
+      await Server.samples.load()
+    }
+  }
+
+  <div class="card toolbar">
+    <p>
+      "Just looking round? Try four invented meetings, with quarrels over a clock, a marrow and a goose."
+    </p>
+    <button on.click={await load()}>"Load the sample meetings"</button>
+  </div>
 }

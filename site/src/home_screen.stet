@@ -3,6 +3,7 @@ import fields
 import time { Date }
 import extra/data_table { DataTable }
 import ../../share/town
+import ../../src/account
 import ../../src/minutes { Summary }
 import ./dates { long_date }
 import ./layout { WidePage }
@@ -10,6 +11,7 @@ import ./phases { PhaseBadge, what_next }
 
 view Home() at "/" in WidePage {
   live meetings = await Server.minutes.list()
+  live viewer = await Server.account.viewer()
   live current = @meetings.filter(it => it.phase is not :approved)
   live approved = @meetings.filter(it => it.phase is :approved)
 
@@ -20,7 +22,12 @@ view Home() at "/" in WidePage {
       "Not how you remember it? Select the words in the draft and tell the clerk, in private, what they should say. Councillors vote on her amendments at the next meeting."
     </p>
   </div>
-  if @meetings.is_empty() { <p class="empty">"No minutes have been published yet."</p> }
+  if @meetings.is_empty() {
+    <div class="empty">
+      <p>"No minutes have been published yet."</p>
+      if @viewer?.is_clerk == true { <a class="button primary" href="/desk">"Go to your desk"</a> }
+    </div>
+  }
   if not @current.is_empty() {
     <div class="covers">
       for meeting in @current { <Cover meeting={meeting}/> }

@@ -1,0 +1,26 @@
+import test_tabs { css }
+import server/scenarios
+import ./account { signed_in }
+import ./main { play }
+import ./minutes
+
+test "the clerk loads the samples once, and finds five memories of one sentence"
+    with scenarios, test_tabs {
+  play(() => {
+    clerk = signed_in("admin")
+    tab = clerk.open_tab("/")
+    tab.click("Go to your desk")
+    tab.click("Load the sample meetings")
+    tab.click("Load them")
+    expect tab.texts(css(".next-step > *"))
+      == ["4 requests", "Record the votes", "9 requests", "Review (7 to settle)"]
+    expect not tab.is_visible("Load the sample meetings")
+    expect clerk.send(Server.samples.load()) fails e and e.message.contains("only be loaded before")
+
+    tab.visit("/minutes/sample-clock/review")
+    expect tab.texts(css(".margin .eyebrow")).filter(it => it.contains("memor"))
+      == ["One memory", "One memory", "5 memories", "One memory", "One memory"]
+    expect clerk.send(Server.minutes.list()).map(it => it.id)
+      == ["sample-clock", "sample-marrow", "sample-goose", "sample-biscuits"]
+  })
+}
