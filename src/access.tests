@@ -1,10 +1,14 @@
+import calls { Seen }
 import server/access_test { Customer }
-import server/scenarios { anonymous }
+import server/scenarios { TestClient, anonymous }
 import server/two_worlds
 import ./account { joined, signed_in }
 import ./main { play }
+import ./meeting { Timetable }
 import ./people { invited }
-import ./scenes { asking, published_by, six }
+import ./scenes { Town, asking, chased, fence, geese_minutes, march, published_by, six }
+import ./settling
+import ./sheets
 
 // This fails if a user can see or change what's another's, or use what's only for staff. It finds
 // each export by itself. What's meant for everyone is listed here.
@@ -22,8 +26,8 @@ test "each route keeps users apart" with scenarios {
 }
 
 // The test above lets a `:shared` route send anything. This one plays a scene twice, changing only
-// a secret, and fails if any route then sends an outsider something different. Copy it for each
-// thing that your app hides, such as a private title or a bid.
+// a secret, and fails if any route then sends an outsider something different.
+// secrecy.tests has more like it.
 test "only staff can tell what a member's email address is" with scenarios {
   set_time_limit(5m)
   two_worlds.run(play, worlds => {
@@ -50,7 +54,7 @@ fn set_up_users(name: Str) -> Customer {
   expect signed_out.post("/_calls/sign_out", "").status() == 204
   ((clerk, _), (leaver, leaver_id)) =
     (invited("clerk-{name}", :clerk), invited("left-{name}", :clerk))
-  user.send(asking(published_by(admin), six, "Nine, says {name}"))
+  hold_meetings(admin, user, name)
   Customer {
     people: [user],
     staff: [copy admin, copy clerk],  // They may see every user's data.
@@ -61,4 +65,25 @@ fn set_up_users(name: Str) -> Customer {
     refused: [(signed_out, "/_calls/account/profile"), (clerk, only_for_admins)],
     leavers: [(leaver, admin.new_call(Server.people.set_disabled(leaver_id, true)))],
   }
+}
+
+// The test can't make up the clerk's calls by itself, so this sends one of each.
+fn hold_meetings(clerk: TestClient, resident: TestClient, name: Str) {
+  var manuscript = geese_minutes()
+  manuscript.timetable = Timetable { closes_on: march(1), vote_on: march(1) }
+  id = published_by(clerk, manuscript)
+  town = Town { id, clerk, ann: resident, bo: resident, cy: resident }
+  for passage in [six, chased] { resident.send(asking(id, passage, "says {name}")) }
+
+  town.recommend([name], six, "Nine")
+  clerk.send(Server.settling.reopen(id, Seen.of(town.margin().memories[0])))
+  clerk.send(Server.settling.take_back(id, Seen.of(town.margin().recommended[0])))
+  town.decline([name], "No, {name}.")
+  town.issue()
+  clerk.send(Server.sheets.recall(id, Seen.of(town.sheet())))
+  town.issue()
+  town.approve([])
+
+  // This one stays open, with a request that can still be withdrawn.
+  resident.send(asking(published_by(clerk), fence, "gate, says {name}."))
 }
