@@ -18,11 +18,14 @@
   --radius: 0.375rem;
 }
 
-section > h2 { font: 1.4rem var(--font-book) }
+h1 { font-weight: 400; letter-spacing: -0.01em }
+section > h2, dialog h2 { font: 1.4rem var(--font-book) }
+.flow > section { border-top: 3px double var(--rule) }
+
 .eyebrow { margin: 0; color: var(--muted-foreground); font-size: 0.72rem; font-weight: 600; letter-spacing: 0.1em; text-transform: uppercase }
 .remark { margin: 0; color: var(--muted-foreground); font-size: 0.875rem; white-space: pre-line; overflow-wrap: anywhere }
 .toolbar { display: flex; flex-wrap: wrap; align-items: center; gap: 0.5rem 1rem }
-.toolbar > p { flex: 1 1 16rem; margin: 0; color: var(--muted-foreground) }
+.toolbar > p { flex: 1 1 16rem; max-width: none; margin: 0; color: var(--muted-foreground) }
 .cards { display: grid; grid-template-columns: repeat(auto-fill, minmax(min(100%, 21rem), 1fr)); gap: 1rem }
 .cards > .card { --gap: 0.6rem; background: var(--paper) }
 
@@ -30,6 +33,7 @@ section > h2 { font: 1.4rem var(--font-book) }
 .excerpt { padding: 0.8rem 1rem; background: var(--background); border-radius: var(--radius); font: 1.05rem/1.55 var(--font-book) }
 textarea.wording { font: 1.1rem/1.45 var(--font-book) }
 .request-dialog { width: 36rem }
+.request-dialog fieldset .row { --gap: 0.5rem 1.5rem }
 
 .margin-note {
   display: grid;
@@ -46,8 +50,14 @@ textarea.wording { font: 1.1rem/1.45 var(--font-book) }
 .jotting { margin: 0; color: light-dark(#39508a, #a9bdf0); font: italic 1rem/1.4 var(--font-book); overflow-wrap: anywhere }
 .jotting::before { content: "✎ " / "Note: "; font-style: normal }
 
+/* On a phone the navigation is at the foot of the window. */
+@media (max-width: 48rem) {
+  .toasts { --toasts-inset: auto 1rem 4.5rem auto }
+}
+
 @media print {
-  .screen-only, .toolbar { display: none }
+  :root { --background: #fff }
+  .shell > header, .screen-only, .toolbar { display: none }
 }
 
 .sign-in-dialog { width: 24rem; padding: 0; border: 0 }

@@ -1,5 +1,6 @@
 // A resident's own requests.
 import calls
+import time { Date }
 import server/backend { Tx, User }
 import server/private_rows { Private }
 import ../share/basis { Basis }
@@ -25,6 +26,7 @@ pub data OwnRequest {
   quote: Quote,
   basis: Basis,
   explanation: Text,
+  sent_on: Date,
   standing: Standing,
 }
 
@@ -57,6 +59,7 @@ fn described(db: State, user: User, meeting_id: Str, meeting: Meeting) -> List<O
     quote: quote(meeting.draft, request.change),
     basis: request.basis,
     explanation: request.explanation,
+    sent_on: calendar.today(request.sent_at),
     standing: standing_of(
       access.own_ruling(db, user, meeting, (meeting_id, id)),
       amendments,

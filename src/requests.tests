@@ -114,6 +114,7 @@ test "a resident clicks on words, proposes others, and withdraws the request" wi
     tab.click("My requests")
     expect tab.texts(css(".redline")) == ["Six geese chased the vicar fled across the green."]
     expect tab.is_visible("Secondhand") and tab.is_visible("My aunt saw it.")
+    expect tab.is_visible("Sent 1 March 2027")
     tab.click("Withdraw your request about “chased the vicar”")
     tab.click("Withdraw it")
     expect tab.is_visible("You haven’t asked for any corrections.")
@@ -143,5 +144,35 @@ test "a visitor drags across words, and is asked to sign in" with test_tabs {
     expect tab.texts(css(".choice-bar p span")) == ["“chased the vicar across”"]
     tab.click("Sign in to correct this")
     expect tab.is_visible("Create an account")
+  })
+}
+
+test "a resident who is still writing when the sheet is issued is told, and keeps their words"
+    with test_tabs {
+  play(() => {
+    town = scenes.settled_town()
+    tab = town.cy.open_tab("/minutes/{town.id}")
+    tab.click(word("vicar"))
+    tab.click("Propose a correction")
+    tab.type("Your wording", "bishop")
+    tab.click("I attended")
+    town.issue()
+    wait(3s)
+    tab.click("Send to the clerk")
+    expect tab.is_visible("The amendment sheet for these minutes has already been issued.")
+    expect tab.value("Your wording") == "bishop"
+  })
+}
+
+test "a resident isn't offered the clerk's screens, and can't open them by address" with test_tabs {
+  play(() => {
+    town = scenes.disputing_town()
+    tab = town.ann.open_tab("/minutes/{town.id}/sheet")
+    expect tab.texts(css("nav a")) == ["Minutes", "My requests", "Draft minutes", "Amendment sheet"]
+    for address in ["/desk", "/minutes/{town.id}/review", "/minutes/{town.id}/issue"] {
+      tab.visit(address)
+      expect tab.is_visible("You don't have permission to do that.")
+      expect tab.count(css(".paper, .card")) == 0
+    }
   })
 }

@@ -51,7 +51,7 @@ test "a request that arrives while the clerk is writing isn't answered unread" {
   play(() => {
     town = disputing_town()
     tab = town.clerk.open_tab("/minutes/{town.id}/review")
-    tab.click("Settle “Six geese chased…”")
+    tab.click("Settle the next passage")
     tab.type("Words to insert", "Several birds")
     town.cy.send(asking(town.id, chased, "followed"))
     wait(2s)
@@ -84,6 +84,7 @@ test "the clerk annotates and corrects other words, and is warned if she names a
 
     tab.click("Open “Cllr. Pike and…”")
     tab.click("Delete the note")
+    tab.click("Delete it")
     expect tab.count(css(".jotting")) == 0
   })
 }

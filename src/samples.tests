@@ -24,3 +24,20 @@ test "the clerk loads the samples once, and finds five memories of one sentence"
       == ["sample-clock", "sample-marrow", "sample-goose", "sample-biscuits"]
   })
 }
+
+test "every screen fits a phone" with scenarios, test_tabs {
+  set_time_limit(120s)
+  play(() => {
+    clerk = signed_in("admin")
+    clerk.send(Server.samples.load())
+    tab = clerk.open_tab("/")
+    tab.resize(360, 740)
+    papers = [
+      "clock", "clock/review", "clock/issue", "marrow/votes", "goose/sheet", "goose/approved",
+    ]
+    for address in papers.map(it => "/minutes/sample-{it}") + ["/", "/desk", "/desk/new"] {
+      tab.visit(address)
+      expect not tab.overflows_horizontally(css("html"))
+    }
+  })
+}

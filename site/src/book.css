@@ -11,6 +11,9 @@
   box-shadow: 0 1px 2px #0000000f, 0 12px 32px -16px #3a241040;
 }
 
+.paper :global(p) { max-width: none }
+.text { margin: 0 }
+
 .title-block {
   margin: 0 0 1rem calc(var(--edge) - var(--gutter));
   padding-bottom: 1.75rem;
@@ -49,7 +52,7 @@ h3 .entry-number { color: var(--primary-text); font-size: inherit; line-height: 
 /* The text and the notes both float. A long note then runs on beside the paragraphs that follow,
    and only the next paragraph with notes of its own has to wait for it. */
 @media screen and (min-width: 62rem) {
-  .with-margin { --margin-width: 24rem; width: calc(100% - var(--margin-width)); margin-inline: 0 }
+  .with-margin { --margin-width: clamp(22rem, 33vw, 27rem); width: calc(100% - var(--margin-width)); margin-inline: 0 }
   .with-margin .text { float: left; clear: left; width: 100% }
   .with-margin .noted, .with-margin .text:has(h3):has(+ .noted) { clear: both }
   .with-margin .margin {

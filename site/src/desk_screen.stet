@@ -16,7 +16,7 @@ view Desk() at "/desk" in WidePage {
 
   <title>"Clerk’s desk"</title>
   <header>
-    <hgroup><h1>"Clerk’s desk"</h1><p>"Nothing here is public."</p></hgroup>
+    <hgroup><h1>"Clerk’s desk"</h1><p>"Residents can’t see this screen."</p></hgroup>
     <a class="button primary" href="/desk/new"><Icon name={icons.plus}/>"New minutes"</a>
   </header>
   if @published.is_empty() { <SampleOffer/> }

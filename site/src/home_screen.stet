@@ -93,6 +93,7 @@ view MinuteBook(meetings: [Summary]) {
         "body" => <a class="row-link" href="/minutes/{volume.id}/approved">{volume.body}</a>
         "held_on" => "{long_date(volume.held_on)}"
         "approved_on" => "{long_date(volume.approved_on)}"
+        _ if volume.proposed == 0 => "None proposed"
         else => "{volume.carried} of {volume.proposed}"
       }
     }

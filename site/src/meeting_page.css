@@ -1,4 +1,5 @@
-.papers { display: flex; flex-wrap: wrap; gap: 0 clamp(1rem, 3vw, 1.75rem); margin-top: -0.75rem; border-bottom: 1px solid var(--rule) }
+.papers { display: flex; gap: clamp(0.75rem, 3vw, 1.75rem); margin-top: -0.75rem; border-bottom: 1px solid var(--rule) }
+header > button { flex: none }
 .papers a {
   display: flex;
   align-items: center;

@@ -1,6 +1,7 @@
 // A resident's own requests, in the margin of the minutes and on a screen of their own.
 import widgets/dialog
 import ../../src/requests { OwnRequest }
+import ./dates { long_date }
 import ./layout { WidePage }
 import ./phases { title_of }
 import ./redline { BasisBadge, OutcomeBadge, Redline, ShortRedline }
@@ -30,7 +31,11 @@ view MyRequests() at "/requests" in WidePage {
 
 view RequestCard(request: OwnRequest) {
   <article class="card stack">
-    <div class="row"><strong>{request.quote.item}</strong><BasisBadge basis={request.basis}/></div>
+    <div class="row">
+      <strong>{request.quote.item}</strong>
+      <BasisBadge basis={request.basis}/>
+      <small class="muted end">"Sent {long_date(request.sent_on)}"</small>
+    </div>
     <Redline quote={request.quote}/>
     if not request.explanation.is_blank() { <p class="remark">{request.explanation}</p> }
     <Standing request={request}/>

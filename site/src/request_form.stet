@@ -25,7 +25,9 @@ pub view RequestForm(meeting_id: Text, draft: [Paragraph], passage: Passage, on.
     >
       <hgroup>
         <h2>"What should it say?"</h2>
-        <p>"{@preview.item}. Only you and the clerk will see this request."</p>
+        <p>
+          "{@preview.item}. This goes only to the clerk. If she uses your wording, she won’t say who asked."
+        </p>
       </hgroup>
       <div class="excerpt"><Redline quote={@preview}/></div>
       <label>

@@ -26,8 +26,11 @@ view ReviewScreen(id: Text) at "/minutes/{id}/review" in MeetingPage {
 
   <div class="toolbar">
     <Progress margin={@papers}/>
-    if @is_in_review {
-      <a class="button" href="/minutes/{id}/issue">"Preview the sheet"</a>
+    if @disputes.first_where(it => not unsettled(gathered_at(@papers, it)).is_empty())
+        is some(next) {
+      <button on.click={settle(next)}>"Settle the next passage"</button>
+    } else if @is_in_review {
+      <a class="button primary" href="/minutes/{id}/issue">"Preview the sheet"</a>
     } else {
       <span class="muted">"These rulings went out with the sheet."</span>
     }

@@ -127,13 +127,19 @@ view RecommendedCard(record: Record, wording: Recommended, on.adopt) {
 }
 
 view Notes(meeting_id: Text, passage: Passage, notes: [Jotting]) {
+  fn remove(id: Text) {
+    if await dialog.confirm("Delete this note?", accept: "Delete it", is_destructive: true) {
+      await Server.settling.remove_note(meeting_id, id)
+    }
+  }
+
   for note in notes {
     <div class="note">
       <p class="jotting">{note.text}</p>
       <button
         class="ghost icon small"
         aria-label="Delete the note"
-        on.click={await Server.settling.remove_note(meeting_id, note.id)}
+        on.click={await remove(note.id)}
       >
         <Icon name={icons.trash_2}/>
       </button>
@@ -148,12 +154,7 @@ view Notes(meeting_id: Text, passage: Passage, notes: [Jotting]) {
     }
   >
     <div>
-      <input
-        name="text"
-        aria-label="Private note"
-        placeholder="A private note, which no resident sees"
-        required
-      />
+      <input name="text" aria-label="Private note" placeholder="A private note" required/>
     </div>
     <button>"Add note"</button>
   </form>

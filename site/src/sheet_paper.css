@@ -4,7 +4,7 @@
 h3 { flex: 1 1 14rem; margin: 0; font: small-caps 700 1.1rem/1.9rem var(--font-book); letter-spacing: 0.03em }
 .numeral { position: absolute; right: 100%; margin-right: 0.9rem; color: var(--primary-text); font-size: 1.7rem; font-weight: 400; white-space: nowrap }
 
-dl { display: grid; grid-template-columns: 4rem minmax(0, 1fr); align-items: baseline; gap: 0.45rem 0.5rem; margin: 0.6rem 0 0 }
+dl { display: grid; grid-template-columns: 4.5rem minmax(0, 1fr); align-items: baseline; gap: 0.45rem 0.5rem; margin: 0.6rem 0 0 }
 dt { color: var(--muted-foreground); font-size: 0.68rem; font-weight: 600; letter-spacing: 0.1em; text-transform: uppercase }
 dd { margin: 0; font: 1.15rem/1.45 var(--font-book); overflow-wrap: anywhere }
 

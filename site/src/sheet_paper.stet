@@ -8,7 +8,10 @@ import ./redline { Redline }
 
 // `beside` draws whatever goes with each amendment's title, such as its result.
 pub view SheetPaper(record: Record, sheet: Sheet, beside: view(Amendment)) {
-  <Paper kind="Amendment sheet" occasion={record.occasion}>
+  // A printout of the preview mustn't pass for the real thing.
+  live kind = if record.sheet is none { "Amendment sheet (preview)" } else { "Amendment sheet" }
+
+  <Paper kind={@kind} occasion={record.occasion}>
     <p class="preamble">
       if sheet.edition > 1 {
         <strong>"Edition {sheet.edition}, which replaces any earlier sheet. "</strong>
@@ -48,7 +51,7 @@ view Motion(amendment: Amendment) {
     <dd class="insert">
       if @quote.insert.is_empty() { <i>"nothing"</i> } else { "“{@quote.insert}”" }
     </dd>
-    <dt>"To read"</dt>
+    <dt>"Context"</dt>
     <dd class="muted"><Redline quote={@quote}/></dd>
   </dl>
   if not amendment.rivals.is_empty() {

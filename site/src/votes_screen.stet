@@ -5,6 +5,7 @@ import widgets/dialog
 import ../../share/amending { amend }
 import ../../share/sheet { Amendment, Sheet }
 import ../../share/votes { Outcome }
+import ../../src/account
 import ../../src/approval
 import ../../src/minutes { Record }
 import ./book { Paper, PlainText }
@@ -15,7 +16,12 @@ import ./sheet_paper { SheetPaper }
 view VotesScreen(id: Text) at "/minutes/{id}/votes" in MeetingPage {
   live record = await Server.minutes.record(id)
   live summary = await Server.minutes.summary(id)
+  live profile = await Server.account.profile()
 
+  if not @profile.is_clerk {
+    <p class="empty">"Only the clerk records the votes."</p>
+    return
+  }
   match (@summary.phase, @record.sheet) {
     // A new edition may number its amendments differently, so its results start afresh.
     (:awaiting_results, some(sheet)) => <Tally key={sheet.edition} record={@record} sheet={sheet}/>

@@ -28,6 +28,10 @@
 .choice-bar small { color: var(--muted-foreground) }
 .choice-bar p span { overflow: hidden; font: 1.1rem var(--font-book); text-overflow: ellipsis; white-space: nowrap }
 
+@media (max-width: 48rem) {
+  .choice-bar { bottom: 4.25rem }
+}
+
 @media print {
   .choice-bar { display: none }
   .chosen { background: none }
