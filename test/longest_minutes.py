@@ -1,0 +1,67 @@
+#!/usr/bin/env python3
+"""Takes the longest minutes that are allowed through the built server, from typing to approval."""
+import datetime, http.cookiejar, json, os, subprocess, time, urllib.error, urllib.request, uuid
+
+URL = os.environ["URL"]
+LIMIT = 100_000
+LOGIN = {"email": "clerk@example.com", "password": "a-long-password"}
+browser = urllib.request.build_opener(
+    urllib.request.ProxyHandler({}), urllib.request.HTTPCookieProcessor(http.cookiejar.CookieJar())
+)
+
+
+def call(name, **arguments):
+    headers = {"content-type": "application/json", "origin": URL, "idempotency-key": str(uuid.uuid4())}
+    request = urllib.request.Request(f"{URL}/_calls/{name}", json.dumps(arguments).encode(), headers)
+    try:
+        return json.loads(browser.open(request, timeout=30).read() or "null")
+    except urllib.error.HTTPError as refusal:
+        raise SystemExit(f"{name}: {refusal.code} {refusal.read().decode()}")
+
+
+def wait_for_server():
+    for _ in range(300):
+        try:
+            return browser.open(f"{URL}/healthz", timeout=5)
+        except OSError:
+            time.sleep(0.1)
+    raise SystemExit("The server didn't start.")
+
+
+def day(offset):
+    return str(datetime.date.today() + datetime.timedelta(days=offset))
+
+
+def correct_the_longest_minutes():
+    paragraph = "Six geese ate the café’s £4 buns. " + " ".join(["Nobody was hurt."] * 27)
+    count = LIMIT // (len(paragraph) + 1)
+    text = "\n".join(["1. Geese"] + [paragraph] * count).ljust(LIMIT)
+    upcoming, past = ({"closes_on": day(n), "vote_on": day(n)} for n in (2, -2))
+    occasion = {"body": "Full Council", "place": "The Corn Hall", "held_on": day(-9)}
+
+    call("account/sign_in", **LOGIN)
+    meeting = call("drafting/add", manuscript={"occasion": occasion, "timetable": upcoming, "text": text})
+    call("drafting/publish", seen=call("drafting/one", id=meeting))
+    for at in range(count):
+        passage = {"paragraph": at + 1, "start": 0, "end": 1}
+        call("settling/recommend", meeting_id=meeting, request_ids=[], passage=passage, wording=f"Some {at}")
+
+    sheet = call("sheets/preview", meeting_id=meeting)["sheet"]
+    call("sheets/issue", meeting_id=meeting, seen=sheet)
+    call("drafting/reschedule", id=meeting, typed={"was": upcoming, "now": past})
+    outcomes = ["carried" if at % 2 else "lost" for at in range(count)]
+    call("approval/approve", meeting_id=meeting, seen=sheet, outcomes=outcomes)
+
+    approved = call("minutes/record", id=meeting)["approval"]["text"]
+    expected = [paragraph.replace("Six", f"Some {at}") if at % 2 else paragraph for at in range(count)]
+    assert [" ".join(entry["words"]) for entry in approved] == ["Geese"] + expected
+
+
+settings = {**os.environ, "ADMIN_EMAIL": LOGIN["email"], "ADMIN_PASSWORD": LOGIN["password"]}
+server = subprocess.Popen([os.environ["PROGRAM"]], env=settings)
+try:
+    wait_for_server()
+    correct_the_longest_minutes()
+finally:
+    server.terminate()
+    server.wait()
