@@ -18,6 +18,12 @@ export mutation approve(
   seen: Seen<Sheet>,
   outcomes: List<Outcome>,
 ) {
+  // The results that are saved are the ones that the clerk entered.
+  claim if succeeds {
+    db.meetings.row(meeting_id)?.stage is some(:approved(votes))
+      and votes.map(vote => vote.outcome) == outcomes
+  }
+
   (meeting, changes) = access.issued(db, meeting_id)
   seen.check_unchanged(Sheet(meeting.draft, changes, meeting.editions))
   if calendar.today(tx.now) < meeting.timetable.vote_on {

@@ -55,6 +55,10 @@ pub data Record {
 }
 
 export query record(_user: User?, db: State, id: Text) -> Record by anyone {
+  // Published minutes are never refused, and their draft is sent as it was saved.
+  claim succeeds == (db.meetings.row(id) is not none)
+  claim if succeeds and db.meetings.row(id) is some(saved) { result.draft == saved.draft }
+
   // What the public is sent as approved minutes is the draft plus the amendments that carried.
   claim if succeeds and db.meetings.row(id) is some(saved) {
     match saved.stage {
