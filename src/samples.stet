@@ -21,13 +21,27 @@ export mutation load(_: Staff, edit db: State, edit tx: Tx) {
 
   monday = calendar.today(tx.now).monday()
   for story in stories.all {
+    invariant adds_only_invented_requests(old db, db)
+
     db.meetings.insert(story.id, meeting_of(story, monday))
+    spec earlier = db
+    prove adds_only_invented_requests(old db, earlier)
     add_private_papers(edit db, story, tx.now)
+    prove adds_only_invented_requests(earlier, db)
   }
 
   // The proof of the rules doesn't read the stories, so it relies on this.
   if db.meetings.all().keys().any(id => db.is_past_review(id) and db.count_unsettled(id) != 0) {
     panic("a story with a sheet answers every letter")
+  }
+}
+
+spec fn adds_only_invented_requests(before: State, after: State) -> Bool {
+  every key: Key {
+    identical(after.requests.row(key), before.requests.row(key))
+      or (before.requests.row(key) is none
+        and after.requests.row(key) is some(added)
+        and added.owner.starts_with(sample_prefix))
   }
 }
 
@@ -49,8 +63,14 @@ fn meeting_of(story: Story, monday: Date) -> Meeting {
 }
 
 fn add_private_papers(edit db: State, story: Story, now: Moment) {
+  claim adds_only_invented_requests(old db, db)
+
   draft = draft_of(story)
-  for at, letter in story.letters { add_letter(edit db, story, (story.id, "{at}"), letter, now) }
+  for at, letter in story.letters {
+    invariant adds_only_invented_requests(old db, db)
+
+    add_letter(edit db, story, (story.id, "{at}"), letter, now)
+  }
 
   for at, wording in story.wordings {
     recommendation = Recommendation { change: change_of(draft, wording) }

@@ -8,6 +8,7 @@ import ../share/votes { carried_rivals }
 import ./correction { Decision, Note, Recommendation, Request }
 import ./meeting { Meeting, SavedManuscript }
 import ./roles { Role }
+import ./rules
 
 // A form shows the message that follows each `where`.
 pub type UserName = Text
@@ -64,73 +65,49 @@ pub State is saved_state.Stored {
   // This runs after every change, whichever mutation, job or sign-up made it. If a rule is broken,
   // nothing is saved. state.tests breaks each one on purpose.
   fn rules(before: State, after: State, edit tx: saved_state.Tx) {
-    State { names, meetings, requests, decisions, manuscripts, recommendations, notes } = after
     is_clerk = tx.role >= Role.clerk.rank()
 
-    only_own_name = names.all_changes(before.names, (member_id, _, _) => member_id == tx.user_id)
+    only_own_name = after.names.all_changes(before.names, (id, _, _) => id == tx.user_id)
     tx.guard_rule("only the clerk can set someone else's name", only_own_name or is_clerk)
 
-    // A decision goes with its request, which a resident may withdraw.
-    clerks_work_untouched = meetings.all_changes(before.meetings, (_, _, _) => false)
-      and manuscripts.all_changes(before.manuscripts, (_, _, _) => false)
-      and recommendations.all_changes(before.recommendations, (_, _, _) => false)
-      and notes.all_changes(before.notes, (_, _, _) => false)
-      and decisions.all_changes(
-        before.decisions,
-        (key, _, now) => now is none and not requests.has(key),
-      )
-    kept_clerks_work =
-      tx.keeps_rule("only the clerk does the clerk's work", is_clerk or clerks_work_untouched)
+    kept_clerks_work = tx.keeps_rule(
+      "only the clerk does the clerk's work",
+      is_clerk or rules.clerks_work_is_untouched(before, after),
+    )
     proved require kept_clerks_work
 
-    draft_stands = meetings.all_changes(before.meetings, (_, old_meeting, new_meeting) => {
-      was = old_meeting else return true
-      new_meeting is some(now) and now.draft == was.draft and now.occasion == was.occasion
-    })
+    kept_drafts = tx.keeps_rule(
+      "a published draft is never altered or taken down",
+      rules.drafts_stand(before, after),
+    )
+    proved require kept_drafts
 
-    kept_draft = tx.keeps_rule("a published draft is never altered or taken down", draft_stands)
-    proved require kept_draft
-
-    stays_closed = meetings.all_old_rows(before.meetings, was => was.stage is not :approved(_))
-    kept_closed = tx.keeps_rule("approved minutes never change", stays_closed)
+    kept_closed =
+      tx.keeps_rule("approved minutes never change", rules.approvals_stand(before, after))
     proved require kept_closed
 
-    follows_sheet = meetings.all_changes(before.meetings, (_, old_meeting, new_meeting) => {
-      (some(was), some(now)) = (old_meeting, new_meeting) else return true
-      :approved(votes) = now.stage else return true
-      was.stage is :issued(changes) and votes.map(vote => vote.change) == changes
-    })
-
-    kept_sheet = tx.keeps_rule("the votes are on the sheet as it was issued", follows_sheet)
-    proved require kept_sheet
-
-    may_load_samples = is_clerk and before.meetings.size() == 0
-    only_own_requests = requests.all_changes(before.requests, (_, was, now) => match (was, now) {
-      (none, some(request)) => request.owner == tx.user_id
-        or (may_load_samples and request.owner.starts_with(sample_prefix))
-      (some(request), none) => request.owner == tx.user_id
-      else => was == now
-    })
+    kept_sheets = tx.keeps_rule(
+      "the votes are on the sheet as it was issued",
+      rules.votes_follow_sheets(before, after),
+    )
+    proved require kept_sheets
 
     kept_own_requests = tx.keeps_rule(
       "only its sender sends or withdraws a request, and nobody rewords one",
-      only_own_requests,
+      rules.only_own_requests_change(before, after, tx),
     )
     proved require kept_own_requests
 
-    only_in_review = requests.all_changes(
-      before.requests,
-      (key, _, _) => not before.is_past_review(key.0),
-    ) and decisions.all_changes(before.decisions, (key, _, _) => not before.is_past_review(key.0))
-    kept_review =
-      tx.keeps_rule("requests and rulings change only during the review", only_in_review)
-    proved require kept_review
+    kept_reviews = tx.keeps_rule(
+      "requests and rulings change only during the review",
+      rules.finished_reviews_stand(before, after),
+    )
+    proved require kept_reviews
 
-    all_answered = meetings.all_changes(before.meetings, (id, _, _) => {
-      before.is_past_review(id) or not after.is_past_review(id) or after.count_unsettled(id) == 0
-    })
-
-    kept_answers = tx.keeps_rule("no sheet is issued while a request is unanswered", all_answered)
+    kept_answers = tx.keeps_rule(
+      "no sheet is issued while a request is unanswered",
+      rules.sheets_answer_everyone(before, after),
+    )
     proved require kept_answers
   }
 

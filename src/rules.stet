@@ -1,0 +1,59 @@
+// The tests behind `State.rules`. Each compares the data before a change with the data after it.
+import server/saved_state
+import ./roles { Role }
+import ./state { State, sample_prefix }
+
+pub fn clerks_work_is_untouched(before: State, after: State) -> Bool {
+  // A new table won't compile until it's listed here.
+  State { names: _, meetings, requests, decisions, manuscripts, recommendations, notes } = after
+
+  // A decision goes with its request, which a resident may withdraw.
+  decisions.all_changes(before.decisions, (key, _, now) => now is none and not requests.has(key))
+    and meetings.all_changes(before.meetings, (_, _, _) => false)
+    and manuscripts.all_changes(before.manuscripts, (_, _, _) => false)
+    and recommendations.all_changes(before.recommendations, (_, _, _) => false)
+    and notes.all_changes(before.notes, (_, _, _) => false)
+}
+
+pub fn drafts_stand(before: State, after: State) -> Bool {
+  after.meetings.all_changes(before.meetings, (_, old_meeting, new_meeting) => {
+    was = old_meeting else return true
+    new_meeting is some(now) and now.draft == was.draft and now.occasion == was.occasion
+  })
+}
+
+pub fn approvals_stand(before: State, after: State) -> Bool {
+  after.meetings.all_old_rows(before.meetings, was => was.stage is not :approved(_))
+}
+
+pub fn votes_follow_sheets(before: State, after: State) -> Bool {
+  after.meetings.all_changes(before.meetings, (_, old_meeting, new_meeting) => {
+    some(:approved(votes)) = new_meeting?.stage else return true
+
+    // Only the samples arrive already approved.
+    was = old_meeting else return before.meetings.size() == 0
+    was.stage is :issued(changes) and votes.map(vote => vote.change) == changes
+  })
+}
+
+pub fn only_own_requests_change(before: State, after: State, tx: saved_state.Tx) -> Bool {
+  may_load_samples = tx.role >= Role.clerk.rank() and before.meetings.size() == 0
+  after.requests.all_changes(before.requests, (_, was, now) => match (was, now) {
+    (none, some(request)) =>
+      request.owner == tx.user_id or (may_load_samples and request.owner.starts_with(sample_prefix))
+    (some(request), none) => request.owner == tx.user_id
+    else => was == now
+  })
+}
+
+pub fn finished_reviews_stand(before: State, after: State) -> Bool {
+  State { requests, decisions, .. } = after
+  requests.all_changes(before.requests, (key, _, _) => not before.is_past_review(key.0))
+    and decisions.all_changes(before.decisions, (key, _, _) => not before.is_past_review(key.0))
+}
+
+pub fn sheets_answer_everyone(before: State, after: State) -> Bool {
+  after.meetings.all_changes(before.meetings, (id, _, _) => {
+    before.is_past_review(id) or not after.is_past_review(id) or after.count_unsettled(id) == 0
+  })
+}
