@@ -23,7 +23,7 @@ The record:
 3. Approved minutes are closed. Their words, votes and dates never change.
 4. Two amendments that touch the same words never both carry.
 5. The votes that are recorded are on the sheet as it was issued, with one result for each amendment.
-6. Nobody sends or withdraws a request in someone else's name, and nobody rewords one.
+6. Nobody sends or withdraws a request in someone else's name, and nobody rewords one. The only exception is loading the samples, whose residents are invented.
 7. No request is sent or withdrawn while the sheet is out, or after approval.
 8. No sheet is issued while a request is unanswered.
 
@@ -31,9 +31,10 @@ Privacy:
 
 9. A resident sees only their own requests and outcomes.
 10. The names of those who ask, and the clerk's notes, never reach a public page. No resident sees a note.
-11. Nobody but the clerk sees a draft before it's published, or a decision before the sheet is issued.
+11. Nobody but the clerk sees a draft before it's published, or a ruling before the sheet is issued.
 
 ## Other rules that a user would notice
+- The clerk types up to 100,000 characters. A line such as "4. The duck pond" begins an item, items are numbered in rising order, and every other line is a paragraph.
 - A word is whatever lies between spaces, with its punctuation. A request or an amendment covers a run of words in one paragraph or heading.
 - An empty replacement strikes the words. To add words, choose a neighbouring word and keep it in the replacement. A replacement that changes nothing is refused.
 - Requests are taken to the end of their last day, by the town's clock (Europe/London). One can be withdrawn until the sheet is issued.
