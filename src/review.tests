@@ -88,3 +88,19 @@ test "the clerk annotates and corrects other words, and is warned if she names a
     expect tab.count(css(".jotting")) == 0
   })
 }
+
+test "a reason that was begun for one sentence doesn't turn up in the next one's form" {
+  play(() => {
+    town = disputing_town()
+    town.cy.send(asking(town.id, Passage { paragraph: 3, start: 8, end: 9 }, "Everybody"))
+    tab = town.clerk.open_tab("/minutes/{town.id}/review")
+    tab.click("Settle “Six geese chased…”")
+    tab.click("Decline")
+    tab.type("Your reason", "Dear Ann,")
+    wait(2s)
+    tab.reload()
+    tab.click("Settle “Nobody was hurt.…”")
+    tab.click("Decline")
+    expect tab.value("Your reason") == ""
+  })
+}

@@ -128,7 +128,7 @@ test "a resident sees how the clerk reworded their request, and can't choose mor
     tab = town.cy.open_tab("/minutes/{town.id}")
     expect tab.texts(css(".answer > *")) == [
       "Going to a vote",
-      "The clerk recommended this wording as amendment 3.",
+      "The clerk recommended a different wording as amendment 3.",
       "fence. stout gate.",
     ]
     tab.click(word("vicar"))

@@ -70,7 +70,7 @@ view Standing(request: OwnRequest) {
           if amendment.quote == request.quote {
             "The clerk recommended your wording as "
           } else {
-            "The clerk recommended this wording as "
+            "The clerk recommended a different wording as "
           }
           <a href="/minutes/{request.meeting_id}/sheet">"amendment {amendment.number}"</a>"."
         </p>

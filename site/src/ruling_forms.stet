@@ -23,7 +23,7 @@ pub data Proposal { way: Way = :recommend, passage: Passage?, typed: Text? = non
 // the ids of the requests that were settled.
 pub view RulingForms(
   record: Record,
-  paragraph: Size,
+  about: Passage,
   request_ids: List<Text>,
   names: [Text],
   edit proposal: Proposal,
@@ -42,7 +42,7 @@ pub view RulingForms(
     match @proposal.way {
       :recommend => <RecommendForm
         record={record}
-        paragraph={paragraph}
+        about={about}
         request_ids={request_ids}
         names={names}
         proposal={edit @proposal}
@@ -50,7 +50,7 @@ pub view RulingForms(
       />
       :decline => <DeclineForm
         meeting_id={record.id}
-        paragraph={paragraph}
+        about={about}
         request_ids={request_ids}
         on.saved={on.saved(value)}
       />
@@ -60,7 +60,7 @@ pub view RulingForms(
 
 view RecommendForm(
   record: Record,
-  paragraph: Size,
+  about: Passage,
   request_ids: List<Text>,
   names: [Text],
   edit proposal: Proposal,
@@ -71,7 +71,7 @@ view RecommendForm(
 
   // allow(unchecked-edit): It starts from saved words, but only ever adds a recommendation.
   <form
-    key={paragraph}
+    key={about}
     on.submit={
       passage = @proposal.passage else return
       settled = request_ids
@@ -84,8 +84,8 @@ view RecommendForm(
       <legend>"Select the words to strike"</legend>
       <p class="excerpt">
         <Words
-          paragraph={record.draft[paragraph]}
-          at={paragraph}
+          paragraph={record.draft[about.paragraph]}
+          at={about.paragraph}
           marked={[]}
           chosen={edit @proposal.passage}
           on.confirm={Window.focus("wording")}
@@ -102,7 +102,7 @@ view RecommendForm(
         on.input={@proposal.typed = value}
       ></textarea>
     </label>
-    if @proposal.passage is some(passage) {
+    if @proposal.passage is some(passage) and @proposal.typed is not none {
       <Redline quote={quote(record.draft, Change { passage, insert: words_in(@wording) })}/>
     }
     if not @named.is_empty() {
@@ -120,9 +120,9 @@ view RecommendForm(
   </form>
 }
 
-view DeclineForm(meeting_id: Text, paragraph: Size, request_ids: List<Text>, on.saved: List<Text>) {
+view DeclineForm(meeting_id: Text, about: Passage, request_ids: List<Text>, on.saved: List<Text>) {
   <form
-    key={paragraph}
+    key={about}
     on.submit={
       settled = request_ids
       await Server.settling.decline(meeting_id, settled, form)

@@ -53,7 +53,7 @@ pub view SettleDialog(record: Record, margin: Margin, passage: Passage, on.close
           }
           <RulingForms
             record={record}
-            paragraph={passage.paragraph}
+            about={passage}
             request_ids={@waiting.filter(id => @ticked.has(id))}
             names={margin.memories.map(it => it.name)}
             proposal={edit @proposal}
