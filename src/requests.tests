@@ -176,3 +176,17 @@ test "a resident isn't offered the clerk's screens, and can't open them by addre
     }
   })
 }
+
+test "a resident's requests are listed under their own meetings, latest first" with test_tabs {
+  play(() => {
+    (clerk, ann) = (signed_in("admin"), joined("ann"))
+    var earlier = scenes.geese_minutes()
+    earlier.occasion.held_on = Date { year: 2027, month: 2, day: 9 }
+    ann.send(asking(published_by(clerk), fence, "gate."))
+    ann.send(asking(published_by(clerk, earlier), six, "Nine"))
+
+    tab = ann.open_tab("/requests")
+    expect tab.texts(css("h2, ins"))
+      == ["Full Council, 1 March 2027", "gate.", "Full Council, 9 February 2027", "Nine"]
+  })
+}
