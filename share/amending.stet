@@ -4,6 +4,9 @@ import ./paragraphs { Paragraph, Passage }
 // Strike the passage, and insert these words in its place.
 pub data Change { passage: Passage, insert: List<Text> }
 
+// Changes go in the order of the text, and wordings for the same passage go by their spelling.
+pub Change is Ordered
+
 pub spec fn are_apart(changes: [Change]) -> Bool {
   every later in 0..changes.size {
     every earlier in 0..later { not changes[earlier].passage.touches(changes[later].passage) }

@@ -72,7 +72,8 @@ pub fn memory(db: State, clerk: Staff, key: Key) -> Memory? {
   }
 }
 
-// These are in the order of the text.
+// These are in the order of the sheet. That mustn't follow the order in which the clerk worked,
+// since her margin puts whoever spoke first.
 pub fn recommended(db: State, clerk: Staff, meeting_id: Str) -> List<Recommended> {
   rulings = memories(db, clerk, meeting_id).filter_map(it => it.ruling)
   found = db.recommendations.all().under(meeting_id).map(row => {
@@ -85,5 +86,5 @@ pub fn recommended(db: State, clerk: Staff, meeting_id: Str) -> List<Recommended
     }
   })
 
-  found.sorted_by(it => it.change.passage)
+  found.sorted_by(it => it.change)
 }

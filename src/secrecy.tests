@@ -1,11 +1,13 @@
 // Each of these plays a scene twice, changing only a secret, and fails if any route then sends an
 // outsider something different.
-import server/scenarios { anonymous, wait }
+import server/scenarios { Reply, anonymous, wait }
 import server/two_worlds
 import ./account { joined, signed_in }
 import ./drafting
 import ./main { play }
-import ./scenes { asking, disputing_town, fence, geese_minutes, published_by, settled_town, six }
+import ./scenes {
+  Town, asking, disputing_town, fence, geese_minutes, published_by, settled_town, six,
+}
 import ./settling
 
 with scenarios
@@ -38,6 +40,32 @@ test "the sheet doesn't tell who asked for an amendment" {
     town.clerk.send(Server.settling.recommend(town.id, waiting, fence, "wall."))
     town.issue()
   })
+}
+
+test "the order of rival wordings doesn't tell which one the speaker asked for" {
+  set_time_limit(5m)
+  two_worlds.run(play, worlds => {
+    town = settled_town()
+    _ = worlds.secretly_either(
+      owner: town.clerk,
+      outsiders: [town.cy, anonymous()],
+      () => dispute_the_fence(town, "wall.", "hedge."),
+      () => dispute_the_fence(town, "hedge.", "wall."),
+    )
+
+    // The clerk works down her margin, where whoever spoke comes first.
+    for memory in town.margin().memories.filter(it => it.ruling is none) {
+      wording = memory.change.insert.join(" ")
+      town.clerk.send(Server.settling.recommend(town.id, [memory.id], fence, wording))
+    }
+
+    town.issue()
+  })
+}
+
+fn dispute_the_fence(town: Town, speakers_wording: Str, listeners_wording: Str) -> Reply {
+  town.ann.send(asking(town.id, fence, speakers_wording, :spoke))
+  town.bo.post_call(asking(town.id, fence, listeners_wording, :attended))
 }
 
 test "the clerk's notes stay hers, even after approval" {
