@@ -30,8 +30,13 @@ pub fn Passage.touches(self, other: Passage) -> Bool {
   @paragraph == other.paragraph and max(@start, other.start) < min(@end, other.end)
 }
 
-// Returns none if the passage runs outside the draft.
+pub fn Passage.lies_in(self, draft: [Paragraph]) -> Bool {
+  @paragraph < draft.size and @end <= draft[@paragraph].words.size
+}
+
 pub fn Passage.words(self, draft: [Paragraph]) -> List<Text>? {
+  claim (result is not none) == @lies_in(draft)
+
   paragraph = try draft.get(@paragraph)
   if @end > paragraph.words.size { return none }
   paragraph.words[@start..@end]

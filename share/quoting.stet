@@ -6,8 +6,20 @@ import ./paragraphs { Paragraph, Passage }
 // `before` and `after` are the rest of the sentence, and `item` is as in "Item 4.2".
 pub data Quote { item: Text, before: Text, strike: Text, insert: Text, after: Text }
 
-// The change's passage has to be in the draft.
+// A quote names the paragraph that the change is made in, the words that go and those that come.
+pub spec fn Quote.states(self, draft: [Paragraph], change: Change) -> Bool {
+  if not change.passage.lies_in(draft) { return false }
+  Paragraph { item, number, words } = draft[change.passage.paragraph]
+  (if number == 0 { @item == "Item {item}, heading" } else { @item == "Item {item}.{number}" })
+    and @strike == words[change.passage.start..change.passage.end].join(" ")
+    and @insert == change.insert.join(" ")
+}
+
 pub fn quote(draft: [Paragraph], change: Change) -> Quote {
+  require change.passage.lies_in(draft)
+  claim never panics
+  claim result.states(draft, change)
+
   passage = change.passage
   paragraph = draft[passage.paragraph]
   around = whole_sentences(draft, passage)

@@ -19,7 +19,43 @@ pub data Amendment {
 
 pub data Sheet { edition: Int, amendments: List<Amendment> }
 
+// What councillors read is these changes, one amendment for each.
+pub spec fn Sheet.states(self, draft: [Paragraph], changes: [Change]) -> Bool {
+  @amendments.size == changes.size and every at, amendment in @amendments {
+    amendment.number == at + 1
+      and amendment.change == changes[at]
+      and amendment.quote.states(draft, changes[at])
+      and is_heading_over(amendment.heading, draft, changes[at].passage)
+      and are_rivals_of(amendment.rivals, changes, at)
+  }
+}
+
+// It's the nearest heading at or above the passage.
+spec fn is_heading_over(heading: Str, draft: [Paragraph], passage: Passage) -> Bool {
+  require passage.lies_in(draft)
+
+  every at in 0..=passage.paragraph {
+    if draft[at].number == 0
+        and every below in at + 1..=passage.paragraph { draft[below].number != 0 } {
+      heading == draft[at].words.join(" ")
+    }
+  }
+}
+
+// These are the numbers of all the other amendments that share a word with it, and of no more.
+spec fn are_rivals_of(numbers: [Int], changes: [Change], at: Int) -> Bool {
+  require 0 <= at < changes.size
+
+  (every number in numbers { 1 <= number <= changes.size }) and every other, change in changes {
+    numbers.has(other + 1) == (other != at and change.passage.touches(changes[at].passage))
+  }
+}
+
 pub fn Sheet.new(draft: [Paragraph], changes: [Change], edition: Int) -> Sheet {
+  require changes.all(change => change.passage.lies_in(draft))
+  claim never panics
+  claim result.states(draft, changes) and result.edition == edition
+
   amendments = List.filled_by(changes.size, at => Amendment {
     number: at + 1,
     change: changes[at],
@@ -33,6 +69,9 @@ pub fn Sheet.new(draft: [Paragraph], changes: [Change], edition: Int) -> Sheet {
 }
 
 fn heading_over(draft: [Paragraph], passage: Passage) -> Text {
+  require passage.lies_in(draft)
+  claim is_heading_over(result, draft, passage)
+
   draft[..passage.paragraph + 1].last_where(it => it.is_heading())?.words.join(" ") else ""
 }
 
@@ -52,6 +91,9 @@ fn appearance_of(draft: [Paragraph], passage: Passage) -> Int? {
 }
 
 fn rivals_of(changes: [Change], at: Size) -> List<Int> {
+  require at < changes.size
+  claim are_rivals_of(result, changes, at)
+
   var numbers = List<Int>()
   for other, change in changes {
     if other != at and change.passage.touches(changes[at].passage) { numbers.push(other + 1) }

@@ -22,3 +22,35 @@ test "rivals are the amendments that share a word, and not the rivals of those" 
   ])
   expect found.map(it => it.rivals) == [[2], [1, 3], [2], []]
 }
+
+type Colour = red | green
+type Mark = bare | comma | quoted
+
+test "counting appearances as the sheet says leads a councillor to the words that are struck" (
+  first: (Colour, Mark),
+  rest: List<(Colour, Mark)>,
+  from: u8,
+  length: u8,
+) {
+  written = [first] + rest
+  words = written.map(((colour, mark)) => match mark {
+    :bare => "{colour.name}"
+    :comma => "{colour.name},"
+    :quoted => "“{colour.name}”"
+  })
+
+  start = Int(from) % words.size
+  end = min(words.size, start + 1 + Int(length) % 3)
+  sheet = Sheet([Paragraph { item: 1, number: 0, words }], [change(0, start, end, "")], 1)
+
+  colours = written.map(it => it.0)
+  var places = List<Int>()
+  for at in 0..colours.size {
+    if colours[at..].starts_with(colours[start..end]) { places.push(at) }
+  }
+
+  match sheet.amendments[0].appearance {
+    none => expect places == [start]
+    some(number) => expect places.size > 1 and places[number - 1] == start
+  }
+}

@@ -55,9 +55,13 @@ pub data Record {
 }
 
 export query record(_user: User?, db: State, id: Text) -> Record by anyone {
-  // Published minutes are never refused, and their draft is sent as it was saved.
+  // Published minutes are never refused, and their draft and dates are sent as they were saved.
   claim succeeds == (db.meetings.row(id) is not none)
-  claim if succeeds and db.meetings.row(id) is some(saved) { result.draft == saved.draft }
+  claim if succeeds and db.meetings.row(id) is some(saved) {
+    result.draft == saved.draft
+      and result.occasion == saved.occasion
+      and result.timetable == saved.timetable
+  }
 
   // What the public is sent as approved minutes is the draft plus the amendments that carried.
   claim if succeeds and db.meetings.row(id) is some(saved) {
@@ -65,6 +69,19 @@ export query record(_user: User?, db: State, id: Text) -> Record by anyone {
       :approved(votes) =>
         result.approval is some(it) and it.text == amend(saved.draft, carried(votes))
       else => result.approval is none
+    }
+  }
+
+  // The sheet states the changes that were issued. Once they're voted on, it states the ones that
+  // the approved text was made from, and each has its own result.
+  claim if succeeds and db.meetings.row(id) is some(saved) {
+    match saved.stage {
+      :in_review => result.sheet is none
+      :issued(changes) => result.sheet is some(sheet) and sheet.states(saved.draft, changes)
+      :approved(votes) => result.sheet is some(sheet)
+        and sheet.states(saved.draft, votes.map(vote => vote.change))
+        and result.approval is some(it)
+        and it.outcomes == votes.map(vote => vote.outcome)
     }
   }
 
