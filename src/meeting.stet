@@ -24,6 +24,15 @@ pub data SavedManuscript { manuscript: Manuscript, saved_at: Moment }
 // An issued sheet's changes are in the order that they're numbered.
 pub type Stage = in_review | issued(List<Change>) | approved(List<Vote>)
 
+// What's on the sheet, if there is one.
+pub fn Stage.changes(self) -> List<Change> {
+  match self {
+    :in_review => []
+    :issued(changes) => changes
+    :approved(votes) => votes.map(vote => vote.change)
+  }
+}
+
 pub data Meeting {
   occasion: Occasion,
   timetable: Timetable,
@@ -33,11 +42,8 @@ pub data Meeting {
 }
 
 pub fn Meeting.sheet(self) -> Sheet? {
-  match @stage {
-    :in_review => none
-    :issued(changes) => Sheet(@draft, changes, @editions)
-    :approved(votes) => Sheet(@draft, votes.map(vote => vote.change), @editions)
-  }
+  if @stage is :in_review { return none }
+  Sheet(@draft, @stage.changes(), @editions)
 }
 
 // `outcomes` are in the order of the sheet.

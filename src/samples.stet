@@ -11,7 +11,8 @@ import ./approval { checked_votes }
 import ./calendar
 import ./correction { Decision, Note, Recommendation, Request, Ruling }
 import ./marrowby/stories { Letter, Rewording, Story }
-import ./meeting { Meeting, Occasion, Timetable }
+import ./meeting { Meeting, Occasion, Stage, Timetable }
+import ./soundness { is_sound }
 import ./state { Key, State, sample_prefix }
 
 export mutation load(_: Staff, edit db: State, edit tx: Tx) {
@@ -22,12 +23,9 @@ export mutation load(_: Staff, edit db: State, edit tx: Tx) {
   monday = calendar.today(tx.now).monday()
   for story in stories.all {
     invariant adds_only_invented_requests(old db, db)
+    invariant if is_sound(old db) { is_sound(db) }
 
-    db.meetings.insert(story.id, meeting_of(story, monday))
-    spec earlier = db
-    prove adds_only_invented_requests(old db, earlier)
-    add_private_papers(edit db, story, tx.now)
-    prove adds_only_invented_requests(earlier, db)
+    add_story(edit db, story, monday, tx.now)
   }
 
   // The proof of the rules doesn't read the stories, so it relies on this.
@@ -45,46 +43,75 @@ spec fn adds_only_invented_requests(before: State, after: State) -> Bool {
   }
 }
 
+// A story goes through the same stages as real minutes, so the rows are sound after every step.
+fn add_story(edit db: State, story: Story, monday: Date, now: Moment) {
+  claim adds_only_invented_requests(old db, db)
+  claim if is_sound(old db) { is_sound(db) }
+
+  meeting = meeting_of(story, monday)
+  db.meetings.insert(story.id, meeting)
+  changes = story.wordings.map(it => change_of(meeting.draft, it))
+  add_private_papers(edit db, story, meeting.draft, changes, now)
+
+  stage: Stage = match story.ending {
+    :in_review => return
+    :issued => :issued(changes)
+    :approved(outcomes) => :approved(checked_votes(changes, outcomes))
+  }
+
+  db.meetings.put(story.id, Meeting { ..meeting, stage, editions: 1 })
+}
+
 fn meeting_of(story: Story, monday: Date) -> Meeting {
-  draft = draft_of(story)
-  changes = story.wordings.map(it => change_of(draft, it))
   held_on = days_after(monday, -story.days_before_monday)
   Meeting {
     occasion: Occasion { body: story.body, place: story.place, held_on },
     timetable: Timetable { closes_on: days_after(held_on, 24), vote_on: days_after(held_on, 28) },
-    draft,
-    editions: if story.ending is :in_review { 0 } else { 1 },
-    stage: match story.ending {
-      :in_review => :in_review
-      :issued => :issued(changes)
-      :approved(outcomes) => :approved(checked_votes(changes, outcomes))
-    },
+    draft: draft_of(story),
   }
 }
 
-fn add_private_papers(edit db: State, story: Story, now: Moment) {
-  claim adds_only_invented_requests(old db, db)
+fn add_private_papers(
+  edit db: State,
+  story: Story,
+  draft: [Paragraph],
+  changes: [Change],
+  now: Moment,
+) {
+  proved require db.meetings.row(story.id) is some(meeting) and meeting.draft == draft
+  proved require every change in changes { change.passage.lies_in(draft) }
+  claim adds_only_invented_requests(old db, db) and identical(db.meetings, old db.meetings)
+  claim if is_sound(old db) { is_sound(db) }
 
-  draft = draft_of(story)
-  for at, letter in story.letters {
-    invariant adds_only_invented_requests(old db, db)
+  for at, change in changes {
+    invariant if is_sound(old db) { is_sound(db) }
 
-    add_letter(edit db, story, (story.id, "{at}"), letter, now)
+    db.recommendations.insert((story.id, "{at}"), access.for_the_clerk(Recommendation { change }))
   }
 
-  for at, wording in story.wordings {
-    recommendation = Recommendation { change: change_of(draft, wording) }
-    db.recommendations.insert((story.id, "{at}"), access.for_the_clerk(recommendation))
+  for at, letter in story.letters {
+    invariant adds_only_invented_requests(old db, db) and identical(db.meetings, old db.meetings)
+    invariant if is_sound(old db) { is_sound(db) }
+
+    add_letter(edit db, draft, changes, (story.id, "{at}"), letter, now)
   }
 
   for at, (words, text) in story.notes {
+    invariant if is_sound(old db) { is_sound(db) }
+
     note = Note { passage: passage_of(draft, words), text }
     db.notes.insert((story.id, "{at}"), access.for_the_clerk(note))
   }
 }
 
-fn add_letter(edit db: State, story: Story, key: Key, letter: Letter, now: Moment) {
-  draft = draft_of(story)
+fn add_letter(
+  edit db: State,
+  draft: [Paragraph],
+  changes: [Change],
+  key: Key,
+  letter: Letter,
+  now: Moment,
+) {
   sender = sample_prefix + letter.from
   change = change_of(draft, letter.wants)
   request = Request { change, basis: letter.basis, explanation: letter.says, sent_at: now }
@@ -93,7 +120,7 @@ fn add_letter(edit db: State, story: Story, key: Key, letter: Letter, now: Momen
 
   ruling: Ruling = match letter.reply {
     :waiting => return
-    :taken_up(at) => :taken_up(change_of(draft, story.wordings[at]))
+    :taken_up(at) => :taken_up(changes[at])
     :declined(reason) => :declined(reason)
   }
 
@@ -109,6 +136,8 @@ fn change_of(draft: [Paragraph], rewording: Rewording) -> Change {
 }
 
 fn passage_of(draft: [Paragraph], text: Str) -> Passage {
+  claim result.lies_in(draft)
+
   wanted = words_in(text)
   for paragraph in 0..draft.size {
     for start in 0..draft[paragraph].words.size {

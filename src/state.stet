@@ -5,10 +5,12 @@ import server/private_rows { Private }
 import server/saved_state
 import server/store
 import ../share/votes { carried_rivals }
+import ./audit
 import ./correction { Decision, Note, Recommendation, Request }
 import ./meeting { Meeting, SavedManuscript }
 import ./roles { Role }
 import ./rules
+import ./soundness { is_sound }
 
 // A form shows the message that follows each `where`.
 pub type UserName = Text
@@ -120,6 +122,15 @@ pub State is saved_state.Stored {
     kept_apart =
       checks.keeps_rule("amendments that touch the same words never both carry", no_rivals_carry)
     proved require kept_apart
+
+    // The audit reads every row, so it's kept for a start, where `before` is empty. The proof below
+    // covers each change after that.
+    checks.guard_rule(
+      "every saved passage lies in its draft",
+      before.meetings.size() > 0 or audit.passages_fit(after),
+    )
+
+    proved require if is_sound(before) and checks.have_passed() { is_sound(after) }
   }
 }
 

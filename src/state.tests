@@ -146,8 +146,54 @@ test "invented residents and ready-made approvals get in only before anything is
   is_new = each(true, false)
   before = if is_new { State {} } else { state_with(published()) }
   invented = request_by("sample:Odile", "Nine")
-  expect is_new == is_allowed(before, "clerk", db => db.requests.put(anns_key, invented))
+  expect is_new == is_allowed(before, "clerk", db => add_sample(edit db, invented))
   expect is_new == is_allowed(before, "clerk", db => db.meetings.put("april", approved([])))
   expect not is_allowed(before, "ann", db => db.requests.put(anns_key, invented))
-  expect not is_allowed(before, "clerk", db => db.requests.put(anns_key, request_by("ann", "")))
+  expect not is_allowed(before, "clerk", db => add_sample(edit db, request_by("ann", "")))
+}
+
+fn add_sample(edit db: State, request: Private<Request>) {
+  db.meetings.put("march", published())
+  db.requests.put(anns_key, request)
+}
+
+// ## The audit
+
+// Returns the rule, if any, that would keep a server from starting on March's draft and these rows.
+fn complaint(make_edit: fn(edit State)) -> Text? {
+  empty = State {}
+  var db = copy empty, tx = saved_state.fake_tx("ann", day.start_of_day(), Role.clerk.rank())
+  db.meetings.put("march", published())
+  make_edit(edit db)
+  saved_state.run_rules(empty, db, edit tx)
+  tx.broken_rule.map(rule => "{rule}")
+}
+
+fn wording(wanted: Change) -> Private<Recommendation> {
+  Private("clerk", Recommendation { change: wanted })
+}
+
+test "every saved passage lies in its draft" {
+  (it, fits) =
+    each((change(0, 2, 3, ""), true), (change(0, 2, 4, ""), false), (change(1, 0, 1, ""), false))
+  request = Request { change: it, basis: :spoke, explanation: "", sent_at: Moment.epoch() }
+  note = Note { passage: it.passage, text: "Check the tape." }
+  complaints = [
+    complaint(db => db.requests.put(anns_key, Private("ann", request))),
+    complaint(db => db.recommendations.put(anns_key, wording(it))),
+    complaint(db => db.notes.put(anns_key, Private("clerk", note))),
+    complaint(db => db.meetings.put("march", issued([it]))),
+    complaint(db => db.meetings.put("march", approved([Vote { change: it, outcome: :lost }]))),
+  ]
+
+  for found in complaints {
+    expect fits != (found == "every saved passage lies in its draft")
+  }
+}
+
+test "nothing is saved about minutes that aren't published" {
+  stray = request_by("ann", "Nine")
+  expect complaint(db => db.requests.put(("march", "1"), stray)) is none
+  expect complaint(db => db.requests.put(("april", "1"), stray))
+    == "every saved passage lies in its draft"
 }
