@@ -7,6 +7,7 @@ import ./access
 import ./account
 import ./correction { Ruling }
 import ./minutes { Summary }
+import ./soundness { wording_at }
 import ./state { Key, State }
 
 pub data Workload { meeting: Summary, requests: Int, unsettled: Int }
@@ -74,17 +75,41 @@ pub fn memory(db: State, clerk: Staff, key: Key) -> Memory? {
 
 // These are in the order of the sheet. That mustn't follow the order in which the clerk worked,
 // since her margin puts whoever spoke first.
-pub fn recommended(db: State, clerk: Staff, meeting_id: Str) -> List<Recommended> {
-  rulings = memories(db, clerk, meeting_id).filter_map(it => it.ruling)
-  found = db.recommendations.all().under(meeting_id).map(row => {
-    stored = row.value()
-    change = access.as_clerk(clerk, stored).change
-    Recommended {
-      id: row.key().1,
-      change,
-      request_count: rulings.count(it => it == :taken_up(change)),
+pub fn recommended(db: State, clerk: Staff, meeting_id: Text) -> List<Recommended> {
+  claim lists_each_wording(result, db, meeting_id)
+  claim every at in 1..result.size { result[at - 1].change <= result[at].change }
+
+  in_sheet_order(as_recommended(db, clerk, meeting_id))
+}
+
+pub spec fn lists_each_wording(found: [Recommended], db: State, meeting_id: Text) -> Bool {
+  are_saved = every it in found { wording_at(db, (meeting_id, it.id)) == some(it.change) }
+  are_all = every key: Key {
+    if key.0 == meeting_id and wording_at(db, key) is some(change) {
+      any it in found { it.id == key.1 and it.change == change }
     }
+  }
+
+  are_saved and are_all and found.all_distinct(it => it.id)
+}
+
+fn as_recommended(db: State, clerk: Staff, meeting_id: Text) -> List<Recommended> {
+  claim lists_each_wording(result, db, meeting_id)
+
+  rulings = memories(db, clerk, meeting_id).filter_map(it => it.ruling)
+  rows = db.recommendations.all().under(meeting_id).to_list()
+  prove every row in rows { row.0.0 == meeting_id }
+  prove rows.all_distinct(row => row.0)
+  prove rows.all_distinct(row => row.0.1)
+  rows.map(((key, stored)) => {
+    change = access.as_clerk(clerk, stored).change
+    Recommended { id: key.1, change, request_count: rulings.count(it => it == :taken_up(change)) }
   })
+}
+
+fn in_sheet_order(found: [Recommended]) -> List<Recommended> {
+  claim is_permutation(result, found)
+  claim every at in 1..result.size { result[at - 1].change <= result[at].change }
 
   found.sorted_by(it => it.change)
 }

@@ -12,10 +12,11 @@ import ./calendar
 import ./correction { Decision, Note, Recommendation, Request, Ruling }
 import ./marrowby/stories { Letter, Rewording, Story }
 import ./meeting { Meeting, Occasion, Stage, Timetable }
-import ./soundness { is_sound }
+import ./settling
+import ./soundness { fits, is_recommended, is_sound, wording_at }
 import ./state { Key, State, sample_prefix }
 
-export mutation load(_: Staff, edit db: State, edit tx: Tx) {
+export mutation load(clerk: Staff, edit db: State, edit tx: Tx) {
   if db.meetings.size() > 0 {
     fail calls.invalid("The samples can only be loaded before any minutes are published.")
   }
@@ -25,7 +26,7 @@ export mutation load(_: Staff, edit db: State, edit tx: Tx) {
     invariant adds_only_invented_requests(old db, db)
     invariant if is_sound(old db) { is_sound(db) }
 
-    add_story(edit db, story, monday, tx.now)
+    add_story(edit db, clerk, story, monday, tx.now)
   }
 
   // The proof of the rules doesn't read the stories, so it relies on this.
@@ -44,13 +45,14 @@ spec fn adds_only_invented_requests(before: State, after: State) -> Bool {
 }
 
 // A story goes through the same stages as real minutes, so the rows are sound after every step.
-fn add_story(edit db: State, story: Story, monday: Date, now: Moment) {
+fn add_story(edit db: State, clerk: Staff, story: Story, monday: Date, now: Moment) {
   claim adds_only_invented_requests(old db, db)
   claim if is_sound(old db) { is_sound(db) }
 
   meeting = meeting_of(story, monday)
   db.meetings.insert(story.id, meeting)
   changes = story.wordings.map(it => change_of(meeting.draft, it))
+  add_wordings(edit db, clerk, story.id, changes)
   add_private_papers(edit db, story, meeting.draft, changes, now)
 
   stage: Stage = match story.ending {
@@ -71,6 +73,30 @@ fn meeting_of(story: Story, monday: Date) -> Meeting {
   }
 }
 
+fn add_wordings(edit db: State, clerk: Staff, id: Text, changes: [Change]) {
+  proved require db.meetings.row(id)?.stage is some(:in_review)
+  proved require every change in changes { fits(db, id, change.passage) }
+  claim identical(db.meetings, old db.meetings) and identical(db.requests, old db.requests)
+  claim if is_sound(old db) { is_sound(db) }
+  claim every change in changes { is_recommended(db, id, change) }
+  claim every key: Key {
+    if wording_at(db, key) is some(change) {
+      wording_at(old db, key) == some(change) or changes.has(change)
+    }
+  }
+
+  for at, change in changes {
+    invariant identical(db.meetings, old db.meetings) and identical(db.requests, old db.requests)
+    invariant if is_sound(old db) { is_sound(db) }
+    invariant every done in changes[..at] { is_recommended(db, id, done) }
+    invariant every key: Key {
+      if wording_at(db, key) is some(it) { wording_at(old db, key) == some(it) or changes.has(it) }
+    }
+
+    settling.add_wording(edit db, clerk, (id, "{at}"), change)
+  }
+}
+
 fn add_private_papers(
   edit db: State,
   story: Story,
@@ -78,19 +104,19 @@ fn add_private_papers(
   changes: [Change],
   now: Moment,
 ) {
-  proved require db.meetings.row(story.id) is some(meeting) and meeting.draft == draft
-  proved require every change in changes { change.passage.lies_in(draft) }
-  claim adds_only_invented_requests(old db, db) and identical(db.meetings, old db.meetings)
+  proved require db.meetings.row(story.id) is some(meeting)
+    and meeting.draft == draft
+    and meeting.stage is :in_review
+  proved require every change in changes { is_recommended(db, story.id, change) }
+  claim adds_only_invented_requests(old db, db)
+  claim identical(db.meetings, old db.meetings)
+    and identical(db.recommendations, old db.recommendations)
   claim if is_sound(old db) { is_sound(db) }
 
-  for at, change in changes {
-    invariant if is_sound(old db) { is_sound(db) }
-
-    db.recommendations.insert((story.id, "{at}"), access.for_the_clerk(Recommendation { change }))
-  }
-
   for at, letter in story.letters {
-    invariant adds_only_invented_requests(old db, db) and identical(db.meetings, old db.meetings)
+    invariant adds_only_invented_requests(old db, db)
+    invariant identical(db.meetings, old db.meetings)
+      and identical(db.recommendations, old db.recommendations)
     invariant if is_sound(old db) { is_sound(db) }
 
     add_letter(edit db, draft, changes, (story.id, "{at}"), letter, now)

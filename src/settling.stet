@@ -2,12 +2,14 @@
 import calls { Seen }
 import server/backend { Staff, Tx }
 import server/private_rows { Private }
+import ../share/amending { Change }
 import ../share/paragraphs { Passage }
 import ./access
 import ./correction {
   Decision, Note, NoteText, Reason, Recommendation, Ruling, Wording, checked_change, words_at,
 }
 import ./review { Memory, Recommended }
+import ./soundness { fits, is_recommended, is_sound, ruling_at, wording_at }
 import ./state { Key, State }
 
 // One wording can answer several requests, or none if the clerk has found the mistake herself.
@@ -21,14 +23,25 @@ export mutation recommend(
   wording: Wording,
 ) {
   change = checked_change(access.in_review(db, meeting_id).draft, passage, wording)
-  if not review.recommended(db, clerk, meeting_id).any(it => it.change == change) {
-    db.recommendations.insert((meeting_id, tx.new_id()), access.for_the_clerk(Recommendation {
-      change,
-    }))
+  add_wording(edit db, clerk, (meeting_id, tx.new_id()), change)
+  rule_on_all(edit db, clerk, meeting_id, request_ids, :taken_up(change))
+}
+
+// This does nothing if the change is already recommended for those minutes.
+pub fn add_wording(edit db: State, clerk: Staff, key: Key, change: Change) {
+  proved require db.meetings.row(key.0)?.stage is some(:in_review)
+    and fits(db, key.0, change.passage)
+  claim identical(db, State { ..old db, recommendations: db.recommendations })
+  claim is_recommended(db, key.0, change)
+  claim every other: Key {
+    wording_at(db, other) == wording_at(old db, other)
+      or (other == key and wording_at(old db, key) is none and wording_at(db, key) == some(change))
   }
 
-  ruling = Ruling.taken_up(change)
-  for id in request_ids { rule_on(edit db, clerk, (meeting_id, id), ruling) }
+  claim if is_sound(old db) { is_sound(db) }
+
+  if review.recommended(db, clerk, key.0).any(it => it.change == change) { return }
+  db.recommendations.insert(key, access.for_the_clerk(Recommendation { change }))
 }
 
 export mutation decline(
@@ -43,7 +56,28 @@ export mutation decline(
     fail calls.invalid("Tick the requests that you're declining.")
   }
 
-  for id in request_ids { rule_on(edit db, clerk, (meeting_id, id), :declined(reason)) }
+  rule_on_all(edit db, clerk, meeting_id, request_ids, :declined(reason))
+}
+
+fn rule_on_all(edit db: State, clerk: Staff, meeting_id: Text, ids: [Text], ruling: Ruling) {
+  proved require if ruling is :taken_up(change) { is_recommended(db, meeting_id, change) }
+  claim identical(db, State { ..old db, decisions: db.decisions })
+  claim every key: Key {
+    if key.0 != meeting_id { identical(db.decisions.row(key), old db.decisions.row(key)) }
+  }
+
+  claim if is_sound(old db) { is_sound(db) }
+
+  for id in ids {
+    invariant identical(db, State { ..old db, decisions: db.decisions })
+    invariant every key: Key {
+      if key.0 != meeting_id { identical(db.decisions.row(key), old db.decisions.row(key)) }
+    }
+
+    invariant if is_sound(old db) { is_sound(db) }
+
+    rule_on(edit db, clerk, (meeting_id, id), ruling)
+  }
 }
 
 fn rule_on(edit db: State, clerk: Staff, key: Key, ruling: Ruling) {
@@ -79,10 +113,35 @@ export mutation take_back(clerk: Staff, edit db: State, meeting_id: Text, seen: 
     else fail calls.not_found("That wording has already been taken back.")
   seen.check_unchanged(saved)
 
+  reopen_answered_by(edit db, clerk, meeting_id, saved.change)
   db.recommendations.remove((meeting_id, saved.id))
-  answered = some(Ruling.taken_up(saved.change))
-  for memory in review.memories(db, clerk, meeting_id) {
-    if memory.ruling == answered { db.decisions.remove((meeting_id, memory.id)) }
+}
+
+fn reopen_answered_by(edit db: State, clerk: Staff, meeting_id: Text, change: Change) {
+  claim identical(db, State { ..old db, decisions: db.decisions })
+  claim every key: Key {
+    if key.0 == meeting_id and ruling_at(old db, key) == some(Ruling.taken_up(change)) {
+      db.decisions.row(key) is none
+    } else {
+      identical(db.decisions.row(key), old db.decisions.row(key))
+    }
+  }
+
+  answer = Ruling.taken_up(change)
+  keys = db.decisions.all().under(meeting_id).keys()
+  for at, key in keys {
+    invariant identical(db, State { ..old db, decisions: db.decisions })
+    invariant every other: Key {
+      if keys[..at].has(other) and ruling_at(old db, other) == some(answer) {
+        db.decisions.row(other) is none
+      } else {
+        identical(db.decisions.row(other), old db.decisions.row(other))
+      }
+    }
+
+    if db.decisions.get(key) is some(stored) and access.as_clerk(clerk, stored).ruling == answer {
+      db.decisions.remove(key)
+    }
   }
 }
 

@@ -3,10 +3,11 @@
 import server/private_rows { Private }
 import ../share/amending { Change }
 import ../share/paragraphs { Passage }
+import ./correction { Ruling }
 import ./meeting { Meeting, Stage }
 import ./state { Key, State }
 
-pub spec fn is_sound(db: State) -> Bool { passages_fit(db) }
+pub spec fn is_sound(db: State) -> Bool { passages_fit(db) and papers_agree(db) }
 
 pub proof fn a_new_server_is_sound() { claim is_sound(State {}) }
 
@@ -59,4 +60,64 @@ pub spec fn sheets_fit(db: State) -> Bool {
 
 pub spec fn sheet_fits(meeting: Meeting) -> Bool {
   every change in on_sheet(meeting.stage) { change.passage.lies_in(meeting.draft) }
+}
+
+// ## The rulings, the recommended wordings and the sheet agree
+
+pub spec fn papers_agree(db: State) -> Bool {
+  rulings_are_backed(db)
+    and wordings_differ(db)
+    and wordings_are_on_sheets(db)
+    and sheets_are_recommended(db)
+}
+
+pub spec fn wording_at(db: State, key: Key) -> Change? {
+  if db.recommendations.row(key) is some(row) { some(inside(row).change) } else { none }
+}
+
+pub spec fn ruling_at(db: State, key: Key) -> Ruling? {
+  if db.decisions.row(key) is some(row) { some(inside(row).ruling) } else { none }
+}
+
+pub spec fn is_recommended(db: State, meeting_id: Text, change: Change) -> Bool {
+  any key: Key { key.0 == meeting_id and wording_at(db, key) == some(change) }
+}
+
+// A ruling belongs to whoever sent its request, and one that takes it up has a recommended wording.
+pub spec fn rulings_are_backed(db: State) -> Bool {
+  every key: Key {
+    if db.decisions.row(key) is some(row) {
+      db.requests.row(key) is some(request)
+        and request.owner == row.owner
+        and if inside(row).ruling is :taken_up(change) { is_recommended(db, key.0, change) }
+    }
+  }
+}
+
+pub spec fn wordings_differ(db: State) -> Bool {
+  every key: Key {
+    every other: Key {
+      if key.0 == other.0
+          and wording_at(db, key) is some(change)
+          and wording_at(db, other) == some(change) {
+        key == other
+      }
+    }
+  }
+}
+
+pub spec fn wordings_are_on_sheets(db: State) -> Bool {
+  every key: Key {
+    if wording_at(db, key) is some(change) and db.meetings.row(key.0) is some(meeting) {
+      meeting.stage is :in_review or on_sheet(meeting.stage).has(change)
+    }
+  }
+}
+
+pub spec fn sheets_are_recommended(db: State) -> Bool {
+  every id: Text {
+    if db.meetings.row(id) is some(meeting) {
+      every change in on_sheet(meeting.stage) { is_recommended(db, id, change) }
+    }
+  }
 }

@@ -129,7 +129,12 @@ pub State is saved_state.Stored {
       "every saved passage lies in its draft",
       before.meetings.size() > 0 or audit.passages_fit(after),
     )
+    proved require if is_sound(before) and checks.have_passed() { soundness.passages_fit(after) }
 
+    checks.guard_rule(
+      "the rulings, the wordings and the sheet agree",
+      before.meetings.size() > 0 or audit.papers_agree(after),
+    )
     proved require if is_sound(before) and checks.have_passed() { is_sound(after) }
   }
 }

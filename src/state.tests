@@ -197,3 +197,38 @@ test "nothing is saved about minutes that aren't published" {
   expect complaint(db => db.requests.put(("april", "1"), stray))
     == "every saved passage lies in its draft"
 }
+
+const disagreement = "the rulings, the wordings and the sheet agree"
+
+// Ann's request has been taken up, and its wording is on the sheet, before the edit is made.
+fn complaint_once_issued(make_edit: fn(edit State)) -> Text? {
+  complaint(db => {
+    db.requests.put(anns_key, request_by("ann", "Ten"))
+    db.decisions.put(anns_key, Private("ann", Decision { ruling: :taken_up(nine()) }))
+    db.recommendations.put(("march", "w"), wording(nine()))
+    db.meetings.put("march", issued([nine()]))
+    make_edit(edit db)
+  })
+}
+
+test "a ruling belongs to its request's sender, and takes up only a recommended wording" {
+  expect complaint_once_issued(_ => {}) is none
+  expect complaint_once_issued(db => db.requests.remove(anns_key)) == disagreement
+
+  for (owner, insert) in [("bo", "Nine"), ("ann", "Ten")] {
+    decision = Private(owner, Decision { ruling: :taken_up(change(0, 0, 1, insert)) })
+    expect complaint_once_issued(db => db.decisions.put(anns_key, decision)) == disagreement
+  }
+}
+
+test "a sheet has each recommended wording, and no other" {
+  ten = change(0, 0, 1, "Ten")
+  for meeting in [issued([]), issued([nine(), ten]), approved([])] {
+    expect complaint_once_issued(db => db.meetings.put("march", meeting)) == disagreement
+  }
+
+  expect complaint_once_issued(db => db.meetings.put("april", issued([nine()]))) == disagreement
+  for extra in [wording(nine()), wording(ten)] {
+    expect complaint_once_issued(db => db.recommendations.put(anns_key, extra)) == disagreement
+  }
+}
