@@ -2,8 +2,9 @@
 import server/private_rows { Private }
 import ../share/amending { Change }
 import ../share/paragraphs { Passage }
-import ./soundness { wording_at }
+import ./soundness
 import ./state { Key, State }
+import ./terms { wording_at }
 
 pub fn passages_fit(db: State) -> Bool {
   claim result == soundness.passages_fit(db)
@@ -53,7 +54,7 @@ fn sheets_fit(db: State) -> Bool {
 }
 
 fn fits(db: State, meeting_id: Text, passage: Passage) -> Bool {
-  claim result == soundness.fits(db, meeting_id, passage)
+  claim result == terms.fits(db, meeting_id, passage)
 
   db.meetings.read(meeting_id, meeting => passage.lies_in(meeting.draft)) else false
 }

@@ -7,8 +7,8 @@ import ./access
 import ./account
 import ./correction { Ruling }
 import ./minutes { Summary }
-import ./soundness { wording_at }
 import ./state { Key, State }
+import ./terms { wording_at }
 
 pub data Workload { meeting: Summary, requests: Int, unsettled: Int }
 

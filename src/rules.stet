@@ -57,3 +57,11 @@ pub fn sheets_answer_everyone(before: State, after: State) -> Bool {
     before.is_past_review(id) or not after.is_past_review(id) or after.count_unsettled(id) == 0
   })
 }
+
+pub fn editions_stand(before: State, after: State) -> Bool {
+  after.meetings.all_changes(before.meetings, (_, old_meeting, new_meeting) => {
+    (some(was), some(now)) = (old_meeting, new_meeting) else return true
+    is_new_sheet = now.stage is :issued(_) and now.stage != was.stage
+    if is_new_sheet { now.editions > was.editions } else { now.editions == was.editions }
+  })
+}

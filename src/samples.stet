@@ -13,8 +13,9 @@ import ./correction { Decision, Note, Recommendation, Request, Ruling }
 import ./marrowby/stories { Letter, Rewording, Story }
 import ./meeting { Meeting, Occasion, Stage, Timetable }
 import ./settling
-import ./soundness { fits, is_recommended, is_sound, wording_at }
+import ./soundness { is_sound }
 import ./state { Key, State, sample_prefix }
+import ./terms { fits, is_recommended, wording_at }
 
 export mutation load(clerk: Staff, edit db: State, edit tx: Tx) {
   if db.meetings.size() > 0 {

@@ -9,8 +9,9 @@ import ./correction {
   Decision, Note, NoteText, Reason, Recommendation, Ruling, Wording, checked_change, words_at,
 }
 import ./review { Memory, Recommended }
-import ./soundness { fits, is_recommended, is_sound, ruling_at, wording_at }
+import ./soundness { is_sound }
 import ./state { Key, State }
+import ./terms { fits, is_recommended, ruling_at, wording_at }
 
 // One wording can answer several requests, or none if the clerk has found the mistake herself.
 export mutation recommend(

@@ -1,37 +1,17 @@
 // How the saved rows agree with one another. `State.invariants` has a proof that every change keeps
 // them sound, and audits the rows that a new release starts with.
-import server/private_rows { Private }
-import ../share/amending { Change }
-import ../share/paragraphs { Passage }
-import ./correction { Ruling }
 import ./meeting { Meeting, Stage }
 import ./state { Key, State }
+import ./terms { fits, inside, is_recommended, on_sheet, wording_at }
 
 pub spec fn is_sound(db: State) -> Bool { passages_fit(db) and papers_agree(db) }
 
 pub proof fn a_new_server_is_sound() { claim is_sound(State {}) }
 
-// A claim may look inside any row, since it never runs.
-pub spec fn inside<T>(stored: Private<T>) -> T {
-  stored.read(private_rows.read_as(stored.owner)) else never
-}
-
-pub spec fn on_sheet(stage: Stage) -> [Change] {
-  match stage {
-    :in_review => []
-    :issued(changes) => changes
-    :approved(votes) => votes.map(vote => vote.change)
-  }
-}
-
 // ## Every saved passage lies in its published draft
 
 pub spec fn passages_fit(db: State) -> Bool {
   requests_fit(db) and wordings_fit(db) and notes_fit(db) and sheets_fit(db)
-}
-
-pub spec fn fits(db: State, meeting_id: Text, passage: Passage) -> Bool {
-  db.meetings.row(meeting_id) is some(meeting) and passage.lies_in(meeting.draft)
 }
 
 pub spec fn requests_fit(db: State) -> Bool {
@@ -69,18 +49,6 @@ pub spec fn papers_agree(db: State) -> Bool {
     and wordings_differ(db)
     and wordings_are_on_sheets(db)
     and sheets_are_recommended(db)
-}
-
-pub spec fn wording_at(db: State, key: Key) -> Change? {
-  if db.recommendations.row(key) is some(row) { some(inside(row).change) } else { none }
-}
-
-pub spec fn ruling_at(db: State, key: Key) -> Ruling? {
-  if db.decisions.row(key) is some(row) { some(inside(row).ruling) } else { none }
-}
-
-pub spec fn is_recommended(db: State, meeting_id: Text, change: Change) -> Bool {
-  any key: Key { key.0 == meeting_id and wording_at(db, key) == some(change) }
 }
 
 // A ruling belongs to whoever sent its request, and one that takes it up has a recommended wording.

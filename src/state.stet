@@ -94,6 +94,10 @@ pub State is saved_state.Stored {
     )
     proved require kept_sheets
 
+    kept_editions =
+      tx.keeps_rule("a sheet changes only with a new edition", rules.editions_stand(before, after))
+    proved require kept_editions
+
     kept_own_requests = tx.keeps_rule(
       "only its sender sends or withdraws a request, and nobody rewords one",
       rules.only_own_requests_change(before, after, tx),

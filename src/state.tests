@@ -104,7 +104,9 @@ test "only its sender sends or withdraws a request, and nobody rewords one" {
   expect not is_allowed(before, user, db => db.requests.put(anns_key, request_by(user, "Ten")))
 }
 
-fn issued(changes: List<Change>) -> Meeting { Meeting { ..published(), stage: :issued(changes) } }
+fn issued(changes: List<Change>) -> Meeting {
+  Meeting { ..published(), stage: :issued(changes), editions: 1 }
+}
 
 test "requests and rulings change only during the review" {
   var before = answered()
@@ -119,19 +121,33 @@ test "no sheet is issued while a request is unanswered" {
   expect not is_allowed(asked(), "clerk", db => db.meetings.put("march", issued([])))
 }
 
-fn approved(votes: List<Vote>) -> Meeting { Meeting { ..published(), stage: :approved(votes) } }
+fn recalled() -> Meeting { Meeting { ..published(), editions: 1 } }
+
+test "a sheet changes only with a new edition" {
+  expect may_become(issued([]), recalled())
+  expect may_become(recalled(), Meeting { ..issued([nine()]), editions: 2 })
+  expect not may_become(recalled(), issued([nine()]))
+  expect not may_become(issued([]), issued([nine()]))
+  expect not may_become(issued([]), published())
+}
+
+fn approved(votes: List<Vote>) -> Meeting {
+  Meeting { ..published(), stage: :approved(votes), editions: 1 }
+}
 
 test "approved minutes never change" {
   closed = approved([Vote { change: nine(), outcome: :lost }])
   var redated = copy closed
   redated.timetable.vote_on = day.with_day(2)
-  for changed in [published(), issued([nine()]), redated] { expect not may_become(closed, changed) }
+  for changed in [published(), recalled(), issued([nine()]), redated] {
+    expect not may_become(closed, changed)
+  }
 }
 
 test "the votes are on the sheet as it was issued" {
   voted = approved([Vote { change: nine(), outcome: :carried }])
   expect may_become(issued([nine()]), voted)
-  for was in [published(), issued([]), issued([change(0, 0, 1, "Ten")])] {
+  for was in [published(), recalled(), issued([]), issued([change(0, 0, 1, "Ten")])] {
     expect not may_become(was, voted)
   }
 }

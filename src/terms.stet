@@ -1,0 +1,43 @@
+// The words that claims use for the saved data. None of this is ever run.
+import server/private_rows { Private }
+import ../share/amending { Change }
+import ../share/paragraphs { Passage }
+import ./correction { Ruling }
+import ./meeting { Stage }
+import ./state { Key, State }
+
+// A claim may look inside any row, since it never runs.
+pub spec fn inside<T>(stored: Private<T>) -> T {
+  stored.read(private_rows.read_as(stored.owner)) else never
+}
+
+pub spec fn on_sheet(stage: Stage) -> [Change] {
+  match stage {
+    :in_review => []
+    :issued(changes) => changes
+    :approved(votes) => votes.map(vote => vote.change)
+  }
+}
+
+pub spec fn wording_at(db: State, key: Key) -> Change? {
+  if db.recommendations.row(key) is some(row) { some(inside(row).change) } else { none }
+}
+
+pub spec fn ruling_at(db: State, key: Key) -> Ruling? {
+  if db.decisions.row(key) is some(row) { some(inside(row).ruling) } else { none }
+}
+
+pub spec fn is_recommended(db: State, meeting_id: Text, change: Change) -> Bool {
+  any key: Key { key.0 == meeting_id and wording_at(db, key) == some(change) }
+}
+
+pub spec fn fits(db: State, meeting_id: Text, passage: Passage) -> Bool {
+  db.meetings.row(meeting_id) is some(meeting) and passage.lies_in(meeting.draft)
+}
+
+pub spec fn stage_of(db: State, meeting_id: Text) -> Stage? { db.meetings.row(meeting_id)?.stage }
+
+pub spec fn changes_only_meeting(before: State, after: State, meeting_id: Text) -> Bool {
+  identical(after, State { ..before, meetings: after.meetings })
+    and after.meetings.differs_only_at(before.meetings, meeting_id)
+}
