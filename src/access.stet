@@ -7,6 +7,7 @@ import ../share/amending { Change }
 import ./correction { Request, Ruling }
 import ./meeting { Meeting }
 import ./state { Key, State }
+import ./terms { inside, ruling_at, stage_of }
 
 // The owner of the rows that no resident may see. No account has this id.
 const clerks_office = "the clerk's office"
@@ -70,22 +71,58 @@ pub fn own_request(db: State, user: User, meeting_id: Str, id: Str) -> Request {
   fail calls.not_found("You have no such request. It may have been withdrawn already.")
 }
 
-// Each request comes with its id.
-pub fn own_requests(db: State, user: User, meeting_id: Str) -> List<(Text, Request)> {
-  keys = db.requests.all_with_key(it => it.sender, user.id).keys()
-  keys
-    .filter(key => key.0 == meeting_id)
-    .map(((_, id)) => (id, own_request(db, user, meeting_id, id)))
+// A request, with as much of its ruling as its sender may know.
+pub data OwnPaper { meeting_id: Text, id: Text, request: Request, ruling: Ruling? }
+
+// All that a resident may learn from the private tables.
+pub fn own_papers(db: State, user: User) -> List<OwnPaper> {
+  claim are_papers_of(result, db, user.id)
+
+  own_keys(db, user).map(key => own_paper(db, user, key))
 }
 
-pub fn meetings_asked_about(db: State, user: User) -> List<Text> {
-  keys = db.requests.all_with_key(it => it.sender, user.id).keys()
-  Set.of(keys.map(key => key.0)).keys()
+pub spec fn are_papers_of(papers: [OwnPaper], db: State, owner: Text) -> Bool {
+  are_theirs = every it in papers { paper_at(db, owner, (it.meeting_id, it.id)) == some(it) }
+  are_all = every key: Key {
+    if paper_at(db, owner, key) is some(paper) { papers.has(paper) }
+  }
+
+  are_theirs
+    and are_all
+    and papers.strictly_sorted((a, b) => (a.meeting_id, a.id) < (b.meeting_id, b.id))
 }
 
 // A resident learns of a ruling only once the sheet has been issued.
-pub fn own_ruling(db: State, user: User, meeting: Meeting, key: Key) -> Ruling? {
-  if meeting.stage is :in_review { return none }
+pub spec fn paper_at(db: State, owner: Text, key: Key) -> OwnPaper? {
+  row = try db.requests.row(key)
+  if row.owner != owner { return none }
+  is_told = stage_of(db, key.0) is some(:issued(_) | :approved(_))
+    and db.decisions.row(key)?.owner == some(owner)
+  ruling = if is_told { ruling_at(db, key) } else { none }
+  OwnPaper { meeting_id: key.0, id: key.1, request: inside(row), ruling }
+}
+
+fn own_keys(db: State, user: User) -> List<Key> {
+  claim every key in result { db.requests.row(key)?.owner == some(user.id) }
+  claim every key: Key {
+    if db.requests.row(key)?.owner == some(user.id) { result.has(key) }
+  }
+
+  claim result.strictly_sorted((a, b) => a < b)
+
+  db.requests.all_with_key(it => it.sender, user.id).keys()
+}
+
+fn own_paper(db: State, user: User, key: Key) -> OwnPaper {
+  claim paper_at(db, user.id, key) == some(result)
+
+  stored = db.requests.get(key) else panic("the key came from the table")
+  request = own(user, stored) else panic("the key came from the index of senders")
+  OwnPaper { meeting_id: key.0, id: key.1, request, ruling: own_ruling(db, user, key) }
+}
+
+fn own_ruling(db: State, user: User, key: Key) -> Ruling? {
+  if not db.is_past_review(key.0) { return none }
   stored = try db.decisions.get(key)
   own(user, stored)?.ruling
 }

@@ -5,81 +5,60 @@ import server/backend { Tx, User }
 import server/private_rows { Private }
 import ../share/basis { Basis }
 import ../share/paragraphs { Passage }
-import ../share/quoting { Quote, quote }
-import ../share/sheet { Amendment }
 import ../share/votes { Outcome }
-import ./access
+import ./access { paper_at }
 import ./calendar
 import ./correction { Explanation, Request, Ruling, Wording, checked_change }
 import ./meeting { Meeting, Occasion }
-import ./state { State }
+import ./standing { MeetingRequests, OwnRequest, by_meeting, described }
+import ./state { Key, State }
 
 // This keeps one person from burying everyone else's requests.
 const most_for_one_meeting = 25
 
-pub type Standing = waiting | on_the_sheet(Amendment, Outcome?) | declined(Text)
-
-pub data OwnRequest {
-  key id: Text,
-  meeting_id: Text,
-  passage: Passage,
-  quote: Quote,
-  basis: Basis,
-  explanation: Text,
-  sent_on: Date,
-  standing: Standing,
-}
-
-pub data MeetingRequests { key meeting_id: Text, occasion: Occasion, requests: List<OwnRequest> }
-
 // The latest meeting comes first.
 export query mine(user: User, db: State) -> List<MeetingRequests> {
-  found = access.meetings_asked_about(db, user).map(meeting_id => {
-    meeting = access.published(db, meeting_id)
-    requests = described(db, user, meeting_id, meeting)
-    MeetingRequests { meeting_id, occasion: meeting.occasion, requests }
-  })
+  claim succeeds and every it in result { are_requests_of(it.requests, db, user.id, it.meeting_id) }
+  claim succeeds and every key: Key {
+    if paper_at(db, user.id, key) is not none {
+      any it in result { it.meeting_id == key.0 }
+    }
+  }
 
-  found.sorted_by(it => it.occasion.held_on).reversed()
+  claim succeeds and result.all_distinct(it => it.meeting_id)
+
+  by_meeting(db.meetings, access.own_papers(db, user))
 }
 
 // A public screen asks for these, so a visitor gets an empty list and not a refusal.
 export query mine_on(user: User?, db: State, meeting_id: Text) -> List<OwnRequest> by anyone {
-  resident = user else return []
-  described(db, resident, meeting_id, access.published(db, meeting_id))
-}
-
-fn described(db: State, user: User, meeting_id: Str, meeting: Meeting) -> List<OwnRequest> {
-  amendments = meeting.sheet()?.amendments else []
-  outcomes = meeting.approval()?.outcomes else []
-  requests = access.own_requests(db, user, meeting_id).map(((id, request)) => OwnRequest {
-    id,
-    meeting_id,
-    passage: request.change.passage,
-    quote: quote(meeting.draft, request.change),
-    basis: request.basis,
-    explanation: request.explanation,
-    sent_on: calendar.today(request.sent_at),
-    standing: standing_of(
-      access.own_ruling(db, user, meeting, (meeting_id, id)),
-      amendments,
-      outcomes,
-    ),
-  })
-
-  requests.sorted_by(it => it.passage)
-}
-
-fn standing_of(ruling: Ruling?, amendments: [Amendment], outcomes: [Outcome]) -> Standing {
-  match ruling {
-    none => :waiting
-    some(:declined(reason)) => :declined(reason)
-    some(:taken_up(change)) => {
-      amendment = amendments.first_where(it => it.change == change)
-        else panic("taking a wording back reopens the requests that it answered")
-      :on_the_sheet(amendment, outcomes.get(amendment.number - 1))
+  claim succeeds == (user is none or db.meetings.row(meeting_id) is not none)
+  claim if succeeds {
+    if user is some(it) {
+      are_requests_of(result, db, it.id, meeting_id)
+    } else {
+      result.is_empty()
     }
   }
+
+  resident = user else return []
+  described(access.own_papers(db, resident), meeting_id, access.published(db, meeting_id))
+}
+
+// These are all of that resident's requests on those minutes, each once, and nobody else's.
+spec fn are_requests_of(found: [OwnRequest], db: State, owner: Text, meeting_id: Text) -> Bool {
+  meeting = db.meetings.row(meeting_id) else return false
+  are_theirs = every it in found {
+    paper_at(db, owner, (meeting_id, it.id)) is some(paper) and it.tells(paper, meeting)
+  }
+
+  are_all = every key: Key {
+    if key.0 == meeting_id and paper_at(db, owner, key) is not none {
+      any it in found { it.id == key.1 }
+    }
+  }
+
+  are_theirs and are_all and found.all_distinct(it => it.id)
 }
 
 export mutation send(
@@ -98,8 +77,8 @@ export mutation send(
   }
 
   change = checked_change(meeting.draft, passage, wording)
-  earlier = access.own_requests(db, user, meeting_id)
-  if earlier.any(((_, other)) => other.change.passage.touches(passage)) {
+  earlier = access.own_papers(db, user).filter(it => it.meeting_id == meeting_id)
+  if earlier.any(other => other.request.change.passage.touches(passage)) {
     fail calls.invalid(
       "You've already asked about some of these words. Withdraw that request first."
     )

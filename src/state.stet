@@ -144,7 +144,7 @@ pub State is saved_state.Stored {
 }
 
 pub fn State.is_past_review(self, meeting_id: Str) -> Bool {
-  @meetings.get(meeting_id) is some(meeting) and meeting.stage is not :in_review
+  @meetings.read(meeting_id, meeting => meeting.stage is not :in_review) else false
 }
 
 pub fn State.count_unsettled(self, meeting_id: Str) -> Int {

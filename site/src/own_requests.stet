@@ -1,6 +1,7 @@
 // A resident's own requests, in the margin of the minutes and on a screen of their own.
 import widgets/dialog
-import ../../src/requests { OwnRequest }
+import ../../src/requests
+import ../../src/standing { OwnRequest }
 import ./dates { long_date }
 import ./layout { WidePage }
 import ./phases { title_of }
