@@ -1,10 +1,15 @@
-// Proves that the public pages give nothing private away. Nothing calls this.
-import server/backend { Now, User }
+// Proves that replies give nothing private away. Nothing calls this.
+import server/backend { Now, Tx, User }
 import ../share/amending { Change }
+import ../share/basis { Basis }
+import ../share/paragraphs { Passage }
+import ./access { OwnPaper, are_papers_of }
+import ./correction { Explanation, Wording }
 import ./minutes
+import ./requests
 import ./sheets { are_the_wordings }
-import ./state { State }
-import ./terms { is_recommended }
+import ./state { Key, State }
+import ./terms { is_recommended, stage_of }
 
 type Reply<T, E> = answered(T) | refused(E)
 
@@ -59,4 +64,86 @@ proof fn rises_throughout(changes: [Change]) {
   claim changes.strictly_sorted((a, b) => a < b)
 
   if changes.size > 1 { rises_throughout(changes[..changes.size - 1]) }
+}
+
+// Two servers have the same public record, the same requests from this resident, and the same
+// rulings on those wherever a sheet has been issued. They may differ in anything else. This doesn't
+// use access.stet, or a mistake there would change the rule along with the code.
+pub spec fn look_alike(db: State, other: State, resident: Text) -> Bool {
+  identical(db.meetings, other.meetings) and every key: Key {
+    if db.requests.row(key)?.owner == some(resident)
+        or other.requests.row(key)?.owner == some(resident) {
+      identical(db.requests.row(key), other.requests.row(key))
+        and (stage_of(db, key.0) is some(:in_review)
+          or identical(db.decisions.row(key), other.decisions.row(key)))
+    }
+  }
+}
+
+// So a resident's own pages tell nothing of anyone else's rows, of a note, or of an early ruling.
+pub fn own_pages_keep_secrets(user: User, db: State, other: State, id: Text) -> ProofOnly<Bool>
+    fails nothing {
+  claim result
+
+  spec papers = (access.own_papers(db, user), access.own_papers(other, user))
+  proof same_papers(db, other, user.id, papers.0, papers.1)
+  lists = (reply(() => requests.mine(user, db)), reply(() => requests.mine(user, other)))
+  margins =
+    (reply(() => requests.mine_on(user, db, id)), reply(() => requests.mine_on(user, other, id)))
+  proof_only(
+    if look_alike(db, other, user.id) {
+      identical(lists.0, lists.1) and identical(margins.0, margins.1)
+    }
+  )
+}
+
+// Nor does the answer when they send a request.
+pub fn sending_keeps_secrets(
+  user: User,
+  edit db: State,
+  edit other: State,
+  edit tx: Tx,
+  form: (Text, Passage, Wording, Basis, Explanation),
+) -> ProofOnly<Bool> fails nothing {
+  claim result
+
+  spec papers = (access.own_papers(db, user), access.own_papers(other, user))
+  proof same_papers(db, other, user.id, papers.0, papers.1)
+  (id, passage, wording, basis, why) = form
+  first = reply(() => requests.send(user, edit db, edit tx, id, passage, wording, basis, why))
+  second = reply(() => requests.send(user, edit other, edit tx, id, passage, wording, basis, why))
+  proof_only(if look_alike(old db, old other, user.id) { identical(first, second) })
+}
+
+// Nor can they find someone else's request by trying to withdraw it.
+pub fn withdrawing_keeps_secrets(
+  user: User,
+  edit db: State,
+  edit other: State,
+  key: Key,
+) -> ProofOnly<Bool> fails nothing {
+  claim result
+
+  first = reply(() => requests.withdraw(user, edit db, key.0, key.1))
+  second = reply(() => requests.withdraw(user, edit other, key.0, key.1))
+  proof_only(if look_alike(old db, old other, user.id) { identical(first, second) })
+}
+
+proof fn same_papers(
+  db: State,
+  other: State,
+  resident: Text,
+  papers: [OwnPaper],
+  others: [OwnPaper],
+) {
+  require are_papers_of(papers, db, resident), are_papers_of(others, other, resident)
+  claim if look_alike(db, other, resident) { identical(papers, others) }
+
+  if look_alike(db, other, resident) {
+    prove every key: Key {
+      identical(access.paper_at(db, resident, key), access.paper_at(other, resident, key))
+    }
+
+    same_members_sorted(papers, others, (a, b) => (a.meeting_id, a.id) < (b.meeting_id, b.id))
+  }
 }
