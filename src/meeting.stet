@@ -4,6 +4,7 @@ import ../share/amending { Change, amend }
 import ../share/paragraphs { Paragraph }
 import ../share/sheet { Sheet }
 import ../share/votes { Outcome, Vote, carried }
+import ./terms { on_sheet }
 
 pub type Name = Text
   where not it.is_blank() and it.char_count() <= 100, "Enter a name of up to 100 characters."
@@ -26,6 +27,8 @@ pub type Stage = in_review | issued(List<Change>) | approved(List<Vote>)
 
 // What's on the sheet, if there is one.
 pub fn Stage.changes(self) -> List<Change> {
+  claim result == on_sheet(self)
+
   match self {
     :in_review => []
     :issued(changes) => changes

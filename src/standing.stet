@@ -1,4 +1,5 @@
 // Tells a resident where their requests stand. It's given only their papers and the public record.
+// The functions that could panic are `inline`, so that answering.stet can prove that they don't.
 import time { Date }
 import server/store
 import ../share/basis { Basis }
@@ -57,7 +58,7 @@ pub spec fn Standing.tells(self, ruling: Ruling?, meeting: Meeting) -> Bool {
   }
 }
 
-pub fn by_meeting(
+pub inline fn by_meeting(
   meetings: store.Table<Text, Meeting>,
   papers: [OwnPaper],
 ) -> List<MeetingRequests> {
@@ -120,7 +121,11 @@ pub spec fn tell_all(
 }
 
 // These are in the order of the text.
-pub fn described(papers: [OwnPaper], meeting_id: Text, meeting: Meeting) -> List<OwnRequest> {
+pub inline fn described(
+  papers: [OwnPaper],
+  meeting_id: Text,
+  meeting: Meeting,
+) -> List<OwnRequest> {
   claim tell_all(result, papers, meeting_id, meeting)
 
   sheet = Sheet(meeting.draft, meeting.stage.changes(), meeting.editions)
@@ -128,7 +133,7 @@ pub fn described(papers: [OwnPaper], meeting_id: Text, meeting: Meeting) -> List
   here.map(paper => describe(paper, meeting, sheet)).sorted_by(it => it.passage)
 }
 
-fn describe(paper: OwnPaper, meeting: Meeting, sheet: Sheet) -> OwnRequest {
+inline fn describe(paper: OwnPaper, meeting: Meeting, sheet: Sheet) -> OwnRequest {
   proved require sheet.states(meeting.draft, on_sheet(meeting.stage))
   claim result.tells(paper, meeting)
 
@@ -145,7 +150,7 @@ fn describe(paper: OwnPaper, meeting: Meeting, sheet: Sheet) -> OwnRequest {
   }
 }
 
-fn standing_of(ruling: Ruling?, meeting: Meeting, sheet: Sheet) -> Standing {
+inline fn standing_of(ruling: Ruling?, meeting: Meeting, sheet: Sheet) -> Standing {
   proved require sheet.states(meeting.draft, on_sheet(meeting.stage))
   claim result.tells(ruling, meeting)
 
@@ -153,7 +158,7 @@ fn standing_of(ruling: Ruling?, meeting: Meeting, sheet: Sheet) -> Standing {
     none => :waiting
     some(:declined(reason)) => :declined(reason)
     some(:taken_up(change)) => {
-      at = sheet.amendments.find_where(it => it.change == change)
+      at = meeting.stage.changes().find(change)
         else panic("taking a wording back reopens the requests that it answered")
       outcome = if meeting.stage is :approved(votes) { some(votes[at].outcome) } else { none }
       :on_the_sheet(sheet.amendments[at], outcome)
