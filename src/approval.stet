@@ -8,6 +8,7 @@ import ./access
 import ./calendar
 import ./meeting { Meeting }
 import ./state { State }
+import ./terms { changes_only_meeting }
 
 // `outcomes` are in the order of the sheet that the clerk saw.
 export mutation approve(
@@ -18,6 +19,19 @@ export mutation approve(
   seen: Seen<Sheet>,
   outcomes: List<Outcome>,
 ) {
+  // From the day of the vote, any results for the sheet that's out are taken, unless rivals carry.
+  claim succeeds
+    == (old db.meetings.row(meeting_id) is some(was)
+      and was.stage is :issued(put)
+      and was.sheet() == some(seen.value)
+      and was.timetable.vote_on <= calendar.today(old tx.now)
+      and are_possible(put, outcomes))
+  claim if succeeds and old db.meetings.row(meeting_id) is some(was) {
+    db.meetings.row(meeting_id) is some(now)
+      and now == Meeting { ..was, stage: now.stage }
+      and changes_only_meeting(old db, db, meeting_id)
+  }
+
   // The results that are saved are the ones that the clerk entered.
   claim if succeeds {
     db.meetings.row(meeting_id)?.stage is some(:approved(votes))
@@ -36,7 +50,18 @@ export mutation approve(
   })
 }
 
+pub spec fn are_possible(changes: [Change], outcomes: [Outcome]) -> Bool {
+  outcomes.size == changes.size and every later in 0..changes.size {
+    every earlier in 0..later {
+      if outcomes[earlier] is :carried and outcomes[later] is :carried {
+        not changes[earlier].passage.touches(changes[later].passage)
+      }
+    }
+  }
+}
+
 pub fn checked_votes(changes: [Change], outcomes: [Outcome]) -> List<Vote> {
+  claim succeeds == are_possible(changes, outcomes)
   claim if succeeds {
     result.map(vote => vote.change) == changes
       and result.map(vote => vote.outcome) == outcomes

@@ -7,6 +7,7 @@ import ./access
 import ./calendar
 import ./meeting { Manuscript, Meeting, Occasion, SavedManuscript, Timetable }
 import ./state { State }
+import ./terms { changes_only_meeting, inside }
 
 pub data Unpublished { key id: Text, manuscript: Manuscript, saved_at: Moment }
 
@@ -49,6 +50,24 @@ export mutation discard(clerk: Staff, edit db: State, seen: Seen<Unpublished>) {
 
 // The published minutes keep the manuscript's id.
 export mutation publish(clerk: Staff, edit db: State, edit tx: Tx, seen: Seen<Unpublished>) {
+  spec read_over = seen.value.manuscript
+  claim succeeds
+    == (is_current(old db, seen.value)
+      and read_over.occasion.held_on <= calendar.today(old tx.now) <= read_over.timetable.closes_on
+      and read_over.timetable.closes_on <= read_over.timetable.vote_on
+      and paragraphs_of(read_over.text) succeeds)
+
+  // What's published is what the clerk read over.
+  claim if succeeds {
+    db.meetings.row(seen.value.id) == some(Meeting {
+      occasion: read_over.occasion,
+      timetable: read_over.timetable,
+      draft: paragraphs_of(read_over.text),
+      stage: :in_review,
+      editions: 0,
+    })
+  }
+
   saved = find(db, clerk, seen.value.id)
   seen.check_unchanged(saved)
   Manuscript { occasion, timetable, text } = saved.manuscript
@@ -60,12 +79,25 @@ export mutation publish(clerk: Staff, edit db: State, edit tx: Tx, seen: Seen<Un
   db.manuscripts.remove(saved.id)
 }
 
+spec fn is_current(db: State, seen: Unpublished) -> Bool {
+  db.manuscripts.row(seen.id) is some(row)
+    and inside(row).manuscript == seen.manuscript
+    and inside(row).saved_at == seen.saved_at
+}
+
 export mutation reschedule(
   _: Staff,
   edit db: State,
   id: Text,
   typed: Edit<Timetable>,
 ) -> Timetable {
+  // The dates stay in order, and nothing else changes.
+  claim if succeeds and old db.meetings.row(id) is some(was) {
+    was.occasion.held_on <= result.closes_on <= result.vote_on
+      and db.meetings.row(id) == some(Meeting { ..was, timetable: result })
+      and changes_only_meeting(old db, db, id)
+  }
+
   meeting = access.unapproved(db, id)
   timetable = typed.over(meeting.timetable)
   check_order(meeting.occasion, timetable)

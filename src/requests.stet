@@ -3,8 +3,9 @@ import calls
 import time { Date }
 import server/backend { Tx, User }
 import server/private_rows { Private }
+import ../share/amending { Change }
 import ../share/basis { Basis }
-import ../share/paragraphs { Passage }
+import ../share/paragraphs { Passage, words_in }
 import ../share/votes { Outcome }
 import ./access { paper_at }
 import ./calendar
@@ -12,6 +13,7 @@ import ./correction { Explanation, Request, Ruling, Wording, checked_change }
 import ./meeting { Meeting, Occasion }
 import ./standing { MeetingRequests, OwnRequest, by_meeting, described }
 import ./state { Key, State }
+import ./terms { inside, is_a_correction, stage_of }
 
 // This keeps one person from burying everyone else's requests.
 const most_for_one_meeting = 25
@@ -71,6 +73,32 @@ export mutation send(
   basis: Basis,
   explanation: Explanation,
 ) {
+  spec sent_before = access.own_papers(old db, user).filter(it => it.meeting_id == meeting_id)
+  claim succeeds
+    == (old db.meetings.row(meeting_id) is some(saved)
+      and saved.stage is :in_review
+      and calendar.today(old tx.now) <= saved.timetable.closes_on
+      and is_a_correction(saved.draft, passage, words_in(wording))
+      and sent_before.size < 25
+      and every it in sent_before { not it.request.change.passage.touches(passage) })
+
+  // One request is added, in the sender's name and as they wrote it.
+  claim if succeeds {
+    identical(db, State { ..old db, requests: db.requests }) and any key: Key {
+      key.0 == meeting_id
+        and old db.requests.row(key) is none
+        and db.requests.differs_only_at(old db.requests, key)
+        and db.requests.row(key) is some(row)
+        and row.owner == user.id
+        and inside(row) == Request {
+          change: Change { passage, insert: words_in(wording) },
+          basis,
+          explanation,
+          sent_at: old tx.now,
+        }
+    }
+  }
+
   meeting = access.in_review(db, meeting_id)
   if meeting.phase(calendar.today(tx.now)) is not :open {
     fail calls.invalid("The last day for requests on these minutes has passed.")
@@ -93,6 +121,19 @@ export mutation send(
 }
 
 export mutation withdraw(user: User, edit db: State, meeting_id: Text, id: Text) {
+  claim succeeds
+    == (old db.requests.row((meeting_id, id))?.owner == some(user.id)
+      and stage_of(old db, meeting_id) is some(:in_review))
+
+  // That request goes with its ruling, and nothing else does.
+  claim if succeeds {
+    identical(db, State { ..old db, requests: db.requests, decisions: db.decisions })
+      and db.requests.row((meeting_id, id)) is none
+      and db.requests.differs_only_at(old db.requests, (meeting_id, id))
+      and db.decisions.row((meeting_id, id)) is none
+      and db.decisions.differs_only_at(old db.decisions, (meeting_id, id))
+  }
+
   _ = access.own_request(db, user, meeting_id, id)
   _ = access.in_review(db, meeting_id)
   db.requests.remove((meeting_id, id))

@@ -1,7 +1,7 @@
 // The words that claims use for the saved data. None of this is ever run.
 import server/private_rows { Private }
 import ../share/amending { Change }
-import ../share/paragraphs { Passage }
+import ../share/paragraphs { Paragraph, Passage }
 import ./correction { Ruling }
 import ./meeting { Stage }
 import ./state { Key, State }
@@ -40,4 +40,9 @@ pub spec fn stage_of(db: State, meeting_id: Text) -> Stage? { db.meetings.row(me
 pub spec fn changes_only_meeting(before: State, after: State, meeting_id: Text) -> Bool {
   identical(after, State { ..before, meetings: after.meetings })
     and after.meetings.differs_only_at(before.meetings, meeting_id)
+}
+
+// The passage is in the draft, and the wording isn't what it already says.
+pub spec fn is_a_correction(draft: [Paragraph], passage: Passage, insert: [Text]) -> Bool {
+  passage.lies_in(draft) and insert != draft[passage.paragraph].words[passage.start..passage.end]
 }
