@@ -1,0 +1,167 @@
+// Takes generated steps on the real server and in the model, which have to accept the same calls
+// and then show everyone the same things.
+import calls { ExportCall, Seen }
+import random
+import server/scenarios { TestClient, kill, start, wait }
+import ../share/amending { Change }
+import ../share/paragraphs { Passage }
+import ../share/votes { Outcome }
+import ./account { joined, signed_in }
+import ./approval
+import ./main { play }
+import ./meeting { Timetable }
+import ./model { Call, Letter, Model, Resident, Screens, Span, Wish, Words, draft_words }
+import ./requests
+import ./scenes { Town, geese_minutes, march, published_by }
+import ./settling
+import ./sheets
+import ./review
+
+with scenarios
+
+fn small_town() -> Town {
+  var manuscript = geese_minutes()
+  manuscript.text = "1. Geese\n{draft_words.join(" ")}"
+  manuscript.timetable = Timetable { closes_on: march(2), vote_on: march(2) }
+  (clerk, ann, bo) = (signed_in("admin"), joined("ann"), joined("bo"))
+  Town { id: published_by(clerk, manuscript), clerk, ann, bo, cy: bo }
+}
+
+fn client_of(town: Town, resident: Resident) -> TestClient {
+  if resident is :ann { town.ann } else { town.bo }
+}
+
+fn one_of<T: Copy>(edit rng: random.Rng, choices: [T]) -> T { choices[rng.below(choices.size)] }
+
+// Returns a call that someone who is looking at the model might make. Many will be refused.
+fn any_call(edit rng: random.Rng, model: Model, number: Int) -> Call {
+  from = one_of(edit rng, Resident.all)
+  wish = Wish { span: one_of(edit rng, Span.all), words: one_of(edit rng, Words.all) }
+  ticked = model.letters.filter(it => rng.below(8) < if it.answer is :waiting { 6 } else { 1 })
+  is_out = model.stage is not :in_review
+  match rng.below(if is_out { 24 } else { 14 }) {
+    0 if model.letters.size > 0 => :withdraw(from, one_of(edit rng, model.letters).number)
+    1 if model.letters.size > 0 => :reopen(one_of(edit rng, model.letters))
+    2 | 3 if model.wordings.size > 0 => {
+      (made_at, wording) = one_of(edit rng, model.wordings)
+      :take_back(made_at, wording, model.answered_by(wording))
+    }
+    0..=7 => :ask(Letter { number, from, wish })
+    8..=10 => :recommend(number, wish, ticked.map(it => it.number))
+    11 => :decline(ticked.map(it => it.number))
+    12 | 13 => :issue(model.edition + 1, model.sheet())
+    14..=19 => :recall(model.edition)
+    else => :approve(model.edition, model.wordings.map(_ => one_of(edit rng, Outcome.all)))
+  }
+}
+
+// Returns who makes the call, and what their page would send.
+fn prepared(town: Town, call: Call) -> (TestClient, ExportCall<()>) {
+  Town { id, clerk, .. } = town
+  match call {
+    :ask(Letter { number, from, wish, .. }) => (
+      client_of(town, from),
+      Server.requests.send(id, passage_of(wish), wish.words.text, :spoke, "{number}"),
+    )
+    :withdraw(by, number) =>
+      (client_of(town, by), Server.requests.withdraw(id, memory(town, number).id))
+    :recommend(_, wish, letters) => {
+      ids = letters.map(it => memory(town, it).id)
+      (clerk, Server.settling.recommend(id, ids, passage_of(wish), wish.words.text))
+    }
+    :decline(letters) =>
+      (clerk, Server.settling.decline(id, letters.map(it => memory(town, it).id), "No."))
+    :reopen(letter) => (clerk, Server.settling.reopen(id, Seen.of(memory(town, letter.number))))
+    :take_back(_, wish, _) => {
+      shown = town.margin().recommended.first_where(it => label(it.change) == wish.label())
+      (clerk, Server.settling.take_back(id, Seen.of(shown else panic("the margin has it"))))
+    }
+    :issue(_, _) => (clerk, town.issuing())
+    :recall(_) => (clerk, Server.sheets.recall(id, Seen.of(town.sheet())))
+    :approve(_, outcomes) => (clerk, town.approving(outcomes))
+  }
+}
+
+fn passage_of(wish: Wish) -> Passage {
+  Passage { paragraph: 1, start: wish.span.start, end: wish.span.end }
+}
+
+fn memory(town: Town, number: Int) -> review.Memory {
+  town.margin().memories.first_where(it => it.explanation == "{number}")
+    else panic("the margin has it")
+}
+
+fn label(change: Change) -> Text {
+  "{draft_words[change.passage.start..change.passage.end].join(" ")} > {change.insert.join(" ")}"
+}
+
+fn screens(town: Town) -> Screens {
+  (record, margin) = (town.record(), town.margin())
+  letters = margin.memories.map(
+    it => "{it.name}: {label(it.change)}: " + match it.ruling {
+      none => "waiting"
+      some(:declined(_)) => "declined"
+      some(:taken_up(change)) => label(change)
+    }
+  )
+
+  Screens {
+    sheet: record.sheet.map(
+      sheet => (sheet.edition, sheet.amendments.map(it => "{it.quote.strike} > {it.quote.insert}"))
+    ),
+    approved: record.approval.map(it => it.text[1].words.join(" ")),
+    told: Resident.all.flat_map(resident => told(town, resident)).sorted(),
+    margin: letters.sorted()
+      + margin.recommended.map(it => "{label(it.change)} for {it.request_count}"),
+  }
+}
+
+fn told(town: Town, resident: Resident) -> List<Text> {
+  own = client_of(town, resident).send(Server.requests.mine()).flat_map(it => it.requests)
+  own.map(
+    it => "{resident.name}: {it.quote.strike} > {it.quote.insert}: " + match it.standing {
+      :waiting => "waiting"
+      :declined(_) => "declined"
+      :on_the_sheet(amendment, outcome) =>
+        "amendment {amendment.number}, {outcome?.name else "to come"}"
+    }
+  )
+}
+
+fn take_step(town: Town, edit model: Model, call: Call) {
+  (client, request) = prepared(town, call)
+  status = client.post_call(request).status()
+  expect status < 500
+  expect (call, status == 200) == (call, model.accept(call))
+  expect screens(town) == model.screens()
+}
+
+fn next_day(edit model: Model) {
+  kill()
+  wait(24h)
+  start([])
+  model.day += 1
+}
+
+test "the server agrees with the model, from publication to approval" (seed: u32) {
+  set_time_limit(5m)
+  play(() => {
+    town = small_town()
+    var rng = random.new(seed), model = Model {}
+    for number in 0..45 {
+      if number == 20 or number == 35 { next_day(edit model) }
+      take_step(town, edit model, any_call(edit rng, model, number))
+    }
+
+    // Wherever that has left the clerk, she can finish.
+    waiting = model.letters.filter(it => it.answer is :waiting).map(it => it.number)
+    take_step(town, edit model, :decline(waiting))
+    take_step(town, edit model, :issue(model.edition + 1, model.sheet()))
+    while model.stage is :issued {
+      outcomes = model.wordings.map(_ => one_of(edit rng, Outcome.all))
+      take_step(town, edit model, :approve(model.edition, outcomes))
+    }
+
+    expect town.record().approval is not none
+  })
+}
