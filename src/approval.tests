@@ -1,12 +1,11 @@
 import calls { Edit }
-import tasks
 import test_tabs { css, open_tab }
 import server/scenarios { kill, start, wait }
 import ./drafting
 import ./main { play }
 import ./meeting { Timetable }
 import ./requests
-import ./scenes { Town, asking, chased, disputing_town, march, settled_town, voting_town }
+import ./scenes { Town, asking, chased, disputing_town, march, race, settled_town, voting_town }
 import ./settling
 import ./sheets
 
@@ -91,11 +90,11 @@ test "approved minutes are closed to change" {
   })
 }
 
-test "when rival results are recorded at the same moment, only one stands" {
+test "when rival results are recorded at the same moment, only one stands" (seed: u32) {
   play(() => {
     town = voting_town()
     rivals = [town.approving([:carried, :lost, :lost]), town.approving([:lost, :carried, :lost])]
-    replies = simulate(only: [], () => tasks.map_index(2, i => town.clerk.post_call(rivals[i])))
+    replies = race(rivals.map(call => (town.clerk, call)), seed)
     outcomes = town.record().approval?.outcomes else []
     expect outcomes[..2].map(it => it is :carried) == replies.map(reply => reply.status() == 200)
   })

@@ -2,6 +2,7 @@
 // and then show everyone the same things.
 import calls { ExportCall, Seen }
 import random
+import tasks
 import server/scenarios { TestClient, kill, start, wait }
 import ../share/amending { Change }
 import ../share/paragraphs { Passage }
@@ -12,7 +13,7 @@ import ./main { play }
 import ./meeting { Timetable }
 import ./model { Call, Letter, Model, Resident, Screens, Span, Wish, Words, draft_words }
 import ./requests
-import ./scenes { Town, geese_minutes, march, published_by }
+import ./scenes { Town, geese_minutes, march, published_by, race }
 import ./settling
 import ./sheets
 import ./review
@@ -164,4 +165,35 @@ test "the server agrees with the model, from publication to approval" (seed: u32
 
     expect town.record().approval is not none
   })
+}
+
+test "calls that are made at once end as if they'd been made in some order" (seed: u32) {
+  set_time_limit(5m)
+  play(() => {
+    town = small_town()
+    var rng = random.new(seed), model = Model {}
+    next_day(edit model)
+    for round in 0..12 {
+      racing = List.filled_by(3, at => any_call(edit rng, model, round * 3 + at))
+      racers = racing.map(call => prepared(town, call))
+      statuses = race(racers, rng.below(1_000_000)).map(reply => reply.status())
+      expect statuses.all(status => status < 500)
+
+      explained = explain(model, racing, statuses.map(it => it == 200), screens(town))
+      expect (racing, statuses, explained) is (_, _, some(_))
+      model = explained else return
+    }
+  })
+}
+
+// Returns the model after an order of the calls that gives these results, if there is one.
+fn explain(before: Model, racing: [Call], accepted: [Bool], shown: Screens) -> Model? {
+  for order in [[0, 1, 2], [0, 2, 1], [1, 0, 2], [1, 2, 0], [2, 0, 1], [2, 1, 0]] {
+    var model = copy before
+    if order.all(at => model.accept(racing[at]) == accepted[at]) and model.screens() == shown {
+      return model
+    }
+  }
+
+  none
 }

@@ -1,8 +1,10 @@
 // What the scenes share. Each begins on Monday 1 March 2027.
 import calls { ExportCall, Seen }
+import random
+import tasks
 import test_tabs { css }
 import time { Date }
-import server/scenarios { TestClient, anonymous, wait }
+import server/scenarios { Reply, TestClient, anonymous, wait }
 import ../share/basis { Basis }
 import ../share/paragraphs { Passage }
 import ../share/sheet { Sheet }
@@ -50,6 +52,17 @@ pub fn published_by(clerk: TestClient, manuscript: Manuscript = geese_minutes())
 
 pub fn asking(id: Str, passage: Passage, wording: Str, basis: Basis = :attended) -> ExportCall<()> {
   Server.requests.send(id, passage, wording, basis, "")
+}
+
+// Sends the calls together, with their tasks in varied orders. The seed holds some of them back for
+// a moment, so that they arrive while another is being saved.
+pub fn race(racers: [(TestClient, ExportCall<()>)], seed: Int) -> List<Reply> {
+  var rng = random.new(seed)
+  lags = racers.map(_ => if rng.below(2) == 0 { 0ms } else { 1ms * rng.below(4) })
+  simulate(only: [], () => tasks.map_index(racers.size, at => {
+    if lags[at] > 0ms { wait(lags[at]) }
+    racers[at].0.post_call(racers[at].1)
+  }))
 }
 
 pub fn word(text: Str) -> Text { css(".paper .word", text: text) }

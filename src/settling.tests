@@ -1,9 +1,8 @@
-import tasks
 import server/scenarios { TestClient }
 import ./main { play }
 import ./people { invited }
 import ./requests
-import ./scenes { Town, disputing_town, fence, six }
+import ./scenes { Town, disputing_town, fence, race, six }
 
 with scenarios
 
@@ -73,17 +72,14 @@ test "a screen that's out of date can't undo a newer ruling" {
   })
 }
 
-test "when two clerks settle one request at once, only one wording is saved" {
+test "when two clerks settle one request at once, only one wording is saved" (seed: u32) {
   play(() => {
     town = disputing_town()
     clerks: List<TestClient> = [town.clerk, invited("deputy", :clerk).0]
     ids = town.requests_of(["ann"])
-    replies = simulate(only: [], () => {
-      tasks.map_index(
-        2,
-        i => clerks[i].post_call(Server.settling.recommend(town.id, ids, six, "{i}")),
-      )
-    })
+    racers =
+      List.filled_by(2, i => (clerks[i], Server.settling.recommend(town.id, ids, six, "{i}")))
+    replies = race(racers, seed)
 
     expect replies.count(reply => reply.status() == 200) == 1
     expect town.margin().recommended.map(it => it.request_count) == [1]

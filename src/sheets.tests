@@ -1,11 +1,10 @@
-import tasks
 import test_tabs { css, open_tab }
 import server/scenarios { anonymous, becomes_true }
 import ../share/paragraphs { Passage }
 import ./main { play }
 import ./minutes
 import ./requests
-import ./scenes { asking, chased, disputing_town, fence, settled_town, six, word }
+import ./scenes { asking, chased, disputing_town, fence, race, settled_town, six, word }
 import ./settling
 
 with scenarios
@@ -63,12 +62,15 @@ test "a recalled sheet comes back as a new edition, which a late recall can't ta
   })
 }
 
-test "when a request races the sheet, exactly one of them goes through" {
+test "when a request races the sheet, exactly one of them goes through" (seed: u32) {
   play(() => {
     town = settled_town()
     racers = [(copy town.clerk, town.issuing()), (copy town.cy, asking(town.id, chased, "met"))]
-    replies = simulate(only: [], () => tasks.map_index(2, i => racers[i].0.post_call(racers[i].1)))
+    replies = race(racers, seed)
     expect replies.map(reply => reply.status()).sorted() == [200, 400]
+    is_issued = replies[0].status() == 200
+    expect (town.record().sheet is not none) == is_issued
+    expect town.requests_of(["cy"]).size == if is_issued { 1 } else { 2 }
   })
 }
 
