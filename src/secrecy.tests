@@ -1,21 +1,56 @@
 // Each of these plays a scene twice, changing only a secret, and fails if any route then sends an
 // outsider something different.
-import server/scenarios { Reply, anonymous, wait }
+import calls { Edit, Seen }
+import server/scenarios { Reply, TestClient, anonymous, checkpoint, wait }
 import server/two_worlds
-import ./account { joined, signed_in }
+import ../share/votes { Outcome }
+import ./account { joined, mailed_code, signed_in }
+import ./approval
 import ./drafting
 import ./main { play }
+import ./meeting { Timetable }
+import ./minutes
+import ./reset
+import ./samples
 import ./scenes {
-  Town, asking, disputing_town, fence, geese_minutes, published_by, settled_town, six,
+  Town, asking, disputing_town, fence, geese_minutes, march, published_by, settled_town, six,
 }
 import ./settling
+import ./sheets
 
 with scenarios
+
+// two_worlds can't make up these calls, so each outsider sends them in the scene.
+fn pry(clerk: TestClient, id: Str, outsiders: [TestClient]) {
+  record = anonymous().send(Server.minutes.record(id))
+  sheet = record.sheet else clerk.send(Server.sheets.preview(id)).sheet
+  approving = Server.approval.approve(id, Seen.of(sheet), sheet.amendments.map(_ => Outcome.lost))
+  later = Edit.of(record.timetable, Timetable { closes_on: march(8), vote_on: march(9) })
+  for outsider in outsiders {
+    expect outsider.post_call(approving).status() is 401 | 403
+    expect outsider.post_call(Server.drafting.reschedule(id, later)).status() is 401 | 403
+    expect outsider.post_call(Server.samples.load()).status() is 401 | 403
+  }
+
+  reset_passwords(outsiders)
+}
+
+// A reset signs its account out everywhere, so each outsider has a spare one for it.
+fn reset_passwords(outsiders: [TestClient]) {
+  for at, outsider in outsiders {
+    spare = "spare{at}"
+    _ = joined(spare)
+    since = checkpoint()
+    outsider.send(Server.reset.send_link("{spare}@example.com"))
+    outsider.send(Server.reset.set_password(mailed_code(spare, since), "another-password"))
+  }
+}
 
 test "nobody else can tell what a resident has asked" {
   set_time_limit(5m)
   two_worlds.run(play, worlds => {
-    (id, ann, bo) = (published_by(signed_in("admin")), joined("ann"), joined("bo"))
+    (clerk, ann, bo) = (signed_in("admin"), joined("ann"), joined("bo"))
+    id = published_by(clerk)
     _ = worlds.secretly_either(
       owner: ann,
       outsiders: [bo, anonymous()],
@@ -23,6 +58,7 @@ test "nobody else can tell what a resident has asked" {
       () => ann.post_call(asking(id, fence, "gate.", :secondhand)),
     )
     bo.send(asking(id, six, "Nine"))
+    pry(clerk, id, [bo, anonymous()])
   })
 }
 
@@ -39,6 +75,7 @@ test "the sheet doesn't tell who asked for an amendment" {
     waiting = town.margin().memories.filter(it => it.ruling is none).map(it => it.id)
     town.clerk.send(Server.settling.recommend(town.id, waiting, fence, "wall."))
     town.issue()
+    pry(town.clerk, town.id, [town.cy, anonymous()])
   })
 }
 
@@ -60,6 +97,7 @@ test "the order of rival wordings doesn't tell which one the speaker asked for" 
     }
 
     town.issue()
+    pry(town.clerk, town.id, [town.cy, anonymous()])
   })
 }
 
@@ -80,6 +118,7 @@ test "the clerk's notes stay hers, even after approval" {
     town.issue()
     wait(72h)
     town.approve([:carried, :lost, :lost])
+    pry(town.clerk, town.id, [town.ann, anonymous()])
   })
 }
 
@@ -93,6 +132,21 @@ test "a resident can't tell that the clerk has ruled until the sheet is issued" 
       outsiders: [town.ann, anonymous()],
       () => town.clerk.post_call(Server.settling.decline(town.id, anns, "No.")),
     )
+    pry(town.clerk, town.id, [town.ann, anonymous()])
+  })
+}
+
+test "nobody can tell that a wording is recommended until the sheet is issued" {
+  set_time_limit(5m)
+  two_worlds.run(play, worlds => {
+    town = disputing_town()
+    anns = town.requests_of(["ann"])
+    _ = worlds.secretly(
+      owner: town.clerk,
+      outsiders: [town.ann, anonymous()],
+      () => town.clerk.post_call(Server.settling.recommend(town.id, anns, six, "Nine")),
+    )
+    pry(town.clerk, town.id, [town.ann, anonymous()])
   })
 }
 
@@ -109,17 +163,23 @@ test "only the resident who was declined reads the reason" {
       () => town.clerk.post_call(Server.settling.decline(town.id, anns, "You had left.")),
     )
     town.issue()
+    pry(town.clerk, town.id, [town.bo, anonymous()])
   })
 }
 
 test "only the clerk can read minutes that aren't published" {
   set_time_limit(5m)
   two_worlds.run(play, worlds => {
-    clerk = signed_in("admin")
-    _ = worlds.secretly(
+    (clerk, ann) = (signed_in("admin"), joined("ann"))
+
+    // The world with no manuscript has a write that changes nothing. If one world had fewer writes,
+    // a later sign-in would draw a different random cookie there.
+    _ = worlds.secretly_either(
       owner: clerk,
-      outsiders: [joined("ann"), anonymous()],
+      outsiders: [ann, anonymous()],
       () => clerk.post_call(Server.drafting.add(geese_minutes())),
+      () => clerk.post_call(Server.settling.remove_note("nowhere", "none")),
     )
+    reset_passwords([ann, anonymous()])
   })
 }
