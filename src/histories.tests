@@ -8,7 +8,6 @@ import ../share/amending { Change }
 import ../share/paragraphs { Passage }
 import ../share/votes { Outcome }
 import ./account { joined, signed_in }
-import ./approval
 import ./main { play }
 import ./meeting { Timetable }
 import ./model { Call, Letter, Model, Resident, Screens, Span, Wish, Words, draft_words }

@@ -77,8 +77,11 @@ fn Model.allows(self, call: Call) -> Bool {
     :recommend(_, wish, letters) => wish.strike() != wish.words.text and @are_waiting(letters)
     :decline(letters) => not letters.is_empty() and @are_waiting(letters)
     :reopen(letter) => @letters.has(letter)
-    :take_back(number, wish, answered) => @wordings.has((number, wish)) and @answered_by(wish) == answered
-    :issue(edition, sheet) => edition == @edition + 1 and sheet == @sheet() and @letters.all(it => it.answer is not :waiting)
+    :take_back(number, wish, answered) =>
+      @wordings.has((number, wish)) and @answered_by(wish) == answered
+    :issue(edition, sheet) => edition == @edition + 1
+      and sheet == @sheet()
+      and @letters.all(it => it.answer is not :waiting)
     :recall(edition) => edition == @edition
     :approve(edition, outcomes) => edition == @edition and @day >= 2 and @can_result_in(outcomes)
   }
@@ -130,14 +133,21 @@ fn Model.answer(edit self, is_meant: fn(Letter) -> Bool, answer: Answer) {
 }
 
 // What everyone can read. `told` is the residents' own pages, and `margin` is the clerk's.
-pub data Screens { sheet: (Int, List<Text>)?, approved: Text?, told: List<Text>, margin: List<Text> }
+pub data Screens {
+  sheet: (Int, List<Text>)?,
+  approved: Text?,
+  told: List<Text>,
+  margin: List<Text>,
+}
 
 pub fn Model.screens(self) -> Screens {
-  letters = @letters.map(it => "{it.from.name}: {it.wish.label()}: " + match it.answer {
-    :waiting => "waiting"
-    :declined => "declined"
-    :taken_up(wish) => wish.label()
-  })
+  letters = @letters.map(
+    it => "{it.from.name}: {it.wish.label()}: " + match it.answer {
+      :waiting => "waiting"
+      :declined => "declined"
+      :taken_up(wish) => wish.label()
+    }
+  )
 
   Screens {
     sheet: if @stage is :in_review { none } else { (@edition, @sheet().map(it => it.label())) },
