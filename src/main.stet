@@ -21,6 +21,7 @@ import ./state { database }
 
 // No other code can look inside a private row. The invariants only let a change pass or refuse it.
 claim never uses private_rows.read_as except [access.as_clerk, access.own, state.State.invariants]
+claim never uses private_rows.Private.read_for_index
 
 fn main() {
   system.private_file_modes()  // so that this machine's other users can't read what it saves
