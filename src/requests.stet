@@ -1,16 +1,13 @@
 // A resident's own requests.
 import calls
-import time { Date }
 import server/backend { Tx, User }
 import server/private_rows { Private }
 import ../share/amending { Change }
 import ../share/basis { Basis }
 import ../share/paragraphs { Passage, words_in }
-import ../share/votes { Outcome }
 import ./access { paper_at }
 import ./calendar
-import ./correction { Explanation, Request, Ruling, Wording, checked_change }
-import ./meeting { Meeting, Occasion }
+import ./correction { Explanation, Request, Wording, checked_change }
 import ./standing { MeetingRequests, OwnRequest, by_meeting, described }
 import ./state { Key, State }
 import ./terms { inside, is_a_correction, stage_of }

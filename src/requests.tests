@@ -1,4 +1,5 @@
 import test_tabs { css, open_tab }
+import time { Date }
 import server/scenarios { anonymous, kill, start, wait }
 import ./account { joined, signed_in }
 import ./main { play }

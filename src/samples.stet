@@ -86,16 +86,7 @@ fn add_wordings(edit db: State, clerk: Staff, id: Text, changes: [Change]) {
     }
   }
 
-  for at, change in changes {
-    invariant identical(db.meetings, old db.meetings) and identical(db.requests, old db.requests)
-    invariant if is_sound(old db) { is_sound(db) }
-    invariant every done in changes[..at] { is_recommended(db, id, done) }
-    invariant every key: Key {
-      if wording_at(db, key) is some(it) { wording_at(old db, key) == some(it) or changes.has(it) }
-    }
-
-    settling.add_wording(edit db, clerk, (id, "{at}"), change)
-  }
+  for at, change in changes { settling.add_wording(edit db, clerk, (id, "{at}"), change) }
 }
 
 fn add_private_papers(

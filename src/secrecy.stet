@@ -54,6 +54,7 @@ pub proof fn sheets_keep_secrets(
   require are_the_wordings(sheet, db, id), are_the_wordings(others_sheet, other, id)
   claim identical(sheet, others_sheet)
 
+  // Both sheets are in order and have the same changes, so they're the same list.
   rises_throughout(sheet)
   rises_throughout(others_sheet)
   same_members_sorted(sheet, others_sheet, (a, b) => a < b)
@@ -140,10 +141,6 @@ proof fn same_papers(
   claim if look_alike(db, other, resident) { identical(papers, others) }
 
   if look_alike(db, other, resident) {
-    prove every key: Key {
-      identical(access.paper_at(db, resident, key), access.paper_at(other, resident, key))
-    }
-
     same_members_sorted(papers, others, (a, b) => (a.meeting_id, a.id) < (b.meeting_id, b.id))
   }
 }

@@ -123,7 +123,6 @@ fn rule_on_all(edit db: State, clerk: Staff, meeting_id: Text, ids: [Text], ruli
   claim if is_sound(old db) { is_sound(db) }
 
   for at, id in ids {
-    invariant identical(db, State { ..old db, decisions: db.decisions })
     invariant can_all_get(old db, meeting_id, ids[..at], ruling)
     invariant rules_on_just(old db, db, meeting_id, ids[..at], ruling)
     invariant if is_sound(old db) { is_sound(db) }

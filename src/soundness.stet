@@ -1,6 +1,6 @@
 // How the saved rows agree with one another. `State.invariants` has a proof that every change keeps
 // them sound, and audits the rows that a new release starts with.
-import ./meeting { Meeting, Stage }
+import ./meeting { Meeting }
 import ./state { Key, State }
 import ./terms { fits, inside, is_recommended, on_sheet, wording_at }
 
