@@ -65,3 +65,12 @@ pub fn editions_stand(before: State, after: State) -> Bool {
     if is_new_sheet { now.editions > was.editions } else { now.editions == was.editions }
   })
 }
+
+// Any other order could tell the public something about who asked.
+pub fn sheets_are_in_order(before: State, after: State) -> Bool {
+  after.meetings.all_changes(before.meetings, (_, old_meeting, new_meeting) => {
+    (some(was), some(now)) = (old_meeting, new_meeting) else return true
+    :issued(changes) = now.stage else return true
+    now.stage == was.stage or changes.is_sorted()
+  })
+}

@@ -98,6 +98,12 @@ pub State is saved_state.Stored {
       tx.keeps_rule("a sheet changes only with a new edition", rules.editions_stand(before, after))
     proved require kept_editions
 
+    kept_order = tx.keeps_rule(
+      "a new sheet is in the order of the text, and then of spelling",
+      rules.sheets_are_in_order(before, after),
+    )
+    proved require kept_order
+
     kept_own_requests = tx.keeps_rule(
       "only its sender sends or withdraws a request, and nobody rewords one",
       rules.only_own_requests_change(before, after, tx),

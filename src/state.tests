@@ -131,6 +131,17 @@ test "a sheet changes only with a new edition" {
   expect not may_become(issued([]), published())
 }
 
+test "a new sheet is in the order of the text, and then of spelling" {
+  later = each(change(0, 0, 1, "Ten"), change(0, 1, 2, "Ducks"))
+  expect may_become(published(), issued([nine(), later]))
+  expect not may_become(published(), issued([later, nine()]))
+
+  // An earlier release may have issued one in another order, and its vote can still be moved.
+  var moved = issued([later, nine()])
+  moved.timetable.vote_on = day.with_day(2)
+  expect may_become(issued([later, nine()]), moved)
+}
+
 fn approved(votes: List<Vote>) -> Meeting {
   Meeting { ..published(), stage: :approved(votes), editions: 1 }
 }
