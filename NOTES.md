@@ -26,12 +26,14 @@ The record:
 6. Nobody sends or withdraws a request in someone else's name, and nobody rewords one. The only exception is loading the samples, whose residents are invented.
 7. No request is sent or withdrawn while the sheet is out, or after approval.
 8. No sheet is issued while a request is unanswered.
+9. A sheet has exactly the recommended wordings, each once, and states each as it would be applied. It changes only with a new edition.
+10. Every saved passage lies in its draft, and a request that was taken up has a recommended wording.
 
 Privacy:
 
-9. A resident sees only their own requests and outcomes.
-10. The names of those who ask, and the clerk's notes, never reach a public page. No resident sees a note.
-11. Nobody but the clerk sees a draft before it's published, or a ruling before the sheet is issued.
+11. A resident sees all of their own requests and outcomes, and nobody else's.
+12. The names of those who ask, and the clerk's notes, never reach a public page. No resident sees a note, and a sheet's order says nothing of who asked.
+13. Nobody but the clerk sees a draft before it's published, or a ruling before the sheet is issued.
 
 ## Other rules that a user would notice
 - The clerk types up to 100,000 characters. A line such as "4. The duck pond" begins an item, items are numbered in rising order, and every other line is a paragraph.
@@ -40,6 +42,7 @@ Privacy:
 - Requests are taken to the end of their last day, by the town's clock (Europe/London). One can be withdrawn until the sheet is issued.
 - A resident can't have two requests on the same words, or more than 25 on one set of minutes.
 - The margin gathers everything that touches the same sentence.
+- A request has one answer at a time, which the clerk can reopen. A wording answers only requests about its own paragraph, and taking it back reopens them.
 - The clerk may recommend a correction that nobody asked for. A recommendation stays if the requests behind it are withdrawn.
 - Recommending the same wording for the same words twice makes one amendment.
 - Rival wordings may both go on the sheet, which says that they can't both carry. Amendments to neighbouring words aren't rivals.

@@ -11,29 +11,49 @@ Open http://127.0.0.1:8081, sign in as that clerk, and load the sample meetings 
 `stet prove` proves the claims, and `stet test --scripts` runs the tests. They need Node 22.15 or later, Chromium and Python 3.
 
 ## What's proved
-These hold for every mutation, and are also checked as each is saved (src/state.stet):
+The proofs are about the server. They trust Stet's store, and that sign-in finds the right person. Unless a line says otherwise, they say nothing of a call that crashes.
+
+**Every change keeps these rules,** which are also checked as it's saved (src/state.stet):
 - A published draft is never altered or taken down, and nothing saved about approved minutes' words, votes or dates ever changes.
 - Two amendments that touch the same words never both carry.
-- The votes are on the sheet as it was issued. Two of the samples are loaded already approved.
+- A sheet changes only with a new edition number, and is issued in the order of the text. The votes are on the sheet as it was issued. The samples are excepted, since they arrive with their sheets and votes.
 - No sheet is issued while a request is unanswered, and no request or ruling changes while it's out or after approval.
 - Nobody rewords a request, or sends or withdraws someone else's, apart from the loading of the samples.
 - Only a clerk or an admin changes minutes, recommendations, notes and rulings. A ruling goes with its request if that's withdrawn.
 
-And of what people are sent:
-- The approved minutes are the draft with each carried amendment's words put in place of those that it strikes, and every other word kept. The results that are saved are those that the server was given.
-- The queries for the list of meetings, a draft, its sheet and its approved minutes answer just as they would if every name, request, ruling and note were erased (src/secrecy.stet). This doesn't cover what goes into a sheet, which is tested, or a name that the clerk puts in a wording, for which she gets a warning.
-- A saved request, ruling or note can be opened only for its owner or for a clerk. The compiler checks that just two functions open them, and one of those needs a clerk.
+**Every change leaves the saved rows in agreement** (src/soundness.stet):
+- Each request, note, recommendation and amendment is about words that are in its published draft.
+- A ruling belongs to whoever sent its request. If it takes that up, its wording is recommended, and a sheet has all of the recommended wordings and no others.
+- So writing out the public record, the next sheet or a resident's requests can't crash (src/answering.stet). For the last two, that leaves out finding their rows in the store, and loading the town's time zone.
+
+**What's valid is accepted, and saved as it was sent.** Publishing a draft, sending or withdrawing a request, recommending, declining, reopening, issuing or recalling the sheet, and recording the votes are each refused only for the reasons in NOTES.md, or because the screen was out of date. A ruling reaches just the requests that the clerk named. Which day it is in the town, and how typing is split into words and paragraphs, are only tested.
+
+**What people are sent is right:**
+- The sheet that the clerk issues is the one that she previewed, with each recommended wording once.
+- Each amendment's number, item, heading, words to strike, words to insert and rivals are those of the change that's applied if it carries. The result beside it is the one that the server was given for it.
+- The approved minutes are the draft with each carried amendment's words put in place of those that it strikes, and every other word kept.
+- A resident gets each of their requests once, and nobody else's. It's shown as waiting until the sheet is issued, and then with the clerk's reason, or with the amendment that answers it and that amendment's result.
+
+**Secrets are kept** (src/secrecy.stet):
+- The queries for the list of meetings, a draft, its sheet and its approved minutes answer just as they would if every name, request, ruling and note were erased.
+- Issuing a sheet makes public only its wordings and its edition number. The same wordings make the same sheet, whoever asked and in whatever order the clerk worked. This doesn't cover a name that she puts in a wording, for which she gets a warning.
+- A resident's lists of their requests, and the answer when they send or withdraw one, depend on nobody else's rows, on no note or recommendation, and on no ruling before its sheet is issued. The exception is that a request's id contains a counter, which hints at how busy the site has been.
+
+## What's checked, and not proved
+- The compiler checks that only three things open a private row: a function for its owner, one that needs a clerk, and the audit of the saved rows.
+- That audit runs when a new release starts on older data, which it refuses if the rows disagree (src/audit.stet). It's proved to pass just the rows that agree.
+- As each change is saved, it's checked that only a clerk sets someone else's name. As the samples are loaded, it's checked that their sheets leave no request unanswered.
 
 ## What's only tested
-- That no other route tells an outsider about a request, a name, a note, an early ruling or an unpublished draft (src/secrecy.tests and src/access.tests). Ids contain a counter, so they hint at how busy the site has been.
-- That the sheet has the clerk's recommendations and words them rightly, and that each resident is given the right outcome.
-- Deadlines and limits, reading typed minutes into paragraphs, and gathering requests by sentence.
-- Screens that are out of date, people acting at once, lost replies and restarts.
-- Everything about the page.
+- That no other route tells an outsider about a request, a name, a note, an early ruling or wording, or an unpublished draft (src/secrecy.tests and src/access.tests). Nothing checks how long a reply takes.
+- That the running server accepts the same calls as a plain model, and shows the same things, through generated histories with restarts and with several people acting at once (src/histories.tests).
+- What the clerk's desk and margin show, the order of the lists, and that she can save a manuscript, move the dates, take a wording back and keep notes.
+- Which appearance of repeated words an amendment names, the sentence that's quoted around it, and gathering requests by sentence.
+- Limits on lengths, accounts, lost replies, and everything about the page.
 
 ## Reading the code
 - share/ has the text and how it's amended. Start with amending.stet.
-- src/ is the server. state.stet has the data and its rules, and access.stet says who may see what. The minutes then pass through drafting, requests, settling, sheets and approval. The samples are in src/marrowby/.
+- src/ is the server. state.stet has the data and its rules, and access.stet says who may see what. The minutes then pass through drafting, requests, settling, sheets and approval, and standing.stet tells residents what came of their requests. terms.stet has the words that the claims use. The samples are in src/marrowby/.
 - site/ is the page, which starts in site/src/app.stet. The town's name and time zone are in share/town.stet.
 
 The page uses Stet's look, icons, dialogs, menus, tabs, toasts and data table. It leaves out extra/diff_view, which works out a difference of its own, where a motion has to show exactly the words that it strikes. The amendment sheet isn't a data table, since it's a paper to print in a fixed order. A meeting's papers are joined by links and not by the tabs widget, so that each has an address.
