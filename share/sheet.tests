@@ -16,6 +16,12 @@ test "an amendment names its item, and which appearance of repeated words it mea
   expect found.map(it => it.appearance) == [none, 2, none]
 }
 
+test "a sum of money isn't counted along with a plain number" {
+  draft = paragraphs_of("1. Fees\nAll 40 traders paid £40 in May and £40 in June.")
+  may = Sheet(draft, [change(1, 4, 5, "£45")], 1).amendments[0]
+  expect (may.quote.strike, may.appearance) == ("£40", 1)
+}
+
 test "rivals are the amendments that share a word, and not the rivals of those" {
   found = amendments([
     change(1, 0, 2, "a"), change(1, 1, 3, "b"), change(1, 2, 4, "c"), change(3, 0, 2, ""),
