@@ -30,7 +30,7 @@ test "rivals are the amendments that share a word, and not the rivals of those" 
 }
 
 type Colour = red | green
-type Mark = bare | comma | quoted
+type Mark = bare | comma | quoted | priced | dash | ampersand
 
 test "counting appearances as the sheet says leads a councillor to the words that are struck" (
   first: (Colour, Mark),
@@ -38,25 +38,29 @@ test "counting appearances as the sheet says leads a councillor to the words tha
   from: u8,
   length: u8,
 ) {
-  written = [first] + rest
-  words = written.map(((colour, mark)) => match mark {
+  words = ([first] + rest).map(((colour, mark)) => match mark {
     :bare => "{colour.name}"
     :comma => "{colour.name},"
     :quoted => "“{colour.name}”"
+    :priced => "£{colour.name}"
+    :dash => "—"
+    :ampersand => "&"
   })
 
   start = Int(from) % words.size
   end = min(words.size, start + 1 + Int(length) % 3)
   sheet = Sheet([Paragraph { item: 1, number: 0, words }], [change(0, start, end, "")], 1)
 
-  colours = written.map(it => it.0)
+  // All that a councillor has is the printed paragraph, and the words that the sheet quotes.
+  (printed, quoted) = (words.join(" "), sheet.amendments[0].quote.strike)
   var places = List<Int>()
-  for at in 0..colours.size {
-    if colours[at..].starts_with(colours[start..end]) { places.push(at) }
+  for at in 0..printed.size {
+    if printed.bytes[at..].starts_with(quoted) { places.push(at) }
   }
 
+  struck_at = words[..start].sum(word => word.size + 1)
   match sheet.amendments[0].appearance {
-    none => expect places == [start]
-    some(number) => expect places.size > 1 and places[number - 1] == start
+    none => expect places == [struck_at]
+    some(number) => expect places.size > 1 and places.get(number - 1) == struck_at
   }
 }
