@@ -76,15 +76,18 @@ fn heading_over(draft: [Paragraph], passage: Passage) -> Text {
 }
 
 fn appearance_of(draft: [Paragraph], passage: Passage) -> Int? {
-  // A councillor who is looking for “green” would also stop at “green,”.
-  words = draft[passage.paragraph].words.map(word => {
-    Text(unicode.trim_where(word, unicode.is_punctuation_or_symbol))
-  })
-
+  words = draft[passage.paragraph].words
   struck = words[passage.start..passage.end]
+  quoted = struck.join(" ")
+  bare = words.map(word => Text(unicode.trim_where(word, unicode.is_punctuation_or_symbol)))
+
+  // A councillor who is looking for “green” would also stop at “green,”, but one who is looking for
+  // “£40” would pass over “40”.
   var starts = List<Int>()
   for start in 0..=words.size - struck.size {
-    if words[start..start + struck.size] == struck { starts.push(start) }
+    end = start + struck.size
+    if bare[start..end] != bare[passage.start..passage.end] { continue }
+    if words[start..end].join(" ").contains(quoted) { starts.push(start) }
   }
 
   if starts.size > 1 { starts.count(start => start <= passage.start) } else { none }
