@@ -34,6 +34,22 @@ test "the approved minutes are the draft plus just what carried, even after a cr
   })
 }
 
+test "a resident can't hide a mark in a wording that turns the rest of the paragraph round" {
+  play(() => {
+    town = disputing_town()
+    town.decline(["ann", "bo", "cy"], "No.")
+    town.cy.send(asking(town.id, chased, "met\u{202e}"))
+    asked = town.margin().memories.first_where(it => it.ruling is none) else panic("Cy has asked")
+    wording = asked.change.insert.join(" ")
+    town.clerk.send(Server.settling.recommend(town.id, [asked.id], chased, wording))
+    town.issue()
+    wait(72h)
+    town.approve([:carried])
+    expect approved_text(town)?.first()
+      == "Six geese met the vicar across the green. Nobody was hurt."
+  })
+}
+
 test "rivals can't both carry, and each amendment needs one result" {
   play(() => {
     town = voting_town()
