@@ -11,7 +11,15 @@ pub fn Paragraph.label(self) -> Text {
   if @is_heading() { "Item {@item}, heading" } else { "Item {@item}.{@number}" }
 }
 
-pub fn words_in(text: Str) -> List<Text> { unicode.words(text).map(word => Text(word)) }
+pub fn words_in(text: Str) -> List<Text> {
+  plain = unicode.split_where(text, is_direction_mark).join("")
+  unicode.words(plain).map(word => Text(word))
+}
+
+// These can't be seen, and can reorder the rest of a paragraph, which nobody has voted on.
+fn is_direction_mark(c: Char) -> Bool {
+  c is '\u{61c}' | '\u{200e}' | '\u{200f}' | '\u{202a}'..='\u{202e}' | '\u{2066}'..='\u{2069}'
+}
 
 // The words from `start` up to but not including `end`, in the draft's paragraph at that position.
 // A published draft never changes, so a passage means the same words for good.
