@@ -1,6 +1,7 @@
 import test_tabs { css, open_tab }
 import server/scenarios { anonymous, becomes_true }
 import ../share/paragraphs { Passage }
+import ./account { joined }
 import ./main { play }
 import ./minutes
 import ./requests
@@ -135,5 +136,18 @@ test "a resident sees how the clerk reworded their request, and can't choose mor
     ]
     tab.click(word("vicar"))
     expect not tab.is_visible("Propose a correction")
+  })
+}
+
+test "the clerk is warned of a name on the sheet, even if its owner wrote in afterward"
+    with test_tabs {
+  play(() => {
+    town = settled_town()
+    town.recommend([], chased, "chased Di and")
+    joined("di").send(asking(town.id, chased, "chased me and"))
+    town.decline(["di"], "It's on the sheet already.")
+    tab = town.clerk.open_tab("/minutes/{town.id}/issue")
+    expect tab.texts(css(".alert.warning"))
+      == ["Amendment 3 will be public, and it seems to name di, who sent a request."]
   })
 }

@@ -33,3 +33,8 @@ test "a wording names someone if it has their whole surname" {
   names: List<Text> = ["Ann Ash", "Bo Gate", "Ann Ash", "!!"]
   expect named_in("by Mrs ASH’s gateway", names) == ["Ann Ash"]
 }
+
+test "a surname is found in capitals, and when something follows it in the name" {
+  names: List<Text> = ["Zoë Brontë", "Ann Ash MBE"]
+  expect named_in("by Miss BRONTË and Mrs Ash", names) == names
+}
