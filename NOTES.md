@@ -3,7 +3,7 @@
 ## Open questions
 The brief doesn't settle these. Each line says what the app does for now.
 
-- **May an amendment's wording name a resident who asked for it?** Someone may be correcting the spelling of their own name, so it isn't refused. The clerk is warned as she writes it, and nothing public says who asked.
+- **May an amendment's wording name a resident who asked for it?** Someone may be correcting the spelling of their own name, so it isn't refused. If it has any part of the name of someone with a request on those minutes, the clerk is warned as she writes it and again on the sheet's preview. She can still issue it, though the brief says that names never reach public pages. The alternative is to refuse a name that the draft doesn't already have.
 - **May the clerk issue the sheet before the last day for requests?** She may, after a warning, and that ends requests early.
 - **What of an amendment that's moved at the meeting itself?** The clerk recalls the sheet, adds it, and issues a new edition before she records the votes.
 - **Who counts as a resident?** Anyone who confirms an email address. The clerk can disable an account.

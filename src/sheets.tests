@@ -149,5 +149,7 @@ test "the clerk is warned of a name on the sheet, even if its owner wrote in aft
     tab = town.clerk.open_tab("/minutes/{town.id}/issue")
     expect tab.texts(css(".alert.warning"))
       == ["Amendment 3 will be public, and it seems to name di, who sent a request."]
+    tab.set_printing(true)
+    expect not tab.is_visible(css(".alert.warning"))
   })
 }

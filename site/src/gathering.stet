@@ -34,15 +34,15 @@ pub fn gathered_at(margin: Margin, sentences: Passage) -> Margin {
 
 pub fn unsettled(margin: Margin) -> List<Memory> { margin.memories.filter(it => it.ruling is none) }
 
-// Returns the names whose last word is in the wording, since minutes mostly go by surnames.
+// Returns the names that have any part in the wording, other than a title or an initial.
 pub fn named_in(wording: Str, names: [Text]) -> List<Text> {
-  words = letter_runs(wording)
-  Set.of(names)
-    .keys()
-    .filter(name => letter_runs(name).last() is some(surname) and words.has(surname))
+  words = letter_runs(wording).filter(word => word.size > 1 and not titles.has(word))
+  Set.of(names).keys().filter(name => letter_runs(name).any(part => words.has(part)))
 }
 
+const titles: List<Text> = ["cllr", "dr", "miss", "mr", "mrs", "ms", "rev", "the"]
+
 fn letter_runs(text: Str) -> List<Text> {
-  runs = unicode.split_where(text, c => not unicode.is_letter(c))
-  runs.filter(run => not run.is_empty()).map(run => run.lower_ascii())
+  key = unicode.name_key(text)
+  unicode.split_where(key, c => c.is_digit() or not unicode.is_word_char(c)).map(run => Text(run))
 }

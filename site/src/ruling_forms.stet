@@ -1,5 +1,4 @@
 // The two ways to settle requests: recommend a wording, or decline with a reason.
-import locale
 import widgets/tabs
 import widgets/toasts
 import ../../share/amending { Change }
@@ -7,7 +6,7 @@ import ../../share/paragraphs { Passage, words_in }
 import ../../share/quoting { quote }
 import ../../src/minutes { Record }
 import ../../src/settling
-import ./gathering { named_in }
+import ./name_warning { NameWarning }
 import ./redline { Redline }
 import ./words { Words }
 
@@ -67,7 +66,6 @@ view RecommendForm(
   on.saved: List<Text>,
 ) {
   live wording = @proposal.typed else @proposal.passage?.words(record.draft)?.join(" ") else ""
-  live named = named_in(@proposal.typed else "", names)
 
   // allow(unchecked-edit): It starts from saved words, but only ever adds a recommendation.
   <form
@@ -105,11 +103,7 @@ view RecommendForm(
     if @proposal.passage is some(passage) and @proposal.typed is not none {
       <Redline quote={quote(record.draft, Change { passage, insert: words_in(@wording) })}/>
     }
-    if not @named.is_empty() {
-      <p class="alert warning">
-        "This wording will be public, and it seems to name {locale.list(@named)}, who sent a request."
-      </p>
-    }
+    <NameWarning subject="This wording" wording={@proposal.typed else ""} names={names}/>
     <button class="primary" disabled={@proposal.passage is none}>
       if request_ids.is_empty() {
         "Recommend as your own correction"

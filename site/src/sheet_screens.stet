@@ -6,9 +6,11 @@ import widgets/toasts
 import ../../share/sheet { Sheet }
 import ../../src/account
 import ../../src/minutes
+import ../../src/review
 import ../../src/sheets
 import ./dates { weekday_date }
 import ./meeting_page { MeetingPage }
+import ./name_warning { NameWarning }
 import ./redline { OutcomeBadge }
 import ./sheet_paper { SheetPaper }
 
@@ -55,6 +57,8 @@ view IssueScreen(id: Text) at "/minutes/{id}/issue" in MeetingPage {
   live record = await Server.minutes.record(id)
   live summary = await Server.minutes.summary(id)
   live preview = await Server.sheets.preview(id)
+  live margin = await Server.review.margin(id)
+  live names = @margin.memories.map(it => it.name)
   live decision = calls.deciding_on(@preview.sheet)
 
   fn issue() {
@@ -86,5 +90,12 @@ view IssueScreen(id: Text) at "/minutes/{id}/issue" in MeetingPage {
       "Issue the sheet"
     </button>
   </div>
+  for amendment in @preview.sheet.amendments {
+    <NameWarning
+      subject="Amendment {amendment.number}"
+      wording={amendment.quote.insert}
+      names={@names}
+    />
+  }
   <SheetPaper record={@record} sheet={@preview.sheet}/>
 }
