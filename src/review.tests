@@ -89,6 +89,19 @@ test "the clerk annotates and corrects other words, and is warned if she names a
   })
 }
 
+test "the clerk's own correction in a disputed sentence is to the word that she chose" {
+  play(() => {
+    town = disputing_town()
+    tab = town.clerk.open_tab("/minutes/{town.id}/review")
+    tab.click(word("vicar"))
+    tab.click("Correct or annotate")
+    tab.type("Words to insert", "bishop")
+    tab.click(css("dialog .primary"))
+    expect tab.texts(css(".margin .recommended .redline")) == ["vicar bishop"]
+    expect town.margin().memories.all(it => it.ruling is none)
+  })
+}
+
 test "a reason that was begun for one sentence doesn't turn up in the next one's form" {
   play(() => {
     town = disputing_town()
