@@ -102,6 +102,30 @@ test "the clerk's own correction in a disputed sentence is to the word that she 
   })
 }
 
+test "whichever words she chooses are the ones to strike, with just their own requests ticked" {
+  set_time_limit(120s)
+  play(() => {
+    town = disputing_town()
+    town.cy.send(asking(town.id, chased, "followed"))
+    tab = town.clerk.open_tab("/minutes/{town.id}/review")
+    words = town.record().draft[3].words
+    for start in 0..4 {
+      for last in start..4 {
+        tab.click(css(".paper [aria-label='Item 2.1'] .word:nth-child({2 * start + 1})"))
+        for _ in start..last { tab.press_in("Item 2.1", "shift+right") }
+        tab.click("Correct or annotate")
+        expect tab.texts(css("dialog .word.chosen")) == words[start..last + 1]
+        for memory in town.margin().memories.filter(it => it.change.passage.paragraph == 3) {
+          asked = memory.change.passage
+          expect tab.is_checked(memory.name) == (asked.start <= last and start < asked.end)
+        }
+
+        tab.click("Close")
+      }
+    }
+  })
+}
+
 test "a reason that was begun for one sentence doesn't turn up in the next one's form" {
   play(() => {
     town = disputing_town()
