@@ -41,7 +41,7 @@ Privacy:
 - An empty replacement strikes the words. To add words, choose a neighbouring word and keep it in the replacement. A replacement that changes nothing is refused.
 - Requests are taken to the end of their last day, by the town's clock (Europe/London). One can be withdrawn until the sheet is issued.
 - A resident can't have two requests on the same words, or more than 25 on one set of minutes.
-- The margin gathers everything that touches the same sentence.
+- The margin gathers everything that touches the same sentence, and its waiting requests start ticked. If the clerk chooses words herself, only the requests about those words do.
 - A request has one answer at a time, which the clerk can reopen. A wording answers only requests about its own paragraph, and taking it back reopens them.
 - The clerk may recommend a correction that nobody asked for. A recommendation stays if the requests behind it are withdrawn.
 - Recommending the same wording for the same words twice makes one amendment.

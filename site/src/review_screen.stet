@@ -10,6 +10,8 @@ import ./redline { BasisBadge, ShortRedline }
 import ./settle_dialog { RulingBadge, SettleDialog }
 import ./words { ChoiceBar, Words }
 
+data Settling { passage: Passage, strike: Passage }
+
 view ReviewScreen(id: Text) at "/minutes/{id}/review" in MeetingPage {
   live record = await Server.minutes.record(id)
   live papers = await Server.review.margin(id)
@@ -17,10 +19,16 @@ view ReviewScreen(id: Text) at "/minutes/{id}/review" in MeetingPage {
   live disputes = disputed_sentences(@record.draft, @marked)
   live is_in_review = @record.sheet is none
   var chosen: Passage? = none
-  var settling: Passage? = none
+  var settling: Settling? = none
 
-  fn settle(passage: Passage?) {
-    @settling = passage
+  fn settle(sentences: Passage) {
+    strike = unsettled(gathered_at(@papers, sentences)).first()?.change.passage else sentences
+    @settling = Settling { passage: sentences, strike }
+    @chosen = none
+  }
+
+  fn correct() {
+    @settling = @chosen.map(passage => Settling { passage, strike: passage })
     @chosen = none
   }
 
@@ -46,7 +54,7 @@ view ReviewScreen(id: Text) at "/minutes/{id}/review" in MeetingPage {
             marked={@marked}
             can_choose={@is_in_review}
             chosen={edit @chosen}
-            on.confirm={settle(@chosen)}
+            on.confirm={correct()}
           />
         </Entry>
         view margin() {
@@ -62,11 +70,17 @@ view ReviewScreen(id: Text) at "/minutes/{id}/review" in MeetingPage {
       </Annotated>
     }
   </Paper>
-  if @settling is some(passage) {
-    <SettleDialog record={@record} margin={@papers} passage={passage} on.close={@settling = none}/>
+  if @settling is some(Settling { passage, strike }) {
+    <SettleDialog
+      record={@record}
+      margin={@papers}
+      passage={passage}
+      strike={strike}
+      on.close={@settling = none}
+    />
   }
   <ChoiceBar draft={@record.draft} chosen={edit @chosen}>
-    <button class="primary" on.click={settle(@chosen)}>"Correct or annotate"</button>
+    <button class="primary" on.click={correct()}>"Correct or annotate"</button>
   </ChoiceBar>
 }
 

@@ -13,13 +13,14 @@ import ./gathering { gathered_at, unsettled }
 import ./redline { BasisBadge, Redline, ShortRedline }
 import ./ruling_forms { Proposal, RulingForms }
 
-pub view SettleDialog(record: Record, margin: Margin, passage: Passage, on.close) {
+// The requests that touch `passage` start ticked, and the words of `strike` start chosen.
+pub view SettleDialog(record: Record, margin: Margin, passage: Passage, strike: Passage, on.close) {
   live gathered = gathered_at(margin, whole_sentences(record.draft, passage))
   live waiting = unsettled(@gathered).map(it => it.id)
 
   // A request that arrives later starts unticked, so that it isn't answered unread.
-  var ticked = Set.of(@waiting)
-  var proposal = Proposal { passage: unsettled(@gathered).first()?.change.passage else passage }
+  var ticked = Set.of(unsettled(gathered_at(margin, passage)).map(it => it.id))
+  var proposal = Proposal { passage: strike }
 
   fn adopt(change: Change) {
     @proposal = Proposal { passage: change.passage, typed: change.insert.join(" ") }
