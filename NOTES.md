@@ -51,4 +51,5 @@ Privacy:
 - An amendment is carried, lost or not put. Votes can't be recorded before the day of the vote.
 - Minutes can't be published before their meeting, or with a last day for requests that has passed.
 - The last day for requests and the day of the vote can be moved until approval. They stay in order: meeting, last day, vote.
+- Closing a request or a ruling with something typed in it asks first, unless that's by Cancel. So does leaving results that haven't been approved, since those aren't saved until then.
 - The sample meetings can be loaded only while nothing has been published, and they then stay, like any other record.

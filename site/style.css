@@ -61,6 +61,8 @@ textarea.wording { font: 1.1rem/1.45 var(--font-book) }
 }
 
 .sign-in-dialog { width: 24rem; padding: 0; border: 0 }
+.sign-in-dialog > .sign-in { margin-block: 0 }
+.sign-in-dialog > button { position: absolute; inset-block-start: 0.5rem; inset-inline-end: 0.5rem; margin: 0 }
 .sign-in { width: 100%; max-width: 24rem; margin-inline: auto }
 .signed-out { visibility: hidden }
 .sign-in-again { width: 26rem; border: 0; background: none; box-shadow: none }

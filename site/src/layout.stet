@@ -62,9 +62,17 @@ pub view Shell(children: view()) in Layout {
     children()
   </div>
   if @is_signing_in {
-    <dialog.Dialog aria-label="Welcome" class="sign-in-dialog" on.close={@is_signing_in = false}>
+    // A click outside doesn't close this, since people who are joining leave to fetch their code.
+    <dialog.AlertDialog
+      aria-label="Welcome"
+      class="sign-in-dialog"
+      on.close={@is_signing_in = false}
+    >
       <SignInForm/>
-    </dialog.Dialog>
+      <button class="ghost icon" aria-label="Close" on.click={@is_signing_in = false}>
+        <Icon name={icons.x}/>
+      </button>
+    </dialog.AlertDialog>
   }
 }
 

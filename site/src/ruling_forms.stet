@@ -16,7 +16,12 @@ pub table Way | title: Str {
 }
 
 // What the clerk has in mind. Until she has `typed` a wording, it follows the words she chooses.
-pub data Proposal { way: Way = :recommend, passage: Passage?, typed: Text? = none }
+pub data Proposal {
+  way: Way = :recommend,
+  passage: Passage?,
+  typed: Text? = none,
+  reason: Text = "",
+}
 
 // `names` are those of all the residents who have asked about these minutes. `on.saved` is given
 // the ids of the requests that were settled.
@@ -51,6 +56,7 @@ pub view RulingForms(
         meeting_id={record.id}
         about={about}
         request_ids={request_ids}
+        reason={edit @proposal.reason}
         on.saved={on.saved(value)}
       />
     }
@@ -74,6 +80,7 @@ view RecommendForm(
       passage = @proposal.passage else return
       settled = request_ids
       await Server.settling.recommend(record.id, settled, passage, form)
+      @proposal.typed = none
       toasts.show("That wording will go on the sheet.", kind: :success)
       await on.saved(settled)
     }
@@ -114,19 +121,25 @@ view RecommendForm(
   </form>
 }
 
-view DeclineForm(meeting_id: Text, about: Passage, request_ids: List<Text>, on.saved: List<Text>) {
+view DeclineForm(
+  meeting_id: Text,
+  about: Passage,
+  request_ids: List<Text>,
+  edit reason: Text,
+  on.saved: List<Text>,
+) {
   <form
     key={about}
     on.submit={
       settled = request_ids
       await Server.settling.decline(meeting_id, settled, form)
-      form.reset()
+      @reason = ""
       await on.saved(settled)
     }
   >
     <label>
       "Your reason"
-      <textarea name="reason" aria-label="Your reason"></textarea>
+      <textarea name="reason" aria-label="Your reason" value={edit @reason}></textarea>
       <small>
         "Everyone you’ve ticked will read this once the sheet is issued, so name nobody else."
       </small>

@@ -1,5 +1,6 @@
 // Where the clerk weighs every memory of a sentence, and settles them together.
 import calls
+import form_state
 import icons { Icon }
 import widgets/dialog
 import ../../share/amending { Change }
@@ -9,6 +10,7 @@ import ../../src/correction { Ruling }
 import ../../src/minutes { Record }
 import ../../src/review { Jotting, Margin, Memory, Recommended }
 import ../../src/settling
+import ./discarding { agrees_to_discard }
 import ./gathering { gathered_at, unsettled }
 import ./redline { BasisBadge, Redline, ShortRedline }
 import ./ruling_forms { Proposal, RulingForms }
@@ -21,16 +23,31 @@ pub view SettleDialog(record: Record, margin: Margin, passage: Passage, strike: 
   // A request that arrives later starts unticked, so that it isn't answered unread.
   var ticked = Set.of(unsettled(gathered_at(margin, passage)).map(it => it.id))
   var proposal = Proposal { passage: strike }
+  live has_typing =
+    @proposal.typed is not none or not @proposal.reason.is_blank() or form_state.is_dirty("note")
 
   fn adopt(change: Change) {
-    @proposal = Proposal { passage: change.passage, typed: change.insert.join(" ") }
+    @proposal = Proposal {
+      passage: change.passage,
+      typed: change.insert.join(" "),
+      reason: @proposal.reason,
+    }
+
     Window.focus("wording")
   }
 
-  <dialog.AlertDialog aria-label="Settle this passage" class="settle-dialog" on.close={on.close()}>
+  fn close() {
+    if not @has_typing or await agrees_to_discard() { await on.close() }
+  }
+
+  <dialog.AlertDialog
+    aria-label="Settle this passage"
+    class="settle-dialog"
+    on.close={await close()}
+  >
     <header class="row">
       <h2 tabindex="-1" autofocus>{record.draft[passage.paragraph].label()}</h2>
-      <button class="ghost icon end" aria-label="Close" on.click={on.close()}>
+      <button class="ghost icon end" aria-label="Close" on.click={await close()}>
         <Icon name={icons.x}/>
       </button>
     </header>
@@ -58,7 +75,7 @@ pub view SettleDialog(record: Record, margin: Margin, passage: Passage, strike: 
             request_ids={@waiting.filter(id => @ticked.has(id))}
             names={margin.memories.map(it => it.name)}
             proposal={edit @proposal}
-            on.saved={if @waiting.all(id => value.has(id)) { on.close() }}
+            on.saved={if @waiting.all(id => value.has(id)) and not @has_typing { on.close() }}
           />
         </div>
       }
@@ -147,6 +164,7 @@ view Notes(meeting_id: Text, passage: Passage, notes: [Jotting]) {
     </div>
   }
   <form
+    id="note"
     class="row"
     key={passage}
     on.submit={

@@ -43,6 +43,12 @@ view Tally(record: Record, sheet: Sheet) {
   live carried = sheet.amendments.filter(it => @results.get(it.number) is some(:carried))
   live decision = calls.deciding_on(sheet)
 
+  task guard_results {
+    run while @results.size > 0
+
+    await router.ask_before_leaving("Leave, and lose the results that you’ve entered?")
+  }
+
   fn approve() {
     numbers = @carried.map(it => "{it.number}").join(", ")
     detail = "Amendments carried: {if numbers.is_empty() { "none" } else { numbers }}. Nobody can change the minutes afterward, not even you."
