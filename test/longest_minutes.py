@@ -1,6 +1,6 @@
 #!/usr/bin/env python3
-"""Takes the longest minutes that are allowed through the built server, from typing to approval."""
-import datetime, http.cookiejar, json, os, subprocess, time, urllib.error, urllib.request, uuid
+"""Takes the longest minutes that are allowed through the built server, from typing to approval and listing."""
+import datetime, http.cookiejar, json, os, subprocess, time, timeit, urllib.error, urllib.request, uuid
 
 URL = os.environ["URL"]
 LIMIT = 100_000
@@ -32,23 +32,27 @@ def day(offset):
     return str(datetime.date.today() + datetime.timedelta(days=offset))
 
 
+UPCOMING, PAST = ({"closes_on": day(n), "vote_on": day(n)} for n in (2, -2))
+
+
+def publish(text):
+    occasion = {"body": "Full Council", "place": "The Corn Hall", "held_on": day(-9)}
+    meeting = call("drafting/add", manuscript={"occasion": occasion, "timetable": UPCOMING, "text": text})
+    call("drafting/publish", seen=call("drafting/one", id=meeting))
+    return meeting
+
+
 def correct_the_longest_minutes():
     paragraph = "Six geese ate the café’s £4 buns. " + " ".join(["Nobody was hurt."] * 27)
     count = LIMIT // (len(paragraph) + 1)
-    text = "\n".join(["1. Geese"] + [paragraph] * count).ljust(LIMIT)
-    upcoming, past = ({"closes_on": day(n), "vote_on": day(n)} for n in (2, -2))
-    occasion = {"body": "Full Council", "place": "The Corn Hall", "held_on": day(-9)}
-
-    call("account/sign_in", **LOGIN)
-    meeting = call("drafting/add", manuscript={"occasion": occasion, "timetable": upcoming, "text": text})
-    call("drafting/publish", seen=call("drafting/one", id=meeting))
+    meeting = publish("\n".join(["1. Geese"] + [paragraph] * count).ljust(LIMIT))
     for at in range(count):
         passage = {"paragraph": at + 1, "start": 0, "end": 1}
         call("settling/recommend", meeting_id=meeting, request_ids=[], passage=passage, wording=f"Some {at}")
 
     sheet = call("sheets/preview", meeting_id=meeting)["sheet"]
     call("sheets/issue", meeting_id=meeting, seen=sheet)
-    call("drafting/reschedule", id=meeting, typed={"was": upcoming, "now": past})
+    call("drafting/reschedule", id=meeting, typed={"was": UPCOMING, "now": PAST})
     outcomes = ["carried" if at % 2 else "lost" for at in range(count)]
     call("approval/approve", meeting_id=meeting, seen=sheet, outcomes=outcomes)
 
@@ -57,11 +61,29 @@ def correct_the_longest_minutes():
     assert [" ".join(entry["words"]) for entry in approved] == ["Geese"] + expected
 
 
+def time_the_lists():
+    lists = ["minutes/list", "review/workloads"]
+    return {name: min(timeit.repeat(lambda: call(name), number=1, repeat=30)) for name in lists}
+
+
+def list_years_of_minutes():
+    """Twice the meetings should take about twice as long to list, however long their minutes are."""
+    for _ in range(50):
+        publish("1. Geese")
+    before = time_the_lists()
+    for _ in range(50):
+        publish("1. Geese\n" + "a " * 49_000)
+    for name, seconds in time_the_lists().items():
+        assert seconds < 8 * before[name], f"{name} went from {before[name]:.4f} s to {seconds:.4f} s"
+
+
 settings = {**os.environ, "ADMIN_EMAIL": LOGIN["email"], "ADMIN_PASSWORD": LOGIN["password"]}
 server = subprocess.Popen([os.environ["PROGRAM"]], env=settings)
 try:
     wait_for_server()
+    call("account/sign_in", **LOGIN)
     correct_the_longest_minutes()
+    list_years_of_minutes()
 finally:
     server.terminate()
     server.wait()
