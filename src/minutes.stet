@@ -37,7 +37,7 @@ pub fn Summary.new(id: Str, meeting: Meeting, now: Moment) -> Summary {
 
 // The latest meeting comes first.
 export query list(_user: User?, db: State, now: Now) -> List<Summary> by anyone {
-  summaries = db.meetings.all().map(row => Summary(row.key(), row.value(), now))
+  summaries = db.meetings.all().map(row => row.read(it => Summary(row.key(), it, now)))
   summaries.sorted_by(it => it.occasion.held_on).reversed()
 }
 

@@ -14,7 +14,7 @@ pub data Workload { meeting: Summary, requests: Int, unsettled: Int }
 
 // The minutes that aren't approved yet, with the nearest vote first.
 export query workloads(_: Staff, db: State, now: Now) -> List<Workload> {
-  meetings = db.meetings.all().map(row => Summary(row.key(), row.value(), now))
+  meetings = db.meetings.all().map(row => row.read(it => Summary(row.key(), it, now)))
   current = meetings.filter(it => it.phase is not :approved).sorted_by(it => it.timetable.vote_on)
   current.map(meeting => Workload {
     meeting,
