@@ -169,12 +169,13 @@ test "amendments that touch the same words never both carry" {
   expect may_become(issued([nine(), swans]), voted) == (outcome is :lost)
 }
 
-test "invented residents and ready-made approvals get in only before anything is published" {
+test "invented residents and ready-made sheets get in only before anything is published" {
   is_new = each(true, false)
   before = if is_new { State {} } else { state_with(published()) }
   invented = request_by("sample:Odile", "Nine")
   expect is_new == is_allowed(before, "clerk", db => add_sample(edit db, invented))
   expect is_new == is_allowed(before, "clerk", db => db.meetings.put("april", approved([])))
+  expect is_new == is_allowed(before, "clerk", db => db.meetings.put("april", issued([])))
   expect not is_allowed(before, "ann", db => db.requests.put(anns_key, invented))
   expect not is_allowed(before, "clerk", db => add_sample(edit db, request_by("ann", "")))
 }
