@@ -22,6 +22,14 @@ pub fn drafts_stand(before: State, after: State) -> Bool {
   })
 }
 
+// Only the samples arrive with a sheet, and they come before anything else.
+pub fn reviews_come_first(before: State, after: State) -> Bool {
+  after.meetings.all_changes(before.meetings, (_, old_meeting, new_meeting) => {
+    (none, some(now)) = (old_meeting, new_meeting) else return true
+    now.stage is :in_review or before.meetings.size() == 0
+  })
+}
+
 pub fn approvals_stand(before: State, after: State) -> Bool {
   after.meetings.all_old_rows(before.meetings, was => was.stage is not :approved(_))
 }

@@ -84,6 +84,10 @@ pub State is saved_state.Stored {
     )
     proved require kept_drafts
 
+    kept_stages =
+      tx.keeps_rule("published minutes begin in review", rules.reviews_come_first(before, after))
+    proved require kept_stages
+
     kept_closed =
       tx.keeps_rule("approved minutes never change", rules.approvals_stand(before, after))
     proved require kept_closed
