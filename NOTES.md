@@ -4,9 +4,11 @@
 The brief doesn't settle these. Each line says what the app does for now.
 
 - **May an amendment's wording name a resident who asked for it?** Someone may be correcting the spelling of their own name, so it isn't refused. If it has any part of the name of someone with a request on those minutes, the clerk is warned as she writes it and again on the sheet's preview. She can still issue it, though the brief says that names never reach public pages. The alternative is to refuse a name that the draft doesn't already have.
-- **May the clerk issue the sheet before the last day for requests?** She may, after a warning, and that ends requests early.
-- **What of an amendment that's moved at the meeting itself?** The clerk recalls the sheet, adds it, and issues a new edition before she records the votes.
-- **Who counts as a resident?** Anyone who confirms an email address. The clerk can disable an account.
+- **May the clerk issue the sheet before the last day for requests?** She may, after a warning, and that ends requests early, even on the day that the draft is published. The alternative is to make her wait.
+- **What of an amendment that's moved at the meeting itself?** The clerk recalls the sheet, adds it, and issues a new edition before she records the votes. Earlier editions aren't kept, so if she changes the sheet after the meeting, the site can't show which one councillors had. The alternative is to keep every edition public.
+- **Who counts as a resident?** Anyone who confirms an email address. The clerk can disable an account. Her margin shows only the name that a person chose, so someone can pose as a neighbour, or as several. The alternative is to show their addresses, or to admit only those who are invited.
+- **May the clerk move the dates into the past?** She may, with no warning, as when a meeting was held early. That can end requests at once, or have minutes say for good that they were approved before their draft was published. The alternative is to refuse a vote that's dated before its first sheet.
+- **Does moving the vote need a new edition of the sheet?** No, so two printouts of one edition can name different days.
 
 ## Rules that must always hold
 Who may see and do what:
@@ -26,7 +28,7 @@ The record:
 6. Nobody sends or withdraws a request in someone else's name, and nobody rewords one. The only exception is loading the samples, whose residents are invented.
 7. No request is sent or withdrawn while the sheet is out, or after approval.
 8. No sheet is issued while a request is unanswered.
-9. A sheet has exactly the recommended wordings, each once, and states each as it would be applied. It changes only with a new edition.
+9. A sheet has exactly the recommended wordings, each once, and states each as it would be applied. They change only with a new edition.
 10. Every saved passage lies in its draft, and a request that was taken up has a recommended wording.
 
 Privacy:
@@ -47,6 +49,7 @@ Privacy:
 - Recommending the same wording for the same words twice makes one amendment.
 - Rival wordings may both go on the sheet, which says that they can't both carry. Amendments to neighbouring words aren't rivals.
 - Amendments are numbered in the order of the text, and wordings for the very same words by their spelling, with capitals first. If the words to strike appear twice in their paragraph, with all the punctuation that's quoted, the sheet says which is meant.
+- A sheet of over 2 MB, counting the sentences that it quotes, is refused as too large when it's issued or voted on.
 - Recalling a sheet takes back the answers that residents were given, and lets requests in again if their last day hasn't passed. The next sheet has a new edition number.
 - An amendment is carried, lost or not put. Votes can't be recorded before the day of the vote.
 - Minutes can't be published before their meeting, or with a last day for requests that has passed.

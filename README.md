@@ -16,7 +16,7 @@ The proofs are about the server. They trust Stet's store, and that sign-in finds
 **Every change keeps these rules,** which are also checked as it's saved (src/state.stet):
 - A published draft is never altered or taken down, and nothing saved about approved minutes' words, votes or dates ever changes.
 - Two amendments that touch the same words never both carry.
-- A sheet changes only with a new edition number, and is issued in the order of the text. The votes are on the sheet as it was issued. The samples are excepted, since they arrive with their sheets and votes.
+- Minutes begin in review. A sheet's amendments change only with a new edition number, and are issued in the order of the text. The votes are on the sheet as it was issued. Minutes that are added while nothing has been published are excepted, since that's how the samples arrive with their sheets and votes.
 - No sheet is issued while a request is unanswered, and no request or ruling changes while it's out or after approval.
 - Nobody rewords a request, or sends or withdraws someone else's, apart from the loading of the samples.
 - Only a clerk or an admin changes minutes, recommendations, notes and rulings. A ruling goes with its request if that's withdrawn.
@@ -26,7 +26,7 @@ The proofs are about the server. They trust Stet's store, and that sign-in finds
 - A ruling belongs to whoever sent its request. If it takes that up, its wording is recommended, and a sheet has all of the recommended wordings and no others.
 - So writing out the public record, the next sheet or a resident's requests can't crash (src/answering.stet). For the last two, that leaves out finding their rows in the store, and loading the town's time zone.
 
-**What's valid is accepted, and saved as it was sent.** Publishing a draft, sending or withdrawing a request, recommending, declining, reopening, issuing or recalling the sheet, and recording the votes are each refused only for the reasons in NOTES.md, or because the screen was out of date. A ruling reaches just the requests that the clerk named. Which day it is in the town, and how typing is split into words and paragraphs, are only tested.
+**What's valid is accepted, and saved as it was sent.** Publishing a draft, sending or withdrawing a request, recommending, declining, reopening, issuing or recalling the sheet, and recording the votes are each refused only for the reasons in NOTES.md, or because the screen was out of date. The limit on a sheet's size is outside these proofs. A ruling reaches just the requests that the clerk named. Which day it is in the town, and how typing is split into words and paragraphs, are only tested.
 
 **What people are sent is right:**
 - The sheet that the clerk issues is the one that she previewed, with each recommended wording once.
@@ -36,8 +36,8 @@ The proofs are about the server. They trust Stet's store, and that sign-in finds
 
 **Secrets are kept** (src/secrecy.stet):
 - The queries for the list of meetings, a draft, its sheet and its approved minutes answer just as they would if every name, request, ruling and note were erased.
-- Issuing a sheet makes public only its wordings and its edition number. The same wordings make the same sheet, whoever asked and in whatever order the clerk worked. This doesn't cover a name that she puts in a wording, for which she gets a warning.
-- A resident's lists of their requests, and the answer when they send or withdraw one, depend on nobody else's rows, on no note or recommendation, and on no ruling before its sheet is issued. The exception is that a request's id contains a counter, which hints at how busy the site has been.
+- Issuing a sheet makes public only its wordings and its edition number. The same wordings make the same sheet, whoever asked and in whatever order the clerk worked. This doesn't cover a name that's in a wording. Her warning about that is only tested.
+- A resident's lists of their requests, and the answer when they send or withdraw one, depend on nobody else's rows, on no note or recommendation, and on no ruling before its sheet is issued. This doesn't cover what the clerk writes in a reason, or a request's id, which shows when it was sent.
 
 ## What's checked, and not proved
 - The compiler checks that only three things open a private row: a function for its owner, one that needs a clerk, and the audit of the saved rows.
@@ -48,6 +48,7 @@ The proofs are about the server. They trust Stet's store, and that sign-in finds
 - That no other route tells an outsider about a request, a name, a note, an early ruling or wording, or an unpublished draft (src/secrecy.tests and src/access.tests). Nothing checks how long a reply takes.
 - That the running server accepts the same calls as a plain model, and shows the same things, through generated histories with restarts and with several people acting at once (src/histories.tests).
 - What the clerk's desk and margin show, the order of the lists, and that she can save a manuscript, move the dates, take a wording back and keep notes.
+- That typing loses no words, and keeps no invisible mark that could reorder them.
 - Which appearance of repeated words an amendment names, the sentence that's quoted around it, and gathering requests by sentence.
 - Limits on lengths, accounts, lost replies, and everything about the page.
 
