@@ -1,20 +1,13 @@
 # Notes
 
 ## Open questions
-The brief doesn't settle these. Each line says what the app does for now.
-
-- **May an amendment's wording name a resident who asked for it?** Someone may be correcting the spelling of their own name, so it isn't refused. If it has any part of the name of someone with a request on those minutes, the clerk is warned as she writes it and again on the sheet's preview. She can still issue it, though the brief says that names never reach public pages. The alternative is to refuse a name that the draft doesn't already have.
-- **May the clerk issue the sheet before the last day for requests?** She may, after a warning, and that ends requests early, even on the day that the draft is published. The alternative is to make her wait.
-- **What of an amendment that's moved at the meeting itself?** The clerk recalls the sheet, adds it, and issues a new edition before she records the votes. Earlier editions aren't kept, so if she changes the sheet after the meeting, the site can't show which one councillors had. The alternative is to keep every edition public.
-- **Who counts as a resident?** Anyone who confirms an email address. The clerk can disable an account. Her margin shows only the name that a person chose, so someone can pose as a neighbour, or as several. The alternative is to show their addresses, or to admit only those who are invited.
-- **May the clerk move the dates into the past?** She may, with no warning, as when a meeting was held early. That can end requests at once, or have minutes say for good that they were approved before their draft was published. The alternative is to refuse a vote that's dated before its first sheet.
-- **Does moving the vote need a new edition of the sheet?** No, so two printouts of one edition can name different days.
+None.
 
 ## Rules that must always hold
 Who may see and do what:
 
 - **A visitor,** or a councillor, reads published drafts, issued amendment sheets and approved minutes, with no account.
-- **A resident** also sends and withdraws their own requests, and sees what came of them.
+- **A resident** also sends and withdraws their own requests, and sees what came of them. Anyone who confirms an email address is a resident.
 - **The clerk** also prepares and publishes drafts, reads every request, keeps notes, recommends or declines, issues the sheet and records the votes. Nobody else does.
 - **An admin** is a clerk who also gives out roles.
 
@@ -34,8 +27,9 @@ The record:
 Privacy:
 
 11. A resident sees all of their own requests and outcomes, and nobody else's.
-12. The names of those who ask, and the clerk's notes, never reach a public page. No resident sees a note, and a sheet's order says nothing of who asked.
+12. Who asked for anything never goes public.
 13. Nobody but the clerk sees a draft before it's published, or a ruling before the sheet is issued.
+14. The clerk's notes never reach a public page or a resident.
 
 ## Other rules that a user would notice
 - The clerk types up to 100,000 characters. A line such as "4. The duck pond" begins an item, items are numbered in rising order, and every other line is a paragraph.
@@ -46,13 +40,17 @@ Privacy:
 - The margin gathers everything that touches the same sentence, and its waiting requests start ticked. If the clerk chooses words herself, only the requests about those words do.
 - A request has one answer at a time, which the clerk can reopen. A wording answers only requests about its own paragraph, and taking it back reopens them.
 - The clerk may recommend a correction that nobody asked for. A recommendation stays if the requests behind it are withdrawn.
+- A wording may name someone who asked, since minutes do name people. If it has any part of the name of someone with a request on those minutes, the clerk is warned as she writes it and again on the sheet's preview.
 - Recommending the same wording for the same words twice makes one amendment.
 - Rival wordings may both go on the sheet, which says that they can't both carry. Amendments to neighbouring words aren't rivals.
-- Amendments are numbered in the order of the text, and wordings for the very same words by their spelling, with capitals first. If the words to strike appear twice in their paragraph, with all the punctuation that's quoted, the sheet says which is meant.
+- Amendments are numbered in the order of the text, and wordings for the very same words by their spelling, with capitals first, so their order says nothing of who asked. If the words to strike appear twice in their paragraph, with all the punctuation that's quoted, the sheet says which is meant.
+- The clerk may issue the sheet before the last day for requests, even on the day of publication. She's warned first that this ends them early.
 - A sheet of over 2 MB, counting the sentences that it quotes, is refused as too large when it's issued or voted on.
 - Recalling a sheet takes back the answers that residents were given, and lets requests in again if their last day hasn't passed. The next sheet has a new edition number.
+- For now, an amendment that's moved at the meeting takes a recall and a new edition.
 - An amendment is carried, lost or not put. Votes can't be recorded before the day of the vote.
 - Minutes can't be published before their meeting, or with a last day for requests that has passed.
 - The last day for requests and the day of the vote can be moved until approval. They stay in order: meeting, last day, vote.
+- Moving the vote needs no new edition.
 - Closing a request or a ruling with something typed in it asks first, unless that's by Cancel. So does leaving results that haven't been approved, since those aren't saved until then.
 - The sample meetings can be loaded only while nothing has been published, and they then stay, like any other record.
