@@ -50,6 +50,7 @@ Privacy:
 - For now, an amendment that's moved at the meeting takes a recall and a new edition.
 - An amendment is carried, lost or not put. Votes can't be recorded before the day of the vote.
 - Minutes can't be published before their meeting, or with a last day for requests that has passed.
+- A draft's public page gives the day that it was published, by the town's clock.
 - The last day for requests and the day of the vote can be moved until approval. They stay in order: meeting, last day, vote.
 - Moving the vote needs no new edition.
 - Closing a request or a ruling with something typed in it asks first, unless that's by Cancel. So does leaving results that haven't been approved, since those aren't saved until then.

@@ -57,7 +57,7 @@ export mutation publish(clerk: Staff, edit db: State, edit tx: Tx, seen: Seen<Un
       and read_over.timetable.closes_on <= read_over.timetable.vote_on
       and paragraphs_of(read_over.text) succeeds)
 
-  // What's published is what the clerk read over.
+  // What's published is what the clerk read over, and it's dated today.
   claim if succeeds {
     db.meetings.row(seen.value.id) == some(Meeting {
       occasion: read_over.occasion,
@@ -65,17 +65,19 @@ export mutation publish(clerk: Staff, edit db: State, edit tx: Tx, seen: Seen<Un
       draft: paragraphs_of(read_over.text),
       stage: :in_review,
       editions: 0,
+      published_on: calendar.today(old tx.now),
     })
   }
 
   saved = find(db, clerk, seen.value.id)
   seen.check_unchanged(saved)
   Manuscript { occasion, timetable, text } = saved.manuscript
+  today = calendar.today(tx.now)
   check_order(occasion, timetable)
-  check_timely(occasion, timetable, calendar.today(tx.now))
+  check_timely(occasion, timetable, today)
   draft = paragraphs_of(text) catch problem { fail calls.invalid(problem.message) }
 
-  db.meetings.insert(saved.id, Meeting { occasion, timetable, draft })
+  db.meetings.insert(saved.id, Meeting { occasion, timetable, draft, published_on: today })
   db.manuscripts.remove(saved.id)
 }
 

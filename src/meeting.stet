@@ -41,7 +41,8 @@ pub data Meeting {
   timetable: Timetable,
   draft: List<Paragraph>,
   stage: Stage = :in_review,
-  editions: Int = 0,  // how many sheets have been issued
+  editions: Int = 0,           // how many sheets have been issued
+  published_on: Date? = none,  // none if that was before such days were kept
 }
 
 pub fn Meeting.sheet(self) -> Sheet? {

@@ -1,4 +1,5 @@
 // What anyone may read. These queries use no table but `meetings`.
+import time { Date }
 import server/backend { Now, User }
 import ../share/amending { amend }
 import ../share/paragraphs { Paragraph }
@@ -49,6 +50,7 @@ pub data Record {
   id: Text,
   occasion: Occasion,
   timetable: Timetable,
+  published_on: Date?,
   draft: List<Paragraph>,
   sheet: Sheet?,
   approval: Approval?,
@@ -61,6 +63,7 @@ export query record(_user: User?, db: State, id: Text) -> Record by anyone {
     result.draft == saved.draft
       and result.occasion == saved.occasion
       and result.timetable == saved.timetable
+      and result.published_on == saved.published_on
   }
 
   // What the public is sent as approved minutes is the draft plus the amendments that carried.
@@ -86,6 +89,14 @@ export query record(_user: User?, db: State, id: Text) -> Record by anyone {
   }
 
   meeting = access.published(db, id)
-  Meeting { occasion, timetable, draft, .. } = meeting
-  Record { id, occasion, timetable, draft, sheet: meeting.sheet(), approval: meeting.approval() }
+  Meeting { occasion, timetable, published_on, draft, .. } = meeting
+  Record {
+    id,
+    occasion,
+    timetable,
+    published_on,
+    draft,
+    sheet: meeting.sheet(),
+    approval: meeting.approval(),
+  }
 }

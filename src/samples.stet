@@ -71,6 +71,7 @@ fn meeting_of(story: Story, monday: Date) -> Meeting {
     occasion: Occasion { body: story.body, place: story.place, held_on },
     timetable: Timetable { closes_on: days_after(held_on, 24), vote_on: days_after(held_on, 28) },
     draft: draft_of(story),
+    published_on: days_after(held_on, 1),
   }
 }
 

@@ -1,9 +1,9 @@
 // The approved minutes, with the amendments that made them in the margin if the reader asks.
+import ../../share/dates { long_date }
 import ../../share/paragraphs { Paragraph }
 import ../../share/sheet { Amendment }
 import ../../src/minutes
 import ./book { Annotated, Entry, Paper, PlainWords }
-import ./dates { long_date }
 import ./meeting_page { MeetingPage }
 import ./redline { ShortRedline }
 

@@ -1,8 +1,8 @@
 // Sets minutes as a printed page, which may have notes in its margin.
+import ../../share/dates { weekday_date }
 import ../../share/paragraphs { Paragraph }
 import ../../share/town
 import ../../src/meeting { Occasion }
-import ./dates { weekday_date }
 
 // `kind` is what the paper is, such as "Draft minutes".
 pub view Paper(kind: Str, occasion: Occasion, has_margin: Bool = false, children: view()) {

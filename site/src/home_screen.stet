@@ -2,10 +2,10 @@
 import fields
 import time { Date }
 import extra/data_table { DataTable }
+import ../../share/dates { long_date }
 import ../../share/town
 import ../../src/account
 import ../../src/minutes { Summary }
-import ./dates { long_date }
 import ./layout { WidePage }
 import ./phases { PhaseBadge, what_next }
 

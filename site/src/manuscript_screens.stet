@@ -4,12 +4,12 @@ import editing { Draft }
 import router
 import widgets/dialog
 import widgets/toasts
+import ../../share/dates { weekday_date }
 import ../../share/manuscript { paragraphs_of }
 import ../../share/paragraphs { Paragraph }
 import ../../src/drafting
 import ../../src/meeting { Manuscript }
 import ./book { Paper, PlainText }
-import ./dates { weekday_date }
 import ./layout { Field, WidePage }
 
 view NewMinutes() at "/desk/new" in WidePage {

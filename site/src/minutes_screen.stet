@@ -1,4 +1,5 @@
 // The published draft, where anyone may read it and a resident chooses the words to correct.
+import ../../share/dates { long_date }
 import ../../share/paragraphs { Passage }
 import ../../src/account
 import ../../src/meeting { Phase }
@@ -30,6 +31,9 @@ view MinutesScreen(id: Text) at "/minutes/{id}" in MeetingPage {
     }
   </div>
   <Paper kind="Draft minutes" occasion={@record.occasion} has_margin={not @mine.is_empty()}>
+    if @record.published_on is some(day) {
+      <p class="dateline">"This draft was published on {long_date(day)}."</p>
+    }
     for at, paragraph in @record.draft key at {
       here = @mine.filter(request => request.passage.paragraph == at)
       <Annotated has_notes={not here.is_empty()}>

@@ -1,8 +1,8 @@
 // A resident's own requests, in the margin of the minutes and on a screen of their own.
 import widgets/dialog
+import ../../share/dates { long_date }
 import ../../src/requests
 import ../../src/standing { OwnRequest }
-import ./dates { long_date }
 import ./layout { WidePage }
 import ./phases { title_of }
 import ./redline { BasisBadge, OutcomeBadge, Redline, ShortRedline }

@@ -1,7 +1,7 @@
 // Says how far a set of minutes has got.
+import ../../share/dates { long_date, weekday_date }
 import ../../src/meeting { Occasion, Phase }
 import ../../src/minutes { Summary }
-import ./dates { long_date, weekday_date }
 
 pub fn title_of(occasion: Occasion) -> Text { "{occasion.body}, {long_date(occasion.held_on)}" }
 

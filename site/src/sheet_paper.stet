@@ -1,9 +1,9 @@
 // The amendment sheet, set out as the motions that councillors vote on.
 import locale
+import ../../share/dates { long_date }
 import ../../share/sheet { Amendment, Sheet }
 import ../../src/minutes { Record }
 import ./book { Paper }
-import ./dates { long_date }
 import ./redline { Redline }
 
 // `beside` draws whatever goes with each amendment's title, such as its result.

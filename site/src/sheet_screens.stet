@@ -3,12 +3,12 @@ import calls
 import router
 import widgets/dialog
 import widgets/toasts
+import ../../share/dates { weekday_date }
 import ../../share/sheet { Sheet }
 import ../../src/account
 import ../../src/minutes
 import ../../src/review
 import ../../src/sheets
-import ./dates { weekday_date }
 import ./meeting_page { MeetingPage }
 import ./name_warning { NameWarning }
 import ./redline { OutcomeBadge }

@@ -3,13 +3,13 @@ import calls
 import router
 import widgets/dialog
 import ../../share/amending { amend }
+import ../../share/dates { weekday_date }
 import ../../share/sheet { Amendment, Sheet }
 import ../../share/votes { Outcome }
 import ../../src/account
 import ../../src/approval
 import ../../src/minutes { Record }
 import ./book { Paper, PlainText }
-import ./dates { weekday_date }
 import ./meeting_page { MeetingPage }
 import ./sheet_paper { SheetPaper }
 

@@ -1,0 +1,35 @@
+// The days that the public record gives. Each scene is about the minutes of 1 December 2026.
+import test_tabs { css, open_tab }
+import time { Date }
+import server/scenarios { checkpoint, move_clock }
+import ./account { joined, signed_in }
+import ./main { play }
+import ./meeting { Timetable }
+import ./scenes { Town, geese_minutes, published_by }
+
+with scenarios, test_tabs
+
+fn december(day: Int) -> Date { Date.of(2026, 12, day) else panic("December has that day") }
+fn january(day: Int) -> Date { Date.of(2027, 1, day) else panic("January has that day") }
+
+fn set_clock(to: Moment) { move_clock(Duration.from_ms(to.ms() - checkpoint().at)) }
+fn go_to(day: Date) { set_clock(day.start_of_day() + 9h) }
+
+// They're published on 8 January, with requests until the 15th and the vote on the 20th.
+fn january_town() -> Town {
+  go_to(january(8))
+  var manuscript = geese_minutes()
+  manuscript.occasion.held_on = december(1)
+  manuscript.timetable = Timetable { closes_on: january(15), vote_on: january(20) }
+  (clerk, ann) = (signed_in("admin"), joined("ann"))
+  Town { id: published_by(clerk, manuscript), clerk, ann, bo: ann, cy: ann }
+}
+
+test "a visitor reads which day the draft was published" {
+  play(() => {
+    town = january_town()
+    go_to(january(10))
+    expect open_tab("/minutes/{town.id}").texts(css(".dateline"))
+      == ["This draft was published on 8 January 2027."]
+  })
+}
