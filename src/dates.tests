@@ -1,8 +1,10 @@
 // The days that the public record gives. Each scene is about the minutes of 1 December 2026.
+import calls { Edit }
 import test_tabs { css, open_tab }
 import time { Date }
 import server/scenarios { checkpoint, move_clock }
 import ./account { joined, signed_in }
+import ./drafting
 import ./main { play }
 import ./meeting { Timetable }
 import ./scenes { Town, geese_minutes, published_by }
@@ -31,5 +33,22 @@ test "a visitor reads which day the draft was published" {
     go_to(january(10))
     expect open_tab("/minutes/{town.id}").texts(css(".dateline"))
       == ["This draft was published on 8 January 2027."]
+  })
+}
+
+// ## Moving the dates
+
+fn move_dates(town: Town, closes_on: Date, vote_on: Date) {
+  typed = Edit.of(town.record().timetable, Timetable { closes_on, vote_on })
+  _ = town.clerk.send(Server.drafting.reschedule(town.id, typed))
+}
+
+test "the vote can't be moved to before anyone could read the draft" {
+  play(() => {
+    town = january_town()
+    expect move_dates(town, december(2), december(3)) fails e
+      and e.message.contains("8 January 2027")
+    town.issue()
+    expect town.approve([]) fails e and e.message.contains("hasn't come")
   })
 }
