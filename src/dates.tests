@@ -52,3 +52,25 @@ test "the vote can't be moved to before anyone could read the draft" {
     expect town.approve([]) fails e and e.message.contains("hasn't come")
   })
 }
+
+test "a move is saved just if it keeps the order, and a refusal gives the day of publication" {
+  play(() => {
+    town = january_town()
+    go_to(january(10))
+    november = Date { year: 2026, month: 11, day: 30 }
+    days = [november, december(1), january(7), january(8), january(9), january(20)]
+    for closes_on in days {
+      for vote_on in days {
+        was = town.record().timetable
+        if january(8) <= closes_on <= vote_on {
+          move_dates(town, closes_on, vote_on)
+          expect town.record().timetable == Timetable { closes_on, vote_on }
+        } else {
+          expect move_dates(town, closes_on, vote_on) fails e
+            and e.message.contains("8 January 2027")
+          expect town.record().timetable == was
+        }
+      }
+    }
+  })
+}

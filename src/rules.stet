@@ -1,5 +1,6 @@
 // The tests behind `State.rules`. Each compares the data before a change with the data after it.
 import server/saved_state
+import ./calendar
 import ./roles { Role }
 import ./state { State, sample_prefix }
 
@@ -19,6 +20,15 @@ pub fn drafts_stand(before: State, after: State) -> Bool {
   after.meetings.all_changes(before.meetings, (_, old_meeting, new_meeting) => {
     was = old_meeting else return true
     new_meeting is some(now) and now.draft == was.draft and now.occasion == was.occasion
+  })
+}
+
+// Only the samples arrive with a day of their own, and they come before anything else.
+pub fn publications_are_dated(before: State, after: State, at: Moment) -> Bool {
+  after.meetings.all_changes(before.meetings, (_, old_meeting, new_meeting) => {
+    now = new_meeting else return false
+    if old_meeting is some(was) { return now.published_on == was.published_on }
+    before.meetings.size() == 0 or now.published_on == some(calendar.today(at))
   })
 }
 

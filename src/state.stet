@@ -84,6 +84,12 @@ pub State is saved_state.Stored {
     )
     proved require kept_drafts
 
+    kept_publications = tx.keeps_rule(
+      "a draft is dated as it's published, and for good",
+      rules.publications_are_dated(before, after, tx.now),
+    )
+    proved require kept_publications
+
     kept_stages =
       tx.keeps_rule("published minutes begin in review", rules.reviews_come_first(before, after))
     proved require kept_stages
@@ -136,6 +142,18 @@ pub State is saved_state.Stored {
     kept_apart =
       checks.keeps_rule("amendments that touch the same words never both carry", no_rivals_carry)
     proved require kept_apart
+
+    nothing_is_backdated = after.meetings.all_new_values(
+      before.meetings,
+      meeting => (meeting.published_on, meeting.timetable),
+      ((published_on, dates)) => {
+        day = published_on else return true
+        day <= dates.closes_on and day <= dates.vote_on
+      },
+    )
+    kept_dates =
+      checks.keeps_rule("no minutes close or are approved before publication", nothing_is_backdated)
+    proved require kept_dates
 
     // The audit reads every row, so it's kept for a start, where `before` is empty. The proof below
     // covers each change after that.

@@ -14,6 +14,7 @@ fn published() -> Meeting {
     occasion: Occasion { body: "Full Council", place: "The hall", held_on: day },
     timetable: Timetable { closes_on: day, vote_on: day },
     draft: [Paragraph { item: 1, number: 1, words: ["Six", "geese", "attended."] }],
+    published_on: day,
   }
 }
 
@@ -92,6 +93,25 @@ test "a published draft is never altered or taken down" {
   var moved = published()
   moved.occasion.place = "The pub"
   expect not may_become(published(), moved)
+}
+
+test "a draft is dated as it's published, and for good" {
+  misdated = Meeting { ..published(), published_on: each(day.plus_days(-1), none) }
+  expect not may_become(published(), misdated) and not may_become(misdated, published())
+
+  before = state_with(published())
+  expect is_allowed(before, "clerk", db => db.meetings.put("april", published()))
+  expect not is_allowed(before, "clerk", db => db.meetings.put("april", misdated))
+}
+
+test "no minutes close or are approved before publication" {
+  eve = Date { year: 2027, month: 2, day: 28 }
+  timetable =
+    each(Timetable { closes_on: eve, vote_on: day }, Timetable { closes_on: day, vote_on: eve })
+  expect not may_become(published(), Meeting { ..published(), timetable })
+
+  undated = Meeting { ..published(), published_on: none }
+  expect may_become(undated, Meeting { ..undated, timetable })
 }
 
 test "only its sender sends or withdraws a request, and nobody rewords one" {
