@@ -31,6 +31,11 @@ Privacy:
 13. Nobody but the clerk sees a draft before it's published, or a ruling before the sheet is issued.
 14. The clerk's notes never reach a public page or a resident.
 
+Dates:
+
+15. No minutes are dated as closed to requests, or as approved, before the day that their draft is shown as published.
+16. A day of publication is the day that it happened, the samples apart, and is never changed or dropped afterwards.
+
 ## Other rules that a user would notice
 - The clerk types up to 100,000 characters. A line such as "4. The duck pond" begins an item, items are numbered in rising order, and every other line is a paragraph.
 - A word is whatever lies between spaces, with its punctuation. Invisible marks that set the direction of text are dropped. A request or an amendment covers a run of words in one paragraph or heading.
@@ -51,7 +56,8 @@ Privacy:
 - An amendment is carried, lost or not put. Votes can't be recorded before the day of the vote.
 - Minutes can't be published before their meeting, or with a last day for requests that has passed.
 - A draft's public page gives the day that it was published, by the town's clock.
-- The last day for requests and the day of the vote can be moved until approval. They stay in order: meeting, last day, vote.
+- The last day for requests and the day of the vote can be moved until approval, even into the past. They stay in order: meeting, publication, last day, vote. Equal days are fine. A move that breaks the order is refused, with a message that gives the day of publication.
+- Minutes that were saved without a day of publication show none, and their order is just meeting, last day, vote.
 - Moving the vote needs no new edition.
 - Closing a request or a ruling with something typed in it asks first, unless that's by Cancel. So does leaving results that haven't been approved, since those aren't saved until then.
 - The sample meetings can be loaded only while nothing has been published, and they then stay, like any other record.

@@ -2,6 +2,7 @@
 import calls { Edit, Seen }
 import time { Date }
 import server/backend { Staff, Tx }
+import ../share/dates { long_date }
 import ../share/manuscript { paragraphs_of }
 import ./access
 import ./calendar
@@ -73,7 +74,7 @@ export mutation publish(clerk: Staff, edit db: State, edit tx: Tx, seen: Seen<Un
   seen.check_unchanged(saved)
   Manuscript { occasion, timetable, text } = saved.manuscript
   today = calendar.today(tx.now)
-  check_order(occasion, timetable)
+  check_order(occasion, none, timetable)
   check_timely(occasion, timetable, today)
   draft = paragraphs_of(text) catch problem { fail calls.invalid(problem.message) }
 
@@ -96,25 +97,31 @@ export mutation reschedule(
   // The dates stay in order, and nothing else changes.
   claim if succeeds and old db.meetings.row(id) is some(was) {
     was.occasion.held_on <= result.closes_on <= result.vote_on
+      and (if was.published_on is some(day) { day <= result.closes_on })
       and db.meetings.row(id) == some(Meeting { ..was, timetable: result })
       and changes_only_meeting(old db, db, id)
   }
 
   meeting = access.unapproved(db, id)
   timetable = typed.over(meeting.timetable)
-  check_order(meeting.occasion, timetable)
+  check_order(meeting.occasion, meeting.published_on, timetable)
   db.meetings.put(id, Meeting { ..meeting, timetable })
   timetable
 }
 
-fn check_order(occasion: Occasion, timetable: Timetable) {
-  if timetable.closes_on < occasion.held_on {
-    fail calls.invalid("The last day for requests can't be before the meeting.")
+fn check_order(occasion: Occasion, published_on: Date?, timetable: Timetable) {
+  problem = if timetable.closes_on < occasion.held_on {
+    "The last day for requests can't be before the meeting."
+  } else if published_on is some(day) and timetable.closes_on < day {
+    "The last day for requests can't be before publication."
+  } else if timetable.vote_on < timetable.closes_on {
+    "The vote can't be before the last day for requests."
+  } else {
+    return
   }
 
-  if timetable.vote_on < timetable.closes_on {
-    fail calls.invalid("The vote can't be before the last day for requests.")
-  }
+  day = published_on else fail calls.invalid(problem)
+  fail calls.invalid("{problem} The draft was published on {long_date(day)}.")
 }
 
 fn check_timely(occasion: Occasion, timetable: Timetable, today: Date) {

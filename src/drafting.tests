@@ -114,7 +114,9 @@ test "the clerk extends the time for requests, but not past the vote" with test_
     tab.click("Change dates")
     tab.type("Last day for requests", "2027-03-05")
     tab.click("Save")
-    expect tab.is_visible("The vote can't be before the last day for requests.")
+    expect tab.is_visible(
+      "The vote can't be before the last day for requests. The draft was published on 1 March 2027."
+    )
     tab.type("Day of the vote", "2027-03-08")
     tab.click("Save")
     expect tab.texts(css("hgroup .badge")) == ["Open for corrections"]

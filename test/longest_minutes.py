@@ -32,7 +32,7 @@ def day(offset):
     return str(datetime.date.today() + datetime.timedelta(days=offset))
 
 
-UPCOMING, PAST = ({"closes_on": day(n), "vote_on": day(n)} for n in (2, -2))
+UPCOMING = {"closes_on": day(2), "vote_on": day(2)}
 
 
 def publish(text):
@@ -52,7 +52,9 @@ def correct_the_longest_minutes():
 
     sheet = call("sheets/preview", meeting_id=meeting)["sheet"]
     call("sheets/issue", meeting_id=meeting, seen=sheet)
-    call("drafting/reschedule", id=meeting, typed={"was": UPCOMING, "now": PAST})
+    published_on = call("minutes/record", id=meeting)["published_on"]
+    at_once = {"closes_on": published_on, "vote_on": published_on}
+    call("drafting/reschedule", id=meeting, typed={"was": UPCOMING, "now": at_once})
     outcomes = ["carried" if at % 2 else "lost" for at in range(count)]
     call("approval/approve", meeting_id=meeting, seen=sheet, outcomes=outcomes)
 
