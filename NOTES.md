@@ -57,6 +57,7 @@ Dates:
 - Minutes can't be published before their meeting, or with a last day for requests that has passed.
 - A draft's public page gives the day that it was published, by the town's clock.
 - The last day for requests and the day of the vote can be moved until approval, even into the past. They stay in order: meeting, publication, last day, vote. Equal days are fine. A move that breaks the order is refused, with a message that gives the day of publication.
+- If requests are open and a move would end them at once, the page asks the clerk first.
 - Minutes that were saved without a day of publication show none, and their order is just meeting, last day, vote.
 - Moving the vote needs no new edition.
 - Closing a request or a ruling with something typed in it asks first, unless that's by Cancel. So does leaving results that haven't been approved, since those aren't saved until then.

@@ -1,13 +1,13 @@
 // The days that the public record gives. Each scene is about the minutes of 1 December 2026.
 import calls { Edit }
-import test_tabs { css, open_tab }
+import test_tabs { BrowserTab, css, open_tab }
 import time { Date }
 import server/scenarios { checkpoint, move_clock }
 import ./account { joined, signed_in }
 import ./drafting
 import ./main { play }
 import ./meeting { Timetable }
-import ./scenes { Town, geese_minutes, published_by }
+import ./scenes { Town, asking, geese_minutes, published_by, six }
 
 with scenarios, test_tabs
 
@@ -72,5 +72,52 @@ test "a move is saved just if it keeps the order, and a refusal gives the day of
         }
       }
     }
+  })
+}
+
+fn save_dates(town: Town, closes_on: Date, vote_on: Date) -> BrowserTab {
+  tab = town.clerk.open_tab("/minutes/{town.id}")
+  tab.click("Change dates")
+  tab.type("Last day for requests", "{closes_on}")
+  tab.type("Day of the vote", "{vote_on}")
+  tab.click("Save")
+  tab
+}
+
+test "the page tells the clerk why a last day before publication is refused, and asks nothing" {
+  play(() => {
+    town = january_town()
+    go_to(january(10))
+    expect save_dates(town, january(7), january(20)).is_visible(
+      "The last day for requests can't be before publication. The draft was published on 8 January 2027."
+    )
+    expect town.record().timetable == Timetable { closes_on: january(15), vote_on: january(20) }
+  })
+}
+
+test "the clerk is asked before a move ends requests at once" {
+  play(() => {
+    town = january_town()
+    go_to(january(10))
+    tab = save_dates(town, january(8), january(9))
+    expect tab.is_visible("End requests now?")
+    tab.click("Keep them open")
+    expect town.record().timetable == Timetable { closes_on: january(15), vote_on: january(20) }
+
+    tab.click("Save")
+    tab.click("End them")
+    expect town.record().timetable == Timetable { closes_on: january(8), vote_on: january(9) }
+    expect town.ann.send(asking(town.id, six, "Nine")) fails e and e.message.contains("passed")
+  })
+}
+
+test "she isn't asked if requests stay open, or have ended already" {
+  (today, closes_on, is_issued) = each((10, 10, false), (16, 8, false), (10, 8, true))
+  play(() => {
+    town = january_town()
+    go_to(january(today))
+    if is_issued { town.issue() }
+    expect save_dates(town, january(closes_on), january(20)).count(css("dialog")) == 0
+    expect town.record().timetable.closes_on == january(closes_on)
   })
 }

@@ -1,7 +1,7 @@
 // The clerk prepares minutes in private, and then publishes them as a draft.
 import calls { Edit, Seen }
 import time { Date }
-import server/backend { Staff, Tx }
+import server/backend { Now, Staff, Tx }
 import ../share/dates { long_date }
 import ../share/manuscript { paragraphs_of }
 import ./access
@@ -107,6 +107,22 @@ export mutation reschedule(
   check_order(meeting.occasion, meeting.published_on, timetable)
   db.meetings.put(id, Meeting { ..meeting, timetable })
   timetable
+}
+
+// Whether moving the dates would end requests at once. The page can't tell, since its clock may not
+// be the town's. Dates that are out of order are refused here too, so the clerk isn't asked in
+// vain.
+export query would_end_requests(
+  _: Staff,
+  db: State,
+  now: Now,
+  id: Text,
+  timetable: Timetable,
+) -> Bool {
+  meeting = access.unapproved(db, id)
+  check_order(meeting.occasion, meeting.published_on, timetable)
+  today = calendar.today(now)
+  meeting.phase(today) is :open and timetable.closes_on < today
 }
 
 fn check_order(occasion: Occasion, published_on: Date?, timetable: Timetable) {

@@ -32,7 +32,13 @@ fn pry(clerk: TestClient, id: Str, outsiders: [TestClient]) {
     expect outsider.post_call(Server.samples.load()).status() is 401 | 403
   }
 
+  try_out_dates(id, outsiders)
   reset_passwords(outsiders)
+}
+
+fn try_out_dates(id: Str, outsiders: [TestClient]) {
+  trying = Server.drafting.would_end_requests(id, geese_minutes().timetable)
+  for outsider in outsiders { expect outsider.post_call(trying).status() is 401 | 403 }
 }
 
 // A reset signs its account out everywhere, so each outsider has a spare one for it.
@@ -180,6 +186,7 @@ test "only the clerk can read minutes that aren't published" {
       () => clerk.post_call(Server.drafting.add(geese_minutes())),
       () => clerk.post_call(Server.settling.remove_note("nowhere", "none")),
     )
+    try_out_dates("nowhere", [ann, anonymous()])
     reset_passwords([ann, anonymous()])
   })
 }

@@ -2,17 +2,29 @@
 import editing { Draft }
 import widgets/dialog
 import ../../src/drafting
+import ../../src/meeting { Timetable }
 import ../../src/minutes { Summary }
 import ./layout { Field }
 
 pub view DatesForm(meeting: Summary, on.close) {
   var draft = Draft.of(meeting.timetable)
 
+  fn agrees_to(timetable: Timetable) -> Bool {
+    if not await Server.drafting.would_end_requests(meeting.id, timetable) { return true }
+    await dialog.confirm(
+      "End requests now?",
+      detail: "That last day has passed, so residents won’t be able to send any more.",
+      accept: "End them",
+      decline: "Keep them open",
+    )
+  }
+
   <dialog.Dialog aria-label="The dates" on.close={on.close()}>
     <form
       edits={edit @draft}
       key={meeting.id}
       on.submit={
+        if not await agrees_to(form) { return }
         await Server.drafting.reschedule(meeting.id, form)
         await on.close()
       }
