@@ -2,7 +2,7 @@
 import calls { Edit }
 import test_tabs { BrowserTab, css, open_tab }
 import time { Date }
-import server/scenarios { checkpoint, move_clock }
+import server/scenarios { checkpoint, kill, move_clock, start }
 import ./account { joined, signed_in }
 import ./drafting
 import ./main { play }
@@ -119,5 +119,50 @@ test "she isn't asked if requests stay open, or have ended already" {
     if is_issued { town.issue() }
     expect save_dates(town, january(closes_on), january(20)).count(css("dialog")) == 0
     expect town.record().timetable.closes_on == january(closes_on)
+  })
+}
+
+// ## The sheet's editions
+
+// The first edition is issued on 16 January, and recalled the next day.
+fn recalling_town() -> Town {
+  town = january_town()
+  town.recommend([], six, "Umpteen")
+  go_to(january(16))
+  town.issue()
+  go_to(january(17))
+  town.recall()
+  town
+}
+
+const first_edition = "Edition 1, issued on 16 January 2027, recalled on 17 January 2027"
+
+test "a visitor sees when a recalled edition was out, and none of its wordings" {
+  play(() => {
+    tab = open_tab("/minutes/{recalling_town().id}/sheet")
+    expect tab.texts(css(".editions li")) == [first_edition]
+    expect tab.received_text().contains("2027-01-17")
+    expect not tab.received_text().contains("Umpteen")
+  })
+}
+
+test "a sheet says if it was issued after the day of the vote, and every edition stays listed" {
+  (day, remark) = each((21, ", after the day of the vote"), (20, ""))
+  play(() => {
+    town = recalling_town()
+    go_to(january(day))
+    town.issue()
+    go_to(january(22))
+    town.approve([:carried])
+    kill()
+    start([])
+
+    tab = open_tab("/minutes/{town.id}/sheet")
+    expect tab.texts(css(".editions li"))
+      == [first_edition, "Edition 2, issued on {day} January 2027"]
+    for is_printing in [false, true] {
+      tab.set_printing(is_printing)
+      expect tab.is_visible("This sheet was issued on {day} January 2027{remark}.")
+    }
   })
 }

@@ -121,6 +121,8 @@ pub fn Town.issuing(self) -> ExportCall<()> {
 
 pub fn Town.issue(self) { @clerk.send(@issuing()) }
 
+pub fn Town.recall(self) { @clerk.send(Server.sheets.recall(@id, Seen.of(@sheet()))) }
+
 pub fn Town.approving(self, outcomes: List<Outcome>) -> ExportCall<()> {
   Server.approval.approve(@id, Seen.of(@sheet()), outcomes)
 }
