@@ -36,6 +36,9 @@ pub fn Stage.changes(self) -> List<Change> {
   }
 }
 
+pub type SheetAct = issued | recalled
+pub data SheetEvent { edition: Int, act: SheetAct, day: Date }
+
 pub data Meeting {
   occasion: Occasion,
   timetable: Timetable,
@@ -43,6 +46,7 @@ pub data Meeting {
   stage: Stage = :in_review,
   editions: Int = 0,           // how many sheets have been issued
   published_on: Date? = none,  // none if that was before such days were kept
+  sheet_log: List<SheetEvent> = [],  // each issue and recall since they have been, oldest first
 }
 
 pub fn Meeting.sheet(self) -> Sheet? {

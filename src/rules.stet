@@ -1,6 +1,7 @@
 // The tests behind `State.rules`. Each compares the data before a change with the data after it.
 import server/saved_state
 import ./calendar
+import ./meeting { SheetEvent }
 import ./roles { Role }
 import ./state { State, sample_prefix }
 
@@ -81,6 +82,24 @@ pub fn editions_stand(before: State, after: State) -> Bool {
     (some(was), some(now)) = (old_meeting, new_meeting) else return true
     is_new_sheet = now.stage is :issued(_) and now.stage != was.stage
     if is_new_sheet { now.editions > was.editions } else { now.editions == was.editions }
+  })
+}
+
+// Only the samples arrive with editions. After that, a log grows by just what has happened.
+pub fn editions_are_dated(before: State, after: State, at: Moment) -> Bool {
+  after.meetings.all_changes(before.meetings, (_, old_meeting, new_meeting) => {
+    now = new_meeting else return false
+    was = old_meeting
+      else return before.meetings.size() == 0 or (now.editions == 0 and now.sheet_log.is_empty())
+
+    (day, is_new_edition) = (calendar.today(at), now.editions != was.editions)
+    var log = copy was.sheet_log
+    if was.stage is :issued(_) and (now.stage is :in_review or is_new_edition) {
+      log.push(SheetEvent { edition: was.editions, act: :recalled, day })
+    }
+
+    if is_new_edition { log.push(SheetEvent { edition: now.editions, act: :issued, day }) }
+    now.sheet_log == log
   })
 }
 

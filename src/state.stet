@@ -108,6 +108,12 @@ pub State is saved_state.Stored {
       tx.keeps_rule("a sheet changes only with a new edition", rules.editions_stand(before, after))
     proved require kept_editions
 
+    kept_log = tx.keeps_rule(
+      "each issue and recall is dated as it happens, and for good",
+      rules.editions_are_dated(before, after, tx.now),
+    )
+    proved require kept_log
+
     kept_order = tx.keeps_rule(
       "a new sheet is in the order of the text, and then of spelling",
       rules.sheets_are_in_order(before, after),

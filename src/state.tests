@@ -4,7 +4,7 @@ import time { Date }
 import ../share/amending { Change, change }
 import ../share/paragraphs { Paragraph }
 import ../share/votes { Outcome, Vote }
-import ./meeting { Occasion, Timetable }
+import ./meeting { Occasion, SheetAct, SheetEvent, Timetable }
 import ./scenes { geese_minutes }
 
 const day = Date { year: 2027, month: 3, day: 1 }
@@ -61,8 +61,21 @@ fn is_allowed(before: State, user_id: Str, make_edit: fn(edit State)) -> Bool {
   tx.broken_rule is none
 }
 
+fn logged(edition: Int, act: SheetAct) -> SheetEvent { SheetEvent { edition, act, day } }
+
+fn may_log(was: Meeting, now: Meeting, sheet_log: List<SheetEvent>) -> Bool {
+  is_allowed(state_with(was), "clerk", db => db.meetings.put("march", Meeting { ..now, sheet_log }))
+}
+
+// This logs any issue or recall, so that a refusal is for the rule that's being tested.
 fn may_become(was: Meeting, now: Meeting) -> Bool {
-  is_allowed(state_with(was), "clerk", db => db.meetings.put("march", now))
+  var log = List<SheetEvent>()
+  if was.stage is :issued(_) and now.stage is :in_review {
+    log.push(logged(was.editions, :recalled))
+  }
+
+  if now.editions != was.editions { log.push(logged(now.editions, :issued)) }
+  may_log(was, now, log)
 }
 
 test "only the clerk can set someone else's name" {
@@ -137,8 +150,9 @@ test "requests and rulings change only during the review" {
 }
 
 test "no sheet is issued while a request is unanswered" {
-  expect is_allowed(answered(), "clerk", db => db.meetings.put("march", issued([])))
-  expect not is_allowed(asked(), "clerk", db => db.meetings.put("march", issued([])))
+  out = Meeting { ..issued([]), sheet_log: [logged(1, :issued)] }
+  expect is_allowed(answered(), "clerk", db => db.meetings.put("march", out))
+  expect not is_allowed(asked(), "clerk", db => db.meetings.put("march", out))
 }
 
 fn recalled() -> Meeting { Meeting { ..published(), editions: 1 } }
@@ -149,6 +163,26 @@ test "a sheet changes only with a new edition" {
   expect not may_become(recalled(), issued([nine()]))
   expect not may_become(issued([]), issued([nine()]))
   expect not may_become(issued([]), published())
+}
+
+test "each issue and recall is dated as it happens, and for good" {
+  (issue, recall) = (logged(1, :issued), logged(1, :recalled))
+  (late_issue, late_recall) =
+    (SheetEvent { ..issue, day: day.with_day(2) }, SheetEvent { ..recall, day: day.with_day(2) })
+  logs: List<List<SheetEvent>> = [
+    [], [issue], [late_issue], [logged(2, :issued)], [recall], [issue, recall],
+    [issue, late_recall], [late_issue, recall],
+  ]
+
+  out = Meeting { ..issued([]), sheet_log: [issue] }
+  for log in logs {
+    expect may_log(published(), out, log) == (log == [issue])
+    expect may_log(out, recalled(), log) == (log == [issue, recall])
+    expect may_log(out, approved([]), log) == (log == [issue])
+
+    added = Meeting { ..published(), sheet_log: log }
+    expect is_allowed(asked(), "clerk", db => db.meetings.put("april", added)) == log.is_empty()
+  }
 }
 
 test "a new sheet is in the order of the text, and then of spelling" {
@@ -194,8 +228,8 @@ test "invented residents and ready-made sheets get in only before anything is pu
   before = if is_new { State {} } else { state_with(published()) }
   invented = request_by("sample:Odile", "Nine")
   expect is_new == is_allowed(before, "clerk", db => add_sample(edit db, invented))
-  expect is_new == is_allowed(before, "clerk", db => db.meetings.put("april", approved([])))
-  expect is_new == is_allowed(before, "clerk", db => db.meetings.put("april", issued([])))
+  ready_made = Meeting { ..each(approved([]), issued([])), editions: each(0, 1) }
+  expect is_new == is_allowed(before, "clerk", db => db.meetings.put("april", ready_made))
   expect not is_allowed(before, "ann", db => db.requests.put(anns_key, invented))
   expect not is_allowed(before, "clerk", db => add_sample(edit db, request_by("ann", "")))
 }
