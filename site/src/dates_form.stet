@@ -24,6 +24,7 @@ pub view DatesForm(meeting: Summary, on.close) {
       edits={edit @draft}
       key={meeting.id}
       on.submit={
+        // allow(unchecked-edit): This only asks, and saves nothing.
         if not await agrees_to(form) { return }
         await Server.drafting.reschedule(meeting.id, form)
         await on.close()
