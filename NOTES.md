@@ -34,7 +34,7 @@ Privacy:
 Dates:
 
 15. No minutes are dated as closed to requests, or as approved, before the day that their draft is shown as published.
-16. A day of publication is the day that it happened, the samples apart, and is never changed or dropped afterwards.
+16. A day of publication, issue or recall is the day that it happened, the samples apart, and is never changed or dropped afterwards.
 
 ## Other rules that a user would notice
 - The clerk types up to 100,000 characters. A line such as "4. The duck pond" begins an item, items are numbered in rising order, and every other line is a paragraph.
@@ -52,13 +52,15 @@ Dates:
 - The clerk may issue the sheet before the last day for requests, even on the day of publication. She's warned first that this ends them early.
 - A sheet of over 2 MB, counting the sentences that it quotes, is refused as too large when it's issued or voted on.
 - Recalling a sheet takes back the answers that residents were given, and lets requests in again if their last day hasn't passed. The next sheet has a new edition number.
+- The sheet's public page lists every edition, oldest first, with its day of issue and any day of recall, also while the sheet is recalled and after approval. A recalled edition's wordings aren't public.
+- The sheet, printed or not, gives its day of issue, and says so if that's after the day of the vote as it now stands.
 - For now, an amendment that's moved at the meeting takes a recall and a new edition.
 - An amendment is carried, lost or not put. Votes can't be recorded before the day of the vote.
 - Minutes can't be published before their meeting, or with a last day for requests that has passed.
 - A draft's public page gives the day that it was published, by the town's clock.
 - The last day for requests and the day of the vote can be moved until approval, even into the past. They stay in order: meeting, publication, last day, vote. Equal days are fine. A move that breaks the order is refused, with a message that gives the day of publication.
 - If requests are open and a move would end them at once, the page asks the clerk first.
-- Minutes that were saved without a day of publication show none, and their order is just meeting, last day, vote.
+- Where older minutes were saved without a day of publication, issue or recall, none is shown. With no day of publication, their order is just meeting, last day, vote.
 - Moving the vote needs no new edition.
 - Closing a request or a ruling with something typed in it asks first, unless that's by Cancel. So does leaving results that haven't been approved, since those aren't saved until then.
-- The sample meetings can be loaded only while nothing has been published, and they then stay, like any other record.
+- The sample meetings can be loaded only while nothing has been published, and they then stay, like any other record. Each is dated as published the day after its meeting, with any sheet issued the day after requests closed.

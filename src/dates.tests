@@ -6,7 +6,7 @@ import server/scenarios { checkpoint, kill, move_clock, start }
 import ./account { joined, signed_in }
 import ./drafting
 import ./main { play }
-import ./meeting { Timetable }
+import ./meeting { Edition, Manuscript, Timetable }
 import ./scenes { Town, asking, geese_minutes, published_by, six }
 
 with scenarios, test_tabs
@@ -164,5 +164,19 @@ test "a sheet says if it was issued after the day of the vote, and every edition
       tab.set_printing(is_printing)
       expect tab.is_visible("This sheet was issued on {day} January 2027{remark}.")
     }
+  })
+}
+
+test "days are the town's, even when it's still the day before in UTC" {
+  play(() => {
+    july = Date { year: 2027, month: 7, day: 1 }
+    set_clock(july.start_of_day() - 30m)
+    (clerk, timetable) = (signed_in("admin"), Timetable { closes_on: july, vote_on: july })
+    id = published_by(clerk, Manuscript { ..geese_minutes(), timetable })
+    town = Town { id, clerk, ann: clerk, bo: clerk, cy: clerk }
+    town.issue()
+    town.recall()
+    expect town.record().published_on == july
+    expect town.record().editions == [Edition { number: 1, issued_on: july, recalled_on: july }]
   })
 }

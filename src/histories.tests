@@ -109,6 +109,9 @@ fn screens(town: Town) -> Screens {
     sheet: record.sheet.map(
       sheet => (sheet.edition, sheet.amendments.map(it => "{it.quote.strike} > {it.quote.insert}"))
     ),
+    edition_days: record.editions.map(
+      it => (it.issued_on.map(date => Int(date.day)), it.recalled_on.map(date => Int(date.day)))
+    ),
     approved: record.approval.map(it => it.text[1].words.join(" ")),
     told: Resident.all.flat_map(resident => told(town, resident)).sorted(),
     margin: letters.sorted()

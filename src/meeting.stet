@@ -44,14 +44,46 @@ pub data Meeting {
   timetable: Timetable,
   draft: List<Paragraph>,
   stage: Stage = :in_review,
-  editions: Int = 0,           // how many sheets have been issued
-  published_on: Date? = none,  // none if that was before such days were kept
+  editions: Int = 0,                 // how many sheets have been issued
+  published_on: Date? = none,        // none if that was before such days were kept
   sheet_log: List<SheetEvent> = [],  // each issue and recall since they have been, oldest first
 }
 
 pub fn Meeting.sheet(self) -> Sheet? {
   if @stage is :in_review { return none }
   Sheet(@draft, @stage.changes(), @editions)
+}
+
+// Notes what has happened to the latest edition.
+pub fn Meeting.log(edit self, act: SheetAct, day: Date) {
+  @sheet_log.push(SheetEvent { edition: @editions, act, day })
+}
+
+// A day is none if it hasn't come, or was before such days were kept.
+pub data Edition { key number: Int, issued_on: Date?, recalled_on: Date? }
+
+pub fn Meeting.list_editions(self) -> List<Edition> {
+  var listed = List<Edition>()
+  for at in 0..@editions {
+    number = at + 1
+    listed.push(Edition {
+      number,
+      issued_on: @day_of(number, :issued),
+      recalled_on: @day_of(number, :recalled),
+    })
+  }
+
+  listed
+}
+
+pub fn Meeting.day_of(self, edition: Int, act: SheetAct) -> Date? {
+  claim if result is some(day) {
+    @sheet_log.has(SheetEvent { edition, act, day })
+  } else {
+    every it in @sheet_log { it.edition != edition or it.act != act }
+  }
+
+  @sheet_log.first_where(it => it.edition == edition and it.act == act)?.day
 }
 
 // `outcomes` are in the order of the sheet.

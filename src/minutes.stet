@@ -7,7 +7,7 @@ import ../share/sheet { Sheet }
 import ../share/votes { carried }
 import ./access
 import ./calendar
-import ./meeting { Approval, Meeting, Occasion, Phase, Timetable }
+import ./meeting { Approval, Edition, Meeting, Occasion, Phase, Timetable }
 import ./state { State }
 
 pub data Summary {
@@ -53,6 +53,7 @@ pub data Record {
   published_on: Date?,
   draft: List<Paragraph>,
   sheet: Sheet?,
+  editions: List<Edition>,
   approval: Approval?,
 }
 
@@ -88,6 +89,15 @@ export query record(_user: User?, db: State, id: Text) -> Record by anyone {
     }
   }
 
+  // At any stage, every edition is listed, oldest first, with the days that were logged for it.
+  claim if succeeds and db.meetings.row(id) is some(saved) {
+    result.editions.size == max(saved.editions, 0) and every at, edition in result.editions {
+      edition.number == at + 1
+        and edition.issued_on == saved.day_of(edition.number, :issued)
+        and edition.recalled_on == saved.day_of(edition.number, :recalled)
+    }
+  }
+
   meeting = access.published(db, id)
   Meeting { occasion, timetable, published_on, draft, .. } = meeting
   Record {
@@ -97,6 +107,7 @@ export query record(_user: User?, db: State, id: Text) -> Record by anyone {
     published_on,
     draft,
     sheet: meeting.sheet(),
+    editions: meeting.list_editions(),
     approval: meeting.approval(),
   }
 }

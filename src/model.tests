@@ -52,6 +52,7 @@ pub data Model {
   letters: List<Letter> = [],
   wordings: List<(Int, Wish)> = [],
   edition: Int = 0,
+  edition_days: List<(Int?, Int?)> = [],  // when each was issued, and recalled
   stage: Stage = :in_review,
 }
 
@@ -118,8 +119,14 @@ pub fn Model.accept(edit self, call: Call) -> Bool {
       @wordings.retain(it => it.1 != wish)
       @answer(it => it.answer == :taken_up(wish), :waiting)
     }
-    :issue(edition, _) => (@stage, @edition) = (:issued, edition)
-    :recall(_) => @stage = :in_review
+    :issue(edition, _) => {
+      (@stage, @edition) = (:issued, edition)
+      @edition_days.push((@day, none))
+    }
+    :recall(edition) => {
+      @stage = :in_review
+      @edition_days[edition - 1].1 = @day
+    }
     :approve(_, outcomes) => @stage = :approved(outcomes)
   }
 
@@ -135,6 +142,7 @@ fn Model.answer(edit self, is_meant: fn(Letter) -> Bool, answer: Answer) {
 // What everyone can read. `told` is the residents' own pages, and `margin` is the clerk's.
 pub data Screens {
   sheet: (Int, List<Text>)?,
+  edition_days: List<(Int?, Int?)>,
   approved: Text?,
   told: List<Text>,
   margin: List<Text>,
@@ -151,6 +159,7 @@ pub fn Model.screens(self) -> Screens {
 
   Screens {
     sheet: if @stage is :in_review { none } else { (@edition, @sheet().map(it => it.label())) },
+    edition_days: @edition_days,
     approved: @approved_text(),
     told: @letters.map(it => "{it.from.name}: {it.wish.label()}: {@told(it.answer)}").sorted(),
     margin: letters.sorted() + @sheet().map(it => "{it.label()} for {@answered_by(it)}"),

@@ -98,7 +98,10 @@ pub fn editions_are_dated(before: State, after: State, at: Moment) -> Bool {
       log.push(SheetEvent { edition: was.editions, act: :recalled, day })
     }
 
-    if is_new_edition { log.push(SheetEvent { edition: now.editions, act: :issued, day }) }
+    if is_new_edition {
+      log.push(SheetEvent { edition: now.editions, act: :issued, day })
+    }
+
     now.sheet_log == log
   })
 }

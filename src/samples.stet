@@ -62,7 +62,9 @@ fn add_story(edit db: State, clerk: Staff, story: Story, monday: Date, now: Mome
     :approved(outcomes) => :approved(checked_votes(changes, outcomes))
   }
 
-  db.meetings.put(story.id, Meeting { ..meeting, stage, editions: 1 })
+  var with_sheet = Meeting { ..meeting, stage, editions: 1 }
+  with_sheet.log(:issued, days_after(meeting.timetable.closes_on, 1))
+  db.meetings.put(story.id, with_sheet)
 }
 
 fn meeting_of(story: Story, monday: Date) -> Meeting {

@@ -3,6 +3,7 @@ import server/scenarios
 import ./account { signed_in }
 import ./main { play }
 import ./minutes
+import ./scenes { march }
 
 test "the clerk loads the samples once, and finds five memories of one sentence"
     with scenarios, test_tabs {
@@ -22,6 +23,27 @@ test "the clerk loads the samples once, and finds five memories of one sentence"
       == ["One memory", "One memory", "5 memories", "One memory", "One memory"]
     expect clerk.send(Server.minutes.list()).map(it => it.id)
       == ["sample-clock", "sample-marrow", "sample-goose", "sample-biscuits"]
+  })
+}
+
+test "the samples' days are in order and have passed, on whichever day they're loaded"
+    with scenarios {
+  days_since_monday = each(0, 6)
+  play(() => {
+    scenarios.move_clock(24h * days_since_monday)
+    clerk = signed_in("admin")
+    clerk.send(Server.samples.load())
+    for summary in clerk.send(Server.minutes.list()) {
+      record = clerk.send(Server.minutes.record(summary.id))
+      Timetable { closes_on, vote_on } = record.timetable
+      expect record.published_on is some(day)
+        and record.occasion.held_on < day < closes_on
+        and day < march(1)
+      expect record.editions.size == if record.sheet is none { 0 } else { 1 }
+      for edition in record.editions {
+        expect edition.issued_on is some(day) and closes_on < day < vote_on and day < march(1)
+      }
+    }
   })
 }
 

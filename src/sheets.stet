@@ -1,10 +1,11 @@
 // The clerk issues the amendment sheet, and can recall it until the vote is recorded.
 import calls { Seen }
-import server/backend { Staff }
+import server/backend { Staff, Tx }
 import ../share/amending { Change }
 import ../share/sheet { Sheet }
 import ./access
-import ./meeting { Meeting }
+import ./calendar
+import ./meeting { Meeting, SheetAct, SheetEvent }
 import ./review
 import ./soundness { is_sound }
 import ./state { Key, State }
@@ -40,14 +41,21 @@ fn next_changes(db: State, clerk: Staff, meeting_id: Text) -> List<Change> {
 }
 
 // This is the only way from the clerk's review to the public record, and only changes take it.
-export mutation issue(clerk: Staff, edit db: State, meeting_id: Text, seen: Seen<Sheet>) {
+export mutation issue(
+  clerk: Staff,
+  edit db: State,
+  edit tx: Tx,
+  meeting_id: Text,
+  seen: Seen<Sheet>,
+) {
   // The sheet that the clerk previewed is issued as soon as every request has an answer.
   claim succeeds
     == (stage_of(old db, meeting_id) is some(:in_review)
       and is_all_answered(old db, meeting_id)
       and seen.value == preview(clerk, old db, meeting_id).sheet)
 
-  // The recommended changes and the next edition's number go public, and nothing else does.
+  // The recommended changes, the next edition's number and the day go public, and nothing else
+  // does.
   claim if succeeds and is_sound(old db) {
     stage_of(db, meeting_id) is some(:issued(changes))
       and are_the_wordings(changes, old db, meeting_id)
@@ -55,8 +63,10 @@ export mutation issue(clerk: Staff, edit db: State, meeting_id: Text, seen: Seen
 
   claim if succeeds and old db.meetings.row(meeting_id) is some(was) {
     db.meetings.row(meeting_id) is some(now)
-      and now == Meeting { ..was, stage: now.stage, editions: now.editions }
+      and now
+        == Meeting { ..was, stage: now.stage, editions: now.editions, sheet_log: now.sheet_log }
       and now.editions == was.editions + 1
+      and logs(was, now, :issued, old tx.now)
       and on_sheet(now.stage) == seen.value.amendments.map(it => it.change)
       and changes_only_meeting(old db, db, meeting_id)
   }
@@ -70,6 +80,7 @@ export mutation issue(clerk: Staff, edit db: State, meeting_id: Text, seen: Seen
   seen.check_unchanged(sheet)
   meeting.editions = sheet.edition
   meeting.stage = :issued(sheet.amendments.map(it => it.change))
+  meeting.log(:issued, calendar.today(tx.now))
   db.meetings.put(meeting_id, meeting)
 }
 
@@ -81,17 +92,26 @@ spec fn is_all_answered(db: State, meeting_id: Text) -> Bool {
   }
 }
 
-export mutation recall(_: Staff, edit db: State, meeting_id: Text, seen: Seen<Sheet>) {
+export mutation recall(_: Staff, edit db: State, edit tx: Tx, meeting_id: Text, seen: Seen<Sheet>) {
   claim succeeds
     == (old db.meetings.row(meeting_id) is some(was)
       and was.stage is :issued(_)
       and was.sheet() == some(seen.value))
   claim if succeeds and old db.meetings.row(meeting_id) is some(was) {
-    db.meetings.row(meeting_id) == some(Meeting { ..was, stage: :in_review })
+    db.meetings.row(meeting_id) is some(now)
+      and now == Meeting { ..was, stage: :in_review, sheet_log: now.sheet_log }
+      and logs(was, now, :recalled, old tx.now)
       and changes_only_meeting(old db, db, meeting_id)
   }
 
   (meeting, changes) = access.issued(db, meeting_id)
   seen.check_unchanged(Sheet(meeting.draft, changes, meeting.editions))
-  db.meetings.put(meeting_id, Meeting { ..meeting, stage: :in_review })
+  var recalled = Meeting { ..meeting, stage: :in_review }
+  recalled.log(:recalled, calendar.today(tx.now))
+  db.meetings.put(meeting_id, recalled)
+}
+
+spec fn logs(was: Meeting, now: Meeting, act: SheetAct, at: Moment) -> Bool {
+  now.sheet_log
+    == was.sheet_log + [SheetEvent { edition: now.editions, act, day: calendar.today(at) }]
 }

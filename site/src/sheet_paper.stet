@@ -12,6 +12,13 @@ pub view SheetPaper(record: Record, sheet: Sheet, beside: view(Amendment)) {
   live kind = if record.sheet is none { "Amendment sheet (preview)" } else { "Amendment sheet" }
 
   <Paper kind={@kind} occasion={record.occasion}>
+    if record.editions.get(sheet.edition - 1)?.issued_on is some(day) {
+      <p class="dateline">
+        "This sheet was issued on {long_date(day)}"
+        if day > record.timetable.vote_on { ", " <strong>"after the day of the vote"</strong> }
+        "."
+      </p>
+    }
     <p class="preamble">
       if sheet.edition > 1 {
         <strong>"Edition {sheet.edition}, which replaces any earlier sheet. "</strong>

@@ -3,9 +3,10 @@ import calls
 import router
 import widgets/dialog
 import widgets/toasts
-import ../../share/dates { weekday_date }
+import ../../share/dates { long_date, weekday_date }
 import ../../share/sheet { Sheet }
 import ../../src/account
+import ../../src/meeting { Edition }
 import ../../src/minutes
 import ../../src/review
 import ../../src/sheets
@@ -34,6 +35,22 @@ view SheetScreen(id: Text) at "/minutes/{id}/sheet" in MeetingPage {
       "The clerk will issue the amendment sheet for the vote on {weekday_date(@record.timetable.vote_on)}."
     </p>
   }
+  if not @record.editions.is_empty() { <Editions editions={@record.editions}/> }
+}
+
+view Editions(editions: [Edition]) {
+  <section class="editions">
+    <h2>"Editions of the sheet"</h2>
+    <ul>
+      for edition in editions {
+        <li>
+          "Edition {edition.number}"
+          if edition.issued_on is some(day) { ", issued on {long_date(day)}" }
+          if edition.recalled_on is some(day) { ", recalled on {long_date(day)}" }
+        </li>
+      }
+    </ul>
+  </section>
 }
 
 view Recall(meeting_id: Text, sheet: Sheet) {
