@@ -1,12 +1,17 @@
-// The days that the public record gives. Each scene is about the minutes of 1 December 2026.
+// The days that the public record gives. Most scenes are about the minutes of 1 December 2026.
 import calls { Edit }
 import test_tabs { BrowserTab, css, open_tab }
 import time { Date }
-import server/scenarios { checkpoint, kill, move_clock, start }
+import server/rules
+import server/saved_state
+import server/scenarios { checkpoint, kill, main_host, move_clock, start }
+import server/store
+import ../share/manuscript { paragraphs_of }
+import ../share/paragraphs { Paragraph }
 import ./account { joined, signed_in }
 import ./drafting
 import ./main { play }
-import ./meeting { Edition, Manuscript, Timetable }
+import ./meeting { Edition, Manuscript, Occasion, Stage, Timetable }
 import ./scenes { Town, asking, geese_minutes, published_by, six }
 
 with scenarios, test_tabs
@@ -17,14 +22,18 @@ fn january(day: Int) -> Date { Date.of(2027, 1, day) else panic("January has tha
 fn set_clock(to: Moment) { move_clock(Duration.from_ms(to.ms() - checkpoint().at)) }
 fn go_to(day: Date) { set_clock(day.start_of_day() + 9h) }
 
-// They're published on 8 January, with requests until the 15th and the vote on the 20th.
-fn january_town() -> Town {
-  go_to(january(8))
+fn december_minutes() -> Manuscript {
   var manuscript = geese_minutes()
   manuscript.occasion.held_on = december(1)
   manuscript.timetable = Timetable { closes_on: january(15), vote_on: january(20) }
+  manuscript
+}
+
+// They're published on 8 January.
+fn january_town() -> Town {
+  go_to(january(8))
   (clerk, ann) = (signed_in("admin"), joined("ann"))
-  Town { id: published_by(clerk, manuscript), clerk, ann, bo: ann, cy: ann }
+  Town { id: published_by(clerk, december_minutes()), clerk, ann, bo: ann, cy: ann }
 }
 
 test "a visitor reads which day the draft was published" {
@@ -178,5 +187,78 @@ test "days are the town's, even when it's still the day before in UTC" {
     town.recall()
     expect town.record().published_on == july
     expect town.record().editions == [Edition { number: 1, issued_on: july, recalled_on: july }]
+  })
+}
+
+// ## Minutes that were saved before these days were kept
+
+data UndatedMeeting {
+  occasion: Occasion,
+  timetable: Timetable,
+  draft: List<Paragraph>,
+  stage: Stage = :in_review,
+  editions: Int = 0,
+}
+
+type UndatedState { meetings: store.Table<Text, UndatedMeeting> = store.Table() }
+
+UndatedState is store.Tables
+
+UndatedState is saved_state.Stored {
+  fn rules(_before: UndatedState, _after: UndatedState, edit _tx: saved_state.Tx) {}
+}
+
+// Starts the server again on such data, in which the same minutes have their first sheet out.
+fn undated_town() -> Town {
+  kill()
+  manuscript = december_minutes()
+  meeting = UndatedMeeting {
+    occasion: manuscript.occasion,
+    timetable: manuscript.timetable,
+    draft: paragraphs_of(manuscript.text),
+    stage: :issued([]),
+    editions: 1,
+  }
+
+  main_host().run_function(() => {
+    database = saved_state.Database<UndatedState>.new()
+    with saved_state.Store = database.open_in("undated") {
+      database.change(rules.no_caller(), (db, _) => db.meetings.insert("geese", meeting))
+      database.close()
+    }
+  })
+
+  start(["DATA=undated"])
+  go_to(january(17))
+  clerk = signed_in("admin")
+  Town { id: "geese", clerk, ann: clerk, bo: clerk, cy: clerk }
+}
+
+test "older minutes open with no days, and gain only those of what happens next" {
+  play(() => {
+    town = undated_town()
+    tab = open_tab("/minutes/{town.id}")
+    expect tab.count(css(".entry")) == 5 and tab.count(css(".dateline")) == 0
+    tab.click("Amendment sheet")
+    expect tab.is_visible(css(".preamble")) and tab.count(css(".dateline")) == 0
+    expect tab.texts(css(".editions li")) == ["Edition 1"]
+
+    town.recall()
+    go_to(january(18))
+    town.issue()
+    tab.reload()
+    expect tab.texts(css(".editions li"))
+      == ["Edition 1, recalled on 17 January 2027", "Edition 2, issued on 18 January 2027"]
+    expect town.record().published_on is none
+  })
+}
+
+test "with no day of publication, the dates can go back as far as the meeting" {
+  play(() => {
+    town = undated_town()
+    expect move_dates(town, Date { year: 2026, month: 11, day: 30 }, december(3)) fails e
+      and e.message == "The last day for requests can't be before the meeting."
+    move_dates(town, december(1), december(3))
+    expect town.record().timetable == Timetable { closes_on: december(1), vote_on: december(3) }
   })
 }
