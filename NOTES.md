@@ -30,11 +30,12 @@ Privacy:
 12. Who asked for anything never goes public.
 13. Nobody but the clerk sees a draft before it's published, or a ruling before the sheet is issued.
 14. The clerk's notes never reach a public page or a resident.
+15. A requester's address never reaches a public page or another resident.
 
 Dates:
 
-15. No minutes are dated as closed to requests, or as approved, before the day that their draft is shown as published.
-16. A day of publication, issue or recall is the day that it happened, the samples apart, and is never changed or dropped afterwards.
+16. No minutes are dated as closed to requests, or as approved, before the day that their draft is shown as published.
+17. A day of publication, issue or recall is the day that it happened, the samples apart, and is never changed or dropped afterwards.
 
 ## Other rules that a user would notice
 - The clerk types up to 100,000 characters. A line such as "4. The duck pond" begins an item, items are numbered in rising order, and every other line is a paragraph.
@@ -43,6 +44,8 @@ Dates:
 - Requests are taken to the end of their last day, by the town's clock (Europe/London). One can be withdrawn until the sheet is issued.
 - A resident can't have two requests on the same words, or more than 25 on one set of minutes.
 - The margin gathers everything that touches the same sentence, and its waiting requests start ticked. If the clerk chooses words herself, only the requests about those words do.
+- Other people's changes reach an open margin within about two seconds.
+- Wherever the clerk reads a request with its sender's name, she sees their confirmed email address too. If there's none, as for the samples' residents, it says so.
 - A request has one answer at a time, which the clerk can reopen. A wording answers only requests about its own paragraph, and taking it back reopens them.
 - The clerk may recommend a correction that nobody asked for. A recommendation stays if the requests behind it are withdrawn.
 - A wording may name someone who asked, since minutes do name people. If it has any part of the name of someone with a request on those minutes, the clerk is warned as she writes it and again on the sheet's preview.

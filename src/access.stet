@@ -2,6 +2,7 @@
 // only ways to look inside a private row.
 import calls
 import server/backend { Staff, User }
+import server/members { Members }
 import server/private_rows { Private }
 import ../share/amending { Change }
 import ./correction { Request, Ruling }
@@ -19,6 +20,12 @@ pub fn as_clerk<T>(_clerk: Staff, stored: Private<T>) -> read T {
   from stored
 
   stored.read(private_rows.read_as(stored.owner)) else panic("a row's owner can read it")
+}
+
+// An address is as private as a name. One that isn't confirmed may be someone else's.
+pub fn confirmed_address(_clerk: Staff, accounts: Members, user_id: Str) -> Text? {
+  member = try accounts.get(user_id)
+  if member.unconfirmed { none } else { member.name }
 }
 
 // Returns none if the row is someone else's.

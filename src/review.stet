@@ -1,5 +1,6 @@
 // What the clerk sees as she reviews a draft.
-import server/backend { Now, Staff }
+import server/backend { Now, Request, Staff }
+import server/members { Members }
 import ../share/basis { Basis }
 import ../share/paragraphs { Passage }
 import ../share/amending { Change }
@@ -7,7 +8,7 @@ import ./access
 import ./account
 import ./correction { Ruling }
 import ./minutes { Summary }
-import ./state { Key, State }
+import ./state { Key, State, database }
 import ./terms { wording_at }
 
 pub data Workload { meeting: Summary, requests: Int, unsettled: Int }
@@ -27,6 +28,7 @@ export query workloads(_: Staff, db: State, now: Now) -> List<Workload> {
 pub data Memory {
   key id: Text,
   name: Text,
+  address: Text?,  // The samples' residents have none.
   basis: Basis,
   change: Change,
   explanation: Text,
@@ -39,7 +41,14 @@ pub data Jotting { key id: Text, passage: Passage, text: Text }
 // All that goes in the margin of one set of minutes.
 pub data Margin { memories: List<Memory>, recommended: List<Recommended>, notes: List<Jotting> }
 
-export query margin(clerk: Staff, db: State, meeting_id: Text) -> Margin {
+// The addresses are in the accounts, which a query that takes `db` can't read. So an open page
+// follows this one every two seconds, and not at each save.
+export query margin(clerk: Staff, request: Request, meeting_id: Text) -> Margin {
+  accounts = database.members()
+  database.read(request, db => margin_of(db, accounts, clerk, meeting_id))
+}
+
+fn margin_of(db: State, accounts: Members, clerk: Staff, meeting_id: Text) -> Margin {
   _ = access.published(db, meeting_id)
   notes = db.notes.all().under(meeting_id).map(row => {
     stored = row.value()
@@ -48,24 +57,25 @@ export query margin(clerk: Staff, db: State, meeting_id: Text) -> Margin {
   })
 
   Margin {
-    memories: memories(db, clerk, meeting_id),
+    memories: memories(db, accounts, clerk, meeting_id),
     recommended: recommended(db, clerk, meeting_id),
     notes,
   }
 }
 
 // The nearest witnesses come first, and then those who wrote first.
-pub fn memories(db: State, clerk: Staff, meeting_id: Str) -> List<Memory> {
+fn memories(db: State, accounts: Members, clerk: Staff, meeting_id: Str) -> List<Memory> {
   keys = db.requests.all().under(meeting_id).keys()
-  keys.filter_map(key => memory(db, clerk, key)).sorted_by(it => Int(it.basis))
+  keys.filter_map(key => memory(db, accounts, clerk, key)).sorted_by(it => Int(it.basis))
 }
 
-pub fn memory(db: State, clerk: Staff, key: Key) -> Memory? {
+pub fn memory(db: State, accounts: Members, clerk: Staff, key: Key) -> Memory? {
   stored = try db.requests.get(key)
   request = access.as_clerk(clerk, stored)
   Memory {
     id: key.1,
     name: account.name_of(db, stored.owner),
+    address: access.confirmed_address(clerk, accounts, stored.owner),
     basis: request.basis,
     change: request.change,
     explanation: request.explanation,
@@ -96,7 +106,8 @@ pub spec fn lists_each_wording(found: [Recommended], db: State, meeting_id: Text
 fn as_recommended(db: State, clerk: Staff, meeting_id: Text) -> List<Recommended> {
   claim lists_each_wording(result, db, meeting_id)
 
-  rulings = memories(db, clerk, meeting_id).filter_map(it => it.ruling)
+  decisions = db.decisions.all().under(meeting_id).values()
+  rulings = decisions.map(stored => access.as_clerk(clerk, stored).ruling)
   rows = db.recommendations.all().under(meeting_id).to_list()
   prove every row in rows { row.0.0 == meeting_id }
   prove rows.all_distinct(row => row.0)

@@ -85,6 +85,25 @@ test "the sheet doesn't tell who asked for an amendment" {
   })
 }
 
+test "nobody else can tell which of two addresses a request came from" {
+  set_time_limit(5m)
+  two_worlds.run(play, worlds => {
+    (clerk, bo) = (signed_in("admin"), joined("bo"))
+    (ann, other) = (joined("ann", called: "Ann Ash"), joined("other", called: "Ann Ash"))
+    town = Town { id: published_by(clerk), clerk, ann, bo, cy: other }
+    _ = worlds.secretly_either(
+      owner: clerk,
+      outsiders: [bo, anonymous()],
+      () => ann.post_call(asking(town.id, six, "Nine")),
+      () => other.post_call(asking(town.id, six, "Nine")),
+    )
+    bo.send(asking(town.id, six, "Nine"))
+    town.recommend(["Ann Ash", "bo"], six, "Nine")
+    town.issue()
+    pry(clerk, town.id, [bo, anonymous()])
+  })
+}
+
 test "the order of rival wordings doesn't tell which one the speaker asked for" {
   set_time_limit(5m)
   two_worlds.run(play, worlds => {

@@ -1,6 +1,6 @@
 // The clerk can tell who sent each request, and nobody else can.
 import test_tabs { css, open_tab }
-import server/scenarios
+import server/scenarios { becomes_true }
 import ./account { joined, signed_in }
 import ./main { play }
 import ./people
@@ -75,5 +75,15 @@ test "no address is in anything that a visitor or another resident is sent" {
       expect received.contains("Five")
       expect not received.contains("ann@example.com") and not received.contains("other@example.com")
     }
+  })
+}
+
+test "a request that arrives while the clerk is reading comes with its address" {
+  play(() => {
+    town = named_town()
+    tab = town.clerk.open_tab("/minutes/{town.id}/review")
+    town.cy.send(asking(town.id, six, "Nine"))
+    expect becomes_true(3s, () => tab.count(css(".memory")) == 3)
+    expect tab.is_visible("other@example.com")
   })
 }

@@ -147,11 +147,17 @@ fn rule_on(edit db: State, clerk: Staff, key: Key, ruling: Ruling) {
 }
 
 // This undoes the ruling on one request. A wording that answered it stays recommended.
-export mutation reopen(clerk: Staff, edit db: State, meeting_id: Text, seen: Seen<Memory>) {
+export mutation reopen(
+  clerk: Staff,
+  edit db: State,
+  edit tx: Tx,
+  meeting_id: Text,
+  seen: Seen<Memory>,
+) {
   spec reopened = (meeting_id, seen.value.id)
   claim succeeds
     == (stage_of(old db, meeting_id) is some(:in_review)
-      and review.memory(old db, clerk, reopened) == some(seen.value))
+      and review.memory(old db, old tx.members, clerk, reopened) == some(seen.value))
   claim if succeeds {
     identical(db, State { ..old db, decisions: db.decisions })
       and db.decisions.row(reopened) is none
@@ -160,8 +166,8 @@ export mutation reopen(clerk: Staff, edit db: State, meeting_id: Text, seen: See
 
   _ = access.in_review(db, meeting_id)
   key: Key = (meeting_id, seen.value.id)
-  saved =
-    review.memory(db, clerk, key) else fail calls.not_found("That request has been withdrawn.")
+  saved = review.memory(db, tx.members, clerk, key)
+    else fail calls.not_found("That request has been withdrawn.")
   seen.check_unchanged(saved)
   db.decisions.remove(key)
 }

@@ -7,7 +7,7 @@ import ./book { Annotated, Entry, Paper }
 import ./gathering { disputed_sentences, gathered_at, passages_in, unsettled }
 import ./meeting_page { MeetingPage }
 import ./redline { BasisBadge, ShortRedline }
-import ./settle_dialog { RulingBadge, SettleDialog }
+import ./settle_dialog { Address, RulingBadge, SettleDialog }
 import ./words { ChoiceBar, Words }
 
 data Settling { passage: Passage, strike: Passage }
@@ -144,6 +144,7 @@ view MarginMemory(draft: [Paragraph], memory: Memory) {
       <BasisBadge basis={memory.basis}/>
       <RulingBadge ruling={memory.ruling}/>
     </div>
+    <Address memory={memory}/>
     <ShortRedline quote={quote(draft, memory.change)}/>
   </div>
 }

@@ -91,18 +91,34 @@ pub view RulingBadge(ruling: Ruling?) {
   }
 }
 
+// Anyone can choose any name, so this goes wherever a request is shown with one.
+pub view Address(memory: Memory, ...p) {
+  <p class="remark address" ...>{memory.address else "No confirmed address"}</p>
+}
+
 view MemoryCard(record: Record, memory: Memory, is_ticked: Bool, on.tick: Bool, on.adopt) {
   live decision = calls.deciding_on(memory)
+  live address_id: HtmlName = "address-{memory.id}"
 
   <div class="memory-card">
     <div class="row">
       if memory.ruling is none {
         <label>
-          <input type="checkbox" checked={is_ticked} on.change={on.tick(checked)}/>
+          <input
+            type="checkbox"
+            aria-describedby={@address_id}
+            checked={is_ticked}
+            on.change={on.tick(checked)}
+          />
           <strong>{memory.name}</strong>
         </label>
         <BasisBadge basis={memory.basis}/>
-        <button class="link end" aria-label="Use {memory.name}’s wording" on.click={on.adopt()}>
+        <button
+          class="link end"
+          aria-label="Use {memory.name}’s wording"
+          aria-describedby={@address_id}
+          on.click={on.adopt()}
+        >
           "Use this wording"
         </button>
       } else {
@@ -113,6 +129,7 @@ view MemoryCard(record: Record, memory: Memory, is_ticked: Bool, on.tick: Bool, 
           <button
             class="link"
             aria-label="Reopen {memory.name}’s request"
+            aria-describedby={@address_id}
             on.click={await Server.settling.reopen(record.id, @decision.seen)}
           >
             "Reopen"
@@ -120,6 +137,7 @@ view MemoryCard(record: Record, memory: Memory, is_ticked: Bool, on.tick: Bool, 
         }
       }
     </div>
+    <Address memory={memory} id={@address_id}/>
     <ShortRedline quote={quote(record.draft, memory.change)}/>
     if not memory.explanation.is_blank() { <p class="remark">{memory.explanation}</p> }
     if memory.ruling is some(:declined(reason)) {
