@@ -87,3 +87,26 @@ test "a request that arrives while the clerk is reading comes with its address" 
     expect tab.is_visible("other@example.com")
   })
 }
+
+// ## Names in a reason for declining
+
+const reason = "Mrs Ash wrote in to say five."
+
+test "the clerk is warned that a reason would tell Bo about Ann, and can send it anyway" {
+  play(() => {
+    town = named_town()
+    tab = town.clerk.open_tab("/minutes/{town.id}/review")
+    tab.click("Settle the next passage")
+    tab.click("Decline")
+    tab.type("Your reason", reason)
+    warning = "will be read by another resident, and it seems to name Ann Ash, who sent a request."
+    expect tab.texts(css(".alert.warning")) == ["This reason {warning}"]
+
+    tab.click("Decline 2 requests")
+    tab.click("Preview the sheet")
+    expect tab.texts(css(".alert.warning")) == ["Your reason “{reason}” (Item 2.1) {warning}"]
+    tab.click("Issue the sheet")
+    tab.click("Issue it")
+    expect town.bo.open_tab("/requests").is_visible(reason)
+  })
+}
