@@ -1,6 +1,7 @@
 // The clerk can tell who sent each request, and nobody else can.
-import test_tabs { css, open_tab }
+import test_tabs { BrowserTab, css, open_tab }
 import server/scenarios { becomes_true }
+import ../share/paragraphs { Passage }
 import ./account { joined, signed_in }
 import ./main { play }
 import ./people
@@ -109,4 +110,45 @@ test "the clerk is warned that a reason would tell Bo about Ann, and can send it
     tab.click("Issue it")
     expect town.bo.open_tab("/requests").is_visible(reason)
   })
+}
+
+test "a reason warns of each requester that it names, unless it answers only their own requests" {
+  set_time_limit(120s)
+
+  // The requests are Ann's, Ann's again, Bo's and, if she has written in, the other Ann's.
+  (ticked, has_namesake, text, named) = each(
+    ("1", false, reason, ""),
+    ("12", false, reason, ""),
+    ("3", false, reason, "Ann Ash"),
+    ("13", false, reason, "Ann Ash"),
+    ("1", true, reason, "Ann Ash"),
+    ("14", true, reason, "Ann Ash"),
+    ("12", false, "ANN and Mr Birch differ.", "Bo Birch"),
+    ("3", false, "ANN and Mr Birch differ.", "Ann Ash"),
+    ("123", false, "ANN and Mr Birch differ.", "Ann Ash and Bo Birch"),
+    ("123", false, "The tape says six.", ""),
+  )
+
+  play(() => {
+    town = named_town()
+    town.ann.send(asking(town.id, Passage { paragraph: 3, start: 1, end: 2 }, "swans", :spoke))
+    if has_namesake { town.cy.send(asking(town.id, six, "Nine", :secondhand)) }
+    tab = town.clerk.open_tab("/minutes/{town.id}/review")
+    tab.click("Settle the next passage")
+    for card in 1..=tab.count(css(".memory-card")) {
+      if not ticked.contains("{card}") { tab.click(css(".memory-card:nth-child({card}) input")) }
+    }
+
+    tab.click("Decline")
+    tab.type("Your reason", text)
+    expected: List<Text> = if named == "" { [] } else { ["{named}, who sent a request."] }
+    expect warned_of(tab) == expected
+    tab.click(css("dialog .primary"))
+    tab.visit("/minutes/{town.id}/issue")
+    expect warned_of(tab) == expected
+  })
+}
+
+fn warned_of(tab: BrowserTab) -> List<Text> {
+  tab.texts(css(".alert.warning")).map(it => Text(it.cut_text("seems to name ").1 else it))
 }
