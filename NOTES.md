@@ -49,6 +49,7 @@ Dates:
 - A request has one answer at a time, which the clerk can reopen. A wording answers only requests about its own paragraph, and taking it back reopens them.
 - The clerk may recommend a correction that nobody asked for. A recommendation stays if the requests behind it are withdrawn.
 - A wording may name someone who asked, since minutes do name people. If it has any part of the name of someone with a request on those minutes, the clerk is warned as she writes it and again on the sheet's preview.
+- A reason for declining gets the same warning, in both places, and it stops nothing. It leaves out a person whose own requests are the only ones that the reason answers. Two accounts with one name are two people, and there's no warning while nothing is ticked.
 - Recommending the same wording for the same words twice makes one amendment.
 - Rival wordings may both go on the sheet, which says that they can't both carry. Amendments to neighbouring words aren't rivals.
 - Amendments are numbered in the order of the text, and wordings for the very same words by their spelling, with capitals first, so their order says nothing of who asked. If the words to strike appear twice in their paragraph, with all the punctuation that's quoted, the sheet says which is meant.

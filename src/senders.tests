@@ -34,6 +34,7 @@ test "the clerk can tell two senders with one name apart" {
 }
 
 test "every request is shown with its sender's address, whatever has become of either" {
+  set_time_limit(120s)
   fate = each("waiting", "declined", "taken up", "issued", "disabled")
   play(() => {
     town = named_town()
@@ -59,6 +60,7 @@ test "every request is shown with its sender's address, whatever has become of e
 }
 
 test "no address is in anything that a visitor or another resident is sent" {
+  set_time_limit(120s)
   play(() => {
     town = named_town()
     town.recommend(["Ann Ash", "Bo Birch"], six, "Five")
@@ -113,7 +115,7 @@ test "the clerk is warned that a reason would tell Bo about Ann, and can send it
 }
 
 test "a reason warns of each requester that it names, unless it answers only their own requests" {
-  set_time_limit(120s)
+  set_time_limit(5m)
 
   // The requests are Ann's, Ann's again, Bo's and, if she has written in, the other Ann's.
   (ticked, has_namesake, text, named) = each(

@@ -34,6 +34,21 @@ pub fn gathered_at(margin: Margin, sentences: Passage) -> Margin {
 
 pub fn unsettled(margin: Margin) -> List<Memory> { margin.memories.filter(it => it.ruling is none) }
 
+// Each reason for declining, with the requests that it answers.
+pub fn by_reason(memories: [Memory]) -> Map<Text, List<Memory>> {
+  var found = Map<Text, List<Memory>>()
+  for memory in memories {
+    if memory.ruling is some(:declined(reason)) { found.get_or_insert(reason, []).push(memory) }
+  }
+
+  found
+}
+
+// The names of the senders whom someone else would read about, in a reply to `answered`.
+pub fn names_to_keep_from(answered: [Memory], memories: [Memory]) -> List<Text> {
+  memories.filter(it => answered.any(reader => reader.sender_id != it.sender_id)).map(it => it.name)
+}
+
 // Returns the names that have any part in the wording, other than a title or an initial.
 pub fn named_in(wording: Str, names: [Text]) -> List<Text> {
   words = letter_runs(wording).filter(word => word.size > 1 and not titles.has(word))

@@ -1,14 +1,19 @@
-// Tells the clerk if a wording seems to name a resident who sent a request.
+// Tells the clerk if a wording or a reason seems to name a resident who sent a request.
 import locale
 import ./gathering { named_in }
 
+pub table Audience | fate: Str {
+  everyone         | "public"
+  another_resident | "read by another resident"
+}
+
 // `subject` is what to call the wording. The warning has names in it, so it's never printed.
-pub view NameWarning(subject: Str, wording: Str, names: [Text]) {
+pub view NameWarning(subject: Str, wording: Str, names: [Text], audience: Audience = :everyone) {
   live named = named_in(wording, names)
 
   if not @named.is_empty() {
     <p class="alert warning screen-only">
-      "{subject} will be public, and it seems to name {locale.list(@named)}, who sent a request."
+      "{subject} will be {audience.fate}, and it seems to name {locale.list(@named)}, who sent a request."
     </p>
   }
 }

@@ -5,7 +5,9 @@ import ../../share/amending { Change }
 import ../../share/paragraphs { Passage, words_in }
 import ../../share/quoting { quote }
 import ../../src/minutes { Record }
+import ../../src/review { Memory }
 import ../../src/settling
+import ./gathering { names_to_keep_from }
 import ./name_warning { NameWarning }
 import ./redline { Redline }
 import ./words { Words }
@@ -23,13 +25,13 @@ pub data Proposal {
   reason: Text = "",
 }
 
-// `names` are those of all the residents who have asked about these minutes. `on.saved` is given
-// the ids of the requests that were settled.
+// `memories` are all the requests about these minutes. `on.saved` is given the ids of those that
+// were settled.
 pub view RulingForms(
   record: Record,
   about: Passage,
   request_ids: List<Text>,
-  names: [Text],
+  memories: [Memory],
   edit proposal: Proposal,
   on.saved: List<Text>,
 ) {
@@ -48,7 +50,7 @@ pub view RulingForms(
         record={record}
         about={about}
         request_ids={request_ids}
-        names={names}
+        names={memories.map(it => it.name)}
         proposal={edit @proposal}
         on.saved={on.saved(value)}
       />
@@ -56,6 +58,7 @@ pub view RulingForms(
         meeting_id={record.id}
         about={about}
         request_ids={request_ids}
+        names={names_to_keep_from(memories.filter(it => request_ids.has(it.id)), memories)}
         reason={edit @proposal.reason}
         on.saved={on.saved(value)}
       />
@@ -125,6 +128,7 @@ view DeclineForm(
   meeting_id: Text,
   about: Passage,
   request_ids: List<Text>,
+  names: [Text],
   edit reason: Text,
   on.saved: List<Text>,
 ) {
@@ -144,6 +148,12 @@ view DeclineForm(
         "Everyone you’ve ticked will read this once the sheet is issued, so name nobody else."
       </small>
     </label>
+    <NameWarning
+      subject="This reason"
+      wording={@reason}
+      names={names}
+      audience={:another_resident}
+    />
     <button class="primary" disabled={request_ids.is_empty()}>
       if request_ids.is_empty() {
         "Tick a request to decline"

@@ -73,7 +73,7 @@ pub view SettleDialog(record: Record, margin: Margin, passage: Passage, strike: 
             record={record}
             about={passage}
             request_ids={@waiting.filter(id => @ticked.has(id))}
-            names={margin.memories.map(it => it.name)}
+            memories={margin.memories}
             proposal={edit @proposal}
             on.saved={if @waiting.all(id => value.has(id)) and not @has_typing { on.close() }}
           />

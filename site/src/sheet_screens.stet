@@ -10,6 +10,7 @@ import ../../src/meeting { Edition }
 import ../../src/minutes
 import ../../src/review
 import ../../src/sheets
+import ./gathering { by_reason, names_to_keep_from }
 import ./meeting_page { MeetingPage }
 import ./name_warning { NameWarning }
 import ./redline { OutcomeBadge }
@@ -112,6 +113,15 @@ view IssueScreen(id: Text) at "/minutes/{id}/issue" in MeetingPage {
       subject="Amendment {amendment.number}"
       wording={amendment.quote.insert}
       names={@names}
+    />
+  }
+  for reason, answered in by_reason(@margin.memories) {
+    items = Set.of(answered.map(it => @record.draft[it.change.passage.paragraph].label()))
+    <NameWarning
+      subject="Your reason “{reason}” ({items.keys().join(", ")})"
+      wording={reason}
+      names={names_to_keep_from(answered, @margin.memories)}
+      audience={:another_resident}
     />
   }
   <SheetPaper record={@record} sheet={@preview.sheet}/>
