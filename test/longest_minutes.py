@@ -42,6 +42,12 @@ def publish(text):
     return meeting
 
 
+def issue(meeting):
+    sheet = call("sheets/preview", meeting_id=meeting)["sheet"]
+    call("sheets/issue", meeting_id=meeting, seen=sheet)
+    return sheet
+
+
 def correct_the_longest_minutes():
     paragraph = "Six geese ate the café’s £4 buns. " + " ".join(["Nobody was hurt."] * 27)
     count = LIMIT // (len(paragraph) + 1)
@@ -50,10 +56,16 @@ def correct_the_longest_minutes():
         passage = {"paragraph": at + 1, "start": 0, "end": 1}
         call("settling/recommend", meeting_id=meeting, request_ids=[], passage=passage, wording=f"Some {at}")
 
-    sheet = call("sheets/preview", meeting_id=meeting)["sheet"]
-    call("sheets/issue", meeting_id=meeting, seen=sheet)
+    assert len(call("review/margin", meeting_id=meeting)["recommended"]) == count
+    for _ in range(19):
+        call("sheets/recall", meeting_id=meeting, seen=issue(meeting))
+    sheet = issue(meeting)
+    editions = call("minutes/record", id=meeting)["editions"]
+    assert [edition["number"] for edition in editions] == list(range(1, 21))
+
     published_on = call("minutes/record", id=meeting)["published_on"]
     at_once = {"closes_on": published_on, "vote_on": published_on}
+    assert not call("drafting/would_end_requests", id=meeting, timetable=UPCOMING)
     call("drafting/reschedule", id=meeting, typed={"was": UPCOMING, "now": at_once})
     outcomes = ["carried" if at % 2 else "lost" for at in range(count)]
     call("approval/approve", meeting_id=meeting, seen=sheet, outcomes=outcomes)
