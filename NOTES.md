@@ -29,7 +29,7 @@ Privacy:
 11. A resident sees all of their own requests and outcomes, and nobody else's.
 12. Who asked for anything never goes public.
 13. Nobody but the clerk sees a draft before it's published, or a ruling before the sheet is issued.
-14. The clerk's notes never reach a public page or a resident.
+14. The clerk's notes never reach a public page or a resident, and a sheet's order says nothing of who asked.
 15. A requester's address never reaches a public page or another resident.
 
 Dates:
@@ -52,7 +52,7 @@ Dates:
 - A reason for declining gets the same warning, in both places, and it stops nothing. It leaves out a person whose own requests are the only ones that the reason answers. Two accounts with one name are two people, and there's no warning while nothing is ticked.
 - Recommending the same wording for the same words twice makes one amendment.
 - Rival wordings may both go on the sheet, which says that they can't both carry. Amendments to neighbouring words aren't rivals.
-- Amendments are numbered in the order of the text, and wordings for the very same words by their spelling, with capitals first, so their order says nothing of who asked. If the words to strike appear twice in their paragraph, with all the punctuation that's quoted, the sheet says which is meant.
+- Amendments are numbered in the order of the text, and wordings for the very same words by their spelling, with capitals first. If the words to strike appear twice in their paragraph, with all the punctuation that's quoted, the sheet says which is meant.
 - The clerk may issue the sheet before the last day for requests, even on the day of publication. She's warned first that this ends them early.
 - A sheet of over 2 MB, counting the sentences that it quotes, is refused as too large when it's issued or voted on.
 - Recalling a sheet takes back the answers that residents were given, and lets requests in again if their last day hasn't passed. The next sheet has a new edition number.

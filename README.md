@@ -17,6 +17,8 @@ The proofs are about the server. They trust Stet's store, and that sign-in finds
 - A published draft is never altered or taken down, and nothing saved about approved minutes' words, votes or dates ever changes.
 - Two amendments that touch the same words never both carry.
 - Minutes begin in review. A sheet's amendments change only with a new edition number, and are issued in the order of the text. The votes are on the sheet as it was issued. Minutes that are added while nothing has been published are excepted, since that's how the samples arrive with their sheets and votes.
+- No minutes have a last day for requests, or a vote, before their day of publication. Older minutes that lack that day are left out.
+- Each publication, issue and recall is saved with the day that it happens, and that's never changed or dropped. The samples bring their own days, by the same exception as their sheets.
 - No sheet is issued while a request is unanswered, and no request or ruling changes while it's out or after approval.
 - Nobody rewords a request, or sends or withdraws someone else's, apart from the loading of the samples.
 - Only a clerk or an admin changes minutes, recommendations, notes and rulings. A ruling goes with its request if that's withdrawn.
@@ -31,12 +33,13 @@ The proofs are about the server. They trust Stet's store, and that sign-in finds
 **What people are sent is right:**
 - The sheet that the clerk issues is the one that she previewed, with each recommended wording once.
 - Each amendment's number, item, heading, words to strike, words to insert and rivals are those of the change that's applied if it carries. The result beside it is the one that the server was given for it.
+- The public record has the day of publication as it was saved, and at every stage lists each edition, oldest first, with just the days that were saved for it.
 - The approved minutes are the draft with each carried amendment's words put in place of those that it strikes, and every other word kept.
 - A resident gets each of their requests once, and nobody else's. It's shown as waiting until the sheet is issued, and then with the clerk's reason, or with the amendment that answers it and that amendment's result.
 
 **Secrets are kept** (src/secrecy.stet):
-- The queries for the list of meetings, a draft, its sheet and its approved minutes answer just as they would if every name, request, ruling and note were erased.
-- Issuing a sheet makes public only its wordings and its edition number. The same wordings make the same sheet, whoever asked and in whatever order the clerk worked. This doesn't cover a name that's in a wording. Her warning about that is only tested.
+- The queries for the list of meetings, a draft, its sheet and its approved minutes answer just as they would if every name, request, ruling and note were erased. They aren't given the accounts, where the addresses are.
+- Issuing a sheet makes public only its wordings, its edition number and the day. The same wordings make the same sheet, whoever asked and in whatever order the clerk worked. This doesn't cover a name or an address that's typed into a wording. Her warning about names is only tested.
 - A resident's lists of their requests, and the answer when they send or withdraw one, depend on nobody else's rows, on no note or recommendation, and on no ruling before its sheet is issued. This doesn't cover what the clerk writes in a reason, or a request's id, which shows when it was sent.
 
 ## What's checked, and not proved
@@ -45,9 +48,11 @@ The proofs are about the server. They trust Stet's store, and that sign-in finds
 - As each change is saved, it's checked that only a clerk sets someone else's name. As the samples are loaded, it's checked that their sheets leave no request unanswered.
 
 ## What's only tested
-- That no other route tells an outsider about a request, a name, a note, an early ruling or wording, or an unpublished draft (src/secrecy.tests and src/access.tests). Nothing checks how long a reply takes.
+- That no other route tells an outsider about a request, a name, an address, a note, an early ruling or wording, or an unpublished draft (src/secrecy.tests, src/senders.tests and src/access.tests). Nothing checks how long a reply takes.
 - That the running server accepts the same calls as a plain model, and shows the same things, through generated histories with restarts and with several people acting at once (src/histories.tests).
-- What the clerk's desk and margin show, the order of the lists, and that she can save a manuscript, move the dates, take a wording back and keep notes.
+- What the clerk's desk and margin show, including each sender's address, the order of the lists, and that she can save a manuscript, move the dates, take a wording back and keep notes.
+- The warning about a name in a reason, the question before a move ends requests, and a sheet's remark that it was issued after the vote.
+- That minutes which were saved without their days still open (src/dates.tests).
 - That typing loses no words, and keeps no invisible mark that could reorder them.
 - Which appearance of repeated words an amendment names, the sentence that's quoted around it, and gathering requests by sentence.
 - Limits on lengths, accounts, lost replies, and everything about the page.
@@ -67,6 +72,6 @@ Stet's pages are experimental, and `stet doc KNOWN.pages` lists their known bugs
 For a hosting service, run `stet release --verify --target x86_64-linux-gnu` and then `stet deploy docker`, which adds a Dockerfile and out/backup. Ship everything in out/, and give it these settings. `stet doc DEPLOY BACKUPS` has the rest.
 - HOST=0.0.0.0 serves other machines, and PORT is 8080 by default. HOSTS lists the names that people call it by, separated by commas, such as notes.example.com or a router's nas.lan or nas.fritz.box. The server refuses any other, apart from an address or a local name such as localhost.
 - STET_BEHIND_PROXY=https says that a proxy in front of it handles TLS. With no proxy, as on a local network, set it to `none`. Passwords and cookies then travel unencrypted.
-- DATA is the folder that it saves in, which has to be on a disk that lasts. After the first start, set DATA_THERE=1, so that it won't start empty if that disk is missing. Back it up with `out/backup --from FOLDER --to NEW_FOLDER`, and never with cp.
+- DATA is the folder that it saves in, which has to be on a disk that lasts. After the first start, set DATA_THERE=1, so that it won't start empty if that disk is missing. Back it up with `out/backup --from FOLDER --to NEW_FOLDER`, and never with cp. Do that before an upgrade too, since a release that doesn't know the days of publication and issue won't start on data that has them.
 - ADMIN_EMAIL and ADMIN_PASSWORD add an admin. Use an address that's yours, since its mail can reset the password. If no admin can sign in, a new address adds another.
 - SMTP is the mail relay's HOST:PORT, and SMTP_LOGIN is user:password@HOST if it needs a login. MAIL_FROM is the sender's address, and SITE_URL is where a mail's links lead.

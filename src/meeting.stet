@@ -46,7 +46,7 @@ pub data Meeting {
   stage: Stage = :in_review,
   editions: Int = 0,                 // how many sheets have been issued
   published_on: Date? = none,        // none if that was before such days were kept
-  sheet_log: List<SheetEvent> = [],  // each issue and recall since they have been, oldest first
+  sheet_log: List<SheetEvent> = [],  // each issue and recall since then, oldest first
 }
 
 pub fn Meeting.sheet(self) -> Sheet? {
