@@ -27,7 +27,6 @@ export query workloads(_: Staff, db: State, now: Now) -> List<Workload> {
 // One resident's request, with the clerk's ruling if she has made one.
 pub data Memory {
   key id: Text,
-  sender_id: Text,
   name: Text,
   address: Text?,  // The samples' residents have none.
   basis: Basis,
@@ -75,7 +74,6 @@ pub fn memory(db: State, accounts: Members, clerk: Staff, key: Key) -> Memory? {
   request = access.as_clerk(clerk, stored)
   Memory {
     id: key.1,
-    sender_id: stored.owner,
     name: account.name_of(db, stored.owner),
     address: access.confirmed_address(clerk, accounts, stored.owner),
     basis: request.basis,

@@ -46,7 +46,12 @@ pub fn by_reason(memories: [Memory]) -> Map<Text, List<Memory>> {
 
 // The names of the senders whom someone else would read about, in a reply to `answered`.
 pub fn names_to_keep_from(answered: [Memory], memories: [Memory]) -> List<Text> {
-  memories.filter(it => answered.any(reader => reader.sender_id != it.sender_id)).map(it => it.name)
+  memories.filter(it => answered.any(reader => not have_one_sender(reader, it))).map(it => it.name)
+}
+
+// Each account has an address of its own, and each of the samples' residents has a name of theirs.
+fn have_one_sender(first: Memory, second: Memory) -> Bool {
+  first.address == second.address and first.name == second.name
 }
 
 // Returns the names that have any part in the wording, other than a title or an initial.
