@@ -7,7 +7,11 @@ pub table Outcome | label: Str {
   not_put         | "Not put"
 }
 
+pub data Verdict { outcome: Outcome }
+
 pub data Vote { change: Change, outcome: Outcome }
+
+pub fn Vote.verdict(self) -> Verdict { Verdict { outcome: @outcome } }
 
 pub fn carried(votes: [Vote]) -> List<Change> {
   // Nothing that carried is left out, and nothing else gets in.

@@ -5,6 +5,8 @@ import server/backend { Staff, User }
 import server/members { Members }
 import server/private_rows { Private }
 import ../share/amending { Change }
+import ../share/tally { SavedTally }
+import ./calendar
 import ./correction { Request, Ruling }
 import ./meeting { Meeting }
 import ./state { Key, State }
@@ -67,6 +69,22 @@ pub fn issued(db: State, id: Str) -> (Meeting, List<Change>) {
   :issued(changes) =
     meeting.stage else fail calls.invalid("No amendment sheet is out for these minutes.")
   (meeting, changes)
+}
+
+// The same, from the day of the vote. Only then can results be changed or approved.
+pub fn in_session(db: State, id: Str, now: Moment) -> (Meeting, List<Change>) {
+  (meeting, changes) = issued(db, id)
+  if calendar.today(now) < meeting.timetable.vote_on {
+    fail calls.invalid("The day of the vote hasn't come. If it was moved, change the dates first.")
+  }
+
+  (meeting, changes)
+}
+
+// There's no row until something has been entered.
+pub fn saved_tally(db: State, clerk: Staff, id: Str) -> SavedTally {
+  stored = db.tallies.get(id) else return SavedTally {}
+  as_clerk(clerk, stored)
 }
 
 // Someone else's request gets the same answer as one that doesn't exist.

@@ -8,7 +8,7 @@ import ./meeting { Timetable }
 import ./people { invited }
 import ./scenes { Town, asking, chased, fence, geese_minutes, march, published_by, six }
 import ./settling
-import ./sheets
+import ./voting
 
 // This fails if a user can see or change what's another's, or use what's only for staff. It finds
 // each export by itself. What's meant for everyone is listed here.
@@ -60,7 +60,7 @@ fn set_up_users(name: Str) -> Customer {
     staff: [copy admin, copy clerk],  // They may see every user's data.
     staff_only: [
       "/_calls/people/*", "/_calls/drafting/*", "/_calls/review/*", "/_calls/settling/*",
-      "/_calls/sheets/*", "/_calls/samples/*", "/_calls/approval/*",
+      "/_calls/sheets/*", "/_calls/samples/*", "/_calls/approval/*", "/_calls/voting/*",
     ],
     refused: [(signed_out, "/_calls/account/profile"), (clerk, only_for_admins)],
     leavers: [(leaver, admin.new_call(Server.people.set_disabled(leaver_id, true)))],
@@ -79,10 +79,13 @@ fn hold_meetings(clerk: TestClient, resident: TestClient, name: Str) {
   clerk.send(Server.settling.reopen(id, Seen.of(town.margin().memories[0])))
   clerk.send(Server.settling.take_back(id, Seen.of(town.margin().recommended[0])))
   town.decline([name], "No, {name}.")
+  town.recommend([], fence, "wall.")
   town.issue()
-  clerk.send(Server.sheets.recall(id, Seen.of(town.sheet())))
+  town.recall()
   town.issue()
-  town.approve([])
+  town.mark(0, :lost)
+  clerk.send(Server.voting.clear(id, Seen.of(town.tally().lines[0])))
+  town.approve([:carried])
 
   // This one stays open, with a request that can still be withdrawn.
   resident.send(asking(published_by(clerk), fence, "gate, says {name}."))

@@ -1,80 +1,75 @@
-// The clerk records the council's votes, which approves the minutes and closes them.
+// The clerk approves the minutes on the results that she has saved, which closes them.
 import calls { Seen }
 import server/backend { Staff, Tx }
-import ../share/amending { Change }
-import ../share/sheet { Sheet }
-import ../share/votes { Outcome, Vote, carried_rivals }
+import ../share/tally { Line, Tally }
+import ../share/votes { Vote, carried_rivals }
 import ./access
-import ./calendar
 import ./meeting { Meeting }
 import ./state { State }
-import ./terms { changes_only_meeting }
+import ./terms { ends_only_session, is_vote_due, tally_at }
 
-// `outcomes` are in the order of the sheet that the clerk saw.
 export mutation approve(
-  _: Staff,
+  clerk: Staff,
   edit db: State,
   edit tx: Tx,
   meeting_id: Text,
-  seen: Seen<Sheet>,
-  outcomes: List<Outcome>,
+  seen: Seen<Tally>,
 ) {
-  // From the day of the vote, any results for the sheet that's out are taken, unless rivals carry.
+  // From the day of the vote, a full tally is approved if it's the one that the clerk was shown.
   claim succeeds
-    == (old db.meetings.row(meeting_id) is some(was)
-      and was.stage is :issued(put)
-      and was.sheet() == some(seen.value)
-      and was.timetable.vote_on <= calendar.today(old tx.now)
-      and are_possible(put, outcomes))
+    == (tally_at(old db, meeting_id) == some(seen.value)
+      and is_vote_due(old db, meeting_id, old tx.now)
+      and are_possible(seen.value.lines))
   claim if succeeds and old db.meetings.row(meeting_id) is some(was) {
     db.meetings.row(meeting_id) is some(now)
       and now == Meeting { ..was, stage: now.stage }
-      and changes_only_meeting(old db, db, meeting_id)
+      and ends_only_session(old db, db, meeting_id)
   }
 
-  // The results that are saved are the ones that the clerk entered.
+  // The results that go on record are the ones that she was shown.
   claim if succeeds {
     db.meetings.row(meeting_id)?.stage is some(:approved(votes))
-      and votes.map(vote => vote.outcome) == outcomes
+      and are_votes_of(votes, seen.value.lines)
   }
 
-  (meeting, changes) = access.issued(db, meeting_id)
-  seen.check_unchanged(Sheet(meeting.draft, changes, meeting.editions))
-  if calendar.today(tx.now) < meeting.timetable.vote_on {
-    fail calls.invalid("The day of the vote hasn't come. If it was moved, change the dates first.")
-  }
-
-  db.meetings.put(meeting_id, Meeting {
-    ..meeting,
-    stage: :approved(checked_votes(changes, outcomes)),
-  })
+  (meeting, changes) = access.in_session(db, meeting_id, tx.now)
+  current = Tally(meeting.editions, changes, access.saved_tally(db, clerk, meeting_id))
+  seen.check_unchanged(current)
+  db.meetings.put(meeting_id, Meeting { ..meeting, stage: :approved(checked_votes(current.lines)) })
+  db.tallies.remove(meeting_id)
 }
 
-pub spec fn are_possible(changes: [Change], outcomes: [Outcome]) -> Bool {
-  outcomes.size == changes.size and every later in 0..changes.size {
-    every earlier in 0..later {
-      if outcomes[earlier] is :carried and outcomes[later] is :carried {
-        not changes[earlier].passage.touches(changes[later].passage)
+spec fn are_possible(lines: [Line]) -> Bool {
+  every later in 0..lines.size {
+    lines[later].verdict is not none and every earlier in 0..later {
+      if lines[earlier].is_carried() and lines[later].is_carried() {
+        not lines[earlier].change.passage.touches(lines[later].change.passage)
       }
     }
   }
 }
 
-pub fn checked_votes(changes: [Change], outcomes: [Outcome]) -> List<Vote> {
-  claim succeeds == are_possible(changes, outcomes)
+pub spec fn are_votes_of(votes: [Vote], lines: [Line]) -> Bool {
+  votes.size == lines.size and every at, vote in votes {
+    vote.change == lines[at].change and some(vote.verdict()) == lines[at].verdict
+  }
+}
+
+pub fn checked_votes(lines: [Line]) -> List<Vote> {
+  claim succeeds == are_possible(lines)
   claim if succeeds {
-    result.map(vote => vote.change) == changes
-      and result.map(vote => vote.outcome) == outcomes
-      and carried_rivals(result) is none
+    are_votes_of(result, lines) and carried_rivals(result) is none
   }
 
-  if outcomes.size != changes.size { fail calls.invalid("Record one result for each amendment.") }
+  var votes = List<Vote>()
+  for line in lines {
+    verdict = line.verdict else fail calls.invalid("Record one result for each amendment.")
+    votes.push(Vote { change: line.change, outcome: verdict.outcome })
+  }
 
-  votes = List.filled_by(changes.size, at => Vote { change: changes[at], outcome: outcomes[at] })
-  if carried_rivals(votes) is some((first, second)) {
-    fail calls.invalid(
-      "Amendments {first} and {second} touch the same words, so they can't both carry."
-    )
+  // Each result was checked as it was entered, but perhaps by another release.
+  if carried_rivals(votes) is not none {
+    fail calls.invalid("Two amendments that touch the same words can't both carry.")
   }
 
   votes

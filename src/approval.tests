@@ -1,13 +1,13 @@
 import calls { Edit }
 import test_tabs { css, open_tab }
 import server/scenarios { kill, start, wait }
+import ../share/votes { Outcome }
 import ./drafting
 import ./main { play }
 import ./meeting { Timetable }
 import ./requests
 import ./scenes { Town, asking, chased, disputing_town, march, race, settled_town, voting_town }
 import ./settling
-import ./sheets
 
 with scenarios
 
@@ -54,10 +54,19 @@ test "rivals can't both carry, and each amendment needs one result" {
   play(() => {
     town = voting_town()
     expect town.approve([:carried, :carried, :lost]) fails e
-      and e.message == "Amendments 1 and 2 touch the same words, so they can't both carry."
-    for count in [0, 2, 4] {
+      and e.message
+        == "Amendment 1 has carried and touches the same words, so this one can't carry."
+    for count in [0, 2] {
       expect town.approve(List.filled(count, Outcome.lost)) fails e
         and e.message == "Record one result for each amendment."
+    }
+
+    // The tally that she sends is only compared, so she can't slip a result into it.
+    var padded = town.tally()
+    padded.lines[2].verdict = padded.lines[0].verdict
+    for lines in [padded.lines, padded.lines[..2], padded.lines + [padded.lines[0]]] {
+      approving = Server.approval.approve(town.id, Seen.of(Tally { ..padded, lines }))
+      expect town.clerk.send(approving) fails e and e.code == "changed_elsewhere"
     }
 
     expect approved_text(town) is none
@@ -68,14 +77,20 @@ test "votes aren't recorded before their day, or on a sheet that has been recall
   play(() => {
     town = settled_town()
     town.issue()
-    approving = town.approving([:carried, :lost, :lost])
+    (marking, approving) = (town.marking(0, :carried), town.approving())
     wait(62h)
-    expect town.clerk.send(approving) fails e and e.message.contains("hasn't come")
+    for call in [marking, approving] {
+      expect town.clerk.send(call) fails e and e.message.contains("hasn't come")
+    }
 
     wait(1h)
-    town.clerk.send(Server.sheets.recall(town.id, Seen.of(town.sheet())))
-    expect town.clerk.send(approving) fails e and e.message.contains("No amendment sheet is out")
+    town.recall()
+    for call in [marking, approving] {
+      expect town.clerk.send(call) fails e and e.message.contains("No amendment sheet is out")
+    }
+
     town.issue()
+    expect town.clerk.send(marking) fails e and e.message.contains("its sheet replaced")
     expect town.clerk.send(approving) fails e and e.code == "changed_elsewhere"
     town.approve([:carried, :lost, :lost])
   })
@@ -84,11 +99,13 @@ test "votes aren't recorded before their day, or on a sheet that has been recall
 test "approved minutes are closed to change" {
   play(() => {
     town = voting_town()
+    marking = town.marking(2, :carried)
     town.approve([:carried, :lost, :lost])
     attempts = [
-      town.approving([:lost, :carried, :lost]),
+      marking,
+      town.approving(),
       town.issuing(),
-      Server.sheets.recall(town.id, Seen.of(town.sheet())),
+      town.recalling(),
       Server.settling.recommend(town.id, [], chased, "met"),
       asking(town.id, chased, "met"),
     ]
@@ -109,10 +126,11 @@ test "approved minutes are closed to change" {
 test "when rival results are recorded at the same moment, only one stands" (seed: u32) {
   play(() => {
     town = voting_town()
-    rivals = [town.approving([:carried, :lost, :lost]), town.approving([:lost, :carried, :lost])]
+    rivals = [town.marking(0, :carried), town.marking(1, :carried)]
     replies = race(rivals.map(call => (town.clerk, call)), seed)
-    outcomes = town.record().approval?.outcomes else []
-    expect outcomes[..2].map(it => it is :carried) == replies.map(reply => reply.status() == 200)
+    expect replies.map(reply => reply.status()).sorted() == [200, 400]
+    expect town.outcomes()[..2].map(it => it is some(:carried))
+      == replies.map(reply => reply.status() == 200)
   })
 }
 
@@ -124,8 +142,10 @@ test "the clerk records the votes, and everyone can read what came of them" with
     tab = town.clerk.open_tab("/minutes/{town.id}/votes")
     tab.click("Lost: amendment 3")
     tab.click("Carried: amendment 2")
-    expect tab.is_disabled("Carried: amendment 1") and tab.is_disabled("Approve the minutes")
-    expect tab.has_text(css(".toolbar"), "Results entered: 2 of 3.")
+    tab.click("Carried: amendment 1")
+    expect tab.screen().contains("Amendment 2 has carried and touches the same words")
+    expect tab.is_disabled("Approve the minutes")
+    expect tab.has_text(css(".toolbar"), "Results saved: 2 of 3.")
 
     expected: List<Text> = [
       "1.1 Cllr. Pike and Cllr. Moss attended.",
@@ -172,11 +192,11 @@ test "results that were entered for one edition aren't carried over to the next"
     tab = town.clerk.open_tab("/minutes/{town.id}/votes")
     tab.click("Carried: amendment 3")
     tab.hide()
-    town.clerk.send(Server.sheets.recall(town.id, Seen.of(town.sheet())))
+    town.recall()
     town.recommend([], chased, "met")
     town.issue()
     tab.show()
     wait(5s)
-    expect tab.has_text(css(".toolbar"), "Results entered: 0 of 4.")
+    expect tab.has_text(css(".toolbar"), "Results saved: 0 of 4.")
   })
 }

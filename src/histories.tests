@@ -5,17 +5,18 @@ import random
 import tasks
 import server/scenarios { TestClient, kill, start, wait }
 import ../share/amending { Change }
-import ../share/paragraphs { Passage }
+import ../share/paragraphs { Passage, words_in }
+import ../share/tally { Line }
 import ../share/votes { Outcome }
 import ./account { joined, signed_in }
 import ./main { play }
 import ./meeting { Timetable }
-import ./model { Call, Letter, Model, Resident, Screens, Span, Wish, Words, draft_words }
+import ./model { Call, Letter, Model, Motion, Resident, Screens, Span, Wish, Words, draft_words }
 import ./requests
+import ./review
 import ./scenes { Town, geese_minutes, march, published_by, race }
 import ./settling
-import ./sheets
-import ./review
+import ./voting
 
 with scenarios
 
@@ -39,7 +40,7 @@ fn any_call(edit rng: random.Rng, model: Model, number: Int) -> Call {
   wish = Wish { span: one_of(edit rng, Span.all), words: one_of(edit rng, Words.all) }
   ticked = model.letters.filter(it => rng.below(8) < if it.answer is :waiting { 6 } else { 1 })
   is_out = model.stage is not :in_review
-  match rng.below(if is_out { 24 } else { 14 }) {
+  match rng.below(if is_out { 32 } else { 14 }) {
     0 if model.letters.size > 0 => :withdraw(from, one_of(edit rng, model.letters).number)
     1 if model.letters.size > 0 => :reopen(one_of(edit rng, model.letters))
     2 | 3 if model.wordings.size > 0 => {
@@ -50,9 +51,14 @@ fn any_call(edit rng: random.Rng, model: Model, number: Int) -> Call {
     8..=10 => :recommend(number, wish, ticked.map(it => it.number))
     11 => :decline(ticked.map(it => it.number))
     12 | 13 => :issue(model.edition + 1, model.sheet())
-    14..=19 => :recall(model.edition)
-    else => :approve(model.edition, model.wordings.map(_ => one_of(edit rng, Outcome.all)))
+    14..=19 => :recall(model.edition, model.motions)
+    20..=27 if model.motions.size > 0 => any_mark(edit rng, one_of(edit rng, model.motions))
+    else => :approve(model.edition, model.motions)
   }
+}
+
+fn any_mark(edit rng: random.Rng, motion: Motion) -> Call {
+  :mark(motion, if rng.below(8) == 0 { none } else { one_of(edit rng, Outcome.all) })
 }
 
 // Returns who makes the call, and what their page would send.
@@ -77,9 +83,19 @@ fn prepared(town: Town, call: Call) -> (TestClient, ExportCall<()>) {
       (clerk, Server.settling.take_back(id, Seen.of(shown else panic("the margin has it"))))
     }
     :issue(_, _) => (clerk, town.issuing())
-    :recall(_) => (clerk, Server.sheets.recall(id, Seen.of(town.sheet())))
-    :approve(_, outcomes) => (clerk, town.approving(outcomes))
+    :mark(motion, some(outcome)) =>
+      (clerk, Server.voting.record(id, line_of(town, motion), outcome))
+    :mark(motion, none) => (clerk, Server.voting.clear(id, line_of(town, motion)))
+    :recall(_, _) => (clerk, town.recalling())
+    :approve(_, _) => (clerk, town.approving())
   }
+}
+
+// After approval the tally is empty, so this makes up what an old screen would have.
+fn line_of(town: Town, motion: Motion) -> Seen<Line> {
+  change = Change { passage: passage_of(motion.wish), insert: words_in(motion.wish.words.text) }
+  shown = town.tally().lines.first_where(it => it.change == change)
+  Seen.of(shown else Line { id: "1.1", change, verdict: none })
 }
 
 fn passage_of(wish: Wish) -> Passage {
@@ -116,6 +132,8 @@ fn screens(town: Town) -> Screens {
     told: Resident.all.flat_map(resident => told(town, resident)).sorted(),
     margin: letters.sorted()
       + margin.recommended.map(it => "{label(it.change)} for {it.request_count}"),
+    tally: town.tally().lines
+      .map(it => "{label(it.change)}: {it.verdict?.outcome.name else "to come"}"),
   }
 }
 
@@ -161,8 +179,13 @@ test "the server agrees with the model, from publication to approval" (seed: u32
     take_step(town, edit model, :decline(waiting))
     take_step(town, edit model, :issue(model.edition + 1, model.sheet()))
     while model.stage is :issued {
-      outcomes = model.wordings.map(_ => one_of(edit rng, Outcome.all))
-      take_step(town, edit model, :approve(model.edition, outcomes))
+      call = if model.motions.first_where(it => it.outcome is none) is some(motion) {
+        any_mark(edit rng, motion)
+      } else {
+        Call.approve(model.edition, model.motions)
+      }
+
+      take_step(town, edit model, call)
     }
 
     expect town.record().approval is not none

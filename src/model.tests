@@ -42,10 +42,16 @@ pub type Call =
   | reopen(Letter)
   | take_back(number: Int, wish: Wish, answered: Int)
   | issue(edition: Int, sheet: List<Wish>)
-  | recall(edition: Int)
-  | approve(edition: Int, outcomes: List<Outcome>)
+  | mark(Motion, Outcome?)
+  | recall(edition: Int, motions: List<Motion>)
+  | approve(edition: Int, motions: List<Motion>)
 
-pub type Stage = in_review | issued | approved(List<Outcome>)
+// An amendment that's before the council.
+pub data Motion { edition: Int, wish: Wish, outcome: Outcome? = none }
+
+pub fn Motion.label(self) -> Text { "{@wish.label()}: {@outcome?.name else "to come"}" }
+
+pub type Stage = in_review | issued | approved
 
 pub data Model {
   day: Int = 1,  // Requests close on day 2, and the vote is on day 2 as well.
@@ -54,6 +60,7 @@ pub data Model {
   edition: Int = 0,
   edition_days: List<(Int?, Int?)> = [],  // when each was issued, and recalled
   stage: Stage = :in_review,
+  motions: List<Motion> = [],
 }
 
 pub fn Model.sheet(self) -> List<Wish> {
@@ -69,7 +76,12 @@ fn Model.are_waiting(self, numbers: [Int]) -> Bool {
 }
 
 fn Model.allows(self, call: Call) -> Bool {
-  needed: Stage = if call is :recall(_) | :approve(_, _) { :issued } else { :in_review }
+  needed: Stage = if call is :mark(_, _) | :recall(_, _) | :approve(_, _) {
+    :issued
+  } else {
+    :in_review
+  }
+
   @stage == needed and match call {
     :ask(Letter { from, wish, .. }) => @day <= 2
       and wish.strike() != wish.words.text
@@ -83,24 +95,22 @@ fn Model.allows(self, call: Call) -> Bool {
     :issue(edition, sheet) => edition == @edition + 1
       and sheet == @sheet()
       and @letters.all(it => it.answer is not :waiting)
-    :recall(edition) => edition == @edition
-    :approve(edition, outcomes) => edition == @edition and @day >= 2 and @can_result_in(outcomes)
+    :mark(motion, outcome) => @day >= 2
+      and @motions.has(motion)
+      and (outcome is not some(:carried)
+        or @carried().all(it => it == motion.wish or not it.overlaps(motion.wish)))
+    :recall(edition, motions) => edition == @edition and motions == @motions
+    :approve(edition, motions) => edition == @edition
+      and motions == @motions
+      and @day >= 2
+      and motions.all(it => it.outcome is not none)
   }
 }
 
-fn Model.can_result_in(self, outcomes: [Outcome]) -> Bool {
-  if outcomes.size != @wordings.size { return false }
-  carried = @carried(outcomes)
-  carried.all(wish => carried.count(it => it.overlaps(wish)) == 1)
-}
-
-fn Model.carried(self, outcomes: [Outcome]) -> List<Wish> {
-  var found = List<Wish>()
-  for at, wish in @sheet() {
-    if outcomes[at] is :carried { found.push(wish) }
-  }
-
-  found
+// These are in the order of the text.
+fn Model.carried(self) -> List<Wish> {
+  wishes = @motions.filter(it => it.outcome is some(:carried)).map(it => it.wish)
+  wishes.sorted_by(it => it.span.start)
 }
 
 // Returns false, and changes nothing, if the call is refused.
@@ -122,12 +132,14 @@ pub fn Model.accept(edit self, call: Call) -> Bool {
     :issue(edition, _) => {
       (@stage, @edition) = (:issued, edition)
       @edition_days.push((@day, none))
+      @motions = @sheet().map(wish => Motion { edition, wish })
     }
-    :recall(edition) => {
-      @stage = :in_review
+    :mark(motion, outcome) => @motions[@motions.find(motion) else never].outcome = outcome
+    :recall(edition, _) => {
+      (@stage, @motions) = (:in_review, [])
       @edition_days[edition - 1].1 = @day
     }
-    :approve(_, outcomes) => @stage = :approved(outcomes)
+    :approve(_, _) => @stage = :approved
   }
 
   true
@@ -139,13 +151,14 @@ fn Model.answer(edit self, is_meant: fn(Letter) -> Bool, answer: Answer) {
   }
 }
 
-// What everyone can read. `told` is the residents' own pages, and `margin` is the clerk's.
+// What everyone can read. `told` is the residents' own pages, and the last two are the clerk's.
 pub data Screens {
   sheet: (Int, List<Text>)?,
   edition_days: List<(Int?, Int?)>,
   approved: Text?,
   told: List<Text>,
   margin: List<Text>,
+  tally: List<Text>,
 }
 
 pub fn Model.screens(self) -> Screens {
@@ -163,6 +176,7 @@ pub fn Model.screens(self) -> Screens {
     approved: @approved_text(),
     told: @letters.map(it => "{it.from.name}: {it.wish.label()}: {@told(it.answer)}").sorted(),
     margin: letters.sorted() + @sheet().map(it => "{it.label()} for {@answered_by(it)}"),
+    tally: if @stage is :issued { @motions.map(it => it.label()) } else { [] },
   }
 }
 
@@ -170,13 +184,14 @@ fn Model.told(self, answer: Answer) -> Text {
   if @stage is :in_review { return "waiting" }
   :taken_up(wish) = answer else return "declined"
   at = @sheet().find(wish) else never
-  "amendment {at + 1}, {if @stage is :approved(outcomes) { outcomes[at].name } else { "to come" }}"
+  outcome = if @stage is :approved { @motions[at].outcome } else { none }
+  "amendment {at + 1}, {outcome?.name else "to come"}"
 }
 
 fn Model.approved_text(self) -> Text? {
-  :approved(outcomes) = @stage else return none
+  if @stage is not :approved { return none }
   var words = copy draft_words
-  for wish in @carried(outcomes).reversed() {
+  for wish in @carried().reversed() {
     words.remove_range(wish.span.start, wish.span.end)
     if wish.words is not :struck { words.insert(wish.span.start, wish.words.text) }
   }

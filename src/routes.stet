@@ -14,6 +14,7 @@ import ./samples
 import ./settling
 import ./sheets
 import ./state { database }
+import ./voting
 
 // To keep one user from filling the server, add `calls_per_tenant` (`stet doc OVERLOAD`).
 pub fn config() -> http.Config {
@@ -35,6 +36,7 @@ pub fn add(edit router: backend.Router) {
   samples.add_routes(edit router)
   settling.add_routes(edit router)
   sheets.add_routes(edit router)
+  voting.add_routes(edit router)
   backend.add_sign_out(edit router, database)
   router.background(() => account_mail.send_codes(database))
   router.background(() => account_mail.send_links(database))

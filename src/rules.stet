@@ -7,7 +7,8 @@ import ./state { State, sample_prefix }
 
 pub fn clerks_work_is_untouched(before: State, after: State) -> Bool {
   // A new table won't compile until it's listed here.
-  State { names: _, meetings, requests, decisions, manuscripts, recommendations, notes } = after
+  State { names: _, meetings, requests, decisions, manuscripts, recommendations, notes, tallies } =
+    after
 
   // A decision goes with its request, which a resident may withdraw.
   decisions.all_changes(before.decisions, (key, _, now) => now is none and not requests.has(key))
@@ -15,6 +16,7 @@ pub fn clerks_work_is_untouched(before: State, after: State) -> Bool {
     and manuscripts.all_changes(before.manuscripts, (_, _, _) => false)
     and recommendations.all_changes(before.recommendations, (_, _, _) => false)
     and notes.all_changes(before.notes, (_, _, _) => false)
+    and tallies.all_changes(before.tallies, (_, _, _) => false)
 }
 
 pub fn drafts_stand(before: State, after: State) -> Bool {
@@ -112,5 +114,22 @@ pub fn sheets_are_in_order(before: State, after: State) -> Bool {
     (some(was), some(now)) = (old_meeting, new_meeting) else return true
     :issued(changes) = now.stage else return true
     now.stage == was.stage or changes.is_sorted()
+  })
+}
+
+// A tally is only removed as its sheet is recalled or approved. Saving one leaves the public record
+// as it was.
+pub fn tallies_wait_for_the_vote(before: State, after: State, at: Moment) -> Bool {
+  after.tallies.all_changes(before.tallies, (id, _, tally) => {
+    (some(was), some(now)) = (before.meetings.get(id), after.meetings.get(id)) else return false
+    if tally is none { return now.stage != was.stage }
+    now == was and was.stage is :issued(_) and was.timetable.vote_on <= calendar.today(at)
+  })
+}
+
+pub fn tallies_go_with_sheets(before: State, after: State) -> Bool {
+  after.meetings.all_changes(before.meetings, (id, old_meeting, new_meeting) => {
+    (some(was), some(now)) = (old_meeting, new_meeting) else return true
+    was.stage is not :issued(_) or now.stage == was.stage or not after.tallies.has(id)
   })
 }

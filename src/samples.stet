@@ -6,6 +6,8 @@ import server/private_rows { Private }
 import ../share/amending { Change }
 import ../share/manuscript { paragraphs_of }
 import ../share/paragraphs { Paragraph, Passage, words_in }
+import ../share/tally { Line }
+import ../share/votes { Outcome, Verdict }
 import ./access
 import ./approval { checked_votes }
 import ./calendar
@@ -59,12 +61,20 @@ fn add_story(edit db: State, clerk: Staff, story: Story, monday: Date, now: Mome
   stage: Stage = match story.ending {
     :in_review => return
     :issued => :issued(changes)
-    :approved(outcomes) => :approved(checked_votes(changes, outcomes))
+    :approved(outcomes) => :approved(checked_votes(lines_of(changes, outcomes)))
   }
 
   var with_sheet = Meeting { ..meeting, stage, editions: 1 }
   with_sheet.log(:issued, days_after(meeting.timetable.closes_on, 1))
   db.meetings.put(story.id, with_sheet)
+}
+
+fn lines_of(changes: [Change], outcomes: [Outcome]) -> List<Line> {
+  List.filled_by(changes.size, at => Line {
+    id: "{at}",
+    change: changes[at],
+    verdict: Verdict { outcome: outcomes[at] },
+  })
 }
 
 fn meeting_of(story: Story, monday: Date) -> Meeting {

@@ -8,6 +8,7 @@ import server/scenarios { Reply, TestClient, anonymous, wait }
 import ../share/basis { Basis }
 import ../share/paragraphs { Passage }
 import ../share/sheet { Sheet }
+import ../share/tally { Tally }
 import ../share/votes { Outcome }
 import ./account { joined, signed_in }
 import ./approval
@@ -18,6 +19,7 @@ import ./requests
 import ./review { Margin }
 import ./settling
 import ./sheets
+import ./voting
 
 pub fn march(day: Int) -> Date { Date.of(2027, 3, day) else panic("March has that day") }
 
@@ -121,10 +123,24 @@ pub fn Town.issuing(self) -> ExportCall<()> {
 
 pub fn Town.issue(self) { @clerk.send(@issuing()) }
 
-pub fn Town.recall(self) { @clerk.send(Server.sheets.recall(@id, Seen.of(@sheet()))) }
+pub fn Town.tally(self) -> Tally { @clerk.send(Server.voting.tally(@id)) }
 
-pub fn Town.approving(self, outcomes: List<Outcome>) -> ExportCall<()> {
-  Server.approval.approve(@id, Seen.of(@sheet()), outcomes)
+pub fn Town.recalling(self) -> ExportCall<()> { Server.sheets.recall(@id, Seen.of(@tally())) }
+pub fn Town.recall(self) { @clerk.send(@recalling()) }
+
+// `at` is the amendment's position in the tally.
+pub fn Town.marking(self, at: Int, outcome: Outcome) -> ExportCall<()> {
+  Server.voting.record(@id, Seen.of(@tally().lines[at]), outcome)
 }
 
-pub fn Town.approve(self, outcomes: List<Outcome>) { @clerk.send(@approving(outcomes)) }
+pub fn Town.mark(self, at: Int, outcome: Outcome) { @clerk.send(@marking(at, outcome)) }
+
+pub fn Town.outcomes(self) -> List<Outcome?> { @tally().lines.map(it => it.verdict?.outcome) }
+
+pub fn Town.approving(self) -> ExportCall<()> { Server.approval.approve(@id, Seen.of(@tally())) }
+
+// This first enters the results that it's given.
+pub fn Town.approve(self, outcomes: List<Outcome>) {
+  for at, outcome in outcomes { @mark(at, outcome) }
+  @clerk.send(@approving())
+}

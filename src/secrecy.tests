@@ -3,7 +3,7 @@
 import calls { Edit, Seen }
 import server/scenarios { Reply, TestClient, anonymous, checkpoint, wait }
 import server/two_worlds
-import ../share/votes { Outcome }
+import ../share/tally { Tally }
 import ./account { joined, mailed_code, signed_in }
 import ./approval
 import ./drafting
@@ -16,15 +16,13 @@ import ./scenes {
   Town, asking, disputing_town, fence, geese_minutes, march, published_by, settled_town, six,
 }
 import ./settling
-import ./sheets
 
 with scenarios
 
 // two_worlds can't make up these calls, so each outsider sends them in the scene.
-fn pry(clerk: TestClient, id: Str, outsiders: [TestClient]) {
+fn pry(id: Str, outsiders: [TestClient]) {
   record = anonymous().send(Server.minutes.record(id))
-  sheet = record.sheet else clerk.send(Server.sheets.preview(id)).sheet
-  approving = Server.approval.approve(id, Seen.of(sheet), sheet.amendments.map(_ => Outcome.lost))
+  approving = Server.approval.approve(id, Seen.of(Tally { edition: 1, lines: [] }))
   later = Edit.of(record.timetable, Timetable { closes_on: march(8), vote_on: march(9) })
   for outsider in outsiders {
     expect outsider.post_call(approving).status() is 401 | 403
@@ -64,7 +62,7 @@ test "nobody else can tell what a resident has asked" {
       () => ann.post_call(asking(id, fence, "gate.", :secondhand)),
     )
     bo.send(asking(id, six, "Nine"))
-    pry(clerk, id, [bo, anonymous()])
+    pry(id, [bo, anonymous()])
   })
 }
 
@@ -81,7 +79,7 @@ test "the sheet doesn't tell who asked for an amendment" {
     waiting = town.margin().memories.filter(it => it.ruling is none).map(it => it.id)
     town.clerk.send(Server.settling.recommend(town.id, waiting, fence, "wall."))
     town.issue()
-    pry(town.clerk, town.id, [town.cy, anonymous()])
+    pry(town.id, [town.cy, anonymous()])
   })
 }
 
@@ -100,7 +98,7 @@ test "nobody else can tell which of two addresses a request came from" {
     bo.send(asking(town.id, six, "Nine"))
     town.recommend(["Ann Ash", "bo"], six, "Nine")
     town.issue()
-    pry(clerk, town.id, [bo, anonymous()])
+    pry(town.id, [bo, anonymous()])
   })
 }
 
@@ -122,7 +120,7 @@ test "the order of rival wordings doesn't tell which one the speaker asked for" 
     }
 
     town.issue()
-    pry(town.clerk, town.id, [town.cy, anonymous()])
+    pry(town.id, [town.cy, anonymous()])
   })
 }
 
@@ -143,7 +141,7 @@ test "the clerk's notes stay hers, even after approval" {
     town.issue()
     wait(72h)
     town.approve([:carried, :lost, :lost])
-    pry(town.clerk, town.id, [town.ann, anonymous()])
+    pry(town.id, [town.ann, anonymous()])
   })
 }
 
@@ -157,7 +155,7 @@ test "a resident can't tell that the clerk has ruled until the sheet is issued" 
       outsiders: [town.ann, anonymous()],
       () => town.clerk.post_call(Server.settling.decline(town.id, anns, "No.")),
     )
-    pry(town.clerk, town.id, [town.ann, anonymous()])
+    pry(town.id, [town.ann, anonymous()])
   })
 }
 
@@ -171,7 +169,7 @@ test "nobody can tell that a wording is recommended until the sheet is issued" {
       outsiders: [town.ann, anonymous()],
       () => town.clerk.post_call(Server.settling.recommend(town.id, anns, six, "Nine")),
     )
-    pry(town.clerk, town.id, [town.ann, anonymous()])
+    pry(town.id, [town.ann, anonymous()])
   })
 }
 
@@ -188,7 +186,7 @@ test "only the resident who was declined reads the reason" {
       () => town.clerk.post_call(Server.settling.decline(town.id, anns, "You had left.")),
     )
     town.issue()
-    pry(town.clerk, town.id, [town.bo, anonymous()])
+    pry(town.id, [town.bo, anonymous()])
   })
 }
 

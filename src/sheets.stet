@@ -1,15 +1,18 @@
-// The clerk issues the amendment sheet, and can recall it until the vote is recorded.
+// The clerk issues the amendment sheet, and can recall it until the minutes are approved.
 import calls { Seen }
 import server/backend { Staff, Tx }
 import ../share/amending { Change }
 import ../share/sheet { Sheet }
+import ../share/tally { Tally }
 import ./access
 import ./calendar
 import ./meeting { Meeting, SheetAct, SheetEvent }
 import ./review
 import ./soundness { is_sound }
 import ./state { Key, State }
-import ./terms { changes_only_meeting, is_recommended, on_sheet, stage_of, wording_at }
+import ./terms {
+  changes_only_meeting, ends_only_session, is_recommended, on_sheet, stage_of, tally_at, wording_at,
+}
 
 // The sheet as it would be issued now, and how many requests still stand in its way.
 pub data Preview { sheet: Sheet, unsettled: Int }
@@ -92,23 +95,28 @@ spec fn is_all_answered(db: State, meeting_id: Text) -> Bool {
   }
 }
 
-export mutation recall(_: Staff, edit db: State, edit tx: Tx, meeting_id: Text, seen: Seen<Sheet>) {
-  claim succeeds
-    == (old db.meetings.row(meeting_id) is some(was)
-      and was.stage is :issued(_)
-      and was.sheet() == some(seen.value))
+// This discards the tally, so the clerk has to have seen what that holds.
+export mutation recall(
+  clerk: Staff,
+  edit db: State,
+  edit tx: Tx,
+  meeting_id: Text,
+  seen: Seen<Tally>,
+) {
+  claim succeeds == (tally_at(old db, meeting_id) == some(seen.value))
   claim if succeeds and old db.meetings.row(meeting_id) is some(was) {
     db.meetings.row(meeting_id) is some(now)
       and now == Meeting { ..was, stage: :in_review, sheet_log: now.sheet_log }
       and logs(was, now, :recalled, old tx.now)
-      and changes_only_meeting(old db, db, meeting_id)
+      and ends_only_session(old db, db, meeting_id)
   }
 
   (meeting, changes) = access.issued(db, meeting_id)
-  seen.check_unchanged(Sheet(meeting.draft, changes, meeting.editions))
+  seen.check_unchanged(Tally(meeting.editions, changes, access.saved_tally(db, clerk, meeting_id)))
   var recalled = Meeting { ..meeting, stage: :in_review }
   recalled.log(:recalled, calendar.today(tx.now))
   db.meetings.put(meeting_id, recalled)
+  db.tallies.remove(meeting_id)
 }
 
 spec fn logs(was: Meeting, now: Meeting, act: SheetAct, at: Moment) -> Bool {

@@ -51,7 +51,7 @@ test "a recalled sheet comes back as a new edition, which a late recall can't ta
   play(() => {
     town = settled_town()
     town.issue()
-    recalling = Server.sheets.recall(town.id, Seen.of(town.sheet()))
+    recalling = town.recalling()
     town.clerk.send(recalling)
     expect town.record().sheet is none
     expect town.ann.send(Server.requests.mine_on(town.id))[0].standing is :waiting

@@ -4,6 +4,7 @@ import server/members
 import server/private_rows { Private }
 import server/saved_state
 import server/store
+import ../share/tally { SavedTally }
 import ../share/votes { carried_rivals }
 import ./audit
 import ./correction { Decision, Note, Recommendation, Request }
@@ -39,6 +40,7 @@ pub type State {
   pub manuscripts: store.Table<Text, Private<SavedManuscript>> = store.Table(),
   pub recommendations: store.Table<Key, Private<Recommendation>> = store.Table(),
   pub notes: store.Table<Key, Private<Note>> = store.Table(),
+  pub tallies: store.Table<Text, Private<SavedTally>> = store.Table(),  // by the meeting's id
 }
 
 pub State is store.Tables
@@ -137,6 +139,16 @@ pub State is saved_state.Stored {
       rules.sheets_answer_everyone(before, after),
     )
     proved require kept_answers
+
+    kept_sessions = tx.keeps_rule(
+      "a tally changes only from the day of the vote, while its sheet is out",
+      rules.tallies_wait_for_the_vote(before, after, tx.now),
+    )
+    proved require kept_sessions
+
+    kept_tallies =
+      tx.keeps_rule("no tally outlasts its sheet", rules.tallies_go_with_sheets(before, after))
+    proved require kept_tallies
   }
 
   fn invariants(before: State, after: State, edit checks: saved_state.Checks) {

@@ -3,7 +3,7 @@
 import time { Date }
 import ../share/amending { Change, change }
 import ../share/paragraphs { Paragraph }
-import ../share/votes { Outcome, Vote }
+import ../share/votes { Outcome, Verdict, Vote }
 import ./meeting { Occasion, SheetAct, SheetEvent, Timetable }
 import ./scenes { geese_minutes }
 
@@ -313,4 +313,44 @@ test "a sheet has each recommended wording, and no other" {
   for extra in [wording(nine()), wording(ten)] {
     expect complaint_once_issued(db => db.recommendations.put(anns_key, extra)) == disagreement
   }
+}
+
+// ## The night of the vote
+
+fn tallied(outcome: Outcome) -> Private<SavedTally> {
+  var saved = SavedTally {}
+  saved.verdicts[0] = Verdict { outcome }
+  Private("clerk", saved)
+}
+
+fn in_session() -> State {
+  var db = state_with(issued([nine()]))
+  db.tallies.put("march", tallied(:lost))
+  db
+}
+
+test "only the clerk changes a tally, from the day of the vote, while its sheet is out" {
+  user = each("clerk", "ann")
+  expect (user == "clerk")
+    == is_allowed(in_session(), user, db => db.tallies.put("march", tallied(:carried)))
+  expect not is_allowed(in_session(), user, db => db.tallies.remove("march"))
+  expect not is_allowed(in_session(), user, db => db.tallies.put("april", tallied(:lost)))
+
+  var put_off = issued([nine()])
+  put_off.timetable.vote_on = day.with_day(2)
+  for meeting in [published(), put_off, approved([])] {
+    expect not is_allowed(state_with(meeting), user, db => db.tallies.put("march", tallied(:lost)))
+  }
+}
+
+test "no tally outlasts its sheet" {
+  is_removed = each(true, false)
+  ending = each(Meeting { ..recalled(), sheet_log: [logged(1, :recalled)] }, approved([
+    Vote { change: nine(), outcome: :lost },
+  ]))
+
+  expect is_removed == is_allowed(in_session(), "clerk", db => {
+    db.meetings.put("march", ending)
+    if is_removed { db.tallies.remove("march") }
+  })
 }

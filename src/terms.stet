@@ -2,6 +2,8 @@
 import server/private_rows { Private }
 import ../share/amending { Change }
 import ../share/paragraphs { Paragraph, Passage }
+import ../share/tally { SavedTally, Tally }
+import ./calendar
 import ./correction { Ruling }
 import ./meeting { Stage }
 import ./state { Key, State }
@@ -45,4 +47,26 @@ pub spec fn changes_only_meeting(before: State, after: State, meeting_id: Text) 
 // The passage is in the draft, and the wording isn't what it already says.
 pub spec fn is_a_correction(draft: [Paragraph], passage: Passage, insert: [Text]) -> Bool {
   passage.lies_in(draft) and insert != draft[passage.paragraph].words[passage.start..passage.end]
+}
+
+pub spec fn saved_tally_at(db: State, meeting_id: Text) -> SavedTally {
+  if db.tallies.row(meeting_id) is some(row) { inside(row) } else { SavedTally {} }
+}
+
+// What the clerk's screen shows, if a sheet is out.
+pub spec fn tally_at(db: State, meeting_id: Text) -> Tally? {
+  meeting = try db.meetings.row(meeting_id)
+  :issued(sheet) = meeting.stage else return none
+  Tally(meeting.editions, sheet, saved_tally_at(db, meeting_id))
+}
+
+pub spec fn is_vote_due(db: State, meeting_id: Text, now: Moment) -> Bool {
+  db.meetings.row(meeting_id) is some(meeting) and meeting.timetable.vote_on <= calendar.today(now)
+}
+
+// That meeting's tally is gone, and nothing else has changed but the meeting.
+pub spec fn ends_only_session(before: State, after: State, meeting_id: Text) -> Bool {
+  changes_only_meeting(State { ..before, tallies: after.tallies }, after, meeting_id)
+    and after.tallies.row(meeting_id) is none
+    and after.tallies.differs_only_at(before.tallies, meeting_id)
 }

@@ -19,14 +19,15 @@ test "the clerk's reason is still there after she looks at the other tab" {
   })
 }
 
-test "the clerk is asked before she leaves results that she has entered" {
+test "the clerk can leave results that she has entered, and they're there when she comes back" {
   play(() => {
     town = voting_town()
     tab = town.clerk.open_tab("/minutes/{town.id}/votes")
     tab.click("Lost: amendment 3")
     tab.click("Amendment sheet")
-    expect tab.browser_messages() == ["Leave, and lose the results that you’ve entered?"]
-    expect tab.has_text(css(".toolbar"), "Results entered: 1 of 3.")
+    expect tab.browser_messages().is_empty()
+    tab.click("Votes")
+    expect tab.has_text(css(".toolbar"), "Results saved: 1 of 3.")
   })
 }
 

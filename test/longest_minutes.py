@@ -43,9 +43,11 @@ def publish(text):
 
 
 def issue(meeting):
-    sheet = call("sheets/preview", meeting_id=meeting)["sheet"]
-    call("sheets/issue", meeting_id=meeting, seen=sheet)
-    return sheet
+    call("sheets/issue", meeting_id=meeting, seen=call("sheets/preview", meeting_id=meeting)["sheet"])
+
+
+def tally(meeting):
+    return call("voting/tally", meeting_id=meeting)
 
 
 def correct_the_longest_minutes():
@@ -58,8 +60,9 @@ def correct_the_longest_minutes():
 
     assert len(call("review/margin", meeting_id=meeting)["recommended"]) == count
     for _ in range(19):
-        call("sheets/recall", meeting_id=meeting, seen=issue(meeting))
-    sheet = issue(meeting)
+        issue(meeting)
+        call("sheets/recall", meeting_id=meeting, seen=tally(meeting))
+    issue(meeting)
     editions = call("minutes/record", id=meeting)["editions"]
     assert [edition["number"] for edition in editions] == list(range(1, 21))
 
@@ -67,8 +70,9 @@ def correct_the_longest_minutes():
     at_once = {"closes_on": published_on, "vote_on": published_on}
     assert not call("drafting/would_end_requests", id=meeting, timetable=UPCOMING)
     call("drafting/reschedule", id=meeting, typed={"was": UPCOMING, "now": at_once})
-    outcomes = ["carried" if at % 2 else "lost" for at in range(count)]
-    call("approval/approve", meeting_id=meeting, seen=sheet, outcomes=outcomes)
+    for at, line in enumerate(tally(meeting)["lines"]):
+        call("voting/record", meeting_id=meeting, seen=line, outcome="carried" if at % 2 else "lost")
+    call("approval/approve", meeting_id=meeting, seen=tally(meeting))
 
     approved = call("minutes/record", id=meeting)["approval"]["text"]
     expected = [paragraph.replace("Six", f"Some {at}") if at % 2 else paragraph for at in range(count)]

@@ -1,15 +1,16 @@
 // The amendment sheet as the public reads it, and as the clerk checks it beforehand.
-import calls
+import calls { Seen }
 import router
 import widgets/dialog
 import widgets/toasts
 import ../../share/dates { long_date, weekday_date }
-import ../../share/sheet { Sheet }
 import ../../src/account
 import ../../src/meeting { Edition }
 import ../../src/minutes
 import ../../src/review
 import ../../src/sheets
+import ../../src/voting
+import ./entered { entries_in }
 import ./gathering { by_reason, names_to_keep_from }
 import ./meeting_page { MeetingPage }
 import ./name_warning { NameWarning }
@@ -22,7 +23,7 @@ view SheetScreen(id: Text) at "/minutes/{id}/sheet" in MeetingPage {
 
   if @record.sheet is some(sheet) {
     if @viewer?.is_clerk == true and @record.approval is none {
-      <Recall meeting_id={id} sheet={sheet}/>
+      <Recall meeting_id={id}/>
     }
     <SheetPaper record={@record} sheet={sheet}>
       view beside(amendment) {
@@ -54,20 +55,23 @@ view Editions(editions: [Edition]) {
   </section>
 }
 
-view Recall(meeting_id: Text, sheet: Sheet) {
-  live decision = calls.deciding_on(sheet)
+view Recall(meeting_id: Text) {
+  live tally = Server.voting.tally(meeting_id)
 
   fn recall() {
-    detail = "The sheet and residents’ answers will be hidden until you issue the next edition."
+    // The question is about this tally, whatever arrives while she reads it.
+    shown = @tally else return
+    var detail = "The sheet and residents’ answers will be hidden until you issue the next edition."
+    if entries_in(shown) is some(entries) { detail += " {entries} will be lost." }
     if await dialog.confirm("Recall this sheet?", detail: detail, accept: "Recall it") {
-      await Server.sheets.recall(meeting_id, @decision.seen)
+      await Server.sheets.recall(meeting_id, Seen.of(shown))
       router.push("/minutes/{meeting_id}/review")
     }
   }
 
   <div class="toolbar">
     <p>"This sheet is public. To change it, recall it and issue a new edition."</p>
-    <button on.click={await recall()}>"Recall the sheet"</button>
+    <button disabled={@tally is none} on.click={await recall()}>"Recall the sheet"</button>
   </div>
 }
 

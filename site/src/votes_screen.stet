@@ -1,16 +1,19 @@
 // Where the clerk records how the council voted, and sees the minutes that will result.
-import calls
+import calls { Seen }
 import router
 import widgets/dialog
 import ../../share/amending { amend }
 import ../../share/dates { weekday_date }
-import ../../share/sheet { Amendment, Sheet }
-import ../../share/votes { Outcome }
+import ../../share/sheet { Sheet }
+import ../../share/tally { Tally }
 import ../../src/account
 import ../../src/approval
 import ../../src/minutes { Record }
+import ../../src/voting
 import ./book { Paper, PlainText }
+import ./entered { count_results }
 import ./meeting_page { MeetingPage }
+import ./result_controls { ResultPicker }
 import ./sheet_paper { SheetPaper }
 
 view VotesScreen(id: Text) at "/minutes/{id}/votes" in MeetingPage {
@@ -22,34 +25,36 @@ view VotesScreen(id: Text) at "/minutes/{id}/votes" in MeetingPage {
     <p class="empty">"Only the clerk records the votes."</p>
     return
   }
-  match (@summary.phase, @record.sheet) {
-    // A new edition may number its amendments differently, so its results start afresh.
-    (:awaiting_results, some(sheet)) => <Tally key={sheet.edition} record={@record} sheet={sheet}/>
-    (:approved, _) => <p class="empty">
+  match @summary.phase {
+    :awaiting_results => <Session record={@record}/>
+    :approved => <p class="empty">
       <a href="/minutes/{id}/approved">"These minutes have been approved."</a>
     </p>
-    (:issued, _) => <p class="empty">
+    :issued => <p class="empty">
       "You can record the votes from {weekday_date(@record.timetable.vote_on)}."
     </p>
     else => <p class="empty">"No amendment sheet is out for these minutes."</p>
   }
 }
 
-view Tally(record: Record, sheet: Sheet) {
-  var results = Map<Int, Outcome>()  // by the amendment's number
-  live outcomes =
-    sheet.amendments.filter_map(it => @results.get(it.number).map(found => copy found))
-  live missing = sheet.amendments.size - @outcomes.size
-  live carried = sheet.amendments.filter(it => @results.get(it.number) is some(:carried))
-  live decision = calls.deciding_on(sheet)
+// The screen doesn't await the tally itself, since anyone but the clerk would be refused it.
+view Session(record: Record) {
+  live tally = Server.voting.tally(record.id)
 
-  task guard_results {
-    run while @results.size > 0
-
-    await router.ask_before_leaving("Leave, and lose the results that you’ve entered?")
+  if @tally is some(shown) {
+    <Results key={shown.edition} record={record} tally={shown}/>
   }
+}
+
+// Every amendment is drawn from the tally, so what the clerk approves is what she's looking at.
+view Results(record: Record, tally: Tally) {
+  live changes = tally.lines.map(it => it.change)
+  live sheet = Sheet(record.draft, @changes, tally.edition)
+  live carried = @sheet.amendments.filter(it => tally.lines[it.number - 1].is_carried())
 
   fn approve() {
+    // The question is about this tally, whatever arrives while she reads it.
+    seen = Seen.of(tally)
     numbers = @carried.map(it => "{it.number}").join(", ")
     detail = "Amendments carried: {if numbers.is_empty() { "none" } else { numbers }}. Nobody can change the minutes afterward, not even you."
     if await dialog.confirm(
@@ -57,44 +62,31 @@ view Tally(record: Record, sheet: Sheet) {
       detail: detail,
       accept: "Approve and close",
     ) {
-      await Server.approval.approve(record.id, @decision.seen, @outcomes)
+      await Server.approval.approve(record.id, seen)
       router.push("/minutes/{record.id}/approved")
     }
   }
 
   <div class="toolbar">
-    <p role="status">
-      "Results entered: {@outcomes.size} of {sheet.amendments.size}. They’re saved when you approve."
-    </p>
-    <button class="primary" disabled={@missing > 0} on.click={await approve()}>
+    <p role="status">"Results saved: {count_results(tally)} of {tally.lines.size}."</p>
+    <button
+      class="primary"
+      disabled={count_results(tally) < tally.lines.size}
+      on.click={await approve()}
+    >
       "Approve the minutes"
     </button>
   </div>
   <div class="facing-pages">
-    <SheetPaper record={record} sheet={sheet}>
+    <SheetPaper record={record} sheet={@sheet}>
       view beside(amendment) {
-        <OutcomePicker amendment={amendment} results={edit @results}/>
+        if tally.lines.get(amendment.number - 1) is some(line) {
+          <ResultPicker meeting_id={record.id} line={line} label="{amendment.number}"/>
+        }
       }
     </SheetPaper>
     <Paper kind="As they would read" occasion={record.occasion}>
       <PlainText paragraphs={amend(record.draft, @carried.map(it => it.change))}/>
     </Paper>
-  </div>
-}
-
-view OutcomePicker(amendment: Amendment, edit results: Map<Int, Outcome>) {
-  live has_rival_carried = amendment.rivals.any(number => @results.get(number) is some(:carried))
-
-  <div class="segmented">
-    for outcome in Outcome.all {
-      <button
-        aria-label="{outcome.label}: amendment {amendment.number}"
-        aria-pressed={@results.get(amendment.number) == outcome}
-        disabled={outcome is :carried and @has_rival_carried}
-        on.click={@results[amendment.number] = outcome}
-      >
-        {outcome.label}
-      </button>
-    }
   </div>
 }

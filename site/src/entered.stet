@@ -1,0 +1,11 @@
+// Says how much the clerk has entered on the night of the vote.
+import ../../share/tally { Tally }
+
+pub fn count_results(tally: Tally) -> Int { tally.lines.count(it => it.verdict is not none) }
+
+// This is none if she has entered nothing.
+pub fn entries_in(tally: Tally) -> Text? {
+  results = count_results(tally)
+  if results == 0 { return none }
+  results.with_noun("result", "results")
+}

@@ -1,0 +1,1 @@
+.segmented [aria-pressed=true] { color: var(--primary-foreground); background: var(--primary) }

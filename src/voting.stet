@@ -1,0 +1,75 @@
+// On the night of the vote, the clerk saves each result as the council reaches it.
+import calls { Seen }
+import server/backend { Staff, Tx }
+import ../share/tally { Line, Tally }
+import ../share/votes { Outcome, Verdict }
+import ./access
+import ./state { State }
+
+// This has no lines unless a sheet is out.
+export query tally(clerk: Staff, db: State, meeting_id: Text) -> Tally {
+  meeting = access.published(db, meeting_id)
+  :issued(sheet) = meeting.stage else return Tally { edition: meeting.editions, lines: [] }
+  Tally(meeting.editions, sheet, access.saved_tally(db, clerk, meeting_id))
+}
+
+export mutation record(
+  clerk: Staff,
+  edit db: State,
+  edit tx: Tx,
+  meeting_id: Text,
+  seen: Seen<Line>,
+  outcome: Outcome,
+) {
+  set_verdict(edit db, clerk, tx.now, meeting_id, seen, Verdict { outcome })
+}
+
+export mutation clear(
+  clerk: Staff,
+  edit db: State,
+  edit tx: Tx,
+  meeting_id: Text,
+  seen: Seen<Line>,
+) {
+  set_verdict(edit db, clerk, tx.now, meeting_id, seen, none)
+}
+
+fn set_verdict(
+  edit db: State,
+  clerk: Staff,
+  now: Moment,
+  meeting_id: Text,
+  seen: Seen<Line>,
+  verdict: Verdict?,
+) {
+  (meeting, sheet) = access.in_session(db, meeting_id, now)
+  var saved = access.saved_tally(db, clerk, meeting_id)
+  current = Tally(meeting.editions, sheet, saved)
+  at = position_of(current, seen.value.id)
+  seen.check_unchanged(current.lines[at])
+  if verdict?.outcome is some(:carried) { check_no_rival_carried(current, at) }
+
+  if verdict is some(given) {
+    saved.verdicts[at] = given
+  } else {
+    _ = saved.verdicts.swap_remove(at)
+  }
+
+  db.tallies.put(meeting_id, access.for_the_clerk(saved))
+}
+
+fn position_of(current: Tally, id: Str) -> Size {
+  current.lines.find_where(it => it.id == id)
+    else fail calls.not_found("That amendment has been removed, or its sheet replaced.")
+}
+
+fn check_no_rival_carried(current: Tally, at: Size) {
+  passage = current.lines[at].change.passage
+  for other, line in current.lines {
+    if other != at and line.is_carried() and line.change.passage.touches(passage) {
+      fail calls.invalid(
+        "Amendment {other + 1} has carried and touches the same words, so this one can't carry."
+      )
+    }
+  }
+}
