@@ -7,11 +7,43 @@ pub table Outcome | label: Str {
   not_put         | "Not put"
 }
 
-pub data Verdict { outcome: Outcome }
+pub type Hands = Int where 0 <= it <= 99, "Enter a whole number from 0 to 99."
 
-pub data Vote { change: Change, outcome: Outcome }
+pub data Count { in_favour: Hands, against: Hands, abstaining: Hands }
 
-pub fn Vote.verdict(self) -> Verdict { Verdict { outcome: @outcome } }
+// A tie may go either way, since the chair may have a casting vote.
+pub fn agrees(outcome: Outcome, count: Count?) -> Bool {
+  hands = count else return true
+  hands.in_favour + hands.against > 0 and match outcome {
+    :carried => hands.in_favour >= hands.against
+    :lost => hands.in_favour <= hands.against
+    :not_put => false
+  }
+}
+
+// Every result is saved as one of these two, so none can contradict its count.
+pub data Verdict { outcome: Outcome, count: Count? = none } where agrees(outcome, count)
+pub data Vote { change: Change, outcome: Outcome, count: Count? = none } where agrees(outcome, count)
+
+pub fn Vote.verdict(self) -> Verdict { Verdict { outcome: @outcome, count: @count } }
+
+pub fn Verdict.is_by_casting_vote(self) -> Bool {
+  @outcome is :carried and @count is some(hands) and hands.in_favour == hands.against
+}
+
+// Nothing is recorded against the wishes of a majority, or with a count when nobody voted.
+pub proof fn majorities_prevail(verdict: Verdict, vote: Vote) {
+  claim respects_the_count(verdict.outcome, verdict.count)
+  claim respects_the_count(vote.outcome, vote.count)
+}
+
+spec fn respects_the_count(outcome: Outcome, count: Count?) -> Bool {
+  Count { in_favour, against, .. } = count else return true
+  outcome is not :not_put
+    and (in_favour > 0 or against > 0)
+    and (if in_favour > against { outcome is :carried })
+    and (if in_favour < against { outcome is :lost })
+}
 
 pub fn carried(votes: [Vote]) -> List<Change> {
   // Nothing that carried is left out, and nothing else gets in.

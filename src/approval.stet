@@ -64,7 +64,7 @@ pub fn checked_votes(lines: [Line]) -> List<Vote> {
   var votes = List<Vote>()
   for line in lines {
     verdict = line.verdict else fail calls.invalid("Record one result for each amendment.")
-    votes.push(Vote { change: line.change, outcome: verdict.outcome })
+    votes.push(Vote { change: line.change, outcome: verdict.outcome, count: verdict.count })
   }
 
   // Each result was checked as it was entered, but perhaps by another release.

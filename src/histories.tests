@@ -84,7 +84,7 @@ fn prepared(town: Town, call: Call) -> (TestClient, ExportCall<()>) {
     }
     :issue(_, _) => (clerk, town.issuing())
     :mark(motion, some(outcome)) =>
-      (clerk, Server.voting.record(id, line_of(town, motion), outcome))
+      (clerk, Server.voting.record(id, line_of(town, motion), outcome, none))
     :mark(motion, none) => (clerk, Server.voting.clear(id, line_of(town, motion)))
     :recall(_, _) => (clerk, town.recalling())
     :approve(_, _) => (clerk, town.approving())

@@ -3,7 +3,7 @@ import time { Date }
 import ../share/amending { Change, amend }
 import ../share/paragraphs { Paragraph }
 import ../share/sheet { Sheet }
-import ../share/votes { Outcome, Vote, carried }
+import ../share/votes { Verdict, Vote, carried }
 import ./terms { on_sheet }
 
 pub type Name = Text
@@ -86,13 +86,13 @@ pub fn Meeting.day_of(self, edition: Int, act: SheetAct) -> Date? {
   @sheet_log.first_where(it => it.edition == edition and it.act == act)?.day
 }
 
-// `outcomes` are in the order of the sheet.
-pub data Approval { outcomes: List<Outcome>, text: List<Paragraph> }
+// `verdicts` are in the order of the sheet.
+pub data Approval { verdicts: List<Verdict>, text: List<Paragraph> }
 
 // The approved text isn't saved, so it can't come to differ from the draft and the votes.
 pub fn Meeting.approval(self) -> Approval? {
   :approved(votes) = @stage else return none
-  Approval { outcomes: votes.map(vote => vote.outcome), text: amend(@draft, carried(votes)) }
+  Approval { verdicts: votes.map(vote => vote.verdict()), text: amend(@draft, carried(votes)) }
 }
 
 // This is the stage as the calendar divides it. A review is open until its last day has passed, and

@@ -85,7 +85,7 @@ export query record(_user: User?, db: State, id: Text) -> Record by anyone {
       :approved(votes) => result.sheet is some(sheet)
         and sheet.states(saved.draft, votes.map(vote => vote.change))
         and result.approval is some(it)
-        and it.outcomes == votes.map(vote => vote.outcome)
+        and it.verdicts == votes.map(vote => vote.verdict())
     }
   }
 

@@ -9,7 +9,7 @@ import ../share/basis { Basis }
 import ../share/paragraphs { Passage }
 import ../share/sheet { Sheet }
 import ../share/tally { Tally }
-import ../share/votes { Outcome }
+import ../share/votes { Count, Hands, Outcome }
 import ./account { joined, signed_in }
 import ./approval
 import ./drafting
@@ -129,11 +129,13 @@ pub fn Town.recalling(self) -> ExportCall<()> { Server.sheets.recall(@id, Seen.o
 pub fn Town.recall(self) { @clerk.send(@recalling()) }
 
 // `at` is the amendment's position in the tally.
-pub fn Town.marking(self, at: Int, outcome: Outcome) -> ExportCall<()> {
-  Server.voting.record(@id, Seen.of(@tally().lines[at]), outcome)
+pub fn Town.marking(self, at: Int, outcome: Outcome, count: Count? = none) -> ExportCall<()> {
+  Server.voting.record(@id, Seen.of(@tally().lines[at]), outcome, count)
 }
 
-pub fn Town.mark(self, at: Int, outcome: Outcome) { @clerk.send(@marking(at, outcome)) }
+pub fn Town.mark(self, at: Int, outcome: Outcome, count: Count? = none) { @clerk.send(@marking(at, outcome, count)) }
+
+pub fn hands(in_favour: Hands, against: Hands, abstaining: Hands) -> Count { Count { in_favour, against, abstaining } }
 
 pub fn Town.outcomes(self) -> List<Outcome?> { @tally().lines.map(it => it.verdict?.outcome) }
 

@@ -2,7 +2,7 @@
 import calls { Seen }
 import server/backend { Staff, Tx }
 import ../share/tally { Line, Tally }
-import ../share/votes { Outcome, Verdict }
+import ../share/votes { Count, Outcome, Verdict, agrees }
 import ./access
 import ./state { State }
 
@@ -20,8 +20,20 @@ export mutation record(
   meeting_id: Text,
   seen: Seen<Line>,
   outcome: Outcome,
+  count: Count?,
 ) {
-  set_verdict(edit db, clerk, tx.now, meeting_id, seen, Verdict { outcome })
+  set_verdict(edit db, clerk, tx.now, meeting_id, seen, checked_verdict(outcome, count))
+}
+
+fn checked_verdict(outcome: Outcome, count: Count?) -> Verdict {
+  if agrees(outcome, count) { return Verdict { outcome, count } }
+
+  fail calls.invalid(match outcome {
+    :not_put => "An amendment that wasn't put has no count."
+    _ if count?.in_favour == count?.against => "A count needs at least one vote for or against."
+    :carried => "With fewer votes for than against, it was lost."
+    :lost => "With more votes for than against, it carried."
+  })
 }
 
 export mutation clear(

@@ -1,8 +1,8 @@
-import test_tabs { css }
+import test_tabs { BrowserTab, css, open_tab }
 import server/scenarios { becomes_true, kill, start }
 import ./main { play }
 import ./people { invited }
-import ./scenes { voting_town }
+import ./scenes { hands, voting_town }
 
 with scenarios
 
@@ -36,7 +36,123 @@ test "a late entry, approval or recall doesn't undo a result that its sender has
   })
 }
 
+test "a result that contradicts its count is refused, and leaves what was saved" {
+  play(() => {
+    town = voting_town()
+    town.mark(2, :carried, hands(1, 0, 6))
+    saved = town.tally()
+    for (outcome, count, message) in [
+      (Outcome.carried, hands(3, 4, 0), "With fewer votes for than against, it was lost."),
+      (Outcome.lost, hands(4, 3, 0), "With more votes for than against, it carried."),
+      (Outcome.carried, hands(0, 0, 7), "A count needs at least one vote for or against."),
+      (Outcome.lost, hands(0, 0, 0), "A count needs at least one vote for or against."),
+      (Outcome.not_put, hands(1, 2, 0), "An amendment that wasn't put has no count."),
+    ] {
+      expect town.mark(2, outcome, count) fails e and e.message == message
+    }
+
+    expect town.tally() == saved
+    town.mark(2, :lost, hands(3, 3, 1))
+    expect town.tally().lines[2].verdict == Verdict { outcome: :lost, count: hands(3, 3, 1) }
+  })
+}
+
+test "the server takes only whole numbers from 0 to 99, whatever the page sends" {
+  (ayes, noes, status) =
+    each(("99", "0", 200), ("100", "0", 400), ("2", "-1", 400), ("2.5", "0", 400))
+  play(() => {
+    town = voting_town()
+    seen = `{"id":"1.1","change":{"passage":{"paragraph":3,"start":0,"end":1},"insert":["Nine"]}}`
+    count = "\{\"in_favour\":{ayes},\"against\":{noes},\"abstaining\":0}"
+    body =
+      "\{\"meeting_id\":\"{town.id}\",\"seen\":{seen},\"outcome\":\"carried\",\"count\":{count}}"
+    expect town.clerk.post("/_calls/voting/record", body).status() == status
+    expect (town.outcomes()[0] is not none) == (status == 200)
+  })
+}
+
 // ## Through the page
+
+pub fn enter_count(tab: BrowserTab, label: Str, outcome: Str, numbers: (Str, Str, Str)) {
+  tab.click("Count the votes on amendment {label}")
+  tab.type("For", numbers.0)
+  tab.type("Against", numbers.1)
+  tab.type("Abstaining", numbers.2)
+  tab.click(css("dialog input[value={outcome}]"))
+  tab.click("Save the result")
+}
+
+test "the clerk enters counts, and the sheet gives them after approval" with test_tabs {
+  play(() => {
+    town = voting_town()
+    tab = town.clerk.open_tab("/minutes/{town.id}/votes")
+    enter_count(tab, "1", "lost", ("3", "3", "1"))
+    enter_count(tab, "2", "not_put", ("", "", ""))
+    enter_count(tab, "3", "carried", ("1", "0", "6"))
+    expected: List<Text> = [
+      "Lost: 3 for, 3 against, 1 abstaining.",
+      "Carried: 1 for, 0 against, 6 abstaining.",
+    ]
+    expect tab.texts(css(".count")) == expected
+
+    town.approve([])
+    expect open_tab("/minutes/{town.id}/sheet", browser: "visitor").texts(css(".count")) == expected
+  })
+}
+
+test "the form says what's wrong with a count, and saves nothing" with test_tabs {
+  play(() => {
+    town = voting_town()
+    town.mark(2, :carried, hands(5, 2, 0))
+    (saved, tab) = (town.tally(), town.clerk.open_tab("/minutes/{town.id}/votes"))
+    for (numbers, message) in [
+      (("100", "0", "0"), "Enter a whole number from 0 to 99."),
+      (("2", "-1", "0"), "Enter a whole number from 0 to 99."),
+      (("2", "1", ""), "Give all three numbers, or leave them all blank."),
+      (("3", "4", "0"), "With fewer votes for than against, it was lost."),
+    ] {
+      enter_count(tab, "3", "carried", numbers)
+      expect tab.has_text(css("dialog"), message)
+      tab.click("Cancel")
+    }
+
+    expect town.tally() == saved
+    tab.click("Count the votes on amendment 3")
+    expect ["For", "Against", "Abstaining"].map(it => tab.value(it)) == ["5", "2", "0"]
+    expect tab.is_checked(css("dialog input[value=carried]"))
+  })
+}
+
+test "pressing another result keeps the count only if that still fits" with test_tabs {
+  play(() => {
+    town = voting_town()
+    town.mark(0, :lost, hands(3, 3, 1))
+    town.mark(2, :carried, hands(4, 3, 0))
+    tab = town.clerk.open_tab("/minutes/{town.id}/votes")
+    tab.click("Carried: amendment 1")
+    tab.click("Lost: amendment 3")
+    expect town.outcomes() == [:carried, none, :lost]
+    expect tab.texts(css(".count"))
+      == ["Carried on the chair’s casting vote: 3 for, 3 against, 1 abstaining."]
+  })
+}
+
+test "approval is refused if a count changes while the clerk is being asked" with test_tabs {
+  play(() => {
+    town = voting_town()
+    for at in 0..3 { town.mark(at, :lost, hands(2, 5, 0)) }
+    tab = town.clerk.open_tab("/minutes/{town.id}/votes")
+    tab.click("Approve the minutes")
+    town.mark(1, :lost, hands(2, 4, 1))
+    expect becomes_true(3s, () => tab.screen().contains("2 for, 4 against"))
+    tab.click("Approve and close")
+    expect town.record().approval is none
+
+    tab.click("Approve the minutes")
+    tab.click("Approve and close")
+    expect town.record().approval?.verdicts[1].count == hands(2, 4, 1)
+  })
+}
 
 test "another clerk sees each result, and how the minutes would read" with test_tabs {
   play(() => {

@@ -33,6 +33,7 @@ def day(offset):
 
 
 UPCOMING = {"closes_on": day(2), "vote_on": day(2)}
+TIE = {"in_favour": 99, "against": 99, "abstaining": 99}
 
 
 def publish(text):
@@ -71,7 +72,7 @@ def correct_the_longest_minutes():
     assert not call("drafting/would_end_requests", id=meeting, timetable=UPCOMING)
     call("drafting/reschedule", id=meeting, typed={"was": UPCOMING, "now": at_once})
     for at, line in enumerate(tally(meeting)["lines"]):
-        call("voting/record", meeting_id=meeting, seen=line, outcome="carried" if at % 2 else "lost")
+        call("voting/record", meeting_id=meeting, seen=line, outcome="carried" if at % 2 else "lost", count=TIE)
     call("approval/approve", meeting_id=meeting, seen=tally(meeting))
 
     approved = call("minutes/record", id=meeting)["approval"]["text"]

@@ -14,7 +14,7 @@ view ApprovedScreen(
   live record = await Server.minutes.record(id)
 
   if @record.approval is some(approval) and @record.sheet is some(sheet) {
-    carried = sheet.amendments.filter(it => approval.outcomes.get(it.number - 1) is some(:carried))
+    carried = sheet.amendments.filter(it => approval.verdicts.get(it.number - 1)?.outcome is some(:carried))
     if not carried.is_empty() {
       <div class="toolbar">
         <label>

@@ -9,3 +9,4 @@ dt { color: var(--muted-foreground); font-size: 0.68rem; font-weight: 600; lette
 dd { margin: 0; font: 1.15rem/1.45 var(--font-book); overflow-wrap: anywhere }
 
 .rivals { margin: 0.7rem 0 0; color: var(--primary-text); font: italic 1rem var(--font-book) }
+.count { margin: 0.7rem 0 0; font: 1.05rem var(--font-book) }

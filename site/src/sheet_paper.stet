@@ -2,12 +2,13 @@
 import locale
 import ../../share/dates { long_date }
 import ../../share/sheet { Amendment, Sheet }
+import ../../share/votes { Verdict }
 import ../../src/minutes { Record }
 import ./book { Paper }
 import ./redline { Redline }
 
-// `beside` draws whatever goes with each amendment's title, such as its result.
-pub view SheetPaper(record: Record, sheet: Sheet, beside: view(Amendment)) {
+// `beside` draws whatever goes with each amendment's title, such as its result, and `below` whatever follows its motion.
+pub view SheetPaper(record: Record, sheet: Sheet, beside: view(Amendment), below: view(Amendment)) {
   // A printout of the preview mustn't pass for the real thing.
   live kind = if record.sheet is none { "Amendment sheet (preview)" } else { "Amendment sheet" }
 
@@ -40,6 +41,7 @@ pub view SheetPaper(record: Record, sheet: Sheet, beside: view(Amendment)) {
           beside(amendment)
         </div>
         <Motion amendment={amendment}/>
+        below(amendment)
       </div>
     }
   </Paper>
@@ -64,6 +66,16 @@ view Motion(amendment: Amendment) {
   if not amendment.rivals.is_empty() {
     rivals = locale.list(amendment.rivals.map(number => "{number}"), :disjunction)
     <p class="rivals">"Cannot carry with amendment {rivals}, as they touch the same words."</p>
+  }
+}
+
+pub view CountLine(verdict: Verdict) {
+  if verdict.count is some(count) {
+    <p class="count">
+      {verdict.outcome.label}
+      if verdict.is_by_casting_vote() { " on the chair’s casting vote" }
+      ": {count.in_favour} for, {count.against} against, {count.abstaining} abstaining."
+    </p>
   }
 }
 

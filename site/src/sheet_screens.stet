@@ -15,7 +15,7 @@ import ./gathering { by_reason, names_to_keep_from }
 import ./meeting_page { MeetingPage }
 import ./name_warning { NameWarning }
 import ./redline { OutcomeBadge }
-import ./sheet_paper { SheetPaper }
+import ./sheet_paper { CountLine, SheetPaper }
 
 view SheetScreen(id: Text) at "/minutes/{id}/sheet" in MeetingPage {
   live record = await Server.minutes.record(id)
@@ -25,11 +25,15 @@ view SheetScreen(id: Text) at "/minutes/{id}/sheet" in MeetingPage {
     if @viewer?.is_clerk == true and @record.approval is none {
       <Recall meeting_id={id}/>
     }
+    verdicts = @record.approval?.verdicts else []
     <SheetPaper record={@record} sheet={sheet}>
       view beside(amendment) {
-        if @record.approval?.outcomes.get(amendment.number - 1) is some(outcome) {
-          <OutcomeBadge outcome={outcome}/>
+        if verdicts.get(amendment.number - 1) is some(verdict) {
+          <OutcomeBadge outcome={verdict.outcome}/>
         }
+      }
+      view below(amendment) {
+        if verdicts.get(amendment.number - 1) is some(verdict) { <CountLine verdict={verdict}/> }
       }
     </SheetPaper>
   } else {

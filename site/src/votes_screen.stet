@@ -13,8 +13,8 @@ import ../../src/voting
 import ./book { Paper, PlainText }
 import ./entered { count_results }
 import ./meeting_page { MeetingPage }
-import ./result_controls { ResultPicker }
-import ./sheet_paper { SheetPaper }
+import ./result_controls { CountForm, Opened, ResultPicker }
+import ./sheet_paper { CountLine, SheetPaper }
 
 view VotesScreen(id: Text) at "/minutes/{id}/votes" in MeetingPage {
   live record = await Server.minutes.record(id)
@@ -51,6 +51,7 @@ view Results(record: Record, tally: Tally) {
   live changes = tally.lines.map(it => it.change)
   live sheet = Sheet(record.draft, @changes, tally.edition)
   live carried = @sheet.amendments.filter(it => tally.lines[it.number - 1].is_carried())
+  var counting: Opened? = none
 
   fn approve() {
     // The question is about this tally, whatever arrives while she reads it.
@@ -79,9 +80,11 @@ view Results(record: Record, tally: Tally) {
   </div>
   <div class="facing-pages">
     <SheetPaper record={record} sheet={@sheet}>
-      view beside(amendment) {
+      view below(amendment) {
         if tally.lines.get(amendment.number - 1) is some(line) {
-          <ResultPicker meeting_id={record.id} line={line} label="{amendment.number}"/>
+          label = "{amendment.number}"
+          if line.verdict is some(verdict) { <CountLine verdict={verdict}/> }
+          <ResultPicker meeting_id={record.id} line={line} label={label} on.count={@counting = Opened { line, amendment, label }}/>
         }
       }
     </SheetPaper>
@@ -89,4 +92,7 @@ view Results(record: Record, tally: Tally) {
       <PlainText paragraphs={amend(record.draft, @carried.map(it => it.change))}/>
     </Paper>
   </div>
+  if @counting is some(opened) {
+    <CountForm meeting_id={record.id} opened={opened} on.close={@counting = none}/>
+  }
 }
