@@ -21,13 +21,17 @@ pub data Sheet { edition: Int, amendments: List<Amendment> }
 
 // What councillors read is these changes, one amendment for each.
 pub spec fn Sheet.states(self, draft: [Paragraph], changes: [Change]) -> Bool {
-  @amendments.size == changes.size and every at, amendment in @amendments {
-    amendment.number == at + 1
-      and amendment.change == changes[at]
-      and amendment.quote.states(draft, changes[at])
-      and is_heading_over(amendment.heading, draft, changes[at].passage)
-      and are_rivals_of(amendment.rivals, changes, at)
-  }
+  @amendments.size == changes.size
+    and every at, amendment in @amendments { amendment.states(draft, changes, at) }
+}
+
+pub spec fn Amendment.states(self, draft: [Paragraph], changes: [Change], at: Int) -> Bool {
+  0 <= at < changes.size
+    and @number == at + 1
+    and @change == changes[at]
+    and @quote.states(draft, changes[at])
+    and is_heading_over(@heading, draft, changes[at].passage)
+    and are_rivals_of(@rivals, changes, at)
 }
 
 // It's the nearest heading at or above the passage.
@@ -56,16 +60,22 @@ pub fn Sheet.new(draft: [Paragraph], changes: [Change], edition: Int) -> Sheet {
   claim never panics
   claim result.states(draft, changes) and result.edition == edition
 
-  amendments = List.filled_by(changes.size, at => Amendment {
+  Sheet { edition, amendments: List.filled_by(changes.size, at => Amendment(draft, changes, at)) }
+}
+
+pub fn Amendment.new(draft: [Paragraph], changes: [Change], at: Size) -> Amendment {
+  require at < changes.size and changes[at].passage.lies_in(draft)
+  claim never panics
+  claim result.states(draft, changes, at)
+
+  Amendment {
     number: at + 1,
     change: changes[at],
     heading: heading_over(draft, changes[at].passage),
     quote: quote(draft, changes[at]),
     appearance: appearance_of(draft, changes[at].passage),
     rivals: rivals_of(changes, at),
-  })
-
-  Sheet { edition, amendments }
+  }
 }
 
 fn heading_over(draft: [Paragraph], passage: Passage) -> Text {

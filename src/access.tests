@@ -6,7 +6,7 @@ import ./account { joined, signed_in }
 import ./main { play }
 import ./meeting { Timetable }
 import ./people { invited }
-import ./scenes { Town, asking, chased, fence, geese_minutes, march, published_by, six }
+import ./scenes { Town, asking, chased, fence, geese_minutes, march, motion, published_by, six }
 import ./settling
 import ./voting
 
@@ -61,6 +61,7 @@ fn set_up_users(name: Str) -> Customer {
     staff_only: [
       "/_calls/people/*", "/_calls/drafting/*", "/_calls/review/*", "/_calls/settling/*",
       "/_calls/sheets/*", "/_calls/samples/*", "/_calls/approval/*", "/_calls/voting/*",
+      "/_calls/moving/*",
     ],
     refused: [(signed_out, "/_calls/account/profile"), (clerk, only_for_admins)],
     leavers: [(leaver, admin.new_call(Server.people.set_disabled(leaver_id, true)))],
@@ -85,7 +86,8 @@ fn hold_meetings(clerk: TestClient, resident: TestClient, name: Str) {
   town.issue()
   town.mark(0, :lost)
   clerk.send(Server.voting.clear(id, Seen.of(town.tally().lines[0])))
-  town.approve([:carried])
+  town.move(chased, motion("met"))
+  town.approve([:carried, :lost])
 
   // This one stays open, with a request that can still be withdrawn.
   resident.send(asking(published_by(clerk), fence, "gate, says {name}."))

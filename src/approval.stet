@@ -1,7 +1,9 @@
 // The clerk approves the minutes on the results that she has saved, which closes them.
 import calls { Seen }
 import server/backend { Staff, Tx }
-import ../share/tally { Line, Tally }
+import ../share/amending { Change }
+import ../share/floor { FloorVote }
+import ../share/tally { Line, SavedTally, Tally }
 import ../share/votes { Vote, carried_rivals }
 import ./access
 import ./meeting { Meeting }
@@ -22,21 +24,35 @@ export mutation approve(
       and are_possible(seen.value.lines))
   claim if succeeds and old db.meetings.row(meeting_id) is some(was) {
     db.meetings.row(meeting_id) is some(now)
-      and now == Meeting { ..was, stage: now.stage }
+      and now == Meeting { ..was, stage: now.stage, floor: now.floor }
       and ends_only_session(old db, db, meeting_id)
   }
 
-  // The results that go on record are the ones that she was shown.
+  // The amendments, names, results and counts that go on record are the ones that she was shown.
   claim if succeeds {
-    db.meetings.row(meeting_id)?.stage is some(:approved(votes))
-      and are_votes_of(votes, seen.value.lines)
+    db.meetings.row(meeting_id) is some(now)
+      and now.stage is :approved(votes)
+      and are_votes_of(now.votes(), seen.value.lines)
+      and every at, moved in now.floor {
+        seen.value.lines[votes.size + at].movers == some(moved.movers)
+      }
   }
 
   (meeting, changes) = access.in_session(db, meeting_id, tx.now)
-  current = Tally(meeting.editions, changes, access.saved_tally(db, clerk, meeting_id))
-  seen.check_unchanged(current)
-  db.meetings.put(meeting_id, Meeting { ..meeting, stage: :approved(checked_votes(current.lines)) })
+  saved = access.saved_tally(db, clerk, meeting_id)
+  seen.check_unchanged(Tally(meeting.editions, changes, saved))
+  db.meetings.put(meeting_id, approved(meeting, changes, saved))
   db.tallies.remove(meeting_id)
+}
+
+pub fn approved(meeting: Meeting, sheet: [Change], saved: SavedTally) -> Meeting {
+  votes = checked_votes(Tally(meeting.editions, sheet, saved).lines)
+  floor = List.filled_by(saved.floor.size, at => FloorVote {
+    vote: votes[sheet.size + at],
+    movers: saved.floor[at].movers,
+  })
+
+  Meeting { ..meeting, stage: :approved(votes[..sheet.size]), floor }
 }
 
 spec fn are_possible(lines: [Line]) -> Bool {
@@ -49,13 +65,13 @@ spec fn are_possible(lines: [Line]) -> Bool {
   }
 }
 
-pub spec fn are_votes_of(votes: [Vote], lines: [Line]) -> Bool {
+spec fn are_votes_of(votes: [Vote], lines: [Line]) -> Bool {
   votes.size == lines.size and every at, vote in votes {
     vote.change == lines[at].change and some(vote.verdict()) == lines[at].verdict
   }
 }
 
-pub fn checked_votes(lines: [Line]) -> List<Vote> {
+fn checked_votes(lines: [Line]) -> List<Vote> {
   claim succeeds == are_possible(lines)
   claim if succeeds {
     are_votes_of(result, lines) and carried_rivals(result) is none

@@ -9,7 +9,7 @@ import ./terms { wording_at }
 pub fn passages_fit(db: State) -> Bool {
   claim result == soundness.passages_fit(db)
 
-  requests_fit(db) and wordings_fit(db) and notes_fit(db) and sheets_fit(db)
+  requests_fit(db) and wordings_fit(db) and notes_fit(db) and sheets_fit(db) and tallies_fit(db)
 }
 
 fn requests_fit(db: State) -> Bool {
@@ -48,6 +48,17 @@ fn sheets_fit(db: State) -> Bool {
   for row in db.meetings.all() {
     meeting = row.value()
     if not meeting.stage.changes().all(it => it.passage.lies_in(meeting.draft)) { return false }
+    if not meeting.floor.all(it => it.vote.change.passage.lies_in(meeting.draft)) { return false }
+  }
+
+  true
+}
+
+fn tallies_fit(db: State) -> Bool {
+  claim result == soundness.tallies_fit(db)
+
+  for row in db.tallies.all() {
+    if not opened(row.value()).floor.all(it => fits(db, row.key(), it.change.passage)) { return false }
   }
 
   true

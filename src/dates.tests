@@ -4,7 +4,7 @@ import test_tabs { BrowserTab, css, open_tab }
 import time { Date }
 import server/rules
 import server/saved_state
-import server/scenarios { checkpoint, kill, main_host, move_clock, start }
+import server/scenarios { kill, main_host, start }
 import server/store
 import ../share/manuscript { paragraphs_of }
 import ../share/paragraphs { Paragraph }
@@ -12,15 +12,11 @@ import ./account { joined, signed_in }
 import ./drafting
 import ./main { play }
 import ./meeting { Edition, Manuscript, Occasion, Stage, Timetable }
-import ./scenes { Town, asking, geese_minutes, published_by, six }
+import ./scenes { Town, asking, geese_minutes, go_to, january, published_by, set_clock, six }
 
 with scenarios, test_tabs
 
 fn december(day: Int) -> Date { Date.of(2026, 12, day) else panic("December has that day") }
-fn january(day: Int) -> Date { Date.of(2027, 1, day) else panic("January has that day") }
-
-fn set_clock(to: Moment) { move_clock(Duration.from_ms(to.ms() - checkpoint().at)) }
-fn go_to(day: Date) { set_clock(day.start_of_day() + 9h) }
 
 fn december_minutes() -> Manuscript {
   var manuscript = geese_minutes()

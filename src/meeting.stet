@@ -1,8 +1,9 @@
 // The public record of one meeting.
 import time { Date }
 import ../share/amending { Change, amend }
+import ../share/floor { FloorAmendment, FloorVote }
 import ../share/paragraphs { Paragraph }
-import ../share/sheet { Sheet }
+import ../share/sheet { Amendment, Sheet }
 import ../share/votes { Verdict, Vote, carried }
 import ./terms { on_sheet }
 
@@ -47,6 +48,7 @@ pub data Meeting {
   editions: Int = 0,                 // how many sheets have been issued
   published_on: Date? = none,        // none if that was before such days were kept
   sheet_log: List<SheetEvent> = [],  // each issue and recall since then, oldest first
+  floor: List<FloorVote> = [],  // empty until approval
 }
 
 pub fn Meeting.sheet(self) -> Sheet? {
@@ -86,13 +88,34 @@ pub fn Meeting.day_of(self, edition: Int, act: SheetAct) -> Date? {
   @sheet_log.first_where(it => it.edition == edition and it.act == act)?.day
 }
 
-// `verdicts` are in the order of the sheet.
-pub data Approval { verdicts: List<Verdict>, text: List<Paragraph> }
+// Every vote on record: the sheet's, and then the floor's.
+pub fn Meeting.votes(self) -> List<Vote> {
+  claim if @stage is :approved(votes) {
+    result == votes + @floor.map(it => it.vote)
+  } else {
+    result.is_empty()
+  }
+
+  :approved(votes) = @stage else return []
+  votes + @floor.map(it => it.vote)
+}
+
+// `verdicts` are the sheet's in its order, and then the floor's.
+pub data Approval { verdicts: List<Verdict>, floor: List<FloorAmendment>, text: List<Paragraph> }
 
 // The approved text isn't saved, so it can't come to differ from the draft and the votes.
 pub fn Meeting.approval(self) -> Approval? {
-  :approved(votes) = @stage else return none
-  Approval { verdicts: votes.map(vote => vote.verdict()), text: amend(@draft, carried(votes)) }
+  :approved(sheet) = @stage else return none
+  votes = @votes()
+  changes = votes.map(vote => vote.change)
+  Approval {
+    verdicts: votes.map(vote => vote.verdict()),
+    floor: List.filled_by(@floor.size, at => FloorAmendment {
+      amendment: Amendment(@draft, changes, sheet.size + at),
+      movers: @floor[at].movers,
+    }),
+    text: amend(@draft, carried(votes)),
+  }
 }
 
 // This is the stage as the calendar divides it. A review is open until its last day has passed, and

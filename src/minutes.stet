@@ -23,7 +23,10 @@ pub fn Summary.new(id: Str, meeting: Meeting, now: Moment) -> Summary {
   (amendments, carried_count) = match meeting.stage {
     :in_review => (0, 0)
     :issued(changes) => (changes.size, 0)
-    :approved(votes) => (votes.size, carried(votes).size)
+    :approved(_) => {
+      votes = meeting.votes()
+      (votes.size, carried(votes).size)
+    }
   }
 
   Summary {
@@ -70,8 +73,8 @@ export query record(_user: User?, db: State, id: Text) -> Record by anyone {
   // What the public is sent as approved minutes is the draft plus the amendments that carried.
   claim if succeeds and db.meetings.row(id) is some(saved) {
     match saved.stage {
-      :approved(votes) =>
-        result.approval is some(it) and it.text == amend(saved.draft, carried(votes))
+      :approved(_) =>
+        result.approval is some(it) and it.text == amend(saved.draft, carried(saved.votes()))
       else => result.approval is none
     }
   }
@@ -85,7 +88,15 @@ export query record(_user: User?, db: State, id: Text) -> Record by anyone {
       :approved(votes) => result.sheet is some(sheet)
         and sheet.states(saved.draft, votes.map(vote => vote.change))
         and result.approval is some(it)
-        and it.verdicts == votes.map(vote => vote.verdict())
+        and it.verdicts == saved.votes().map(vote => vote.verdict())
+    }
+  }
+
+  // So does the part for the floor, whose rivals may be on the sheet or from the floor.
+  claim if succeeds and db.meetings.row(id) is some(saved) and saved.stage is :approved(votes) {
+    result.approval is some(it) and it.floor.size == saved.floor.size and every at, moved in it.floor {
+      moved.movers == saved.floor[at].movers
+        and moved.amendment.states(saved.draft, saved.votes().map(vote => vote.change), votes.size + at)
     }
   }
 

@@ -6,6 +6,7 @@ import ./account_mail
 import ./approval
 import ./drafting
 import ./minutes
+import ./moving
 import ./people
 import ./requests
 import ./reset
@@ -29,6 +30,7 @@ pub fn add(edit router: backend.Router) {
   approval.add_routes(edit router)
   drafting.add_routes(edit router)
   minutes.add_routes(edit router)
+  moving.add_routes(edit router)
   people.add_routes(edit router)
   requests.add_routes(edit router)
   reset.add_routes(edit router)

@@ -57,6 +57,13 @@ pub fn votes_follow_sheets(before: State, after: State) -> Bool {
   })
 }
 
+pub fn floors_wait_for_approval(before: State, after: State) -> Bool {
+  after.meetings.all_changes(before.meetings, (_, old_meeting, new_meeting) => {
+    now = new_meeting else return true
+    now.stage is :approved(_) or now.floor.is_empty() or old_meeting?.floor == now.floor
+  })
+}
+
 pub fn only_own_requests_change(before: State, after: State, tx: saved_state.Tx) -> Bool {
   may_load_samples = tx.role >= Role.clerk.rank() and before.meetings.size() == 0
   after.requests.all_changes(before.requests, (_, was, now) => match (was, now) {

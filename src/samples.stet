@@ -6,14 +6,14 @@ import server/private_rows { Private }
 import ../share/amending { Change }
 import ../share/manuscript { paragraphs_of }
 import ../share/paragraphs { Paragraph, Passage, words_in }
-import ../share/tally { Line }
+import ../share/tally { SavedTally }
 import ../share/votes { Outcome, Verdict }
 import ./access
-import ./approval { checked_votes }
+import ./approval { approved }
 import ./calendar
 import ./correction { Decision, Note, Recommendation, Request, Ruling }
 import ./marrowby/stories { Letter, Rewording, Story }
-import ./meeting { Meeting, Occasion, Stage, Timetable }
+import ./meeting { Meeting, Occasion, Timetable }
 import ./settling
 import ./soundness { is_sound }
 import ./state { Key, State, sample_prefix }
@@ -58,23 +58,21 @@ fn add_story(edit db: State, clerk: Staff, story: Story, monday: Date, now: Mome
   add_wordings(edit db, clerk, story.id, changes)
   add_private_papers(edit db, story, meeting.draft, changes, now)
 
-  stage: Stage = match story.ending {
-    :in_review => return
-    :issued => :issued(changes)
-    :approved(outcomes) => :approved(checked_votes(lines_of(changes, outcomes)))
+  if story.ending is :in_review { return }
+
+  var with_sheet = Meeting { ..meeting, stage: :issued(changes), editions: 1 }
+  with_sheet.log(:issued, days_after(meeting.timetable.closes_on, 1))
+  if story.ending is :approved(outcomes) {
+    with_sheet = approved(with_sheet, changes, tally_of(outcomes))
   }
 
-  var with_sheet = Meeting { ..meeting, stage, editions: 1 }
-  with_sheet.log(:issued, days_after(meeting.timetable.closes_on, 1))
   db.meetings.put(story.id, with_sheet)
 }
 
-fn lines_of(changes: [Change], outcomes: [Outcome]) -> List<Line> {
-  List.filled_by(changes.size, at => Line {
-    id: "{at}",
-    change: changes[at],
-    verdict: Verdict { outcome: outcomes[at] },
-  })
+fn tally_of(outcomes: [Outcome]) -> SavedTally {
+  var saved = SavedTally {}
+  for at, outcome in outcomes { saved.verdicts[at] = Verdict { outcome } }
+  saved
 }
 
 fn meeting_of(story: Story, monday: Date) -> Meeting {

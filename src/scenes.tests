@@ -4,7 +4,7 @@ import random
 import tasks
 import test_tabs { css }
 import time { Date }
-import server/scenarios { Reply, TestClient, anonymous, wait }
+import server/scenarios { Reply, TestClient, anonymous, checkpoint, move_clock, wait }
 import ../share/basis { Basis }
 import ../share/paragraphs { Passage }
 import ../share/sheet { Sheet }
@@ -15,6 +15,7 @@ import ./approval
 import ./drafting
 import ./meeting { Manuscript, Occasion, Timetable }
 import ./minutes { Record }
+import ./moving { Motion }
 import ./requests
 import ./review { Margin }
 import ./settling
@@ -22,6 +23,10 @@ import ./sheets
 import ./voting
 
 pub fn march(day: Int) -> Date { Date.of(2027, 3, day) else panic("March has that day") }
+pub fn january(day: Int) -> Date { Date.of(2027, 1, day) else panic("January has that day") }
+
+pub fn set_clock(to: Moment) { move_clock(Duration.from_ms(to.ms() - checkpoint().at)) }
+pub fn go_to(day: Date) { set_clock(day.start_of_day() + 9h) }
 
 // The paragraphs are at positions 0 to 4, counting the headings.
 const geese_text = """
@@ -138,6 +143,16 @@ pub fn Town.mark(self, at: Int, outcome: Outcome, count: Count? = none) { @clerk
 pub fn hands(in_favour: Hands, against: Hands, abstaining: Hands) -> Count { Count { in_favour, against, abstaining } }
 
 pub fn Town.outcomes(self) -> List<Outcome?> { @tally().lines.map(it => it.verdict?.outcome) }
+
+pub fn motion(wording: Str, mover: Str = "Cllr. Pike", seconder: Str = "Cllr. Moss") -> Motion {
+  Motion { wording, mover, seconder }
+}
+
+pub fn Town.moving(self, passage: Passage, typed: Motion) -> ExportCall<()> {
+  Server.moving.add(@id, @tally().edition, passage, typed)
+}
+
+pub fn Town.move(self, passage: Passage, typed: Motion) { @clerk.send(@moving(passage, typed)) }
 
 pub fn Town.approving(self) -> ExportCall<()> { Server.approval.approve(@id, Seen.of(@tally())) }
 

@@ -11,7 +11,7 @@ pub proof fn a_new_server_is_sound() { claim is_sound(State {}) }
 // ## Every saved passage lies in its published draft
 
 pub spec fn passages_fit(db: State) -> Bool {
-  requests_fit(db) and wordings_fit(db) and notes_fit(db) and sheets_fit(db)
+  requests_fit(db) and wordings_fit(db) and notes_fit(db) and sheets_fit(db) and tallies_fit(db)
 }
 
 pub spec fn requests_fit(db: State) -> Bool {
@@ -39,7 +39,16 @@ pub spec fn sheets_fit(db: State) -> Bool {
 }
 
 pub spec fn sheet_fits(meeting: Meeting) -> Bool {
-  every change in on_sheet(meeting.stage) { change.passage.lies_in(meeting.draft) }
+  (every change in on_sheet(meeting.stage) { change.passage.lies_in(meeting.draft) })
+    and every moved in meeting.floor { moved.vote.change.passage.lies_in(meeting.draft) }
+}
+
+pub spec fn tallies_fit(db: State) -> Bool {
+  every id: Text {
+    if db.tallies.row(id) is some(row) {
+      every entry in inside(row).floor { fits(db, id, entry.change.passage) }
+    }
+  }
 }
 
 // ## The rulings, the recommended wordings and the sheet agree

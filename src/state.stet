@@ -106,6 +106,12 @@ pub State is saved_state.Stored {
     )
     proved require kept_sheets
 
+    kept_floor = tx.keeps_rule(
+      "floor amendments go on record only with approval",
+      rules.floors_wait_for_approval(before, after),
+    )
+    proved require kept_floor
+
     kept_editions =
       tx.keeps_rule("a sheet changes only with a new edition", rules.editions_stand(before, after))
     proved require kept_editions
@@ -154,8 +160,8 @@ pub State is saved_state.Stored {
   fn invariants(before: State, after: State, edit checks: saved_state.Checks) {
     no_rivals_carry = after.meetings.all_new_values(
       before.meetings,
-      meeting => meeting.stage,
-      stage => if stage is :approved(votes) { carried_rivals(votes) is none } else { true },
+      meeting => meeting.votes(),
+      votes => carried_rivals(votes) is none,
     )
     kept_apart =
       checks.keeps_rule("amendments that touch the same words never both carry", no_rivals_carry)

@@ -2,7 +2,9 @@
 // would notice if a rule were weakened or removed.
 import time { Date }
 import ../share/amending { Change, change }
+import ../share/floor { FloorVote, Movers }
 import ../share/paragraphs { Paragraph }
+import ../share/tally { FloorEntry }
 import ../share/votes { Outcome, Verdict, Vote }
 import ./meeting { Occasion, SheetAct, SheetEvent, Timetable }
 import ./scenes { geese_minutes }
@@ -221,6 +223,25 @@ test "amendments that touch the same words never both carry" {
   (swans, outcome) = (change(0, 0, 2, "Two swans"), each(Outcome.carried, Outcome.lost))
   voted = approved([Vote { change: nine(), outcome: :carried }, Vote { change: swans, outcome }])
   expect may_become(issued([nine(), swans]), voted) == (outcome is :lost)
+
+  floor = [moved(swans, outcome)]
+  mixed = Meeting { ..approved([Vote { change: nine(), outcome: :carried }]), floor }
+  expect may_become(issued([nine()]), mixed) == (outcome is :lost)
+  both_moved = Meeting { ..approved([]), floor: [moved(nine(), :carried), moved(swans, outcome)] }
+  expect may_become(issued([]), both_moved) == (outcome is :lost)
+}
+
+const movers = Movers { mover: "Cllr. Pike", seconder: "Cllr. Moss" }
+
+fn moved(wanted: Change, outcome: Outcome) -> FloorVote {
+  FloorVote { vote: Vote { change: wanted, outcome }, movers }
+}
+
+test "floor amendments go on record only with approval" {
+  floor: List<FloorVote> = [moved(nine(), :lost)]
+  expect may_become(issued([]), Meeting { ..approved([]), floor })
+  expect not may_become(issued([]), Meeting { ..each(issued([]), recalled()), floor })
+  expect not may_become(approved([]), Meeting { ..approved([]), floor })
 }
 
 test "invented residents and ready-made sheets get in only before anything is published" {
@@ -266,11 +287,23 @@ test "every saved passage lies in its draft" {
     complaint(db => db.notes.put(anns_key, Private("clerk", note))),
     complaint(db => db.meetings.put("march", issued([it]))),
     complaint(db => db.meetings.put("march", approved([Vote { change: it, outcome: :lost }]))),
+    complaint(db => db.meetings.put("march", Meeting {
+      ..approved([]),
+      floor: [moved(it, :lost)],
+    })),
   ]
 
   for found in complaints {
     expect fits != (found == "every saved passage lies in its draft")
   }
+
+  // A tally can't come with its meeting in one change, so this asks the audit itself.
+  var db = state_with(issued([]))
+  db.tallies.put("march", Private("clerk", SavedTally {
+    floor: [FloorEntry { id: "1", change: it, movers }],
+  }))
+
+  expect audit.passages_fit(db) == fits
 }
 
 test "nothing is saved about minutes that aren't published" {

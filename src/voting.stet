@@ -9,7 +9,7 @@ import ./state { State }
 // This has no lines unless a sheet is out.
 export query tally(clerk: Staff, db: State, meeting_id: Text) -> Tally {
   meeting = access.published(db, meeting_id)
-  :issued(sheet) = meeting.stage else return Tally { edition: meeting.editions, lines: [] }
+  :issued(sheet) = meeting.stage else return Tally { edition: meeting.editions }
   Tally(meeting.editions, sheet, access.saved_tally(db, clerk, meeting_id))
 }
 
@@ -61,7 +61,9 @@ fn set_verdict(
   seen.check_unchanged(current.lines[at])
   if verdict?.outcome is some(:carried) { check_no_rival_carried(current, at) }
 
-  if verdict is some(given) {
+  if at >= sheet.size {
+    saved.floor[at - sheet.size].verdict = verdict
+  } else if verdict is some(given) {
     saved.verdicts[at] = given
   } else {
     _ = saved.verdicts.swap_remove(at)
@@ -80,7 +82,7 @@ fn check_no_rival_carried(current: Tally, at: Size) {
   for other, line in current.lines {
     if other != at and line.is_carried() and line.change.passage.touches(passage) {
       fail calls.invalid(
-        "Amendment {other + 1} has carried and touches the same words, so this one can't carry."
+        "Amendment {current.label_at(other)} has carried and touches the same words, so this one can't carry."
       )
     }
   }

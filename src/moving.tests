@@ -1,0 +1,186 @@
+import calls { Edit, Seen }
+import server/scenarios { anonymous, kill, start }
+import ./drafting
+import ./main { play }
+import ./meeting { Timetable }
+import ./minutes
+import ./night { f1, f2, floor_of, move_both, moved_town, town_on }
+import ./people
+import ./requests
+import ./scenes {
+  Town, chased, disputing_town, fence, go_to, hands, january, motion, race, six, six_geese,
+}
+import ./voting
+
+with scenarios
+
+fn sent_to_outsiders(town: Town) -> List<Text> {
+  [anonymous(), town.ann, town.bo].flat_map(outsider => [
+    outsider.post_call(Server.minutes.list()).body,
+    outsider.post_call(Server.minutes.record(town.id)).body,
+    outsider.post_call(Server.requests.mine_on(town.id)).body,
+  ])
+}
+
+test "only the clerk enters anything, from the day of the vote, and nobody else can tell" {
+  play(() => {
+    town = town_on(19)
+    entries = [town.moving(six_geese, motion("Two swans")), town.marking(0, :lost)]
+    for call in entries {
+      expect town.clerk.send(call) fails e and e.message.contains("hasn't come")
+    }
+
+    go_to(january(20))
+    for call in entries {
+      expect town.ann.post_call(call).status() == 403
+        and anonymous().post_call(call).status() == 401
+    }
+
+    before = sent_to_outsiders(town)
+    move_both(town)
+    expect floor_of(town) == ["F1 Two swans: to come", "F2 followed: to come"]
+    town.mark(f1, :carried, hands(4, 3, 0))
+    town.mark(0, :lost)
+    expect sent_to_outsiders(town) == before
+  })
+}
+
+test "the approved minutes have what carried from the sheet and the floor, and are then closed" {
+  play(() => {
+    town = moved_town()
+    sheet = town.sheet()
+    town.mark(0, :lost, hands(2, 5, 0))
+    town.mark(1, :carried)
+    town.mark(f1, :carried, hands(4, 3, 0))
+    expect town.approve([]) fails e and e.message == "Record one result for each amendment."
+
+    saved = town.tally()
+    kill()
+    start([])
+    expect town.tally() == saved and town.outcomes() == [:lost, :carried, :carried, none]
+    expect town.ann.send(Server.requests.mine_on(town.id))[0].standing is :on_the_sheet(_, none)
+
+    town.mark(f2, :carried, hands(3, 3, 1))
+    last = Seen.of(town.tally().lines[f2])
+    late = [
+      town.moving(fence, motion("wall.")),
+      town.marking(f2, :lost),
+      Server.voting.clear(town.id, last),
+    ]
+    town.approve([])
+    expect town.record().approval?.text[3..].map(it => it.words.join(" "))
+      == ["Two swans followed the vicar across the green.", "The council agreed to buy a gate."]
+    expect anonymous().send(Server.minutes.list()).map(it => (it.carried, it.amendments))
+      == [(3, 4)]
+    expect town.sheet() == sheet and sheet.edition == 1
+    for call in late {
+      expect town.clerk.send(call) fails e and e.message.contains("closed to change")
+    }
+  })
+}
+
+test "an amendment can be moved when the sheet is empty" {
+  play(() => {
+    town = disputing_town()
+    town.decline(["ann", "bo", "cy"], "No.")
+    town.issue()
+    scenarios.wait(72h)
+    town.move(chased, motion(""))
+    expect floor_of(town) == ["F1 : to come"]
+    town.approve([:carried])
+    expect town.record().approval?.text[3].words[..4].join(" ") == "Six geese the vicar"
+  })
+}
+
+test "rivals can't both carry, wherever they came from" {
+  play(() => {
+    town = moved_town()
+    town.move(six, motion("Eight"))
+    town.mark(f1, :carried)
+    for rival in [0, f2 + 1] {
+      expect town.mark(rival, :carried) fails e
+        and e.message.starts_with("Amendment F1 has carried")
+    }
+
+    town.mark(f2, :carried)
+    town.mark(f1, :lost)
+    town.mark(0, :carried)
+    expect town.mark(f1, :carried) fails e and e.message.starts_with("Amendment 1 has carried")
+  })
+}
+
+test "when two clerks mark rivals as carried at once, exactly one is saved" (seed: u32) {
+  play(() => {
+    town = moved_town()
+    other = people.invited("di", :clerk).0
+    replies = race(
+      [(copy town.clerk, town.marking(0, :carried)), (other, town.marking(f1, :carried))],
+      seed,
+    )
+    expect replies.map(reply => reply.status()).sorted() == [200, 400]
+    expect [0, f1].map(at => town.outcomes()[at] is not none)
+      == replies.map(reply => reply.status() == 200)
+  })
+}
+
+test "a floor amendment has to be a new correction, with two different people behind it" {
+  play(() => {
+    town = moved_town()
+    saved = town.tally()
+    for (passage, typed, message) in [
+      (six, motion(" Nine "), "Amendment 1 already has that wording for those words."),
+      (chased, motion("followed"), "Amendment F2 already has that wording for those words."),
+      (six, motion("Six"), "That's what the draft already says. Change the wording."),
+      (Passage { ..six, end: 99 }, motion("Eight"), "Those words aren't in the draft."),
+      (six, motion("Eight", mover: "\u{200b} \u{202e}"), "Enter the mover's name."),
+      (six, motion("Eight", seconder: "\u{ad}"), "Enter the seconder's name."),
+      (six, motion("Eight", seconder: " cllr. pike"), "The seconder can't be the mover."),
+      (
+        six,
+        motion("Eight", mover: "Éva  Ó", seconder: "éva ó\u{a0}"),
+        "The seconder can't be the mover.",
+      ),
+    ] {
+      expect town.move(passage, typed) fails e and e.message == message
+    }
+
+    expect town.tally() == saved
+    town.move(six, motion("Eight", mover: " Cllr.\u{202e} Ash ", seconder: "é".repeat(100)))
+    expect town.tally().lines[f2 + 1].movers
+      == Movers { mover: "Cllr. Ash", seconder: "é".repeat(100) }
+  })
+}
+
+test "there can be 50 floor amendments, and no more" {
+  play(() => {
+    town = town_on(20)
+    for number in 1..=50 { town.move(six, motion("{number}")) }
+    expect town.move(six, motion("51")) fails e and e.message.contains("up to 50")
+    expect floor_of(town).last() == "F50 50: to come"
+  })
+}
+
+test "moving the vote keeps everything until the new day, and a recall discards it" {
+  play(() => {
+    town = moved_town()
+    for at in 0..4 { town.mark(at, :lost, hands(at + 1, 9, 0)) }
+    (saved, was) = (town.tally(), town.record().timetable)
+    _ = town.clerk.send(Server.drafting.reschedule(town.id, Edit.of(was, Timetable {
+      ..was,
+      vote_on: january(27),
+    })))
+
+    go_to(january(21))
+    moving = town.moving(fence, motion("wall."))
+    for call in [moving, town.marking(1, :lost), town.approving()] {
+      expect town.clerk.send(call) fails e and e.message.contains("hasn't come")
+    }
+
+    go_to(january(27))
+    expect town.tally() == saved
+    town.recall()
+    town.issue()
+    expect town.clerk.send(moving) fails e and e.message == "That sheet has been replaced."
+    expect town.tally().edition == 2 and town.outcomes() == [none, none]
+  })
+}

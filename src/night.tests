@@ -1,0 +1,55 @@
+// What the scenes about the vote of 20 January 2027 share.
+import ./account { joined, signed_in }
+import ./meeting { Timetable }
+import ./scenes {
+  Town, asking, chased, fence, geese_minutes, go_to, january, motion, published_by, six, six_geese,
+}
+
+// Ann's "Nine" is amendment 1, Cy's "gate." is amendment 2, and Bo's "followed" was declined.
+pub fn town_on(day: Int) -> Town {
+  go_to(january(18))
+  var manuscript = geese_minutes()
+  manuscript.text = manuscript.text.replace(" Nobody was hurt.", "")
+  manuscript.occasion.held_on = january(6)
+  manuscript.timetable = Timetable { closes_on: january(18), vote_on: january(20) }
+
+  (clerk, ann) = (signed_in("admin"), joined("ann", called: "Ann Ash"))
+  (bo, cy) = (joined("bo", called: "Bo Birch"), joined("cy", called: "Cy Cole"))
+  town = Town { id: published_by(clerk, manuscript), clerk, ann, bo, cy }
+  ann.send(asking(town.id, six, "Nine"))
+  cy.send(asking(town.id, fence, "gate."))
+  bo.send(asking(town.id, chased, "followed"))
+  town.recommend(["Ann Ash"], six, "Nine")
+  town.recommend(["Cy Cole"], fence, "gate.")
+  town.decline(["Bo Birch"], "The tape says chased.")
+  town.issue()
+  go_to(january(day))
+  town
+}
+
+// The positions of F1 and F2 in the tally.
+pub const f1 = 2
+pub const f2 = 3
+
+pub fn move_both(town: Town) {
+  town.move(six_geese, motion("Two swans"))
+  town.move(chased, motion("followed", mover: "Cllr. Moss", seconder: "Cllr. Pike"))
+}
+
+pub fn moved_town() -> Town {
+  town = town_on(20)
+  move_both(town)
+  town
+}
+
+// Each floor amendment's number, wording and result.
+pub fn floor_of(town: Town) -> List<Text> {
+  tally = town.tally()
+  var found = List<Text>()
+  for at, line in tally.lines {
+    if line.movers is none { continue }
+    found.push("{tally.label_at(at)} {line.change.insert.join(" ")}: {line.verdict?.outcome.name else "to come"}")
+  }
+
+  found
+}
