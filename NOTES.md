@@ -74,7 +74,7 @@ The night of the vote:
 - An amendment is carried, lost or not put. Each result is saved as it's entered, other clerks see it, and it can be changed or cleared. Marking one carried while a rival is carried is refused, with the rival's number.
 - Carried and lost may have a count of for, against and abstaining: all three, each from 0 to 99, with at least one vote for or against. More for than against is carried, and fewer is lost. A tie may be either, and if carried is shown as "on the chair's casting vote".
 - Pressing another result keeps the count if that still fits, as a tie does, and otherwise drops it.
-- An entry is refused if its amendment has been corrected or removed since the screen showed it, or its sheet replaced. So is a result or a removal, if someone else has changed that amendment's result.
+- An entry is refused if its amendment has been corrected or removed since the screen showed it, or its sheet replaced. So is one that would replace or clear a result that the screen hadn't shown.
 - Approval needs a result for every amendment. It's refused if any amendment, name, result or count differs from what the screen showed when she pressed Approve.
 - After approval the sheet's page, printed or not, gives each count, and any floor amendments under "Moved from the floor". The approved minutes, their margin and the totals in the list of meetings include them. Older minutes have no counts.
 - After approval a resident is shown, beneath the clerk's answer, each floor amendment that carried and touches their request's words, even if they were declined. It says so if it has the very wording that they asked for, for the same words.

@@ -5,7 +5,7 @@ import server/backend { Staff, User }
 import server/members { Members }
 import server/private_rows { Private }
 import ../share/amending { Change }
-import ../share/tally { SavedTally }
+import ../share/tally { SavedTally, Tally }
 import ./calendar
 import ./correction { Request, Ruling }
 import ./meeting { Meeting }
@@ -85,6 +85,12 @@ pub fn in_session(db: State, id: Str, now: Moment) -> (Meeting, List<Change>) {
 pub fn saved_tally(db: State, clerk: Staff, id: Str) -> SavedTally {
   stored = db.tallies.get(id) else return SavedTally {}
   as_clerk(clerk, stored)
+}
+
+// An entry finds its amendment by id, since a number can pass from one amendment to another.
+pub fn position_in(tally: Tally, id: Str) -> Size {
+  tally.lines.find_where(it => it.id == id)
+    else fail calls.not_found("That amendment has been removed, or its sheet replaced.")
 }
 
 // Someone else's request gets the same answer as one that doesn't exist.

@@ -87,6 +87,9 @@ fn hold_meetings(clerk: TestClient, resident: TestClient, name: Str) {
   town.mark(0, :lost)
   clerk.send(Server.voting.clear(id, Seen.of(town.tally().lines[0])))
   town.move(chased, motion("met"))
+  town.move(chased, motion("saw"))
+  clerk.send(town.correcting(1, chased, motion("greeted")))
+  clerk.send(town.removing(2))
   town.approve([:carried, :lost])
 
   // This one stays open, with a request that can still be withdrawn.

@@ -66,6 +66,8 @@ test "the approved minutes have what carried from the sheet and the floor, and a
       town.moving(fence, motion("wall.")),
       town.marking(f2, :lost),
       Server.voting.clear(town.id, last),
+      town.correcting(f2, chased, motion("met")),
+      town.removing(f2),
     ]
     town.approve([])
     expect town.record().approval?.text[3..].map(it => it.words.join(" "))
@@ -172,7 +174,13 @@ test "moving the vote keeps everything until the new day, and a recall discards 
 
     go_to(january(21))
     moving = town.moving(fence, motion("wall."))
-    for call in [moving, town.marking(1, :lost), town.approving()] {
+    for call in [
+      moving,
+      town.marking(1, :lost),
+      town.correcting(f1, six, motion("Ten")),
+      town.removing(f1),
+      town.approving(),
+    ] {
       expect town.clerk.send(call) fails e and e.message.contains("hasn't come")
     }
 
@@ -182,5 +190,98 @@ test "moving the vote keeps everything until the new day, and a recall discards 
     town.issue()
     expect town.clerk.send(moving) fails e and e.message == "That sheet has been replaced."
     expect town.tally().edition == 2 and town.outcomes() == [none, none]
+  })
+}
+
+// ## Correcting and removing
+
+const geese_chased = Passage { paragraph: 3, start: 1, end: 3 }
+
+test "a correction keeps the result unless it changes what's struck or inserted" {
+  (passage, wording, expected) = each(
+    (chased, " followed ", "F2 followed: carried"),
+    (chased, "trailed", "F2 trailed: to come"),
+    (geese_chased, "followed", "F2 followed: to come"),
+  )
+
+  play(() => {
+    town = moved_town()
+    town.mark(f2, :carried, hands(4, 3, 0))
+    town.clerk.send(town.correcting(f2, passage, motion(wording, "Cllr. Moss", "Cllr. Reed")))
+    expect floor_of(town) == ["F1 Two swans: to come", expected]
+    line = town.tally().lines[f2]
+    expect line.movers?.seconder == "Cllr. Reed" and line.change.passage == passage
+    expect line.verdict is none or line.verdict?.count == hands(4, 3, 0)
+  })
+}
+
+test "a correction follows the same rules, and can't reach the sheet" {
+  play(() => {
+    town = moved_town()
+    saved = town.tally()
+    for (call, message) in [
+      (town.correcting(f2, six, motion("Nine")), "Amendment 1 already has"),
+      (town.correcting(f2, six_geese, motion("Two swans")), "Amendment F1 already has"),
+      (town.correcting(f2, chased, motion("chased")), "That's what the draft already says."),
+      (town.correcting(f2, chased, motion("followed", "Al", "AL")), "The seconder can't"),
+      (town.correcting(0, six, motion("Ten")), "That amendment is on the issued sheet."),
+      (town.removing(1), "That amendment is on the issued sheet."),
+    ] {
+      expect town.clerk.send(call) fails e and e.message.starts_with(message)
+    }
+
+    expect town.tally() == saved
+  })
+}
+
+test "later amendments move up with their results, and a late entry doesn't land on one of them" {
+  play(() => {
+    town = moved_town()
+    town.mark(f2, :carried)
+    late = [town.marking(f1, :lost), town.correcting(f1, six, motion("Ten")), town.removing(f1)]
+    for_followed = town.marking(f2, :carried, hands(4, 3, 0))
+    town.clerk.send(town.removing(f1))
+
+    // Nor does it land on the same words, moved afresh.
+    town.move(six_geese, motion("Two swans"))
+    for call in late {
+      expect town.clerk.send(call) fails e and e.message.contains("removed")
+    }
+
+    expect floor_of(town) == ["F1 followed: carried", "F2 Two swans: to come"]
+
+    town.clerk.send(for_followed)
+    expect town.tally().lines[f1].verdict?.count == hands(4, 3, 0)
+  })
+}
+
+test "nothing is entered on an amendment, or approved, if it has been corrected since it was shown" {
+  typed = each(motion("Three swans"), motion("Two swans", seconder: "Cllr. Reed"))
+  play(() => {
+    town = moved_town()
+    for at in 0..4 { town.mark(at, :lost) }
+    late = [
+      town.marking(f1, :carried),
+      town.correcting(f1, six_geese, motion("Two swans")),
+      town.removing(f1),
+      town.approving(),
+      town.recalling(),
+    ]
+    town.clerk.send(town.correcting(f1, six_geese, typed))
+    for call in late {
+      expect town.clerk.send(call) fails e and e.code == "changed_elsewhere"
+    }
+  })
+}
+
+test "a result that came in meanwhile survives a correction of a name, and stops a rewording" {
+  play(() => {
+    town = moved_town()
+    rewording = town.correcting(f1, six_geese, motion("Three swans"))
+    renaming = town.correcting(f1, six_geese, motion("Two swans", mover: "Cllr. Reed"))
+    town.mark(f1, :carried)
+    expect town.clerk.send(rewording) fails e and e.code == "changed_elsewhere"
+    town.clerk.send(renaming)
+    expect floor_of(town)[0] == "F1 Two swans: carried"
   })
 }

@@ -154,6 +154,14 @@ pub fn Town.moving(self, passage: Passage, typed: Motion) -> ExportCall<()> {
 
 pub fn Town.move(self, passage: Passage, typed: Motion) { @clerk.send(@moving(passage, typed)) }
 
+pub fn Town.correcting(self, at: Int, passage: Passage, typed: Motion) -> ExportCall<()> {
+  Server.moving.correct(@id, Seen.of(@tally().lines[at]), passage, typed)
+}
+
+pub fn Town.removing(self, at: Int) -> ExportCall<()> {
+  Server.moving.remove(@id, Seen.of(@tally().lines[at]))
+}
+
 pub fn Town.approving(self) -> ExportCall<()> { Server.approval.approve(@id, Seen.of(@tally())) }
 
 // This first enters the results that it's given.

@@ -57,7 +57,7 @@ fn set_verdict(
   (meeting, sheet) = access.in_session(db, meeting_id, now)
   var saved = access.saved_tally(db, clerk, meeting_id)
   current = Tally(meeting.editions, sheet, saved)
-  at = position_of(current, seen.value.id)
+  at = access.position_in(current, seen.value.id)
   seen.check_unchanged(current.lines[at])
   if verdict?.outcome is some(:carried) { check_no_rival_carried(current, at) }
 
@@ -70,11 +70,6 @@ fn set_verdict(
   }
 
   db.tallies.put(meeting_id, access.for_the_clerk(saved))
-}
-
-fn position_of(current: Tally, id: Str) -> Size {
-  current.lines.find_where(it => it.id == id)
-    else fail calls.not_found("That amendment has been removed, or its sheet replaced.")
 }
 
 fn check_no_rival_carried(current: Tally, at: Size) {
