@@ -1,8 +1,9 @@
 // What the scenes about the vote of 20 January 2027 share.
+import ../share/votes { Outcome }
 import ./account { joined, signed_in }
 import ./meeting { Timetable }
 import ./scenes {
-  Town, asking, chased, fence, geese_minutes, go_to, january, motion, published_by, six, six_geese,
+  Town, asking, chased, fence, geese_minutes, go_to, hands, january, motion, published_by, six, six_geese,
 }
 
 // Ann's "Nine" is amendment 1, Cy's "gate." is amendment 2, and Bo's "followed" was declined.
@@ -39,6 +40,17 @@ pub fn move_both(town: Town) {
 pub fn moved_town() -> Town {
   town = town_on(20)
   move_both(town)
+  town
+}
+
+// Amendment 1 is lost, and 2 and F1 carry. F2 is tied.
+pub fn approved_town(tie: Outcome = :carried) -> Town {
+  town = moved_town()
+  town.mark(0, :lost, hands(2, 5, 0))
+  town.mark(1, :carried)
+  town.mark(f1, :carried, hands(4, 3, 0))
+  town.mark(f2, tie, hands(3, 3, 1))
+  town.approve([])
   town
 }
 

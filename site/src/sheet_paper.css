@@ -10,3 +10,8 @@ dd { margin: 0; font: 1.15rem/1.45 var(--font-book); overflow-wrap: anywhere }
 
 .rivals { margin: 0.7rem 0 0; color: var(--primary-text); font: italic 1rem var(--font-book) }
 .count { margin: 0.7rem 0 0; font: 1.05rem var(--font-book) }
+
+.floor { margin-top: 0.5rem; border-top: 3px double var(--rule) }
+.floor h2 { margin: 1.5rem 0 1.25rem; break-after: avoid }
+.floor .numeral { margin-right: 0.5rem; font-size: 1.25rem }
+.movers { margin: 0.2rem 0 0; font: italic 1.05rem var(--font-book); overflow-wrap: anywhere }

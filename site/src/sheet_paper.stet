@@ -1,6 +1,7 @@
 // The amendment sheet, set out as the motions that councillors vote on.
 import locale
 import ../../share/dates { long_date }
+import ../../share/floor { FloorAmendment, Movers, label_of }
 import ../../share/sheet { Amendment, Sheet }
 import ../../share/votes { Verdict }
 import ../../src/minutes { Record }
@@ -8,7 +9,7 @@ import ./book { Paper }
 import ./redline { Redline }
 
 // `beside` draws whatever goes with each amendment's title, such as its result, and `below` whatever follows its motion.
-pub view SheetPaper(record: Record, sheet: Sheet, beside: view(Amendment), below: view(Amendment)) {
+pub view SheetPaper(record: Record, sheet: Sheet, floor: [FloorAmendment] = [], beside: view(Amendment), below: view(Amendment)) {
   // A printout of the preview mustn't pass for the real thing.
   live kind = if record.sheet is none { "Amendment sheet (preview)" } else { "Amendment sheet" }
 
@@ -32,22 +33,43 @@ pub view SheetPaper(record: Record, sheet: Sheet, beside: view(Amendment), below
       }
     </p>
     for amendment in sheet.amendments {
-      <div class="amendment">
-        <div class="row">
-          <h3>
-            <span class="numeral">"{amendment.number} "</span>
-            "{amendment.quote.item}: {amendment.heading}"
-          </h3>
-          beside(amendment)
-        </div>
-        <Motion amendment={amendment}/>
+      <Article amendment={amendment} sheet_size={sheet.amendments.size}>
+        view title() { beside(amendment) }
         below(amendment)
-      </div>
+      </Article>
+    }
+    if not floor.is_empty() {
+      <section class="floor">
+        <h2>"Moved from the floor"</h2>
+        for moved in floor key moved.amendment.number {
+          <Article amendment={moved.amendment} movers={moved.movers} sheet_size={sheet.amendments.size}>
+            view title() { beside(moved.amendment) }
+            below(moved.amendment)
+          </Article>
+        }
+      </section>
     }
   </Paper>
 }
 
-view Motion(amendment: Amendment) {
+view Article(amendment: Amendment, movers: Movers? = none, sheet_size: Int, title: view(), children: view()) {
+  <div class="amendment">
+    <div class="row">
+      <h3>
+        <span class="numeral">"{label_of(amendment.number, sheet_size)} "</span>
+        "{amendment.quote.item}: {amendment.heading}"
+      </h3>
+      title()
+    </div>
+    if movers is some(Movers { mover, seconder }) {
+      <p class="movers">"Moved by " <bdi>{mover}</bdi> ", seconded by " <bdi>{seconder}</bdi></p>
+    }
+    <Motion amendment={amendment} sheet_size={sheet_size}/>
+    children()
+  </div>
+}
+
+view Motion(amendment: Amendment, sheet_size: Int) {
   live quote = amendment.quote
 
   <dl>
@@ -64,7 +86,7 @@ view Motion(amendment: Amendment) {
     <dd class="muted"><Redline quote={@quote}/></dd>
   </dl>
   if not amendment.rivals.is_empty() {
-    rivals = locale.list(amendment.rivals.map(number => "{number}"), :disjunction)
+    rivals = locale.list(amendment.rivals.map(number => label_of(number, sheet_size)), :disjunction)
     <p class="rivals">"Cannot carry with amendment {rivals}, as they touch the same words."</p>
   }
 }

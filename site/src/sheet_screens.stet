@@ -26,7 +26,7 @@ view SheetScreen(id: Text) at "/minutes/{id}/sheet" in MeetingPage {
       <Recall meeting_id={id}/>
     }
     verdicts = @record.approval?.verdicts else []
-    <SheetPaper record={@record} sheet={sheet}>
+    <SheetPaper record={@record} sheet={sheet} floor={@record.approval?.floor else []}>
       view beside(amendment) {
         if verdicts.get(amendment.number - 1) is some(verdict) {
           <OutcomeBadge outcome={verdict.outcome}/>
