@@ -23,7 +23,9 @@ pub fn agrees(outcome: Outcome, count: Count?) -> Bool {
 
 // Every result is saved as one of these two, so none can contradict its count.
 pub data Verdict { outcome: Outcome, count: Count? = none } where agrees(outcome, count)
-pub data Vote { change: Change, outcome: Outcome, count: Count? = none } where agrees(outcome, count)
+
+pub data Vote { change: Change, outcome: Outcome, count: Count? = none }
+  where agrees(outcome, count)
 
 pub fn Vote.verdict(self) -> Verdict { Verdict { outcome: @outcome, count: @count } }
 

@@ -58,7 +58,9 @@ fn tallies_fit(db: State) -> Bool {
   claim result == soundness.tallies_fit(db)
 
   for row in db.tallies.all() {
-    if not opened(row.value()).floor.all(it => fits(db, row.key(), it.change.passage)) { return false }
+    if not opened(row.value()).floor.all(it => fits(db, row.key(), it.change.passage)) {
+      return false
+    }
   }
 
   true

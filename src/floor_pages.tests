@@ -1,10 +1,198 @@
 // Floor amendments as the pages show them.
-import test_tabs { css, open_tab }
-import server/scenarios
+import test_tabs { BrowserTab, css, open_tab }
+import server/scenarios { becomes_true }
 import ./main { play }
-import ./night { approved_town }
+import ./night { approved_town, f1, f2, floor_of, moved_town, town_on }
+import ./people { invited }
+import ./scenes { Town, chased, motion }
 
 with scenarios, test_tabs
+
+fn votes_tab(town: Town) -> BrowserTab { town.clerk.open_tab("/minutes/{town.id}/votes") }
+
+fn choose(tab: BrowserTab, words: [Str]) {
+  for word in words { tab.click(css("dialog p .word", text: word)) }
+}
+
+fn fill_in(tab: BrowserTab, words: [Str], wording: Str, mover: Str, seconder: Str) {
+  tab.click("Add from the floor")
+  choose(tab, words)
+  tab.type("Words to insert", wording)
+  tab.type("Moved by", mover)
+  tab.type("Seconded by", seconder)
+}
+
+// Each amendment's number, followed by what it says of any rivals.
+fn rivalries(tab: BrowserTab) -> Text {
+  said = tab.texts(css(".numeral, .rivals")).join(" ")
+  said.replace("Cannot carry with amendment ", "(").replace(", as they touch the same words.", ")")
+}
+
+test "the clerk takes two amendments from the floor on a phone, and approves the minutes" {
+  play(() => {
+    town = town_on(20)
+    tab = votes_tab(town)
+    tab.resize(360, 740)
+    fill_in(tab, ["Six", "geese"], "Two swans", "Cllr. Pike", "Cllr. Moss")
+    expect not tab.overflows_horizontally(css("dialog"))
+    tab.click("Save the amendment")
+    fill_in(tab, ["chased"], "followed", "Cllr. Moss", "Cllr. Pike")
+    tab.click("Save the amendment")
+    expect rivalries(tab) == "1 (F1) 2 F1 (1) F2"
+    expect not tab.overflows_horizontally(css("html"))
+
+    for press in ["Lost: amendment 1", "Carried: amendment 2", "Carried: amendment F1"] {
+      tab.click(press)
+    }
+
+    expect tab.is_disabled("Approve the minutes")
+    tab.click("Carried: amendment F2")
+    expect tab.texts(css("p.entry"))[1] == "2.1 Two swans followed the vicar across the green."
+    tab.click("Approve the minutes")
+    expect tab.has_text(css("dialog"), "Amendments carried: 2, F1, F2.")
+    tab.click("Approve and close")
+    expect tab.address() == "/minutes/{town.id}/approved"
+  })
+}
+
+test "the clerk is warned of a requester's name in any of the three fields, and can save anyway" {
+  play(() => {
+    town = town_on(20)
+    tab = votes_tab(town)
+    fill_in(tab, ["Six"], "Eight", "Cllr. Ash", " ")
+    expected = "The mover’s name will be public, and it seems to name Ann Ash, who sent a request."
+    expect tab.texts(css("dialog .alert.warning")) == [expected]
+    tab.click("Save the amendment")
+    expect tab.is_visible("Enter a name of up to 100 characters.") and floor_of(town).is_empty()
+
+    tab.type("Words to insert", "Bo’s eight")
+    tab.type("Seconded by", "Cllr. Cole")
+    expect tab.texts(css("dialog .alert.warning"))[..] == [
+      "This wording will be public, and it seems to name Bo Birch, who sent a request.",
+      expected,
+      "The seconder’s name will be public, and it seems to name Cy Cole, who sent a request.",
+    ]
+
+    tab.type("Words to insert", "Eight")
+    tab.type("Seconded by", "Cllr. Moss")
+    tab.click("Save the amendment")
+    expect floor_of(town) == ["F1 Eight: to come"]
+      and tab.texts(css(".alert.warning")) == [expected]
+  })
+}
+
+test "the clerk corrects a name, then the words, and then removes an amendment" {
+  play(() => {
+    town = moved_town()
+    tab = votes_tab(town)
+    tab.click("Carried: amendment F2")
+    tab.click("Correct amendment F2")
+    tab.type("Seconded by", "Cllr. Reed")
+    tab.click("Save the amendment")
+    expect tab.texts(css(".movers"))[1] == "Moved by Cllr. Moss, seconded by Cllr. Reed"
+    expect floor_of(town)[1] == "F2 followed: carried"
+
+    tab.click("Correct amendment F2")
+    choose(tab, ["geese"])
+    tab.type("Words to insert", "ducks followed")
+    expect tab.has_text(css("dialog"), "will clear its result")
+    tab.click("Save the amendment")
+    expect floor_of(town)[1] == "F2 ducks followed: to come"
+    expect rivalries(tab) == "1 (F1) 2 F1 (1 or F2) F2 (F1)"
+
+    town.move(chased, motion("met"))
+    tab.reload()
+    tab.click("Carried: amendment F2")
+    tab.click("Remove amendment F1")
+    tab.click("Remove it")
+    tab.click("Lost: amendment F2")
+    tab.click("Not put: amendment F1")
+    expect floor_of(town) == ["F1 ducks followed: not_put", "F2 met: lost"]
+  })
+}
+
+test "a press that was meant for a removed amendment doesn't land on the one that moved up" {
+  has_caught_up = each(false, true)
+  play(() => {
+    town = moved_town()
+    town.mark(f2, :carried)
+    tab = invited("di", :clerk).0.open_tab("/minutes/{town.id}/votes")
+    expect tab.texts(css(".floor .insert")) == ["“Two swans”", "“followed”"]
+    if not has_caught_up { tab.set_network(:offline) }
+    town.clerk.send(town.removing(f1))
+    scenarios.wait(3s)
+    expect tab.count(css(".floor .insert")) == if has_caught_up { 1 } else { 2 }
+    tab.click("Lost: amendment F1")
+    tab.set_network(:ok)
+    scenarios.wait(10s)
+    expect floor_of(town) == ["F1 followed: carried"]
+    expect tab.has_text(css("#notices"), if has_caught_up { "changed" } else { "has been removed" })
+  })
+}
+
+test "a count or a removal that was begun on one amendment stays with it" {
+  (opener, finisher) = each(
+    ("Count the votes on amendment F1", "Save the result"),
+    ("Remove amendment F1", "Remove it"),
+  )
+  play(() => {
+    town = moved_town()
+    town.mark(f1, :lost)
+    tab = votes_tab(town)
+    tab.click(opener)
+    town.clerk.send(town.removing(f1))
+    expect becomes_true(3s, () => tab.count(css(".floor .insert")) == 1)
+    tab.click(finisher)
+    expect floor_of(town) == ["F1 followed: to come"]
+  })
+}
+
+test "a floor amendment or a count that has been typed is only discarded if the clerk agrees" {
+  (opener, field) =
+    each(("Add from the floor", "Moved by"), ("Count the votes on amendment 1", "For"))
+  play(() => {
+    tab = votes_tab(town_on(20))
+    tab.click(opener)
+    tab.press("escape")
+    expect tab.count(css("dialog")) == 0
+
+    tab.click(opener)
+    tab.type(field, "7")
+    tab.press("escape")
+    tab.click("Keep writing")
+    expect tab.value(field) == "7"
+  })
+}
+
+test "the clerk is told how many results and floor amendments a recall will lose" {
+  play(() => {
+    town = moved_town()
+    town.mark(1, :carried)
+    tab = town.clerk.open_tab("/minutes/{town.id}/sheet")
+    expect not tab.is_visible("Moved from the floor")
+    tab.click("Recall the sheet")
+    expect tab.has_text(css("dialog"), "1 result and 2 floor amendments will be lost.")
+    tab.click("Recall it")
+    town.issue()
+    tab.visit("/minutes/{town.id}/votes")
+    expect tab.has_text(css(".toolbar"), "Results saved: 0 of 2.")
+  })
+}
+
+test "when the vote is put off, the clerk's screen says what's kept, and takes no entry" {
+  play(() => {
+    town = moved_town()
+    town.mark(1, :carried)
+    tab = votes_tab(town)
+    tab.click("Change dates")
+    tab.type("Day of the vote", "2027-01-27")
+    tab.click("Save")
+    expect tab.texts(css(".empty")) == [
+      "You can record the votes from Wednesday 27 January. Your 1 result and 2 floor amendments are kept until then.",
+    ]
+    expect not tab.is_visible("Add from the floor")
+  })
+}
 
 // ## After approval
 

@@ -48,7 +48,7 @@ pub data Meeting {
   editions: Int = 0,                 // how many sheets have been issued
   published_on: Date? = none,        // none if that was before such days were kept
   sheet_log: List<SheetEvent> = [],  // each issue and recall since then, oldest first
-  floor: List<FloorVote> = [],  // empty until approval
+  floor: List<FloorVote> = [],       // empty until approval
 }
 
 pub fn Meeting.sheet(self) -> Sheet? {

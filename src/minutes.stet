@@ -94,10 +94,16 @@ export query record(_user: User?, db: State, id: Text) -> Record by anyone {
 
   // So does the part for the floor, whose rivals may be on the sheet or from the floor.
   claim if succeeds and db.meetings.row(id) is some(saved) and saved.stage is :approved(votes) {
-    result.approval is some(it) and it.floor.size == saved.floor.size and every at, moved in it.floor {
-      moved.movers == saved.floor[at].movers
-        and moved.amendment.states(saved.draft, saved.votes().map(vote => vote.change), votes.size + at)
-    }
+    result.approval is some(it)
+      and it.floor.size == saved.floor.size
+      and every at, moved in it.floor {
+        moved.movers == saved.floor[at].movers
+          and moved.amendment.states(
+            saved.draft,
+            saved.votes().map(vote => vote.change),
+            votes.size + at,
+          )
+      }
   }
 
   // At any stage, every edition is listed, oldest first, with the days that were logged for it.

@@ -3,7 +3,8 @@ import ../share/votes { Outcome }
 import ./account { joined, signed_in }
 import ./meeting { Timetable }
 import ./scenes {
-  Town, asking, chased, fence, geese_minutes, go_to, hands, january, motion, published_by, six, six_geese,
+  Town, asking, chased, fence, geese_minutes, go_to, hands, january, motion, published_by, six,
+  six_geese,
 }
 
 // Ann's "Nine" is amendment 1, Cy's "gate." is amendment 2, and Bo's "followed" was declined.
@@ -60,7 +61,9 @@ pub fn floor_of(town: Town) -> List<Text> {
   var found = List<Text>()
   for at, line in tally.lines {
     if line.movers is none { continue }
-    found.push("{tally.label_at(at)} {line.change.insert.join(" ")}: {line.verdict?.outcome.name else "to come"}")
+    found.push(
+      "{tally.label_at(at)} {line.change.insert.join(" ")}: {line.verdict?.outcome.name else "to come"}"
+    )
   }
 
   found

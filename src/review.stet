@@ -1,9 +1,9 @@
 // What the clerk sees as she reviews a draft.
 import server/backend { Now, Request, Staff }
 import server/members { Members }
+import ../share/amending { Change }
 import ../share/basis { Basis }
 import ../share/paragraphs { Passage }
-import ../share/amending { Change }
 import ./access
 import ./account
 import ./correction { Ruling }
@@ -61,6 +61,12 @@ fn margin_of(db: State, accounts: Members, clerk: Staff, meeting_id: Text) -> Ma
     recommended: recommended(db, clerk, meeting_id),
     notes,
   }
+}
+
+// The names to warn her of, without the rest of the margin.
+export query senders(_: Staff, db: State, meeting_id: Text) -> List<Text> {
+  owners = db.requests.all().under(meeting_id).map(row => row.read(it => copy it.owner))
+  Set.of(owners).keys().map(owner => account.name_of(db, owner))
 }
 
 // The nearest witnesses come first, and then those who wrote first.

@@ -138,9 +138,13 @@ pub fn Town.marking(self, at: Int, outcome: Outcome, count: Count? = none) -> Ex
   Server.voting.record(@id, Seen.of(@tally().lines[at]), outcome, count)
 }
 
-pub fn Town.mark(self, at: Int, outcome: Outcome, count: Count? = none) { @clerk.send(@marking(at, outcome, count)) }
+pub fn Town.mark(self, at: Int, outcome: Outcome, count: Count? = none) {
+  @clerk.send(@marking(at, outcome, count))
+}
 
-pub fn hands(in_favour: Hands, against: Hands, abstaining: Hands) -> Count { Count { in_favour, against, abstaining } }
+pub fn hands(in_favour: Hands, against: Hands, abstaining: Hands) -> Count {
+  Count { in_favour, against, abstaining }
+}
 
 pub fn Town.outcomes(self) -> List<Outcome?> { @tally().lines.map(it => it.verdict?.outcome) }
 

@@ -178,7 +178,7 @@ test "the clerk is told how many results a recall will lose" with test_tabs {
     town.mark(2, :carried)
     tab = town.clerk.open_tab("/minutes/{town.id}/sheet")
     tab.click("Recall the sheet")
-    expect tab.has_text(css("dialog"), "2 results")
+    expect tab.has_text(css("dialog"), "2 results and 0 floor amendments will be lost.")
     tab.click("Recall it")
     town.issue()
     expect town.outcomes() == [none, none, none]

@@ -16,7 +16,8 @@ view ApprovedScreen(
 
   if @record.approval is some(approval) and @record.sheet is some(sheet) {
     amendments = sheet.amendments + approval.floor.map(it => it.amendment)
-    carried = amendments.filter(it => approval.verdicts.get(it.number - 1)?.outcome is some(:carried))
+    carried =
+      amendments.filter(it => approval.verdicts.get(it.number - 1)?.outcome is some(:carried))
     if not carried.is_empty() {
       <div class="toolbar">
         <label>
@@ -25,7 +26,11 @@ view ApprovedScreen(
       </div>
     }
     <Paper kind="Approved minutes" occasion={@record.occasion} has_margin={@changes}>
-      <AmendedText text={approval.text} shown={if @changes { carried } else { [] }} sheet_size={sheet.amendments.size}/>
+      <AmendedText
+        text={approval.text}
+        shown={if @changes { carried } else { [] }}
+        sheet_size={sheet.amendments.size}
+      />
       <p class="colophon">
         "Approved on {long_date(@record.timetable.vote_on)} "
         if carried.is_empty() {

@@ -6,6 +6,7 @@ pub fn count_results(tally: Tally) -> Int { tally.lines.count(it => it.verdict i
 // This is none if she has entered nothing.
 pub fn entries_in(tally: Tally) -> Text? {
   results = count_results(tally)
-  if results == 0 { return none }
-  results.with_noun("result", "results")
+  moved = tally.lines.size - tally.sheet_size
+  if results == 0 and moved == 0 { return none }
+  "{results.with_noun("result", "results")} and {moved.with_noun("floor amendment", "floor amendments")}"
 }

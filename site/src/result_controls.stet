@@ -32,7 +32,9 @@ pub view ResultPicker(meeting_id: Text, line: Line, label: Str, on.count) {
         </button>
       }
     </div>
-    <button class="ghost" aria-label="Count the votes on amendment {label}" on.click={on.count()}>"Count"</button>
+    <button class="ghost" aria-label="Count the votes on amendment {label}" on.click={on.count()}>
+      "Count"
+    </button>
     <button
       class="ghost"
       aria-label="Clear the result of amendment {label}"
@@ -53,11 +55,16 @@ pub view CountForm(meeting_id: Text, opened: Opened, on.close) {
 
   fn save(outcome: Outcome, in_favour: Hands?, against: Hands?, abstaining: Hands?) {
     count: Count? = match (in_favour, against, abstaining) {
-      (some(ayes), some(noes), some(rest)) => Count { in_favour: ayes, against: noes, abstaining: rest }
+      (some(ayes), some(noes), some(rest)) => Count {
+        in_favour: ayes,
+        against: noes,
+        abstaining: rest,
+      }
       (none, none, none) => none
       else => fail calls.invalid("Give all three numbers, or leave them all blank.")
     }
 
+    // allow(unchecked-edit): `opened` doesn't follow a refresh.
     await Server.voting.record(meeting_id, Seen.of(opened.line), outcome, count)
     await on.close()
   }
@@ -67,20 +74,38 @@ pub view CountForm(meeting_id: Text, opened: Opened, on.close) {
   }
 
   <dialog.AlertDialog aria-label="The count" on.close={await close()}>
+    // allow(unchecked-edit): It passes the line that it began from, as a Seen.
     <form id="count" key={opened.line.id} on.submit={await save(form)}>
       <h2>"The vote on amendment {opened.label}"</h2>
       <div class="excerpt"><ShortRedline quote={opened.amendment.quote}/></div>
       <div class="hands">
-        <Field label="For" name="in_favour" inputmode="numeric" value={@saved?.count?.in_favour} autofocus/>
+        <Field
+          label="For"
+          name="in_favour"
+          inputmode="numeric"
+          value={@saved?.count?.in_favour}
+          autofocus
+        />
         <Field label="Against" name="against" inputmode="numeric" value={@saved?.count?.against}/>
-        <Field label="Abstaining" name="abstaining" inputmode="numeric" value={@saved?.count?.abstaining}/>
+        <Field
+          label="Abstaining"
+          name="abstaining"
+          inputmode="numeric"
+          value={@saved?.count?.abstaining}
+        />
       </div>
       <fieldset name="outcome">
         <legend>"Result"</legend>
         <div class="row">
           for outcome in Outcome.all {
             <label>
-              <input type="radio" name="outcome" value={outcome.name} checked={@saved?.outcome == outcome} required/>
+              <input
+                type="radio"
+                name="outcome"
+                value={outcome.name}
+                checked={@saved?.outcome == outcome}
+                required
+              />
               {outcome.label}
             </label>
           }

@@ -8,8 +8,15 @@ import ../../src/minutes { Record }
 import ./book { Paper }
 import ./redline { Redline }
 
-// `beside` draws whatever goes with each amendment's title, such as its result, and `below` whatever follows its motion.
-pub view SheetPaper(record: Record, sheet: Sheet, floor: [FloorAmendment] = [], beside: view(Amendment), below: view(Amendment)) {
+// `beside` draws whatever goes with each amendment's title, such as its result, and `below`
+// whatever follows its motion.
+pub view SheetPaper(
+  record: Record,
+  sheet: Sheet,
+  floor: [FloorAmendment] = [],
+  beside: view(Amendment),
+  below: view(Amendment),
+) {
   // A printout of the preview mustn't pass for the real thing.
   live kind = if record.sheet is none { "Amendment sheet (preview)" } else { "Amendment sheet" }
 
@@ -42,7 +49,11 @@ pub view SheetPaper(record: Record, sheet: Sheet, floor: [FloorAmendment] = [], 
       <section class="floor">
         <h2>"Moved from the floor"</h2>
         for moved in floor key moved.amendment.number {
-          <Article amendment={moved.amendment} movers={moved.movers} sheet_size={sheet.amendments.size}>
+          <Article
+            amendment={moved.amendment}
+            movers={moved.movers}
+            sheet_size={sheet.amendments.size}
+          >
             view title() { beside(moved.amendment) }
             below(moved.amendment)
           </Article>
@@ -52,7 +63,13 @@ pub view SheetPaper(record: Record, sheet: Sheet, floor: [FloorAmendment] = [], 
   </Paper>
 }
 
-view Article(amendment: Amendment, movers: Movers? = none, sheet_size: Int, title: view(), children: view()) {
+view Article(
+  amendment: Amendment,
+  movers: Movers? = none,
+  sheet_size: Int,
+  title: view(),
+  children: view(),
+) {
   <div class="amendment">
     <div class="row">
       <h3>

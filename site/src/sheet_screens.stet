@@ -63,18 +63,20 @@ view Recall(meeting_id: Text) {
   live tally = Server.voting.tally(meeting_id)
 
   fn recall() {
-    // The question is about this tally, whatever arrives while she reads it.
     shown = @tally else return
     var detail = "The sheet and residents’ answers will be hidden until you issue the next edition."
     if entries_in(shown) is some(entries) { detail += " {entries} will be lost." }
     if await dialog.confirm("Recall this sheet?", detail: detail, accept: "Recall it") {
+      // allow(unchecked-edit): The question was about this tally, whatever has arrived since.
       await Server.sheets.recall(meeting_id, Seen.of(shown))
       router.push("/minutes/{meeting_id}/review")
     }
   }
 
   <div class="toolbar">
-    <p>"This sheet is public. To change it, recall it and issue a new edition."</p>
+    <p>
+      "This sheet is public. To change it, recall it and issue a new edition. Amendments from the floor go on your votes screen, and need no recall."
+    </p>
     <button disabled={@tally is none} on.click={await recall()}>"Recall the sheet"</button>
   </div>
 }

@@ -1,0 +1,110 @@
+// Where the clerk enters an amendment that a councillor has moved, or corrects one.
+import calls { Seen }
+import widgets/dialog
+import ../../share/amending { Change }
+import ../../share/paragraphs { Passage, words_in }
+import ../../share/quoting { quote }
+import ../../src/minutes { Record }
+import ../../src/moving
+import ./book { Entry }
+import ./discarding { agrees_to_discard }
+import ./layout { Field }
+import ./name_warning { NameWarning }
+import ./redline { Redline }
+import ./result_controls { Opened }
+import ./words { Words }
+
+// `opened` is the amendment to correct, or none for a new one.
+pub view FloorForm(record: Record, edition: Int, opened: Opened?, names: [Text], on.close) {
+  live was = opened?.line
+  var chosen: Passage? = opened?.line.change.passage
+  var typed: Text? = opened?.line.change.insert.join(" ")
+  var mover = opened?.line.movers?.mover else ""
+  var seconder = opened?.line.movers?.seconder else ""
+
+  // Until she has typed a wording, it follows the words she chooses.
+  live wording = @typed else @chosen?.words(record.draft)?.join(" ") else ""
+  live change = @chosen.map(passage => Change { passage, insert: words_in(@wording) })
+  live has_typing = @typed != @was?.change.insert.join(" ")
+    or @mover != (@was?.movers?.mover else "")
+    or @seconder != (@was?.movers?.seconder else "")
+
+  fn close() {
+    if not @has_typing or await agrees_to_discard() { await on.close() }
+  }
+
+  <dialog.AlertDialog
+    aria-label="A floor amendment"
+    class="request-dialog"
+    on.close={await close()}
+  >
+    // allow(unchecked-edit): A correction passes the line that the form began from, as a Seen.
+    <form
+      key={(edition, opened?.line.id)}
+      on.submit={
+        passage = @chosen else return
+        if @was is some(line) {
+          await Server.moving.correct(record.id, Seen.of(line), passage, form)
+        } else {
+          await Server.moving.add(record.id, edition, passage, form)
+        }
+
+        await on.close()
+      }
+    >
+      <h2 tabindex="-1" autofocus>
+        if opened is some(it) { "Correct amendment {it.label}" } else { "Moved from the floor" }
+      </h2>
+      <fieldset>
+        <legend>"Select the words to strike, or tap the first and the last"</legend>
+        <div
+          class="excerpt draft"
+          on.mount={if @chosen is some(it) { Window.scroll_into_view("paragraph-{it.paragraph}") }}
+        >
+          for at, paragraph in record.draft key at {
+            <div id="paragraph-{at}">
+              <Entry paragraph={paragraph}>
+                <Words
+                  paragraph={paragraph}
+                  at={at}
+                  marked={[]}
+                  chosen={edit @chosen}
+                  on.confirm={Window.focus("wording")}
+                />
+              </Entry>
+            </div>
+          }
+        </div>
+      </fieldset>
+      <label>
+        "Words to insert"
+        <textarea
+          id="wording"
+          name="wording"
+          class="wording"
+          value={@wording}
+          on.input={@typed = value}
+        ></textarea>
+      </label>
+      if @change is some(it) and @typed is not none { <Redline quote={quote(record.draft, it)}/> }
+      <div class="pair">
+        <Field label="Moved by" name="mover" value={@mover} on.input={@mover = value}/>
+        <Field label="Seconded by" name="seconder" value={@seconder} on.input={@seconder = value}/>
+      </div>
+      <FloorWarnings wording={@typed else ""} mover={@mover} seconder={@seconder} names={names}/>
+      if @was?.verdict is not none and @change != @was?.change {
+        <p class="remark">"Changing what it strikes or inserts will clear its result."</p>
+      }
+      <footer>
+        <button type="button" on.click={on.close()}>"Cancel"</button>
+        <button class="primary" disabled={@chosen is none}>"Save the amendment"</button>
+      </footer>
+    </form>
+  </dialog.AlertDialog>
+}
+
+pub view FloorWarnings(wording: Str, mover: Str, seconder: Str, names: [Text]) {
+  <NameWarning subject="This wording" wording={wording} names={names}/>
+  <NameWarning subject="The mover’s name" wording={mover} names={names}/>
+  <NameWarning subject="The seconder’s name" wording={seconder} names={names}/>
+}
