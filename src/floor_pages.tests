@@ -1,6 +1,7 @@
 // Floor amendments as the pages show them.
 import test_tabs { BrowserTab, css, open_tab }
 import server/scenarios { becomes_true }
+import ../share/votes { Outcome }
 import ./main { play }
 import ./night { approved_town, f1, f2, floor_of, moved_town, town_on }
 import ./people { invited }
@@ -246,5 +247,32 @@ test "the approved minutes, their margin and the list of meetings include the fl
       "Amendment 2",
       "fence. gate.",
     ]
+  })
+}
+
+test "a resident is shown the floor amendments that carried on their words, even if declined" {
+  tie = each(Outcome.carried, Outcome.lost)
+  play(() => {
+    town = approved_town(tie)
+    for address in ["/requests", "/minutes/{town.id}"] {
+      expect town.ann.open_tab(address).texts(css(".answer > *")) == [
+        "Lost",
+        "The clerk recommended your wording as amendment 1.",
+        "Amendment F1 was moved from the floor, and carried.",
+        "Six geese Two swans",
+      ]
+      expect town.cy.open_tab(address).texts(css(".answer > *"))
+        == ["Carried", "The clerk recommended your wording as amendment 2."]
+
+      var expected: List<Text> = ["Declined", "The tape says chased."]
+      if tie is :carried {
+        expected.push(
+          "Amendment F2 was moved from the floor, and carried with the very wording that you asked for."
+        )
+        expected.push("chased followed")
+      }
+
+      expect town.bo.open_tab(address).texts(css(".answer > *")) == expected
+    }
   })
 }

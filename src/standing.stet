@@ -2,11 +2,12 @@
 // The functions that could panic are `inline`, so that answering.stet can prove that they don't.
 import time { Date }
 import server/store
+import ../share/amending { Change }
 import ../share/basis { Basis }
 import ../share/paragraphs { Passage }
 import ../share/quoting { Quote, quote }
 import ../share/sheet { Amendment, Sheet }
-import ../share/votes { Outcome }
+import ../share/votes { Outcome, Vote }
 import ./access { OwnPaper }
 import ./calendar
 import ./correction { Ruling }
@@ -14,6 +15,9 @@ import ./meeting { Meeting, Occasion }
 import ./terms { on_sheet }
 
 pub type Standing = waiting | on_the_sheet(Amendment, Outcome?) | declined(Text)
+
+// A floor amendment that carried, and touches a request's words. F1's number is 1.
+pub data FromTheFloor { key number: Int, quote: Quote, is_as_asked: Bool }
 
 pub data OwnRequest {
   key id: Text,
@@ -24,6 +28,7 @@ pub data OwnRequest {
   explanation: Text,
   sent_on: Date,
   standing: Standing,
+  from_the_floor: List<FromTheFloor>,
 }
 
 pub data MeetingRequests { key meeting_id: Text, occasion: Occasion, requests: List<OwnRequest> }
@@ -36,6 +41,24 @@ pub spec fn OwnRequest.tells(self, paper: OwnPaper, meeting: Meeting) -> Bool {
     and @basis == paper.request.basis
     and @explanation == paper.request.explanation
     and @standing.tells(paper.ruling, meeting)
+    and are_carried_over(@from_the_floor, paper.request.change, meeting)
+}
+
+// These are all the floor amendments that carried and touch the words, and no others.
+pub spec fn are_carried_over(found: [FromTheFloor], asked: Change, meeting: Meeting) -> Bool {
+  are_right = every it in found {
+    meeting.floor.get(it.number - 1) is some(moved)
+      and moved.vote.outcome is :carried
+      and moved.vote.change.passage.touches(asked.passage)
+      and it.quote.states(meeting.draft, moved.vote.change)
+      and it.is_as_asked == (moved.vote.change == asked)
+  }
+
+  are_right and every at, moved in meeting.floor {
+    if moved.vote.outcome is :carried and moved.vote.change.passage.touches(asked.passage) {
+      any it in found { it.number == at + 1 }
+    }
+  }
 }
 
 // A request that was taken up is shown the amendment that has its wording, and that one's result.
@@ -147,7 +170,26 @@ inline fn describe(paper: OwnPaper, meeting: Meeting, sheet: Sheet) -> OwnReques
     explanation: request.explanation,
     sent_on: calendar.today(request.sent_at),
     standing: standing_of(ruling, meeting, sheet),
+    from_the_floor: carried_over(request.change, meeting),
   }
+}
+
+inline fn carried_over(asked: Change, meeting: Meeting) -> List<FromTheFloor> {
+  claim are_carried_over(result, asked, meeting)
+
+  var found = List<FromTheFloor>()
+  for at, moved in meeting.floor {
+    Vote { change, outcome, .. } = moved.vote
+    if outcome is :carried and change.passage.touches(asked.passage) {
+      found.push(FromTheFloor {
+        number: at + 1,
+        quote: quote(meeting.draft, change),
+        is_as_asked: change == asked,
+      })
+    }
+  }
+
+  found
 }
 
 inline fn standing_of(ruling: Ruling?, meeting: Meeting, sheet: Sheet) -> Standing {

@@ -79,6 +79,16 @@ view Standing(request: OwnRequest) {
       </div>
     }
   }
+  for moved in request.from_the_floor {
+    <div class="answer">
+      <p>
+        <a href="/minutes/{request.meeting_id}/sheet">"Amendment F{moved.number}"</a>
+        " was moved from the floor, and carried"
+        if moved.is_as_asked { " with the very wording that you asked for." } else { "." }
+      </p>
+      <ShortRedline quote={moved.quote}/>
+    </div>
+  }
 }
 
 view Waiting(request: OwnRequest) {
