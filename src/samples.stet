@@ -6,13 +6,13 @@ import server/private_rows { Private }
 import ../share/amending { Change }
 import ../share/manuscript { paragraphs_of }
 import ../share/paragraphs { Paragraph, Passage, words_in }
-import ../share/tally { SavedTally }
-import ../share/votes { Outcome, Verdict }
+import ../share/tally { FloorEntry, SavedTally }
+import ../share/votes { Verdict }
 import ./access
 import ./approval { approved }
 import ./calendar
 import ./correction { Decision, Note, Recommendation, Request, Ruling }
-import ./marrowby/stories { Letter, Rewording, Story }
+import ./marrowby/stories { Letter, Moved, Rewording, Story }
 import ./meeting { Meeting, Occasion, Timetable }
 import ./settling
 import ./soundness { is_sound }
@@ -62,17 +62,27 @@ fn add_story(edit db: State, clerk: Staff, story: Story, monday: Date, now: Mome
 
   var with_sheet = Meeting { ..meeting, stage: :issued(changes), editions: 1 }
   with_sheet.log(:issued, days_after(meeting.timetable.closes_on, 1))
-  if story.ending is :approved(outcomes) {
-    with_sheet = approved(with_sheet, changes, tally_of(outcomes))
+  if story.ending is :approved(verdicts) {
+    with_sheet = approved(with_sheet, changes, tally_of(meeting.draft, verdicts, story.floor))
   }
 
   db.meetings.put(story.id, with_sheet)
 }
 
-fn tally_of(outcomes: [Outcome]) -> SavedTally {
-  var saved = SavedTally {}
-  for at, outcome in outcomes { saved.verdicts[at] = Verdict { outcome } }
-  saved
+fn tally_of(draft: [Paragraph], verdicts: [Verdict], floor: [Moved]) -> SavedTally {
+  claim every entry in result.floor { entry.change.passage.lies_in(draft) }
+
+  var by_position = Map<Int, Verdict>()
+  for at, verdict in verdicts { by_position[at] = verdict }
+  SavedTally {
+    verdicts: by_position,
+    floor: floor.map(it => FloorEntry {
+      id: it.wording.strike,
+      change: change_of(draft, it.wording),
+      movers: it.movers,
+      verdict: it.verdict,
+    }),
+  }
 }
 
 fn meeting_of(story: Story, monday: Date) -> Meeting {

@@ -47,6 +47,23 @@ test "the samples' days are in order and have passed, on whichever day they're l
   })
 }
 
+test "the goose's minutes were amended from the floor, on the chair's casting vote"
+    with scenarios, test_tabs {
+  play(() => {
+    clerk = signed_in("admin")
+    clerk.send(Server.samples.load())
+    tab = clerk.open_tab("/minutes/sample-goose/sheet")
+    expect tab.count(css(".count")) == 4
+    expect tab.has_text(
+      css(".floor"),
+      "Carried on the chair’s casting vote: 3 for, 3 against, 1 abstaining.",
+    )
+    tab.click("Approved minutes")
+    expect tab.screen()
+      .contains("had exchanged frank views with the postman after being trodden on.")
+  })
+}
+
 test "every screen fits a phone" with scenarios, test_tabs {
   set_time_limit(120s)
   play(() => {

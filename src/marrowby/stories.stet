@@ -1,6 +1,7 @@
 // The invented meetings of Marrowby, and what its residents remember of them.
 import ../../share/basis { Basis }
-import ../../share/votes { Outcome }
+import ../../share/floor { Movers }
+import ../../share/votes { Count, Hands, Outcome, Verdict }
 
 // `strike` means the first place where those words appear.
 pub data Rewording { strike: Text, insert: Text }
@@ -16,7 +17,9 @@ pub data Letter {
   reply: Reply = :waiting,
 }
 
-pub type Ending = in_review | issued | approved(List<Outcome>)
+pub type Ending = in_review | issued | approved(List<Verdict>)
+
+pub data Moved { wording: Rewording, movers: Movers, verdict: Verdict }
 
 pub data Story {
   id: Text,
@@ -27,10 +30,15 @@ pub data Story {
   letters: List<Letter> = [],
   wordings: List<Rewording> = [],  // in the order of the text
   notes: List<(Text, Text)> = [],  // the words, and the note on them
+  floor: List<Moved> = [],         // for a story that ends in approval
   ending: Ending,
 }
 
 fn swap(strike: Str, insert: Str) -> Rewording { Rewording { strike, insert } }
+
+fn counted(outcome: Outcome, in_favour: Hands, against: Hands, abstaining: Hands) -> Verdict {
+  Verdict { outcome, count: Count { in_favour, against, abstaining } }
+}
 
 const clock_text: Str = embed "clock.txt"
 const marrow_text: Str = embed "marrow.txt"
@@ -191,7 +199,16 @@ const goose = Story {
     swap("without provocation.", "after being trodden on."),
     swap("£50", "£150"),
   ],
-  ending: :approved([:lost, :carried, :carried]),
+  floor: [
+    Moved {
+      wording: swap("attacked", "exchanged frank views with"),
+      movers: Movers { mover: "Cllr. Finch", seconder: "Cllr. Nair" },
+      verdict: counted(:carried, 3, 3, 1),
+    },
+  ],
+  ending: :approved([
+    counted(:lost, 2, 5, 0), counted(:carried, 6, 0, 1), counted(:carried, 7, 0, 0),
+  ]),
 }
 
 const biscuits = Story {
