@@ -5,16 +5,23 @@ import random
 import tasks
 import server/scenarios { TestClient, kill, start, wait }
 import ../share/amending { Change }
+import ../share/floor { Movers, label_of }
 import ../share/paragraphs { Passage, words_in }
+import ../share/sheet { Amendment }
 import ../share/tally { Line }
-import ../share/votes { Outcome }
+import ../share/votes { Outcome, Verdict }
 import ./account { joined, signed_in }
 import ./main { play }
 import ./meeting { Timetable }
-import ./model { Call, Letter, Model, Motion, Resident, Screens, Span, Wish, Words, draft_words }
+import ./minutes { Record }
+import ./model {
+  Call, Letter, Model, Motion, Resident, Result, Screens, Seconder, Span, Wish, Words, draft_words,
+  shown,
+}
+import ./moving
 import ./requests
 import ./review
-import ./scenes { Town, geese_minutes, march, published_by, race }
+import ./scenes { Town, geese_minutes, hands, march, published_by, race }
 import ./settling
 import ./voting
 
@@ -40,7 +47,7 @@ fn any_call(edit rng: random.Rng, model: Model, number: Int) -> Call {
   wish = Wish { span: one_of(edit rng, Span.all), words: one_of(edit rng, Words.all) }
   ticked = model.letters.filter(it => rng.below(8) < if it.answer is :waiting { 6 } else { 1 })
   is_out = model.stage is not :in_review
-  match rng.below(if is_out { 32 } else { 14 }) {
+  match rng.below(if is_out { 36 } else { 14 }) {
     0 if model.letters.size > 0 => :withdraw(from, one_of(edit rng, model.letters).number)
     1 if model.letters.size > 0 => :reopen(one_of(edit rng, model.letters))
     2 | 3 if model.wordings.size > 0 => {
@@ -52,13 +59,34 @@ fn any_call(edit rng: random.Rng, model: Model, number: Int) -> Call {
     11 => :decline(ticked.map(it => it.number))
     12 | 13 => :issue(model.edition + 1, model.sheet())
     14..=19 => :recall(model.edition, model.motions)
-    20..=27 if model.motions.size > 0 => any_mark(edit rng, one_of(edit rng, model.motions))
+    20..=31 => any_entry(edit rng, model, number)
     else => :approve(model.edition, model.motions)
   }
 }
 
+// Returns something that a clerk might enter on the night of the vote.
+fn any_entry(edit rng: random.Rng, model: Model, number: Int) -> Call {
+  wish = Wish { span: one_of(edit rng, Span.all), words: one_of(edit rng, Words.all) }
+  seconder =
+    one_of(edit rng, [Seconder.moss, Seconder.moss, Seconder.reed, Seconder.reed, Seconder.pike])
+  if model.motions.is_empty() or rng.below(4) == 0 {
+    return :move(Motion { edition: model.edition, wish, moved_at: number, seconder })
+  }
+
+  motion = one_of(edit rng, model.motions)
+  match rng.below(8) {
+    0 => :remove(motion)
+    1 => :correct(motion, wish, seconder)
+    2 => :correct(motion, motion.wish, seconder)
+    else => any_mark(edit rng, motion)
+  }
+}
+
 fn any_mark(edit rng: random.Rng, motion: Motion) -> Call {
-  :mark(motion, if rng.below(8) == 0 { none } else { one_of(edit rng, Outcome.all) })
+  if rng.below(8) == 0 { return :mark(motion, none) }
+  outcome = one_of(edit rng, [Outcome.carried, Outcome.carried, Outcome.lost, Outcome.not_put])
+  counted = if rng.below(2) == 0 { none } else { some((u8(rng.below(3)), u8(rng.below(3)))) }
+  :mark(motion, Result { outcome, hands: counted })
 }
 
 // Returns who makes the call, and what their page would send.
@@ -79,12 +107,21 @@ fn prepared(town: Town, call: Call) -> (TestClient, ExportCall<()>) {
       (clerk, Server.settling.decline(id, letters.map(it => memory(town, it).id), "No."))
     :reopen(letter) => (clerk, Server.settling.reopen(id, Seen.of(memory(town, letter.number))))
     :take_back(_, wish, _) => {
-      shown = town.margin().recommended.first_where(it => label(it.change) == wish.label())
-      (clerk, Server.settling.take_back(id, Seen.of(shown else panic("the margin has it"))))
+      found = town.margin().recommended.first_where(it => label(it.change) == wish.label())
+      (clerk, Server.settling.take_back(id, Seen.of(found else panic("the margin has it"))))
     }
     :issue(_, _) => (clerk, town.issuing())
-    :mark(motion, some(outcome)) =>
-      (clerk, Server.voting.record(id, line_of(town, motion), outcome, none))
+    :mark(motion, some(result)) => {
+      count = result.hands.map(((ayes, noes)) => hands(ayes, noes, 1))
+      (clerk, Server.voting.record(id, line_of(town, motion), result.outcome, count))
+    }
+    :move(Motion { wish, seconder, .. }) =>
+      (clerk, town.moving(passage_of(wish), typed(wish, seconder else never)))
+    :correct(motion, wish, seconder) => (
+      clerk,
+      Server.moving.correct(id, line_of(town, motion), passage_of(wish), typed(wish, seconder)),
+    )
+    :remove(motion) => (clerk, Server.moving.remove(id, line_of(town, motion)))
     :mark(motion, none) => (clerk, Server.voting.clear(id, line_of(town, motion)))
     :recall(_, _) => (clerk, town.recalling())
     :approve(_, _) => (clerk, town.approving())
@@ -94,8 +131,12 @@ fn prepared(town: Town, call: Call) -> (TestClient, ExportCall<()>) {
 // After approval the tally is empty, so this makes up what an old screen would have.
 fn line_of(town: Town, motion: Motion) -> Seen<Line> {
   change = Change { passage: passage_of(motion.wish), insert: words_in(motion.wish.words.text) }
-  shown = town.tally().lines.first_where(it => it.change == change)
-  Seen.of(shown else Line { id: "1.1", change, verdict: none })
+  found = town.tally().lines.first_where(it => it.change == change)
+  Seen.of(found else Line { id: "1.1", change, verdict: none })
+}
+
+fn typed(wish: Wish, seconder: Seconder) -> moving.Motion {
+  scenes.motion(wish.words.text, "Pike", seconder.name)
 }
 
 fn passage_of(wish: Wish) -> Passage {
@@ -112,7 +153,7 @@ fn label(change: Change) -> Text {
 }
 
 fn screens(town: Town) -> Screens {
-  (record, margin) = (town.record(), town.margin())
+  (record, margin, tally) = (town.record(), town.margin(), town.tally())
   letters = margin.memories.map(
     it => "{it.name}: {label(it.change)}: " + match it.ruling {
       none => "waiting"
@@ -132,21 +173,52 @@ fn screens(town: Town) -> Screens {
     told: Resident.all.flat_map(resident => told(town, resident)).sorted(),
     margin: letters.sorted()
       + margin.recommended.map(it => "{label(it.change)} for {it.request_count}"),
-    tally: town.tally().lines
-      .map(it => "{label(it.change)}: {it.verdict?.outcome.name else "to come"}"),
+    results: results_in(record),
+    tally: List.filled_by(tally.lines.size, at => {
+      Line { change, movers, verdict, .. } = tally.lines[at]
+      business(tally.label_at(at), change, movers, verdict)
+    }),
   }
+}
+
+fn results_in(record: Record) -> List<Text> {
+  (some(sheet), some(approval)) = (record.sheet, record.approval) else return []
+  all: List<(Amendment, Movers?)> = sheet.amendments.map(it => (it, none))
+    + approval.floor.map(it => (it.amendment, some(it.movers)))
+  all.map(((it, movers)) => {
+    business(
+      label_of(it.number, sheet.amendments.size),
+      it.change,
+      movers,
+      approval.verdicts[it.number - 1],
+    )
+  })
+}
+
+fn business(number: Str, change: Change, movers: Movers?, verdict: Verdict?) -> Text {
+  result = verdict.map(it => Result {
+    outcome: it.outcome,
+    hands: it.count.map(count => (u8(count.in_favour), u8(count.against))),
+  })
+
+  "{number} {label(change)} {movers?.seconder else ""}: {shown(result)}"
 }
 
 fn told(town: Town, resident: Resident) -> List<Text> {
   own = client_of(town, resident).send(Server.requests.mine()).flat_map(it => it.requests)
-  own.map(
-    it => "{resident.name}: {it.quote.strike} > {it.quote.insert}: " + match it.standing {
+  own.map(it => {
+    answer = match it.standing {
       :waiting => "waiting"
       :declined(_) => "declined"
       :on_the_sheet(amendment, outcome) =>
         "amendment {amendment.number}, {outcome?.name else "to come"}"
     }
-  )
+
+    floor = it.from_the_floor.map(
+      moved => ", F{moved.number} {moved.quote.strike} > {moved.quote.insert} {moved.is_as_asked}"
+    )
+    "{resident.name}: {it.quote.strike} > {it.quote.insert}: {answer}{floor.join("")}"
+  })
 }
 
 fn take_step(town: Town, edit model: Model, call: Call) {
@@ -175,21 +247,24 @@ test "the server agrees with the model, from publication to approval" (seed: u32
     }
 
     // Wherever that has left the clerk, she can finish.
-    waiting = model.letters.filter(it => it.answer is :waiting).map(it => it.number)
-    take_step(town, edit model, :decline(waiting))
-    take_step(town, edit model, :issue(model.edition + 1, model.sheet()))
-    while model.stage is :issued {
-      call = if model.motions.first_where(it => it.outcome is none) is some(motion) {
-        any_mark(edit rng, motion)
-      } else {
-        Call.approve(model.edition, model.motions)
-      }
-
-      take_step(town, edit model, call)
-    }
-
-    expect town.record().approval is not none
+    issue_the_sheet(town, edit model)
+    finish(town, edit model, edit rng)
   })
+}
+
+fn issue_the_sheet(town: Town, edit model: Model) {
+  waiting = model.letters.filter(it => it.answer is :waiting).map(it => it.number)
+  take_step(town, edit model, :decline(waiting))
+  take_step(town, edit model, :issue(model.edition + 1, model.sheet()))
+}
+
+fn finish(town: Town, edit model: Model, edit rng: random.Rng) {
+  while model.motions.first_where(it => it.result is none) is some(motion) {
+    take_step(town, edit model, any_mark(edit rng, motion))
+  }
+
+  take_step(town, edit model, :approve(model.edition, model.motions))
+  expect town.record().approval is not none
 }
 
 test "calls that are made at once end as if they'd been made in some order" (seed: u32) {
@@ -200,22 +275,48 @@ test "calls that are made at once end as if they'd been made in some order" (see
     next_day(edit model)
     for round in 0..12 {
       racing = List.filled_by(3, at => any_call(edit rng, model, round * 3 + at))
-      racers = racing.map(call => prepared(town, call))
-      statuses = race(racers, rng.below(1_000_000)).map(reply => reply.status())
-      expect statuses.all(status => status < 500)
-
-      explained = explain(model, racing, statuses.map(it => it == 200), screens(town))
-      expect (racing, statuses, explained) is (_, _, some(_))
-      model = explained else return
+      take_at_once(town, edit model, racing, rng.below(1_000_000))
     }
   })
 }
 
+test "the server agrees with the model through a busy night, with three clerks at once" (
+  seed: u32,
+) {
+  set_time_limit(5m)
+  play(() => {
+    town = small_town()
+    var rng = random.new(seed), model = Model {}
+    for number in 0..6 {
+      take_step(town, edit model, any_call(edit rng, model, number))
+    }
+
+    issue_the_sheet(town, edit model)
+    next_day(edit model)
+    for round in 2..12 {
+      racing = List.filled_by(3, at => any_entry(edit rng, model, round * 3 + at))
+      take_at_once(town, edit model, racing, rng.below(1_000_000))
+    }
+
+    finish(town, edit model, edit rng)
+  })
+}
+
+fn take_at_once(town: Town, edit model: Model, racing: [Call], seed: Int) {
+  racers = racing.map(call => prepared(town, call))
+  statuses = race(racers, seed).map(reply => reply.status())
+  expect statuses.all(status => status < 500)
+
+  explained = explain(model, racing, statuses.map(it => it == 200), screens(town))
+  expect (racing, statuses, explained) is (_, _, some(_))
+  model = explained else return
+}
+
 // Returns the model after an order of the calls that gives these results, if there is one.
-fn explain(before: Model, racing: [Call], accepted: [Bool], shown: Screens) -> Model? {
+fn explain(before: Model, racing: [Call], accepted: [Bool], seen: Screens) -> Model? {
   for order in [[0, 1, 2], [0, 2, 1], [1, 0, 2], [1, 2, 0], [2, 0, 1], [2, 1, 0]] {
     var model = copy before
-    if order.all(at => model.accept(racing[at]) == accepted[at]) and model.screens() == shown {
+    if order.all(at => model.accept(racing[at]) == accepted[at]) and model.screens() == seen {
       return model
     }
   }

@@ -42,14 +42,40 @@ pub type Call =
   | reopen(Letter)
   | take_back(number: Int, wish: Wish, answered: Int)
   | issue(edition: Int, sheet: List<Wish>)
-  | mark(Motion, Outcome?)
+  | mark(Motion, Result?)
+  | move(Motion)
+  | correct(Motion, Wish, Seconder)
+  | remove(Motion)
   | recall(edition: Int, motions: List<Motion>)
   | approve(edition: Int, motions: List<Motion>)
 
-// An amendment that's before the council.
-pub data Motion { edition: Int, wish: Wish, outcome: Outcome? = none }
+// The votes for and against, if they were counted.
+pub data Result { outcome: Outcome, hands: (u8, u8)? }
 
-pub fn Motion.label(self) -> Text { "{@wish.label()}: {@outcome?.name else "to come"}" }
+fn Result.is_possible(self) -> Bool {
+  (ayes, noes) = @hands else return true
+  if @outcome is :not_put or (ayes, noes) == (0, 0) { return false }
+  ayes == noes or (ayes > noes) == (@outcome is :carried)
+}
+
+pub fn shown(result: Result?) -> Text {
+  Result { outcome, hands } = result else return "to come"
+  if hands is some((ayes, noes)) { "{outcome.name} {ayes} to {noes}" } else { outcome.name }
+}
+
+// Pike moves every floor amendment.
+pub type Seconder = moss | reed | pike
+
+// An amendment that's before the council. One from the floor is known by the step that moved it.
+pub data Motion {
+  edition: Int,
+  wish: Wish,
+  moved_at: Int? = none,
+  seconder: Seconder? = none,
+  result: Result? = none,
+}
+
+fn Motion.has_carried(self) -> Bool { @result?.outcome is some(:carried) }
 
 pub type Stage = in_review | issued | approved
 
@@ -76,13 +102,9 @@ fn Model.are_waiting(self, numbers: [Int]) -> Bool {
 }
 
 fn Model.allows(self, call: Call) -> Bool {
-  needed: Stage = if call is :mark(_, _) | :recall(_, _) | :approve(_, _) {
-    :issued
-  } else {
-    :in_review
-  }
-
-  @stage == needed and match call {
+  is_entry = call is :mark(_, _) | :move(_) | :correct(_, _, _) | :remove(_) | :approve(_, _)
+  needed: Stage = if is_entry or call is :recall(_, _) { :issued } else { :in_review }
+  @stage == needed and (@day >= 2 or not is_entry) and match call {
     :ask(Letter { from, wish, .. }) => @day <= 2
       and wish.strike() != wish.words.text
       and not @letters.any(it => it.from == from and it.wish.overlaps(wish))
@@ -95,21 +117,45 @@ fn Model.allows(self, call: Call) -> Bool {
     :issue(edition, sheet) => edition == @edition + 1
       and sheet == @sheet()
       and @letters.all(it => it.answer is not :waiting)
-    :mark(motion, outcome) => @day >= 2
-      and @motions.has(motion)
-      and (outcome is not some(:carried)
+    :mark(motion, none) => @motions.has(motion)
+    :mark(motion, some(result)) => @motions.has(motion)
+      and result.is_possible()
+      and (result.outcome is not :carried
         or @carried().all(it => it == motion.wish or not it.overlaps(motion.wish)))
+    :move(motion) => motion.edition == @edition and @is_new(motion.wish) and motion.seconder != :pike
+    :correct(motion, wish, seconder) => motion.moved_at is not none and seconder is not :pike and if wish == motion.wish {
+      @motions.any(it => Motion { ..it, result: motion.result } == motion)
+    } else {
+      @motions.has(motion) and @is_new(wish)
+    }
+    :remove(motion) => motion.moved_at is not none and @motions.has(motion)
     :recall(edition, motions) => edition == @edition and motions == @motions
     :approve(edition, motions) => edition == @edition
       and motions == @motions
-      and @day >= 2
-      and motions.all(it => it.outcome is not none)
+      and motions.all(it => it.result is not none)
   }
+}
+
+fn Model.is_new(self, wish: Wish) -> Bool {
+  wish.strike() != wish.words.text and @motions.all(it => it.wish != wish)
+}
+
+fn Model.floor(self) -> List<Motion> { @motions.filter(it => it.moved_at is not none) }
+
+// Each amendment with its number, seconder and result.
+fn Model.business(self) -> List<Text> {
+  var lines = List<Text>()
+  for at, motion in @motions {
+    number = if @floor().find(motion) is some(place) { "F{place + 1}" } else { "{at + 1}" }
+    lines.push("{number} {motion.wish.label()} {motion.seconder?.name else ""}: {shown(motion.result)}")
+  }
+
+  lines
 }
 
 // These are in the order of the text.
 fn Model.carried(self) -> List<Wish> {
-  wishes = @motions.filter(it => it.outcome is some(:carried)).map(it => it.wish)
+  wishes = @motions.filter(it => it.has_carried()).map(it => it.wish)
   wishes.sorted_by(it => it.span.start)
 }
 
@@ -134,7 +180,14 @@ pub fn Model.accept(edit self, call: Call) -> Bool {
       @edition_days.push((@day, none))
       @motions = @sheet().map(wish => Motion { edition, wish })
     }
-    :mark(motion, outcome) => @motions[@motions.find(motion) else never].outcome = outcome
+    :mark(motion, result) => @motions[@motions.find(motion) else never].result = result
+    :move(motion) => @motions.push(motion)
+    :correct(motion, wish, seconder) => {
+      edit it = @motions[@motions.find_where(other => other.moved_at == motion.moved_at) else never]
+      if wish != it.wish { it.result = none }
+      (it.wish, it.seconder) = (wish, seconder)
+    }
+    :remove(motion) => @motions.retain(it => it != motion)
     :recall(edition, _) => {
       (@stage, @motions) = (:in_review, [])
       @edition_days[edition - 1].1 = @day
@@ -156,6 +209,7 @@ pub data Screens {
   sheet: (Int, List<Text>)?,
   edition_days: List<(Int?, Int?)>,
   approved: Text?,
+  results: List<Text>,
   told: List<Text>,
   margin: List<Text>,
   tally: List<Text>,
@@ -174,9 +228,10 @@ pub fn Model.screens(self) -> Screens {
     sheet: if @stage is :in_review { none } else { (@edition, @sheet().map(it => it.label())) },
     edition_days: @edition_days,
     approved: @approved_text(),
-    told: @letters.map(it => "{it.from.name}: {it.wish.label()}: {@told(it.answer)}").sorted(),
+    results: if @stage is :approved { @business() } else { [] },
+    told: @letters.map(it => "{it.from.name}: {it.wish.label()}: {@told(it.answer)}{@told_of_floor(it.wish)}").sorted(),
     margin: letters.sorted() + @sheet().map(it => "{it.label()} for {@answered_by(it)}"),
-    tally: if @stage is :issued { @motions.map(it => it.label()) } else { [] },
+    tally: if @stage is :issued { @business() } else { [] },
   }
 }
 
@@ -184,8 +239,19 @@ fn Model.told(self, answer: Answer) -> Text {
   if @stage is :in_review { return "waiting" }
   :taken_up(wish) = answer else return "declined"
   at = @sheet().find(wish) else never
-  outcome = if @stage is :approved { @motions[at].outcome } else { none }
+  outcome = if @stage is :approved { @motions[at].result?.outcome } else { none }
   "amendment {at + 1}, {outcome?.name else "to come"}"
+}
+
+fn Model.told_of_floor(self, wish: Wish) -> Text {
+  var told = ""
+  for at, motion in @floor() {
+    if @stage is :approved and motion.has_carried() and motion.wish.overlaps(wish) {
+      told += ", F{at + 1} {motion.wish.label()} {motion.wish == wish}"
+    }
+  }
+
+  told
 }
 
 fn Model.approved_text(self) -> Text? {
