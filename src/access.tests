@@ -38,6 +38,8 @@ test "only staff can tell what a member's email address is" with scenarios {
       () => admin.post_call(Server.people.invite("Ann", "ann@example.com", :resident)),
       () => admin.post_call(Server.people.invite("Ann", "amy@example.com", :resident)),
     )
+    scenes.try_entries("nowhere", [bo, anonymous()])
+    scenes.try_out_dates("nowhere", [bo, anonymous()])
   })
 }
 

@@ -5,10 +5,11 @@ import tasks
 import test_tabs { css }
 import time { Date }
 import server/scenarios { Reply, TestClient, anonymous, checkpoint, move_clock, wait }
+import ../share/amending { Change }
 import ../share/basis { Basis }
 import ../share/paragraphs { Passage }
 import ../share/sheet { Sheet }
-import ../share/tally { Tally }
+import ../share/tally { Line, Tally }
 import ../share/votes { Count, Hands, Outcome }
 import ./account { joined, signed_in }
 import ./approval
@@ -172,4 +173,23 @@ pub fn Town.approving(self) -> ExportCall<()> { Server.approval.approve(@id, See
 pub fn Town.approve(self, outcomes: List<Outcome>) {
   for at, outcome in outcomes { @mark(at, outcome) }
   @clerk.send(@approving())
+}
+
+// two_worlds can't make up these calls, so each outsider sends them in the scene.
+pub fn try_entries(id: Str, outsiders: [TestClient]) {
+  seen = Seen.of(Line { id: "1.1", change: Change { passage: six, insert: ["Nine"] }, verdict: none })
+  entries = [
+    Server.moving.add(id, 1, six, motion("Eight")),
+    Server.moving.correct(id, seen, six, motion("Eight")),
+    Server.voting.record(id, seen, :carried, hands(4, 3, 0)),
+  ]
+
+  for outsider in outsiders {
+    for entry in entries { expect outsider.post_call(entry).status() is 401 | 403 }
+  }
+}
+
+pub fn try_out_dates(id: Str, outsiders: [TestClient]) {
+  trying = Server.drafting.would_end_requests(id, geese_minutes().timetable)
+  for outsider in outsiders { expect outsider.post_call(trying).status() is 401 | 403 }
 }

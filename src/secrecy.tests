@@ -13,7 +13,8 @@ import ./minutes
 import ./reset
 import ./samples
 import ./scenes {
-  Town, asking, disputing_town, fence, geese_minutes, march, published_by, settled_town, six,
+  Town, asking, chased, disputing_town, fence, geese_minutes, march, hands, motion, published_by,
+  settled_town, six, try_entries, try_out_dates, voting_town,
 }
 import ./settling
 
@@ -31,12 +32,8 @@ fn pry(id: Str, outsiders: [TestClient]) {
   }
 
   try_out_dates(id, outsiders)
+  try_entries(id, outsiders)
   reset_passwords(outsiders)
-}
-
-fn try_out_dates(id: Str, outsiders: [TestClient]) {
-  trying = Server.drafting.would_end_requests(id, geese_minutes().timetable)
-  for outsider in outsiders { expect outsider.post_call(trying).status() is 401 | 403 }
 }
 
 // A reset signs its account out everywhere, so each outsider has a spare one for it.
@@ -190,6 +187,58 @@ test "only the resident who was declined reads the reason" {
   })
 }
 
+test "nobody else can tell that an amendment has been moved from the floor, until approval" {
+  set_time_limit(5m)
+  two_worlds.run(play, worlds => {
+    town = voting_town()
+    moving = town.moving(six, motion("Eight"))
+
+    // The world with no amendment has a write that changes nothing, as in the last test below.
+    _ = worlds.secretly_either(
+      owner: town.clerk,
+      outsiders: [town.ann, anonymous()],
+      () => town.clerk.post_call(moving),
+      () => town.clerk.post_call(Server.settling.remove_note("nowhere", "none")),
+    )
+    pry(town.id, [town.ann, anonymous()])
+  })
+}
+
+test "nobody else can tell a result or its count, until approval" {
+  set_time_limit(5m)
+  two_worlds.run(play, worlds => {
+    town = voting_town()
+    (carrying, losing) = (town.marking(0, :carried, hands(4, 3, 0)), town.marking(0, :lost))
+    _ = worlds.secretly_either(
+      owner: town.clerk,
+      outsiders: [town.ann, anonymous()],
+      () => town.clerk.post_call(carrying),
+      () => town.clerk.post_call(losing),
+    )
+    pry(town.id, [town.ann, anonymous()])
+  })
+}
+
+test "nobody else can tell whether a floor amendment is what a resident asked for" {
+  set_time_limit(5m)
+  two_worlds.run(play, worlds => {
+    town = settled_town()
+    _ = worlds.secretly_either(
+      owner: town.ann,
+      outsiders: [town.cy, anonymous()],
+      () => town.ann.post_call(asking(town.id, chased, "followed")),
+      () => town.ann.post_call(asking(town.id, fence, "wall.")),
+    )
+    waiting = town.margin().memories.filter(it => it.ruling is none).map(it => it.id)
+    town.clerk.send(Server.settling.decline(town.id, waiting, "No."))
+    town.issue()
+    wait(72h)
+    town.move(chased, motion("followed"))
+    town.approve([:lost, :lost, :lost, :carried])
+    pry(town.id, [town.cy, anonymous()])
+  })
+}
+
 test "only the clerk can read minutes that aren't published" {
   set_time_limit(5m)
   two_worlds.run(play, worlds => {
@@ -204,6 +253,7 @@ test "only the clerk can read minutes that aren't published" {
       () => clerk.post_call(Server.settling.remove_note("nowhere", "none")),
     )
     try_out_dates("nowhere", [ann, anonymous()])
+    try_entries("nowhere", [ann, anonymous()])
     reset_passwords([ann, anonymous()])
   })
 }
