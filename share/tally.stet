@@ -17,17 +17,61 @@ pub fn Line.is_carried(self) -> Bool { @verdict?.outcome is some(:carried) }
 // All that an approval or a recall decides on. The sheet's lines come first, and then the floor's.
 pub data Tally { edition: Int, sheet_size: Int = 0, lines: List<Line> = [] }
 
-pub fn Tally.new(edition: Int, sheet: [Change], saved: SavedTally) -> Tally {
-  lines = List.filled_by(sheet.size + saved.floor.size, at => {
+// It begins with that sheet's amendments as they were issued, and the rest are from the floor.
+pub spec fn Tally.follows(self, edition: Int, sheet: [Change]) -> Bool {
+  @edition == edition and @sheet_size == sheet.size <= @lines.size and every at, line in @lines {
     if at < sheet.size {
-      return Line { id: "{edition}.{at + 1}", change: sheet[at], verdict: saved.verdicts.get(at) }
+      line.id == id_on_sheet(edition, at) and line.change == sheet[at] and line.movers is none
+    } else {
+      line.movers is not none
     }
+  }
+}
 
-    FloorEntry { id, change, movers, verdict } = saved.floor[at - sheet.size]
-    Line { id, change, movers, verdict }
+// It has each saved result and floor amendment, in its place.
+pub spec fn Tally.shows(self, saved: SavedTally) -> Bool {
+  0 <= @sheet_size
+    and @lines.size == @sheet_size + saved.floor.size
+    and (every at in 0..@sheet_size { @lines[at].verdict == saved.verdicts.get(at) })
+    and every at, entry in saved.floor { @lines[@sheet_size + at] == line_of(entry) }
+}
+
+fn id_on_sheet(edition: Int, at: Size) -> Text { "{edition}.{at + 1}" }
+
+fn line_of(entry: FloorEntry) -> Line {
+  FloorEntry { id, change, movers, verdict } = entry
+  Line { id, change, movers, verdict }
+}
+
+pub fn Tally.new(edition: Int, sheet: [Change], saved: SavedTally) -> Tally {
+  claim result.follows(edition, sheet) and result.shows(saved)
+
+  lines = List.filled_by(sheet.size + saved.floor.size, at => if at < sheet.size {
+    Line { id: id_on_sheet(edition, at), change: sheet[at], verdict: saved.verdicts.get(at) }
+  } else {
+    line_of(saved.floor[at - sheet.size])
   })
 
   Tally { edition, sheet_size: sheet.size, lines }
+}
+
+// The sheet's own amendments aren't saved here, so nothing in a tally can alter them.
+pub fn Tally.to_save(self) -> SavedTally {
+  claim @shows(result)
+
+  var verdicts = Map<Int, Verdict>()
+  for at, line in @lines[..@sheet_size] {
+    if line.verdict is some(verdict) { verdicts[at] = verdict }
+  }
+
+  floor = @lines[@sheet_size..].map(line => FloorEntry {
+    id: line.id,
+    change: line.change,
+    movers: line.movers else panic("the lines after the sheet's are from the floor"),
+    verdict: line.verdict,
+  })
+
+  SavedTally { verdicts, floor }
 }
 
 pub fn Tally.label_at(self, at: Size) -> Text { label_of(at + 1, @sheet_size) }

@@ -5,12 +5,12 @@ import server/backend { Staff, User }
 import server/members { Members }
 import server/private_rows { Private }
 import ../share/amending { Change }
-import ../share/tally { SavedTally, Tally }
+import ../share/tally { SavedTally }
 import ./calendar
 import ./correction { Request, Ruling }
 import ./meeting { Meeting }
 import ./state { Key, State }
-import ./terms { inside, ruling_at, stage_of }
+import ./terms { inside, ruling_at, saved_tally_at, stage_of }
 
 // The owner of the rows that no resident may see. No account has this id.
 const clerks_office = "the clerk's office"
@@ -83,14 +83,10 @@ pub fn in_session(db: State, id: Str, now: Moment) -> (Meeting, List<Change>) {
 
 // There's no row until something has been entered.
 pub fn saved_tally(db: State, clerk: Staff, id: Str) -> SavedTally {
+  claim identical(result, saved_tally_at(db, id))
+
   stored = db.tallies.get(id) else return SavedTally {}
   as_clerk(clerk, stored)
-}
-
-// An entry finds its amendment by id, since a number can pass from one amendment to another.
-pub fn position_in(tally: Tally, id: Str) -> Size {
-  tally.lines.find_where(it => it.id == id)
-    else fail calls.not_found("That amendment has been removed, or its sheet replaced.")
 }
 
 // Someone else's request gets the same answer as one that doesn't exist.

@@ -8,7 +8,7 @@ import ../share/votes { Vote, carried_rivals }
 import ./access
 import ./meeting { Meeting }
 import ./state { State }
-import ./terms { ends_only_session, is_vote_due, tally_at }
+import ./terms { ends_only_session, has_no_carried_rivals, is_vote_due, on_sheet, tally_at }
 
 export mutation approve(
   clerk: Staff,
@@ -46,6 +46,14 @@ export mutation approve(
 }
 
 pub fn approved(meeting: Meeting, sheet: [Change], saved: SavedTally) -> Meeting {
+  claim if succeeds {
+    result == Meeting { ..meeting, stage: result.stage, floor: result.floor }
+      and result.stage is :approved(_)
+      and on_sheet(result.stage) == sheet
+      and result.floor.size == saved.floor.size
+      and every at, moved in result.floor { moved.vote.change == saved.floor[at].change }
+  }
+
   votes = checked_votes(Tally(meeting.editions, sheet, saved).lines)
   floor = List.filled_by(saved.floor.size, at => FloorVote {
     vote: votes[sheet.size + at],
@@ -56,13 +64,7 @@ pub fn approved(meeting: Meeting, sheet: [Change], saved: SavedTally) -> Meeting
 }
 
 spec fn are_possible(lines: [Line]) -> Bool {
-  every later in 0..lines.size {
-    lines[later].verdict is not none and every earlier in 0..later {
-      if lines[earlier].is_carried() and lines[later].is_carried() {
-        not lines[earlier].change.passage.touches(lines[later].change.passage)
-      }
-    }
-  }
+  (every line in lines { line.verdict is not none }) and has_no_carried_rivals(lines)
 }
 
 spec fn are_votes_of(votes: [Vote], lines: [Line]) -> Bool {

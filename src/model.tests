@@ -122,17 +122,19 @@ fn Model.allows(self, call: Call) -> Bool {
       and result.is_possible()
       and (result.outcome is not :carried
         or @carried().all(it => it == motion.wish or not it.overlaps(motion.wish)))
-    :move(motion) => motion.edition == @edition and @is_new(motion.wish) and motion.seconder != :pike
-    :correct(motion, wish, seconder) => motion.moved_at is not none and seconder is not :pike and if wish == motion.wish {
-      @motions.any(it => Motion { ..it, result: motion.result } == motion)
-    } else {
-      @motions.has(motion) and @is_new(wish)
-    }
+    :move(motion) =>
+      motion.edition == @edition and @is_new(motion.wish) and motion.seconder != :pike
+    :correct(motion, wish, seconder) => motion.moved_at is not none
+      and seconder is not :pike
+      and if wish == motion.wish {
+        @motions.any(it => Motion { ..it, result: motion.result } == motion)
+      } else {
+        @motions.has(motion) and @is_new(wish)
+      }
     :remove(motion) => motion.moved_at is not none and @motions.has(motion)
     :recall(edition, motions) => edition == @edition and motions == @motions
-    :approve(edition, motions) => edition == @edition
-      and motions == @motions
-      and motions.all(it => it.result is not none)
+    :approve(edition, motions) =>
+      edition == @edition and motions == @motions and motions.all(it => it.result is not none)
   }
 }
 
@@ -147,7 +149,9 @@ fn Model.business(self) -> List<Text> {
   var lines = List<Text>()
   for at, motion in @motions {
     number = if @floor().find(motion) is some(place) { "F{place + 1}" } else { "{at + 1}" }
-    lines.push("{number} {motion.wish.label()} {motion.seconder?.name else ""}: {shown(motion.result)}")
+    lines.push(
+      "{number} {motion.wish.label()} {motion.seconder?.name else ""}: {shown(motion.result)}"
+    )
   }
 
   lines
@@ -229,7 +233,9 @@ pub fn Model.screens(self) -> Screens {
     edition_days: @edition_days,
     approved: @approved_text(),
     results: if @stage is :approved { @business() } else { [] },
-    told: @letters.map(it => "{it.from.name}: {it.wish.label()}: {@told(it.answer)}{@told_of_floor(it.wish)}").sorted(),
+    told: @letters
+      .map(it => "{it.from.name}: {it.wish.label()}: {@told(it.answer)}{@told_of_floor(it.wish)}")
+      .sorted(),
     margin: letters.sorted() + @sheet().map(it => "{it.label()} for {@answered_by(it)}"),
     tally: if @stage is :issued { @business() } else { [] },
   }

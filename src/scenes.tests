@@ -177,7 +177,8 @@ pub fn Town.approve(self, outcomes: List<Outcome>) {
 
 // two_worlds can't make up these calls, so each outsider sends them in the scene.
 pub fn try_entries(id: Str, outsiders: [TestClient]) {
-  seen = Seen.of(Line { id: "1.1", change: Change { passage: six, insert: ["Nine"] }, verdict: none })
+  seen =
+    Seen.of(Line { id: "1.1", change: Change { passage: six, insert: ["Nine"] }, verdict: none })
   entries = [
     Server.moving.add(id, 1, six, motion("Eight")),
     Server.moving.correct(id, seen, six, motion("Eight")),

@@ -17,8 +17,8 @@ fn reply<T, E>(ask: fn() -> T fails E) -> Reply<T, E> {
   :answered(ask() catch refusal { return :refused(refusal) })
 }
 
-// Each public query answers just as it would if every name, request, ruling, recommendation, note
-// and unpublished manuscript were erased.
+// Each public query answers just as it would if every name, request, ruling, recommendation, note,
+// tally and unpublished manuscript were erased.
 pub fn public_pages_keep_secrets(user: User?, db: State, now: Now, id: Text) -> ProofOnly<Bool>
     fails nothing {
   claim result
@@ -81,7 +81,7 @@ pub spec fn look_alike(db: State, other: State, resident: Text) -> Bool {
   }
 }
 
-// So a resident's own pages tell nothing of anyone else's rows, of a note, or of an early ruling.
+// So a resident's own pages tell nothing of anyone else's rows, a note, a tally or an early ruling.
 pub fn own_pages_keep_secrets(user: User, db: State, other: State, id: Text) -> ProofOnly<Bool>
     fails nothing {
   claim result

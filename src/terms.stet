@@ -2,7 +2,7 @@
 import server/private_rows { Private }
 import ../share/amending { Change }
 import ../share/paragraphs { Paragraph, Passage }
-import ../share/tally { SavedTally, Tally }
+import ../share/tally { Line, SavedTally, Tally }
 import ./calendar
 import ./correction { Ruling }
 import ./meeting { Stage }
@@ -62,6 +62,37 @@ pub spec fn tally_at(db: State, meeting_id: Text) -> Tally? {
 
 pub spec fn is_vote_due(db: State, meeting_id: Text, now: Moment) -> Bool {
   db.meetings.row(meeting_id) is some(meeting) and meeting.timetable.vote_on <= calendar.today(now)
+}
+
+// Where the line is in the tally, if it's there just as the clerk saw it.
+pub spec fn place_of(tally: Tally, seen: Line) -> Size? {
+  at = try tally.lines.find_where(it => it.id == seen.id)
+  if tally.lines[at] == seen { some(at) } else { none }
+}
+
+pub spec fn has_no_carried_rivals(lines: [Line]) -> Bool {
+  every later in 0..lines.size {
+    every earlier in 0..later {
+      if lines[earlier].is_carried() and lines[later].is_carried() {
+        not lines[earlier].change.passage.touches(lines[later].change.passage)
+      }
+    }
+  }
+}
+
+// An entry changes that meeting's tally, to `now`, and nothing else. It never lets two rivals
+// carry.
+pub spec fn is_an_entry(before: State, after: State, meeting_id: Text, now: Tally) -> Bool {
+  identical(after, State { ..before, tallies: after.tallies })
+    and after.tallies.differs_only_at(before.tallies, meeting_id)
+    and tally_at(before, meeting_id) is some(was)
+    and if has_no_carried_rivals(was.lines) { has_no_carried_rivals(now.lines) }
+}
+
+pub spec fn replaces_just(was: Tally, now: Tally, at: Int, line: Line) -> Bool {
+  now.lines.size == was.lines.size and every other in 0..was.lines.size {
+    now.lines[other] == if other == at { line } else { was.lines[other] }
+  }
 }
 
 // That meeting's tally is gone, and nothing else has changed but the meeting.

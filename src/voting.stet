@@ -3,14 +3,15 @@ import calls { Seen }
 import server/backend { Staff, Tx }
 import ../share/tally { Line, Tally }
 import ../share/votes { Count, Outcome, Verdict, agrees }
-import ./access
+import ./soundness { is_sound }
 import ./state { State }
+import ./tallies
+import ./terms { is_an_entry, is_vote_due, place_of, replaces_just, tally_at }
 
-// This has no lines unless a sheet is out.
 export query tally(clerk: Staff, db: State, meeting_id: Text) -> Tally {
-  meeting = access.published(db, meeting_id)
-  :issued(sheet) = meeting.stage else return Tally { edition: meeting.editions }
-  Tally(meeting.editions, sheet, access.saved_tally(db, clerk, meeting_id))
+  claim if tally_at(db, meeting_id) is some(saved) { succeeds and result == saved }
+
+  tallies.shown(db, clerk, meeting_id)
 }
 
 export mutation record(
@@ -22,6 +23,15 @@ export mutation record(
   outcome: Outcome,
   count: Count?,
 ) {
+  claim succeeds
+    == (agrees(outcome, count) and can_get(old db, old tx.now, meeting_id, seen.value, outcome))
+  claim if succeeds {
+    gives_just(old db, db, meeting_id, tallies.shown(db, clerk, meeting_id), seen.value, Verdict {
+      outcome,
+      count,
+    })
+  }
+
   set_verdict(edit db, clerk, tx.now, meeting_id, seen, checked_verdict(outcome, count))
 }
 
@@ -43,7 +53,44 @@ export mutation clear(
   meeting_id: Text,
   seen: Seen<Line>,
 ) {
+  claim succeeds == can_get(old db, old tx.now, meeting_id, seen.value, none)
+  claim if succeeds {
+    gives_just(old db, db, meeting_id, tallies.shown(db, clerk, meeting_id), seen.value, none)
+  }
+
   set_verdict(edit db, clerk, tx.now, meeting_id, seen, none)
+}
+
+// It's the day of the vote, the amendment is as the clerk saw it, and it can't carry if a rival
+// has.
+spec fn can_get(db: State, now: Moment, meeting_id: Text, seen: Line, outcome: Outcome?) -> Bool {
+  is_vote_due(db, meeting_id, now)
+    and tally_at(db, meeting_id) is some(current)
+    and place_of(current, seen) is some(at)
+    and if outcome is some(:carried) { has_no_carried_rival(current, at) }
+}
+
+spec fn has_no_carried_rival(current: Tally, at: Size) -> Bool {
+  at < current.lines.size and every other, line in current.lines {
+    if other != at and line.is_carried() {
+      not line.change.passage.touches(current.lines[at].change.passage)
+    }
+  }
+}
+
+// The result lands on the amendment that she saw, and on no other.
+spec fn gives_just(
+  before: State,
+  after: State,
+  meeting_id: Text,
+  now: Tally,
+  seen: Line,
+  verdict: Verdict?,
+) -> Bool {
+  is_an_entry(before, after, meeting_id, now)
+    and tally_at(before, meeting_id) is some(was)
+    and place_of(was, seen) is some(at)
+    and replaces_just(was, now, at, Line { ..seen, verdict })
 }
 
 fn set_verdict(
@@ -54,25 +101,26 @@ fn set_verdict(
   seen: Seen<Line>,
   verdict: Verdict?,
 ) {
-  (meeting, sheet) = access.in_session(db, meeting_id, now)
-  var saved = access.saved_tally(db, clerk, meeting_id)
-  current = Tally(meeting.editions, sheet, saved)
-  at = access.position_in(current, seen.value.id)
+  claim succeeds == can_get(old db, now, meeting_id, seen.value, verdict?.outcome)
+  claim if succeeds {
+    gives_just(old db, db, meeting_id, tallies.shown(db, clerk, meeting_id), seen.value, verdict)
+  }
+
+  claim if succeeds and is_sound(old db) { is_sound(db) }
+
+  var current = tallies.open(db, clerk, meeting_id, now).1
+  at = tallies.position_in(current, seen.value.id)
   seen.check_unchanged(current.lines[at])
   if verdict?.outcome is some(:carried) { check_no_rival_carried(current, at) }
 
-  if at >= sheet.size {
-    saved.floor[at - sheet.size].verdict = verdict
-  } else if verdict is some(given) {
-    saved.verdicts[at] = given
-  } else {
-    _ = saved.verdicts.swap_remove(at)
-  }
-
-  db.tallies.put(meeting_id, access.for_the_clerk(saved))
+  current.lines[at].verdict = verdict
+  tallies.save(edit db, clerk, meeting_id, current)
 }
 
 fn check_no_rival_carried(current: Tally, at: Size) {
+  require at < current.lines.size
+  claim succeeds == has_no_carried_rival(current, at)
+
   passage = current.lines[at].change.passage
   for other, line in current.lines {
     if other != at and line.is_carried() and line.change.passage.touches(passage) {
