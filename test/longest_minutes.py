@@ -34,6 +34,7 @@ def day(offset):
 
 UPCOMING = {"closes_on": day(2), "vote_on": day(2)}
 TIE = {"in_favour": 99, "against": 99, "abstaining": 99}
+LONGEST_WORDING = "🪿 " * 999 + "🪿🪿"
 
 
 def publish(text):
@@ -49,6 +50,20 @@ def issue(meeting):
 
 def tally(meeting):
     return call("voting/tally", meeting_id=meeting)
+
+
+def move_the_longest_amendments(meeting):
+    """Fills the floor, and then corrects, removes and moves again its last amendment."""
+    motion = {"wording": LONGEST_WORDING, "mover": "🪿" * 100, "seconder": "🦢" * 100}
+    for at in range(50):
+        passage = {"paragraph": at + 1, "start": 1, "end": 2}
+        call("moving/add", meeting_id=meeting, edition=20, passage=passage, motion=motion)
+
+    shorter = {**motion, "wording": "swans"}
+    call("moving/correct", meeting_id=meeting, seen=tally(meeting)["lines"][-1], passage=passage, motion=shorter)
+    call("voting/clear", meeting_id=meeting, seen=tally(meeting)["lines"][-1])
+    call("moving/remove", meeting_id=meeting, seen=tally(meeting)["lines"][-1])
+    call("moving/add", meeting_id=meeting, edition=20, passage=passage, motion=motion)
 
 
 def correct_the_longest_minutes():
@@ -71,13 +86,17 @@ def correct_the_longest_minutes():
     at_once = {"closes_on": published_on, "vote_on": published_on}
     assert not call("drafting/would_end_requests", id=meeting, timetable=UPCOMING)
     call("drafting/reschedule", id=meeting, typed={"was": UPCOMING, "now": at_once})
+    move_the_longest_amendments(meeting)
     for at, line in enumerate(tally(meeting)["lines"]):
-        call("voting/record", meeting_id=meeting, seen=line, outcome="carried" if at % 2 else "lost", count=TIE)
+        outcome = "carried" if at % 2 or at >= count else "lost"
+        call("voting/record", meeting_id=meeting, seen=line, outcome=outcome, count=TIE)
     call("approval/approve", meeting_id=meeting, seen=tally(meeting))
 
     approved = call("minutes/record", id=meeting)["approval"]["text"]
     expected = [paragraph.replace("Six", f"Some {at}") if at % 2 else paragraph for at in range(count)]
+    expected[:50] = [text.replace("geese", LONGEST_WORDING) for text in expected[:50]]
     assert [" ".join(entry["words"]) for entry in approved] == ["Geese"] + expected
+    assert [(it["carried"], it["amendments"]) for it in call("minutes/list")] == [(count // 2 + 50, count + 50)]
 
 
 def time_the_lists():
