@@ -74,8 +74,12 @@ test "the clerk is warned of a requester's name in any of the three fields, and 
       "The seconder’s name will be public, and it seems to name Cy Cole, who sent a request.",
     ]
 
-    tab.type("Words to insert", "Eight")
+    tab.type("Words to insert", "Nine")
     tab.type("Seconded by", "Cllr. Moss")
+    tab.click("Save the amendment")
+    expect tab.is_visible("Amendment 1 already has that wording for those words.")
+
+    tab.type("Words to insert", "Eight")
     tab.click("Save the amendment")
     expect floor_of(town) == ["F1 Eight: to come"]
       and tab.texts(css(".alert.warning")) == [expected]
@@ -145,6 +149,24 @@ test "a count or a removal that was begun on one amendment stays with it" {
     expect becomes_true(3s, () => tab.count(css(".floor .insert")) == 1)
     tab.click(finisher)
     expect floor_of(town) == ["F1 followed: to come"]
+  })
+}
+
+test "a form that was opened before another clerk's correction doesn't undo it, and says why" {
+  (opener, finisher) = each(
+    ("Count the votes on amendment F2", "Save the result"),
+    ("Correct amendment F2", "Save the amendment"),
+  )
+  play(() => {
+    town = moved_town()
+    town.mark(f2, :carried)
+    tab = votes_tab(town)
+    tab.click(opener)
+    town.clerk.send(town.correcting(f2, chased, motion("met")))
+    expect becomes_true(3s, () => tab.texts(css(".floor .insert")).has("“met”"))
+    for _ in 0..2 { tab.click(finisher) }
+    expect tab.has_text(css("dialog"), "Cancel, and look at it again.")
+    expect floor_of(town)[1] == "F2 met: to come"
   })
 }
 

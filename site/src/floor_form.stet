@@ -11,7 +11,7 @@ import ./discarding { agrees_to_discard }
 import ./layout { Field }
 import ./name_warning { NameWarning }
 import ./redline { Redline }
-import ./result_controls { Opened }
+import ./result_controls { Opened, explained }
 import ./words { Words }
 
 // `opened` is the amendment to correct, or none for a new one.
@@ -44,7 +44,9 @@ pub view FloorForm(record: Record, edition: Int, opened: Opened?, names: [Text],
       on.submit={
         passage = @chosen else return
         if @was is some(line) {
-          await Server.moving.correct(record.id, Seen.of(line), passage, form)
+          await Server.moving.correct(record.id, Seen.of(line), passage, form) catch refusal {
+            fail explained(refusal)
+          }
         } else {
           await Server.moving.add(record.id, edition, passage, form)
         }

@@ -1,5 +1,5 @@
 // The buttons that save one amendment's result, and the form for its count.
-import calls { Seen }
+import calls { CallError, Seen }
 import form_state
 import widgets/dialog
 import ../../share/sheet { Amendment }
@@ -50,6 +50,14 @@ pub view ResultPicker(meeting_id: Text, line: Line, label: Str, on.count) {
 // another.
 pub data Opened { line: Line, amendment: Amendment, label: Text }
 
+// A form stays on the amendment as it was opened, so pressing again wouldn't help.
+pub fn explained(refusal: CallError) -> CallError {
+  if refusal.code != "changed_elsewhere" { return refusal }
+  calls.invalid(
+    "Someone else has changed this amendment since you opened it. Cancel, and look at it again."
+  )
+}
+
 pub view CountForm(meeting_id: Text, opened: Opened, on.close) {
   live saved = opened.line.verdict
 
@@ -65,7 +73,10 @@ pub view CountForm(meeting_id: Text, opened: Opened, on.close) {
     }
 
     // allow(unchecked-edit): `opened` doesn't follow a refresh.
-    await Server.voting.record(meeting_id, Seen.of(opened.line), outcome, count)
+    await Server.voting.record(meeting_id, Seen.of(opened.line), outcome, count) catch refusal {
+      fail explained(refusal)
+    }
+
     await on.close()
   }
 
