@@ -62,7 +62,7 @@ The night of the vote:
 - Rival wordings may both go on the sheet, which says that they can't both carry. Amendments to neighbouring words aren't rivals.
 - Amendments are numbered in the order of the text, and wordings for the very same words by their spelling, with capitals first. If the words to strike appear twice in their paragraph, with all the punctuation that's quoted, the sheet says which is meant.
 - The clerk may issue the sheet before the last day for requests, even on the day of publication. She's warned first that this ends them early.
-- A sheet of over 2 MB, counting the sentences that it quotes, is refused as too large when it's issued.
+- A sheet of over 2 MB, counting the sentences that it quotes, is refused as too large when it's issued. So is an approval or a recall whose amendments, names and results come to that much.
 - Recalling a sheet takes back the answers that residents were given, and lets requests in again if their last day hasn't passed. It discards the results and floor amendments, after the page has said how many of each, and is refused if they've changed since. The next sheet has a new edition number.
 - The sheet's public page lists every edition, oldest first, with its day of issue and any day of recall, also while the sheet is recalled and after approval. A recalled edition's wordings aren't public.
 - The sheet, printed or not, gives its day of issue, and says so if that's after the day of the vote as it now stands.
