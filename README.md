@@ -32,7 +32,7 @@ The proofs are about the server. They trust Stet's store, and that sign-in finds
 **What's valid is accepted, and saved as it was sent.** Publishing a draft, sending or withdrawing a request, recommending, declining, reopening, issuing or recalling the sheet, entering or clearing a result, adding, correcting or removing a floor amendment, and approving are each refused only for the reasons in NOTES.md, or because the screen was out of date. The limit on a sheet's size is outside these proofs. A ruling reaches just the requests that the clerk named. Which day it is in the town, how typing is split into words and paragraphs, and which names count as blank or as the same, are only tested.
 
 **The night of the vote** (src/voting.stet, src/moving.stet and src/approval.stet):
-- No result, saved or approved, contradicts its count. The types that hold results don't allow it (share/votes.stet).
+- No result, saved or approved, contradicts its count. That's a condition of the types that hold results, so it's also checked as one is made or read (share/votes.stet).
 - A result, a correction or a removal reaches only an amendment with the id, words, wording and names that the clerk's page sent, and every other amendment keeps its result. That no id is used twice is only tested.
 - No entry leaves two rivals carried. A new floor amendment goes last, a correction keeps its result only if it strikes and inserts what it did, and later ones keep their order after a removal.
 - Approval puts on record just the amendments, names, results and counts that her page sent, and only if those are the saved ones and none lacks a result. A recall makes the same comparison, and discards them. That the page sends what it showed is only tested.

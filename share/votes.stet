@@ -39,6 +39,11 @@ pub proof fn majorities_prevail(verdict: Verdict, vote: Vote) {
   claim respects_the_count(vote.outcome, vote.count)
 }
 
+// And every other count is allowed.
+pub proof fn fair_counts_agree(outcome: Outcome, count: Count?) {
+  claim agrees(outcome, count) == respects_the_count(outcome, count)
+}
+
 spec fn respects_the_count(outcome: Outcome, count: Count?) -> Bool {
   Count { in_favour, against, .. } = count else return true
   outcome is not :not_put

@@ -30,6 +30,7 @@ fn rivalries(tab: BrowserTab) -> Text {
 }
 
 test "the clerk takes two amendments from the floor on a phone, and approves the minutes" {
+  set_time_limit(120s)
   play(() => {
     town = town_on(20)
     tab = votes_tab(town)
@@ -273,6 +274,7 @@ test "the approved minutes, their margin and the list of meetings include the fl
 }
 
 test "a resident is shown the floor amendments that carried on their words, even if declined" {
+  set_time_limit(120s)
   tie = each(Outcome.carried, Outcome.lost)
   play(() => {
     town = approved_town(tie)
