@@ -8,7 +8,9 @@ import ../share/votes { Vote, carried_rivals }
 import ./access
 import ./meeting { Meeting }
 import ./state { State }
-import ./terms { ends_only_session, has_no_carried_rivals, is_vote_due, on_sheet, tally_at }
+import ./terms {
+  ends_only_session, has_no_carried_rivals, is_vote_due, keeps_rivals_apart, on_sheet, tally_at,
+}
 
 export mutation approve(
   clerk: Staff,
@@ -50,6 +52,7 @@ pub fn approved(meeting: Meeting, sheet: [Change], saved: SavedTally) -> Meeting
     result == Meeting { ..meeting, stage: result.stage, floor: result.floor }
       and result.stage is :approved(_)
       and on_sheet(result.stage) == sheet
+      and keeps_rivals_apart(result.stage, result.floor)
       and result.floor.size == saved.floor.size
       and every at, moved in result.floor { moved.vote.change == saved.floor[at].change }
   }

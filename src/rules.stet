@@ -1,9 +1,12 @@
 // The tests behind `State.rules`. Each compares the data before a change with the data after it.
 import server/saved_state
+import ../share/floor { FloorVote }
+import ../share/votes { carried_rivals }
 import ./calendar
-import ./meeting { SheetEvent }
+import ./meeting { SheetEvent, Stage }
 import ./roles { Role }
 import ./state { State, sample_prefix }
+import ./terms { keeps_rivals_apart }
 
 pub fn clerks_work_is_untouched(before: State, after: State) -> Bool {
   // A new table won't compile until it's listed here.
@@ -55,6 +58,13 @@ pub fn votes_follow_sheets(before: State, after: State) -> Bool {
     was = old_meeting else return before.meetings.size() == 0
     was.stage is :issued(changes) and votes.map(vote => vote.change) == changes
   })
+}
+
+pub fn carries_rivals(stage: Stage, floor: [FloorVote]) -> Bool {
+  claim result != keeps_rivals_apart(stage, floor)
+
+  :approved(votes) = stage else return false
+  carried_rivals(votes + floor.map(it => it.vote)) is not none
 }
 
 pub fn floors_wait_for_approval(before: State, after: State) -> Bool {

@@ -17,7 +17,7 @@ import ./meeting { Meeting, Occasion, Timetable }
 import ./settling
 import ./soundness { is_sound }
 import ./state { Key, State, sample_prefix }
-import ./terms { fits, is_recommended, wording_at }
+import ./terms { fits, is_recommended, keeps_rivals_apart, wording_at }
 
 export mutation load(clerk: Staff, edit db: State, edit tx: Tx) {
   if db.meetings.size() > 0 {
@@ -28,6 +28,9 @@ export mutation load(clerk: Staff, edit db: State, edit tx: Tx) {
   for story in stories.all {
     invariant adds_only_invented_requests(old db, db)
     invariant if is_sound(old db) { is_sound(db) }
+    invariant every id: Text {
+      if db.meetings.row(id) is some(it) { is_plausible(it) }
+    }
 
     add_story(edit db, clerk, story, monday, tx.now)
   }
@@ -47,10 +50,21 @@ spec fn adds_only_invented_requests(before: State, after: State) -> Bool {
   }
 }
 
+spec fn is_plausible(meeting: Meeting) -> Bool {
+  keeps_rivals_apart(meeting.stage, meeting.floor)
+    and (meeting.stage is :approved(_) or meeting.floor.is_empty())
+    and meeting.published_on is some(day)
+    and day <= meeting.timetable.closes_on
+    and day <= meeting.timetable.vote_on
+}
+
 // A story goes through the same stages as real minutes, so the rows are sound after every step.
 fn add_story(edit db: State, clerk: Staff, story: Story, monday: Date, now: Moment) {
   claim adds_only_invented_requests(old db, db)
   claim if is_sound(old db) { is_sound(db) }
+  claim db.meetings.differs_only_at(old db.meetings, story.id)
+  claim db.meetings.row(story.id) is some(it) and is_plausible(it)
+  claim identical(db.tallies, old db.tallies)
 
   meeting = meeting_of(story, monday)
   db.meetings.insert(story.id, meeting)
@@ -86,6 +100,8 @@ fn tally_of(draft: [Paragraph], verdicts: [Verdict], floor: [Moved]) -> SavedTal
 }
 
 fn meeting_of(story: Story, monday: Date) -> Meeting {
+  claim is_plausible(result) and result.stage is :in_review
+
   held_on = days_after(monday, -story.days_before_monday)
   Meeting {
     occasion: Occasion { body: story.body, place: story.place, held_on },
@@ -98,7 +114,7 @@ fn meeting_of(story: Story, monday: Date) -> Meeting {
 fn add_wordings(edit db: State, clerk: Staff, id: Text, changes: [Change]) {
   proved require db.meetings.row(id)?.stage is some(:in_review)
   proved require every change in changes { fits(db, id, change.passage) }
-  claim identical(db.meetings, old db.meetings) and identical(db.requests, old db.requests)
+  claim identical(db, State { ..old db, recommendations: db.recommendations })
   claim if is_sound(old db) { is_sound(db) }
   claim every change in changes { is_recommended(db, id, change) }
   claim every key: Key {
@@ -124,12 +140,14 @@ fn add_private_papers(
   claim adds_only_invented_requests(old db, db)
   claim identical(db.meetings, old db.meetings)
     and identical(db.recommendations, old db.recommendations)
+    and identical(db.tallies, old db.tallies)
   claim if is_sound(old db) { is_sound(db) }
 
   for at, letter in story.letters {
     invariant adds_only_invented_requests(old db, db)
     invariant identical(db.meetings, old db.meetings)
       and identical(db.recommendations, old db.recommendations)
+      and identical(db.tallies, old db.tallies)
     invariant if is_sound(old db) { is_sound(db) }
 
     add_letter(edit db, draft, changes, (story.id, "{at}"), letter, now)

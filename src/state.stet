@@ -5,7 +5,6 @@ import server/private_rows { Private }
 import server/saved_state
 import server/store
 import ../share/tally { SavedTally }
-import ../share/votes { carried_rivals }
 import ./audit
 import ./correction { Decision, Note, Recommendation, Request }
 import ./meeting { Meeting, SavedManuscript }
@@ -160,8 +159,8 @@ pub State is saved_state.Stored {
   fn invariants(before: State, after: State, edit checks: saved_state.Checks) {
     no_rivals_carry = after.meetings.all_new_values(
       before.meetings,
-      meeting => meeting.votes(),
-      votes => carried_rivals(votes) is none,
+      meeting => (meeting.stage, meeting.floor),
+      ((stage, floor)) => not rules.carries_rivals(stage, floor),
     )
     kept_apart =
       checks.keeps_rule("amendments that touch the same words never both carry", no_rivals_carry)

@@ -1,6 +1,7 @@
 // The words that claims use for the saved data. None of this is ever run.
 import server/private_rows { Private }
 import ../share/amending { Change }
+import ../share/floor { FloorVote }
 import ../share/paragraphs { Paragraph, Passage }
 import ../share/tally { Line, SavedTally, Tally }
 import ./calendar
@@ -18,6 +19,19 @@ pub spec fn on_sheet(stage: Stage) -> [Change] {
     :in_review => []
     :issued(changes) => changes
     :approved(votes) => votes.map(vote => vote.change)
+  }
+}
+
+// No two amendments that carried touch the same words, wherever they came from.
+pub spec fn keeps_rivals_apart(stage: Stage, floor: [FloorVote]) -> Bool {
+  :approved(sheet) = stage else return true
+  votes = sheet + floor.map(it => it.vote)
+  every later in 0..votes.size {
+    every earlier in 0..later {
+      if votes[earlier].outcome is :carried and votes[later].outcome is :carried {
+        not votes[earlier].change.passage.touches(votes[later].change.passage)
+      }
+    }
   }
 }
 
