@@ -181,14 +181,16 @@ pub State is saved_state.Stored {
     // The audit reads every row, so it's kept for a start, where `before` is empty. The proof below
     // covers each change after that.
     all_fit = before.meetings.size() > 0 or audit.passages_fit(after)
-    prove if all_fit and before.meetings.size() == 0 { soundness.passages_fit(after) }
     checks.guard_rule("every saved passage lies in its draft", all_fit)
-    proved require if is_sound(before) and checks.have_passed() { soundness.passages_fit(after) }
+    proved require if is_sound(before) and checks.have_passed() and all_fit {
+      soundness.passages_fit(after)
+    }
 
     all_agree = before.meetings.size() > 0 or audit.papers_agree(after)
-    prove if all_agree and before.meetings.size() == 0 { soundness.papers_agree(after) }
     checks.guard_rule("the rulings, the wordings and the sheet agree", all_agree)
-    proved require if is_sound(before) and checks.have_passed() { is_sound(after) }
+    proved require if is_sound(before) and checks.have_passed() and all_fit and all_agree {
+      is_sound(after)
+    }
   }
 }
 
