@@ -1,7 +1,7 @@
 # Notes
 
 ## Open questions
-None.
+- What should "Carry the rest" do when an amendment with no result touches the same words as another with no result, or as one that has carried? Carrying them all would break rule 4, and the ticket doesn't say. For now it records nothing, and names the two, so that the clerk enters their results first. It could instead leave such amendments out and carry the others.
 
 ## Rules that must always hold
 Who may see and do what:
@@ -44,6 +44,8 @@ The night of the vote:
 20. Results and floor amendments change only from the day of the vote, while a sheet is out, and none outlasts its sheet's recall.
 21. An entry from an out-of-date screen never lands on a different amendment, and what's approved is just what the clerk's screen showed.
 22. Nothing public links a floor amendment to a request.
+23. "Carry the rest" never changes a result that's already saved.
+24. It records every amendment that its question listed, or none of them, and never any other.
 
 ## Other rules that a user would notice
 - The clerk types up to 100,000 characters. A line such as "4. The duck pond" begins an item, items are numbered in rising order, and every other line is a paragraph.
@@ -62,7 +64,7 @@ The night of the vote:
 - Rival wordings may both go on the sheet, which says that they can't both carry. Amendments to neighbouring words aren't rivals.
 - Amendments are numbered in the order of the text, and wordings for the very same words by their spelling, with capitals first. If the words to strike appear twice in their paragraph, with all the punctuation that's quoted, the sheet says which is meant.
 - The clerk may issue the sheet before the last day for requests, even on the day of publication. She's warned first that this ends them early.
-- A sheet of over 2 MB, counting the sentences that it quotes, is refused as too large when it's issued. So is an approval or a recall whose amendments, names and results come to that much.
+- A sheet of over 2 MB, counting the sentences that it quotes, is refused as too large when it's issued. So is an approval, a recall or "Carry the rest" if the amendments, names and results come to that much.
 - Recalling a sheet takes back the answers that residents were given, and lets requests in again if their last day hasn't passed. It discards the results and floor amendments, after the page has said how many of each, and is refused if they've changed since. The next sheet has a new edition number.
 - The sheet's public page lists every edition, oldest first, with its day of issue and any day of recall, also while the sheet is recalled and after approval. A recalled edition's wordings aren't public.
 - The sheet, printed or not, gives its day of issue, and says so if that's after the day of the vote as it now stands.
@@ -75,6 +77,10 @@ The night of the vote:
 - Carried and lost may have a count of for, against and abstaining: all three, each from 0 to 99, with at least one vote for or against. More for than against is carried, and fewer is lost. A tie may be either, and if carried is shown as "on the chair's casting vote".
 - Pressing another result keeps the count if that still fits, as a tie does, and otherwise drops it.
 - An entry is refused if its amendment has been corrected or removed since the screen showed it, or its sheet replaced. So is one that would replace or clear a result that the screen hadn't shown.
+- "Carry the rest" records as carried every amendment that has no result, from the sheet or the floor, after a question that lists their numbers. One count may be given, which is saved with each. They're then ordinary results, and the minutes still have to be approved. It's disabled when no amendment lacks a result.
+- It's refused, and the clerk is told to look again, if any amendment, name, result or count differs from when the question opened. Something that was changed and then put back doesn't differ.
+- It's also refused if it would carry two rivals, or the rival of one that has carried. The question then names the first such pair, and can't be confirmed. A rival that was lost or not put stops nothing.
+- On the votes screen "Count" stays on a line with "Clear", and "Correct" with "Remove", down to 360 pixels wide.
 - Approval needs a result for every amendment. It's refused if any amendment, name, result or count differs from what the screen showed when she pressed Approve.
 - After approval the sheet's page, printed or not, gives each count, and any floor amendments under "Moved from the floor". The approved minutes, their margin and the totals in the list of meetings include them. Older minutes have no counts.
 - After approval a resident is shown, beneath the clerk's answer, each floor amendment that carried and touches their request's words, even if they were declined. It says so if it has the very wording that they asked for, for the same words.
