@@ -75,3 +75,48 @@ pub fn Tally.to_save(self) -> SavedTally {
 }
 
 pub fn Tally.label_at(self, at: Size) -> Text { label_of(at + 1, @sheet_size) }
+
+// The positions of the amendments that have no result yet.
+pub fn Tally.rest(self) -> List<Size> {
+  claim every at in result { at < @lines.size }
+  claim every at, line in @lines { result.has(at) == (line.verdict is none) }
+
+  var found = List<Size>()
+  for at, line in @lines {
+    if line.verdict is none { found.push(at) }
+  }
+
+  found
+}
+
+// None of the rest touches the same words as another of them, or as one that has carried.
+pub spec fn Tally.can_rest_carry(self) -> Bool {
+  every at, line in @lines {
+    every other, rival in @lines {
+      if other != at and line.verdict is none and (rival.verdict is none or rival.is_carried()) {
+        not line.change.passage.touches(rival.change.passage)
+      }
+    }
+  }
+}
+
+// Tells the clerk which rivals stop the rest from being carried together, if any do.
+pub fn Tally.rivalry_in_rest(self) -> Text? {
+  claim (result is none) == @can_rest_carry()
+
+  for at, line in @lines {
+    if line.verdict is not none { continue }
+    for other, rival in @lines {
+      if other == at or not line.change.passage.touches(rival.change.passage) { continue }
+      if rival.verdict is none {
+        return "Amendments {@label_at(at)} and {@label_at(other)} touch the same words, so they can't both carry. Record their results first."
+      }
+
+      if rival.is_carried() {
+        return "Amendment {@label_at(other)} has carried and touches the same words as {@label_at(at)}, so {@label_at(at)} can't carry. Record its result first."
+      }
+    }
+  }
+
+  none
+}

@@ -92,6 +92,7 @@ fn hold_meetings(clerk: TestClient, resident: TestClient, name: Str) {
   town.move(chased, motion("saw"))
   clerk.send(town.correcting(1, chased, motion("greeted")))
   clerk.send(town.removing(2))
+  clerk.send(town.carrying_rest())
   town.approve([:carried, :lost])
 
   // This one stays open, with a request that can still be withdrawn.

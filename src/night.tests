@@ -7,8 +7,8 @@ import ./scenes {
   six_geese,
 }
 
-// Ann's "Nine" is amendment 1, Cy's "gate." is amendment 2, and Bo's "followed" was declined.
-pub fn town_on(day: Int) -> Town {
+// Ann has asked for "Nine", Bo for "followed" and Cy for "gate.", and the clerk hasn't answered.
+pub fn asking_town() -> Town {
   go_to(january(18))
   var manuscript = geese_minutes()
   manuscript.text = manuscript.text.replace(" Nobody was hurt.", "")
@@ -21,6 +21,12 @@ pub fn town_on(day: Int) -> Town {
   ann.send(asking(town.id, six, "Nine"))
   cy.send(asking(town.id, fence, "gate."))
   bo.send(asking(town.id, chased, "followed"))
+  town
+}
+
+// Ann's "Nine" is amendment 1, Cy's "gate." is amendment 2, and Bo's "followed" was declined.
+pub fn town_on(day: Int) -> Town {
+  town = asking_town()
   town.recommend(["Ann Ash"], six, "Nine")
   town.recommend(["Cy Cole"], fence, "gate.")
   town.decline(["Bo Birch"], "The tape says chased.")

@@ -143,6 +143,10 @@ pub fn Town.mark(self, at: Int, outcome: Outcome, count: Count? = none) {
   @clerk.send(@marking(at, outcome, count))
 }
 
+pub fn Town.carrying_rest(self, count: Count? = none) -> ExportCall<()> {
+  Server.voting.carry_rest(@id, Seen.of(@tally()), count)
+}
+
 pub fn hands(in_favour: Hands, against: Hands, abstaining: Hands) -> Count {
   Count { in_favour, against, abstaining }
 }
@@ -183,6 +187,7 @@ pub fn try_entries(id: Str, outsiders: [TestClient]) {
     Server.moving.add(id, 1, six, motion("Eight")),
     Server.moving.correct(id, seen, six, motion("Eight")),
     Server.voting.record(id, seen, :carried, hands(4, 3, 0)),
+    Server.voting.carry_rest(id, Seen.of(Tally { edition: 1, lines: [seen.value] }), none),
   ]
 
   for outsider in outsiders {

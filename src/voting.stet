@@ -61,6 +61,55 @@ export mutation clear(
   set_verdict(edit db, clerk, tx.now, meeting_id, seen, none)
 }
 
+// The chair has taken together all the amendments that had no result.
+export mutation carry_rest(
+  clerk: Staff,
+  edit db: State,
+  edit tx: Tx,
+  meeting_id: Text,
+  seen: Seen<Tally>,
+  count: Count?,
+) {
+  claim succeeds
+    == (is_vote_due(old db, meeting_id, old tx.now)
+      and tally_at(old db, meeting_id) == some(seen.value)
+      and agrees(:carried, count)
+      and (any line in seen.value.lines { line.verdict is none })
+      and seen.value.can_rest_carry())
+
+  // Each amendment that her question listed is carried with that count, and the others stay as
+  // they were.
+  claim if succeeds {
+    now = tallies.shown(db, clerk, meeting_id)
+    is_an_entry(old db, db, meeting_id, now)
+      and now.lines.size == seen.value.lines.size
+      and every at, line in seen.value.lines {
+        now.lines[at]
+          == if seen.value.rest().has(at) {
+            Line { ..line, verdict: Verdict { outcome: :carried, count } }
+          } else {
+            line
+          }
+      }
+  }
+
+  // Whatever the page sent, no result that was saved is changed.
+  claim if succeeds and tally_at(old db, meeting_id) is some(was) {
+    every at, line in was.lines {
+      if line.verdict is not none { tallies.shown(db, clerk, meeting_id).lines[at] == line }
+    }
+  }
+
+  var current = tallies.open(db, clerk, meeting_id, tx.now).1
+  seen.check_unchanged(current)
+  if current.rest().is_empty() { fail calls.invalid("No amendment lacks a result.") }
+  if current.rivalry_in_rest() is some(rivalry) { fail calls.invalid(rivalry) }
+
+  carried = checked_verdict(:carried, count)
+  current.lines = current.lines.map(line => Line { ..line, verdict: line.verdict else carried })
+  tallies.save(edit db, clerk, meeting_id, current)
+}
+
 // It's the day of the vote, the amendment is as the clerk saw it, and it can't carry if a rival
 // has.
 spec fn can_get(db: State, now: Moment, meeting_id: Text, seen: Line, outcome: Outcome?) -> Bool {
