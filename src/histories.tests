@@ -74,10 +74,11 @@ fn any_entry(edit rng: random.Rng, model: Model, number: Int) -> Call {
   }
 
   motion = one_of(edit rng, model.motions)
-  match rng.below(8) {
+  match rng.below(10) {
     0 => :remove(motion)
     1 => :correct(motion, wish, seconder)
     2 => :correct(motion, motion.wish, seconder)
+    3 | 4 => :carry_rest(model.edition, model.motions, any_hands(edit rng))
     else => any_mark(edit rng, motion)
   }
 }
@@ -85,8 +86,11 @@ fn any_entry(edit rng: random.Rng, model: Model, number: Int) -> Call {
 fn any_mark(edit rng: random.Rng, motion: Motion) -> Call {
   if rng.below(8) == 0 { return :mark(motion, none) }
   outcome = one_of(edit rng, [Outcome.carried, Outcome.carried, Outcome.lost, Outcome.not_put])
-  counted = if rng.below(2) == 0 { none } else { some((u8(rng.below(3)), u8(rng.below(3)))) }
-  :mark(motion, Result { outcome, hands: counted })
+  :mark(motion, Result { outcome, hands: any_hands(edit rng) })
+}
+
+fn any_hands(edit rng: random.Rng) -> (u8, u8)? {
+  if rng.below(2) == 0 { none } else { some((u8(rng.below(3)), u8(rng.below(3)))) }
 }
 
 // Returns who makes the call, and what their page would send.
@@ -115,6 +119,8 @@ fn prepared(town: Town, call: Call) -> (TestClient, ExportCall<()>) {
       count = result.hands.map(((ayes, noes)) => hands(ayes, noes, 1))
       (clerk, Server.voting.record(id, line_of(town, motion), result.outcome, count))
     }
+    :carry_rest(_, _, counted) =>
+      (clerk, town.carrying_rest(counted.map(((ayes, noes)) => hands(ayes, noes, 1))))
     :move(Motion { wish, seconder, .. }) =>
       (clerk, town.moving(passage_of(wish), typed(wish, seconder else never)))
     :correct(motion, wish, seconder) => (

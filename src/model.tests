@@ -43,6 +43,7 @@ pub type Call =
   | take_back(number: Int, wish: Wish, answered: Int)
   | issue(edition: Int, sheet: List<Wish>)
   | mark(Motion, Result?)
+  | carry_rest(edition: Int, motions: List<Motion>, hands: (u8, u8)?)
   | move(Motion)
   | correct(Motion, Wish, Seconder)
   | remove(Motion)
@@ -103,6 +104,7 @@ fn Model.are_waiting(self, numbers: [Int]) -> Bool {
 
 fn Model.allows(self, call: Call) -> Bool {
   is_entry = call is :mark(_, _) | :move(_) | :correct(_, _, _) | :remove(_) | :approve(_, _)
+    or call is :carry_rest(_, _, _)
   needed: Stage = if is_entry or call is :recall(_, _) { :issued } else { :in_review }
   @stage == needed and (@day >= 2 or not is_entry) and match call {
     :ask(Letter { from, wish, .. }) => @day <= 2
@@ -122,6 +124,10 @@ fn Model.allows(self, call: Call) -> Bool {
       and result.is_possible()
       and (result.outcome is not :carried
         or @carried().all(it => it == motion.wish or not it.overlaps(motion.wish)))
+    :carry_rest(edition, motions, hands) => edition == @edition
+      and motions == @motions
+      and motions.any(it => it.result is none)
+      and @could_carry_one_by_one(Result { outcome: :carried, hands })
     :move(motion) =>
       motion.edition == @edition and @is_new(motion.wish) and motion.seconder != :pike
     :correct(motion, wish, seconder) => motion.moved_at is not none
@@ -136,6 +142,12 @@ fn Model.allows(self, call: Call) -> Bool {
     :approve(edition, motions) =>
       edition == @edition and motions == @motions and motions.all(it => it.result is not none)
   }
+}
+
+// Carrying the rest saves the clerk from marking each of them, and allows nothing more.
+fn Model.could_carry_one_by_one(self, result: Result) -> Bool {
+  var trial = copy self
+  @motions.all(it => it.result is not none or trial.accept(:mark(it, result)))
 }
 
 fn Model.is_new(self, wish: Wish) -> Bool {
@@ -185,6 +197,11 @@ pub fn Model.accept(edit self, call: Call) -> Bool {
       @motions = @sheet().map(wish => Motion { edition, wish })
     }
     :mark(motion, result) => @motions[@motions.find(motion) else never].result = result
+    :carry_rest(_, _, hands) => {
+      for edit motion in @motions {
+        if motion.result is none { motion.result = Result { outcome: :carried, hands } }
+      }
+    }
     :move(motion) => @motions.push(motion)
     :correct(motion, wish, seconder) => {
       edit it = @motions[@motions.find_where(other => other.moved_at == motion.moved_at) else never]

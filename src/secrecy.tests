@@ -219,6 +219,22 @@ test "nobody else can tell a result or its count, until approval" {
   })
 }
 
+test "nobody else can tell that the rest have been carried, until approval" {
+  set_time_limit(5m)
+  two_worlds.run(play, worlds => {
+    town = voting_town()
+    town.mark(1, :lost)
+    (carrying, losing) = (town.carrying_rest(hands(6, 0, 1)), town.marking(0, :lost))
+    _ = worlds.secretly_either(
+      owner: town.clerk,
+      outsiders: [town.ann, anonymous()],
+      () => town.clerk.post_call(carrying),
+      () => town.clerk.post_call(losing),
+    )
+    pry(town.id, [town.ann, anonymous()])
+  })
+}
+
 test "nobody else can tell whether a floor amendment is what a resident asked for" {
   set_time_limit(5m)
   two_worlds.run(play, worlds => {
