@@ -1,13 +1,18 @@
 // Carrying the rest of the amendments in one vote.
 import calls { Edit, Seen }
-import server/scenarios { anonymous, kill, start }
+import test_tabs { BrowserTab, css, open_tab }
+import server/scenarios { anonymous, kill, start, wait }
 import ../share/paragraphs { Passage }
 import ../share/tally { Tally }
 import ../share/votes { Count, Outcome, Verdict }
 import ./drafting
+import ./floor_pages { votes_tab }
 import ./main { play }
 import ./meeting { Timetable }
+import ./minutes
 import ./night { asking_town }
+import ./people { invited }
+import ./requests
 import ./scenes { Town, chased, fence, go_to, hands, january, motion, race, six, six_geese }
 import ./voting
 
@@ -125,5 +130,196 @@ test "when a result is entered just as the rest are carried, only one of the two
       } else {
         [none, :lost, none, none]
       }
+  })
+}
+
+// ## Through the page
+
+// Opens the question, and returns the numbers that it lists.
+fn ask(tab: BrowserTab) -> Text {
+  tab.click("Carry the rest")
+  tab.texts(css("dialog .excerpt"))[0].replace("Amendments to be recorded as carried: ", "")
+}
+
+fn confirm(tab: BrowserTab, numbers: (Str, Str, Str) = ("", "", "")) {
+  tab.type("For", numbers.0)
+  tab.type("Against", numbers.1)
+  tab.type("Abstaining", numbers.2)
+  tab.click("Record as carried")
+}
+
+fn sent_to_outsiders(town: Town) -> List<Text> {
+  public = [anonymous(), town.ann].flat_map(reader => [
+    reader.post_call(Server.minutes.list()).body,
+    reader.post_call(Server.minutes.summary(town.id)).body,
+    reader.post_call(Server.minutes.record(town.id)).body,
+    reader.post_call(Server.requests.mine_on(town.id)).body,
+  ])
+
+  public + [town.ann.post_call(Server.requests.mine()).body]
+}
+
+test "the clerk is asked, carries the rest, and can then change each by itself" with test_tabs {
+  set_time_limit(120s)
+  play(() => {
+    town = agreeable_town()
+    (tab, sent_before) = (votes_tab(town), sent_to_outsiders(town))
+    expect ask(tab) == "1, 2, 3, F1."
+    tab.type("For", "7")
+    tab.click("Cancel")
+    expect town.outcomes() == [none, none, none, none]
+
+    expect ask(tab) == "1, 2, 3, F1."
+    tab.click("Record as carried")
+    expect verdicts(town) == [carried(), carried(), carried(), carried()]
+    expect tab.is_disabled("Carry the rest")
+    expect tab.texts(css("p.entry"))[1..] == [
+      "2.1 Nine geese followed the vicar across the common.",
+      "2.2 The council agreed to buy a gate.",
+    ]
+    expect town.record().approval is none and sent_to_outsiders(town) == sent_before
+
+    tab.click("Lost: amendment 3")
+    tab.click("Clear the result of amendment F1")
+    expect town.outcomes() == [:carried, :carried, :lost, none]
+    expect ask(tab) == "F1."
+    confirm(tab, ("7", "0", "0"))
+    expect verdicts(town)
+      == [carried(), carried(), Verdict { outcome: :lost }, carried(hands(7, 0, 0))]
+  })
+}
+
+test "the clerk debates two, carries the rest and approves, on a phone" with test_tabs {
+  set_time_limit(120s)
+  width = each(360, 390)
+  play(() => {
+    town = agreeable_town()
+    tab = votes_tab(town)
+    tab.resize(width, 740)
+    voting.enter_count(tab, "2", "lost", ("2", "5", "0"))
+    tab.click("Not put: amendment 3")
+    expect ask(tab) == "1, F1."
+    expect not tab.overflows_horizontally(css("html, dialog"))
+    confirm(tab, ("6", "0", "1"))
+    kill()
+    start([])
+    tab.reload()
+    expect verdicts(town) == [
+      carried(hands(6, 0, 1)),
+      Verdict { outcome: :lost, count: hands(2, 5, 0) },
+      Verdict { outcome: :not_put },
+      carried(hands(6, 0, 1)),
+    ]
+
+    expect not tab.overflows_horizontally(css("html"))
+    tab.click("Approve the minutes")
+    expect not tab.overflows_horizontally(css("html, dialog"))
+    tab.click("Approve and close")
+    expect tab.texts(css("p.entry"))[1..] == [
+      "2.1 Nine geese chased the vicar across the common.",
+      "2.2 The council agreed to buy a fence.",
+    ]
+
+    visitor = open_tab("/", browser: "visitor")
+    expect visitor.texts(css("tbody td")).last() == "2 of 4"
+    visitor.visit("/minutes/{town.id}/sheet")
+    expect visitor.texts(css(".count")) == [
+      "Carried: 6 for, 0 against, 1 abstaining.",
+      "Lost: 2 for, 5 against, 0 abstaining.",
+      "Carried: 6 for, 0 against, 1 abstaining.",
+    ]
+    expect town.ann.open_tab("/requests").texts(css(".answer > *"))
+      == ["Carried", "The clerk recommended your wording as amendment 1."]
+  })
+}
+
+test "the count for the rest has to fit an amendment that carried" with test_tabs {
+  set_time_limit(120s)
+  play(() => {
+    town = agreeable_town()
+    tab = votes_tab(town)
+    tab.click("Carry the rest")
+    for (numbers, message) in [
+      (("3", "4", "0"), "With fewer votes for than against, it was lost."),
+      (("0", "0", "7"), "A count needs at least one vote for or against."),
+      (("100", "0", "0"), "Enter a whole number from 0 to 99."),
+      (("7", "", ""), "Give all three numbers, or leave them all blank."),
+    ] {
+      confirm(tab, numbers)
+      expect tab.has_text(css("dialog"), message)
+      expect town.outcomes() == [none, none, none, none]
+    }
+
+    confirm(tab, ("3", "3", "1"))
+    tie: Text = "Carried on the chair’s casting vote: 3 for, 3 against, 1 abstaining."
+    expect tab.texts(css(".count")) == List.filled(4, tie)
+  })
+}
+
+type Meddling = result | count | removal | addition | wording | name
+
+test "the rest aren't carried if anything has changed since the question opened" with test_tabs {
+  set_time_limit(120s)
+  (meddling, listed_next) = each(
+    (Meddling.result, "1, 3, F1."),
+    (Meddling.count, "1, 2, F1."),
+    (Meddling.removal, "1, 2, 3."),
+    (Meddling.addition, "1, 2, 3, F1, F2."),
+    (Meddling.wording, "1, 2, 3, F1."),
+    (Meddling.name, "1, 2, 3, F1."),
+  )
+
+  play(() => {
+    town = agreeable_town()
+    if meddling is :count { town.mark(2, :lost, hands(2, 5, 0)) }
+    tab = votes_tab(town)
+    listed = ask(tab)
+    invited("di", :clerk).0.send(match meddling {
+      :result => town.marking(1, :lost)
+      :count => town.marking(2, :lost, hands(2, 4, 1))
+      :removal => town.removing(3)
+      :addition => town.moving(agreed, motion("resolved"))
+      :wording => town.correcting(3, green, motion("heath."))
+      :name => town.correcting(3, green, motion("common.", seconder: "Cllr. Reed"))
+    })
+
+    // By now the screen behind the question has caught up, but the question stays as it was.
+    saved = town.tally()
+    wait(3s)
+    for _ in 0..2 { tab.click("Record as carried") }
+    expect tab.has_text(css("dialog"), listed) and tab.has_text(css("dialog"), "look again")
+    expect town.tally() == saved
+
+    tab.click("Cancel")
+    expect ask(tab) == listed_next
+    tab.click("Record as carried")
+    expect tab.is_disabled("Carry the rest")
+  })
+}
+
+test "the question names rivals among the rest, and waits for their results" with test_tabs {
+  play(() => {
+    town = agreeable_town()
+    town.move(six_geese, motion("Two swans"))
+    tab = votes_tab(town)
+    tab.click("Carry the rest")
+    expect tab.has_text(css("dialog"), "Amendments 1 and F2 touch the same words")
+    expect tab.is_disabled("Record as carried")
+
+    tab.click("Cancel")
+    tab.click("Lost: amendment F2")
+    expect ask(tab) == "1, 2, 3, F1."
+    tab.click("Record as carried")
+    expect town.outcomes() == [:carried, :carried, :carried, :carried, :lost]
+  })
+}
+
+test "there's no rest to carry on an empty sheet" with test_tabs {
+  play(() => {
+    town = asking_town()
+    town.decline(["Ann Ash", "Bo Birch", "Cy Cole"], "No.")
+    town.issue()
+    go_to(january(20))
+    expect votes_tab(town).is_disabled("Carry the rest")
   })
 }

@@ -9,7 +9,7 @@ import ./scenes { Town, chased, motion }
 
 with scenarios, test_tabs
 
-fn votes_tab(town: Town) -> BrowserTab { town.clerk.open_tab("/minutes/{town.id}/votes") }
+pub fn votes_tab(town: Town) -> BrowserTab { town.clerk.open_tab("/minutes/{town.id}/votes") }
 
 fn choose(tab: BrowserTab, words: [Str]) {
   for word in words { tab.click(css("dialog p .word", text: word)) }
@@ -172,8 +172,11 @@ test "a form that was opened before another clerk's correction doesn't undo it, 
 }
 
 test "a floor amendment or a count that has been typed is only discarded if the clerk agrees" {
-  (opener, field) =
-    each(("Add from the floor", "Moved by"), ("Count the votes on amendment 1", "For"))
+  (opener, field) = each(
+    ("Add from the floor", "Moved by"),
+    ("Count the votes on amendment 1", "For"),
+    ("Carry the rest", "For"),
+  )
   play(() => {
     tab = votes_tab(town_on(20))
     tab.click(opener)

@@ -62,15 +62,7 @@ pub view CountForm(meeting_id: Text, opened: Opened, on.close) {
   live saved = opened.line.verdict
 
   fn save(outcome: Outcome, in_favour: Hands?, against: Hands?, abstaining: Hands?) {
-    count: Count? = match (in_favour, against, abstaining) {
-      (some(ayes), some(noes), some(rest)) => Count {
-        in_favour: ayes,
-        against: noes,
-        abstaining: rest,
-      }
-      (none, none, none) => none
-      else => fail calls.invalid("Give all three numbers, or leave them all blank.")
-    }
+    count = count_of(in_favour, against, abstaining)
 
     // allow(unchecked-edit): `opened` doesn't follow a refresh.
     await Server.voting.record(meeting_id, Seen.of(opened.line), outcome, count) catch refusal {
@@ -89,22 +81,7 @@ pub view CountForm(meeting_id: Text, opened: Opened, on.close) {
     <form id="count" key={opened.line.id} on.submit={await save(form)}>
       <h2>"The vote on amendment {opened.label}"</h2>
       <div class="excerpt"><ShortRedline quote={opened.amendment.quote}/></div>
-      <div class="hands">
-        <Field
-          label="For"
-          name="in_favour"
-          inputmode="numeric"
-          value={@saved?.count?.in_favour}
-          autofocus
-        />
-        <Field label="Against" name="against" inputmode="numeric" value={@saved?.count?.against}/>
-        <Field
-          label="Abstaining"
-          name="abstaining"
-          inputmode="numeric"
-          value={@saved?.count?.abstaining}
-        />
-      </div>
+      <CountFields count={@saved?.count}/>
       <fieldset name="outcome">
         <legend>"Result"</legend>
         <div class="row">
@@ -128,4 +105,21 @@ pub view CountForm(meeting_id: Text, opened: Opened, on.close) {
       </footer>
     </form>
   </dialog.AlertDialog>
+}
+
+// `count` is what the fields begin with.
+pub view CountFields(count: Count? = none) {
+  <div class="hands">
+    <Field label="For" name="in_favour" inputmode="numeric" value={count?.in_favour} autofocus/>
+    <Field label="Against" name="against" inputmode="numeric" value={count?.against}/>
+    <Field label="Abstaining" name="abstaining" inputmode="numeric" value={count?.abstaining}/>
+  </div>
+}
+
+pub fn count_of(in_favour: Hands?, against: Hands?, abstaining: Hands?) -> Count? {
+  match (in_favour, against, abstaining) {
+    (some(ayes), some(noes), some(rest)) => Count { in_favour: ayes, against: noes, abstaining: rest }
+    (none, none, none) => none
+    else => fail calls.invalid("Give all three numbers, or leave them all blank.")
+  }
 }

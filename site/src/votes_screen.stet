@@ -18,6 +18,7 @@ import ./book { Paper, PlainText }
 import ./entered { count_results, entries_in }
 import ./floor_form { FloorForm, FloorWarnings }
 import ./meeting_page { MeetingPage }
+import ./rest_form { RestForm }
 import ./result_controls { CountForm, Opened, ResultPicker }
 import ./sheet_paper { CountLine, SheetPaper }
 
@@ -61,7 +62,7 @@ view Session(record: Record) {
   }
 }
 
-type Form = counting(Opened) | moving | correcting(Opened)
+type Form = counting(Opened) | carrying_rest(Tally) | moving | correcting(Opened)
 
 // Every amendment is drawn from the tally, so what the clerk approves is what she's looking at.
 view Results(record: Record, tally: Tally, names: [Text]) {
@@ -107,6 +108,7 @@ view Results(record: Record, tally: Tally, names: [Text]) {
   <div class="toolbar">
     <p role="status">"Results saved: {count_results(tally)} of {tally.lines.size}."</p>
     <button on.click={@open_form = :moving}>"Add from the floor"</button>
+    <button disabled={tally.rest().is_empty()} on.click={@open_form = :carrying_rest(tally)}>"Carry the rest"</button>
     <button
       class="primary"
       disabled={count_results(tally) < tally.lines.size}
@@ -167,6 +169,7 @@ view Results(record: Record, tally: Tally, names: [Text]) {
       opened={opened}
       on.close={@open_form = none}
     />
+    some(:carrying_rest(asked)) => <RestForm meeting_id={record.id} asked={asked} on.close={@open_form = none}/>
     some(:moving) => <FloorForm
       record={record}
       edition={tally.edition}
