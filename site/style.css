@@ -27,6 +27,7 @@ section > h2, dialog h2 { font: 1.4rem var(--font-book) }
 .dateline { margin: 1rem 0 0; font: italic 1.05rem/1.5 var(--font-book) }
 .toolbar { display: flex; flex-wrap: wrap; align-items: center; gap: 0.5rem 1rem }
 .toolbar > p { flex: 1 1 16rem; max-width: none; margin: 0; color: var(--muted-foreground) }
+.row.together { flex-wrap: nowrap }
 .cards { display: grid; grid-template-columns: repeat(auto-fill, minmax(min(100%, 21rem), 1fr)); gap: 1rem }
 .cards > .card { --gap: 0.6rem; background: var(--paper) }
 

@@ -32,17 +32,19 @@ pub view ResultPicker(meeting_id: Text, line: Line, label: Str, on.count) {
         </button>
       }
     </div>
-    <button class="ghost" aria-label="Count the votes on amendment {label}" on.click={on.count()}>
-      "Count"
-    </button>
-    <button
-      class="ghost"
-      aria-label="Clear the result of amendment {label}"
-      disabled={line.verdict is none}
-      on.click={await Server.voting.clear(meeting_id, @decision.seen)}
-    >
-      "Clear"
-    </button>
+    <div class="row together">
+      <button class="ghost" aria-label="Count the votes on amendment {label}" on.click={on.count()}>
+        "Count"
+      </button>
+      <button
+        class="ghost"
+        aria-label="Clear the result of amendment {label}"
+        disabled={line.verdict is none}
+        on.click={await Server.voting.clear(meeting_id, @decision.seen)}
+      >
+        "Clear"
+      </button>
+    </div>
   </div>
 }
 

@@ -122,20 +122,22 @@ view Results(record: Record, tally: Tally, names: [Text]) {
       view beside(amendment) {
         opened = opened_at(tally, amendment) else return
         if opened.line.movers is not none {
-          <button
-            class="link screen-only"
-            aria-label="Correct amendment {opened.label}"
-            on.click={@open_form = :correcting(opened)}
-          >
-            "Correct"
-          </button>
-          <button
-            class="link screen-only"
-            aria-label="Remove amendment {opened.label}"
-            on.click={await remove(opened)}
-          >
-            "Remove"
-          </button>
+          <div class="row together screen-only">
+            <button
+              class="link"
+              aria-label="Correct amendment {opened.label}"
+              on.click={@open_form = :correcting(opened)}
+            >
+              "Correct"
+            </button>
+            <button
+              class="link"
+              aria-label="Remove amendment {opened.label}"
+              on.click={await remove(opened)}
+            >
+              "Remove"
+            </button>
+          </div>
         }
       }
       view below(amendment) {
