@@ -35,9 +35,9 @@ pub view RestForm(meeting_id: Text, asked: Tally, on.close) {
     // allow(unchecked-edit): It passes the tally that it began from, as a Seen.
     <form id="rest" key={(asked.edition, @numbers)} on.submit={await save(form)}>
       <h2>"Carry the rest?"</h2>
-      <p class="excerpt">"Amendments to be recorded as carried: {@numbers}."</p>
+      <div class="excerpt">"Amendments to be recorded as carried: {@numbers}."</div>
       if @rivalry is some(reason) {
-        <p class="alert warning" role="alert">{reason}</p>
+        <div class="alert warning" role="alert">{reason}</div>
       } else {
         <CountFields/>
         <p class="remark">"A count is optional. If you give one, it’s saved with each of them."</p>
