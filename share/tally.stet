@@ -80,6 +80,7 @@ pub fn Tally.label_at(self, at: Size) -> Text { label_of(at + 1, @sheet_size) }
 pub fn Tally.rest(self) -> List<Size> {
   claim every at in result { at < @lines.size }
   claim every at, line in @lines { result.has(at) == (line.verdict is none) }
+  claim result.is_empty() == every line in @lines { line.verdict is not none }
 
   var found = List<Size>()
   for at, line in @lines {
