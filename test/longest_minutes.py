@@ -87,6 +87,9 @@ def correct_the_longest_minutes():
     assert not call("drafting/would_end_requests", id=meeting, timetable=UPCOMING)
     call("drafting/reschedule", id=meeting, typed={"was": UPCOMING, "now": at_once})
     move_the_longest_amendments(meeting)
+    call("voting/carry_rest", meeting_id=meeting, seen=tally(meeting), count=TIE)
+    verdicts = [line["verdict"] for line in tally(meeting)["lines"]]
+    assert verdicts == [{"outcome": "carried", "count": TIE}] * (count + 50)
     for at, line in enumerate(tally(meeting)["lines"]):
         outcome = "carried" if at % 2 or at >= count else "lost"
         call("voting/record", meeting_id=meeting, seen=line, outcome=outcome, count=TIE)
