@@ -1,6 +1,6 @@
 # Corrections to the Minutes
 
-Residents of Marrowby select words in the council's draft minutes, and tell the clerk what they should say. She finds their requests gathered in the margin of her own copy, recommends a wording or declines with a reason, and issues one amendment sheet. On the night of the vote she saves each result as it comes, with any amendments that councillors move from the floor, and then the minutes are approved and closed. NOTES.md has the rules.
+Residents of Marrowby select words in the council's draft minutes, and tell the clerk what they should say. She finds their requests gathered in the margin of her own copy, recommends a wording or declines with a reason, and issues one amendment sheet. On the night of the vote she saves each result as it comes, with any amendments that councillors move from the floor, and can carry the rest in one vote. Then the minutes are approved and closed. NOTES.md has the rules.
 
 ## Trying it
 
@@ -29,12 +29,13 @@ The proofs are about the server. They trust Stet's store, and that sign-in finds
 - A ruling belongs to whoever sent its request. If it takes that up, its wording is recommended, and a sheet has all of the recommended wordings and no others.
 - So writing out the public record, the next sheet or a resident's requests can't crash (src/answering.stet). For the last two, that leaves out finding their rows in the store, and loading the town's time zone.
 
-**What's valid is accepted, and saved as it was sent.** Publishing a draft, sending or withdrawing a request, recommending, declining, reopening, issuing or recalling the sheet, entering or clearing a result, adding, correcting or removing a floor amendment, and approving are each refused only for the reasons in NOTES.md, or because the screen was out of date. The limit on a sheet's size is outside these proofs. A ruling reaches just the requests that the clerk named. Which day it is in the town, how typing is split into words and paragraphs, and which names count as blank or as the same, are only tested.
+**What's valid is accepted, and saved as it was sent.** Publishing a draft, sending or withdrawing a request, recommending, declining, reopening, issuing or recalling the sheet, entering or clearing a result, carrying the rest, adding, correcting or removing a floor amendment, and approving are each refused only for the reasons in NOTES.md, or because the screen was out of date. The limit on a sheet's size is outside these proofs. A ruling reaches just the requests that the clerk named. Which day it is in the town, how typing is split into words and paragraphs, and which names count as blank or as the same, are only tested.
 
 **The night of the vote** (src/voting.stet, src/moving.stet and src/approval.stet):
 - No result, saved or approved, contradicts its count. That's a condition of the types that hold results, so it's also checked as one is made or read (share/votes.stet).
 - A result, a correction or a removal reaches only an amendment with the id, words, wording and names that the clerk's page sent, and every other amendment keeps its result. That no id is used twice is only tested.
 - No entry leaves two rivals carried. A new floor amendment goes last, a correction keeps its result only if it strikes and inserts what it did, and later ones keep their order after a removal.
+- "Carry the rest" works only if the amendments, names, results and counts that her page sent are the saved ones. It then records each one that had no result as carried, with her count, and changes no saved result and nothing else. It never carries the rival of another that's carried. That the page sends what it had when the question opened, and how it writes the numbers there, are only tested.
 - Approval puts on record just the amendments, names, results and counts that her page sent, and only if those are the saved ones and none lacks a result. A recall makes the same comparison, and discards them. That the page sends what it showed is only tested.
 
 **What people are sent is right:**
