@@ -120,7 +120,11 @@ pub view CountFields(count: Count? = none) {
 
 pub fn count_of(in_favour: Hands?, against: Hands?, abstaining: Hands?) -> Count? {
   match (in_favour, against, abstaining) {
-    (some(ayes), some(noes), some(rest)) => Count { in_favour: ayes, against: noes, abstaining: rest }
+    (some(ayes), some(noes), some(rest)) => Count {
+      in_favour: ayes,
+      against: noes,
+      abstaining: rest,
+    }
     (none, none, none) => none
     else => fail calls.invalid("Give all three numbers, or leave them all blank.")
   }

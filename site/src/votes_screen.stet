@@ -108,7 +108,9 @@ view Results(record: Record, tally: Tally, names: [Text]) {
   <div class="toolbar">
     <p role="status">"Results saved: {count_results(tally)} of {tally.lines.size}."</p>
     <button on.click={@open_form = :moving}>"Add from the floor"</button>
-    <button disabled={tally.rest().is_empty()} on.click={@open_form = :carrying_rest(tally)}>"Carry the rest"</button>
+    <button disabled={tally.rest().is_empty()} on.click={@open_form = :carrying_rest(tally)}>
+      "Carry the rest"
+    </button>
     <button
       class="primary"
       disabled={count_results(tally) < tally.lines.size}
@@ -171,7 +173,11 @@ view Results(record: Record, tally: Tally, names: [Text]) {
       opened={opened}
       on.close={@open_form = none}
     />
-    some(:carrying_rest(asked)) => <RestForm meeting_id={record.id} asked={asked} on.close={@open_form = none}/>
+    some(:carrying_rest(asked)) => <RestForm
+      meeting_id={record.id}
+      asked={asked}
+      on.close={@open_form = none}
+    />
     some(:moving) => <FloorForm
       record={record}
       edition={tally.edition}
