@@ -11,44 +11,58 @@ Open http://127.0.0.1:8081, sign in as that clerk, and load the sample meetings 
 `stet prove` proves the claims, and `stet test --scripts` runs the tests. They need Node 22.15 or later, Chromium and Python 3.
 
 ## What's proved
-The proofs are about the server. They trust Stet's store, and that sign-in finds the right person. Unless a line says otherwise, they say nothing of a call that crashes.
+The proofs are about the server, and they all have these limits:
+- They trust Stet's store, and that sign-in finds the right person. Unless a line says otherwise, they say nothing of a call that crashes.
+- They go by what the page sends. That it sends what the clerk was looking at, and draws what it's sent, is only tested.
+- Which day it is in the town, how typing is split into words and paragraphs, and which names count as blank or as the same, are only tested.
 
-**Every change keeps these rules,** which are also checked as it's saved (src/state.stet):
-- A published draft is never altered or taken down, and nothing saved about approved minutes' words, votes or dates ever changes.
+**Every change keeps these rules,** which are also checked as it's saved (src/state.stet). The samples are the one exception, since they arrive with their own days, requests, sheets and votes. They can be loaded only while nothing has been published.
+- A published draft is never altered or taken down. Approved minutes' words, votes and dates never change.
 - No approved minutes have two carried amendments that touch the same words, whether from the sheet or the floor.
-- Saved results and floor amendments change only from the day of the vote, while a sheet is out, and a change to them leaves that meeting's public record as it was. They're put away when that sheet is recalled or approved, and floor amendments join the public record only with approval.
-- Minutes begin in review. A sheet's amendments change only with a new edition number, and are issued in the order of the text. The votes are on the sheet as it was issued. Minutes that are added while nothing has been published are excepted, since that's how the samples arrive with their sheets and votes.
-- No minutes have a last day for requests, or a vote, before their day of publication. Older minutes that lack that day are left out.
-- Each publication, issue and recall is saved with the day that it happens, and that's never changed or dropped. The samples bring their own days, by the same exception as their sheets.
+- Minutes begin in review. A sheet's amendments are issued in the order of the text, and change only with a new edition number. The votes are on the sheet as it was issued.
 - No sheet is issued while a request is unanswered, and no request or ruling changes while it's out or after approval.
-- Nobody rewords a request, or sends or withdraws someone else's, apart from the loading of the samples.
-- Only a clerk or an admin changes minutes, recommendations, notes, rulings, results and floor amendments. A ruling goes with its request if that's withdrawn.
+- Results and floor amendments change only from the day of the vote, while a sheet is out. They join the public record only with approval, and a recall discards them.
+- Each publication, issue and recall is saved with the day that it happens, and that's never changed or dropped.
+- The last day for requests and the vote are never before the day of publication, where that was saved.
+- Nobody rewords a request, or sends or withdraws someone else's.
+- Only a clerk or an admin changes minutes, recommendations, notes, rulings, results and floor amendments. Withdrawing a request also removes its ruling.
 
-**Every change leaves the saved rows in agreement** (src/soundness.stet):
-- Each request, note, recommendation and amendment, from the sheet or the floor, is about words that are in its published draft.
-- A ruling belongs to whoever sent its request. If it takes that up, its wording is recommended, and a sheet has all of the recommended wordings and no others.
+**Every change leaves the saved data in agreement** (src/soundness.stet):
+- Each request, note, recommendation and amendment is about words that are in its published draft.
+- A ruling belongs to whoever sent its request. A request that was taken up has a recommended wording, and a sheet has all of the recommended wordings and no others.
 - So writing out the public record, the next sheet or a resident's requests can't crash (src/answering.stet). For the last two, that leaves out finding their rows in the store, and loading the town's time zone.
 
-**What's valid is accepted, and saved as it was sent.** Publishing a draft, sending or withdrawing a request, recommending, declining, reopening, issuing or recalling the sheet, entering or clearing a result, carrying the rest, adding, correcting or removing a floor amendment, and approving are each refused only for the reasons in NOTES.md, or because the screen was out of date. The limit on a sheet's size is outside these proofs. A ruling reaches just the requests that the clerk named. Which day it is in the town, how typing is split into words and paragraphs, and which names count as blank or as the same, are only tested.
+**What's valid is accepted, and saved as it was sent.** Each of these is refused only for a reason in NOTES.md, because the screen was out of date, or because it's too long:
+- Publishing a draft, and sending or withdrawing a request.
+- Recommending, declining and reopening. A ruling reaches just the requests that the clerk named.
+- Issuing or recalling the sheet.
+- Entering or clearing a result, carrying the rest, adding, correcting or removing a floor amendment, and approving.
+
+The limits on length are outside these proofs. They include 2,000 characters for a wording, 1,000 for a reason or an explanation, and 2 MB for a sheet.
 
 **The night of the vote** (src/voting.stet, src/moving.stet and src/approval.stet):
-- No result, saved or approved, contradicts its count. That's a condition of the types that hold results, so it's also checked as one is made or read (share/votes.stet).
-- A result, a correction or a removal reaches only an amendment with the id, words, wording and names that the clerk's page sent, and every other amendment keeps its result. That no id is used twice is only tested.
-- No entry leaves two rivals carried. A new floor amendment goes last, a correction keeps its result only if it strikes and inserts what it did, and later ones keep their order after a removal.
-- "Carry the rest" works only if the amendments, names, results and counts that her page sent are the saved ones. It then records each one that had no result as carried, with her count, and changes no saved result and nothing else. It never carries the rival of another that's carried. That the page sends what it had when the question opened, and how it writes the numbers there, are only tested.
-- Approval puts on record just the amendments, names, results and counts that her page sent, and only if those are the saved ones and none lacks a result. A recall makes the same comparison, and discards them. That the page sends what it showed is only tested.
+- No result, saved or approved, contradicts its count. That's also checked whenever one is made or read (share/votes.stet).
+- A result, a correction or a removal reaches only the amendment that the clerk chose, and only if it still has the same id, words, wording and names. Every other amendment keeps its result. That no id is used twice is only tested.
+- No entry leaves two amendments carried that touch the same words.
+- A new floor amendment goes last, and after a removal the later ones keep their order. A corrected one keeps its result only if it strikes and inserts what it did.
+- Carrying the rest, approving and recalling each work only if the saved amendments, names, results and counts are the ones that the clerk saw. Something that was changed and then put back counts as the same.
+- "Carry the rest" records every amendment that had no result as carried, with her count, and changes nothing else. If that would carry two that touch the same words, it records none.
+- Approval needs a result for every amendment, and puts on record just the amendments, names, results and counts that she saw.
 
 **What people are sent is right:**
 - The sheet that the clerk issues is the one that she previewed, with each recommended wording once.
-- Each amendment's number, item, heading, words to strike, words to insert and rivals are those of the change that's applied if it carries. The result and count beside it are the ones that were approved for it. The same goes for a floor amendment, with its mover and seconder. Writing its number as F1 or F2 is only tested.
-- The public record has the day of publication as it was saved, and at every stage lists each edition, oldest first, with just the days that were saved for it.
+- Each amendment's number, item, heading, words to strike and words to insert are those of the change that's made if it carries. After approval, it comes with its own result and count, and a floor amendment with its mover and seconder. Writing a number as F1 or F2 is only tested.
+- An amendment on the sheet names just the others there that touch its words. A floor amendment names those from the floor too.
+- The public record has the day of publication, and lists each edition, oldest first, with the days that were saved for it.
 - The approved minutes are the draft with each carried amendment's words, from the sheet or the floor, put in place of those that it strikes, and every other word kept.
-- A resident gets each of their requests once, and nobody else's. It's shown as waiting until the sheet is issued, and then with the clerk's reason, or with the amendment that answers it and that amendment's result. With it come just the floor amendments on record that carried and touch its words, and whether each is exactly what was asked for.
+- A resident gets each of their requests once, and nobody else's. It's shown as waiting until the sheet is issued, and then with the clerk's reason, or with the amendment that answers it. After approval they also get that amendment's result, and each floor amendment that carried and touches their words, with whether it's exactly what they asked for.
 
 **Secrets are kept** (src/secrecy.stet):
-- The queries for the list of meetings, a draft, its sheet and its approved minutes answer just as they would if every resident's name, request, ruling and note were erased, along with every result and floor amendment that isn't approved yet. They aren't given the accounts, where the addresses are.
-- Issuing a sheet makes public only its wordings, its edition number and the day. The same wordings make the same sheet, whoever asked and in whatever order the clerk worked. This doesn't cover a name or an address that's typed into a wording, or as a mover or seconder. Her warning about names is only tested.
-- A resident's lists of their requests, and the answer when they send or withdraw one, depend on nobody else's rows, on no note or recommendation, on no ruling before its sheet is issued, and on no result or floor amendment before approval. This doesn't cover what the clerk writes in a reason, or a request's id, which shows when it was sent.
+- The list of meetings, a draft, its sheet and its approved minutes would be just the same if every resident's name, request and ruling were erased, along with the clerk's notes and every result and floor amendment that isn't approved yet. They aren't given the accounts, where the addresses are.
+- Issuing a sheet makes public only its wordings, its edition number and the day. The same wordings make the same sheet, whoever asked and in whatever order the clerk worked.
+- A resident learns nothing private from their lists of requests, or from the answer when they send or withdraw one. That covers other people's requests, the clerk's notes, her rulings and wordings until the sheet is issued, and results and floor amendments until approval. A request's id does show when it was sent.
+
+No proof stops a name or an address that's typed into a wording, into a reason, or as a mover or seconder. The clerk's warning about names is only tested, and doesn't look for addresses.
 
 ## What's checked, and not proved
 - The compiler checks that only three things open a private row: a function for its owner, one that needs a clerk, and the audit of the saved rows.
