@@ -40,3 +40,34 @@ Each is a gap that README.md or NOTES.md names, or follows from a rule there. Ea
 6. **A paragraph that begins with a number and a full stop becomes a heading.** In the last item, "2027. That was it." was published as item 2027, with the later paragraphs under it. Only reading it over would catch that, and a published draft can't be altered.
 7. **An invisible character makes the same words count as different.** "Six" plus a zero-width space is accepted as a correction of "Six". "Pike" plus one can second "Pike".
 8. **A sheet of over 2 MB is refused with only "the request is too large".** It took 25 one-word amendments to a single sentence of 95,000 characters, so it's unlikely in real minutes.
+
+## 8 January 2027, a second review, of baedbfa
+Two more bugs were found, both in what the page shows. Nothing was found that changes the record wrongly or loses saved work. No code has changed since the review above, so its two bugs are still open.
+
+**What was tried,** on the built server and in Chromium, where that review hadn't looked:
+- The People screen, odd names, joining at an invited address, and a clerk who is demoted or a resident who is disabled with a page open.
+- A session that ends under an open form, and then the same person or another signing in.
+- Data saved by the release at 28e8d74, which opened intact and went on to approval. That release then refused the newer data, and this one refused a data file that was cut short.
+- The votes screen on a slow connection, presses queued while offline, a 45-second outage under a floor amendment, and oddly typed counts.
+- Dragging backwards and across paragraphs, repeated words and sentences, odd line endings, long item numbers and web addresses on a phone, and printing in dark mode.
+- Two clerks editing one manuscript, leaving one unsaved, a wording that arrives while "Issue this sheet?" is open, and 300 requests from 60 residents.
+- In scenes, pages left open over midnight, as requests close and as the day of the vote begins.
+
+### Bugs
+**1. A stranger can make the People screen show someone else's address as theirs, and so be made a clerk by mistake.**
+- **Input:** Ed Brown joins as ed.brown@example.com. A stranger joins with the name "Ed Brown " followed by the invisible U+202E, and confirms their own address, moc.elpmaxe@nworb.de. The admin opens People to make Ed a clerk.
+- **Right:** the stranger's row shows moc.elpmaxe@nworb.de. Anyone can choose any name, so the confirmed address is all that the admin has to go by.
+- **Seen:** both rows read "Ed Brown (ed.brown@example.com)", and look the same. One press of "Make clerk" on the stranger's row, with no question, let them read Ann's request, name, address and explanation. Had Ed not joined yet, the stranger's would be the only such row.
+- **Limits:** the admin has to press the button. The stranger needs a mailbox whose address, read backwards, is the one that they're imitating.
+
+**2. A resident is told that their wording carried, when the sentence that they disputed is unchanged.**
+- **Input:** 1.1 is "The motion was put. It was carried. The second was put. It was carried." Ann asks for "lost." in place of the first "carried.". The clerk answers her request with "lost." for the second "carried.", as she might if she thought that Ann had the wrong motion. The sheet is issued, the amendment carries, and the minutes are approved.
+- **Right:** Ann is told that the clerk recommended something other than what she asked for, as she is for any other change of words or wording. Her request would have the first motion lost, and the amendment has the second lost.
+- **Seen:** "My requests" says "The clerk recommended your wording as amendment 1.", first with "Going to a vote" and then with "Carried". The approved minutes still have the first motion carried. The sheet itself is right, and names the 2nd appearance.
+- **Limits:** it takes the same sentence twice in one paragraph.
+
+### For the owner to decide
+1. **On a slow connection, the clerk's own entry is blamed on someone else.** With replies taking a second, she presses "Carried" and then "Count" 0.7 s later, and types 5, 2 and 0. Saving is refused with "Someone else has changed this amendment", and she has to cancel and type it again. "Carried" and then "Lost" leaves it carried, with a notice that the second press didn't go through. The refusals follow NOTES.md, but there was no other clerk. With replies taking 0.4 s, both worked.
+2. **When a session ends, an open dialog is covered but not hidden.** With "Settle" open, the clerk changes her password elsewhere, and the tab shows only the sign-in form. A PDF printed from that tab looks the same, but its text has Ann's name, address and explanation. It takes someone at the clerk's own browser.
+3. **A heading that's typed a little differently becomes a paragraph, with no warning.** "3.Finance", "5) Finance" and "6 Finance" are the forms that were tried, and "4." with its title on the next line. Their paragraphs are numbered under the item before, and so would be cited that way on the sheet. Only reading it over would catch that, and a published draft can't be altered.
+4. **A long web address in the draft makes the "Settle" dialog scroll sideways on a phone.** At 360 pixels, the words to strike ran about 100 pixels past its edge. The resident's form and the margins wrap it.
