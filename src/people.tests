@@ -1,6 +1,6 @@
-import test_tabs { open_tab }
+import test_tabs { css, open_tab }
 import server/scenarios { TestClient, anonymous, checkpoint }
-import ./account { mailed_code, signed_in }
+import ./account { joined, mailed_code, signed_in }
 import ./main { play }
 import ./people
 import ./reset
@@ -57,5 +57,21 @@ test "an admin can disable another, even the first, but not themselves" with sce
     ann.send(Server.people.set_disabled(id_of(ann, "admin"), true))
     expect first.send(Server.people.list()) fails e and e.kind is :signed_out
     expect ann.send(Server.people.set_disabled(ann_id, true)) fails e and e.kind is :forbidden
+  })
+}
+
+test "each address on People has a line of its own, out of reach of the name above it"
+    with scenarios, test_tabs {
+  play(() => {
+    _ = (joined("ed.brown", called: "Ed Brown"), joined("nworb.de", called: "Ed Brown \u{202e}"))
+    tab = signed_in("admin").open_tab("/people")
+    expect not tab.screen().contains("\u{202e}")
+    expect tab.texts(css("li .address")).sorted()
+      == ["admin@example.com", "ed.brown@example.com", "nworb.de@example.com"]
+
+    tab.resize(each(360, 1280), 740)
+    boxes = tab.bounding_boxes(css("li :is(.name, .address, small)"))
+    expect boxes.size == 9
+    for at in 1..boxes.size { expect boxes[at - 1].y + boxes[at - 1].height <= boxes[at].y }
   })
 }
