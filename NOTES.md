@@ -47,6 +47,10 @@ The night of the vote:
 23. "Carry the rest" never changes a result that's already saved.
 24. It records every amendment that its question listed, or none of them, and never any other.
 
+What the page says:
+
+25. An address is always shown as it was confirmed, whatever anyone's name is.
+
 ## Other rules that a user would notice
 - The clerk types up to 100,000 characters. A line such as "4. The duck pond" begins an item, items are numbered in rising order, and every other line is a paragraph.
 - A word is whatever lies between spaces, with its punctuation. Invisible marks that set the direction of text are dropped. A request or an amendment covers a run of words in one paragraph or heading.
@@ -56,6 +60,8 @@ The night of the vote:
 - The margin gathers everything that touches the same sentence, and its waiting requests start ticked. If the clerk chooses words herself, only the requests about those words do.
 - Other people's changes reach an open margin within about two seconds.
 - Wherever the clerk reads a request with its sender's name, she sees their confirmed email address too. If there's none, as for the samples' residents, it says so.
+- On People each address has a line of its own, under the name.
+- Nothing in a name changes how the text beside it reads, whether it's a resident's, a mover's or a committee's. Names are shown without their invisible direction marks, however they were saved, and may be in any script.
 - A request has one answer at a time, which the clerk can reopen. A wording answers only requests about its own paragraph, and taking it back reopens them.
 - The clerk may recommend a correction that nobody asked for. A recommendation stays if the requests behind it are withdrawn.
 - A wording may name someone who asked, since minutes do name people. If it has any part of the name of someone with a request on those minutes, the clerk is warned as she writes it and again on the sheet's preview.

@@ -24,6 +24,10 @@ section > h2, dialog h2 { font: 1.4rem var(--font-book) }
 
 .eyebrow { margin: 0; color: var(--muted-foreground); font-size: 0.72rem; font-weight: 600; letter-spacing: 0.1em; text-transform: uppercase }
 .remark { margin: 0; color: var(--muted-foreground); font-size: 0.875rem; white-space: pre-line; overflow-wrap: anywhere }
+
+/* Accents can be piled on a name, and would run over the lines around it. */
+.name, .alert.warning { overflow: clip; overflow-wrap: anywhere }
+
 .dateline { margin: 1rem 0 0; font: italic 1.05rem/1.5 var(--font-book) }
 .toolbar { display: flex; flex-wrap: wrap; align-items: center; gap: 0.5rem 1rem }
 .toolbar > p { flex: 1 1 16rem; max-width: none; margin: 0; color: var(--muted-foreground) }

@@ -1,5 +1,6 @@
 #!/usr/bin/env python3
 """Measures where Chromium draws each character, on each screen that shows a name, whatever is in the name."""
+import re
 from driving import chromium, joined, served
 
 # Every character that sets a direction, ends the setting of one, or ends a paragraph.
@@ -86,6 +87,7 @@ def read_the_clerks_screens(tab, clerk, meeting, width):
     tab.type("#wording", "Brown כהן")
     tab.wait_for(".alert", "who sent a request")
     read_senders(tab, "Settle")
+    assert any(re.fullmatch("This wording will.*Brown.*a request.", block) for block in read(tab, "Settle"))
 
 
 with served() as clerk, chromium() as tab:

@@ -1,13 +1,14 @@
 // A user's own account.
 import ../../src/account
 import ./layout { Field, NarrowPage }
+import ./names { Name }
 
 view AccountScreen() at "/account" in NarrowPage {
   live profile = await Server.account.profile()
   var is_changed = false
 
   <title>"Your account"</title>
-  <hgroup><h1>"Your account"</h1><p>{@profile.name}</p></hgroup>
+  <hgroup><h1>"Your account"</h1><p class="name"><Name text={@profile.name}/></p></hgroup>
   <form
     class="card"
     on.submit={

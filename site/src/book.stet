@@ -3,6 +3,7 @@ import ../../share/dates { weekday_date }
 import ../../share/paragraphs { Paragraph }
 import ../../share/town
 import ../../src/meeting { Occasion }
+import ./names { Name }
 
 // `kind` is what the paper is, such as "Draft minutes".
 pub view Paper(kind: Str, occasion: Occasion, has_margin: Bool = false, children: view()) {
@@ -11,9 +12,10 @@ pub view Paper(kind: Str, occasion: Occasion, has_margin: Bool = false, children
       <p class="council">{town.council}</p>
       <h2>{kind}</h2>
       <p>
-        "{occasion.body}, {weekday_date(occasion.held_on)} {occasion.held_on.year}"
+        <Name text={occasion.body}/>
+        ", {weekday_date(occasion.held_on)} {occasion.held_on.year}"
         <br/>
-        {occasion.place}
+        <Name text={occasion.place}/>
       </p>
     </div>
     children()

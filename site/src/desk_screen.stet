@@ -7,7 +7,7 @@ import ../../src/minutes
 import ../../src/review { Workload }
 import ../../src/samples
 import ./layout { WidePage }
-import ./phases { PhaseBadge, title_of, what_next }
+import ./phases { MeetingTitle, PhaseBadge, what_next }
 
 view Desk() at "/desk" in WidePage {
   live workloads = await Server.review.workloads()
@@ -38,7 +38,9 @@ view Desk() at "/desk" in WidePage {
       for draft in @unpublished {
         <li>
           <div>
-            <a href="/desk/drafts/{draft.id}">{title_of(draft.manuscript.occasion)}</a>
+            <a href="/desk/drafts/{draft.id}">
+              <MeetingTitle occasion={draft.manuscript.occasion}/>
+            </a>
             <small>"Saved {locale.date_time(draft.saved_at)}"</small>
           </div>
           <span class="badge">"Unpublished"</span>
@@ -53,7 +55,7 @@ view WorkloadCard(workload: Workload) {
 
   <article class="card stack">
     <div><PhaseBadge phase={@meeting.phase}/></div>
-    <h3>{title_of(@meeting.occasion)}</h3>
+    <h3><MeetingTitle occasion={@meeting.occasion}/></h3>
     <p class="muted">{what_next(@meeting)}</p>
     <div class="row next-step">
       <span>{workload.requests.with_noun("request", "requests")}</span>

@@ -7,6 +7,7 @@ import ../../share/town
 import ../../src/account
 import ../../src/minutes { Summary }
 import ./layout { WidePage }
+import ./names { Name }
 import ./phases { PhaseBadge, what_next }
 
 view Home() at "/" in WidePage {
@@ -44,7 +45,7 @@ view Home() at "/" in WidePage {
 view Cover(meeting: Summary) {
   <article class="cover">
     <PhaseBadge phase={meeting.phase}/>
-    <h2>{meeting.occasion.body}</h2>
+    <h2><Name text={meeting.occasion.body}/></h2>
     <p class="held">{long_date(meeting.occasion.held_on)}</p>
     <p class="next">{what_next(meeting)}</p>
     match meeting.phase {
@@ -90,7 +91,9 @@ view MinuteBook(meetings: [Summary]) {
   <DataTable table={@table} label="Approved minutes">
     view cell(volume, field) {
       match field {
-        "body" => <a class="row-link" href="/minutes/{volume.id}/approved">{volume.body}</a>
+        "body" => <a class="row-link" href="/minutes/{volume.id}/approved">
+          <Name text={volume.body}/>
+        </a>
         "held_on" => "{long_date(volume.held_on)}"
         "approved_on" => "{long_date(volume.approved_on)}"
         _ if volume.proposed == 0 => "None proposed"

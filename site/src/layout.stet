@@ -7,6 +7,7 @@ import widgets/menus
 import widgets/toasts
 import ../../share/town
 import ../../src/account { Profile }
+import ./names { Name, plain }
 import ./sign_in { SignInAgain, SignInForm }
 
 var is_signing_in = false
@@ -79,8 +80,8 @@ pub view Shell(children: view()) in Layout {
 view AccountMenu(profile: Profile) {
   <menus.Menu aria-label="Account menu" class="ghost">
     view label() {
-      <Avatar name={profile.name}/>
-      <span class="wide-only">{profile.name}</span>
+      <Avatar name={plain(profile.name)}/>
+      <span class="wide-only name"><Name text={profile.name}/></span>
     }
     <menus.MenuLink href="/account">"Your account"</menus.MenuLink>
     if profile.is_clerk { <menus.MenuLink href="/people">"People"</menus.MenuLink> }

@@ -1,12 +1,14 @@
 // Goes around each screen about one meeting.
 import icons { Icon }
 import router
+import ../../share/dates { long_date }
 import ../../src/account
 import ../../src/meeting { Phase }
 import ../../src/minutes
 import ./dates_form { DatesForm }
 import ./layout { WidePage }
-import ./phases { PhaseBadge, title_of, what_next }
+import ./names { plain }
+import ./phases { MeetingTitle, PhaseBadge, what_next }
 
 pub view MeetingPage(id: Text, children: view()) at "/minutes/{id}" in WidePage {
   live summary = await Server.minutes.summary(id)
@@ -14,10 +16,10 @@ pub view MeetingPage(id: Text, children: view()) at "/minutes/{id}" in WidePage 
   live is_clerk = @viewer?.is_clerk == true
   var is_rescheduling = false
 
-  <title>{title_of(@summary.occasion)}</title>
+  <title>"{plain(@summary.occasion.body)}, {long_date(@summary.occasion.held_on)}"</title>
   <header class="screen-only">
     <hgroup>
-      <h1>{title_of(@summary.occasion)}</h1>
+      <h1><MeetingTitle occasion={@summary.occasion}/></h1>
       <p><PhaseBadge phase={@summary.phase}/>" {what_next(@summary)}"</p>
     </hgroup>
     if @is_clerk and @summary.phase is not :approved {

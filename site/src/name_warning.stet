@@ -1,6 +1,6 @@
 // Tells the clerk if a wording or a reason seems to name a resident who sent a request.
-import locale
 import ./gathering { named_in }
+import ./names { NameList }
 
 pub table Audience | fate: Str {
   everyone         | "public"
@@ -13,7 +13,11 @@ pub view NameWarning(subject: Str, wording: Str, names: [Text], audience: Audien
 
   if not @named.is_empty() {
     <p class="alert warning screen-only">
-      "{subject} will be {audience.fate}, and it seems to name {locale.list(@named)}, who sent a request."
+      <span>
+        "{subject} will be {audience.fate}, and it seems to name "
+        <NameList names={@named}/>
+        ", who sent a request."
+      </span>
     </p>
   }
 }

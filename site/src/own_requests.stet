@@ -4,7 +4,7 @@ import ../../share/dates { long_date }
 import ../../src/requests
 import ../../src/standing { OwnRequest }
 import ./layout { WidePage }
-import ./phases { title_of }
+import ./phases { MeetingTitle }
 import ./redline { BasisBadge, OutcomeBadge, Redline, ShortRedline }
 
 view MyRequests() at "/requests" in WidePage {
@@ -21,7 +21,7 @@ view MyRequests() at "/requests" in WidePage {
   for meeting in @meetings {
     <section>
       <h2>
-        <a href="/minutes/{meeting.meeting_id}">{title_of(meeting.occasion)}</a>
+        <a href="/minutes/{meeting.meeting_id}"><MeetingTitle occasion={meeting.occasion}/></a>
       </h2>
       <div class="cards">
         for request in meeting.requests { <RequestCard request={request}/> }

@@ -3,6 +3,7 @@ import ../../src/account
 import ../../src/people { Person }
 import ../../src/roles { Role }
 import ./layout { Field, NarrowPage }
+import ./names { Email, Name }
 
 view PeopleScreen() at "/people" in NarrowPage {
   live everyone = await Server.people.list()
@@ -42,7 +43,8 @@ view PeopleScreen() at "/people" in NarrowPage {
 view PersonRow(person: Person, is_admin: Bool) {
   <li tabindex="-1">
     <div>
-      "{person.name} ({person.email})"
+      <div class="name"><Name text={person.name}/></div>
+      <div class="address"><Email address={person.email}/></div>
       <small>
         {person.role.name}
         if person.is_invited { ", invited" }

@@ -2,8 +2,12 @@
 import ../../share/dates { long_date, weekday_date }
 import ../../src/meeting { Occasion, Phase }
 import ../../src/minutes { Summary }
+import ./names { Name }
 
-pub fn title_of(occasion: Occasion) -> Text { "{occasion.body}, {long_date(occasion.held_on)}" }
+pub view MeetingTitle(occasion: Occasion) {
+  <Name text={occasion.body}/>
+  ", {long_date(occasion.held_on)}"
+}
 
 pub view PhaseBadge(phase: Phase) {
   match phase {

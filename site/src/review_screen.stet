@@ -6,6 +6,7 @@ import ../../src/review { Margin, Memory }
 import ./book { Annotated, Entry, Paper }
 import ./gathering { disputed_sentences, gathered_at, passages_in, unsettled }
 import ./meeting_page { MeetingPage }
+import ./names { Name }
 import ./redline { BasisBadge, ShortRedline }
 import ./settle_dialog { Address, RulingBadge, SettleDialog }
 import ./words { ChoiceBar, Words }
@@ -140,7 +141,7 @@ view Dispute(draft: [Paragraph], sentences: Passage, gathered: Margin, on.open) 
 view MarginMemory(draft: [Paragraph], memory: Memory) {
   <div class="memory">
     <div class="row">
-      <strong>{memory.name}</strong>
+      <strong class="name"><Name text={memory.name}/></strong>
       <BasisBadge basis={memory.basis}/>
       <RulingBadge ruling={memory.ruling}/>
     </div>

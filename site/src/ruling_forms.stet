@@ -132,6 +132,7 @@ view DeclineForm(
   edit reason: Text,
   on.saved: List<Text>,
 ) {
+  // allow(unchecked-edit): The reason starts blank, and answers only requests that are waiting.
   <form
     key={about}
     on.submit={

@@ -12,6 +12,7 @@ import ../../src/review { Jotting, Margin, Memory, Recommended }
 import ../../src/settling
 import ./discarding { agrees_to_discard }
 import ./gathering { gathered_at, unsettled }
+import ./names { Email, Name, plain }
 import ./redline { BasisBadge, Redline, ShortRedline }
 import ./ruling_forms { Proposal, RulingForms }
 
@@ -93,7 +94,13 @@ pub view RulingBadge(ruling: Ruling?) {
 
 // Anyone can choose any name, so this goes wherever a request is shown with one.
 pub view Address(memory: Memory, ...p) {
-  <p class="remark address" ...>{memory.address else "No confirmed address"}</p>
+  <p class="remark address" ...>
+    if memory.address is some(address) {
+      <Email address={address}/>
+    } else {
+      "No confirmed address"
+    }
+  </p>
 }
 
 view MemoryCard(record: Record, memory: Memory, is_ticked: Bool, on.tick: Bool, on.adopt) {
@@ -110,25 +117,25 @@ view MemoryCard(record: Record, memory: Memory, is_ticked: Bool, on.tick: Bool, 
             checked={is_ticked}
             on.change={on.tick(checked)}
           />
-          <strong>{memory.name}</strong>
+          <strong class="name"><Name text={memory.name}/></strong>
         </label>
         <BasisBadge basis={memory.basis}/>
         <button
           class="link end"
-          aria-label="Use {memory.name}’s wording"
+          aria-label="Use {plain(memory.name)}’s wording"
           aria-describedby={@address_id}
           on.click={on.adopt()}
         >
           "Use this wording"
         </button>
       } else {
-        <strong>{memory.name}</strong>
+        <strong class="name"><Name text={memory.name}/></strong>
         <BasisBadge basis={memory.basis}/>
         <RulingBadge ruling={memory.ruling}/>
         if record.sheet is none {
           <button
             class="link"
-            aria-label="Reopen {memory.name}’s request"
+            aria-label="Reopen {plain(memory.name)}’s request"
             aria-describedby={@address_id}
             on.click={await Server.settling.reopen(record.id, @decision.seen)}
           >

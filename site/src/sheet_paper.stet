@@ -6,6 +6,7 @@ import ../../share/sheet { Amendment, Sheet }
 import ../../share/votes { Verdict }
 import ../../src/minutes { Record }
 import ./book { Paper }
+import ./names { Name }
 import ./redline { Redline }
 
 // `beside` draws whatever goes with each amendment's title, such as its result, and `below`
@@ -79,7 +80,9 @@ view Article(
       title()
     </div>
     if movers is some(Movers { mover, seconder }) {
-      <p class="movers">"Moved by " <bdi>{mover}</bdi> ", seconded by " <bdi>{seconder}</bdi></p>
+      <p class="movers">
+        "Moved by " <Name text={mover}/> ", seconded by " <Name text={seconder}/>
+      </p>
     }
     <Motion amendment={amendment} sheet_size={sheet_size}/>
     children()

@@ -14,6 +14,7 @@ import ./entered { entries_in }
 import ./gathering { by_reason, names_to_keep_from }
 import ./meeting_page { MeetingPage }
 import ./name_warning { NameWarning }
+import ./names { plain }
 import ./redline { OutcomeBadge }
 import ./sheet_paper { CountLine, SheetPaper }
 
@@ -128,7 +129,7 @@ view IssueScreen(id: Text) at "/minutes/{id}/issue" in MeetingPage {
   for reason, answered in by_reason(@margin.memories) {
     items = Set.of(answered.map(it => @record.draft[it.change.passage.paragraph].label()))
     <NameWarning
-      subject="Your reason “{reason}” ({items.keys().join(", ")})"
+      subject="Your reason “{plain(reason)}” ({items.keys().join(", ")})"
       wording={reason}
       names={names_to_keep_from(answered, @margin.memories)}
       audience={:another_resident}
