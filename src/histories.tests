@@ -216,8 +216,8 @@ fn told(town: Town, resident: Resident) -> List<Text> {
     answer = match it.standing {
       :waiting => "waiting"
       :declined(_) => "declined"
-      :on_the_sheet(amendment, outcome) =>
-        "amendment {amendment.number}, {outcome?.name else "to come"}"
+      :on_the_sheet(amendment, outcome, likeness) =>
+        "amendment {amendment.number}, {likeness.name}, {outcome?.name else "to come"}"
     }
 
     floor = it.from_the_floor.map(

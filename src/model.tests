@@ -251,19 +251,22 @@ pub fn Model.screens(self) -> Screens {
     approved: @approved_text(),
     results: if @stage is :approved { @business() } else { [] },
     told: @letters
-      .map(it => "{it.from.name}: {it.wish.label()}: {@told(it.answer)}{@told_of_floor(it.wish)}")
+      .map(it => "{it.from.name}: {it.wish.label()}: {@told(it)}{@told_of_floor(it.wish)}")
       .sorted(),
     margin: letters.sorted() + @sheet().map(it => "{it.label()} for {@answered_by(it)}"),
     tally: if @stage is :issued { @business() } else { [] },
   }
 }
 
-fn Model.told(self, answer: Answer) -> Text {
+fn Model.told(self, letter: Letter) -> Text {
   if @stage is :in_review { return "waiting" }
-  :taken_up(wish) = answer else return "declined"
+  :taken_up(wish) = letter.answer else return "declined"
   at = @sheet().find(wish) else never
   outcome = if @stage is :approved { @motions[at].result?.outcome } else { none }
-  "amendment {at + 1}, {outcome?.name else "to come"}"
+  var likeness = "elsewhere"
+  if wish.overlaps(letter.wish) { likeness = "reworded" }
+  if wish == letter.wish { likeness = "as_asked" }
+  "amendment {at + 1}, {likeness}, {outcome?.name else "to come"}"
 }
 
 fn Model.told_of_floor(self, wish: Wish) -> Text {

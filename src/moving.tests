@@ -58,7 +58,7 @@ test "the approved minutes have what carried from the sheet and the floor, and a
     kill()
     start([])
     expect town.tally() == saved and town.outcomes() == [:lost, :carried, :carried, none]
-    expect town.ann.send(Server.requests.mine_on(town.id))[0].standing is :on_the_sheet(_, none)
+    expect town.ann.send(Server.requests.mine_on(town.id))[0].standing is :on_the_sheet(_, none, _)
 
     town.mark(f2, :carried, hands(3, 3, 1))
     last = Seen.of(town.tally().lines[f2])

@@ -14,7 +14,18 @@ import ./correction { Ruling }
 import ./meeting { Meeting, Occasion }
 import ./terms { on_sheet }
 
-pub type Standing = waiting | on_the_sheet(Amendment, Outcome?) | declined(Text)
+pub type Standing = waiting | on_the_sheet(Amendment, Outcome?, Likeness) | declined(Text)
+
+// How the amendment that answers a request compares with it.
+pub type Likeness = as_asked | reworded | elsewhere
+
+// It's as asked just when it strikes the very words that they chose, and inserts what they asked
+// for. It's elsewhere just when it strikes none of those words.
+pub spec fn Likeness.tells(self, asked: Change, answer: Change) -> Bool {
+  Passage { paragraph, start, end } = asked.passage
+  (self is :as_asked) == (answer.passage == asked.passage and answer.insert == asked.insert)
+    and (self is :elsewhere) == every word in start..end { not answer.passage.has(paragraph, word) }
+}
 
 // A floor amendment that carried, and touches a request's words. F1's number is 1.
 pub data FromTheFloor { key number: Int, quote: Quote, is_as_asked: Bool }
@@ -40,7 +51,7 @@ pub spec fn OwnRequest.tells(self, paper: OwnPaper, meeting: Meeting) -> Bool {
     and @quote.states(meeting.draft, paper.request.change)
     and @basis == paper.request.basis
     and @explanation == paper.request.explanation
-    and @standing.tells(paper.ruling, meeting)
+    and @standing.tells(paper.request.change, paper.ruling, meeting)
     and are_carried_over(@from_the_floor, paper.request.change, meeting)
 }
 
@@ -62,16 +73,17 @@ pub spec fn are_carried_over(found: [FromTheFloor], asked: Change, meeting: Meet
 }
 
 // A request that was taken up is shown the amendment that has its wording, and that one's result.
-pub spec fn Standing.tells(self, ruling: Ruling?, meeting: Meeting) -> Bool {
+pub spec fn Standing.tells(self, asked: Change, ruling: Ruling?, meeting: Meeting) -> Bool {
   match self {
     :waiting => ruling is none
     :declined(reason) => ruling is some(:declined(given)) and reason == given
-    :on_the_sheet(amendment, outcome) => {
+    :on_the_sheet(amendment, outcome, likeness) => {
       some(:taken_up(change)) = ruling else return false
       at = amendment.number - 1
       0 <= at < on_sheet(meeting.stage).size
         and on_sheet(meeting.stage)[at] == change
         and amendment.quote.states(meeting.draft, change)
+        and likeness.tells(asked, change)
         and if meeting.stage is :approved(votes) {
           outcome == some(votes[at].outcome)
         } else {
@@ -169,7 +181,7 @@ inline fn describe(paper: OwnPaper, meeting: Meeting, sheet: Sheet) -> OwnReques
     basis: request.basis,
     explanation: request.explanation,
     sent_on: calendar.today(request.sent_at),
-    standing: standing_of(ruling, meeting, sheet),
+    standing: standing_of(request.change, ruling, meeting, sheet),
     from_the_floor: carried_over(request.change, meeting),
   }
 }
@@ -192,9 +204,9 @@ inline fn carried_over(asked: Change, meeting: Meeting) -> List<FromTheFloor> {
   found
 }
 
-inline fn standing_of(ruling: Ruling?, meeting: Meeting, sheet: Sheet) -> Standing {
+inline fn standing_of(asked: Change, ruling: Ruling?, meeting: Meeting, sheet: Sheet) -> Standing {
   proved require sheet.states(meeting.draft, on_sheet(meeting.stage))
-  claim result.tells(ruling, meeting)
+  claim result.tells(asked, ruling, meeting)
 
   match ruling {
     none => :waiting
@@ -203,7 +215,8 @@ inline fn standing_of(ruling: Ruling?, meeting: Meeting, sheet: Sheet) -> Standi
       at = meeting.stage.changes().find(change)
         else panic("taking a wording back reopens the requests that it answered")
       outcome = if meeting.stage is :approved(votes) { some(votes[at].outcome) } else { none }
-      :on_the_sheet(sheet.amendments[at], outcome)
+      is_same = sheet.amendments[at].quote == quote(meeting.draft, asked)
+      :on_the_sheet(sheet.amendments[at], outcome, if is_same { :as_asked } else { :reworded })
     }
   }
 }

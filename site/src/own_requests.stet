@@ -60,7 +60,7 @@ view Standing(request: OwnRequest) {
         <p>{reason}</p>
       </div>
     }
-    :on_the_sheet(amendment, outcome) => {
+    :on_the_sheet(amendment, outcome, likeness) => {
       <div class="answer">
         if outcome is some(voted) {
           <OutcomeBadge outcome={voted}/>
@@ -68,14 +68,14 @@ view Standing(request: OwnRequest) {
           <span class="badge warning">"Going to a vote"</span>
         }
         <p>
-          if amendment.quote == request.quote {
+          if likeness is :as_asked {
             "The clerk recommended your wording as "
           } else {
             "The clerk recommended a different wording as "
           }
           <a href="/minutes/{request.meeting_id}/sheet">"amendment {amendment.number}"</a>"."
         </p>
-        if amendment.quote != request.quote { <ShortRedline quote={amendment.quote}/> }
+        if likeness is not :as_asked { <ShortRedline quote={amendment.quote}/> }
       </div>
     }
   }
