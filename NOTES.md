@@ -50,6 +50,7 @@ The night of the vote:
 What the page says:
 
 25. An address is always shown as it was confirmed, whatever anyone's name is.
+26. A resident is told that an amendment has their wording exactly when it strikes the very words that they chose, and inserts what they asked for.
 
 ## Other rules that a user would notice
 - The clerk types up to 100,000 characters. A line such as "4. The duck pond" begins an item, items are numbered in rising order, and every other line is a paragraph.
@@ -63,6 +64,7 @@ What the page says:
 - On People each address has a line of its own, under the name.
 - Nothing in a name changes how the text beside it reads, whether it's a resident's, a mover's or a committee's. Names are shown without their invisible direction marks, however they were saved, and may be in any script.
 - A request has one answer at a time, which the clerk can reopen. A wording answers only requests about its own paragraph, and taking it back reopens them.
+- A resident reads an answer that isn't their own wording as "a different wording" if it touches the words that they chose, and otherwise as "a change to other words". Both show the amendment, and which appearance it strikes if the sheet says so.
 - The clerk may recommend a correction that nobody asked for. A recommendation stays if the requests behind it are withdrawn.
 - A wording may name someone who asked, since minutes do name people. If it has any part of the name of someone with a request on those minutes, the clerk is warned as she writes it and again on the sheet's preview.
 - A reason for declining gets the same warning, in both places, and it stops nothing. It leaves out a person whose own requests are the only ones that the reason answers. Two accounts with one name are two people, and there's no warning while nothing is ticked.

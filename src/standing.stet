@@ -215,8 +215,14 @@ inline fn standing_of(asked: Change, ruling: Ruling?, meeting: Meeting, sheet: S
       at = meeting.stage.changes().find(change)
         else panic("taking a wording back reopens the requests that it answered")
       outcome = if meeting.stage is :approved(votes) { some(votes[at].outcome) } else { none }
-      is_same = sheet.amendments[at].quote == quote(meeting.draft, asked)
-      :on_the_sheet(sheet.amendments[at], outcome, if is_same { :as_asked } else { :reworded })
+      :on_the_sheet(sheet.amendments[at], outcome, likeness_of(asked, change))
     }
   }
+}
+
+fn likeness_of(asked: Change, answer: Change) -> Likeness {
+  claim result.tells(asked, answer)
+
+  if answer == asked { return :as_asked }
+  if asked.passage.touches(answer.passage) { :reworded } else { :elsewhere }
 }

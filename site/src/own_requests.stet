@@ -2,7 +2,7 @@
 import widgets/dialog
 import ../../share/dates { long_date }
 import ../../src/requests
-import ../../src/standing { OwnRequest }
+import ../../src/standing { Likeness, OwnRequest }
 import ./layout { WidePage }
 import ./phases { MeetingTitle }
 import ./redline { BasisBadge, OutcomeBadge, Redline, ShortRedline }
@@ -68,14 +68,13 @@ view Standing(request: OwnRequest) {
           <span class="badge warning">"Going to a vote"</span>
         }
         <p>
-          if likeness is :as_asked {
-            "The clerk recommended your wording as "
-          } else {
-            "The clerk recommended a different wording as "
-          }
+          "The clerk recommended {what_was_recommended(likeness)} as "
           <a href="/minutes/{request.meeting_id}/sheet">"amendment {amendment.number}"</a>"."
+          if likeness is :elsewhere { " It doesn't change the words that you chose." }
         </p>
-        if likeness is not :as_asked { <ShortRedline quote={amendment.quote}/> }
+        if likeness is not :as_asked {
+          <ShortRedline quote={amendment.quote} appearance={amendment.appearance}/>
+        }
       </div>
     }
   }
@@ -89,6 +88,12 @@ view Standing(request: OwnRequest) {
       <ShortRedline quote={moved.quote}/>
     </div>
   }
+}
+
+table what_was_recommended(likeness: Likeness) -> Str {
+  :as_asked  => "your wording"
+  :reworded  => "a different wording"
+  :elsewhere => "a change to other words"
 }
 
 view Waiting(request: OwnRequest) {

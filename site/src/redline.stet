@@ -23,9 +23,29 @@ pub view Redline(quote: Quote) {
 }
 
 // Just the change, for where its sentence is in view already.
-pub view ShortRedline(quote: Quote) {
-  <p class="redline"><Marks strike={quote.strike} insert={quote.insert}/></p>
+pub view ShortRedline(quote: Quote, appearance: Int? = none) {
+  <p class="redline">
+    <Marks strike={quote.strike} insert={quote.insert}/>
+    <Appearance count={appearance}/>
+  </p>
 }
+
+// Says which of several appearances of the same words is struck.
+pub view Appearance(count: Int?) {
+  if count is some(nth) { <i>" ({ordinal(nth)} appearance)"</i> }
+}
+
+fn ordinal(count: Int) -> Text { "{count}{ordinal_ending(count % 100, count % 10)}" }
+
+table ordinal_ending(last_two_digits: Int, last_digit: Int) -> Str {
+  11..=13 | _ => "th"
+  _       | 1 => "st"
+  _       | 2 => "nd"
+  _       | 3 => "rd"
+  _       | _ => "th"
+}
+
+expect [1, 2, 3, 4, 12, 21].map(ordinal).join(" ") == "1st 2nd 3rd 4th 12th 21st"
 
 pub view BasisBadge(basis: Basis) { <span class="basis {basis.name}">{basis.label}</span> }
 

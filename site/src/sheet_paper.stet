@@ -7,7 +7,7 @@ import ../../share/votes { Verdict }
 import ../../src/minutes { Record }
 import ./book { Paper }
 import ./names { Name }
-import ./redline { Redline }
+import ./redline { Appearance, Redline }
 
 // `beside` draws whatever goes with each amendment's title, such as its result, and `below`
 // whatever follows its motion.
@@ -96,7 +96,7 @@ view Motion(amendment: Amendment, sheet_size: Int) {
     <dt>"Strike"</dt>
     <dd class="strike">
       "“{@quote.strike}”"
-      if amendment.appearance is some(count) { <i>" ({ordinal(count)} appearance)"</i> }
+      <Appearance count={amendment.appearance}/>
     </dd>
     <dt>"Insert"</dt>
     <dd class="insert">
@@ -120,15 +120,3 @@ pub view CountLine(verdict: Verdict) {
     </p>
   }
 }
-
-fn ordinal(count: Int) -> Text { "{count}{ordinal_ending(count % 100, count % 10)}" }
-
-table ordinal_ending(last_two_digits: Int, last_digit: Int) -> Str {
-  11..=13 | _ => "th"
-  _       | 1 => "st"
-  _       | 2 => "nd"
-  _       | 3 => "rd"
-  _       | _ => "th"
-}
-
-expect [1, 2, 3, 4, 12, 21].map(ordinal).join(" ") == "1st 2nd 3rd 4th 12th 21st"
