@@ -185,3 +185,8 @@ class Tab:
     def type(self, target, text):
         self.run("target => document.querySelector(target).select()", target)
         self.send("Input.insertText", text=text)
+
+    def press(self, key):
+        text = {"text": key} if len(key) == 1 else {}
+        self.send("Input.dispatchKeyEvent", type="keyDown", key=key, **text)
+        self.send("Input.dispatchKeyEvent", type="keyUp", key=key)
