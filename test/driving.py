@@ -175,9 +175,15 @@ class Tab:
             text,
         )
 
+    def use_mouse(self, *steps):
+        for kind, point in steps:
+            self.send("Input.dispatchMouseEvent", type=f"mouse{kind}", button="left", clickCount=1, **point)
+
     def click_at(self, point):
-        for kind in ["mousePressed", "mouseReleased"]:
-            self.send("Input.dispatchMouseEvent", type=kind, button="left", clickCount=1, **point)
+        self.use_mouse(("Pressed", point), ("Released", point))
+
+    def drag(self, start, end):
+        self.use_mouse(("Pressed", start), ("Moved", start), ("Moved", end), ("Released", end))
 
     def click(self, target, text=""):
         self.click_at(self.find(target, text))
@@ -186,7 +192,7 @@ class Tab:
         self.run("target => document.querySelector(target).select()", target)
         self.send("Input.insertText", text=text)
 
-    def press(self, key):
+    def press(self, key, shift=False):
         text = {"text": key} if len(key) == 1 else {}
-        self.send("Input.dispatchKeyEvent", type="keyDown", key=key, **text)
+        self.send("Input.dispatchKeyEvent", type="keyDown", key=key, modifiers=8 if shift else 0, **text)
         self.send("Input.dispatchKeyEvent", type="keyUp", key=key)

@@ -6,9 +6,10 @@ from driving import chromium, joined, served
 ALLOWED_SECONDS = 0.5
 GEESE = "Six geese chased the vicar across the green. Nobody was hurt."
 
-# Each draft's last paragraph begins "Six geese chased the vicar", and has none of those words again.
+# Each draft's last paragraph begins "Six geese chased the vicar", and has neither end of that again.
 DRAFTS = {
     "1,600 short paragraphs": [GEESE] * 1600,
+    "580 paragraphs of 171 characters": [GEESE + " Nobody was hurt." * 6 + " So far."] * 580,
 }
 
 
@@ -32,10 +33,23 @@ def type_keys(field, text):
         timed(f"typing “{key}”", lambda: tab.press(key), "dialog ins", text[: at + 1])
 
 
+def choose_words(within):
+    """Chooses from "Six" to "vicar", by dragging, by clicking and with the arrow keys."""
+    word, last_chosen = f"{within} .word", f"{within} .word.chosen"
+    ends = [tab.find(word, "geese"), tab.find(word, "chased")]
+    timed("dragging", lambda: tab.drag(*ends), last_chosen, "chased")
+    tab.run("() => getSelection().removeAllRanges()")
+    click(word, "Six", then=(last_chosen, "Six"))
+    click(word, "vicar", then=(last_chosen, "vicar"))
+    for key, last in [("ArrowRight", "across"), ("ArrowLeft", "vicar")]:
+        timed(f"pressing {key}", lambda: tab.press(key, shift=True), last_chosen, last)
+
+
 def send_a_request(meeting, paragraphs):
     tab.open(ann, f"/minutes/{meeting}", ".word")
-    click(".word", "Six", then=(".choice-bar", "“Six”"))
-    click(".word", "vicar", then=(".choice-bar", "“Six geese chased the vicar”"))
+    drawn = tab.run("() => [...document.querySelectorAll('p .words')].map(it => it.innerText)")
+    assert drawn == paragraphs, "The whole draft should be there to search and to print."
+    choose_words(".paper")
     click("button", "Propose a correction", then=("dialog mark", "Six geese chased the vicar"))
     type_keys("[name=wording]", "Nine")
     click("label", "I spoke", then=("input:checked", "spoke"))
@@ -44,8 +58,29 @@ def send_a_request(meeting, paragraphs):
     assert request["passage"] == {"paragraph": len(paragraphs), "start": 0, "end": 5}
 
 
+def settle_it(meeting):
+    tab.open(clerk, f"/minutes/{meeting}/review", ".word")
+    choose_words(".paper")
+    click("button", "Correct or annotate", then=("#wording", "Six geese chased the vicar"))
+    choose_words("dialog")
+    type_keys("#wording", "Ten")
+    click("button", "Recommend for 1 request", then=(".margin .recommended", "Ten"))
+
+
+def move_from_the_floor(meeting):
+    clerk.issue(meeting)
+    clerk.vote_today(meeting)
+    tab.open(clerk, f"/minutes/{meeting}/votes", ".amendment")
+    tab.click("button", "Add from the floor")
+    tab.wait_for("dialog .word")
+    choose_words("dialog")
+    type_keys("#wording", "Two")
+
+
 with served() as clerk, chromium() as tab:
     ann = joined("Ann Ash", "ann@example.com")
     for shape, paragraphs in DRAFTS.items():
         meeting = clerk.publish("\n".join(["1. Geese", *paragraphs]))
         send_a_request(meeting, paragraphs)
+        settle_it(meeting)
+        move_from_the_floor(meeting)
