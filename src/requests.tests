@@ -191,3 +191,21 @@ test "a resident's requests are listed under their own meetings, latest first" w
       == ["Full Council, 1 March 2027", "gate.", "Full Council, 9 February 2027", "Nine"]
   })
 }
+
+test "in long minutes, a finger chooses a word in a paragraph that's drawn as plain text"
+    with test_tabs {
+  play(() => {
+    var long = scenes.geese_minutes()
+    long.text += "\nNobody was hurt.".repeat(400)
+    (id, ann) = (published_by(signed_in("admin"), long), joined("ann"))
+    ann.send(asking(id, scenes.six_geese, "Two swans"))
+    tab = ann.open_tab("/minutes/{id}")
+    expect tab.texts(css(".marked")) == ["Six geese"] and tab.count(css(".word")) == 1
+
+    tab.tap(css(".marked"))
+    expect tab.texts(css(".word.marked")) == ["Six", "geese"]
+    expect tab.texts(css(".chosen")) == ["geese"]
+    tab.tap(word("vicar"))
+    expect tab.texts(css(".choice-bar p span")) == ["“geese chased the vicar”"]
+  })
+}

@@ -72,7 +72,7 @@ def read_log(log):
     for line in log:
         if code := re.search(r"mail: +(\w{4}-\w{4}-\w{4})$", line):
             mailed_codes.put(code[1])
-        elif not re.search("(audit|mail|render):", line):
+        elif not re.search("(audit|mail|render|http|session):", line):
             sys.stderr.write(line)
 
 
@@ -160,15 +160,25 @@ class Tab:
             time.sleep(0.005)
         self.run("() => new Promise(done => requestAnimationFrame(() => setTimeout(done)))")
 
-    def find(self, target, text=""):
-        """Scrolls to the last target that has this text, and gives its middle."""
+    def find(self, target, text):
+        """Scrolls to the last place where a target has this text, and gives that text's middle."""
         return self.run(
             """async (target, text) => {
                 const element = [...document.querySelectorAll(target)].findLast(it => it.textContent.includes(text))
                 await Promise.all(document.getAnimations().map(it => it.finished.catch(() => {})))
-                element.scrollIntoView({ block: "center", behavior: "instant" })
+                const place = () => {
+                    const range = new Range(), texts = document.createTreeWalker(element, NodeFilter.SHOW_TEXT)
+                    while (texts.nextNode()) {
+                        const at = texts.currentNode.data.lastIndexOf(text)
+                        if (at < 0) continue
+                        range.setStart(texts.currentNode, at)
+                        range.setEnd(texts.currentNode, at + text.length)
+                    }
+                    return range
+                }
+                place().startContainer.parentElement.scrollIntoView({ block: "center", behavior: "instant" })
                 await new Promise(done => requestAnimationFrame(() => setTimeout(done)))
-                const box = element.getClientRects()[0]
+                const box = place().getClientRects()[0]
                 return { x: box.x + box.width / 2, y: box.y + box.height / 2 }
             }""",
             target,
@@ -185,7 +195,7 @@ class Tab:
     def drag(self, start, end):
         self.use_mouse(("Pressed", start), ("Moved", start), ("Moved", end), ("Released", end))
 
-    def click(self, target, text=""):
+    def click(self, target, text):
         self.click_at(self.find(target, text))
 
     def type(self, target, text):

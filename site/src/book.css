@@ -1,6 +1,7 @@
 .paper {
   --gutter: clamp(2.75rem, 7vw, 5rem);
   --edge: clamp(1.1rem, 5vw, 3.5rem);
+  --margin-width: clamp(22rem, 33vw, 27rem);
   display: flow-root;
   width: 100%;
   max-width: var(--paper-width);
@@ -49,10 +50,16 @@ h3 .entry-number { color: var(--primary-text); font-size: inherit; line-height: 
 
 .margin { display: grid; gap: 0.6rem; margin-block: 0.7rem }
 
+/* A section clips what's outside it, so it reaches round the numbers, the notes and a focus ring. */
+@media screen {
+  .section { content-visibility: auto; contain-intrinsic-block-size: auto 200rem; margin: 0 -0.5rem -0.5rem -8rem; padding: 0 0.5rem 0.5rem 8rem }
+}
+
 /* The text and the notes both float. A long note then runs on beside the paragraphs that follow,
    and only the next paragraph with notes of its own has to wait for it. */
 @media screen and (min-width: 62rem) {
-  .with-margin { --margin-width: clamp(22rem, 33vw, 27rem); width: calc(100% - var(--margin-width)); margin-inline: 0 }
+  .with-margin { width: calc(100% - var(--margin-width)); margin-inline: 0 }
+  .with-margin .section { margin-right: calc(-1 * (var(--margin-width) + var(--edge))); padding-right: calc(var(--margin-width) + var(--edge)) }
   .with-margin .text { float: left; clear: left; width: 100% }
   .with-margin .noted, .with-margin .text:has(h3):has(+ .noted) { clear: both }
   .with-margin .margin {

@@ -40,10 +40,26 @@ pub view Annotated(has_notes: Bool, margin: view(), children: view()) {
   if has_notes { <aside class="margin">margin()</aside> }
 }
 
-pub view PlainText(paragraphs: [Paragraph]) {
-  for at, paragraph in paragraphs key at {
-    <Entry paragraph={paragraph}><PlainWords paragraph={paragraph}/></Entry>
+// Draws each paragraph, with its position. When there are many they go in sections, and the browser
+// skips the work for those that are out of sight, though they can still be searched and printed.
+pub view Paragraphs(paragraphs: [Paragraph], entry: view(Size, Paragraph)) {
+  live section_size = if paragraphs.size > 200 { 50 } else { 200 }
+
+  for first in 0..paragraphs.size by @section_size key first {
+    <div class.section={paragraphs.size > 200}>
+      for at in first..min(first + @section_size, paragraphs.size) key at {
+        entry(at, paragraphs[at])
+      }
+    </div>
   }
+}
+
+pub view PlainText(paragraphs: [Paragraph]) {
+  <Paragraphs paragraphs={paragraphs}>
+    view entry(_, paragraph) {
+      <Entry paragraph={paragraph}><PlainWords paragraph={paragraph}/></Entry>
+    }
+  </Paragraphs>
 }
 
 pub view PlainWords(paragraph: Paragraph) {

@@ -5,23 +5,25 @@ import ../../src/account
 import ../../src/meeting { Phase }
 import ../../src/minutes
 import ../../src/requests
-import ./book { Annotated, Entry, Paper }
+import ./book { Annotated, Entry, Paper, Paragraphs }
 import ./layout { offer_sign_in }
 import ./meeting_page { MeetingPage }
 import ./own_requests { MarginRequest }
+import ./pieces
 import ./request_form { RequestForm }
-import ./words { ChoiceBar, Words }
+import ./words { ChoiceBar, DragArea, Words, word_chooser }
 
 view MinutesScreen(id: Text) at "/minutes/{id}" in MeetingPage {
   live record = await Server.minutes.record(id)
   live mine = await Server.requests.mine_on(id)
   live viewer = await Server.account.viewer()
   live summary = await Server.minutes.summary(id)
-  var chosen: Passage? = none
+  live is_long = pieces.is_long(@record.draft)
+  live chooser = word_chooser(@record.draft, is_open: @summary.phase is :open)
   var asking_about: Passage? = none
 
   fn propose() {
-    if @viewer is none { offer_sign_in() } else { @asking_about = @chosen }
+    if @viewer is none { offer_sign_in() } else { @asking_about = @chooser.chosen }
   }
 
   <div class="toolbar">
@@ -34,24 +36,28 @@ view MinutesScreen(id: Text) at "/minutes/{id}" in MeetingPage {
     if @record.published_on is some(day) {
       <p class="dateline">"This draft was published on {long_date(day)}."</p>
     }
-    for at, paragraph in @record.draft key at {
-      here = @mine.filter(request => request.passage.paragraph == at)
-      <Annotated has_notes={not here.is_empty()}>
-        <Entry paragraph={paragraph}>
-          <Words
-            paragraph={paragraph}
-            at={at}
-            marked={here.map(it => it.passage)}
-            can_choose={@summary.phase is :open}
-            chosen={edit @chosen}
-            on.confirm={propose()}
-          />
-        </Entry>
-        view margin() {
-          for request in here { <MarginRequest request={request}/> }
+    <DragArea chooser={@chooser}>
+      <Paragraphs paragraphs={@record.draft}>
+        view entry(at, paragraph) {
+          here = @mine.filter(request => request.passage.paragraph == at)
+          <Annotated has_notes={not here.is_empty()}>
+            <Entry paragraph={paragraph}>
+              <Words
+                paragraph={paragraph}
+                at={at}
+                marked={here.map(it => it.passage)}
+                is_long={@is_long}
+                chooser={@chooser}
+                on.confirm={propose()}
+              />
+            </Entry>
+            view margin() {
+              for request in here { <MarginRequest request={request}/> }
+            }
+          </Annotated>
         }
-      </Annotated>
-    }
+      </Paragraphs>
+    </DragArea>
   </Paper>
   if @asking_about is some(passage) {
     <RequestForm
@@ -61,11 +67,11 @@ view MinutesScreen(id: Text) at "/minutes/{id}" in MeetingPage {
       on.close={@asking_about = none}
       on.sent={
         @asking_about = none
-        @chosen = none
+        @chooser.choose(none)
       }
     />
   }
-  <ChoiceBar draft={@record.draft} chosen={edit @chosen}>
+  <ChoiceBar draft={@record.draft} chooser={@chooser}>
     <button class="primary" on.click={propose()}>
       if @viewer is none { "Sign in to correct this" } else { "Propose a correction" }
     </button>

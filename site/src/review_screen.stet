@@ -3,13 +3,14 @@ import ../../share/paragraphs { Paragraph, Passage }
 import ../../share/quoting { quote }
 import ../../src/minutes
 import ../../src/review { Margin, Memory }
-import ./book { Annotated, Entry, Paper }
+import ./book { Annotated, Entry, Paper, Paragraphs }
 import ./gathering { disputed_sentences, gathered_at, passages_in, unsettled }
 import ./meeting_page { MeetingPage }
 import ./names { Name }
+import ./pieces
 import ./redline { BasisBadge, ShortRedline }
 import ./settle_dialog { Address, RulingBadge, SettleDialog }
-import ./words { ChoiceBar, Words }
+import ./words { ChoiceBar, DragArea, Words, word_chooser }
 
 data Settling { passage: Passage, strike: Passage }
 
@@ -19,18 +20,19 @@ view ReviewScreen(id: Text) at "/minutes/{id}/review" in MeetingPage {
   live marked = passages_in(@papers)
   live disputes = disputed_sentences(@record.draft, @marked)
   live is_in_review = @record.sheet is none
-  var chosen: Passage? = none
+  live is_long = pieces.is_long(@record.draft)
+  live chooser = word_chooser(@record.draft, is_open: @is_in_review)
   var settling: Settling? = none
 
   fn settle(sentences: Passage) {
     strike = unsettled(gathered_at(@papers, sentences)).first()?.change.passage else sentences
     @settling = Settling { passage: sentences, strike }
-    @chosen = none
+    @chooser.choose(none)
   }
 
   fn correct() {
-    @settling = @chosen.map(passage => Settling { passage, strike: passage })
-    @chosen = none
+    @settling = @chooser.chosen.map(passage => Settling { passage, strike: passage })
+    @chooser.choose(none)
   }
 
   <div class="toolbar">
@@ -45,31 +47,35 @@ view ReviewScreen(id: Text) at "/minutes/{id}/review" in MeetingPage {
     }
   </div>
   <Paper kind="The clerk’s copy" occasion={@record.occasion} has_margin>
-    for at, paragraph in @record.draft key at {
-      here = @disputes.filter(it => it.paragraph == at)
-      <Annotated has_notes={not here.is_empty()}>
-        <Entry paragraph={paragraph}>
-          <Words
-            paragraph={paragraph}
-            at={at}
-            marked={@marked}
-            can_choose={@is_in_review}
-            chosen={edit @chosen}
-            on.confirm={correct()}
-          />
-        </Entry>
-        view margin() {
-          for sentences in here key sentences.start {
-            <Dispute
-              draft={@record.draft}
-              sentences={sentences}
-              gathered={gathered_at(@papers, sentences)}
-              on.open={settle(sentences)}
-            />
-          }
+    <DragArea chooser={@chooser}>
+      <Paragraphs paragraphs={@record.draft}>
+        view entry(at, paragraph) {
+          here = @disputes.filter(it => it.paragraph == at)
+          <Annotated has_notes={not here.is_empty()}>
+            <Entry paragraph={paragraph}>
+              <Words
+                paragraph={paragraph}
+                at={at}
+                marked={@marked}
+                is_long={@is_long}
+                chooser={@chooser}
+                on.confirm={correct()}
+              />
+            </Entry>
+            view margin() {
+              for sentences in here key sentences.start {
+                <Dispute
+                  draft={@record.draft}
+                  sentences={sentences}
+                  gathered={gathered_at(@papers, sentences)}
+                  on.open={settle(sentences)}
+                />
+              }
+            }
+          </Annotated>
         }
-      </Annotated>
-    }
+      </Paragraphs>
+    </DragArea>
   </Paper>
   if @settling is some(Settling { passage, strike }) {
     <SettleDialog
@@ -80,7 +86,7 @@ view ReviewScreen(id: Text) at "/minutes/{id}/review" in MeetingPage {
       on.close={@settling = none}
     />
   }
-  <ChoiceBar draft={@record.draft} chosen={edit @chosen}>
+  <ChoiceBar draft={@record.draft} chooser={@chooser}>
     <button class="primary" on.click={correct()}>"Correct or annotate"</button>
   </ChoiceBar>
 }

@@ -9,8 +9,9 @@ import ../../src/review { Memory }
 import ../../src/settling
 import ./gathering { names_to_keep_from }
 import ./name_warning { NameWarning }
+import ./pieces
 import ./redline { Redline }
-import ./words { Words }
+import ./words { DragArea, Words, word_chooser }
 
 pub table Way | title: Str {
   recommend   | "Recommend a wording"
@@ -18,12 +19,7 @@ pub table Way | title: Str {
 }
 
 // What the clerk has in mind. Until she has `typed` a wording, it follows the words she chooses.
-pub data Proposal {
-  way: Way = :recommend,
-  passage: Passage?,
-  typed: Text? = none,
-  reason: Text = "",
-}
+pub data Proposal { way: Way = :recommend, typed: Text? = none, reason: Text = "" }
 
 // `memories` are all the requests about these minutes. `on.saved` is given the ids of those that
 // were settled.
@@ -32,6 +28,7 @@ pub view RulingForms(
   about: Passage,
   request_ids: List<Text>,
   memories: [Memory],
+  chooser: word_chooser,
   edit proposal: Proposal,
   on.saved: List<Text>,
 ) {
@@ -51,6 +48,7 @@ pub view RulingForms(
         about={about}
         request_ids={request_ids}
         names={memories.map(it => it.name)}
+        chooser={chooser}
         proposal={edit @proposal}
         on.saved={on.saved(value)}
       />
@@ -71,16 +69,17 @@ view RecommendForm(
   about: Passage,
   request_ids: List<Text>,
   names: [Text],
+  chooser: word_chooser,
   edit proposal: Proposal,
   on.saved: List<Text>,
 ) {
-  live wording = @proposal.typed else @proposal.passage?.words(record.draft)?.join(" ") else ""
+  live wording = @proposal.typed else chooser.chosen?.words(record.draft)?.join(" ") else ""
 
   // allow(unchecked-edit): It starts from saved words, but only ever adds a recommendation.
   <form
     key={about}
     on.submit={
-      passage = @proposal.passage else return
+      passage = chooser.chosen else return
       settled = request_ids
       await Server.settling.recommend(record.id, settled, passage, form)
       @proposal.typed = none
@@ -90,15 +89,18 @@ view RecommendForm(
   >
     <fieldset>
       <legend>"Select the words to strike"</legend>
-      <p class="excerpt">
-        <Words
-          paragraph={record.draft[about.paragraph]}
-          at={about.paragraph}
-          marked={[]}
-          chosen={edit @proposal.passage}
-          on.confirm={Window.focus("wording")}
-        />
-      </p>
+      <DragArea chooser={chooser}>
+        <p class="excerpt">
+          <Words
+            paragraph={record.draft[about.paragraph]}
+            at={about.paragraph}
+            marked={[]}
+            is_long={pieces.is_long([record.draft[about.paragraph]])}
+            chooser={chooser}
+            on.confirm={Window.focus("wording")}
+          />
+        </p>
+      </DragArea>
     </fieldset>
     <label>
       "Words to insert"
@@ -110,11 +112,11 @@ view RecommendForm(
         on.input={@proposal.typed = value}
       ></textarea>
     </label>
-    if @proposal.passage is some(passage) and @proposal.typed is not none {
+    if chooser.chosen is some(passage) and @proposal.typed is not none {
       <Redline quote={quote(record.draft, Change { passage, insert: words_in(@wording) })}/>
     }
     <NameWarning subject="This wording" wording={@proposal.typed else ""} names={names}/>
-    <button class="primary" disabled={@proposal.passage is none}>
+    <button class="primary" disabled={chooser.chosen is none}>
       if request_ids.is_empty() {
         "Recommend as your own correction"
       } else {

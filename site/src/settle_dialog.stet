@@ -15,6 +15,7 @@ import ./gathering { gathered_at, unsettled }
 import ./names { Email, Name, plain }
 import ./redline { BasisBadge, Redline, ShortRedline }
 import ./ruling_forms { Proposal, RulingForms }
+import ./words { word_chooser }
 
 // The requests that touch `passage` start ticked, and the words of `strike` start chosen.
 pub view SettleDialog(record: Record, margin: Margin, passage: Passage, strike: Passage, on.close) {
@@ -23,17 +24,14 @@ pub view SettleDialog(record: Record, margin: Margin, passage: Passage, strike: 
 
   // A request that arrives later starts unticked, so that it isn't answered unread.
   var ticked = Set.of(unsettled(gathered_at(margin, passage)).map(it => it.id))
-  var proposal = Proposal { passage: strike }
+  live chooser = word_chooser(record.draft, initial: strike)
+  var proposal = Proposal {}
   live has_typing =
     @proposal.typed is not none or not @proposal.reason.is_blank() or form_state.is_dirty("note")
 
   fn adopt(change: Change) {
-    @proposal = Proposal {
-      passage: change.passage,
-      typed: change.insert.join(" "),
-      reason: @proposal.reason,
-    }
-
+    @chooser.choose(change.passage)
+    @proposal = Proposal { typed: change.insert.join(" "), reason: @proposal.reason }
     Window.focus("wording")
   }
 
@@ -75,6 +73,7 @@ pub view SettleDialog(record: Record, margin: Margin, passage: Passage, strike: 
             about={passage}
             request_ids={@waiting.filter(id => @ticked.has(id))}
             memories={margin.memories}
+            chooser={@chooser}
             proposal={edit @proposal}
             on.saved={if @waiting.all(id => value.has(id)) and not @has_typing { on.close() }}
           />

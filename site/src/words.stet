@@ -4,31 +4,62 @@ import browser
 import icons { Icon }
 import ../../share/paragraphs { Paragraph, Passage }
 import ./choosing
+import ./pieces { pieces_of, stretch_of }
+
+// Holds the words that are chosen in a draft. A var that was passed to each paragraph would have
+// them all drawn again whenever it changed.
+pub helper word_chooser(draft: [Paragraph], initial: Passage? = none, is_open: Bool = true) {
+  pub var chosen: Passage? = initial
+  pub live can_choose = is_open
+
+  pub fn choose(passage: Passage?) { @chosen = passage }
+
+  pub fn follow_drags(area: HTMLElement) {
+    document.on_selectionchange(_ => {
+      if is_open and drag_in(area) is some(Drag { paragraph, from, to }) {
+        choose(choosing.after_drag(draft[paragraph].words, paragraph, from, to))
+      }
+    })
+  }
+}
+
+// Goes around a chooser's Words. Each call of a listener costs a search of the whole page, so if
+// every paragraph listened for drags, a click could take seconds.
+pub view DragArea(chooser: word_chooser, children: view()) {
+  <div on.mount={chooser.follow_drags(element)}>children()</div>
+}
 
 // `at` is the paragraph's position in the draft, and the `marked` passages are underlined.
+// In a text that `is_long`, words get elements of their own only once a pointer has come to them.
 // `on.confirm` hears Enter.
 pub view Words(
   paragraph: Paragraph,
   at: Size,
   marked: [Passage],
-  can_choose: Bool = true,
-  edit chosen: Passage?,
+  is_long: Bool,
+  chooser: word_chooser,
   on.confirm,
 ) {
   live marks = marked.filter(passage => passage.paragraph == at)
 
-  fn follow_drags(element: HTMLElement) {
-    document.on_selectionchange(_ => {
-      if can_choose and dragged_bytes(element) is some((from, to)) {
-        @chosen = choosing.after_drag(paragraph.words, at, from, to)
-      }
-    })
+  // The words read this, so that they aren't drawn again for a choice in another paragraph.
+  live chosen_here = if chooser.chosen?.paragraph == at { chooser.chosen } else { none }
+  var reached = Set<Size>()
+  live pieces = pieces_of(
+    at,
+    paragraph.words.size,
+    if @chosen_here is some(it) { @marks + [it] } else { @marks },
+    stretch => not is_long or @reached.has(stretch),
+  )
+
+  fn take_apart(word: Size) {
+    if is_long and chooser.can_choose { @reached.add(stretch_of(word)) }
   }
 
   fn click(word: Size) {
     // A drag inside one word ends with a click, which mustn't undo it.
-    if can_choose and document.get_selection()?.is_collapsed != false {
-      @chosen = choosing.after_click(@chosen, at, word)
+    if chooser.can_choose and document.get_selection()?.is_collapsed != false {
+      chooser.choose(choosing.after_click(chooser.chosen, at, word))
     }
   }
 
@@ -36,70 +67,97 @@ pub view Words(
     if event.alt or event.meta { return }
     size = paragraph.words.size
     match event.key {
-      "ArrowRight" => @chosen = choosing.after_arrow(@chosen, at, size, 1, event.shift)
-      "ArrowLeft" => @chosen = choosing.after_arrow(@chosen, at, size, -1, event.shift)
-      "Enter" if @chosen is not none => on.confirm()
+      "ArrowRight" => chooser.choose(choosing.after_arrow(chooser.chosen, at, size, 1, event.shift))
+      "ArrowLeft" => chooser.choose(choosing.after_arrow(chooser.chosen, at, size, -1, event.shift))
+      "Enter" if chooser.chosen is not none => on.confirm()
       else => return
     }
 
     event.prevent_default()
   }
 
+  // allow(a11y): The arrow keys choose words too.
   <span
     class="words"
-    class.choosable={can_choose}
+    class.choosable={chooser.can_choose}
     role="group"
     aria-label={paragraph.label()}
-    tabindex={if can_choose { 0 }}
-    on.mount={follow_drags(element)}
+    tabindex={if chooser.can_choose { 0 }}
+    data-paragraph={at}
     on.keydown={press(event)}
+    on.pointerenter={take_apart(0)}
+    on.click={if word_under(event) is some(word) { click(word) }}
   >
-    for i, word in paragraph.words key i {
-      if i > 0 {
+    for piece in @pieces key piece.start {
+      first = piece.start
+      is_word = piece.end == first + 1
+      if first > 0 {
         <span
-          class.marked={@marks.any(it => spans_gap(it, at, i))}
-          class.chosen={@chosen is some(it) and spans_gap(it, at, i)}
+          class.marked={@marks.any(it => spans_gap(it, at, first))}
+          class.chosen={@chosen_here is some(it) and spans_gap(it, at, first)}
         >
           " "
         </span>
       }
       <span
         role="presentation"
-        class="word"
-        class.marked={@marks.any(it => it.has(at, i))}
-        class.chosen={@chosen?.has(at, i) == true}
-        on.click={click(i)}
+        class.word={is_word}
+        class.marked={@marks.any(it => it.has(at, first))}
+        class.chosen={@chosen_here?.has(at, first) == true}
+        data-word={if is_word { first }}
+        on.pointerover={take_apart(first)}
       >
-        {word}
+        {paragraph.words[first..piece.end].join(" ")}
       </span>
     }
   </span>
+}
+
+// If the press itself took the words apart, its click comes to the paragraph and not to a word.
+fn word_under(click: PointerEvent) -> Size? {
+  element = try if click.target_is_self {
+    document.element_from_point(click.client_x, click.client_y)
+  } else {
+    browser.event_of(click.handle)?.target?.as<Element>()
+  }
+
+  position_in(element, "data-word")
+}
+
+fn position_in(element: Element, attribute: Str) -> Size? {
+  Size.of(try element.get_attribute(attribute)?.to_int())
 }
 
 fn spans_gap(passage: Passage, paragraph: Size, next_word: Size) -> Bool {
   passage.has(paragraph, next_word - 1) and passage.has(paragraph, next_word)
 }
 
-// Where the browser's selection starts and ends in the element's text, if it starts in that
-// paragraph.
-fn dragged_bytes(element: HTMLElement) -> (Int, Int)? {
+// `from` and `to` count bytes from the start of the paragraph that the drag starts in.
+data Drag { paragraph: Size, from: Int, to: Int }
+
+// The browser's selection, if it starts in one of the area's paragraphs.
+fn drag_in(area: HTMLElement) -> Drag? {
   selection = try document.get_selection()
   if selection.is_collapsed { return none }
   dragged = selection.get_range_at(0)
-  if not (try element.parent_element).contains(dragged.start_container) { return none }
+  if not area.contains(dragged.start_container) { return none }
+  start =
+    try (dragged.start_container.as<HTMLElement>() else dragged.start_container.parent_element)
+  element = try start.closest(":has(> [data-paragraph])")?.query_selector("[data-paragraph]")
+  paragraph = try position_in(element, "data-paragraph")
 
   lead = Range()
   lead.set_start(element, 0)
   lead.set_end(dragged.start_container, dragged.start_offset)
   from = lead.to_string().size
   lead.set_end(dragged.end_container, dragged.end_offset)
-  (from, lead.to_string().size)
+  Drag { paragraph, from, to: lead.to_string().size }
 }
 
 // Stays at the foot of the window while words are chosen. `children` are the things to do with
 // them.
-pub view ChoiceBar(draft: [Paragraph], edit chosen: Passage?, children: view()) {
-  if @chosen is some(passage) and passage.words(draft) is some(words) {
+pub view ChoiceBar(draft: [Paragraph], chooser: word_chooser, children: view()) {
+  if chooser.chosen is some(passage) and passage.words(draft) is some(words) {
     <div class="choice-bar">
       <p role="status">
         <small>"{draft[passage.paragraph].label()} "</small>
@@ -111,7 +169,7 @@ pub view ChoiceBar(draft: [Paragraph], edit chosen: Passage?, children: view()) 
         aria-label="Clear the selection"
         on.click={
           if document.get_selection() is some(selection) { selection.remove_all_ranges() }
-          @chosen = none
+          chooser.choose(none)
         }
       >
         <Icon name={icons.x}/>
