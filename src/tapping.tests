@@ -4,13 +4,14 @@ import server/scenarios
 import ../share/paragraphs { Passage }
 import ./floor_pages { votes_tab }
 import ./main { play }
-import ./scenes { Town, disputing_town, motion, voting_town }
+import ./scenes { Town, disputing_town, motion, six, voting_town }
 
 with scenarios, test_tabs
 
 const green = Passage { paragraph: 3, start: 7, end: 8 }
 
-fn tap(tab: BrowserTab, word: Str) { tab.click(css("dialog p .word", text: word)) }
+fn in_form(word: Str) -> Text { css("dialog p .word", text: word) }
+fn tap(tab: BrowserTab, word: Str) { tab.click(in_form(word)) }
 fn chosen(tab: BrowserTab) -> Text { tab.texts(css("dialog .word.chosen")).join(" ") }
 
 // F1 is "common." for "green.", and has carried.
@@ -65,5 +66,90 @@ test "the words that Settle opens on, or that a request's wording chose, aren't 
     expect chosen(tab) == "Six"
     for word in ["Nobody", "hurt."] { tap(tab, word) }
     expect chosen(tab) == "Nobody was hurt."
+  })
+}
+
+// The ways that a form comes to have "Six" chosen, with no tap of hers waiting for its second.
+type Way =
+  | correcting
+  | settling
+  | clicked_on_the_page
+  | dragged_on_the_page
+  | used_after_a_tap
+  | used_after_a_drag
+  | used_again
+  | just_recommended
+
+fn offer_six(tab: BrowserTab, way: Way) {
+  if tab.is_visible(css("dialog")) {
+    tab.click(if way is :correcting { "Cancel" } else { "Close" })
+  }
+
+  if tab.is_visible("Discard it") { tab.click("Discard it") }
+  match way {
+    :correcting => return tab.click("Correct amendment F1")
+    :clicked_on_the_page => tab.click(scenes.word("Six"))
+    :dragged_on_the_page => tab.double_click(scenes.word("Six"))
+    else => tab.click("Settle “Six geese chased…”")
+  }
+
+  match way {
+    :clicked_on_the_page | :dragged_on_the_page => tab.click("Correct or annotate")
+    :used_after_a_tap | :used_after_a_drag => {
+      if way is :used_after_a_tap { tap(tab, "Six") } else { tab.double_click(in_form("vicar")) }
+      tab.click("Use ann’s wording")
+    }
+    :used_again => {
+      tap(tab, "vicar")
+      tab.click("Use again")
+    }
+    :just_recommended => {
+      for word in ["Nobody", "hurt.", "Six"] { tap(tab, word) }
+      tab.click("ann")
+      tab.type("Words to insert", "Eight")
+      tab.click("Recommend as your own correction")
+    }
+    else => {}
+  }
+}
+
+test "however a form came by its words, one tap chooses a word and the next all between" {
+  set_time_limit(5m)
+  way = each(Way.all)
+  play(() => {
+    town = if way is :correcting { voting_town() } else { disputing_town() }
+    if way is :correcting {
+      town.move(six, motion("Eight"))
+    } else {
+      town.decline(["bo"], "They were geese.")
+      town.recommend([], six, "Eight")
+    }
+
+    screen = if way is :correcting { "votes" } else { "review" }
+    tab = town.clerk.open_tab("/minutes/{town.id}/{screen}")
+    for (first, second, between) in [
+      ("Six", "chased", "Six geese chased"),
+      ("geese", "Six", "Six geese"),
+      ("vicar", "chased", "chased the vicar"),
+    ] {
+      offer_six(tab, way)
+      expect chosen(tab) == "Six"
+      tab.tap(in_form(first))
+      expect chosen(tab) == first
+      tab.tap(in_form(second))
+      expect chosen(tab) == between
+    }
+  })
+}
+
+test "the arrows move on from the words that a form opened on, and a tap takes in the rest" {
+  play(() => {
+    tab = votes_tab(common_town())
+    tab.click("Correct amendment F1")
+    tab.press_in("Item 2.1", "shift+right")
+    expect chosen(tab) == "green. Nobody"
+    tab.press("right")
+    tap(tab, "hurt.")
+    expect chosen(tab) == "was hurt."
   })
 }
