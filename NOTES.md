@@ -55,6 +55,7 @@ What the page says:
 ## Other rules that a user would notice
 - The clerk types up to 100,000 characters. A line such as "4. The duck pond" begins an item, items are numbered in rising order, and every other line is a paragraph.
 - A word is whatever lies between spaces, with its punctuation. Invisible marks that set the direction of text are dropped. A request or an amendment covers a run of words in one paragraph or heading.
+- A first tap chooses one word, and a second takes in everything between. Words never count as a first tap if a form opened on them, "Use this wording" or "Use again" chose them, or they've just been recommended.
 - On the longest minutes, each click or key shows within half a second, and the whole draft is on the page, to search and to print.
 - An empty replacement strikes the words. To add words, choose a neighbouring word and keep it in the replacement. A replacement that changes nothing is refused.
 - Requests are taken to the end of their last day, by the town's clock (Europe/London). One can be withdrawn until the sheet is issued.

@@ -99,7 +99,7 @@ test "the clerk corrects a name, then the words, and then removes an amendment" 
     expect floor_of(town)[1] == "F2 followed: carried"
 
     tab.click("Correct amendment F2")
-    choose(tab, ["geese"])
+    choose(tab, ["geese", "chased"])
     tab.type("Words to insert", "ducks followed")
     expect tab.has_text(css("dialog"), "will clear its result")
     tab.click("Save the amendment")

@@ -67,7 +67,7 @@ view MinutesScreen(id: Text) at "/minutes/{id}" in MeetingPage {
       on.close={@asking_about = none}
       on.sent={
         @asking_about = none
-        @chooser.choose(none)
+        @chooser.supply(none)
       }
     />
   }

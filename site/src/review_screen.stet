@@ -27,12 +27,12 @@ view ReviewScreen(id: Text) at "/minutes/{id}/review" in MeetingPage {
   fn settle(sentences: Passage) {
     strike = unsettled(gathered_at(@papers, sentences)).first()?.change.passage else sentences
     @settling = Settling { passage: sentences, strike }
-    @chooser.choose(none)
+    @chooser.supply(none)
   }
 
   fn correct() {
     @settling = @chooser.chosen.map(passage => Settling { passage, strike: passage })
-    @chooser.choose(none)
+    @chooser.supply(none)
   }
 
   <div class="toolbar">

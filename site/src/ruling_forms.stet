@@ -83,6 +83,7 @@ view RecommendForm(
       settled = request_ids
       await Server.settling.recommend(record.id, settled, passage, form)
       @proposal.typed = none
+      chooser.supply(chooser.chosen)
       toasts.show("That wording will go on the sheet.", kind: :success)
       await on.saved(settled)
     }

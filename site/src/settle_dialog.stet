@@ -30,7 +30,7 @@ pub view SettleDialog(record: Record, margin: Margin, passage: Passage, strike: 
     @proposal.typed is not none or not @proposal.reason.is_blank() or form_state.is_dirty("note")
 
   fn adopt(change: Change) {
-    @chooser.choose(change.passage)
+    @chooser.supply(change.passage)
     @proposal = Proposal { typed: change.insert.join(" "), reason: @proposal.reason }
     Window.focus("wording")
   }

@@ -12,7 +12,26 @@ pub helper word_chooser(draft: [Paragraph], initial: Passage? = none, is_open: B
   pub var chosen: Passage? = initial
   pub live can_choose = is_open
 
-  pub fn choose(passage: Passage?) { @chosen = passage }
+  // Words that the form supplied never count as a first click.
+  var is_supplied = true
+
+  pub fn supply(passage: Passage?) {
+    @chosen = passage
+    @is_supplied = true
+  }
+
+  fn choose(passage: Passage?) {
+    @chosen = passage
+    @is_supplied = false
+  }
+
+  pub fn click(paragraph: Size, word: Size) {
+    choose(choosing.after_click(if @is_supplied { none } else { @chosen }, paragraph, word))
+  }
+
+  pub fn press_arrow(paragraph: Size, step: Int, extends: Bool) {
+    choose(choosing.after_arrow(@chosen, paragraph, draft[paragraph].words.size, step, extends))
+  }
 
   pub fn follow_drags(area: HTMLElement) {
     document.on_selectionchange(_ => {
@@ -59,16 +78,15 @@ pub view Words(
   fn click(word: Size) {
     // A drag inside one word ends with a click, which mustn't undo it.
     if chooser.can_choose and document.get_selection()?.is_collapsed != false {
-      chooser.choose(choosing.after_click(chooser.chosen, at, word))
+      chooser.click(at, word)
     }
   }
 
   fn press(event: KeyEvent) {
     if event.alt or event.meta { return }
-    size = paragraph.words.size
     match event.key {
-      "ArrowRight" => chooser.choose(choosing.after_arrow(chooser.chosen, at, size, 1, event.shift))
-      "ArrowLeft" => chooser.choose(choosing.after_arrow(chooser.chosen, at, size, -1, event.shift))
+      "ArrowRight" => chooser.press_arrow(at, 1, event.shift)
+      "ArrowLeft" => chooser.press_arrow(at, -1, event.shift)
       "Enter" if chooser.chosen is not none => on.confirm()
       else => return
     }
@@ -169,7 +187,7 @@ pub view ChoiceBar(draft: [Paragraph], chooser: word_chooser, children: view()) 
         aria-label="Clear the selection"
         on.click={
           if document.get_selection() is some(selection) { selection.remove_all_ranges() }
-          chooser.choose(none)
+          chooser.supply(none)
         }
       >
         <Icon name={icons.x}/>
