@@ -42,3 +42,32 @@ test "the sheet doesn't say that amendments which were carried together were tak
       == List.filled(2, Text("Carried: 6 for, 0 against, 1 abstaining."))
   })
 }
+
+test "a sheet says the same from its preview to its approval, however the council votes" {
+  set_time_limit(120s)
+  voting = each("one by one", "one and then the rest", "all together", "on nothing")
+  play(() => {
+    town = if voting == "on nothing" { disputing_town() } else { town_with_two_amendments() }
+    var sentence = Text(puts_forward)
+    if voting == "on nothing" {
+      town.decline(["ann", "bo", "cy"], "The tape agrees with the draft.")
+      sentence = "The clerk recommends that the minutes be approved as drafted."
+    }
+
+    clerk = town.clerk.open_tab("/minutes/{town.id}/issue")
+    expect_preamble(clerk, sentence)
+    town.issue()
+    visitor = open_tab("/minutes/{town.id}/sheet", browser: "visitor")
+    expect_preamble(visitor, sentence)
+
+    go_to(march(4))
+    if voting is "one by one" | "one and then the rest" { town.mark(0, :lost) }
+    if voting == "one by one" { town.mark(1, :carried) }
+    if voting is "one and then the rest" | "all together" { town.clerk.send(town.carrying_rest()) }
+    clerk.visit("/minutes/{town.id}/votes")
+    expect_preamble(clerk, sentence)
+    town.approve([])
+    visitor.reload()
+    expect_preamble(visitor, sentence)
+  })
+}
