@@ -77,6 +77,7 @@ What the page says:
 - A sheet of over 2 MB, counting the sentences that it quotes, is refused as too large when it's issued. So is an approval, a recall or "Carry the rest" if the amendments, names and results come to that much.
 - Recalling a sheet takes back the answers that residents were given, and lets requests in again if their last day hasn't passed. It discards the results and floor amendments, after the page has said how many of each, and is refused if they've changed since. The next sheet has a new edition number.
 - The sheet's public page lists every edition, oldest first, with its day of issue and any day of recall, also while the sheet is recalled and after approval. A recalled edition's wordings aren't public.
+- A sheet with amendments says "The clerk puts forward these amendments to the draft minutes.", and nothing of how they're voted on.
 - The sheet, printed or not, gives its day of issue, and says so if that's after the day of the vote as it now stands.
 - The clerk enters a floor amendment on her votes screen, even if the sheet is empty. Its words and wording follow the same rules as a recommendation's.
 - Its mover and seconder have up to 100 characters each, can't be blank, and must differ, ignoring case and spaces around them. A run of spaces in a name counts as one. Both names and the wording get the name warning, as she types and beside the saved amendment, and it stops nothing.

@@ -61,6 +61,7 @@ test "a sheet says the same from its preview to its approval, however the counci
     expect_preamble(visitor, sentence)
 
     go_to(march(4))
+    scenarios.wait(2s)  // A query that open pages follow may have a `now` that's a second old.
     if voting is "one by one" | "one and then the rest" { town.mark(0, :lost) }
     if voting == "one by one" { town.mark(1, :carried) }
     if voting is "one and then the rest" | "all together" { town.clerk.send(town.carrying_rest()) }

@@ -37,7 +37,7 @@ pub view SheetPaper(
       if sheet.amendments.is_empty() {
         "The clerk recommends that the minutes be approved as drafted."
       } else {
-        "The clerk puts forward these amendments to the draft minutes, each to be voted on separately."
+        "The clerk puts forward these amendments to the draft minutes."
       }
     </p>
     for amendment in sheet.amendments {
