@@ -2,9 +2,10 @@
 import test_tabs { BrowserTab, css }
 import server/scenarios
 import ../share/paragraphs { Passage }
+import ./account { sign_in_by_form }
 import ./floor_pages { votes_tab }
 import ./main { play }
-import ./scenes { Town, disputing_town, motion, six, voting_town }
+import ./scenes { Town, disputing_town, motion, settled_town, six, voting_town }
 
 with scenarios, test_tabs
 
@@ -151,5 +152,43 @@ test "the arrows move on from the words that a form opened on, and a tap takes i
     tab.press("right")
     tap(tab, "hurt.")
     expect chosen(tab) == "was hurt."
+  })
+}
+
+test "a drag chooses words only where it starts, and only while they can be chosen" {
+  set_time_limit(120s)
+  play(() => {
+    town = settled_town()
+    tab = town.clerk.open_tab("/minutes/{town.id}/review")
+    tab.drag(scenes.word("Nobody"), scenes.word("agreed"))
+    expect tab.texts(css(".word.chosen")) == ["Nobody", "was", "hurt."]
+    tab.click("Clear the selection")
+    tab.double_click(css(".margin strong", text: "ann"))
+    expect tab.count(css(".chosen")) == 0
+
+    tab.click("Open “Six geese chased…”")
+    tab.drag(in_form("across"), in_form("chased"))
+    expect tab.texts(css(".word.chosen")) == ["chased", "the", "vicar", "across"]
+    tab.click("Close")
+
+    town.issue()
+    scenarios.wait(3s)
+    tab.drag(scenes.word("across"), scenes.word("chased"))
+    expect tab.count(css(".chosen")) == 0
+  })
+}
+
+test "a finger that just misses a word still chooses it" {
+  play(() => {
+    tab = test_tabs.open_blank_tab()
+    tab.add_touch_screen()
+    tab.visit("/minutes/{common_town().id}/votes")
+    sign_in_by_form(tab, "admin", "a-password")
+    tab.click("Correct amendment F1")
+    (word, paragraph) = (tab.bounding_box(in_form("vicar")), tab.bounding_box("Item 2.1"))
+    below = word.y + word.height + 1.0
+    tab.finger_down("Item 2.1", word.x + word.width / 2.0 - paragraph.x, below - paragraph.y)
+    tab.finger_up()
+    expect chosen(tab) == "vicar"
   })
 }

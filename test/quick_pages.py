@@ -56,6 +56,7 @@ def check_all_is_there(paragraphs):
 def send_a_request(meeting, paragraphs):
     tab.open(ann, f"/minutes/{meeting}", ".words")
     check_all_is_there(paragraphs)
+    click(".paper .words", "Nobody", then=(".chosen", "Nobody"))
     choose_words(".paper")
     click("button", "Propose a correction", then=("dialog mark", "Six geese chased the vicar"))
     type_keys("[name=wording]", "Nine")

@@ -94,6 +94,7 @@ pub view Words(
     event.prevent_default()
   }
 
+  // A click comes to the paragraph, and not to a word, if its own press took the words apart.
   // allow(a11y): The arrow keys choose words too.
   <span
     class="words"
@@ -104,7 +105,9 @@ pub view Words(
     data-paragraph={at}
     on.keydown={press(event)}
     on.pointerenter={take_apart(0)}
-    on.click={if word_under(event) is some(word) { click(word) }}
+    on.click={
+      if is_long and event.target_is_self and word_under(event) is some(word) { click(word) }
+    }
   >
     for piece in @pieces key piece.start {
       first = piece.start
@@ -124,6 +127,7 @@ pub view Words(
         class.chosen={@chosen_here?.has(at, first) == true}
         data-word={if is_word { first }}
         on.pointerover={take_apart(first)}
+        on.click={if is_word { click(first) }}
       >
         {paragraph.words[first..piece.end].join(" ")}
       </span>
@@ -131,15 +135,8 @@ pub view Words(
   </span>
 }
 
-// If the press itself took the words apart, its click comes to the paragraph and not to a word.
 fn word_under(click: PointerEvent) -> Size? {
-  element = try if click.target_is_self {
-    document.element_from_point(click.client_x, click.client_y)
-  } else {
-    browser.event_of(click.handle)?.target?.as<Element>()
-  }
-
-  position_in(element, "data-word")
+  position_in(try document.element_from_point(click.client_x, click.client_y), "data-word")
 }
 
 fn position_in(element: Element, attribute: Str) -> Size? {
