@@ -1,51 +1,12 @@
 #!/usr/bin/env python3
 """Takes the longest minutes that are allowed through the built server, from typing to approval and listing."""
-import datetime, http.cookiejar, json, os, subprocess, time, timeit, urllib.error, urllib.request, uuid
+import timeit
+from driving import day, served
 
-URL = os.environ["URL"]
 LIMIT = 100_000
-LOGIN = {"email": "clerk@example.com", "password": "a-long-password"}
-browser = urllib.request.build_opener(
-    urllib.request.ProxyHandler({}), urllib.request.HTTPCookieProcessor(http.cookiejar.CookieJar())
-)
-
-
-def call(name, **arguments):
-    headers = {"content-type": "application/json", "origin": URL, "idempotency-key": str(uuid.uuid4())}
-    request = urllib.request.Request(f"{URL}/_calls/{name}", json.dumps(arguments).encode(), headers)
-    try:
-        return json.loads(browser.open(request, timeout=30).read() or "null")
-    except urllib.error.HTTPError as refusal:
-        raise SystemExit(f"{name}: {refusal.code} {refusal.read().decode()}")
-
-
-def wait_for_server():
-    for _ in range(300):
-        try:
-            return browser.open(f"{URL}/healthz", timeout=5)
-        except OSError:
-            time.sleep(0.1)
-    raise SystemExit("The server didn't start.")
-
-
-def day(offset):
-    return str(datetime.date.today() + datetime.timedelta(days=offset))
-
-
 UPCOMING = {"closes_on": day(2), "vote_on": day(2)}
 TIE = {"in_favour": 99, "against": 99, "abstaining": 99}
 LONGEST_WORDING = "🪿 " * 999 + "🪿🪿"
-
-
-def publish(text):
-    occasion = {"body": "Full Council", "place": "The Corn Hall", "held_on": day(-9)}
-    meeting = call("drafting/add", manuscript={"occasion": occasion, "timetable": UPCOMING, "text": text})
-    call("drafting/publish", seen=call("drafting/one", id=meeting))
-    return meeting
-
-
-def issue(meeting):
-    call("sheets/issue", meeting_id=meeting, seen=call("sheets/preview", meeting_id=meeting)["sheet"])
 
 
 def tally(meeting):
@@ -118,13 +79,7 @@ def list_years_of_minutes():
         assert seconds < 8 * before[name], f"{name} went from {before[name]:.4f} s to {seconds:.4f} s"
 
 
-settings = {**os.environ, "ADMIN_EMAIL": LOGIN["email"], "ADMIN_PASSWORD": LOGIN["password"]}
-server = subprocess.Popen([os.environ["PROGRAM"]], env=settings)
-try:
-    wait_for_server()
-    call("account/sign_in", **LOGIN)
+with served() as clerk:
+    call, publish, issue = clerk.call, clerk.publish, clerk.issue
     correct_the_longest_minutes()
     list_years_of_minutes()
-finally:
-    server.terminate()
-    server.wait()
