@@ -1,7 +1,7 @@
 # Notes
 
 ## Open questions
-- What should "Carry the rest" do when an amendment with no result touches the same words as another with no result, or as one that has carried? Carrying them all would break rule 4, and the ticket doesn't say. For now it records nothing, and names the two, so that the clerk enters their results first. It could instead leave such amendments out and carry the others.
+There are none.
 
 ## Rules that must always hold
 Who may see and do what:
@@ -56,7 +56,7 @@ What the page says:
 - The clerk types up to 100,000 characters. A line such as "4. The duck pond" begins an item, items are numbered in rising order, and every other line is a paragraph.
 - A word is whatever lies between spaces, with its punctuation. Invisible marks that set the direction of text are dropped. A request or an amendment covers a run of words in one paragraph or heading.
 - A first tap chooses one word, and a second takes in everything between. Words never count as a first tap if a form opened on them, "Use this wording" or "Use again" chose them, or they've just been recommended.
-- On the longest minutes, each click or key shows within half a second, and the whole draft is on the page, to search and to print.
+- On the longest minutes, each click or key shows within half a second, and the whole draft is on the page, to search and to print. README.md says where that still falls short.
 - An empty replacement strikes the words. To add words, choose a neighbouring word and keep it in the replacement. A replacement that changes nothing is refused.
 - Requests are taken to the end of their last day, by the town's clock (Europe/London). One can be withdrawn until the sheet is issued.
 - A resident can't have two requests on the same words, or more than 25 on one set of minutes.
@@ -90,7 +90,7 @@ What the page says:
 - An entry is refused if its amendment has been corrected or removed since the screen showed it, or its sheet replaced. So is one that would replace or clear a result that the screen hadn't shown.
 - "Carry the rest" records as carried every amendment that has no result, from the sheet or the floor, after a question that lists their numbers. One count may be given, which is saved with each. They're then ordinary results, and the minutes still have to be approved. It's disabled when no amendment lacks a result.
 - It's refused, and the clerk is told to look again, if any amendment, name, result or count differs from when the question opened. Something that was changed and then put back doesn't differ.
-- It's also refused if it would carry two rivals, or the rival of one that has carried. The question then names the first such pair, and can't be confirmed. A rival that was lost or not put stops nothing.
+- It's also refused if it would carry two rivals, or the rival of one that has carried. It never leaves them out to carry the others. The question names the first such pair, and can't be confirmed. A rival that was lost or not put stops nothing.
 - On the votes screen "Count" stays on a line with "Clear", and "Correct" with "Remove", down to 360 pixels wide.
 - Approval needs a result for every amendment. It's refused if any amendment, name, result or count differs from what the screen showed when she pressed Approve.
 - After approval the sheet's page, printed or not, gives each count, and any floor amendments under "Moved from the floor". The approved minutes, their margin and the totals in the list of meetings include them. Older minutes have no counts.

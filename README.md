@@ -55,7 +55,7 @@ The limits on length are outside these proofs. They include 2,000 characters for
 - An amendment on the sheet names just the others there that touch its words. A floor amendment names those from the floor too.
 - The public record has the day of publication, and lists each edition, oldest first, with the days that were saved for it.
 - The approved minutes are the draft with each carried amendment's words, from the sheet or the floor, put in place of those that it strikes, and every other word kept.
-- A resident gets each of their requests once, and nobody else's. It's shown as waiting until the sheet is issued, and then with the clerk's reason, or with the amendment that answers it. After approval they also get that amendment's result, and each floor amendment that carried and touches their words, with whether it's exactly what they asked for.
+- A resident gets each of their requests once, and nobody else's. It's shown as waiting until the sheet is issued, and then with the clerk's reason, or with the amendment that answers it. That's marked as their wording exactly when it strikes the very words that they chose and inserts what they asked for, and as a change to other words exactly when it strikes none of theirs. After approval they also get that amendment's result, and each floor amendment that carried and touches their words, with whether it's exactly what they asked for.
 
 **Secrets are kept** (src/secrecy.stet):
 - The list of meetings, a draft, its sheet and its approved minutes would be just the same if every resident's name, request and ruling were erased, along with the clerk's notes and every result and floor amendment that isn't approved yet. They aren't given the accounts, where the addresses are.
@@ -77,15 +77,18 @@ No proof stops a name or an address that's typed into a wording, into a reason, 
 - The totals in the list of meetings, the rivals on the clerk's votes screen, and the words about a casting vote.
 - That minutes which were saved without their days, or without counts, still open (src/dates.tests and src/uncounted.tests).
 - That typing loses no words, and keeps no invisible mark that could reorder them.
+- That no name reorders the text beside it, and that each address reads as it was confirmed. test/reading_order.py measures where Chromium draws each character.
+- That each click and key shows within half a second on minutes of 100,000 characters, in 1,600 paragraphs, 580 or one (test/quick_pages.py). The time still grows with the number of paragraphs. Opening or saving a form passes half a second at about 3,500, and 50,000 of one letter each take up to six seconds. Only headless Chromium has been timed.
+- The sentence that a resident reads for each kind of answer, and how taps choose words.
 - Which appearance of repeated words an amendment names, the sentence that's quoted around it, and gathering requests by sentence.
 - Limits on lengths, accounts, lost replies, and everything about the page.
 
 ## Reading the code
 - share/ has the text and how it's amended. Start with amending.stet.
 - src/ is the server. state.stet has the data and its rules, and access.stet says who may see what. The minutes then pass through drafting, requests, settling, sheets, voting and moving, and approval, and standing.stet tells residents what came of their requests. Until approval, the night's entries are in a private *tally* (share/tally.stet and tallies.stet). terms.stet has the words that the claims use. The samples are in src/marrowby/.
-- site/ is the page, which starts in site/src/app.stet. The town's name and time zone are in share/town.stet.
+- site/ is the page, which starts in site/src/app.stet. Draw anyone's name or address with names.stet. The town's name and time zone are in share/town.stet.
 
-The page uses Stet's look, icons, dialogs, menus, tabs, toasts and data table. It leaves out extra/diff_view, which works out a difference of its own, where a motion has to show exactly the words that it strikes. The amendment sheet isn't a data table, since it's a paper to print in a fixed order. A meeting's papers are joined by links and not by the tabs widget, so that each has an address.
+The page uses Stet's look, icons, dialogs, menus, tabs, toasts and data table. It leaves out extra/diff_view, which works out a difference of its own, where a motion has to show exactly the words that it strikes. The amendment sheet isn't a data table, since it's a paper to print in a fixed order. A long draft doesn't use `row_height`, since a phone's Find would then miss most of it. A meeting's papers are joined by links and not by the tabs widget, so that each has an address.
 
 Anyone can join, with a code that's mailed to their address, unless share/joining.stet says otherwise. Clerks can invite residents and disable them. Admins also give roles, and can demote or disable each other.
 
