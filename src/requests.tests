@@ -202,7 +202,10 @@ test "in long minutes, a finger chooses a word in a paragraph that's drawn as pl
     tab = ann.open_tab("/minutes/{id}")
     expect tab.texts(css(".marked")) == ["Six geese"] and tab.count(css(".word")) == 1
 
-    tab.tap(css(".marked"))
+    // `tap` would insist that the element it touched is the one that's clicked.
+    marked = tab.bounding_box(css(".marked"))
+    tab.finger_down(css(".marked"), marked.width * 0.75, marked.height / 2.0)
+    tab.finger_up()
     expect tab.texts(css(".word.marked")) == ["Six", "geese"]
     expect tab.texts(css(".chosen")) == ["geese"]
     tab.tap(word("vicar"))
