@@ -83,6 +83,16 @@ No proof stops a name or an address that's typed into a wording, into a reason, 
 - Which appearance of repeated words an amendment names, the sentence that's quoted around it, and gathering requests by sentence.
 - Limits on lengths, accounts, lost replies, and everything about the page.
 
+## Known limits
+- A line such as "1998. It leaks." becomes an item, and "3.Finance" becomes a paragraph, with no warning. Read a draft over, since it can't be altered once it's published.
+- On a slow connection, a clerk's quick second entry on one amendment is refused as someone else's change.
+- The name warning misses addresses, names without their accents, and someone who has withdrawn their request.
+- When a sign-in ends, an open dialog is covered, but its text stays in the page.
+- A zero-width space counts as a letter, so two wordings or names that look the same can count as different.
+- A long web address in the draft makes "Settle" scroll sideways on a phone.
+- A sheet of over 2 MB is refused with only "the request is too large".
+- Past 200 paragraphs, a margin note can leave a gap in the text.
+
 ## Reading the code
 - share/ has the text and how it's amended. Start with amending.stet.
 - src/ is the server. state.stet has the data and its rules, and access.stet says who may see what. The minutes then pass through drafting, requests, settling, sheets, voting and moving, and approval, and standing.stet tells residents what came of their requests. Until approval, the night's entries are in a private *tally* (share/tally.stet and tallies.stet). terms.stet has the words that the claims use. The samples are in src/marrowby/.
