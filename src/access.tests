@@ -75,7 +75,7 @@ fn hold_meetings(clerk: TestClient, resident: TestClient, name: Str) {
   var manuscript = geese_minutes()
   manuscript.timetable = Timetable { closes_on: march(1), vote_on: march(1) }
   id = published_by(clerk, manuscript)
-  town = Town { id, clerk, ann: resident, bo: resident, cy: resident }
+  town = Town { id, clerk }
   for passage in [six, chased] { resident.send(asking(id, passage, "says {name}")) }
 
   town.recommend([name], six, "Nine")

@@ -2,24 +2,16 @@
 import test_tabs { css, open_tab }
 import server/scenarios { TestClient }
 import ../share/paragraphs { Passage }
-import ./account { joined, signed_in }
 import ./main { play }
-import ./scenes { Town, asking, geese_minutes, go_to, march, published_by, six, six_geese }
+import ./meeting { Manuscript }
 import ./requests
+import ./scenes { Town, asking, geese_minutes, go_to, march, six, six_geese, town_of }
 
 with scenarios, test_tabs
 
 const your_wording = "The clerk recommended your wording as amendment 1."
 const different_wording = "The clerk recommended a different wording as amendment 1."
 const other_words = "The clerk recommended a change to other words as amendment 1. It doesn't change the words that you chose."
-
-fn town_with(text: Str) -> Town {
-  var manuscript = geese_minutes()
-  manuscript.text = text
-  clerk = signed_in("admin")
-  id = published_by(clerk, manuscript)
-  Town { id, clerk, ann: joined("ann"), bo: joined("bo"), cy: joined("cy") }
-}
 
 fn expect_answer(town: Town, resident: TestClient, expected: [Str]) {
   tab = resident.open_tab("/requests")
@@ -32,13 +24,12 @@ fn expect_answer(town: Town, resident: TestClient, expected: [Str]) {
 test "an answer to the same words in another sentence isn't the resident's wording" {
   set_time_limit(120s)
   play(() => {
-    town = town_with(
-      "1. Motions\nThe motion was put. It was carried. The second was put. It was carried."
-    )
+    text = "1. Motions\nThe motion was put. It was carried. The second was put. It was carried."
+    town = town_of(["ann", "bo", "cy"], Manuscript { ..geese_minutes(), text })
     second = Passage { paragraph: 1, start: 13, end: 14 }
-    town.ann.send(asking(town.id, Passage { paragraph: 1, start: 6, end: 7 }, "lost."))
-    town.bo.send(asking(town.id, second, "lost."))
-    town.cy.send(asking(town.id, second, "withdrawn."))
+    town.ann().send(asking(town.id, Passage { paragraph: 1, start: 6, end: 7 }, "lost."))
+    town.bo().send(asking(town.id, second, "lost."))
+    town.cy().send(asking(town.id, second, "withdrawn."))
     town.recommend(["ann", "bo", "cy"], second, "lost.")
     town.issue()
 
@@ -49,9 +40,9 @@ test "an answer to the same words in another sentence isn't the resident's wordi
       }
 
       struck = "carried. lost. (2nd appearance)"
-      expect_answer(town, town.ann, [badge, other_words, struck])
-      expect_answer(town, town.bo, [badge, your_wording])
-      expect_answer(town, town.cy, [badge, different_wording, struck])
+      expect_answer(town, town.ann(), [badge, other_words, struck])
+      expect_answer(town, town.bo(), [badge, your_wording])
+      expect_answer(town, town.cy(), [badge, different_wording, struck])
     }
   })
 }
@@ -67,11 +58,11 @@ test "an answer is the resident's wording, a different one, or a change to other
   )
 
   play(() => {
-    town = town_with(geese_minutes().text)
-    town.ann.send(Server.requests.send(town.id, six, "Nine", :spoke, "I counted twice."))
+    town = town_of(["ann"])
+    town.ann().send(Server.requests.send(town.id, six, "Nine", :spoke, "I counted twice."))
     town.recommend(["ann"], passage, wording)
     town.issue()
-    expect_answer(town, town.ann, ["Going to a vote", told])
+    expect_answer(town, town.ann(), ["Going to a vote", told])
 
     visitor = open_tab("/minutes/{town.id}", browser: "visitor")
     expect visitor.count(css(".answer, .marked")) == 0

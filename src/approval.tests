@@ -38,7 +38,7 @@ test "a resident can't hide a mark in a wording that turns the rest of the parag
   play(() => {
     town = disputing_town()
     town.decline(["ann", "bo", "cy"], "No.")
-    town.cy.send(asking(town.id, chased, "met\u{202e}"))
+    town.cy().send(asking(town.id, chased, "met\u{202e}"))
     asked = town.margin().memories.first_where(it => it.ruling is none) else panic("Cy has asked")
     wording = asked.change.insert.join(" ")
     town.clerk.send(Server.settling.recommend(town.id, [asked.id], chased, wording))
@@ -119,7 +119,7 @@ test "approved minutes are closed to change" {
     expect town.clerk.send(Server.drafting.reschedule(town.id, dates)) fails e
       and e.message == refusal
     withdrawal = Server.requests.withdraw(town.id, town.requests_of(["ann"])[0])
-    expect town.ann.send(withdrawal) fails e and e.message == refusal
+    expect town.ann().send(withdrawal) fails e and e.message == refusal
   })
 }
 
@@ -166,7 +166,9 @@ test "the clerk records the votes, and everyone can read what came of them" with
     visitor.click("Amendment sheet")
     expect visitor.texts(css(".amendment .badge")) == ["Not put", "Carried", "Lost"]
 
-    for (resident, outcome) in [(town.ann, "Not put"), (town.bo, "Carried"), (town.cy, "Lost")] {
+    for (resident, outcome) in [
+      (town.ann(), "Not put"), (town.bo(), "Carried"), (town.cy(), "Lost"),
+    ] {
       expect resident.open_tab("/requests").texts(css(".card .badge")) == [outcome]
     }
   })

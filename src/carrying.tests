@@ -96,7 +96,7 @@ test "only the clerk carries the rest, and only while results can be entered" {
   play(() => {
     town = agreeable_town()
     carrying = town.carrying_rest()
-    expect town.ann.post_call(carrying).status() == 403
+    expect town.ann().post_call(carrying).status() == 403
     expect anonymous().post_call(carrying).status() == 401
 
     dates = town.record().timetable
@@ -149,14 +149,14 @@ fn confirm(tab: BrowserTab, numbers: (Str, Str, Str) = ("", "", "")) {
 }
 
 fn sent_to_outsiders(town: Town) -> List<Text> {
-  public = [anonymous(), town.ann].flat_map(reader => [
+  public = [anonymous(), town.ann()].flat_map(reader => [
     reader.post_call(Server.minutes.list()).body,
     reader.post_call(Server.minutes.summary(town.id)).body,
     reader.post_call(Server.minutes.record(town.id)).body,
     reader.post_call(Server.requests.mine_on(town.id)).body,
   ])
 
-  public + [town.ann.post_call(Server.requests.mine()).body]
+  public + [town.ann().post_call(Server.requests.mine()).body]
 }
 
 test "the clerk is asked, carries the rest, and can then change each by itself" with test_tabs {
@@ -228,7 +228,7 @@ test "the clerk debates two, carries the rest and approves, on a phone" with tes
       "Lost: 2 for, 5 against, 0 abstaining.",
       "Carried: 6 for, 0 against, 1 abstaining.",
     ]
-    expect town.ann.open_tab("/requests").texts(css(".answer > *"))
+    expect town.ann().open_tab("/requests").texts(css(".answer > *"))
       == ["Carried", "The clerk recommended your wording as amendment 1."]
   })
 }

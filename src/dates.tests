@@ -8,11 +8,11 @@ import server/scenarios { kill, main_host, start }
 import server/store
 import ../share/manuscript { paragraphs_of }
 import ../share/paragraphs { Paragraph }
-import ./account { joined, signed_in }
+import ./account { signed_in }
 import ./drafting
 import ./main { play }
 import ./meeting { Edition, Manuscript, Occasion, Stage, Timetable }
-import ./scenes { Town, asking, geese_minutes, go_to, january, published_by, set_clock, six }
+import ./scenes { Town, asking, geese_minutes, go_to, january, set_clock, six, town_of }
 
 with scenarios, test_tabs
 
@@ -28,8 +28,7 @@ fn december_minutes() -> Manuscript {
 // They're published on 8 January.
 fn january_town() -> Town {
   go_to(january(8))
-  (clerk, ann) = (signed_in("admin"), joined("ann"))
-  Town { id: published_by(clerk, december_minutes()), clerk, ann, bo: ann, cy: ann }
+  town_of(["ann"], december_minutes())
 }
 
 test "a visitor reads which day the draft was published" {
@@ -112,7 +111,7 @@ test "the clerk is asked before a move ends requests at once" {
     tab.click("Save")
     tab.click("End them")
     expect town.record().timetable == Timetable { closes_on: january(8), vote_on: january(9) }
-    expect town.ann.send(asking(town.id, six, "Nine")) fails e and e.message.contains("passed")
+    expect town.ann().send(asking(town.id, six, "Nine")) fails e and e.message.contains("passed")
   })
 }
 
@@ -176,9 +175,8 @@ test "days are the town's, even when it's still the day before in UTC" {
   play(() => {
     july = Date { year: 2027, month: 7, day: 1 }
     set_clock(july.start_of_day() - 30m)
-    (clerk, timetable) = (signed_in("admin"), Timetable { closes_on: july, vote_on: july })
-    id = published_by(clerk, Manuscript { ..geese_minutes(), timetable })
-    town = Town { id, clerk, ann: clerk, bo: clerk, cy: clerk }
+    timetable = Timetable { closes_on: july, vote_on: july }
+    town = town_of([], Manuscript { ..geese_minutes(), timetable })
     town.issue()
     town.recall()
     expect town.record().published_on == july
@@ -226,8 +224,7 @@ fn undated_town() -> Town {
 
   start(["DATA=undated"])
   go_to(january(17))
-  clerk = signed_in("admin")
-  Town { id: "geese", clerk, ann: clerk, bo: clerk, cy: clerk }
+  Town { id: "geese", clerk: signed_in("admin") }
 }
 
 test "older minutes open with no days, and gain only those of what happens next" {

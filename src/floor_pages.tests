@@ -282,13 +282,13 @@ test "a resident is shown the floor amendments that carried on their words, even
   play(() => {
     town = approved_town(tie)
     for address in ["/requests", "/minutes/{town.id}"] {
-      expect town.ann.open_tab(address).texts(css(".answer > *")) == [
+      expect town.ann().open_tab(address).texts(css(".answer > *")) == [
         "Lost",
         "The clerk recommended your wording as amendment 1.",
         "Amendment F1 was moved from the floor, and carried.",
         "Six geese Two swans",
       ]
-      expect town.cy.open_tab(address).texts(css(".answer > *"))
+      expect town.cy().open_tab(address).texts(css(".answer > *"))
         == ["Carried", "The clerk recommended your wording as amendment 2."]
 
       var expected: List<Text> = ["Declined", "The tape says chased."]
@@ -299,7 +299,7 @@ test "a resident is shown the floor amendments that carried on their words, even
         expected.push("chased followed")
       }
 
-      expect town.bo.open_tab(address).texts(css(".answer > *")) == expected
+      expect town.bo().open_tab(address).texts(css(".answer > *")) == expected
     }
   })
 }

@@ -2,7 +2,6 @@
 // and then show everyone the same things.
 import calls { ExportCall, Seen }
 import random
-import tasks
 import server/scenarios { TestClient, kill, start, wait }
 import ../share/amending { Change }
 import ../share/floor { Movers, label_of }
@@ -10,7 +9,6 @@ import ../share/paragraphs { Passage, words_in }
 import ../share/sheet { Amendment }
 import ../share/tally { Line }
 import ../share/votes { Outcome, Verdict }
-import ./account { joined, signed_in }
 import ./main { play }
 import ./meeting { Timetable }
 import ./minutes { Record }
@@ -21,7 +19,7 @@ import ./model {
 import ./moving
 import ./requests
 import ./review
-import ./scenes { Town, geese_minutes, hands, march, published_by, race }
+import ./scenes { Town, geese_minutes, hands, march, race, town_of }
 import ./settling
 import ./voting
 
@@ -31,12 +29,11 @@ fn small_town() -> Town {
   var manuscript = geese_minutes()
   manuscript.text = "1. Geese\n{draft_words.join(" ")}"
   manuscript.timetable = Timetable { closes_on: march(2), vote_on: march(2) }
-  (clerk, ann, bo) = (signed_in("admin"), joined("ann"), joined("bo"))
-  Town { id: published_by(clerk, manuscript), clerk, ann, bo, cy: bo }
+  town_of(["ann", "bo"], manuscript)
 }
 
 fn client_of(town: Town, resident: Resident) -> TestClient {
-  if resident is :ann { town.ann } else { town.bo }
+  if resident is :ann { town.ann() } else { town.bo() }
 }
 
 fn one_of<T: Copy>(edit rng: random.Rng, choices: [T]) -> T { choices[rng.below(choices.size)] }

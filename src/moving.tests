@@ -15,7 +15,7 @@ import ./voting
 with scenarios
 
 fn sent_to_outsiders(town: Town) -> List<Text> {
-  [anonymous(), town.ann, town.bo].flat_map(outsider => [
+  [anonymous(), town.ann(), town.bo()].flat_map(outsider => [
     outsider.post_call(Server.minutes.list()).body,
     outsider.post_call(Server.minutes.record(town.id)).body,
     outsider.post_call(Server.requests.mine_on(town.id)).body,
@@ -32,7 +32,7 @@ test "only the clerk enters anything, from the day of the vote, and nobody else 
 
     go_to(january(20))
     for call in entries {
-      expect town.ann.post_call(call).status() == 403
+      expect town.ann().post_call(call).status() == 403
         and anonymous().post_call(call).status() == 401
     }
 
@@ -58,7 +58,8 @@ test "the approved minutes have what carried from the sheet and the floor, and a
     kill()
     start([])
     expect town.tally() == saved and town.outcomes() == [:lost, :carried, :carried, none]
-    expect town.ann.send(Server.requests.mine_on(town.id))[0].standing is :on_the_sheet(_, none, _)
+    expect town.ann().send(Server.requests.mine_on(town.id))[0].standing
+      is :on_the_sheet(_, none, _)
 
     town.mark(f2, :carried, hands(3, 3, 1))
     last = Seen.of(town.tally().lines[f2])

@@ -1,10 +1,9 @@
 // What the scenes about the vote of 20 January 2027 share.
 import ../share/votes { Outcome }
-import ./account { joined, signed_in }
 import ./meeting { Timetable }
 import ./scenes {
-  Town, asking, chased, fence, geese_minutes, go_to, hands, january, motion, published_by, six,
-  six_geese,
+  Town, asking, chased, fence, geese_minutes, go_to, hands, january, motion, six, six_geese,
+  town_of,
 }
 
 // Ann has asked for "Nine", Bo for "followed" and Cy for "gate.", and the clerk hasn't answered.
@@ -15,12 +14,10 @@ pub fn asking_town() -> Town {
   manuscript.occasion.held_on = january(6)
   manuscript.timetable = Timetable { closes_on: january(18), vote_on: january(20) }
 
-  (clerk, ann) = (signed_in("admin"), joined("ann", called: "Ann Ash"))
-  (bo, cy) = (joined("bo", called: "Bo Birch"), joined("cy", called: "Cy Cole"))
-  town = Town { id: published_by(clerk, manuscript), clerk, ann, bo, cy }
-  ann.send(asking(town.id, six, "Nine"))
-  cy.send(asking(town.id, fence, "gate."))
-  bo.send(asking(town.id, chased, "followed"))
+  town = town_of(["Ann Ash", "Bo Birch", "Cy Cole"], manuscript)
+  town.ann().send(asking(town.id, six, "Nine"))
+  town.cy().send(asking(town.id, fence, "gate."))
+  town.bo().send(asking(town.id, chased, "followed"))
   town
 }
 

@@ -152,7 +152,7 @@ test "a resident who is still writing when the sheet is issued is told, and keep
     with test_tabs {
   play(() => {
     town = scenes.settled_town()
-    tab = town.cy.open_tab("/minutes/{town.id}")
+    tab = town.cy().open_tab("/minutes/{town.id}")
     tab.click(word("vicar"))
     tab.click("Propose a correction")
     tab.type("Your wording", "bishop")
@@ -168,7 +168,7 @@ test "a resident who is still writing when the sheet is issued is told, and keep
 test "a resident isn't offered the clerk's screens, and can't open them by address" with test_tabs {
   play(() => {
     town = scenes.disputing_town()
-    tab = town.ann.open_tab("/minutes/{town.id}/sheet")
+    tab = town.ann().open_tab("/minutes/{town.id}/sheet")
     expect tab.texts(css("nav a")) == ["Minutes", "My requests", "Draft minutes", "Amendment sheet"]
     for address in ["/desk", "/minutes/{town.id}/review", "/minutes/{town.id}/issue"] {
       tab.visit(address)

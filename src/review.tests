@@ -8,7 +8,7 @@ with scenarios, test_tabs
 test "the margin gathers the memories of a sentence, nearest witness first" {
   play(() => {
     town = disputing_town()
-    town.cy.send(asking(town.id, chased, "followed", :secondhand))
+    town.cy().send(asking(town.id, chased, "followed", :secondhand))
     tab = town.clerk.open_tab("/minutes/{town.id}/review")
     expect tab.texts(css(".margin .eyebrow")) == ["3 memories", "One memory"]
     expect tab.texts(css(".margin strong")) == ["bo", "ann", "cy", "cy"]
@@ -53,7 +53,7 @@ test "a request that arrives while the clerk is writing isn't answered unread" {
     tab = town.clerk.open_tab("/minutes/{town.id}/review")
     tab.click("Settle the next passage")
     tab.type("Words to insert", "Several birds")
-    town.cy.send(asking(town.id, chased, "followed"))
+    town.cy().send(asking(town.id, chased, "followed"))
     wait(2s)
     tab.click("Recommend for 2 requests")
     waiting = town.margin().memories.filter(it => it.ruling is none)
@@ -106,7 +106,7 @@ test "whichever words she chooses are the ones to strike, with just their own re
   set_time_limit(120s)
   play(() => {
     town = disputing_town()
-    town.cy.send(asking(town.id, chased, "followed"))
+    town.cy().send(asking(town.id, chased, "followed"))
     tab = town.clerk.open_tab("/minutes/{town.id}/review")
     words = town.record().draft[3].words
     for start in 0..4 {
@@ -129,7 +129,7 @@ test "whichever words she chooses are the ones to strike, with just their own re
 test "a reason that was begun for one sentence doesn't turn up in the next one's form" {
   play(() => {
     town = disputing_town()
-    town.cy.send(asking(town.id, Passage { paragraph: 3, start: 8, end: 9 }, "Everybody"))
+    town.cy().send(asking(town.id, Passage { paragraph: 3, start: 8, end: 9 }, "Everybody"))
     tab = town.clerk.open_tab("/minutes/{town.id}/review")
     tab.click("Settle “Six geese chased…”")
     tab.click("Decline")

@@ -75,17 +75,32 @@ pub fn race(racers: [(TestClient, ExportCall<()>)], seed: Int) -> List<Reply> {
 
 pub fn word(text: Str) -> Text { css(".paper .word", text: text) }
 
-// `id` is that of the minutes about the geese.
-pub data Town { id: Text, clerk: TestClient, ann: TestClient, bo: TestClient, cy: TestClient }
+// One set of published minutes, and the people in its scene. `residents` are by mailbox.
+pub data Town { id: Text, clerk: TestClient, residents: Map<Text, TestClient> = Map() }
+
+// These residents join, and the clerk publishes. "Ann Ash" and "ann" both have the mailbox "ann".
+pub fn town_of(names: [Str], manuscript: Manuscript = geese_minutes()) -> Town {
+  clerk = signed_in("admin")
+  var residents = Map<Text, TestClient>()
+  for name in names {
+    mailbox = name.cut(' ').0.lower_ascii()
+    residents[mailbox] = joined(mailbox, called: name)
+  }
+
+  Town { id: published_by(clerk, manuscript), clerk, residents }
+}
+
+pub fn Town.ann(self) -> TestClient { @residents["ann"] }
+pub fn Town.bo(self) -> TestClient { @residents["bo"] }
+pub fn Town.cy(self) -> TestClient { @residents["cy"] }
 
 // Ann and Bo disagree about the geese, and Cy disputes the fence.
 pub fn disputing_town() -> Town {
-  (clerk, ann, bo, cy) = (signed_in("admin"), joined("ann"), joined("bo"), joined("cy"))
-  id = published_by(clerk)
-  cy.send(asking(id, fence, "gate.", :secondhand))
-  ann.send(asking(id, six, "Nine", :attended))
-  bo.send(asking(id, six_geese, "Two swans", :spoke))
-  Town { id, clerk, ann, bo, cy }
+  town = town_of(["ann", "bo", "cy"])
+  town.cy().send(asking(town.id, fence, "gate.", :secondhand))
+  town.ann().send(asking(town.id, six, "Nine", :attended))
+  town.bo().send(asking(town.id, six_geese, "Two swans", :spoke))
+  town
 }
 
 // The clerk has taken up all three. Ann's will be amendment 1, Bo's its rival 2, and Cy's 3, which

@@ -13,7 +13,7 @@ import ./minutes
 import ./reset
 import ./samples
 import ./scenes {
-  Town, asking, chased, disputing_town, fence, geese_minutes, march, hands, motion, published_by,
+  Town, asking, chased, disputing_town, fence, geese_minutes, hands, march, motion, published_by,
   settled_town, six, try_entries, try_out_dates, voting_town,
 }
 import ./settling
@@ -69,14 +69,14 @@ test "the sheet doesn't tell who asked for an amendment" {
     town = settled_town()
     _ = worlds.secretly_either(
       owner: town.clerk,
-      outsiders: [town.cy, anonymous()],
-      () => town.ann.post_call(asking(town.id, fence, "wall.")),
-      () => town.bo.post_call(asking(town.id, fence, "wall.")),
+      outsiders: [town.cy(), anonymous()],
+      () => town.ann().post_call(asking(town.id, fence, "wall.")),
+      () => town.bo().post_call(asking(town.id, fence, "wall.")),
     )
     waiting = town.margin().memories.filter(it => it.ruling is none).map(it => it.id)
     town.clerk.send(Server.settling.recommend(town.id, waiting, fence, "wall."))
     town.issue()
-    pry(town.id, [town.cy, anonymous()])
+    pry(town.id, [town.cy(), anonymous()])
   })
 }
 
@@ -85,7 +85,7 @@ test "nobody else can tell which of two addresses a request came from" {
   two_worlds.run(play, worlds => {
     (clerk, bo) = (signed_in("admin"), joined("bo"))
     (ann, other) = (joined("ann", called: "Ann Ash"), joined("other", called: "Ann Ash"))
-    town = Town { id: published_by(clerk), clerk, ann, bo, cy: other }
+    town = Town { id: published_by(clerk), clerk }
     _ = worlds.secretly_either(
       owner: clerk,
       outsiders: [bo, anonymous()],
@@ -105,7 +105,7 @@ test "the order of rival wordings doesn't tell which one the speaker asked for" 
     town = settled_town()
     _ = worlds.secretly_either(
       owner: town.clerk,
-      outsiders: [town.cy, anonymous()],
+      outsiders: [town.cy(), anonymous()],
       () => dispute_the_fence(town, "wall.", "hedge."),
       () => dispute_the_fence(town, "hedge.", "wall."),
     )
@@ -117,13 +117,13 @@ test "the order of rival wordings doesn't tell which one the speaker asked for" 
     }
 
     town.issue()
-    pry(town.id, [town.cy, anonymous()])
+    pry(town.id, [town.cy(), anonymous()])
   })
 }
 
 fn dispute_the_fence(town: Town, speakers_wording: Str, listeners_wording: Str) -> Reply {
-  town.ann.send(asking(town.id, fence, speakers_wording, :spoke))
-  town.bo.post_call(asking(town.id, fence, listeners_wording, :attended))
+  town.ann().send(asking(town.id, fence, speakers_wording, :spoke))
+  town.bo().post_call(asking(town.id, fence, listeners_wording, :attended))
 }
 
 test "the clerk's notes stay hers, even after approval" {
@@ -132,13 +132,13 @@ test "the clerk's notes stay hers, even after approval" {
     town = settled_town()
     _ = worlds.secretly(
       owner: town.clerk,
-      outsiders: [town.ann, anonymous()],
+      outsiders: [town.ann(), anonymous()],
       () => town.clerk.post_call(Server.settling.add_note(town.id, six, "Ann can't count.")),
     )
     town.issue()
     wait(72h)
     town.approve([:carried, :lost, :lost])
-    pry(town.id, [town.ann, anonymous()])
+    pry(town.id, [town.ann(), anonymous()])
   })
 }
 
@@ -149,10 +149,10 @@ test "a resident can't tell that the clerk has ruled until the sheet is issued" 
     anns = town.requests_of(["ann"])
     _ = worlds.secretly(
       owner: town.clerk,
-      outsiders: [town.ann, anonymous()],
+      outsiders: [town.ann(), anonymous()],
       () => town.clerk.post_call(Server.settling.decline(town.id, anns, "No.")),
     )
-    pry(town.id, [town.ann, anonymous()])
+    pry(town.id, [town.ann(), anonymous()])
   })
 }
 
@@ -163,10 +163,10 @@ test "nobody can tell that a wording is recommended until the sheet is issued" {
     anns = town.requests_of(["ann"])
     _ = worlds.secretly(
       owner: town.clerk,
-      outsiders: [town.ann, anonymous()],
+      outsiders: [town.ann(), anonymous()],
       () => town.clerk.post_call(Server.settling.recommend(town.id, anns, six, "Nine")),
     )
-    pry(town.id, [town.ann, anonymous()])
+    pry(town.id, [town.ann(), anonymous()])
   })
 }
 
@@ -177,13 +177,13 @@ test "only the resident who was declined reads the reason" {
     town.decline(["bo", "cy"], "No.")
     anns = town.requests_of(["ann"])
     _ = worlds.secretly_either(
-      owner: town.ann,
-      outsiders: [town.bo, anonymous()],
+      owner: town.ann(),
+      outsiders: [town.bo(), anonymous()],
       () => town.clerk.post_call(Server.settling.decline(town.id, anns, "You were asleep.")),
       () => town.clerk.post_call(Server.settling.decline(town.id, anns, "You had left.")),
     )
     town.issue()
-    pry(town.id, [town.bo, anonymous()])
+    pry(town.id, [town.bo(), anonymous()])
   })
 }
 
@@ -196,11 +196,11 @@ test "nobody else can tell that an amendment has been moved from the floor, unti
     // The world with no amendment has a write that changes nothing, as in the last test below.
     _ = worlds.secretly_either(
       owner: town.clerk,
-      outsiders: [town.ann, anonymous()],
+      outsiders: [town.ann(), anonymous()],
       () => town.clerk.post_call(moving),
       () => town.clerk.post_call(Server.settling.remove_note("nowhere", "none")),
     )
-    pry(town.id, [town.ann, anonymous()])
+    pry(town.id, [town.ann(), anonymous()])
   })
 }
 
@@ -211,11 +211,11 @@ test "nobody else can tell a result or its count, until approval" {
     (carrying, losing) = (town.marking(0, :carried, hands(4, 3, 0)), town.marking(0, :lost))
     _ = worlds.secretly_either(
       owner: town.clerk,
-      outsiders: [town.ann, anonymous()],
+      outsiders: [town.ann(), anonymous()],
       () => town.clerk.post_call(carrying),
       () => town.clerk.post_call(losing),
     )
-    pry(town.id, [town.ann, anonymous()])
+    pry(town.id, [town.ann(), anonymous()])
   })
 }
 
@@ -227,11 +227,11 @@ test "nobody else can tell that the rest have been carried, until approval" {
     (carrying, losing) = (town.carrying_rest(hands(6, 0, 1)), town.marking(0, :lost))
     _ = worlds.secretly_either(
       owner: town.clerk,
-      outsiders: [town.ann, anonymous()],
+      outsiders: [town.ann(), anonymous()],
       () => town.clerk.post_call(carrying),
       () => town.clerk.post_call(losing),
     )
-    pry(town.id, [town.ann, anonymous()])
+    pry(town.id, [town.ann(), anonymous()])
   })
 }
 
@@ -240,10 +240,10 @@ test "nobody else can tell whether a floor amendment is what a resident asked fo
   two_worlds.run(play, worlds => {
     town = settled_town()
     _ = worlds.secretly_either(
-      owner: town.ann,
-      outsiders: [town.cy, anonymous()],
-      () => town.ann.post_call(asking(town.id, chased, "followed")),
-      () => town.ann.post_call(asking(town.id, fence, "wall.")),
+      owner: town.ann(),
+      outsiders: [town.cy(), anonymous()],
+      () => town.ann().post_call(asking(town.id, chased, "followed")),
+      () => town.ann().post_call(asking(town.id, fence, "wall.")),
     )
     waiting = town.margin().memories.filter(it => it.ruling is none).map(it => it.id)
     town.clerk.send(Server.settling.decline(town.id, waiting, "No."))
@@ -251,7 +251,7 @@ test "nobody else can tell whether a floor amendment is what a resident asked fo
     wait(72h)
     town.move(chased, motion("followed"))
     town.approve([:lost, :lost, :lost, :carried])
-    pry(town.id, [town.cy, anonymous()])
+    pry(town.id, [town.cy(), anonymous()])
   })
 }
 

@@ -1,29 +1,27 @@
 // The clerk can tell who sent each request, and nobody else can.
 import test_tabs { BrowserTab, css, open_tab }
-import server/scenarios { becomes_true }
+import server/scenarios { TestClient, becomes_true }
 import ../share/paragraphs { Passage }
-import ./account { joined, signed_in }
+import ./account { joined }
 import ./main { play }
 import ./people
-import ./scenes { Town, asking, chased, published_by, six }
+import ./scenes { Town, asking, chased, six, town_of }
 import ./settling
 
 with scenarios, test_tabs
 
-// Ann Ash and Bo Birch have a request each. `cy` has joined as another Ann Ash, and has none yet.
-fn named_town() -> Town {
-  (ann, bo) = (joined("ann", called: "Ann Ash"), joined("bo", called: "Bo Birch"))
-  clerk = signed_in("admin")
-  id = published_by(clerk)
-  ann.send(asking(id, six, "Five", :spoke))
-  bo.send(asking(id, chased, "met"))
-  Town { id, clerk, ann, bo, cy: joined("other", called: "Ann Ash") }
+// Ann Ash and Bo Birch have a request each. Another Ann Ash has joined, and has none yet.
+fn namesakes_town() -> (Town, TestClient) {
+  town = town_of(["Ann Ash", "Bo Birch"])
+  town.ann().send(asking(town.id, six, "Five", :spoke))
+  town.bo().send(asking(town.id, chased, "met"))
+  (town, joined("other", called: "Ann Ash"))
 }
 
 test "the clerk can tell two senders with one name apart" {
   play(() => {
-    town = named_town()
-    town.cy.send(asking(town.id, six, "Nine", :spoke))
+    (town, namesake) = namesakes_town()
+    namesake.send(asking(town.id, six, "Nine", :spoke))
     tab = town.clerk.open_tab("/minutes/{town.id}/review")
     expect tab.texts(css(".memory :is(strong, .address, ins)")) == [
       "Ann Ash", "ann@example.com", "Five",
@@ -37,8 +35,8 @@ test "every request is shown with its sender's address, whatever has become of e
   set_time_limit(120s)
   fate = each("waiting", "declined", "taken up", "issued", "disabled")
   play(() => {
-    town = named_town()
-    town.cy.send(asking(town.id, six, "Nine", :spoke))
+    (town, namesake) = namesakes_town()
+    namesake.send(asking(town.id, six, "Nine", :spoke))
     everyone = ["Ann Ash", "Bo Birch"]
     if fate == "declined" { town.decline(everyone, "No.") }
     if fate is "taken up" | "issued" { town.recommend(everyone, six, "Some") }
@@ -62,14 +60,14 @@ test "every request is shown with its sender's address, whatever has become of e
 test "no address is in anything that a visitor or another resident is sent" {
   set_time_limit(120s)
   play(() => {
-    town = named_town()
+    (town, namesake) = namesakes_town()
     town.recommend(["Ann Ash", "Bo Birch"], six, "Five")
-    town.cy.send(asking(town.id, six, "Nine"))
+    namesake.send(asking(town.id, six, "Nine"))
     waiting = town.margin().memories.filter(it => it.ruling is none).map(it => it.id)
     town.clerk.send(Server.settling.decline(town.id, waiting, "No."))
     town.issue()
 
-    for tab in [open_tab("/", browser: "visitor"), town.bo.open_tab("/requests")] {
+    for tab in [open_tab("/", browser: "visitor"), town.bo().open_tab("/requests")] {
       for paper in ["", "/sheet", "/approved", "/review", "/issue", "/votes"] {
         tab.visit("/minutes/{town.id}{paper}")
       }
@@ -83,9 +81,9 @@ test "no address is in anything that a visitor or another resident is sent" {
 
 test "a request that arrives while the clerk is reading comes with its address" {
   play(() => {
-    town = named_town()
+    (town, namesake) = namesakes_town()
     tab = town.clerk.open_tab("/minutes/{town.id}/review")
-    town.cy.send(asking(town.id, six, "Nine"))
+    namesake.send(asking(town.id, six, "Nine"))
     expect becomes_true(3s, () => tab.count(css(".memory")) == 3)
     expect tab.is_visible("other@example.com")
   })
@@ -97,7 +95,7 @@ const reason = "Mrs Ash wrote in to say five."
 
 test "the clerk is warned that a reason would tell Bo about Ann, and can send it anyway" {
   play(() => {
-    town = named_town()
+    (town, _) = namesakes_town()
     tab = town.clerk.open_tab("/minutes/{town.id}/review")
     tab.click("Settle the next passage")
     tab.click("Decline")
@@ -110,7 +108,7 @@ test "the clerk is warned that a reason would tell Bo about Ann, and can send it
     expect tab.texts(css(".alert.warning")) == ["Your reason “{reason}” (Item 2.1) {warning}"]
     tab.click("Issue the sheet")
     tab.click("Issue it")
-    expect town.bo.open_tab("/requests").is_visible(reason)
+    expect town.bo().open_tab("/requests").is_visible(reason)
   })
 }
 
@@ -132,9 +130,9 @@ test "a reason warns of each requester that it names, unless it answers only the
   )
 
   play(() => {
-    town = named_town()
-    town.ann.send(asking(town.id, Passage { paragraph: 3, start: 1, end: 2 }, "swans", :spoke))
-    if has_namesake { town.cy.send(asking(town.id, six, "Nine", :secondhand)) }
+    (town, namesake) = namesakes_town()
+    town.ann().send(asking(town.id, Passage { paragraph: 3, start: 1, end: 2 }, "swans", :spoke))
+    if has_namesake { namesake.send(asking(town.id, six, "Nine", :secondhand)) }
     tab = town.clerk.open_tab("/minutes/{town.id}/review")
     tab.click("Settle the next passage")
     for card in 1..=tab.count(css(".memory-card")) {

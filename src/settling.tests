@@ -40,7 +40,7 @@ test "a ruling on several requests is saved for all of them or for none" {
     expect town.decline([], "No.") fails e and e.message.contains("Tick the requests")
 
     ids = town.requests_of(["ann", "cy"])
-    town.cy.send(Server.requests.withdraw(town.id, ids[1]))
+    town.cy().send(Server.requests.withdraw(town.id, ids[1]))
     expect town.clerk.send(Server.settling.decline(town.id, ids, "No.")) fails e
       and e.message == "One of those requests has been withdrawn."
     expect rulings(town) == ["bo is told: No.", "ann waits"]
@@ -52,7 +52,7 @@ test "a wording stays recommended when the request behind it is withdrawn" {
   play(() => {
     town = disputing_town()
     town.recommend(["ann"], six, "Nine")
-    town.ann.send(Server.requests.withdraw(town.id, town.requests_of(["ann"])[0]))
+    town.ann().send(Server.requests.withdraw(town.id, town.requests_of(["ann"])[0]))
     expect town.margin().recommended.map(it => it.request_count) == [0]
   })
 }

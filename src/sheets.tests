@@ -43,7 +43,7 @@ test "while the sheet is out, no request or ruling changes" {
     }
 
     withdrawal = Server.requests.withdraw(town.id, town.requests_of(["ann"])[0])
-    expect town.ann.send(withdrawal) fails e and e.message == refusal
+    expect town.ann().send(withdrawal) fails e and e.message == refusal
   })
 }
 
@@ -54,7 +54,7 @@ test "a recalled sheet comes back as a new edition, which a late recall can't ta
     recalling = town.recalling()
     town.clerk.send(recalling)
     expect town.record().sheet is none
-    expect town.ann.send(Server.requests.mine_on(town.id))[0].standing is :waiting
+    expect town.ann().send(Server.requests.mine_on(town.id))[0].standing is :waiting
     expect anonymous().send(Server.minutes.summary(town.id)).phase is :open
 
     town.issue()
@@ -66,7 +66,7 @@ test "a recalled sheet comes back as a new edition, which a late recall can't ta
 test "when a request races the sheet, exactly one of them goes through" (seed: u32) {
   play(() => {
     town = settled_town()
-    racers = [(copy town.clerk, town.issuing()), (copy town.cy, asking(town.id, chased, "met"))]
+    racers = [(copy town.clerk, town.issuing()), (town.cy(), asking(town.id, chased, "met"))]
     replies = race(racers, seed)
     expect replies.map(reply => reply.status()).sorted() == [200, 400]
     is_issued = replies[0].status() == 200
@@ -101,7 +101,7 @@ test "the clerk issues the sheet, a resident gets their answer, and she recalls 
   play(() => {
     town = disputing_town()
     town.decline(["ann", "bo"], "The tape says six.")
-    (tab, bo) = (town.clerk.open_tab("/minutes/{town.id}/issue"), town.bo.open_tab("/requests"))
+    (tab, bo) = (town.clerk.open_tab("/minutes/{town.id}/issue"), town.bo().open_tab("/requests"))
     expect tab.is_disabled("Issue the sheet")
       and tab.has_text(css(".toolbar"), "Settle 1 more request ")
     town.recommend(["cy"], fence, "gate.")
@@ -128,7 +128,7 @@ test "a resident sees how the clerk reworded their request, and can't choose mor
   play(() => {
     town = settled_town()
     town.issue()
-    tab = town.cy.open_tab("/minutes/{town.id}")
+    tab = town.cy().open_tab("/minutes/{town.id}")
     expect tab.texts(css(".answer > *")) == [
       "Going to a vote",
       "The clerk recommended a different wording as amendment 3.",

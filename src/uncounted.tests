@@ -85,8 +85,7 @@ test "older approved minutes open as before, with no counts" {
 test "a sheet that was already out takes results and floor amendments" {
   play(() => {
     start_on(:issued([nine]))
-    clerk = signed_in("admin")
-    town = Town { id: "geese", clerk, ann: clerk, bo: clerk, cy: clerk }
+    town = Town { id: "geese", clerk: signed_in("admin") }
     town.move(chased, motion("met"))
     town.approve([:carried, :carried])
     expect town.record().approval?.text[3].words[..3].join(" ") == "Nine geese met"

@@ -51,7 +51,7 @@ test "someone who clicks back into the window with their code can still enter it
 fn tab_with(field: Str) -> BrowserTab {
   town = disputing_town()
   if field is "Your wording" | "Anything else the clerk should know (optional)" {
-    tab = town.ann.open_tab("/minutes/{town.id}")
+    tab = town.ann().open_tab("/minutes/{town.id}")
     tab.click(word("vicar"))
     tab.click("Propose a correction")
     return tab

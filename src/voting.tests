@@ -167,7 +167,7 @@ test "another clerk sees each result, and how the minutes would read" with test_
     tab.click("Clear the result of amendment 3")
     expect becomes_true(3s, () => other.has_text(css(".toolbar"), "Results saved: 0 of 3."))
     expect other.texts(css("p.entry"))[2] == "2.2 The council agreed to buy a fence."
-    expect town.ann.open_tab(address).is_visible("Only the clerk records the votes.")
+    expect town.ann().open_tab(address).is_visible("Only the clerk records the votes.")
   })
 }
 
