@@ -5,9 +5,11 @@ import ../share/votes { Outcome }
 import ./drafting
 import ./main { play }
 import ./meeting { Timetable }
+import ./page_steps { votes_tab }
 import ./requests
-import ./scenes { Town, asking, chased, disputing_town, march, race, settled_town, voting_town }
+import ./scenes { Town, asking, chased, march, race }
 import ./settling
+import ./towns { disputing_town, settled_town, voting_town }
 
 with scenarios
 
@@ -139,7 +141,7 @@ test "when rival results are recorded at the same moment, only one stands" (seed
 test "the clerk records the votes, and everyone can read what came of them" with test_tabs {
   play(() => {
     town = voting_town()
-    tab = town.clerk.open_tab("/minutes/{town.id}/votes")
+    tab = votes_tab(town)
     tab.click("Lost: amendment 3")
     tab.click("Carried: amendment 2")
     tab.click("Carried: amendment 1")
@@ -180,7 +182,7 @@ test "minutes with no amendments are approved as drafted" with test_tabs {
     town.decline(["ann", "bo", "cy"], "No.")
     town.issue()
     wait(72h)
-    tab = town.clerk.open_tab("/minutes/{town.id}/votes")
+    tab = votes_tab(town)
     tab.click("Approve the minutes")
     tab.click("Approve and close")
     expect tab.is_visible("Approved on 4 March 2027 as drafted, and closed to change.")
@@ -191,7 +193,7 @@ test "minutes with no amendments are approved as drafted" with test_tabs {
 test "results that were entered for one edition aren't carried over to the next" with test_tabs {
   play(() => {
     town = voting_town()
-    tab = town.clerk.open_tab("/minutes/{town.id}/votes")
+    tab = votes_tab(town)
     tab.click("Carried: amendment 3")
     tab.hide()
     town.recall()

@@ -6,32 +6,17 @@ import ../share/paragraphs { Passage }
 import ../share/tally { Tally }
 import ../share/votes { Count, Outcome, Verdict }
 import ./drafting
-import ./floor_pages { votes_tab }
 import ./main { play }
 import ./meeting { Timetable }
-import ./minutes
-import ./night { asking_town }
+import ./page_steps { enter_count, type_count, votes_tab }
 import ./people { invited }
-import ./requests
-import ./scenes { Town, chased, fence, go_to, hands, january, motion, race, six, six_geese }
+import ./scenes { Town, go_to, green, hands, january, motion, race, six_geese }
+import ./towns { agreeable_town, asking_town }
 import ./voting
 
 with scenarios
 
-const green = Passage { paragraph: 3, start: 7, end: 8 }
 const agreed = Passage { paragraph: 4, start: 2, end: 3 }
-
-// Amendments 1 to 3 are "Nine", "followed" and "gate.", and F1 is "common.". None has a result.
-fn agreeable_town() -> Town {
-  town = asking_town()
-  town.recommend(["Ann Ash"], six, "Nine")
-  town.recommend(["Bo Birch"], chased, "followed")
-  town.recommend(["Cy Cole"], fence, "gate.")
-  town.issue()
-  go_to(january(20))
-  town.move(green, motion("common."))
-  town
-}
 
 fn verdicts(town: Town) -> List<Verdict?> { town.tally().lines.map(it => it.verdict) }
 fn carried(count: Count? = none) -> Verdict? { Verdict { outcome: :carried, count } }
@@ -141,29 +126,11 @@ fn ask(tab: BrowserTab) -> Text {
   tab.texts(css("dialog .excerpt"))[0].replace("Amendments to be recorded as carried: ", "")
 }
 
-fn confirm(tab: BrowserTab, numbers: (Str, Str, Str) = ("", "", "")) {
-  tab.type("For", numbers.0)
-  tab.type("Against", numbers.1)
-  tab.type("Abstaining", numbers.2)
-  tab.click("Record as carried")
-}
-
-fn sent_to_outsiders(town: Town) -> List<Text> {
-  public = [anonymous(), town.ann()].flat_map(reader => [
-    reader.post_call(Server.minutes.list()).body,
-    reader.post_call(Server.minutes.summary(town.id)).body,
-    reader.post_call(Server.minutes.record(town.id)).body,
-    reader.post_call(Server.requests.mine_on(town.id)).body,
-  ])
-
-  public + [town.ann().post_call(Server.requests.mine()).body]
-}
-
 test "the clerk is asked, carries the rest, and can then change each by itself" with test_tabs {
   set_time_limit(120s)
   play(() => {
     town = agreeable_town()
-    (tab, sent_before) = (votes_tab(town), sent_to_outsiders(town))
+    (tab, sent_before) = (votes_tab(town), town.sent_to_outsiders())
     expect ask(tab) == "1, 2, 3, F1."
     tab.type("For", "7")
     tab.click("Cancel")
@@ -177,13 +144,14 @@ test "the clerk is asked, carries the rest, and can then change each by itself" 
       "2.1 Nine geese followed the vicar across the common.",
       "2.2 The council agreed to buy a gate.",
     ]
-    expect town.record().approval is none and sent_to_outsiders(town) == sent_before
+    expect town.record().approval is none and town.sent_to_outsiders() == sent_before
 
     tab.click("Lost: amendment 3")
     tab.click("Clear the result of amendment F1")
     expect town.outcomes() == [:carried, :carried, :lost, none]
     expect ask(tab) == "F1."
-    confirm(tab, ("7", "0", "0"))
+    type_count(tab, ("7", "0", "0"))
+    tab.click("Record as carried")
     expect verdicts(town)
       == [carried(), carried(), Verdict { outcome: :lost }, carried(hands(7, 0, 0))]
   })
@@ -196,11 +164,12 @@ test "the clerk debates two, carries the rest and approves, on a phone" with tes
     town = agreeable_town()
     tab = votes_tab(town)
     tab.resize(width, 740)
-    voting.enter_count(tab, "2", "lost", ("2", "5", "0"))
+    enter_count(tab, "2", "lost", ("2", "5", "0"))
     tab.click("Not put: amendment 3")
     expect ask(tab) == "1, F1."
     expect not tab.overflows_horizontally(css("html, dialog"))
-    confirm(tab, ("6", "0", "1"))
+    type_count(tab, ("6", "0", "1"))
+    tab.click("Record as carried")
     kill()
     start([])
     tab.reload()
@@ -245,12 +214,14 @@ test "the count for the rest has to fit an amendment that carried" with test_tab
       (("100", "0", "0"), "Enter a whole number from 0 to 99."),
       (("7", "", ""), "Give all three numbers, or leave them all blank."),
     ] {
-      confirm(tab, numbers)
+      type_count(tab, numbers)
+      tab.click("Record as carried")
       expect tab.has_text(css("dialog"), message)
       expect town.outcomes() == [none, none, none, none]
     }
 
-    confirm(tab, ("3", "3", "1"))
+    type_count(tab, ("3", "3", "1"))
+    tab.click("Record as carried")
     tie: Text = "Carried on the chair’s casting vote: 3 for, 3 against, 1 abstaining."
     expect tab.texts(css(".count")) == List.filled(4, tie)
   })

@@ -3,17 +3,12 @@ import test_tabs { BrowserTab, css, open_tab }
 import server/scenarios { becomes_true }
 import ../share/votes { Outcome }
 import ./main { play }
-import ./night { approved_town, f1, f2, floor_of, moved_town, town_on }
+import ./page_steps { choose, votes_tab }
 import ./people { invited }
-import ./scenes { Town, chased, motion }
+import ./scenes { chased, motion }
+import ./towns { approved_town, f1, f2, floor_of, moved_town, town_on }
 
 with scenarios, test_tabs
-
-pub fn votes_tab(town: Town) -> BrowserTab { town.clerk.open_tab("/minutes/{town.id}/votes") }
-
-fn choose(tab: BrowserTab, words: [Str]) {
-  for word in words { tab.click(css("dialog p .word", text: word)) }
-}
 
 fn fill_in(tab: BrowserTab, words: [Str], wording: Str, mover: Str, seconder: Str) {
   tab.click("Add from the floor")

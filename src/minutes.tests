@@ -1,7 +1,8 @@
 import test_tabs { css, open_tab }
 import server/scenarios { wait }
 import ./main { play }
-import ./scenes { disputing_town, published_by, voting_town }
+import ./scenes { published_by }
+import ./towns { disputing_town, voting_town }
 
 test "a new server tells a visitor that nothing has been published" with scenarios, test_tabs {
   play(() => {

@@ -4,23 +4,13 @@ import ./drafting
 import ./main { play }
 import ./meeting { Timetable }
 import ./minutes
-import ./night { f1, f2, floor_of, move_both, moved_town, town_on }
 import ./people
 import ./requests
-import ./scenes {
-  Town, chased, disputing_town, fence, go_to, hands, january, motion, race, six, six_geese,
-}
+import ./scenes { chased, fence, go_to, hands, january, motion, race, six, six_geese }
+import ./towns { disputing_town, f1, f2, floor_of, move_both, moved_town, town_on }
 import ./voting
 
 with scenarios
-
-fn sent_to_outsiders(town: Town) -> List<Text> {
-  [anonymous(), town.ann(), town.bo()].flat_map(outsider => [
-    outsider.post_call(Server.minutes.list()).body,
-    outsider.post_call(Server.minutes.record(town.id)).body,
-    outsider.post_call(Server.requests.mine_on(town.id)).body,
-  ])
-}
 
 test "only the clerk enters anything, from the day of the vote, and nobody else can tell" {
   play(() => {
@@ -36,12 +26,12 @@ test "only the clerk enters anything, from the day of the vote, and nobody else 
         and anonymous().post_call(call).status() == 401
     }
 
-    before = sent_to_outsiders(town)
+    before = town.sent_to_outsiders()
     move_both(town)
     expect floor_of(town) == ["F1 Two swans: to come", "F2 followed: to come"]
     town.mark(f1, :carried, hands(4, 3, 0))
     town.mark(0, :lost)
-    expect sent_to_outsiders(town) == before
+    expect town.sent_to_outsiders() == before
   })
 }
 

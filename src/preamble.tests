@@ -2,7 +2,8 @@
 import test_tabs { BrowserTab, css, open_tab }
 import server/scenarios
 import ./main { play }
-import ./scenes { Town, disputing_town, fence, go_to, hands, march, six }
+import ./scenes { Town, fence, go_to, hands, march, six }
+import ./towns { disputing_town }
 
 with scenarios, test_tabs
 

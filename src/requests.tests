@@ -3,7 +3,9 @@ import time { Date }
 import server/scenarios { anonymous, kill, start, wait }
 import ./account { joined, signed_in }
 import ./main { play }
-import ./scenes { asking, chased, fence, published_by, six, six_geese, word }
+import ./page_steps { on_paper }
+import ./scenes { asking, chased, fence, published_by, six, six_geese }
+import ./towns { disputing_town, settled_town }
 
 with scenarios
 
@@ -97,8 +99,8 @@ test "a request is saved once, even if it's sent again after the server is kille
 test "a resident clicks on words, proposes others, and withdraws the request" with test_tabs {
   play(() => {
     tab = joined("ann").open_tab("/minutes/{published_by(signed_in("admin"))}")
-    tab.click(word("chased"))
-    tab.click(word("vicar"))
+    tab.click(on_paper("chased"))
+    tab.click(on_paper("vicar"))
     tab.click("Propose a correction")
     expect tab.value("Your wording") == "chased the vicar"
     tab.click("I heard it secondhand")
@@ -141,7 +143,7 @@ test "words can be chosen with the keys, and are sent once whatever the network 
 test "a visitor drags across words, and is asked to sign in" with test_tabs {
   play(() => {
     tab = open_tab("/minutes/{published_by(signed_in("admin"))}")
-    tab.drag(word("across"), word("chased"))
+    tab.drag(on_paper("across"), on_paper("chased"))
     expect tab.texts(css(".choice-bar p span")) == ["“chased the vicar across”"]
     tab.click("Sign in to correct this")
     expect tab.is_visible("Create an account")
@@ -151,9 +153,9 @@ test "a visitor drags across words, and is asked to sign in" with test_tabs {
 test "a resident who is still writing when the sheet is issued is told, and keeps their words"
     with test_tabs {
   play(() => {
-    town = scenes.settled_town()
+    town = settled_town()
     tab = town.cy().open_tab("/minutes/{town.id}")
-    tab.click(word("vicar"))
+    tab.click(on_paper("vicar"))
     tab.click("Propose a correction")
     tab.type("Your wording", "bishop")
     tab.click("I attended")
@@ -167,7 +169,7 @@ test "a resident who is still writing when the sheet is issued is told, and keep
 
 test "a resident isn't offered the clerk's screens, and can't open them by address" with test_tabs {
   play(() => {
-    town = scenes.disputing_town()
+    town = disputing_town()
     tab = town.ann().open_tab("/minutes/{town.id}/sheet")
     expect tab.texts(css("nav a")) == ["Minutes", "My requests", "Draft minutes", "Amendment sheet"]
     for address in ["/desk", "/minutes/{town.id}/review", "/minutes/{town.id}/issue"] {
@@ -208,7 +210,7 @@ test "in long minutes, a finger chooses a word in a paragraph that's drawn as pl
     tab.finger_up()
     expect tab.texts(css(".word.marked")) == ["Six", "geese"]
     expect tab.texts(css(".chosen")) == ["geese"]
-    tab.tap(word("vicar"))
+    tab.tap(on_paper("vicar"))
     expect tab.texts(css(".choice-bar p span")) == ["“geese chased the vicar”"]
   })
 }

@@ -1,7 +1,9 @@
 import test_tabs { css }
 import server/scenarios { wait }
 import ./main { play }
-import ./scenes { asking, chased, disputing_town, word }
+import ./page_steps { on_paper }
+import ./scenes { asking, chased }
+import ./towns { disputing_town }
 
 with scenarios, test_tabs
 
@@ -68,7 +70,7 @@ test "the clerk annotates and corrects other words, and is warned if she names a
   play(() => {
     town = disputing_town()
     tab = town.clerk.open_tab("/minutes/{town.id}/review")
-    tab.click(word("Moss"))
+    tab.click(on_paper("Moss"))
     tab.click("Correct or annotate")
     tab.type("Private note", "Check the register.")
     tab.click("Add note")
@@ -93,7 +95,7 @@ test "the clerk's own correction in a disputed sentence is to the word that she 
   play(() => {
     town = disputing_town()
     tab = town.clerk.open_tab("/minutes/{town.id}/review")
-    tab.click(word("vicar"))
+    tab.click(on_paper("vicar"))
     tab.click("Correct or annotate")
     tab.type("Words to insert", "bishop")
     tab.click(css("dialog .primary"))

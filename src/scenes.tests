@@ -2,7 +2,6 @@
 import calls { ExportCall, Seen }
 import random
 import tasks
-import test_tabs { css }
 import time { Date }
 import server/scenarios { Reply, TestClient, anonymous, checkpoint, move_clock, wait }
 import ../share/amending { Change }
@@ -41,6 +40,7 @@ const geese_text = """
 pub const six = Passage { paragraph: 3, start: 0, end: 1 }
 pub const six_geese = Passage { paragraph: 3, start: 0, end: 2 }
 pub const chased = Passage { paragraph: 3, start: 2, end: 3 }
+pub const green = Passage { paragraph: 3, start: 7, end: 8 }
 pub const fence = Passage { paragraph: 4, start: 6, end: 7 }
 
 pub fn geese_minutes() -> Manuscript {
@@ -73,8 +73,6 @@ pub fn race(racers: [(TestClient, ExportCall<()>)], seed: Int) -> List<Reply> {
   }))
 }
 
-pub fn word(text: Str) -> Text { css(".paper .word", text: text) }
-
 // One set of published minutes, and the people in its scene. `residents` are by mailbox.
 pub data Town { id: Text, clerk: TestClient, residents: Map<Text, TestClient> = Map() }
 
@@ -93,33 +91,6 @@ pub fn town_of(names: [Str], manuscript: Manuscript = geese_minutes()) -> Town {
 pub fn Town.ann(self) -> TestClient { @residents["ann"] }
 pub fn Town.bo(self) -> TestClient { @residents["bo"] }
 pub fn Town.cy(self) -> TestClient { @residents["cy"] }
-
-// Ann and Bo disagree about the geese, and Cy disputes the fence.
-pub fn disputing_town() -> Town {
-  town = town_of(["ann", "bo", "cy"])
-  town.cy().send(asking(town.id, fence, "gate.", :secondhand))
-  town.ann().send(asking(town.id, six, "Nine", :attended))
-  town.bo().send(asking(town.id, six_geese, "Two swans", :spoke))
-  town
-}
-
-// The clerk has taken up all three. Ann's will be amendment 1, Bo's its rival 2, and Cy's 3, which
-// the clerk has reworded.
-pub fn settled_town() -> Town {
-  town = disputing_town()
-  town.recommend(["cy"], fence, "stout gate.")
-  town.recommend(["bo"], six_geese, "Two swans")
-  town.recommend(["ann"], six, "Nine")
-  town
-}
-
-// That sheet is out, and it's the day of the vote.
-pub fn voting_town() -> Town {
-  town = settled_town()
-  town.issue()
-  wait(72h)
-  town
-}
 
 pub fn Town.record(self) -> Record { anonymous().send(Server.minutes.record(@id)) }
 pub fn Town.sheet(self) -> Sheet { @record().sheet else panic("the scene has issued it") }
@@ -192,6 +163,18 @@ pub fn Town.approving(self) -> ExportCall<()> { Server.approval.approve(@id, See
 pub fn Town.approve(self, outcomes: List<Outcome>) {
   for at, outcome in outcomes { @mark(at, outcome) }
   @clerk.send(@approving())
+}
+
+// The replies that a visitor, Ann and Bo get from each query about these minutes.
+pub fn Town.sent_to_outsiders(self) -> List<Text> {
+  for_anyone = [anonymous(), @ann(), @bo()].flat_map(outsider => [
+    outsider.post_call(Server.minutes.list()).body,
+    outsider.post_call(Server.minutes.summary(@id)).body,
+    outsider.post_call(Server.minutes.record(@id)).body,
+    outsider.post_call(Server.requests.mine_on(@id)).body,
+  ])
+
+  for_anyone + [@ann(), @bo()].map(resident => resident.post_call(Server.requests.mine()).body)
 }
 
 // two_worlds can't make up these calls, so each outsider sends them in the scene.

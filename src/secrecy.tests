@@ -13,10 +13,11 @@ import ./minutes
 import ./reset
 import ./samples
 import ./scenes {
-  Town, asking, chased, disputing_town, fence, geese_minutes, hands, march, motion, published_by,
-  settled_town, six, try_entries, try_out_dates, voting_town,
+  Town, asking, chased, fence, geese_minutes, hands, march, motion, published_by, six, try_entries,
+  try_out_dates,
 }
 import ./settling
+import ./towns { disputing_town, settled_town, voting_town }
 
 with scenarios
 

@@ -2,7 +2,8 @@ import server/scenarios { TestClient }
 import ./main { play }
 import ./people { invited }
 import ./requests
-import ./scenes { Town, disputing_town, fence, race, six }
+import ./scenes { Town, fence, race, six }
+import ./towns { disputing_town }
 
 with scenarios
 

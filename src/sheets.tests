@@ -4,9 +4,11 @@ import ../share/paragraphs { Passage }
 import ./account { joined }
 import ./main { play }
 import ./minutes
+import ./page_steps { on_paper }
 import ./requests
-import ./scenes { asking, chased, disputing_town, fence, race, settled_town, six, word }
+import ./scenes { asking, chased, fence, race, six }
 import ./settling
+import ./towns { disputing_town, settled_town }
 
 with scenarios
 
@@ -134,7 +136,7 @@ test "a resident sees how the clerk reworded their request, and can't choose mor
       "The clerk recommended a different wording as amendment 3.",
       "fence. stout gate.",
     ]
-    tab.click(word("vicar"))
+    tab.click(on_paper("vicar"))
     expect not tab.is_visible("Propose a correction")
   })
 }

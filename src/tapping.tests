@@ -1,19 +1,13 @@
 // Tapping the first word and the last, in forms that come with words already chosen.
 import test_tabs { BrowserTab, css }
 import server/scenarios
-import ../share/paragraphs { Passage }
 import ./account { sign_in_by_form }
-import ./floor_pages { votes_tab }
 import ./main { play }
-import ./scenes { Town, disputing_town, motion, settled_town, six, voting_town }
+import ./page_steps { choose, chosen, in_form, on_paper, votes_tab }
+import ./scenes { Town, green, motion, six }
+import ./towns { disputing_town, settled_town, voting_town }
 
 with scenarios, test_tabs
-
-const green = Passage { paragraph: 3, start: 7, end: 8 }
-
-fn in_form(word: Str) -> Text { css("dialog p .word", text: word) }
-fn tap(tab: BrowserTab, word: Str) { tab.click(in_form(word)) }
-fn chosen(tab: BrowserTab) -> Text { tab.texts(css("dialog .word.chosen")).join(" ") }
 
 // F1 is "common." for "green.", and has carried.
 fn common_town() -> Town {
@@ -30,9 +24,9 @@ test "a floor amendment is corrected to the words from the first tap to the seco
   play(() => {
     tab = votes_tab(common_town())
     tab.click("Correct amendment F1")
-    tap(tab, first)
+    choose(tab, [first])
     expect chosen(tab) == first
-    tap(tab, second)
+    choose(tab, [second])
     tab.click("Save the amendment")
     expect tab.texts(css(".floor .strike")) == ["“{struck}”"]
   })
@@ -60,12 +54,12 @@ test "the words that Settle opens on, or that a request's wording chose, aren't 
     tab = town.clerk.open_tab("/minutes/{town.id}/review")
     tab.click("Settle the next passage")
     expect chosen(tab) == "Six"
-    for word in ["chased", "vicar"] { tap(tab, word) }
+    choose(tab, ["chased", "vicar"])
     expect chosen(tab) == "chased the vicar"
 
     tab.click("Use ann’s wording")
     expect chosen(tab) == "Six"
-    for word in ["Nobody", "hurt."] { tap(tab, word) }
+    choose(tab, ["Nobody", "hurt."])
     expect chosen(tab) == "Nobody was hurt."
   })
 }
@@ -89,23 +83,28 @@ fn offer_six(tab: BrowserTab, way: Way) {
   if tab.is_visible("Discard it") { tab.click("Discard it") }
   match way {
     :correcting => return tab.click("Correct amendment F1")
-    :clicked_on_the_page => tab.click(scenes.word("Six"))
-    :dragged_on_the_page => tab.double_click(scenes.word("Six"))
+    :clicked_on_the_page => tab.click(on_paper("Six"))
+    :dragged_on_the_page => tab.double_click(on_paper("Six"))
     else => tab.click("Settle “Six geese chased…”")
   }
 
   match way {
     :clicked_on_the_page | :dragged_on_the_page => tab.click("Correct or annotate")
     :used_after_a_tap | :used_after_a_drag => {
-      if way is :used_after_a_tap { tap(tab, "Six") } else { tab.double_click(in_form("vicar")) }
+      if way is :used_after_a_tap {
+        choose(tab, ["Six"])
+      } else {
+        tab.double_click(in_form("vicar"))
+      }
+
       tab.click("Use ann’s wording")
     }
     :used_again => {
-      tap(tab, "vicar")
+      choose(tab, ["vicar"])
       tab.click("Use again")
     }
     :just_recommended => {
-      for word in ["Nobody", "hurt.", "Six"] { tap(tab, word) }
+      choose(tab, ["Nobody", "hurt.", "Six"])
       tab.click("ann")
       tab.type("Words to insert", "Eight")
       tab.click("Recommend as your own correction")
@@ -150,7 +149,7 @@ test "the arrows move on from the words that a form opened on, and a tap takes i
     tab.press_in("Item 2.1", "shift+right")
     expect chosen(tab) == "green. Nobody"
     tab.press("right")
-    tap(tab, "hurt.")
+    choose(tab, ["hurt."])
     expect chosen(tab) == "was hurt."
   })
 }
@@ -160,7 +159,7 @@ test "a drag chooses words only where it starts, and only while they can be chos
   play(() => {
     town = settled_town()
     tab = town.clerk.open_tab("/minutes/{town.id}/review")
-    tab.drag(scenes.word("Nobody"), scenes.word("agreed"))
+    tab.drag(on_paper("Nobody"), on_paper("agreed"))
     expect tab.texts(css(".word.chosen")) == ["Nobody", "was", "hurt."]
     tab.click("Clear the selection")
     tab.double_click(css(".margin strong", text: "ann"))
@@ -173,7 +172,7 @@ test "a drag chooses words only where it starts, and only while they can be chos
 
     town.issue()
     scenarios.wait(3s)
-    tab.drag(scenes.word("across"), scenes.word("chased"))
+    tab.drag(on_paper("across"), on_paper("chased"))
     expect tab.count(css(".chosen")) == 0
   })
 }

@@ -2,7 +2,8 @@
 import test_tabs { BrowserTab, css, open_tab }
 import server/scenarios
 import ./main { play }
-import ./scenes { disputing_town, voting_town, word }
+import ./page_steps { on_paper, votes_tab }
+import ./towns { disputing_town, voting_town }
 
 with scenarios, test_tabs
 
@@ -22,7 +23,7 @@ test "the clerk's reason is still there after she looks at the other tab" {
 test "the clerk can leave results that she has entered, and they're there when she comes back" {
   play(() => {
     town = voting_town()
-    tab = town.clerk.open_tab("/minutes/{town.id}/votes")
+    tab = votes_tab(town)
     tab.click("Lost: amendment 3")
     tab.click("Amendment sheet")
     expect tab.browser_messages().is_empty()
@@ -52,7 +53,7 @@ fn tab_with(field: Str) -> BrowserTab {
   town = disputing_town()
   if field is "Your wording" | "Anything else the clerk should know (optional)" {
     tab = town.ann().open_tab("/minutes/{town.id}")
-    tab.click(word("vicar"))
+    tab.click(on_paper("vicar"))
     tab.click("Propose a correction")
     return tab
   }

@@ -1,8 +1,10 @@
-import test_tabs { BrowserTab, css, open_tab }
+import test_tabs { css, open_tab }
 import server/scenarios { becomes_true, kill, start }
 import ./main { play }
+import ./page_steps { enter_count, votes_tab }
 import ./people { invited }
-import ./scenes { hands, voting_town }
+import ./scenes { hands }
+import ./towns { voting_town }
 
 with scenarios
 
@@ -73,19 +75,10 @@ test "the server takes only whole numbers from 0 to 99, whatever the page sends"
 
 // ## Through the page
 
-pub fn enter_count(tab: BrowserTab, label: Str, outcome: Str, numbers: (Str, Str, Str)) {
-  tab.click("Count the votes on amendment {label}")
-  tab.type("For", numbers.0)
-  tab.type("Against", numbers.1)
-  tab.type("Abstaining", numbers.2)
-  tab.click(css("dialog input[value={outcome}]"))
-  tab.click("Save the result")
-}
-
 test "the clerk enters counts, and the sheet gives them after approval" with test_tabs {
   play(() => {
     town = voting_town()
-    tab = town.clerk.open_tab("/minutes/{town.id}/votes")
+    tab = votes_tab(town)
     enter_count(tab, "1", "lost", ("3", "3", "1"))
     enter_count(tab, "2", "not_put", ("", "", ""))
     enter_count(tab, "3", "carried", ("1", "0", "6"))
@@ -104,7 +97,7 @@ test "the form says what's wrong with a count, and saves nothing" with test_tabs
   play(() => {
     town = voting_town()
     town.mark(2, :carried, hands(5, 2, 0))
-    (saved, tab) = (town.tally(), town.clerk.open_tab("/minutes/{town.id}/votes"))
+    (saved, tab) = (town.tally(), votes_tab(town))
     for (numbers, message) in [
       (("100", "0", "0"), "Enter a whole number from 0 to 99."),
       (("2", "-1", "0"), "Enter a whole number from 0 to 99."),
@@ -128,7 +121,7 @@ test "pressing another result keeps the count only if that still fits" with test
     town = voting_town()
     town.mark(0, :lost, hands(3, 3, 1))
     town.mark(2, :carried, hands(4, 3, 0))
-    tab = town.clerk.open_tab("/minutes/{town.id}/votes")
+    tab = votes_tab(town)
     tab.click("Carried: amendment 1")
     tab.click("Lost: amendment 3")
     expect town.outcomes() == [:carried, none, :lost]
@@ -141,7 +134,7 @@ test "approval is refused if a count changes while the clerk is being asked" wit
   play(() => {
     town = voting_town()
     for at in 0..3 { town.mark(at, :lost, hands(2, 5, 0)) }
-    tab = town.clerk.open_tab("/minutes/{town.id}/votes")
+    tab = votes_tab(town)
     tab.click("Approve the minutes")
     town.mark(1, :lost, hands(2, 4, 1))
     expect becomes_true(3s, () => tab.screen().contains("2 for, 4 against"))

@@ -1,10 +1,42 @@
-// What the scenes about the vote of 20 January 2027 share.
+// The towns that scenes begin from, at each stage of the minutes about the geese.
+import server/scenarios { wait }
 import ../share/votes { Outcome }
 import ./meeting { Timetable }
 import ./scenes {
-  Town, asking, chased, fence, geese_minutes, go_to, hands, january, motion, six, six_geese,
+  Town, asking, chased, fence, geese_minutes, go_to, green, hands, january, motion, six, six_geese,
   town_of,
 }
+
+// ## The vote of 4 March, on a sheet that has two rivals
+
+// Ann and Bo disagree about the geese, and Cy disputes the fence.
+pub fn disputing_town() -> Town {
+  town = town_of(["ann", "bo", "cy"])
+  town.cy().send(asking(town.id, fence, "gate.", :secondhand))
+  town.ann().send(asking(town.id, six, "Nine", :attended))
+  town.bo().send(asking(town.id, six_geese, "Two swans", :spoke))
+  town
+}
+
+// The clerk has taken up all three. Ann's will be amendment 1, Bo's its rival 2, and Cy's 3, which
+// the clerk has reworded.
+pub fn settled_town() -> Town {
+  town = disputing_town()
+  town.recommend(["cy"], fence, "stout gate.")
+  town.recommend(["bo"], six_geese, "Two swans")
+  town.recommend(["ann"], six, "Nine")
+  town
+}
+
+// That sheet is out, and it's the day of the vote.
+pub fn voting_town() -> Town {
+  town = settled_town()
+  town.issue()
+  wait(72h)
+  town
+}
+
+// ## The vote of 20 January, on a sheet that has none
 
 // Ann has asked for "Nine", Bo for "followed" and Cy for "gate.", and the clerk hasn't answered.
 pub fn asking_town() -> Town {
@@ -32,7 +64,19 @@ pub fn town_on(day: Int) -> Town {
   town
 }
 
-// The positions of F1 and F2 in the tally.
+// Amendments 1 to 3 are "Nine", "followed" and "gate.", and F1 is "common.". None has a result.
+pub fn agreeable_town() -> Town {
+  town = asking_town()
+  town.recommend(["Ann Ash"], six, "Nine")
+  town.recommend(["Bo Birch"], chased, "followed")
+  town.recommend(["Cy Cole"], fence, "gate.")
+  town.issue()
+  go_to(january(20))
+  town.move(green, motion("common."))
+  town
+}
+
+// The positions of F1 and F2 in the tally, after a sheet of two.
 pub const f1 = 2
 pub const f2 = 3
 
