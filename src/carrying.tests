@@ -1,13 +1,11 @@
 // Carrying the rest of the amendments in one vote.
-import calls { Edit, Seen }
+import calls { Seen }
 import test_tabs { BrowserTab, css, open_tab }
 import server/scenarios { anonymous, kill, start, wait }
 import ../share/paragraphs { Passage }
 import ../share/tally { Tally }
 import ../share/votes { Count, Outcome, Verdict }
-import ./drafting
 import ./main { play }
-import ./meeting { Timetable }
 import ./page_steps { enter_count, type_count, votes_tab }
 import ./people { invited }
 import ./scenes { Town, go_to, green, hands, january, motion, race, six_geese }
@@ -84,9 +82,7 @@ test "only the clerk carries the rest, and only while results can be entered" {
     expect town.ann().post_call(carrying).status() == 403
     expect anonymous().post_call(carrying).status() == 401
 
-    dates = town.record().timetable
-    later = Edit.of(dates, Timetable { ..dates, vote_on: january(27) })
-    _ = town.clerk.send(Server.drafting.reschedule(town.id, later))
+    town.move_dates(january(18), january(27))
     go_to(january(21))
     expect town.clerk.send(carrying) fails e and e.message.contains("hasn't come")
     expect town.outcomes() == [none, none, none, none]

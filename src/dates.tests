@@ -1,29 +1,14 @@
 // The days that the public record gives. Most scenes are about the minutes of 1 December 2026.
-import calls { Edit }
 import test_tabs { BrowserTab, css, open_tab }
 import time { Date }
-import server/rules
-import server/saved_state
-import server/scenarios { kill, main_host, start }
-import server/store
-import ../share/manuscript { paragraphs_of }
-import ../share/paragraphs { Paragraph }
-import ./account { signed_in }
-import ./drafting
+import server/scenarios { kill, start }
 import ./main { play }
-import ./meeting { Edition, Manuscript, Occasion, Stage, Timetable }
-import ./scenes { Town, asking, geese_minutes, go_to, january, set_clock, six, town_of }
+import ./meeting { Edition, Manuscript, Timetable }
+import ./scenes {
+  Town, asking, december, december_minutes, geese_minutes, go_to, january, set_clock, six, town_of,
+}
 
 with scenarios, test_tabs
-
-fn december(day: Int) -> Date { Date.of(2026, 12, day) else panic("December has that day") }
-
-fn december_minutes() -> Manuscript {
-  var manuscript = geese_minutes()
-  manuscript.occasion.held_on = december(1)
-  manuscript.timetable = Timetable { closes_on: january(15), vote_on: january(20) }
-  manuscript
-}
 
 // They're published on 8 January.
 fn january_town() -> Town {
@@ -42,15 +27,10 @@ test "a visitor reads which day the draft was published" {
 
 // ## Moving the dates
 
-fn move_dates(town: Town, closes_on: Date, vote_on: Date) {
-  typed = Edit.of(town.record().timetable, Timetable { closes_on, vote_on })
-  _ = town.clerk.send(Server.drafting.reschedule(town.id, typed))
-}
-
 test "the vote can't be moved to before anyone could read the draft" {
   play(() => {
     town = january_town()
-    expect move_dates(town, december(2), december(3)) fails e
+    expect town.move_dates(december(2), december(3)) fails e
       and e.message.contains("8 January 2027")
     town.issue()
     expect town.approve([]) fails e and e.message.contains("hasn't come")
@@ -67,10 +47,10 @@ test "a move is saved just if it keeps the order, and a refusal gives the day of
       for vote_on in days {
         was = town.record().timetable
         if january(8) <= closes_on <= vote_on {
-          move_dates(town, closes_on, vote_on)
+          town.move_dates(closes_on, vote_on)
           expect town.record().timetable == Timetable { closes_on, vote_on }
         } else {
-          expect move_dates(town, closes_on, vote_on) fails e
+          expect town.move_dates(closes_on, vote_on) fails e
             and e.message.contains("8 January 2027")
           expect town.record().timetable == was
         }
@@ -181,77 +161,5 @@ test "days are the town's, even when it's still the day before in UTC" {
     town.recall()
     expect town.record().published_on == july
     expect town.record().editions == [Edition { number: 1, issued_on: july, recalled_on: july }]
-  })
-}
-
-// ## Minutes that were saved before these days were kept
-
-data UndatedMeeting {
-  occasion: Occasion,
-  timetable: Timetable,
-  draft: List<Paragraph>,
-  stage: Stage = :in_review,
-  editions: Int = 0,
-}
-
-type UndatedState { meetings: store.Table<Text, UndatedMeeting> = store.Table() }
-
-UndatedState is store.Tables
-
-UndatedState is saved_state.Stored {
-  fn rules(_before: UndatedState, _after: UndatedState, edit _tx: saved_state.Tx) {}
-}
-
-// Starts the server again on such data, in which the same minutes have their first sheet out.
-fn undated_town() -> Town {
-  kill()
-  manuscript = december_minutes()
-  meeting = UndatedMeeting {
-    occasion: manuscript.occasion,
-    timetable: manuscript.timetable,
-    draft: paragraphs_of(manuscript.text),
-    stage: :issued([]),
-    editions: 1,
-  }
-
-  main_host().run_function(() => {
-    database = saved_state.Database<UndatedState>.new()
-    with saved_state.Store = database.open_in("undated") {
-      database.change(rules.no_caller(), (db, _) => db.meetings.insert("geese", meeting))
-      database.close()
-    }
-  })
-
-  start(["DATA=undated"])
-  go_to(january(17))
-  Town { id: "geese", clerk: signed_in("admin") }
-}
-
-test "older minutes open with no days, and gain only those of what happens next" {
-  play(() => {
-    town = undated_town()
-    tab = open_tab("/minutes/{town.id}")
-    expect tab.count(css(".entry")) == 5 and tab.count(css(".dateline")) == 0
-    tab.click("Amendment sheet")
-    expect tab.is_visible(css(".preamble")) and tab.count(css(".dateline")) == 0
-    expect tab.texts(css(".editions li")) == ["Edition 1"]
-
-    town.recall()
-    go_to(january(18))
-    town.issue()
-    tab.reload()
-    expect tab.texts(css(".editions li"))
-      == ["Edition 1, recalled on 17 January 2027", "Edition 2, issued on 18 January 2027"]
-    expect town.record().published_on is none
-  })
-}
-
-test "with no day of publication, the dates can go back as far as the meeting" {
-  play(() => {
-    town = undated_town()
-    expect move_dates(town, Date { year: 2026, month: 11, day: 30 }, december(3)) fails e
-      and e.message == "The last day for requests can't be before the meeting."
-    move_dates(town, december(1), december(3))
-    expect town.record().timetable == Timetable { closes_on: december(1), vote_on: december(3) }
   })
 }

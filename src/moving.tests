@@ -1,8 +1,6 @@
-import calls { Edit, Seen }
+import calls { Seen }
 import server/scenarios { anonymous, kill, start }
-import ./drafting
 import ./main { play }
-import ./meeting { Timetable }
 import ./minutes
 import ./people
 import ./requests
@@ -157,11 +155,8 @@ test "moving the vote keeps everything until the new day, and a recall discards 
   play(() => {
     town = moved_town()
     for at in 0..4 { town.mark(at, :lost, hands(at + 1, 9, 0)) }
-    (saved, was) = (town.tally(), town.record().timetable)
-    _ = town.clerk.send(Server.drafting.reschedule(town.id, Edit.of(was, Timetable {
-      ..was,
-      vote_on: january(27),
-    })))
+    saved = town.tally()
+    town.move_dates(january(18), january(27))
 
     go_to(january(21))
     moving = town.moving(fence, motion("wall."))

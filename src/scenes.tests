@@ -1,5 +1,5 @@
 // What the scenes share. Each begins on Monday 1 March 2027.
-import calls { ExportCall, Seen }
+import calls { Edit, ExportCall, Seen }
 import random
 import tasks
 import time { Date }
@@ -24,6 +24,7 @@ import ./voting
 
 pub fn march(day: Int) -> Date { Date.of(2027, 3, day) else panic("March has that day") }
 pub fn january(day: Int) -> Date { Date.of(2027, 1, day) else panic("January has that day") }
+pub fn december(day: Int) -> Date { Date.of(2026, 12, day) else panic("December has that day") }
 
 pub fn set_clock(to: Moment) { move_clock(Duration.from_ms(to.ms() - checkpoint().at)) }
 pub fn go_to(day: Date) { set_clock(day.start_of_day() + 9h) }
@@ -49,6 +50,13 @@ pub fn geese_minutes() -> Manuscript {
     timetable: Timetable { closes_on: march(2), vote_on: march(4) },
     text: geese_text,
   }
+}
+
+pub fn december_minutes() -> Manuscript {
+  var manuscript = geese_minutes()
+  manuscript.occasion.held_on = december(1)
+  manuscript.timetable = Timetable { closes_on: january(15), vote_on: january(20) }
+  manuscript
 }
 
 // Returns the id of the published minutes.
@@ -95,6 +103,11 @@ pub fn Town.cy(self) -> TestClient { @residents["cy"] }
 pub fn Town.record(self) -> Record { anonymous().send(Server.minutes.record(@id)) }
 pub fn Town.sheet(self) -> Sheet { @record().sheet else panic("the scene has issued it") }
 pub fn Town.margin(self) -> Margin { @clerk.send(Server.review.margin(@id)) }
+
+pub fn Town.move_dates(self, closes_on: Date, vote_on: Date) {
+  typed = Edit.of(@record().timetable, Timetable { closes_on, vote_on })
+  _ = @clerk.send(Server.drafting.reschedule(@id, typed))
+}
 
 pub fn Town.requests_of(self, names: [Str]) -> List<Text> {
   memories = @margin().memories
