@@ -1,11 +1,13 @@
 // The days that the public record gives. Most scenes are about the minutes of 1 December 2026.
 import test_tabs { BrowserTab, css, open_tab }
 import time { Date }
-import server/scenarios { kill, start }
+import server/scenarios { kill, start, wait }
+import ./account { signed_in }
 import ./main { play }
 import ./meeting { Edition, Manuscript, Timetable }
 import ./scenes {
-  Town, asking, december, december_minutes, geese_minutes, go_to, january, set_clock, six, town_of,
+  Town, asking, december, december_minutes, geese_minutes, go_to, january, published_by, set_clock,
+  six, town_of,
 }
 
 with scenarios, test_tabs
@@ -103,6 +105,25 @@ test "she isn't asked if requests stay open, or have ended already" {
     if is_issued { town.issue() }
     expect save_dates(town, january(closes_on), january(20)).count(css("dialog")) == 0
     expect town.record().timetable.closes_on == january(closes_on)
+  })
+}
+
+test "the clerk extends the time for requests, but not past the vote" {
+  play(() => {
+    clerk = signed_in("admin")
+    id = published_by(clerk)
+    wait(48h)
+    tab = clerk.open_tab("/minutes/{id}/issue")
+    expect tab.texts(css("hgroup .badge")) == ["With the clerk"]
+    tab.click("Change dates")
+    tab.type("Last day for requests", "2027-03-05")
+    tab.click("Save")
+    expect tab.is_visible(
+      "The vote can't be before the last day for requests. The draft was published on 1 March 2027."
+    )
+    tab.type("Day of the vote", "2027-03-08")
+    tab.click("Save")
+    expect tab.texts(css("hgroup .badge")) == ["Open for corrections"]
   })
 }
 

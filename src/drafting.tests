@@ -1,9 +1,9 @@
 import test_tabs { css, open_tab }
-import server/scenarios { anonymous, wait }
+import server/scenarios { anonymous }
 import ./account { signed_in }
 import ./main { play }
-import ./scenes { geese_minutes, march, published_by }
 import ./minutes
+import ./scenes { geese_minutes, march, published_by }
 
 with scenarios
 
@@ -101,24 +101,5 @@ test "the clerk finds unpublished minutes on her desk, and discards them" with t
     tab.click("Discard")
     tab.click("Discard them")
     expect tab.is_visible("No minutes are waiting to be published.")
-  })
-}
-
-test "the clerk extends the time for requests, but not past the vote" with test_tabs {
-  play(() => {
-    clerk = signed_in("admin")
-    id = published_by(clerk)
-    wait(48h)
-    tab = clerk.open_tab("/minutes/{id}/issue")
-    expect tab.texts(css("hgroup .badge")) == ["With the clerk"]
-    tab.click("Change dates")
-    tab.type("Last day for requests", "2027-03-05")
-    tab.click("Save")
-    expect tab.is_visible(
-      "The vote can't be before the last day for requests. The draft was published on 1 March 2027."
-    )
-    tab.type("Day of the vote", "2027-03-08")
-    tab.click("Save")
-    expect tab.texts(css("hgroup .badge")) == ["Open for corrections"]
   })
 }

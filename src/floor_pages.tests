@@ -1,22 +1,13 @@
 // Floor amendments as the pages show them.
 import test_tabs { BrowserTab, css, open_tab }
 import server/scenarios { becomes_true }
-import ../share/votes { Outcome }
 import ./main { play }
-import ./page_steps { choose, votes_tab }
+import ./page_steps { choose, type_motion, votes_tab }
 import ./people { invited }
 import ./scenes { chased, motion }
 import ./towns { approved_town, f1, f2, floor_of, moved_town, town_on }
 
 with scenarios, test_tabs
-
-fn fill_in(tab: BrowserTab, words: [Str], wording: Str, mover: Str, seconder: Str) {
-  tab.click("Add from the floor")
-  choose(tab, words)
-  tab.type("Words to insert", wording)
-  tab.type("Moved by", mover)
-  tab.type("Seconded by", seconder)
-}
 
 // Each amendment's number, followed by what it says of any rivals.
 fn rivalries(tab: BrowserTab) -> Text {
@@ -30,10 +21,10 @@ test "the clerk takes two amendments from the floor on a phone, and approves the
     town = town_on(20)
     tab = votes_tab(town)
     tab.resize(360, 740)
-    fill_in(tab, ["Six", "geese"], "Two swans", "Cllr. Pike", "Cllr. Moss")
+    type_motion(tab, ["Six", "geese"], "Two swans", "Cllr. Pike", "Cllr. Moss")
     expect not tab.overflows_horizontally(css("dialog"))
     tab.click("Save the amendment")
-    fill_in(tab, ["chased"], "followed", "Cllr. Moss", "Cllr. Pike")
+    type_motion(tab, ["chased"], "followed", "Cllr. Moss", "Cllr. Pike")
     tab.click("Save the amendment")
     expect rivalries(tab) == "1 (F1) 2 F1 (1) F2"
     expect not tab.overflows_horizontally(css("html"))
@@ -49,36 +40,6 @@ test "the clerk takes two amendments from the floor on a phone, and approves the
     expect tab.has_text(css("dialog"), "Amendments carried: 2, F1, F2.")
     tab.click("Approve and close")
     expect tab.address() == "/minutes/{town.id}/approved"
-  })
-}
-
-test "the clerk is warned of a requester's name in any of the three fields, and can save anyway" {
-  play(() => {
-    town = town_on(20)
-    tab = votes_tab(town)
-    fill_in(tab, ["Six"], "Eight", "Cllr. Ash", " ")
-    expected = "The mover’s name will be public, and it seems to name Ann Ash, who sent a request."
-    expect tab.texts(css("dialog .alert.warning")) == [expected]
-    tab.click("Save the amendment")
-    expect tab.is_visible("Enter a name of up to 100 characters.") and floor_of(town).is_empty()
-
-    tab.type("Words to insert", "Bo’s eight")
-    tab.type("Seconded by", "Cllr. Cole")
-    expect tab.texts(css("dialog .alert.warning"))[..] == [
-      "This wording will be public, and it seems to name Bo Birch, who sent a request.",
-      expected,
-      "The seconder’s name will be public, and it seems to name Cy Cole, who sent a request.",
-    ]
-
-    tab.type("Words to insert", "Nine")
-    tab.type("Seconded by", "Cllr. Moss")
-    tab.click("Save the amendment")
-    expect tab.is_visible("Amendment 1 already has that wording for those words.")
-
-    tab.type("Words to insert", "Eight")
-    tab.click("Save the amendment")
-    expect floor_of(town) == ["F1 Eight: to come"]
-      and tab.texts(css(".alert.warning")) == [expected]
   })
 }
 
@@ -166,26 +127,6 @@ test "a form that was opened before another clerk's correction doesn't undo it, 
   })
 }
 
-test "a floor amendment or a count that has been typed is only discarded if the clerk agrees" {
-  (opener, field) = each(
-    ("Add from the floor", "Moved by"),
-    ("Count the votes on amendment 1", "For"),
-    ("Carry the rest", "For"),
-  )
-  play(() => {
-    tab = votes_tab(town_on(20))
-    tab.click(opener)
-    tab.press("escape")
-    expect tab.count(css("dialog")) == 0
-
-    tab.click(opener)
-    tab.type(field, "7")
-    tab.press("escape")
-    tab.click("Keep writing")
-    expect tab.value(field) == "7"
-  })
-}
-
 test "the clerk is told how many results and floor amendments a recall will lose" {
   play(() => {
     town = moved_town()
@@ -268,33 +209,5 @@ test "the approved minutes, their margin and the list of meetings include the fl
       "Amendment 2",
       "fence. gate.",
     ]
-  })
-}
-
-test "a resident is shown the floor amendments that carried on their words, even if declined" {
-  set_time_limit(120s)
-  tie = each(Outcome.carried, Outcome.lost)
-  play(() => {
-    town = approved_town(tie)
-    for address in ["/requests", "/minutes/{town.id}"] {
-      expect town.ann().open_tab(address).texts(css(".answer > *")) == [
-        "Lost",
-        "The clerk recommended your wording as amendment 1.",
-        "Amendment F1 was moved from the floor, and carried.",
-        "Six geese Two swans",
-      ]
-      expect town.cy().open_tab(address).texts(css(".answer > *"))
-        == ["Carried", "The clerk recommended your wording as amendment 2."]
-
-      var expected: List<Text> = ["Declined", "The tape says chased."]
-      if tie is :carried {
-        expected.push(
-          "Amendment F2 was moved from the floor, and carried with the very wording that you asked for."
-        )
-        expected.push("chased followed")
-      }
-
-      expect town.bo().open_tab(address).texts(css(".answer > *")) == expected
-    }
   })
 }

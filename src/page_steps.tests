@@ -14,6 +14,15 @@ pub fn choose(tab: BrowserTab, words: [Str]) {
 
 pub fn chosen(tab: BrowserTab) -> Text { tab.texts(css("dialog .word.chosen")).join(" ") }
 
+// Opens "Add from the floor" and fills it in, without saving.
+pub fn type_motion(tab: BrowserTab, words: [Str], wording: Str, mover: Str, seconder: Str) {
+  tab.click("Add from the floor")
+  choose(tab, words)
+  tab.type("Words to insert", wording)
+  tab.type("Moved by", mover)
+  tab.type("Seconded by", seconder)
+}
+
 pub fn type_count(tab: BrowserTab, numbers: (Str, Str, Str)) {
   tab.type("For", numbers.0)
   tab.type("Against", numbers.1)

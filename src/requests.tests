@@ -1,4 +1,4 @@
-import test_tabs { css, open_tab }
+import test_tabs { css }
 import time { Date }
 import server/scenarios { anonymous, kill, start, wait }
 import ./account { joined, signed_in }
@@ -124,32 +124,6 @@ test "a resident clicks on words, proposes others, and withdraws the request" wi
   })
 }
 
-test "words can be chosen with the keys, and are sent once whatever the network does"
-    with test_tabs {
-  play(() => {
-    (id, ann) = (published_by(signed_in("admin")), joined("ann"))
-    tab = ann.open_tab("/minutes/{id}")
-    for key in ["right", "right", "shift+right", "enter"] { tab.press_in("Item 2.2", key) }
-    tab.type("Your wording", "mayor refused")
-    tab.click("I spoke")
-    tab.set_network(each(:lost_request(1), :lost_reply(1)))
-    tab.click("Send to the clerk")
-    wait(45s)
-    expect ann.send(Server.requests.mine_on(id)).map(it => it.quote.strike) == ["council agreed"]
-    expect tab.texts(css(".margin ins")) == ["mayor refused"]
-  })
-}
-
-test "a visitor drags across words, and is asked to sign in" with test_tabs {
-  play(() => {
-    tab = open_tab("/minutes/{published_by(signed_in("admin"))}")
-    tab.drag(on_paper("across"), on_paper("chased"))
-    expect tab.texts(css(".choice-bar p span")) == ["“chased the vicar across”"]
-    tab.click("Sign in to correct this")
-    expect tab.is_visible("Create an account")
-  })
-}
-
 test "a resident who is still writing when the sheet is issued is told, and keeps their words"
     with test_tabs {
   play(() => {
@@ -191,26 +165,5 @@ test "a resident's requests are listed under their own meetings, latest first" w
     tab = ann.open_tab("/requests")
     expect tab.texts(css("h2, ins"))
       == ["Full Council, 1 March 2027", "gate.", "Full Council, 9 February 2027", "Nine"]
-  })
-}
-
-test "in long minutes, a finger chooses a word in a paragraph that's drawn as plain text"
-    with test_tabs {
-  play(() => {
-    var long = scenes.geese_minutes()
-    long.text += "\nNobody was hurt.".repeat(400)
-    (id, ann) = (published_by(signed_in("admin"), long), joined("ann"))
-    ann.send(asking(id, scenes.six_geese, "Two swans"))
-    tab = ann.open_tab("/minutes/{id}")
-    expect tab.texts(css(".marked")) == ["Six geese"] and tab.count(css(".word")) == 1
-
-    // `tap` would insist that the element it touched is the one that's clicked.
-    marked = tab.bounding_box(css(".marked"))
-    tab.finger_down(css(".marked"), marked.width * 0.75, marked.height / 2.0)
-    tab.finger_up()
-    expect tab.texts(css(".word.marked")) == ["Six", "geese"]
-    expect tab.texts(css(".chosen")) == ["geese"]
-    tab.tap(on_paper("vicar"))
-    expect tab.texts(css(".choice-bar p span")) == ["“geese chased the vicar”"]
   })
 }

@@ -1,22 +1,13 @@
 // The clerk can tell who sent each request, and nobody else can.
-import test_tabs { BrowserTab, css, open_tab }
-import server/scenarios { TestClient, becomes_true }
-import ../share/paragraphs { Passage }
-import ./account { joined }
+import test_tabs { css, open_tab }
+import server/scenarios { becomes_true }
 import ./main { play }
 import ./people
-import ./scenes { Town, asking, chased, six, town_of }
+import ./scenes { asking, six }
 import ./settling
+import ./towns { namesakes_town }
 
 with scenarios, test_tabs
-
-// Ann Ash and Bo Birch have a request each. Another Ann Ash has joined, and has none yet.
-fn namesakes_town() -> (Town, TestClient) {
-  town = town_of(["Ann Ash", "Bo Birch"])
-  town.ann().send(asking(town.id, six, "Five", :spoke))
-  town.bo().send(asking(town.id, chased, "met"))
-  (town, joined("other", called: "Ann Ash"))
-}
 
 test "the clerk can tell two senders with one name apart" {
   play(() => {
@@ -87,68 +78,4 @@ test "a request that arrives while the clerk is reading comes with its address" 
     expect becomes_true(3s, () => tab.count(css(".memory")) == 3)
     expect tab.is_visible("other@example.com")
   })
-}
-
-// ## Names in a reason for declining
-
-const reason = "Mrs Ash wrote in to say five."
-
-test "the clerk is warned that a reason would tell Bo about Ann, and can send it anyway" {
-  play(() => {
-    (town, _) = namesakes_town()
-    tab = town.clerk.open_tab("/minutes/{town.id}/review")
-    tab.click("Settle the next passage")
-    tab.click("Decline")
-    tab.type("Your reason", reason)
-    warning = "will be read by another resident, and it seems to name Ann Ash, who sent a request."
-    expect tab.texts(css(".alert.warning")) == ["This reason {warning}"]
-
-    tab.click("Decline 2 requests")
-    tab.click("Preview the sheet")
-    expect tab.texts(css(".alert.warning")) == ["Your reason “{reason}” (Item 2.1) {warning}"]
-    tab.click("Issue the sheet")
-    tab.click("Issue it")
-    expect town.bo().open_tab("/requests").is_visible(reason)
-  })
-}
-
-test "a reason warns of each requester that it names, unless it answers only their own requests" {
-  set_time_limit(5m)
-
-  // The requests are Ann's, Ann's again, Bo's and, if she has written in, the other Ann's.
-  (ticked, has_namesake, text, named) = each(
-    ("1", false, reason, ""),
-    ("12", false, reason, ""),
-    ("3", false, reason, "Ann Ash"),
-    ("13", false, reason, "Ann Ash"),
-    ("1", true, reason, "Ann Ash"),
-    ("14", true, reason, "Ann Ash"),
-    ("12", false, "ANN and Mr Birch differ.", "Bo Birch"),
-    ("3", false, "ANN and Mr Birch differ.", "Ann Ash"),
-    ("123", false, "ANN and Mr Birch differ.", "Ann Ash and Bo Birch"),
-    ("123", false, "The tape says six.", ""),
-  )
-
-  play(() => {
-    (town, namesake) = namesakes_town()
-    town.ann().send(asking(town.id, Passage { paragraph: 3, start: 1, end: 2 }, "swans", :spoke))
-    if has_namesake { namesake.send(asking(town.id, six, "Nine", :secondhand)) }
-    tab = town.clerk.open_tab("/minutes/{town.id}/review")
-    tab.click("Settle the next passage")
-    for card in 1..=tab.count(css(".memory-card")) {
-      if not ticked.contains("{card}") { tab.click(css(".memory-card:nth-child({card}) input")) }
-    }
-
-    tab.click("Decline")
-    tab.type("Your reason", text)
-    expected: List<Text> = if named == "" { [] } else { ["{named}, who sent a request."] }
-    expect warned_of(tab) == expected
-    tab.click(css("dialog .primary"))
-    tab.visit("/minutes/{town.id}/issue")
-    expect warned_of(tab) == expected
-  })
-}
-
-fn warned_of(tab: BrowserTab) -> List<Text> {
-  tab.texts(css(".alert.warning")).map(it => Text(it.cut_text("seems to name ").1 else it))
 }

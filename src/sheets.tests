@@ -1,12 +1,10 @@
-import test_tabs { css, open_tab }
+import test_tabs { BrowserTab, css, open_tab }
 import server/scenarios { anonymous, becomes_true }
 import ../share/paragraphs { Passage }
-import ./account { joined }
 import ./main { play }
 import ./minutes
-import ./page_steps { on_paper }
 import ./requests
-import ./scenes { asking, chased, fence, race, six }
+import ./scenes { Town, asking, chased, fence, go_to, hands, march, race, six }
 import ./settling
 import ./towns { disputing_town, settled_town }
 
@@ -125,33 +123,73 @@ test "the clerk issues the sheet, a resident gets their answer, and she recalls 
   })
 }
 
-test "a resident sees how the clerk reworded their request, and can't choose more words"
+// ## What the sheet says above its amendments
+
+const puts_forward = "The clerk puts forward these amendments to the draft minutes."
+
+// It's read on the screen, and then as it's printed.
+fn expect_preamble(tab: BrowserTab, sentence: Str) {
+  for is_printing in [false, true] {
+    tab.set_printing(is_printing)
+    expect tab.texts(css(".preamble")) == ["For the meeting of 4 March 2027. {sentence}"]
+    expect not tab.screen().contains("separately")
+  }
+
+  tab.set_printing(false)
+}
+
+fn town_with_two_amendments() -> Town {
+  town = disputing_town()
+  town.recommend(["ann", "bo"], six, "Nine")
+  town.recommend(["cy"], fence, "gate.")
+  town
+}
+
+test "the sheet doesn't say that amendments which were carried together were taken separately"
     with test_tabs {
+  set_time_limit(120s)
   play(() => {
-    town = settled_town()
+    town = town_with_two_amendments()
     town.issue()
-    tab = town.cy().open_tab("/minutes/{town.id}")
-    expect tab.texts(css(".answer > *")) == [
-      "Going to a vote",
-      "The clerk recommended a different wording as amendment 3.",
-      "fence. stout gate.",
-    ]
-    tab.click(on_paper("vicar"))
-    expect not tab.is_visible("Propose a correction")
+    go_to(march(4))
+    town.clerk.send(town.carrying_rest(hands(6, 0, 1)))
+    town.approve([])
+
+    tab = open_tab("/minutes/{town.id}/sheet", browser: "visitor")
+    expect_preamble(tab, puts_forward)
+    expect tab.texts(css(".editions li")) == ["Edition 1, issued on 1 March 2027"]
+    expect tab.texts(css(".amendment .count"))
+      == List.filled(2, Text("Carried: 6 for, 0 against, 1 abstaining."))
   })
 }
 
-test "the clerk is warned of a name on the sheet, even if its owner wrote in afterward"
+test "a sheet says the same from its preview to its approval, however the council votes"
     with test_tabs {
+  set_time_limit(120s)
+  voting = each("one by one", "one and then the rest", "all together", "on nothing")
   play(() => {
-    town = settled_town()
-    town.recommend([], chased, "chased Di and")
-    joined("di").send(asking(town.id, chased, "chased me and"))
-    town.decline(["di"], "It's on the sheet already.")
-    tab = town.clerk.open_tab("/minutes/{town.id}/issue")
-    expect tab.texts(css(".alert.warning"))
-      == ["Amendment 3 will be public, and it seems to name di, who sent a request."]
-    tab.set_printing(true)
-    expect not tab.is_visible(css(".alert.warning"))
+    town = if voting == "on nothing" { disputing_town() } else { town_with_two_amendments() }
+    var sentence = Text(puts_forward)
+    if voting == "on nothing" {
+      town.decline(["ann", "bo", "cy"], "The tape agrees with the draft.")
+      sentence = "The clerk recommends that the minutes be approved as drafted."
+    }
+
+    clerk = town.clerk.open_tab("/minutes/{town.id}/issue")
+    expect_preamble(clerk, sentence)
+    town.issue()
+    visitor = open_tab("/minutes/{town.id}/sheet", browser: "visitor")
+    expect_preamble(visitor, sentence)
+
+    go_to(march(4))
+    scenarios.wait(2s)  // A query that open pages follow may have a `now` that's a second old.
+    if voting is "one by one" | "one and then the rest" { town.mark(0, :lost) }
+    if voting == "one by one" { town.mark(1, :carried) }
+    if voting is "one and then the rest" | "all together" { town.clerk.send(town.carrying_rest()) }
+    clerk.visit("/minutes/{town.id}/votes")
+    expect_preamble(clerk, sentence)
+    town.approve([])
+    visitor.reload()
+    expect_preamble(visitor, sentence)
   })
 }

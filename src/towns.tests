@@ -1,6 +1,7 @@
 // The towns that scenes begin from, at each stage of the minutes about the geese.
-import server/scenarios { wait }
+import server/scenarios { TestClient, wait }
 import ../share/votes { Outcome }
+import ./account { joined }
 import ./meeting { Timetable }
 import ./scenes {
   Town, asking, chased, fence, geese_minutes, go_to, green, hands, january, motion, six, six_geese,
@@ -34,6 +35,14 @@ pub fn voting_town() -> Town {
   town.issue()
   wait(72h)
   town
+}
+
+// Ann Ash and Bo Birch have a request each. Another Ann Ash has joined, and has none yet.
+pub fn namesakes_town() -> (Town, TestClient) {
+  town = town_of(["Ann Ash", "Bo Birch"])
+  town.ann().send(asking(town.id, six, "Five", :spoke))
+  town.bo().send(asking(town.id, chased, "met"))
+  (town, joined("other", called: "Ann Ash"))
 }
 
 // ## The vote of 20 January, on a sheet that has none

@@ -1,10 +1,12 @@
-import test_tabs { css, open_tab }
+import calls { Seen }
+import test_tabs { BrowserTab, css, open_tab }
 import server/scenarios { becomes_true, kill, start }
+import ../share/votes { Outcome, Verdict }
 import ./main { play }
 import ./page_steps { enter_count, votes_tab }
 import ./people { invited }
 import ./scenes { hands }
-import ./towns { voting_town }
+import ./towns { agreeable_town, voting_town }
 
 with scenarios
 
@@ -164,6 +166,19 @@ test "another clerk sees each result, and how the minutes would read" with test_
   })
 }
 
+test "the clerk can leave results that she has entered, and they're there when she comes back"
+    with test_tabs {
+  play(() => {
+    town = voting_town()
+    tab = votes_tab(town)
+    tab.click("Lost: amendment 3")
+    tab.click("Amendment sheet")
+    expect tab.browser_messages().is_empty()
+    tab.click("Votes")
+    expect tab.has_text(css(".toolbar"), "Results saved: 1 of 3.")
+  })
+}
+
 test "the clerk is told how many results a recall will lose" with test_tabs {
   play(() => {
     town = voting_town()
@@ -175,5 +190,25 @@ test "the clerk is told how many results a recall will lose" with test_tabs {
     tab.click("Recall it")
     town.issue()
     expect town.outcomes() == [none, none, none]
+  })
+}
+
+// The height on the page of each match's middle.
+fn heights(tab: BrowserTab, button: Str) -> List<F64> {
+  tab.bounding_boxes(css(".amendment button", text: button))
+    .map(it => (it.y + it.height / 2.0).round())
+}
+
+test "Count stays with Clear, and Correct with Remove, however narrow the screen" with test_tabs {
+  set_time_limit(120s)
+  play(() => {
+    tab = votes_tab(agreeable_town())
+    for width in [360, 375, 390, 414, 440, 480, 768, 1280] {
+      tab.resize(width, 740)
+      expect heights(tab, "Count").size == 4 and heights(tab, "Correct").size == 1
+      expect (width, heights(tab, "Count")) == (width, heights(tab, "Clear"))
+      expect (width, heights(tab, "Correct")) == (width, heights(tab, "Remove"))
+      expect not tab.overflows_horizontally(css("html, .amendment"))
+    }
   })
 }

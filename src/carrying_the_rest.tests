@@ -290,23 +290,3 @@ test "there's no rest to carry on an empty sheet" with test_tabs {
     expect votes_tab(town).is_disabled("Carry the rest")
   })
 }
-
-// The height on the page of each match's middle.
-fn heights(tab: BrowserTab, button: Str) -> List<F64> {
-  tab.bounding_boxes(css(".amendment button", text: button))
-    .map(it => (it.y + it.height / 2.0).round())
-}
-
-test "Count stays with Clear, and Correct with Remove, however narrow the screen" with test_tabs {
-  set_time_limit(120s)
-  play(() => {
-    tab = votes_tab(agreeable_town())
-    for width in [360, 375, 390, 414, 440, 480, 768, 1280] {
-      tab.resize(width, 740)
-      expect heights(tab, "Count").size == 4 and heights(tab, "Correct").size == 1
-      expect (width, heights(tab, "Count")) == (width, heights(tab, "Clear"))
-      expect (width, heights(tab, "Correct")) == (width, heights(tab, "Remove"))
-      expect not tab.overflows_horizontally(css("html, .amendment"))
-    }
-  })
-}

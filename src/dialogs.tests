@@ -1,9 +1,11 @@
-// Work that hasn't been sent yet mustn't be lost to a slip of the hand.
+// What's typed in a dialog mustn't be lost to a slip of the hand.
 import test_tabs { BrowserTab, css, open_tab }
-import server/scenarios
+import server/scenarios { wait }
+import ../share/paragraphs
 import ./main { play }
 import ./page_steps { on_paper, votes_tab }
-import ./towns { disputing_town, voting_town }
+import ./scenes { asking }
+import ./towns { disputing_town, town_on }
 
 with scenarios, test_tabs
 
@@ -17,18 +19,6 @@ test "the clerk's reason is still there after she looks at the other tab" {
     tab.click(each("Recommend a wording", "Use ann’s wording"))
     tab.click("Decline")
     expect tab.value("Your reason") == "The tape says six."
-  })
-}
-
-test "the clerk can leave results that she has entered, and they're there when she comes back" {
-  play(() => {
-    town = voting_town()
-    tab = votes_tab(town)
-    tab.click("Lost: amendment 3")
-    tab.click("Amendment sheet")
-    expect tab.browser_messages().is_empty()
-    tab.click("Votes")
-    expect tab.has_text(css(".toolbar"), "Results saved: 1 of 3.")
   })
 }
 
@@ -97,6 +87,26 @@ test "a dialog with nothing typed in it closes at once" {
   })
 }
 
+test "a floor amendment or a count that has been typed is only discarded if the clerk agrees" {
+  (opener, field) = each(
+    ("Add from the floor", "Moved by"),
+    ("Count the votes on amendment 1", "For"),
+    ("Carry the rest", "For"),
+  )
+  play(() => {
+    tab = votes_tab(town_on(20))
+    tab.click(opener)
+    tab.press("escape")
+    expect tab.count(css("dialog")) == 0
+
+    tab.click(opener)
+    tab.type(field, "7")
+    tab.press("escape")
+    tab.click("Keep writing")
+    expect tab.value(field) == "7"
+  })
+}
+
 test "settling the last request leaves what's typed in the dialog's other forms" {
   field = each("Words to insert", "Private note")
   play(() => {
@@ -107,5 +117,22 @@ test "settling the last request leaves what's typed in the dialog's other forms"
     tab.click("Decline 2 requests")
     tab.click("Recommend a wording")
     expect tab.value(field) == "It was a swan."
+  })
+}
+
+test "a reason that was begun for one sentence doesn't turn up in the next one's form" {
+  play(() => {
+    town = disputing_town()
+    town.cy()
+      .send(asking(town.id, paragraphs.Passage { paragraph: 3, start: 8, end: 9 }, "Everybody"))
+    tab = town.clerk.open_tab("/minutes/{town.id}/review")
+    tab.click("Settle “Six geese chased…”")
+    tab.click("Decline")
+    tab.type("Your reason", "Dear Ann,")
+    wait(2s)
+    tab.reload()
+    tab.click("Settle “Nobody was hurt.…”")
+    tab.click("Decline")
+    expect tab.value("Your reason") == ""
   })
 }

@@ -1,11 +1,14 @@
-// What a resident reads when the clerk has answered their request with an amendment.
+// What a resident reads about the amendments that came of their request.
 import test_tabs { css, open_tab }
 import server/scenarios { TestClient }
 import ../share/paragraphs { Passage }
+import ../share/votes { Outcome }
 import ./main { play }
 import ./meeting { Manuscript }
+import ./page_steps { on_paper }
 import ./requests
 import ./scenes { Town, asking, geese_minutes, go_to, march, six, six_geese, town_of }
+import ./towns { approved_town, settled_town }
 
 with scenarios, test_tabs
 
@@ -72,6 +75,49 @@ test "an answer is the resident's wording, a different one, or a change to other
     expect received.contains("Nine") == wording.contains("Nine")
     for secret in ["ann@example.com", "I counted twice.", "on_the_sheet"] {
       expect not received.contains(secret)
+    }
+  })
+}
+
+test "a resident sees how the clerk reworded their request, and can't choose more words" {
+  play(() => {
+    town = settled_town()
+    town.issue()
+    tab = town.cy().open_tab("/minutes/{town.id}")
+    expect tab.texts(css(".answer > *")) == [
+      "Going to a vote",
+      "The clerk recommended a different wording as amendment 3.",
+      "fence. stout gate.",
+    ]
+    tab.click(on_paper("vicar"))
+    expect not tab.is_visible("Propose a correction")
+  })
+}
+
+test "a resident is shown the floor amendments that carried on their words, even if declined" {
+  set_time_limit(120s)
+  tie = each(Outcome.carried, Outcome.lost)
+  play(() => {
+    town = approved_town(tie)
+    for address in ["/requests", "/minutes/{town.id}"] {
+      expect town.ann().open_tab(address).texts(css(".answer > *")) == [
+        "Lost",
+        "The clerk recommended your wording as amendment 1.",
+        "Amendment F1 was moved from the floor, and carried.",
+        "Six geese Two swans",
+      ]
+      expect town.cy().open_tab(address).texts(css(".answer > *"))
+        == ["Carried", "The clerk recommended your wording as amendment 2."]
+
+      var expected: List<Text> = ["Declined", "The tape says chased."]
+      if tie is :carried {
+        expected.push(
+          "Amendment F2 was moved from the floor, and carried with the very wording that you asked for."
+        )
+        expected.push("chased followed")
+      }
+
+      expect town.bo().open_tab(address).texts(css(".answer > *")) == expected
     }
   })
 }

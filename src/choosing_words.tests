@@ -1,13 +1,123 @@
-// Tapping the first word and the last, in forms that come with words already chosen.
-import test_tabs { BrowserTab, css }
-import server/scenarios
-import ./account { sign_in_by_form }
+// Choosing words by tapping, by dragging and with the keys.
+import test_tabs { BrowserTab, css, open_tab }
+import server/scenarios { start, wait }
+import ./account { joined, sign_in_by_form, signed_in }
 import ./main { play }
 import ./page_steps { choose, chosen, in_form, on_paper, votes_tab }
-import ./scenes { Town, green, motion, six }
+import ./requests
+import ./scenes { Town, asking, chased, geese_minutes, green, motion, published_by, six, six_geese }
 import ./towns { disputing_town, settled_town, voting_town }
 
 with scenarios, test_tabs
+
+// ## On the page
+
+test "words can be chosen with the keys, and are sent once whatever the network does" {
+  play(() => {
+    (id, ann) = (published_by(signed_in("admin")), joined("ann"))
+    tab = ann.open_tab("/minutes/{id}")
+    for key in ["right", "right", "shift+right", "enter"] { tab.press_in("Item 2.2", key) }
+    tab.type("Your wording", "mayor refused")
+    tab.click("I spoke")
+    tab.set_network(each(:lost_request(1), :lost_reply(1)))
+    tab.click("Send to the clerk")
+    wait(45s)
+    expect ann.send(Server.requests.mine_on(id)).map(it => it.quote.strike) == ["council agreed"]
+    expect tab.texts(css(".margin ins")) == ["mayor refused"]
+  })
+}
+
+test "a visitor drags across words, and is asked to sign in" {
+  play(() => {
+    tab = open_tab("/minutes/{published_by(signed_in("admin"))}")
+    tab.drag(on_paper("across"), on_paper("chased"))
+    expect tab.texts(css(".choice-bar p span")) == ["“chased the vicar across”"]
+    tab.click("Sign in to correct this")
+    expect tab.is_visible("Create an account")
+  })
+}
+
+test "in long minutes, a finger chooses a word in a paragraph that's drawn as plain text" {
+  play(() => {
+    var long = geese_minutes()
+    long.text += "\nNobody was hurt.".repeat(400)
+    (id, ann) = (published_by(signed_in("admin"), long), joined("ann"))
+    ann.send(asking(id, six_geese, "Two swans"))
+    tab = ann.open_tab("/minutes/{id}")
+    expect tab.texts(css(".marked")) == ["Six geese"] and tab.count(css(".word")) == 1
+
+    // `tap` would insist that the element it touched is the one that's clicked.
+    marked = tab.bounding_box(css(".marked"))
+    tab.finger_down(css(".marked"), marked.width * 0.75, marked.height / 2.0)
+    tab.finger_up()
+    expect tab.texts(css(".word.marked")) == ["Six", "geese"]
+    expect tab.texts(css(".chosen")) == ["geese"]
+    tab.tap(on_paper("vicar"))
+    expect tab.texts(css(".choice-bar p span")) == ["“geese chased the vicar”"]
+  })
+}
+
+test "a drag chooses words only where it starts, and only while they can be chosen" {
+  set_time_limit(120s)
+  play(() => {
+    town = settled_town()
+    tab = town.clerk.open_tab("/minutes/{town.id}/review")
+    tab.drag(on_paper("Nobody"), on_paper("agreed"))
+    expect tab.texts(css(".word.chosen")) == ["Nobody", "was", "hurt."]
+    tab.click("Clear the selection")
+    tab.double_click(css(".margin strong", text: "ann"))
+    expect tab.count(css(".chosen")) == 0
+
+    tab.click("Open “Six geese chased…”")
+    tab.drag(in_form("across"), in_form("chased"))
+    expect tab.texts(css(".word.chosen")) == ["chased", "the", "vicar", "across"]
+    tab.click("Close")
+
+    town.issue()
+    wait(3s)
+    tab.drag(on_paper("across"), on_paper("chased"))
+    expect tab.count(css(".chosen")) == 0
+  })
+}
+
+test "the clerk's own correction in a disputed sentence is to the word that she chose" {
+  play(() => {
+    town = disputing_town()
+    tab = town.clerk.open_tab("/minutes/{town.id}/review")
+    tab.click(on_paper("vicar"))
+    tab.click("Correct or annotate")
+    tab.type("Words to insert", "bishop")
+    tab.click(css("dialog .primary"))
+    expect tab.texts(css(".margin .recommended .redline")) == ["vicar bishop"]
+    expect town.margin().memories.all(it => it.ruling is none)
+  })
+}
+
+test "whichever words she chooses are the ones to strike, with just their own requests ticked" {
+  set_time_limit(120s)
+  play(() => {
+    town = disputing_town()
+    town.cy().send(asking(town.id, chased, "followed"))
+    tab = town.clerk.open_tab("/minutes/{town.id}/review")
+    words = town.record().draft[3].words
+    for start in 0..4 {
+      for last in start..4 {
+        tab.click(css(".paper [aria-label='Item 2.1'] .word:nth-child({2 * start + 1})"))
+        for _ in start..last { tab.press_in("Item 2.1", "shift+right") }
+        tab.click("Correct or annotate")
+        expect tab.texts(css("dialog .word.chosen")) == words[start..last + 1]
+        for memory in town.margin().memories.filter(it => it.change.passage.paragraph == 3) {
+          asked = memory.change.passage
+          expect tab.is_checked(memory.name) == (asked.start <= last and start < asked.end)
+        }
+
+        tab.click("Close")
+      }
+    }
+  })
+}
+
+// ## In a form
 
 // F1 is "common." for "green.", and has carried.
 fn common_town() -> Town {
@@ -151,29 +261,6 @@ test "the arrows move on from the words that a form opened on, and a tap takes i
     tab.press("right")
     choose(tab, ["hurt."])
     expect chosen(tab) == "was hurt."
-  })
-}
-
-test "a drag chooses words only where it starts, and only while they can be chosen" {
-  set_time_limit(120s)
-  play(() => {
-    town = settled_town()
-    tab = town.clerk.open_tab("/minutes/{town.id}/review")
-    tab.drag(on_paper("Nobody"), on_paper("agreed"))
-    expect tab.texts(css(".word.chosen")) == ["Nobody", "was", "hurt."]
-    tab.click("Clear the selection")
-    tab.double_click(css(".margin strong", text: "ann"))
-    expect tab.count(css(".chosen")) == 0
-
-    tab.click("Open “Six geese chased…”")
-    tab.drag(in_form("across"), in_form("chased"))
-    expect tab.texts(css(".word.chosen")) == ["chased", "the", "vicar", "across"]
-    tab.click("Close")
-
-    town.issue()
-    scenarios.wait(3s)
-    tab.drag(on_paper("across"), on_paper("chased"))
-    expect tab.count(css(".chosen")) == 0
   })
 }
 
