@@ -1,11 +1,16 @@
 // Choosing words by tapping, by dragging and with the keys.
 import test_tabs { BrowserTab, css, open_tab }
-import server/scenarios { start, wait }
+import server/scenarios { wait }
+import ../share/paragraphs { Passage }
 import ./account { joined, sign_in_by_form, signed_in }
 import ./main { play }
+import ./meeting { Manuscript }
 import ./page_steps { choose, chosen, in_form, on_paper, votes_tab }
 import ./requests
-import ./scenes { Town, asking, chased, geese_minutes, green, motion, published_by, six, six_geese }
+import ./scenes {
+  Town, asking, chased, geese_minutes, go_to, green, march, motion, published_by, six, six_geese,
+  town_of,
+}
 import ./towns { disputing_town, settled_town, voting_town }
 
 with scenarios, test_tabs
@@ -54,6 +59,32 @@ test "in long minutes, a finger chooses a word in a paragraph that's drawn as pl
     expect tab.texts(css(".chosen")) == ["geese"]
     tab.tap(on_paper("vicar"))
     expect tab.texts(css(".choice-bar p span")) == ["“geese chased the vicar”"]
+  })
+}
+
+test "in a long paragraph, two clicks choose words that were drawn in separate pieces" {
+  set_time_limit(120s)
+  play(() => {
+    text = "1. Numbers\n{List.filled_by(1200, at => "w{at + 1}").join(" ")}"
+    town = town_of(["ann"], Manuscript { ..geese_minutes(), text })
+    tab = town.ann().open_tab("/minutes/{town.id}")
+    for (piece, word) in [(1, "w199"), (401, "w202")] {
+      tab.hover(css("[aria-label='Item 1.1'] > :nth-child({piece})"))
+      tab.click(on_paper(word))
+    }
+
+    expect tab.texts(css(".choice-bar p span")) == ["“w199 w200 w201 w202”"]
+    tab.click("Propose a correction")
+    tab.type("Your wording", "four")
+    tab.click("I spoke")
+    tab.click("Send to the clerk")
+    expect town.ann()
+        .send(Server.requests.mine_on(town.id))
+        .map(it => (it.passage, it.quote.insert))
+      == [(Passage { paragraph: 1, start: 198, end: 202 }, "four")]
+
+    tab.reload()
+    expect tab.texts(css(".marked")).join("|") == "w199 w200||w201 w202"
   })
 }
 
@@ -153,6 +184,62 @@ test "with no taps, a corrected amendment keeps its words and its result" {
     line = town.tally().lines[3]
     expect line.change.passage == green and line.is_carried()
     expect line.movers?.seconder == "Cllr. Reed"
+  })
+}
+
+test "the words to insert follow the choice until the clerk types her own" {
+  set_time_limit(120s)
+  is_from_the_floor = each(true, false)
+  play(() => {
+    town = if is_from_the_floor { voting_town() } else { disputing_town() }
+    tab = town.clerk.open_tab(
+      "/minutes/{town.id}/{if is_from_the_floor { "votes" } else { "review" }}"
+    )
+    tab.click(if is_from_the_floor { "Add from the floor" } else { "Settle the next passage" })
+    choose(tab, ["Nobody", "hurt."])
+    expect tab.value("Words to insert") == "Nobody was hurt."
+    expect tab.count(css("dialog form .redline")) == 0
+
+    tab.type("Words to insert", "All were well.")
+    choose(tab, ["vicar"])
+    expect tab.value("Words to insert") == "All were well."
+    expect tab.texts(css("dialog form :is(del, ins)")) == ["vicar", "All were well."]
+  })
+}
+
+test "a correction keeps its wording when other words are chosen, and that isn't typing" {
+  set_time_limit(120s)
+  play(() => {
+    town = common_town()
+    (saved, tab) = (town.tally(), votes_tab(town))
+    tab.click("Correct amendment F1")
+    for word in ["vicar", "chased"] {
+      expect tab.value("Words to insert") == "common."
+      choose(tab, [word])
+    }
+
+    expect tab.value("Words to insert") == "common." and chosen(tab) == "chased the vicar"
+    tab.press("escape")
+    expect tab.count(css("dialog")) == 0 and town.tally() == saved
+  })
+}
+
+test "a correction far down long minutes opens with its words in view" {
+  set_time_limit(120s)
+  play(() => {
+    text =
+      "1. Geese" + "\nSix geese chased the vicar across the green. Nobody was hurt.".repeat(250)
+    town = town_of([], Manuscript { ..geese_minutes(), text })
+    town.issue()
+    go_to(march(4))
+    town.move(Passage { ..green, paragraph: 230 }, motion("common."))
+    tab = votes_tab(town)
+    tab.click("Correct amendment F1")
+    expect tab.texts(css("dialog [aria-label='Item 1.230'] .chosen")) == ["green."]
+    expect chosen(tab) == "green."
+    (word, frame) =
+      (tab.bounding_box(css("dialog .chosen")), tab.bounding_box(css("dialog .draft")))
+    expect frame.y <= word.y and word.y + word.height <= frame.y + frame.height
   })
 }
 

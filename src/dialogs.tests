@@ -1,7 +1,7 @@
 // What's typed in a dialog mustn't be lost to a slip of the hand.
 import test_tabs { BrowserTab, css, open_tab }
 import server/scenarios { wait }
-import ../share/paragraphs
+import ../share/paragraphs { Passage }
 import ./main { play }
 import ./page_steps { on_paper, votes_tab }
 import ./scenes { asking }
@@ -107,6 +107,30 @@ test "a floor amendment or a count that has been typed is only discarded if the 
   })
 }
 
+test "Cancel drops a request with no question, and leaves its words chosen" {
+  play(() => {
+    tab = tab_with("Your wording")
+    tab.type("Your wording", "verger")
+    tab.click("Cancel")
+    expect tab.count(css("dialog")) == 0 and tab.texts(css(".chosen")) == ["vicar"]
+    tab.click("Propose a correction")
+    expect tab.value("Your wording") == "vicar"
+  })
+}
+
+test "Cancel drops a floor amendment or a count with no question, and saves nothing" {
+  (opener, field) =
+    each(("Add from the floor", "Words to insert"), ("Count the votes on amendment 1", "For"))
+  play(() => {
+    town = town_on(20)
+    (saved, tab) = (town.tally(), votes_tab(town))
+    tab.click(opener)
+    tab.type(field, "7")
+    tab.click("Cancel")
+    expect tab.count(css("dialog")) == 0 and town.tally() == saved
+  })
+}
+
 test "settling the last request leaves what's typed in the dialog's other forms" {
   field = each("Words to insert", "Private note")
   play(() => {
@@ -123,8 +147,7 @@ test "settling the last request leaves what's typed in the dialog's other forms"
 test "a reason that was begun for one sentence doesn't turn up in the next one's form" {
   play(() => {
     town = disputing_town()
-    town.cy()
-      .send(asking(town.id, paragraphs.Passage { paragraph: 3, start: 8, end: 9 }, "Everybody"))
+    town.cy().send(asking(town.id, Passage { paragraph: 3, start: 8, end: 9 }, "Everybody"))
     tab = town.clerk.open_tab("/minutes/{town.id}/review")
     tab.click("Settle “Six geese chased…”")
     tab.click("Decline")

@@ -1,11 +1,12 @@
 // Floor amendments as the pages show them.
 import test_tabs { BrowserTab, css, open_tab }
 import server/scenarios { becomes_true }
+import ../share/paragraphs { Passage }
 import ./main { play }
 import ./page_steps { choose, type_motion, votes_tab }
 import ./people { invited }
-import ./scenes { chased, motion }
-import ./towns { approved_town, f1, f2, floor_of, moved_town, town_on }
+import ./scenes { chased, go_to, march, motion, six, town_of }
+import ./towns { approved_town, f1, f2, floor_of, moved_town, town_on, voting_town }
 
 with scenarios, test_tabs
 
@@ -70,6 +71,21 @@ test "the clerk corrects a name, then the words, and then removes an amendment" 
     tab.click("Lost: amendment F2")
     tab.click("Not put: amendment F1")
     expect floor_of(town) == ["F1 ducks followed: not_put", "F2 met: lost"]
+  })
+}
+
+test "the question before a removal quotes the amendment, which stays if the clerk cancels" {
+  play(() => {
+    town = voting_town()
+    town.move(Passage { paragraph: 3, start: 8, end: 11 }, motion(""))
+    tab = votes_tab(town)
+    tab.click("Remove amendment F1")
+    expect tab.is_visible("Remove amendment F1?")
+    expect tab.is_visible(
+      "It puts nothing in place of “Nobody was hurt.”. Its result goes with it, and later floor amendments move up with theirs."
+    )
+    tab.click("Cancel")
+    expect floor_of(town) == ["F1 : to come"]
   })
 }
 
@@ -186,6 +202,30 @@ test "the sheet's page gives each count and the amendments from the floor, on pa
     }
 
     expect not ["Ash", "Birch", "Cole"].any(name => tab.received_text().contains(name))
+  })
+}
+
+test "a heading can be amended from the floor, and a whole paragraph struck out" {
+  play(() => {
+    town = town_of([])
+    town.recommend([], six, "Nine")
+    town.issue()
+    go_to(march(4))
+    town.move(Passage { paragraph: 2, start: 1, end: 2 }, motion("swans"))
+    town.move(Passage { paragraph: 1, start: 0, end: 6 }, motion(""))
+    town.approve([:carried, :carried, :carried])
+
+    tab = open_tab("/minutes/{town.id}/approved")
+    expect tab.texts(css(".entry")) == [
+      "1 Attendance",
+      "1.1 [Struck out]",
+      "2 The swans",
+      "2.1 Nine geese chased the vicar across the green. Nobody was hurt.",
+      "2.2 The council agreed to buy a fence.",
+    ]
+    tab.click("Amendment sheet")
+    expect tab.texts(css(".floor :is(h3, .insert)"))
+      == ["F1 Item 2, heading: The geese", "“swans”", "F2 Item 1.1: Attendance", "nothing"]
   })
 }
 

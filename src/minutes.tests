@@ -1,7 +1,7 @@
 import test_tabs { css, open_tab }
 import server/scenarios { wait }
 import ./main { play }
-import ./scenes { published_by }
+import ./scenes { published_by, town_of }
 import ./towns { disputing_town, voting_town }
 
 test "a new server tells a visitor that nothing has been published" with scenarios, test_tabs {
@@ -29,6 +29,18 @@ test "the first screen tells open drafts from approved minutes" with scenarios, 
     expect tab.texts(css("tbody td")) == ["Full Council", "1 March 2027", "4 March 2027", "2 of 3"]
     tab.click("Full Council")
     expect tab.address() == "/minutes/{town.id}/approved"
+  })
+}
+
+test "the minute book says when no amendment was proposed" with scenarios, test_tabs {
+  play(() => {
+    town = town_of([])
+    town.issue()
+    wait(72h)
+    town.approve([])
+    tab = open_tab("/")
+    expect tab.texts(css("thead th")).last() == "Amendments carried"
+    expect tab.texts(css("tbody td")).last() == "None proposed"
   })
 }
 

@@ -1,7 +1,5 @@
-import calls { Seen }
 import test_tabs { BrowserTab, css, open_tab }
 import server/scenarios { becomes_true, kill, start }
-import ../share/votes { Outcome, Verdict }
 import ./main { play }
 import ./page_steps { enter_count, votes_tab }
 import ./people { invited }
