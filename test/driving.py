@@ -39,6 +39,9 @@ class Client:
     def issue(self, meeting):
         self.call("sheets/issue", meeting_id=meeting, seen=self.call("sheets/preview", meeting_id=meeting)["sheet"])
 
+    def tally(self, meeting):
+        return self.call("voting/tally", meeting_id=meeting)
+
     def vote_today(self, meeting):
         record = self.call("minutes/record", id=meeting)
         today = {"closes_on": record["published_on"], "vote_on": record["published_on"]}
