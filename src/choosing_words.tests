@@ -93,6 +93,9 @@ test "a drag chooses words only where it starts, and only while they can be chos
   play(() => {
     town = settled_town()
     tab = town.clerk.open_tab("/minutes/{town.id}/review")
+
+    // Both words have to be in view, or Chromium scrolls during the drag, and does so in real time.
+    tab.resize(1280, 1400)
     tab.drag(on_paper("Nobody"), on_paper("agreed"))
     expect tab.texts(css(".word.chosen")) == ["Nobody", "was", "hurt."]
     tab.click("Clear the selection")
