@@ -34,7 +34,7 @@
   text-wrap: pretty;
 }
 h3.entry { margin-top: 1.9rem; font-variant-caps: small-caps; font-weight: 700; letter-spacing: 0.04em; break-after: avoid }
-h3.entry + p.entry, .text:has(h3) + .text .entry { margin-top: 0.25rem }
+h3.entry + p.entry, .paper .text:has(h3) + .text .entry { margin-top: 0.25rem }
 
 .entry-number {
   position: absolute;

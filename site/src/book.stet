@@ -3,6 +3,7 @@ import ../../share/dates { weekday_date }
 import ../../share/paragraphs { Paragraph }
 import ../../share/town
 import ../../src/meeting { Occasion }
+import ./long_minutes { has_many_paragraphs, paragraphs_in_a_section }
 import ./names { Name }
 
 // `kind` is what the paper is, such as "Draft minutes".
@@ -35,18 +36,19 @@ pub view Entry(paragraph: Paragraph, children: view()) {
 }
 
 // An entry and the notes that go beside it. On a narrow screen they go under it.
-pub view Annotated(has_notes: Bool, margin: view(), children: view()) {
-  <div class="text" class.noted={has_notes}>children()</div>
+pub view Annotated(has_notes: Bool, margin: view(), children: view(), ...div) {
+  <div class="text" class.noted={has_notes} ...>children()</div>
   if has_notes { <aside class="margin">margin()</aside> }
 }
 
 // Draws each paragraph, with its position. When there are many they go in sections, and the browser
 // skips the work for those that are out of sight, though they can still be searched and printed.
 pub view Paragraphs(paragraphs: [Paragraph], entry: view(Size, Paragraph)) {
-  live section_size = if paragraphs.size > 200 { 50 } else { 200 }
+  live has_sections = has_many_paragraphs(paragraphs)
+  live section_size = if @has_sections { paragraphs_in_a_section } else { max(paragraphs.size, 1) }
 
   for first in 0..paragraphs.size by @section_size key first {
-    <div class.section={paragraphs.size > 200}>
+    <div class.section={@has_sections}>
       for at in first..min(first + @section_size, paragraphs.size) key at {
         entry(at, paragraphs[at])
       }

@@ -2,23 +2,21 @@
 import calls { Seen }
 import widgets/dialog
 import ../../share/amending { Change }
-import ../../share/paragraphs { Passage, words_in }
+import ../../share/paragraphs { words_in }
 import ../../share/quoting { quote }
 import ../../src/minutes { Record }
 import ../../src/moving
-import ./book { Entry, Paragraphs }
+import ./choosable { ChoosableDraft, scroll_to }
+import ./chooser { word_chooser }
 import ./discarding { agrees_to_discard }
 import ./layout { Field }
 import ./name_warning { NameWarning }
-import ./pieces
 import ./redline { Redline }
 import ./result_controls { Opened, explained }
-import ./words { DragArea, Words, word_chooser }
 
 // `opened` is the amendment to correct, or none for a new one.
 pub view FloorForm(record: Record, edition: Int, opened: Opened?, names: [Text], on.close) {
   live was = opened?.line
-  live is_long = pieces.is_long(record.draft)
   live chooser = word_chooser(record.draft, initial: opened?.line.change.passage)
   live chosen = @chooser.chosen
   var typed: Text? = opened?.line.change.insert.join(" ")
@@ -62,31 +60,9 @@ pub view FloorForm(record: Record, edition: Int, opened: Opened?, names: [Text],
       </h2>
       <fieldset>
         <legend>"Select the words to strike, or tap the first and the last"</legend>
-        <DragArea chooser={@chooser}>
-          <div
-            class="excerpt draft"
-            on.mount={
-              if @chosen is some(it) { Window.scroll_into_view("paragraph-{it.paragraph}") }
-            }
-          >
-            <Paragraphs paragraphs={record.draft}>
-              view entry(at, paragraph) {
-                <div id="paragraph-{at}">
-                  <Entry paragraph={paragraph}>
-                    <Words
-                      paragraph={paragraph}
-                      at={at}
-                      marked={[]}
-                      is_long={@is_long}
-                      chooser={@chooser}
-                      on.confirm={Window.focus("wording")}
-                    />
-                  </Entry>
-                </div>
-              }
-            </Paragraphs>
-          </div>
-        </DragArea>
+        <div class="excerpt draft" on.mount={if @chosen is some(passage) { scroll_to(passage) }}>
+          <ChoosableDraft chooser={@chooser} on.confirm={Window.focus("wording")}/>
+        </div>
       </fieldset>
       <label>
         "Words to insert"

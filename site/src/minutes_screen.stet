@@ -5,20 +5,20 @@ import ../../src/account
 import ../../src/meeting { Phase }
 import ../../src/minutes
 import ../../src/requests
-import ./book { Annotated, Entry, Paper, Paragraphs }
+import ./book { Paper }
+import ./choice_bar { ChoiceBar }
+import ./choosable { ChoosableDraft }
+import ./chooser { word_chooser }
 import ./layout { offer_sign_in }
 import ./meeting_page { MeetingPage }
 import ./own_requests { MarginRequest }
-import ./pieces
 import ./request_form { RequestForm }
-import ./words { ChoiceBar, DragArea, Words, word_chooser }
 
 view MinutesScreen(id: Text) at "/minutes/{id}" in MeetingPage {
   live record = await Server.minutes.record(id)
   live mine = await Server.requests.mine_on(id)
   live viewer = await Server.account.viewer()
   live summary = await Server.minutes.summary(id)
-  live is_long = pieces.is_long(@record.draft)
   live chooser = word_chooser(@record.draft, is_open: @summary.phase is :open)
   var asking_about: Passage? = none
 
@@ -36,28 +36,13 @@ view MinutesScreen(id: Text) at "/minutes/{id}" in MeetingPage {
     if @record.published_on is some(day) {
       <p class="dateline">"This draft was published on {long_date(day)}."</p>
     }
-    <DragArea chooser={@chooser}>
-      <Paragraphs paragraphs={@record.draft}>
-        view entry(at, paragraph) {
-          here = @mine.filter(request => request.passage.paragraph == at)
-          <Annotated has_notes={not here.is_empty()}>
-            <Entry paragraph={paragraph}>
-              <Words
-                paragraph={paragraph}
-                at={at}
-                marked={here.map(it => it.passage)}
-                is_long={@is_long}
-                chooser={@chooser}
-                on.confirm={propose()}
-              />
-            </Entry>
-            view margin() {
-              for request in here { <MarginRequest request={request}/> }
-            }
-          </Annotated>
+    <ChoosableDraft chooser={@chooser} marked={@mine.map(it => it.passage)} on.confirm={propose()}>
+      view notes(at) {
+        for request in @mine if request.passage.paragraph == at {
+          <MarginRequest request={request}/>
         }
-      </Paragraphs>
-    </DragArea>
+      }
+    </ChoosableDraft>
   </Paper>
   if @asking_about is some(passage) {
     <RequestForm
@@ -71,7 +56,7 @@ view MinutesScreen(id: Text) at "/minutes/{id}" in MeetingPage {
       }
     />
   }
-  <ChoiceBar draft={@record.draft} chooser={@chooser}>
+  <ChoiceBar chooser={@chooser}>
     <button class="primary" on.click={propose()}>
       if @viewer is none { "Sign in to correct this" } else { "Propose a correction" }
     </button>

@@ -1,13 +1,11 @@
 // Divides a paragraph into the pieces that are drawn, each as an element. The browser's work at
 // every click grows with the number of elements, so long minutes can't have one for every word.
-import ../../share/paragraphs { Paragraph, Passage }
+import ../../share/paragraphs { Passage }
 
 // Words are taken apart a stretch at a time. Most paragraphs are a single stretch.
 const stretch_size = 200
 
 pub fn stretch_of(word: Size) -> Size { word / stretch_size }
-
-pub fn is_long(paragraphs: [Paragraph]) -> Bool { paragraphs.sum(it => it.words.size) > 1000 }
 
 // A piece is a single word in a stretch that `is_apart`. Elsewhere it's as long as it can be
 // without leaving its stretch, or running into or out of a `highlighted` passage.

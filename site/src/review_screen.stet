@@ -3,14 +3,15 @@ import ../../share/paragraphs { Paragraph, Passage }
 import ../../share/quoting { quote }
 import ../../src/minutes
 import ../../src/review { Margin, Memory }
-import ./book { Annotated, Entry, Paper, Paragraphs }
+import ./book { Paper }
+import ./choice_bar { ChoiceBar }
+import ./choosable { ChoosableDraft }
+import ./chooser { word_chooser }
 import ./gathering { disputed_sentences, gathered_at, passages_in, unsettled }
 import ./meeting_page { MeetingPage }
 import ./names { Name }
-import ./pieces
 import ./redline { BasisBadge, ShortRedline }
 import ./settle_dialog { Address, RulingBadge, SettleDialog }
-import ./words { ChoiceBar, DragArea, Words, word_chooser }
 
 data Settling { passage: Passage, strike: Passage }
 
@@ -20,7 +21,6 @@ view ReviewScreen(id: Text) at "/minutes/{id}/review" in MeetingPage {
   live marked = passages_in(@papers)
   live disputes = disputed_sentences(@record.draft, @marked)
   live is_in_review = @record.sheet is none
-  live is_long = pieces.is_long(@record.draft)
   live chooser = word_chooser(@record.draft, is_open: @is_in_review)
   var settling: Settling? = none
 
@@ -47,35 +47,18 @@ view ReviewScreen(id: Text) at "/minutes/{id}/review" in MeetingPage {
     }
   </div>
   <Paper kind="The clerk’s copy" occasion={@record.occasion} has_margin>
-    <DragArea chooser={@chooser}>
-      <Paragraphs paragraphs={@record.draft}>
-        view entry(at, paragraph) {
-          here = @disputes.filter(it => it.paragraph == at)
-          <Annotated has_notes={not here.is_empty()}>
-            <Entry paragraph={paragraph}>
-              <Words
-                paragraph={paragraph}
-                at={at}
-                marked={@marked}
-                is_long={@is_long}
-                chooser={@chooser}
-                on.confirm={correct()}
-              />
-            </Entry>
-            view margin() {
-              for sentences in here key sentences.start {
-                <Dispute
-                  draft={@record.draft}
-                  sentences={sentences}
-                  gathered={gathered_at(@papers, sentences)}
-                  on.open={settle(sentences)}
-                />
-              }
-            }
-          </Annotated>
+    <ChoosableDraft chooser={@chooser} marked={@marked} on.confirm={correct()}>
+      view notes(at) {
+        for sentences in @disputes.filter(it => it.paragraph == at) key sentences.start {
+          <Dispute
+            draft={@record.draft}
+            sentences={sentences}
+            gathered={gathered_at(@papers, sentences)}
+            on.open={settle(sentences)}
+          />
         }
-      </Paragraphs>
-    </DragArea>
+      }
+    </ChoosableDraft>
   </Paper>
   if @settling is some(Settling { passage, strike }) {
     <SettleDialog
@@ -86,7 +69,7 @@ view ReviewScreen(id: Text) at "/minutes/{id}/review" in MeetingPage {
       on.close={@settling = none}
     />
   }
-  <ChoiceBar draft={@record.draft} chooser={@chooser}>
+  <ChoiceBar chooser={@chooser}>
     <button class="primary" on.click={correct()}>"Correct or annotate"</button>
   </ChoiceBar>
 }

@@ -7,11 +7,11 @@ import ../../share/quoting { quote }
 import ../../src/minutes { Record }
 import ../../src/review { Memory }
 import ../../src/settling
+import ./choosable { ChoosableParagraph }
+import ./chooser { word_chooser }
 import ./gathering { names_to_keep_from }
 import ./name_warning { NameWarning }
-import ./pieces
 import ./redline { Redline }
-import ./words { DragArea, Words, word_chooser }
 
 pub table Way | title: Str {
   recommend   | "Recommend a wording"
@@ -90,18 +90,11 @@ view RecommendForm(
   >
     <fieldset>
       <legend>"Select the words to strike"</legend>
-      <DragArea chooser={chooser}>
-        <p class="excerpt">
-          <Words
-            paragraph={record.draft[about.paragraph]}
-            at={about.paragraph}
-            marked={[]}
-            is_long={pieces.is_long([record.draft[about.paragraph]])}
-            chooser={chooser}
-            on.confirm={Window.focus("wording")}
-          />
-        </p>
-      </DragArea>
+      <ChoosableParagraph
+        chooser={chooser}
+        at={about.paragraph}
+        on.confirm={Window.focus("wording")}
+      />
     </fieldset>
     <label>
       "Words to insert"

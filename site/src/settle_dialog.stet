@@ -10,12 +10,12 @@ import ../../src/correction { Ruling }
 import ../../src/minutes { Record }
 import ../../src/review { Jotting, Margin, Memory, Recommended }
 import ../../src/settling
+import ./chooser { word_chooser }
 import ./discarding { agrees_to_discard }
 import ./gathering { gathered_at, unsettled }
 import ./names { Email, Name, plain }
 import ./redline { BasisBadge, Redline, ShortRedline }
 import ./ruling_forms { Proposal, RulingForms }
-import ./words { word_chooser }
 
 // The requests that touch `passage` start ticked, and the words of `strike` start chosen.
 pub view SettleDialog(record: Record, margin: Margin, passage: Passage, strike: Passage, on.close) {
