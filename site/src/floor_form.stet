@@ -1,9 +1,6 @@
 // Where the clerk enters an amendment that a councillor has moved, or corrects one.
 import calls { Seen }
 import widgets/dialog
-import ../../share/amending { Change }
-import ../../share/paragraphs { words_in }
-import ../../share/quoting { quote }
 import ../../src/minutes { Record }
 import ../../src/moving
 import ./choosable { ChoosableDraft, scroll_to }
@@ -11,8 +8,8 @@ import ./chooser { word_chooser }
 import ./discarding { agrees_to_discard }
 import ./layout { Field }
 import ./name_warning { NameWarning }
-import ./redline { Redline }
 import ./result_controls { Opened, explained }
+import ./wording_field { WordingField, change_in, focus_wording }
 
 // `opened` is the amendment to correct, or none for a new one.
 pub view FloorForm(record: Record, edition: Int, opened: Opened?, names: [Text], on.close) {
@@ -22,10 +19,6 @@ pub view FloorForm(record: Record, edition: Int, opened: Opened?, names: [Text],
   var typed: Text? = opened?.line.change.insert.join(" ")
   var mover = opened?.line.movers?.mover else ""
   var seconder = opened?.line.movers?.seconder else ""
-
-  // Until she has typed a wording, it follows the words she chooses.
-  live wording = @typed else @chosen?.words(record.draft)?.join(" ") else ""
-  live change = @chosen.map(passage => Change { passage, insert: words_in(@wording) })
   live has_typing = @typed != @was?.change.insert.join(" ")
     or @mover != (@was?.movers?.mover else "")
     or @seconder != (@was?.movers?.seconder else "")
@@ -61,26 +54,16 @@ pub view FloorForm(record: Record, edition: Int, opened: Opened?, names: [Text],
       <fieldset>
         <legend>"Select the words to strike, or tap the first and the last"</legend>
         <div class="excerpt draft" on.mount={if @chosen is some(passage) { scroll_to(passage) }}>
-          <ChoosableDraft chooser={@chooser} on.confirm={Window.focus("wording")}/>
+          <ChoosableDraft chooser={@chooser} on.confirm={focus_wording()}/>
         </div>
       </fieldset>
-      <label>
-        "Words to insert"
-        <textarea
-          id="wording"
-          name="wording"
-          class="wording"
-          value={@wording}
-          on.input={@typed = value}
-        ></textarea>
-      </label>
-      if @change is some(it) and @typed is not none { <Redline quote={quote(record.draft, it)}/> }
+      <WordingField chooser={@chooser} typed={edit @typed}/>
       <div class="pair">
         <Field label="Moved by" name="mover" value={@mover} on.input={@mover = value}/>
         <Field label="Seconded by" name="seconder" value={@seconder} on.input={@seconder = value}/>
       </div>
       <FloorWarnings wording={@typed else ""} mover={@mover} seconder={@seconder} names={names}/>
-      if @was?.verdict is not none and @change != @was?.change {
+      if @was?.verdict is not none and change_in(@chooser, @typed) != @was?.change {
         <p class="remark">"Changing what it strikes or inserts will clear its result."</p>
       }
       <footer>

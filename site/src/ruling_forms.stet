@@ -1,30 +1,27 @@
 // The two ways to settle requests: recommend a wording, or decline with a reason.
 import widgets/tabs
 import widgets/toasts
-import ../../share/amending { Change }
-import ../../share/paragraphs { Passage, words_in }
-import ../../share/quoting { quote }
-import ../../src/minutes { Record }
+import ../../share/paragraphs { Passage }
 import ../../src/review { Memory }
 import ../../src/settling
 import ./choosable { ChoosableParagraph }
 import ./chooser { word_chooser }
 import ./gathering { names_to_keep_from }
 import ./name_warning { NameWarning }
-import ./redline { Redline }
+import ./wording_field { WordingField, focus_wording }
 
 pub table Way | title: Str {
   recommend   | "Recommend a wording"
   decline     | "Decline"
 }
 
-// What the clerk has in mind. Until she has `typed` a wording, it follows the words she chooses.
+// What the clerk has in mind, which is kept while she looks at the other way.
 pub data Proposal { way: Way = :recommend, typed: Text? = none, reason: Text = "" }
 
 // `memories` are all the requests about these minutes. `on.saved` is given the ids of those that
 // were settled.
 pub view RulingForms(
-  record: Record,
+  meeting_id: Text,
   about: Passage,
   request_ids: List<Text>,
   memories: [Memory],
@@ -44,16 +41,16 @@ pub view RulingForms(
   <tabs.Panel id="ways">
     match @proposal.way {
       :recommend => <RecommendForm
-        record={record}
+        meeting_id={meeting_id}
         about={about}
         request_ids={request_ids}
         names={memories.map(it => it.name)}
         chooser={chooser}
-        proposal={edit @proposal}
+        typed={edit @proposal.typed}
         on.saved={on.saved(value)}
       />
       :decline => <DeclineForm
-        meeting_id={record.id}
+        meeting_id={meeting_id}
         about={about}
         request_ids={request_ids}
         names={names_to_keep_from(memories.filter(it => request_ids.has(it.id)), memories)}
@@ -65,24 +62,22 @@ pub view RulingForms(
 }
 
 view RecommendForm(
-  record: Record,
+  meeting_id: Text,
   about: Passage,
   request_ids: List<Text>,
   names: [Text],
   chooser: word_chooser,
-  edit proposal: Proposal,
+  edit typed: Text?,
   on.saved: List<Text>,
 ) {
-  live wording = @proposal.typed else chooser.chosen?.words(record.draft)?.join(" ") else ""
-
   // allow(unchecked-edit): It starts from saved words, but only ever adds a recommendation.
   <form
     key={about}
     on.submit={
       passage = chooser.chosen else return
       settled = request_ids
-      await Server.settling.recommend(record.id, settled, passage, form)
-      @proposal.typed = none
+      await Server.settling.recommend(meeting_id, settled, passage, form)
+      @typed = none
       chooser.supply(chooser.chosen)
       toasts.show("That wording will go on the sheet.", kind: :success)
       await on.saved(settled)
@@ -90,26 +85,10 @@ view RecommendForm(
   >
     <fieldset>
       <legend>"Select the words to strike"</legend>
-      <ChoosableParagraph
-        chooser={chooser}
-        at={about.paragraph}
-        on.confirm={Window.focus("wording")}
-      />
+      <ChoosableParagraph chooser={chooser} at={about.paragraph} on.confirm={focus_wording()}/>
     </fieldset>
-    <label>
-      "Words to insert"
-      <textarea
-        id="wording"
-        name="wording"
-        class="wording"
-        value={@wording}
-        on.input={@proposal.typed = value}
-      ></textarea>
-    </label>
-    if chooser.chosen is some(passage) and @proposal.typed is not none {
-      <Redline quote={quote(record.draft, Change { passage, insert: words_in(@wording) })}/>
-    }
-    <NameWarning subject="This wording" wording={@proposal.typed else ""} names={names}/>
+    <WordingField chooser={chooser} typed={edit @typed}/>
+    <NameWarning subject="This wording" wording={@typed else ""} names={names}/>
     <button class="primary" disabled={chooser.chosen is none}>
       if request_ids.is_empty() {
         "Recommend as your own correction"

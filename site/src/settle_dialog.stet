@@ -16,6 +16,7 @@ import ./gathering { gathered_at, unsettled }
 import ./names { Email, Name, plain }
 import ./redline { BasisBadge, Redline, ShortRedline }
 import ./ruling_forms { Proposal, RulingForms }
+import ./wording_field { focus_wording }
 
 // The requests that touch `passage` start ticked, and the words of `strike` start chosen.
 pub view SettleDialog(record: Record, margin: Margin, passage: Passage, strike: Passage, on.close) {
@@ -32,7 +33,7 @@ pub view SettleDialog(record: Record, margin: Margin, passage: Passage, strike: 
   fn adopt(change: Change) {
     @chooser.supply(change.passage)
     @proposal = Proposal { typed: change.insert.join(" "), reason: @proposal.reason }
-    Window.focus("wording")
+    focus_wording()
   }
 
   fn close() {
@@ -69,7 +70,7 @@ pub view SettleDialog(record: Record, margin: Margin, passage: Passage, strike: 
             <RecommendedCard record={record} wording={wording} on.adopt={adopt(wording.change)}/>
           }
           <RulingForms
-            record={record}
+            meeting_id={record.id}
             about={passage}
             request_ids={@waiting.filter(id => @ticked.has(id))}
             memories={margin.memories}
