@@ -78,6 +78,20 @@ test "a dialog closes on something typed only if its writer agrees" {
   })
 }
 
+test "Settle's Close button asks as Escape does" {
+  play(() => {
+    tab = tab_with("Private note")
+    tab.type("Private note", "It was a swan.")
+    tab.click("Close")
+    tab.click("Keep writing")
+    expect tab.value("Private note") == "It was a swan."
+
+    tab.click("Close")
+    tab.click("Discard it")
+    expect tab.count(css("dialog")) == 0
+  })
+}
+
 test "a dialog with nothing typed in it closes at once" {
   field = each("Your wording", "Words to insert")
   play(() => {

@@ -1,18 +1,17 @@
 // Where the clerk enters an amendment that a councillor has moved, or corrects one.
 import calls { Seen }
-import widgets/dialog
 import ../../src/minutes { Record }
 import ../../src/moving
 import ./choosable { ChoosableDraft, scroll_to }
 import ./chooser { word_chooser }
-import ./discarding { agrees_to_discard }
+import ./form_dialog { FormDialog, amendment_has_changed, explained }
 import ./layout { Field }
 import ./name_warning { NameWarning }
-import ./result_controls { Opened, explained }
+import ./tally_row { Row }
 import ./wording_field { WordingField, change_in, focus_wording }
 
 // `opened` is the amendment to correct, or none for a new one.
-pub view FloorForm(record: Record, edition: Int, opened: Opened?, names: [Text], on.close) {
+pub view FloorForm(record: Record, edition: Int, opened: Row?, names: [Text], on.close) {
   live was = opened?.line
   live chooser = word_chooser(record.draft, initial: opened?.line.change.passage)
   live chosen = @chooser.chosen
@@ -23,14 +22,11 @@ pub view FloorForm(record: Record, edition: Int, opened: Opened?, names: [Text],
     or @mover != (@was?.movers?.mover else "")
     or @seconder != (@was?.movers?.seconder else "")
 
-  fn close() {
-    if not @has_typing or await agrees_to_discard() { await on.close() }
-  }
-
-  <dialog.AlertDialog
+  <FormDialog
     aria-label="A floor amendment"
     class="request-dialog"
-    on.close={await close()}
+    has_typing={@has_typing}
+    on.close={await on.close()}
   >
     // allow(unchecked-edit): A correction passes the line that the form began from, as a Seen.
     <form
@@ -39,7 +35,7 @@ pub view FloorForm(record: Record, edition: Int, opened: Opened?, names: [Text],
         passage = @chosen else return
         if @was is some(line) {
           await Server.moving.correct(record.id, Seen.of(line), passage, form) catch refusal {
-            fail explained(refusal)
+            fail explained(refusal, amendment_has_changed)
           }
         } else {
           await Server.moving.add(record.id, edition, passage, form)
@@ -71,7 +67,7 @@ pub view FloorForm(record: Record, edition: Int, opened: Opened?, names: [Text],
         <button class="primary" disabled={@chosen is none}>"Save the amendment"</button>
       </footer>
     </form>
-  </dialog.AlertDialog>
+  </FormDialog>
 }
 
 pub view FloorWarnings(wording: Str, mover: Str, seconder: Str, names: [Text]) {

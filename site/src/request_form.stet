@@ -1,25 +1,24 @@
 // The form in which a resident asks for a correction.
 import form_state
-import widgets/dialog
 import widgets/toasts
 import ../../share/amending { Change }
 import ../../share/basis { Basis }
 import ../../share/paragraphs { Paragraph, Passage, words_in }
 import ../../share/quoting { quote }
 import ../../src/requests
-import ./discarding { agrees_to_discard }
+import ./form_dialog { FormDialog }
 import ./redline { Redline }
 
 pub view RequestForm(meeting_id: Text, draft: [Paragraph], passage: Passage, on.close, on.sent) {
   var wording = passage.words(draft)?.join(" ") else ""
   live preview = quote(draft, Change { passage, insert: words_in(@wording) })
 
-  fn close() {
-    if not form_state.is_dirty("request") or await agrees_to_discard() { await on.close() }
-  }
-
-  // A click outside doesn't close this, since that would lose what was typed.
-  <dialog.AlertDialog aria-label="Your correction" class="request-dialog" on.close={await close()}>
+  <FormDialog
+    aria-label="Your correction"
+    class="request-dialog"
+    has_typing={form_state.is_dirty("request")}
+    on.close={await on.close()}
+  >
     // allow(unchecked-edit): It starts from the draft's words, but only ever adds a request.
     <form
       id="request"
@@ -66,5 +65,5 @@ pub view RequestForm(meeting_id: Text, draft: [Paragraph], passage: Passage, on.
         <button class="primary">"Send to the clerk"</button>
       </footer>
     </form>
-  </dialog.AlertDialog>
+  </FormDialog>
 }

@@ -1,12 +1,11 @@
 // The question before the clerk records all the remaining amendments as carried.
 import calls { Seen }
 import form_state
-import widgets/dialog
 import ../../share/tally { Tally }
 import ../../share/votes { Hands }
 import ../../src/voting
-import ./discarding { agrees_to_discard }
-import ./result_controls { CountFields, count_of }
+import ./count_fields { CountFields, count_of }
+import ./form_dialog { FormDialog, explained }
 
 // `asked` is the tally as it was when the question opened.
 pub view RestForm(meeting_id: Text, asked: Tally, on.close) {
@@ -18,20 +17,20 @@ pub view RestForm(meeting_id: Text, asked: Tally, on.close) {
 
     // allow(unchecked-edit): `asked` doesn't follow a refresh.
     await Server.voting.carry_rest(meeting_id, Seen.of(asked), count) catch refusal {
-      if refusal.code != "changed_elsewhere" { fail refusal }
-      fail calls.invalid(
-        "The amendments or their results have changed since this question opened. Cancel, and look again."
+      fail explained(
+        refusal,
+        "The amendments or their results have changed since this question opened. Cancel, and look again.",
       )
     }
 
     await on.close()
   }
 
-  fn close() {
-    if not form_state.is_dirty("rest") or await agrees_to_discard() { await on.close() }
-  }
-
-  <dialog.AlertDialog aria-label="Carry the rest?" on.close={await close()}>
+  <FormDialog
+    aria-label="Carry the rest?"
+    has_typing={form_state.is_dirty("rest")}
+    on.close={await on.close()}
+  >
     // allow(unchecked-edit): It passes the tally that it began from, as a Seen.
     <form id="rest" key={(asked.edition, @numbers)} on.submit={await save(form)}>
       <h2>"Carry the rest?"</h2>
@@ -47,5 +46,5 @@ pub view RestForm(meeting_id: Text, asked: Tally, on.close) {
         <button class="primary" disabled={@rivalry is not none}>"Record as carried"</button>
       </footer>
     </form>
-  </dialog.AlertDialog>
+  </FormDialog>
 }

@@ -11,7 +11,7 @@ import ../../src/minutes { Record }
 import ../../src/review { Jotting, Margin, Memory, Recommended }
 import ../../src/settling
 import ./chooser { word_chooser }
-import ./discarding { agrees_to_discard }
+import ./form_dialog { FormDialog, may_close }
 import ./gathering { gathered_at, unsettled }
 import ./names { Email, Name, plain }
 import ./redline { BasisBadge, Redline, ShortRedline }
@@ -36,18 +36,19 @@ pub view SettleDialog(record: Record, margin: Margin, passage: Passage, strike: 
     focus_wording()
   }
 
-  fn close() {
-    if not @has_typing or await agrees_to_discard() { await on.close() }
-  }
-
-  <dialog.AlertDialog
+  <FormDialog
     aria-label="Settle this passage"
     class="settle-dialog"
-    on.close={await close()}
+    has_typing={@has_typing}
+    on.close={await on.close()}
   >
     <header class="row">
       <h2 tabindex="-1" autofocus>{record.draft[passage.paragraph].label()}</h2>
-      <button class="ghost icon end" aria-label="Close" on.click={await close()}>
+      <button
+        class="ghost icon end"
+        aria-label="Close"
+        on.click={if await may_close(@has_typing) { await on.close() }}
+      >
         <Icon name={icons.x}/>
       </button>
     </header>
@@ -81,7 +82,7 @@ pub view SettleDialog(record: Record, margin: Margin, passage: Passage, strike: 
         </div>
       }
     </div>
-  </dialog.AlertDialog>
+  </FormDialog>
 }
 
 pub view RulingBadge(ruling: Ruling?) {

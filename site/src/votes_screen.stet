@@ -15,12 +15,14 @@ import ../../src/moving
 import ../../src/review
 import ../../src/voting
 import ./book { Paper, PlainText }
+import ./count_form { CountForm }
 import ./entered { count_results, entries_in }
 import ./floor_form { FloorForm, FloorWarnings }
 import ./meeting_page { MeetingPage }
 import ./rest_form { RestForm }
-import ./result_controls { CountForm, Opened, ResultPicker }
+import ./result_picker { ResultPicker }
 import ./sheet_paper { CountLine, SheetPaper }
+import ./tally_row { Row }
 
 view VotesScreen(id: Text) at "/minutes/{id}/votes" in MeetingPage {
   live record = await Server.minutes.record(id)
@@ -62,7 +64,7 @@ view Session(record: Record) {
   }
 }
 
-type Form = counting(Opened) | carrying_rest(Tally) | moving | correcting(Opened)
+type Form = counting(Row) | carrying_rest(Tally) | moving | correcting(Row)
 
 // Every amendment is drawn from the tally, so what the clerk approves is what she's looking at.
 view Results(record: Record, tally: Tally, names: [Text]) {
@@ -76,7 +78,7 @@ view Results(record: Record, tally: Tally, names: [Text]) {
   live carried = @amendments.filter(it => tally.lines[it.number - 1].is_carried())
   var open_form: Form? = none
 
-  fn remove(opened: Opened) {
+  fn remove(opened: Row) {
     Quote { strike, insert, .. } = opened.amendment.quote
     detail = "It puts {if insert.is_empty() { "nothing" } else { "“{insert}”" }} in place of “{strike}”. Its result goes with it, and later floor amendments move up with theirs."
     if await dialog.confirm(
@@ -196,7 +198,7 @@ view Results(record: Record, tally: Tally, names: [Text]) {
   }
 }
 
-fn opened_at(tally: Tally, amendment: Amendment) -> Opened? {
+fn opened_at(tally: Tally, amendment: Amendment) -> Row? {
   line = try tally.lines.get(amendment.number - 1)
-  Opened { line, amendment, label: label_of(amendment.number, tally.sheet_size) }
+  Row { line, amendment, label: label_of(amendment.number, tally.sheet_size) }
 }

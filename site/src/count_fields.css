@@ -1,0 +1,1 @@
+.hands { display: grid; grid-template-columns: repeat(3, minmax(0, 1fr)); gap: 0.75rem }
