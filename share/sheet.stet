@@ -17,6 +17,9 @@ pub data Amendment {
   rivals: List<Int>,
 }
 
+// Its place, counting from 0, in a list of the sheet's amendments and then the floor's.
+pub fn Amendment.position(self) -> Int { @number - 1 }
+
 pub data Sheet { edition: Int, amendments: List<Amendment> }
 
 // What councillors read is these changes, one amendment for each.

@@ -17,7 +17,7 @@ view ApprovedScreen(
   if @record.approval is some(approval) and @record.sheet is some(sheet) {
     amendments = sheet.amendments + approval.floor.map(it => it.amendment)
     carried =
-      amendments.filter(it => approval.verdicts.get(it.number - 1)?.outcome is some(:carried))
+      amendments.filter(it => approval.verdicts.get(it.position())?.outcome is some(:carried))
     if not carried.is_empty() {
       <div class="toolbar">
         <label>

@@ -29,12 +29,12 @@ view SheetScreen(id: Text) at "/minutes/{id}/sheet" in MeetingPage {
     verdicts = @record.approval?.verdicts else []
     <SheetPaper record={@record} sheet={sheet} floor={@record.approval?.floor else []}>
       view beside(amendment) {
-        if verdicts.get(amendment.number - 1) is some(verdict) {
+        if verdicts.get(amendment.position()) is some(verdict) {
           <OutcomeBadge outcome={verdict.outcome}/>
         }
       }
       view below(amendment) {
-        if verdicts.get(amendment.number - 1) is some(verdict) { <CountLine verdict={verdict}/> }
+        if verdicts.get(amendment.position()) is some(verdict) { <CountLine verdict={verdict}/> }
       }
     </SheetPaper>
   } else {

@@ -1,0 +1,1 @@
+.warnings > :global(p) { margin-block: 0.7rem 0 }
