@@ -6,6 +6,7 @@ import ../share/amending { Change }
 import ../share/floor { Movers }
 import ../share/paragraphs { Passage, words_in }
 import ../share/tally { Line, Tally }
+import ../share/tidying { tidied }
 import ./correction { Wording, checked_change }
 import ./meeting { Name }
 import ./state { State }
@@ -207,9 +208,6 @@ fn checked_movers(motion: Motion) -> Movers {
 
   Movers { mover, seconder }
 }
-
-// A name goes on a public page, so like a wording it keeps no mark that could reorder that.
-fn tidied(name: Str) -> Text { words_in(name).join(" ") }
 
 fn is_invisible(name: Str) -> Bool {
   unicode.trim_where(name, c => c == ' ' or unicode.is_default_ignorable(c)).is_empty()

@@ -6,7 +6,7 @@ import ./choosable { ChoosableDraft, scroll_to }
 import ./chooser { word_chooser }
 import ./form_dialog { FormDialog, amendment_has_changed, explained }
 import ./layout { Field }
-import ./name_warning { NameWarning }
+import ./name_warning { FloorWarnings }
 import ./tally_row { Row }
 import ./wording_field { WordingField, change_in, focus_wording }
 
@@ -68,10 +68,4 @@ pub view FloorForm(record: Record, edition: Int, opened: Row?, names: [Text], on
       </footer>
     </form>
   </FormDialog>
-}
-
-pub view FloorWarnings(wording: Str, mover: Str, seconder: Str, names: [Text]) {
-  <NameWarning subject="This wording" wording={wording} names={names}/>
-  <NameWarning subject="The mover’s name" wording={mover} names={names}/>
-  <NameWarning subject="The seconder’s name" wording={seconder} names={names}/>
 }

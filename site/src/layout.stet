@@ -5,9 +5,10 @@ import router
 import widgets/dialog
 import widgets/menus
 import widgets/toasts
+import ../../share/tidying { plain }
 import ../../share/town
 import ../../src/account { Profile }
-import ./names { Name, plain }
+import ./names { Name }
 import ./sign_in { SignInAgain, SignInForm }
 
 var is_signing_in = false

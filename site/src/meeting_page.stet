@@ -2,12 +2,12 @@
 import icons { Icon }
 import router
 import ../../share/dates { long_date }
+import ../../share/tidying { plain }
 import ../../src/account
 import ../../src/meeting { Phase }
 import ../../src/minutes
 import ./dates_form { DatesForm }
 import ./layout { WidePage }
-import ./names { plain }
 import ./phases { MeetingTitle, PhaseBadge, what_next }
 
 pub view MeetingPage(id: Text, children: view()) at "/minutes/{id}" in WidePage {

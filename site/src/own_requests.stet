@@ -3,9 +3,10 @@ import widgets/dialog
 import ../../share/dates { long_date }
 import ../../src/requests
 import ../../src/standing { Likeness, OwnRequest }
+import ./badges { BasisBadge, OutcomeBadge }
 import ./layout { WidePage }
 import ./phases { MeetingTitle }
-import ./redline { BasisBadge, OutcomeBadge, Redline, ShortRedline }
+import ./redline { Redline, ShortRedline }
 
 view MyRequests() at "/requests" in WidePage {
   live meetings = await Server.requests.mine()

@@ -1,7 +1,5 @@
 // Shows a change as a proofreader would mark it.
-import ../../share/basis { Basis }
 import ../../share/quoting { Quote }
-import ../../share/votes { Outcome }
 
 // A form starts with the draft's own words, which are no change yet.
 pub view Marks(strike: Str, insert: Str) {
@@ -46,11 +44,3 @@ table ordinal_ending(last_two_digits: Int, last_digit: Int) -> Str {
 }
 
 expect [1, 2, 3, 4, 12, 21].map(ordinal).join(" ") == "1st 2nd 3rd 4th 12th 21st"
-
-pub view BasisBadge(basis: Basis) { <span class="basis {basis.name}">{basis.label}</span> }
-
-pub view OutcomeBadge(outcome: Outcome) {
-  <span class="badge" class.success={outcome is :carried} class.danger={outcome is :lost}>
-    {outcome.label}
-  </span>
-}

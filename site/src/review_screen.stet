@@ -3,15 +3,16 @@ import ../../share/paragraphs { Paragraph, Passage }
 import ../../share/quoting { quote }
 import ../../src/minutes
 import ../../src/review { Margin, Memory }
+import ./badges { BasisBadge, RulingBadge }
 import ./book { Paper }
 import ./choice_bar { ChoiceBar }
 import ./choosable { ChoosableDraft }
 import ./chooser { word_chooser }
 import ./gathering { disputed_sentences, gathered_at, passages_in, unsettled }
 import ./meeting_page { MeetingPage }
-import ./names { Name }
-import ./redline { BasisBadge, ShortRedline }
-import ./settle_dialog { Address, RulingBadge, SettleDialog }
+import ./names { Name, SenderAddress }
+import ./redline { ShortRedline }
+import ./settle_dialog { SettleDialog }
 
 data Settling { passage: Passage, strike: Passage }
 
@@ -134,7 +135,7 @@ view MarginMemory(draft: [Paragraph], memory: Memory) {
       <BasisBadge basis={memory.basis}/>
       <RulingBadge ruling={memory.ruling}/>
     </div>
-    <Address memory={memory}/>
+    <SenderAddress address={memory.address}/>
     <ShortRedline quote={quote(draft, memory.change)}/>
   </div>
 }

@@ -6,8 +6,7 @@ import ../../src/review { Memory }
 import ../../src/settling
 import ./choosable { ChoosableParagraph }
 import ./chooser { word_chooser }
-import ./gathering { names_to_keep_from }
-import ./name_warning { NameWarning }
+import ./name_warning { NameWarning, names_to_keep_from }
 import ./wording_field { WordingField, focus_wording }
 
 pub table Way | title: Str {
@@ -88,7 +87,7 @@ view RecommendForm(
       <ChoosableParagraph chooser={chooser} at={about.paragraph} on.confirm={focus_wording()}/>
     </fieldset>
     <WordingField chooser={chooser} typed={edit @typed}/>
-    <NameWarning subject="This wording" wording={@typed else ""} names={names}/>
+    <NameWarning subject="This wording" text={@typed else ""} names={names}/>
     <button class="primary" disabled={chooser.chosen is none}>
       if request_ids.is_empty() {
         "Recommend as your own correction"
@@ -124,12 +123,7 @@ view DeclineForm(
         "Everyone you’ve ticked will read this once the sheet is issued, so name nobody else."
       </small>
     </label>
-    <NameWarning
-      subject="This reason"
-      wording={@reason}
-      names={names}
-      audience={:another_resident}
-    />
+    <NameWarning subject="This reason" text={@reason} names={names} audience={:another_resident}/>
     <button class="primary" disabled={request_ids.is_empty()}>
       if request_ids.is_empty() {
         "Tick a request to decline"

@@ -6,15 +6,16 @@ import widgets/dialog
 import ../../share/amending { Change }
 import ../../share/paragraphs { Passage }
 import ../../share/quoting { quote, whole_sentences }
-import ../../src/correction { Ruling }
+import ../../share/tidying { plain }
 import ../../src/minutes { Record }
 import ../../src/review { Jotting, Margin, Memory, Recommended }
 import ../../src/settling
+import ./badges { BasisBadge, RulingBadge }
 import ./chooser { word_chooser }
 import ./form_dialog { FormDialog, may_close }
 import ./gathering { gathered_at, unsettled }
-import ./names { Email, Name, plain }
-import ./redline { BasisBadge, Redline, ShortRedline }
+import ./names { Name, SenderAddress }
+import ./redline { Redline, ShortRedline }
 import ./ruling_forms { Proposal, RulingForms }
 import ./wording_field { focus_wording }
 
@@ -85,25 +86,6 @@ pub view SettleDialog(record: Record, margin: Margin, passage: Passage, strike: 
   </FormDialog>
 }
 
-pub view RulingBadge(ruling: Ruling?) {
-  match ruling {
-    some(:taken_up(_)) => <span class="badge success end">"Taken up"</span>
-    some(:declined(_)) => <span class="badge end">"Declined"</span>
-    none => {}
-  }
-}
-
-// Anyone can choose any name, so this goes wherever a request is shown with one.
-pub view Address(memory: Memory, ...p) {
-  <p class="remark address" ...>
-    if memory.address is some(address) {
-      <Email address={address}/>
-    } else {
-      "No confirmed address"
-    }
-  </p>
-}
-
 view MemoryCard(record: Record, memory: Memory, is_ticked: Bool, on.tick: Bool, on.adopt) {
   live decision = calls.deciding_on(memory)
   live address_id: HtmlName = "address-{memory.id}"
@@ -145,7 +127,7 @@ view MemoryCard(record: Record, memory: Memory, is_ticked: Bool, on.tick: Bool, 
         }
       }
     </div>
-    <Address memory={memory} id={@address_id}/>
+    <SenderAddress address={memory.address} id={@address_id}/>
     <ShortRedline quote={quote(record.draft, memory.change)}/>
     if not memory.explanation.is_blank() { <p class="remark">{memory.explanation}</p> }
     if memory.ruling is some(:declined(reason)) {

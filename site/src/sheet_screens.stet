@@ -4,18 +4,17 @@ import router
 import widgets/dialog
 import widgets/toasts
 import ../../share/dates { long_date, weekday_date }
+import ../../share/tidying { plain }
 import ../../src/account
 import ../../src/meeting { Edition }
 import ../../src/minutes
 import ../../src/review
 import ../../src/sheets
 import ../../src/voting
+import ./badges { OutcomeBadge }
 import ./entered { entries_in }
-import ./gathering { by_reason, names_to_keep_from }
 import ./meeting_page { MeetingPage }
-import ./name_warning { NameWarning }
-import ./names { plain }
-import ./redline { OutcomeBadge }
+import ./name_warning { NameWarning, by_reason, names_to_keep_from }
 import ./sheet_paper { CountLine, SheetPaper }
 
 view SheetScreen(id: Text) at "/minutes/{id}/sheet" in MeetingPage {
@@ -122,7 +121,7 @@ view IssueScreen(id: Text) at "/minutes/{id}/issue" in MeetingPage {
   for amendment in @preview.sheet.amendments {
     <NameWarning
       subject="Amendment {amendment.number}"
-      wording={amendment.quote.insert}
+      text={amendment.quote.insert}
       names={@names}
     />
   }
@@ -130,7 +129,7 @@ view IssueScreen(id: Text) at "/minutes/{id}/issue" in MeetingPage {
     items = Set.of(answered.map(it => @record.draft[it.change.passage.paragraph].label()))
     <NameWarning
       subject="Your reason “{plain(reason)}” ({items.keys().join(", ")})"
-      wording={reason}
+      text={reason}
       names={names_to_keep_from(answered, @margin.memories)}
       audience={:another_resident}
     />

@@ -7,7 +7,7 @@ import ../../share/sheet { Sheet }
 import ../../share/tally { Tally }
 import ../../src/minutes { Record }
 import ../../src/moving
-import ./floor_form { FloorWarnings }
+import ./name_warning { FloorWarnings }
 import ./result_picker { ResultPicker }
 import ./sheet_paper { CountLine, SheetPaper }
 import ./tally_row { Row, row_of }
