@@ -65,9 +65,9 @@ pub fn carried(votes: [Vote]) -> List<Change> {
   votes.filter(vote => vote.outcome is :carried).map(vote => vote.change)
 }
 
-// Returns the numbers of two amendments that carried and touch the same words, if there are any.
-pub fn carried_rivals(votes: [Vote]) -> (Int, Int)? {
-  claim (result is none) == every later in 0..votes.size {
+// Amendments that touch the same words are rivals, and two rivals that have both carried clash.
+pub fn any_clash(votes: [Vote]) -> Bool {
+  claim result != every later in 0..votes.size {
     every earlier in 0..later {
       votes[earlier].outcome is not :carried
         or votes[later].outcome is not :carried
@@ -77,16 +77,16 @@ pub fn carried_rivals(votes: [Vote]) -> (Int, Int)? {
 
   for later, vote in votes {
     if vote.outcome is not :carried { continue }
-    rival = votes[..later].find_where(
-      it => it.outcome is :carried and it.change.passage.touches(vote.change.passage)
-    )
-    if rival is some(earlier) { return (earlier + 1, later + 1) }
+    passage = vote.change.passage
+    if votes[..later].any(it => it.outcome is :carried and it.change.passage.touches(passage)) {
+      return true
+    }
   }
 
-  none
+  false
 }
 
 // This is what `amend` needs for every one of the changes to take effect.
 pub proof fn carried_changes_are_apart(votes: [Vote]) {
-  claim if carried_rivals(votes) is none { are_apart(carried(votes)) }
+  claim if not any_clash(votes) { are_apart(carried(votes)) }
 }

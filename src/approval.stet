@@ -4,12 +4,12 @@ import server/backend { Staff, Tx }
 import ../share/amending { Change }
 import ../share/floor { FloorVote }
 import ../share/tally { Line, SavedTally, Tally }
-import ../share/votes { Vote, carried_rivals }
+import ../share/votes { Vote, any_clash }
 import ./access
 import ./meeting { Meeting }
 import ./state { State }
 import ./terms {
-  ends_only_session, has_no_carried_rivals, is_vote_due, keeps_rivals_apart, on_sheet, tally_at,
+  ends_only_session, is_vote_due, on_sheet, record_is_clash_free, tally_at, tally_is_clash_free,
 }
 
 export mutation approve(
@@ -52,7 +52,7 @@ pub fn approved(meeting: Meeting, sheet: [Change], saved: SavedTally) -> Meeting
     result == Meeting { ..meeting, stage: result.stage, floor: result.floor }
       and result.stage is :approved(_)
       and on_sheet(result.stage) == sheet
-      and keeps_rivals_apart(result.stage, result.floor)
+      and record_is_clash_free(result.stage, result.floor)
       and result.floor.size == saved.floor.size
       and every at, moved in result.floor { moved.vote.change == saved.floor[at].change }
   }
@@ -67,7 +67,7 @@ pub fn approved(meeting: Meeting, sheet: [Change], saved: SavedTally) -> Meeting
 }
 
 spec fn are_possible(lines: [Line]) -> Bool {
-  (every line in lines { line.verdict is not none }) and has_no_carried_rivals(lines)
+  (every line in lines { line.verdict is not none }) and tally_is_clash_free(lines)
 }
 
 spec fn are_votes_of(votes: [Vote], lines: [Line]) -> Bool {
@@ -78,9 +78,7 @@ spec fn are_votes_of(votes: [Vote], lines: [Line]) -> Bool {
 
 fn checked_votes(lines: [Line]) -> List<Vote> {
   claim succeeds == are_possible(lines)
-  claim if succeeds {
-    are_votes_of(result, lines) and carried_rivals(result) is none
-  }
+  claim if succeeds { are_votes_of(result, lines) and not any_clash(result) }
 
   var votes = List<Vote>()
   for line in lines {
@@ -89,7 +87,7 @@ fn checked_votes(lines: [Line]) -> List<Vote> {
   }
 
   // Each result was checked as it was entered, but perhaps by another release.
-  if carried_rivals(votes) is not none {
+  if any_clash(votes) {
     fail calls.invalid("Two amendments that touch the same words can't both carry.")
   }
 

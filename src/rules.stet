@@ -1,12 +1,12 @@
 // The tests behind `State.rules`. Each compares the data before a change with the data after it.
 import server/saved_state
 import ../share/floor { FloorVote }
-import ../share/votes { carried_rivals }
+import ../share/votes { any_clash }
 import ./calendar
 import ./meeting { SheetEvent, Stage }
 import ./roles { Role }
 import ./state { State, sample_prefix }
-import ./terms { keeps_rivals_apart }
+import ./terms { record_is_clash_free }
 
 pub fn clerks_work_is_untouched(before: State, after: State) -> Bool {
   // A new table won't compile until it's listed here.
@@ -60,11 +60,11 @@ pub fn votes_follow_sheets(before: State, after: State) -> Bool {
   })
 }
 
-pub fn carries_rivals(stage: Stage, floor: [FloorVote]) -> Bool {
-  claim result != keeps_rivals_apart(stage, floor)
+pub fn approves_a_clash(stage: Stage, floor: [FloorVote]) -> Bool {
+  claim result != record_is_clash_free(stage, floor)
 
   :approved(votes) = stage else return false
-  carried_rivals(votes + floor.map(it => it.vote)) is not none
+  any_clash(votes + floor.map(it => it.vote))
 }
 
 pub fn floors_wait_for_approval(before: State, after: State) -> Bool {

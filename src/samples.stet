@@ -11,13 +11,13 @@ import ../share/votes { Verdict }
 import ./access
 import ./approval { approved }
 import ./calendar
-import ./correction { Decision, Note, Recommendation, Request, Ruling }
+import ./correction { Decision, Note, Request, Ruling }
 import ./marrowby/stories { Letter, Moved, Rewording, Story }
 import ./meeting { Meeting, Occasion, Timetable }
 import ./settling
 import ./soundness { is_sound }
 import ./state { Key, State, sample_prefix }
-import ./terms { fits, is_recommended, keeps_rivals_apart, wording_at }
+import ./terms { fits, is_recommended, record_is_clash_free, wording_at }
 
 export mutation load(clerk: Staff, edit db: State, edit tx: Tx) {
   if db.meetings.size() > 0 {
@@ -51,7 +51,7 @@ spec fn adds_only_invented_requests(before: State, after: State) -> Bool {
 }
 
 spec fn is_plausible(meeting: Meeting) -> Bool {
-  keeps_rivals_apart(meeting.stage, meeting.floor)
+  record_is_clash_free(meeting.stage, meeting.floor)
     and (meeting.stage is :approved(_) or meeting.floor.is_empty())
     and meeting.published_on is some(day)
     and day <= meeting.timetable.closes_on

@@ -157,13 +157,13 @@ pub State is saved_state.Stored {
   }
 
   fn invariants(before: State, after: State, edit checks: saved_state.Checks) {
-    no_rivals_carry = after.meetings.all_new_values(
+    nothing_clashes = after.meetings.all_new_values(
       before.meetings,
       meeting => (meeting.stage, meeting.floor),
-      ((stage, floor)) => not rules.carries_rivals(stage, floor),
+      ((stage, floor)) => not rules.approves_a_clash(stage, floor),
     )
     kept_apart =
-      checks.keeps_rule("amendments that touch the same words never both carry", no_rivals_carry)
+      checks.keeps_rule("amendments that touch the same words never both carry", nothing_clashes)
     proved require kept_apart
 
     nothing_is_backdated = after.meetings.all_new_values(

@@ -23,7 +23,7 @@ pub spec fn on_sheet(stage: Stage) -> [Change] {
 }
 
 // No two amendments that carried touch the same words, wherever they came from.
-pub spec fn keeps_rivals_apart(stage: Stage, floor: [FloorVote]) -> Bool {
+pub spec fn record_is_clash_free(stage: Stage, floor: [FloorVote]) -> Bool {
   :approved(sheet) = stage else return true
   votes = sheet + floor.map(it => it.vote)
   every later in 0..votes.size {
@@ -84,7 +84,8 @@ pub spec fn place_of(tally: Tally, seen: Line) -> Size? {
   if tally.lines[at] == seen { some(at) } else { none }
 }
 
-pub spec fn has_no_carried_rivals(lines: [Line]) -> Bool {
+// The same as `record_is_clash_free`, for results that aren't approved yet.
+pub spec fn tally_is_clash_free(lines: [Line]) -> Bool {
   every later in 0..lines.size {
     every earlier in 0..later {
       if lines[earlier].is_carried() and lines[later].is_carried() {
@@ -100,7 +101,7 @@ pub spec fn is_an_entry(before: State, after: State, meeting_id: Text, now: Tall
   identical(after, State { ..before, tallies: after.tallies })
     and after.tallies.differs_only_at(before.tallies, meeting_id)
     and tally_at(before, meeting_id) is some(was)
-    and if has_no_carried_rivals(was.lines) { has_no_carried_rivals(now.lines) }
+    and if tally_is_clash_free(was.lines) { tally_is_clash_free(now.lines) }
 }
 
 pub spec fn replaces_just(was: Tally, now: Tally, at: Int, line: Line) -> Bool {

@@ -116,10 +116,11 @@ spec fn can_get(db: State, now: Moment, meeting_id: Text, seen: Line, outcome: O
   is_vote_due(db, meeting_id, now)
     and tally_at(db, meeting_id) is some(current)
     and place_of(current, seen) is some(at)
-    and if outcome is some(:carried) { has_no_carried_rival(current, at) }
+    and if outcome is some(:carried) { may_carry(current, at) }
 }
 
-spec fn has_no_carried_rival(current: Tally, at: Size) -> Bool {
+// No rival of the amendment at that position has carried.
+spec fn may_carry(current: Tally, at: Size) -> Bool {
   at < current.lines.size and every other, line in current.lines {
     if other != at and line.is_carried() {
       not line.change.passage.touches(current.lines[at].change.passage)
@@ -160,15 +161,15 @@ fn set_verdict(
   var current = tallies.open(db, clerk, meeting_id, now).1
   at = tallies.position_in(current, seen.value.id)
   seen.check_unchanged(current.lines[at])
-  if verdict?.outcome is some(:carried) { check_no_rival_carried(current, at) }
+  if verdict?.outcome is some(:carried) { check_may_carry(current, at) }
 
   current.lines[at].verdict = verdict
   tallies.save(edit db, clerk, meeting_id, current)
 }
 
-fn check_no_rival_carried(current: Tally, at: Size) {
+fn check_may_carry(current: Tally, at: Size) {
   require at < current.lines.size
-  claim succeeds == has_no_carried_rival(current, at)
+  claim succeeds == may_carry(current, at)
 
   passage = current.lines[at].change.passage
   for other, line in current.lines {
