@@ -4,7 +4,6 @@ import calls
 import server/backend { Staff, User }
 import server/members { Members }
 import server/private_rows { Private }
-import ../share/amending { Change }
 import ../share/tally { SavedTally }
 import ./calendar
 import ./correction { Request, Ruling }
@@ -63,22 +62,24 @@ pub fn in_review(db: State, id: Str) -> Meeting {
   meeting
 }
 
-// Returns a meeting whose sheet is out, and the changes on that.
-pub fn issued(db: State, id: Str) -> (Meeting, List<Change>) {
+// Returns a meeting whose sheet is out.
+pub fn issued(db: State, id: Str) -> Meeting {
   meeting = unapproved(db, id)
-  :issued(changes) =
-    meeting.stage else fail calls.invalid("No amendment sheet is out for these minutes.")
-  (meeting, changes)
+  if meeting.stage is not :issued(_) {
+    fail calls.invalid("No amendment sheet is out for these minutes.")
+  }
+
+  meeting
 }
 
 // The same, from the day of the vote. Only then can results be changed or approved.
-pub fn in_session(db: State, id: Str, now: Moment) -> (Meeting, List<Change>) {
-  (meeting, changes) = issued(db, id)
+pub fn in_session(db: State, id: Str, now: Moment) -> Meeting {
+  meeting = issued(db, id)
   if calendar.today(now) < meeting.timetable.vote_on {
     fail calls.invalid("The day of the vote hasn't come. If it was moved, change the dates first.")
   }
 
-  (meeting, changes)
+  meeting
 }
 
 // There's no row until something has been entered.

@@ -1,13 +1,13 @@
 // The clerk approves the minutes on the results that she has saved, which closes them.
 import calls { Seen }
 import server/backend { Staff, Tx }
-import ../share/amending { Change }
 import ../share/floor { FloorVote }
-import ../share/tally { Line, SavedTally, Tally }
+import ../share/tally { Line, Tally }
 import ../share/votes { Vote, any_clash }
 import ./access
 import ./meeting { Meeting }
 import ./state { State }
+import ./tallies
 import ./terms {
   ends_only_session, is_vote_due, on_sheet, record_is_clash_free, tally_at, tally_is_clash_free,
 }
@@ -40,30 +40,34 @@ export mutation approve(
       }
   }
 
-  (meeting, changes) = access.in_session(db, meeting_id, tx.now)
-  saved = access.saved_tally(db, clerk, meeting_id)
-  seen.check_unchanged(Tally(meeting.editions, changes, saved))
-  db.meetings.put(meeting_id, approved(meeting, changes, saved))
+  meeting = access.in_session(db, meeting_id, tx.now)
+  current = tallies.of(db, clerk, meeting_id, meeting)
+  seen.check_unchanged(current)
+  db.meetings.put(meeting_id, approved(meeting, current))
   db.tallies.remove(meeting_id)
 }
 
-pub fn approved(meeting: Meeting, sheet: [Change], saved: SavedTally) -> Meeting {
+pub fn approved(meeting: Meeting, tally: Tally) -> Meeting {
+  proved require tallies.is_for(tally, meeting)
   claim if succeeds {
     result == Meeting { ..meeting, stage: result.stage, floor: result.floor }
       and result.stage is :approved(_)
-      and on_sheet(result.stage) == sheet
+      and on_sheet(result.stage) == on_sheet(meeting.stage)
       and record_is_clash_free(result.stage, result.floor)
-      and result.floor.size == saved.floor.size
-      and every at, moved in result.floor { moved.vote.change == saved.floor[at].change }
+      and result.floor.size == tally.lines.size - tally.sheet_size
+      and every at, moved in result.floor {
+        moved.vote.change == tally.lines[tally.sheet_size + at].change
+      }
   }
 
-  votes = checked_votes(Tally(meeting.editions, sheet, saved).lines)
-  floor = List.filled_by(saved.floor.size, at => FloorVote {
-    vote: votes[sheet.size + at],
-    movers: saved.floor[at].movers,
+  Tally { sheet_size, lines, .. } = tally
+  votes = checked_votes(lines)
+  floor = List.filled_by(lines.size - sheet_size, at => FloorVote {
+    vote: votes[sheet_size + at],
+    movers: lines[sheet_size + at].movers else panic("the lines after the sheet's have movers"),
   })
 
-  Meeting { ..meeting, stage: :approved(votes[..sheet.size]), floor }
+  Meeting { ..meeting, stage: :approved(votes[..sheet_size]), floor }
 }
 
 spec fn are_possible(lines: [Line]) -> Bool {

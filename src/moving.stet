@@ -7,6 +7,7 @@ import ../share/floor { Movers }
 import ../share/paragraphs { Passage, words_in }
 import ../share/tally { Line, Tally }
 import ../share/tidying { tidied }
+import ./access
 import ./correction { Wording, checked_change }
 import ./meeting { Name }
 import ./state { State }
@@ -47,7 +48,8 @@ export mutation add(
       and last == Line { id: last.id, change: moved, movers: movers_in(motion), verdict: none }
   }
 
-  var (meeting, current) = tallies.open(db, clerk, meeting_id, tx.now)
+  meeting = access.in_session(db, meeting_id, tx.now)
+  var current = tallies.of(db, clerk, meeting_id, meeting)
   if edition != current.edition { fail calls.invalid("That sheet has been replaced.") }
   if current.lines.size - current.sheet_size >= most_from_the_floor {
     fail calls.invalid("There can be up to {most_from_the_floor} amendments from the floor.")
@@ -100,7 +102,8 @@ export mutation correct(
       })
   }
 
-  var (meeting, current) = tallies.open(db, clerk, meeting_id, tx.now)
+  meeting = access.in_session(db, meeting_id, tx.now)
+  var current = tallies.of(db, clerk, meeting_id, meeting)
   at = floor_position(current, seen.value.id)
   line = current.lines[at]
   change = checked_change(meeting.draft, passage, motion.wording)
@@ -142,7 +145,7 @@ export mutation remove(
       }
   }
 
-  var current = tallies.open(db, clerk, meeting_id, tx.now).1
+  var current = tallies.open(db, clerk, meeting_id, tx.now)
   at = floor_position(current, seen.value.id)
   seen.check_unchanged(current.lines[at])
   _ = current.lines.remove(at)

@@ -6,7 +6,7 @@ import server/private_rows { Private }
 import ../share/amending { Change }
 import ../share/manuscript { paragraphs_of }
 import ../share/paragraphs { Paragraph, Passage, words_in }
-import ../share/tally { FloorEntry, SavedTally }
+import ../share/tally { FloorEntry, SavedTally, Tally }
 import ../share/votes { Verdict }
 import ./access
 import ./approval { approved }
@@ -77,7 +77,8 @@ fn add_story(edit db: State, clerk: Staff, story: Story, monday: Date, now: Mome
   var with_sheet = Meeting { ..meeting, stage: :issued(changes), editions: 1 }
   with_sheet.log(:issued, days_after(meeting.timetable.closes_on, 1))
   if story.ending is :approved(verdicts) {
-    with_sheet = approved(with_sheet, changes, tally_of(meeting.draft, verdicts, story.floor))
+    saved = tally_of(meeting.draft, verdicts, story.floor)
+    with_sheet = approved(with_sheet, Tally(with_sheet.editions, changes, saved))
   }
 
   db.meetings.put(story.id, with_sheet)

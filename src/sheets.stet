@@ -10,6 +10,7 @@ import ./meeting { Meeting, SheetAct, SheetEvent }
 import ./review
 import ./soundness { is_sound }
 import ./state { Key, State }
+import ./tallies
 import ./terms {
   changes_only_meeting, ends_only_session, is_recommended, on_sheet, stage_of, tally_at, wording_at,
 }
@@ -111,8 +112,8 @@ export mutation recall(
       and ends_only_session(old db, db, meeting_id)
   }
 
-  (meeting, changes) = access.issued(db, meeting_id)
-  seen.check_unchanged(Tally(meeting.editions, changes, access.saved_tally(db, clerk, meeting_id)))
+  meeting = access.issued(db, meeting_id)
+  seen.check_unchanged(tallies.of(db, clerk, meeting_id, meeting))
   var recalled = Meeting { ..meeting, stage: :in_review }
   recalled.log(:recalled, calendar.today(tx.now))
   db.meetings.put(meeting_id, recalled)

@@ -12,22 +12,33 @@ import ./terms { is_vote_due, tally_at }
 pub fn shown(db: State, clerk: Staff, id: Text) -> Tally {
   claim if tally_at(db, id) is some(saved) { succeeds and result == saved }
 
-  meeting = access.published(db, id)
+  of(db, clerk, id, access.published(db, id))
+}
+
+// The same, for a caller that has already read the meeting.
+pub fn of(db: State, clerk: Staff, id: Text, meeting: Meeting) -> Tally {
+  proved require identical(db.meetings.row(id), some(meeting))
+  claim if meeting.stage is :issued(_) {
+    tally_at(db, id) == some(result)
+      and is_for(result, meeting)
+      and if is_sound(db) { fits_draft(result, meeting) }
+  }
+
   :issued(sheet) = meeting.stage else return Tally { edition: meeting.editions }
   Tally(meeting.editions, sheet, access.saved_tally(db, clerk, id))
 }
 
-pub fn open(db: State, clerk: Staff, id: Text, now: Moment) -> (Meeting, Tally) {
+// The same, but it's refused unless entries can be made now.
+pub fn open(db: State, clerk: Staff, id: Text, now: Moment) -> Tally {
   claim succeeds == (tally_at(db, id) is not none and is_vote_due(db, id, now))
   claim if succeeds {
-    db.meetings.row(id) == some(result.0)
-      and tally_at(db, id) == some(result.1)
-      and is_for(result.1, result.0)
-      and if is_sound(db) { fits_draft(result.1, result.0) }
+    db.meetings.row(id) is some(meeting)
+      and tally_at(db, id) == some(result)
+      and is_for(result, meeting)
+      and if is_sound(db) { fits_draft(result, meeting) }
   }
 
-  (meeting, sheet) = access.in_session(db, id, now)
-  (meeting, Tally(meeting.editions, sheet, access.saved_tally(db, clerk, id)))
+  of(db, clerk, id, access.in_session(db, id, now))
 }
 
 pub fn save(edit db: State, clerk: Staff, id: Text, tally: Tally) {

@@ -100,7 +100,7 @@ export mutation carry_rest(
     }
   }
 
-  var current = tallies.open(db, clerk, meeting_id, tx.now).1
+  var current = tallies.open(db, clerk, meeting_id, tx.now)
   seen.check_unchanged(current)
   if current.rest().is_empty() { fail calls.invalid("No amendment lacks a result.") }
   if current.rivalry_in_rest() is some(rivalry) { fail calls.invalid(rivalry) }
@@ -158,7 +158,7 @@ fn set_verdict(
 
   claim if succeeds and is_sound(old db) { is_sound(db) }
 
-  var current = tallies.open(db, clerk, meeting_id, now).1
+  var current = tallies.open(db, clerk, meeting_id, now)
   at = tallies.position_in(current, seen.value.id)
   seen.check_unchanged(current.lines[at])
   if verdict?.outcome is some(:carried) { check_may_carry(current, at) }
