@@ -73,7 +73,7 @@ pub fn issued(db: State, id: Str) -> Meeting {
 }
 
 // The same, from the day of the vote. Only then can results be changed or approved.
-pub fn in_session(db: State, id: Str, now: Moment) -> Meeting {
+pub fn due_for_the_vote(db: State, id: Str, now: Moment) -> Meeting {
   meeting = issued(db, id)
   if calendar.today(now) < meeting.timetable.vote_on {
     fail calls.invalid("The day of the vote hasn't come. If it was moved, change the dates first.")

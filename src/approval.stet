@@ -9,7 +9,7 @@ import ./meeting { Meeting }
 import ./state { State }
 import ./tallies
 import ./terms {
-  ends_only_session, is_vote_due, on_sheet, record_is_clash_free, tally_at, tally_is_clash_free,
+  drops_only_tally, is_vote_due, on_sheet, record_is_clash_free, tally_at, tally_is_clash_free,
 }
 
 export mutation approve(
@@ -27,7 +27,7 @@ export mutation approve(
   claim if succeeds and old db.meetings.row(meeting_id) is some(was) {
     db.meetings.row(meeting_id) is some(now)
       and now == Meeting { ..was, stage: now.stage, floor: now.floor }
-      and ends_only_session(old db, db, meeting_id)
+      and drops_only_tally(old db, db, meeting_id)
   }
 
   // The amendments, names, results and counts that go on record are the ones that she was shown.
@@ -40,7 +40,7 @@ export mutation approve(
       }
   }
 
-  meeting = access.in_session(db, meeting_id, tx.now)
+  meeting = access.due_for_the_vote(db, meeting_id, tx.now)
   current = tallies.of(db, clerk, meeting_id, meeting)
   seen.check_unchanged(current)
   db.meetings.put(meeting_id, approved(meeting, current))

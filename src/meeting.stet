@@ -40,6 +40,8 @@ pub fn Stage.changes(self) -> List<Change> {
 pub type SheetAct = issued | recalled
 pub data SheetEvent { edition: Int, act: SheetAct, day: Date }
 
+// `editions` is a count here, and a list in the `Record` that the page is sent. One is saved and
+// the other sent under that name, so both keep it.
 pub data Meeting {
   occasion: Occasion,
   timetable: Timetable,

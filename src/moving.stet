@@ -48,7 +48,7 @@ export mutation add(
       and last == Line { id: last.id, change: moved, movers: movers_in(motion), verdict: none }
   }
 
-  meeting = access.in_session(db, meeting_id, tx.now)
+  meeting = access.due_for_the_vote(db, meeting_id, tx.now)
   var current = tallies.of(db, clerk, meeting_id, meeting)
   if edition != current.edition { fail calls.invalid("That sheet has been replaced.") }
   if current.lines.size - current.sheet_size >= most_from_the_floor {
@@ -102,7 +102,7 @@ export mutation correct(
       })
   }
 
-  meeting = access.in_session(db, meeting_id, tx.now)
+  meeting = access.due_for_the_vote(db, meeting_id, tx.now)
   var current = tallies.of(db, clerk, meeting_id, meeting)
   at = floor_position(current, seen.value.id)
   line = current.lines[at]

@@ -12,7 +12,7 @@ import ./soundness { is_sound }
 import ./state { Key, State }
 import ./tallies
 import ./terms {
-  changes_only_meeting, ends_only_session, is_recommended, on_sheet, stage_of, tally_at, wording_at,
+  changes_only_meeting, drops_only_tally, is_recommended, on_sheet, stage_of, tally_at, wording_at,
 }
 
 // The sheet as it would be issued now, and how many requests still stand in its way.
@@ -109,7 +109,7 @@ export mutation recall(
     db.meetings.row(meeting_id) is some(now)
       and now == Meeting { ..was, stage: :in_review, sheet_log: now.sheet_log }
       and logs(was, now, :recalled, old tx.now)
-      and ends_only_session(old db, db, meeting_id)
+      and drops_only_tally(old db, db, meeting_id)
   }
 
   meeting = access.issued(db, meeting_id)

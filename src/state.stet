@@ -145,11 +145,11 @@ pub State is saved_state.Stored {
     )
     proved require kept_answers
 
-    kept_sessions = tx.keeps_rule(
+    kept_vote_days = tx.keeps_rule(
       "a tally changes only from the day of the vote, while its sheet is out",
       rules.tallies_wait_for_the_vote(before, after, tx.now),
     )
-    proved require kept_sessions
+    proved require kept_vote_days
 
     kept_tallies =
       tx.keeps_rule("no tally outlasts its sheet", rules.tallies_go_with_sheets(before, after))

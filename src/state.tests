@@ -356,7 +356,7 @@ fn tallied(outcome: Outcome) -> Private<SavedTally> {
   Private("clerk", saved)
 }
 
-fn in_session() -> State {
+fn on_the_day() -> State {
   var db = state_with(issued([nine()]))
   db.tallies.put("march", tallied(:lost))
   db
@@ -365,9 +365,9 @@ fn in_session() -> State {
 test "only the clerk changes a tally, from the day of the vote, while its sheet is out" {
   user = each("clerk", "ann")
   expect (user == "clerk")
-    == is_allowed(in_session(), user, db => db.tallies.put("march", tallied(:carried)))
-  expect not is_allowed(in_session(), user, db => db.tallies.remove("march"))
-  expect not is_allowed(in_session(), user, db => db.tallies.put("april", tallied(:lost)))
+    == is_allowed(on_the_day(), user, db => db.tallies.put("march", tallied(:carried)))
+  expect not is_allowed(on_the_day(), user, db => db.tallies.remove("march"))
+  expect not is_allowed(on_the_day(), user, db => db.tallies.put("april", tallied(:lost)))
 
   var put_off = issued([nine()])
   put_off.timetable.vote_on = day.with_day(2)
@@ -382,7 +382,7 @@ test "no tally outlasts its sheet" {
     Vote { change: nine(), outcome: :lost },
   ]))
 
-  expect is_removed == is_allowed(in_session(), "clerk", db => {
+  expect is_removed == is_allowed(on_the_day(), "clerk", db => {
     db.meetings.put("march", ending)
     if is_removed { db.tallies.remove("march") }
   })

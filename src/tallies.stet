@@ -38,7 +38,7 @@ pub fn open(db: State, clerk: Staff, id: Text, now: Moment) -> Tally {
       and if is_sound(db) { fits_draft(result, meeting) }
   }
 
-  of(db, clerk, id, access.in_session(db, id, now))
+  of(db, clerk, id, access.due_for_the_vote(db, id, now))
 }
 
 pub fn save(edit db: State, clerk: Staff, id: Text, tally: Tally) {

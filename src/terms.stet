@@ -111,7 +111,7 @@ pub spec fn replaces_just(was: Tally, now: Tally, at: Int, line: Line) -> Bool {
 }
 
 // That meeting's tally is gone, and nothing else has changed but the meeting.
-pub spec fn ends_only_session(before: State, after: State, meeting_id: Text) -> Bool {
+pub spec fn drops_only_tally(before: State, after: State, meeting_id: Text) -> Bool {
   changes_only_meeting(State { ..before, tallies: after.tallies }, after, meeting_id)
     and after.tallies.row(meeting_id) is none
     and after.tallies.differs_only_at(before.tallies, meeting_id)

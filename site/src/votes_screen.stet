@@ -29,7 +29,7 @@ view VotesScreen(id: Text) at "/minutes/{id}/votes" in MeetingPage {
     return
   }
   match @summary.phase {
-    :awaiting_results => <Session record={@record}/>
+    :awaiting_results => <FromTheDay record={@record}/>
     :approved => <p class="empty">
       <a href="/minutes/{id}/approved">"These minutes have been approved."</a>
     </p>
@@ -50,7 +50,7 @@ view BeforeTheDay(record: Record) {
 }
 
 // The screen doesn't await the tally itself, since anyone but the clerk would be refused it.
-view Session(record: Record) {
+view FromTheDay(record: Record) {
   live tally = Server.voting.tally(record.id)
   live senders = Server.review.senders(record.id)
 
