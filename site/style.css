@@ -53,8 +53,8 @@ textarea.wording { font: 1.1rem/1.45 var(--font-book) }
 }
 
 .recommended { display: grid; gap: 0.25rem; padding: 0.6rem 0.75rem; background: color-mix(in srgb, var(--inserted) 9%, transparent); border-radius: var(--radius) }
-.jotting { margin: 0; color: light-dark(#39508a, #a9bdf0); font: italic 1rem/1.4 var(--font-book); overflow-wrap: anywhere }
-.jotting::before { content: "✎ " / "Note: "; font-style: normal }
+.note-text { margin: 0; color: light-dark(#39508a, #a9bdf0); font: italic 1rem/1.4 var(--font-book); overflow-wrap: anywhere }
+.note-text::before { content: "✎ " / "Note: "; font-style: normal }
 
 /* On a phone the navigation is at the foot of the window. */
 @media (max-width: 48rem) {

@@ -99,35 +99,39 @@ pub fn own_request(db: State, user: User, meeting_id: Str, id: Str) -> Request {
   fail calls.not_found("You have no such request. It may have been withdrawn already.")
 }
 
-// A request, with as much of its ruling as its sender may know.
-pub data OwnPaper { meeting_id: Text, id: Text, request: Request, ruling: Ruling? }
+// A request, with as much of its ruling as its sender may know. standing.stet turns it into the
+// `OwnRequest` that their page is sent.
+pub data SentRequest { meeting_id: Text, id: Text, request: Request, ruling: Ruling? }
 
 // All that a resident may learn from the private tables.
-pub fn own_papers(db: State, user: User) -> List<OwnPaper> {
-  claim are_papers_of(result, db, user.id)
+pub fn sent_by(db: State, user: User) -> List<SentRequest> {
+  claim are_sent_by(result, db, user.id)
 
-  own_keys(db, user).map(key => own_paper(db, user, key))
+  own_keys(db, user).map(key => sent_request(db, user, key))
 }
 
-pub spec fn are_papers_of(papers: [OwnPaper], db: State, owner: Text) -> Bool {
-  are_theirs = every it in papers { paper_at(db, owner, (it.meeting_id, it.id)) == some(it) }
+pub spec fn are_sent_by(all_sent: [SentRequest], db: State, owner: Text) -> Bool {
+  are_theirs = every it in all_sent {
+    sent_request_at(db, owner, (it.meeting_id, it.id)) == some(it)
+  }
+
   are_all = every key: Key {
-    if paper_at(db, owner, key) is some(paper) { papers.has(paper) }
+    if sent_request_at(db, owner, key) is some(sent) { all_sent.has(sent) }
   }
 
   are_theirs
     and are_all
-    and papers.strictly_sorted((a, b) => (a.meeting_id, a.id) < (b.meeting_id, b.id))
+    and all_sent.strictly_sorted((a, b) => (a.meeting_id, a.id) < (b.meeting_id, b.id))
 }
 
 // A resident learns of a ruling only once the sheet has been issued.
-pub spec fn paper_at(db: State, owner: Text, key: Key) -> OwnPaper? {
+pub spec fn sent_request_at(db: State, owner: Text, key: Key) -> SentRequest? {
   row = try db.requests.row(key)
   if row.owner != owner { return none }
   is_told = stage_of(db, key.0) is some(:issued(_) | :approved(_))
     and db.decisions.row(key)?.owner == some(owner)
   ruling = if is_told { ruling_at(db, key) } else { none }
-  OwnPaper { meeting_id: key.0, id: key.1, request: inside(row), ruling }
+  SentRequest { meeting_id: key.0, id: key.1, request: inside(row), ruling }
 }
 
 fn own_keys(db: State, user: User) -> List<Key> {
@@ -141,12 +145,12 @@ fn own_keys(db: State, user: User) -> List<Key> {
   db.requests.all_with_key(it => it.sender, user.id).keys()
 }
 
-fn own_paper(db: State, user: User, key: Key) -> OwnPaper {
-  claim paper_at(db, user.id, key) == some(result)
+fn sent_request(db: State, user: User, key: Key) -> SentRequest {
+  claim sent_request_at(db, user.id, key) == some(result)
 
   stored = db.requests.get(key) else panic("the key came from the table")
   request = own(user, stored) else panic("the key came from the index of senders")
-  OwnPaper { meeting_id: key.0, id: key.1, request, ruling: own_ruling(db, user, key) }
+  SentRequest { meeting_id: key.0, id: key.1, request, ruling: own_ruling(db, user, key) }
 }
 
 fn own_ruling(db: State, user: User, key: Key) -> Ruling? {

@@ -3,7 +3,7 @@
 import server/backend { User }
 import ../share/amending { Change }
 import ../share/sheet { Sheet }
-import ./access { OwnPaper, are_papers_of }
+import ./access { SentRequest, are_sent_by }
 import ./calendar
 import ./minutes
 import ./sheets { are_the_wordings }
@@ -20,21 +20,21 @@ pub fn the_record_is_shown(user: User?, db: State, id: Text) {
 }
 
 // The store's walks have panics of their own, so the rest start from what a walk is proved to give.
-pub fn own_requests_are_shown(db: State, resident: Text, papers: [OwnPaper], id: Text) {
-  proved require is_sound(db) and are_papers_of(papers, db, resident)
+pub fn own_requests_are_shown(db: State, resident: Text, all_sent: [SentRequest], id: Text) {
+  proved require is_sound(db) and are_sent_by(all_sent, db, resident)
   claim never panics except [calendar.today]
 
-  prove every paper in papers {
-    db.meetings.row(paper.meeting_id) is some(meeting)
+  prove every sent in all_sent {
+    db.meetings.row(sent.meeting_id) is some(meeting)
       and soundness.sheet_fits(meeting)
-      and paper.request.change.passage.lies_in(meeting.draft)
-      and if paper.ruling is some(:taken_up(change)) { on_sheet(meeting.stage).has(change) }
+      and sent.request.change.passage.lies_in(meeting.draft)
+      and if sent.ruling is some(:taken_up(change)) { on_sheet(meeting.stage).has(change) }
   }
 
-  _ = standing.by_meeting(db.meetings, papers)
+  _ = standing.by_meeting(db.meetings, all_sent)
   asked = access.published(db, id)
   prove soundness.sheet_fits(asked)
-  _ = standing.described(papers, id, asked)
+  _ = standing.described(all_sent, id, asked)
 }
 
 pub fn the_next_sheet_is_shown(db: State, id: Text, changes: [Change], edition: Int) {

@@ -72,8 +72,8 @@ fn fits(db: State, meeting_id: Text, passage: Passage) -> Bool {
   db.meetings.read(meeting_id, meeting => passage.lies_in(meeting.draft)) else false
 }
 
-pub fn papers_agree(db: State) -> Bool {
-  claim result == soundness.papers_agree(db)
+pub fn rulings_agree(db: State) -> Bool {
+  claim result == soundness.rulings_agree(db)
 
   rulings_are_backed(db)
     and wordings_differ(db)

@@ -13,7 +13,7 @@ import ./main { play }
 import ./meeting { Timetable }
 import ./minutes { Record }
 import ./model {
-  Call, Letter, Model, Motion, Resident, Result, Screens, Seconder, Span, Wish, Words, draft_words,
+  Call, Model, Motion, Request, Resident, Result, Screens, Seconder, Span, Wish, Words, draft_words,
   shown,
 }
 import ./moving
@@ -42,16 +42,16 @@ fn one_of<T: Copy>(edit rng: random.Rng, choices: [T]) -> T { choices[rng.below(
 fn any_call(edit rng: random.Rng, model: Model, number: Int) -> Call {
   from = one_of(edit rng, Resident.all)
   wish = Wish { span: one_of(edit rng, Span.all), words: one_of(edit rng, Words.all) }
-  ticked = model.letters.filter(it => rng.below(8) < if it.answer is :waiting { 6 } else { 1 })
+  ticked = model.requests.filter(it => rng.below(8) < if it.answer is :waiting { 6 } else { 1 })
   is_out = model.stage is not :in_review
   match rng.below(if is_out { 36 } else { 14 }) {
-    0 if model.letters.size > 0 => :withdraw(from, one_of(edit rng, model.letters).number)
-    1 if model.letters.size > 0 => :reopen(one_of(edit rng, model.letters))
+    0 if model.requests.size > 0 => :withdraw(from, one_of(edit rng, model.requests).number)
+    1 if model.requests.size > 0 => :reopen(one_of(edit rng, model.requests))
     2 | 3 if model.wordings.size > 0 => {
       (made_at, wording) = one_of(edit rng, model.wordings)
       :take_back(made_at, wording, model.answered_by(wording))
     }
-    0..=7 => :ask(Letter { number, from, wish })
+    0..=7 => :ask(Request { number, from, wish })
     8..=10 => :recommend(number, wish, ticked.map(it => it.number))
     11 => :decline(ticked.map(it => it.number))
     12 | 13 => :issue(model.edition + 1, model.sheet())
@@ -94,19 +94,19 @@ fn any_hands(edit rng: random.Rng) -> (u8, u8)? {
 fn prepared(town: Town, call: Call) -> (TestClient, ExportCall<()>) {
   Town { id, clerk, .. } = town
   match call {
-    :ask(Letter { number, from, wish, .. }) => (
+    :ask(Request { number, from, wish, .. }) => (
       client_of(town, from),
       Server.requests.send(id, passage_of(wish), wish.words.text, :spoke, "{number}"),
     )
     :withdraw(by, number) =>
       (client_of(town, by), Server.requests.withdraw(id, memory(town, number).id))
-    :recommend(_, wish, letters) => {
-      ids = letters.map(it => memory(town, it).id)
+    :recommend(_, wish, requests) => {
+      ids = requests.map(it => memory(town, it).id)
       (clerk, Server.settling.recommend(id, ids, passage_of(wish), wish.words.text))
     }
-    :decline(letters) =>
-      (clerk, Server.settling.decline(id, letters.map(it => memory(town, it).id), "No."))
-    :reopen(letter) => (clerk, Server.settling.reopen(id, Seen.of(memory(town, letter.number))))
+    :decline(requests) =>
+      (clerk, Server.settling.decline(id, requests.map(it => memory(town, it).id), "No."))
+    :reopen(request) => (clerk, Server.settling.reopen(id, Seen.of(memory(town, request.number))))
     :take_back(_, wish, _) => {
       found = town.margin().recommended.first_where(it => label(it.change) == wish.label())
       (clerk, Server.settling.take_back(id, Seen.of(found else panic("the margin has it"))))
@@ -157,7 +157,7 @@ fn label(change: Change) -> Text {
 
 fn screens(town: Town) -> Screens {
   (record, margin, tally) = (town.record(), town.margin(), town.tally())
-  letters = margin.memories.map(
+  requests = margin.memories.map(
     it => "{it.name}: {label(it.change)}: " + match it.ruling {
       none => "waiting"
       some(:declined(_)) => "declined"
@@ -174,7 +174,7 @@ fn screens(town: Town) -> Screens {
     ),
     approved: record.approval.map(it => it.text[1].words.join(" ")),
     told: Resident.all.flat_map(resident => told(town, resident)).sorted(),
-    margin: letters.sorted()
+    margin: requests.sorted()
       + margin.recommended.map(it => "{label(it.change)} for {it.request_count}"),
     results: results_in(record),
     tally: List.filled_by(tally.lines.size, at => {
@@ -256,7 +256,7 @@ test "the server agrees with the model, from publication to approval" (seed: u32
 }
 
 fn issue_the_sheet(town: Town, edit model: Model) {
-  waiting = model.letters.filter(it => it.answer is :waiting).map(it => it.number)
+  waiting = model.requests.filter(it => it.answer is :waiting).map(it => it.number)
   take_step(town, edit model, :decline(waiting))
   take_step(town, edit model, :issue(model.edition + 1, model.sheet()))
 }

@@ -30,16 +30,16 @@ fn Wish.overlaps(self, other: Wish) -> Bool {
 
 pub type Answer = waiting | declined | taken_up(Wish)
 
-// A letter and a recommended wording are each known by the number of the step that made them.
-pub data Letter { number: Int, from: Resident, wish: Wish, answer: Answer = :waiting }
+// A request and a recommended wording are each known by the number of the step that made them.
+pub data Request { number: Int, from: Resident, wish: Wish, answer: Answer = :waiting }
 
 // A call has what its sender saw, which may be out of date by the time that it arrives.
 pub type Call =
-  | ask(Letter)
-  | withdraw(by: Resident, letter: Int)
-  | recommend(number: Int, wish: Wish, letters: List<Int>)
-  | decline(letters: List<Int>)
-  | reopen(Letter)
+  | ask(Request)
+  | withdraw(by: Resident, request: Int)
+  | recommend(number: Int, wish: Wish, requests: List<Int>)
+  | decline(requests: List<Int>)
+  | reopen(Request)
   | take_back(number: Int, wish: Wish, answered: Int)
   | issue(edition: Int, sheet: List<Wish>)
   | mark(Motion, Result?)
@@ -82,7 +82,7 @@ pub type Stage = in_review | issued | approved
 
 pub data Model {
   day: Int = 1,  // Requests close on day 2, and the vote is on day 2 as well.
-  letters: List<Letter> = [],
+  requests: List<Request> = [],
   wordings: List<(Int, Wish)> = [],
   edition: Int = 0,
   edition_days: List<(Int?, Int?)> = [],  // when each was issued, and recalled
@@ -95,11 +95,11 @@ pub fn Model.sheet(self) -> List<Wish> {
 }
 
 pub fn Model.answered_by(self, wish: Wish) -> Int {
-  @letters.count(it => it.answer == :taken_up(wish))
+  @requests.count(it => it.answer == :taken_up(wish))
 }
 
 fn Model.are_waiting(self, numbers: [Int]) -> Bool {
-  numbers.all(number => @letters.any(it => it.number == number and it.answer is :waiting))
+  numbers.all(number => @requests.any(it => it.number == number and it.answer is :waiting))
 }
 
 fn Model.allows(self, call: Call) -> Bool {
@@ -107,18 +107,18 @@ fn Model.allows(self, call: Call) -> Bool {
     or call is :carry_rest(_, _, _)
   needed: Stage = if is_entry or call is :recall(_, _) { :issued } else { :in_review }
   @stage == needed and (@day >= 2 or not is_entry) and match call {
-    :ask(Letter { from, wish, .. }) => @day <= 2
+    :ask(Request { from, wish, .. }) => @day <= 2
       and wish.strike() != wish.words.text
-      and not @letters.any(it => it.from == from and it.wish.overlaps(wish))
-    :withdraw(by, number) => @letters.any(it => it.number == number and it.from == by)
-    :recommend(_, wish, letters) => wish.strike() != wish.words.text and @are_waiting(letters)
-    :decline(letters) => not letters.is_empty() and @are_waiting(letters)
-    :reopen(letter) => @letters.has(letter)
+      and not @requests.any(it => it.from == from and it.wish.overlaps(wish))
+    :withdraw(by, number) => @requests.any(it => it.number == number and it.from == by)
+    :recommend(_, wish, requests) => wish.strike() != wish.words.text and @are_waiting(requests)
+    :decline(requests) => not requests.is_empty() and @are_waiting(requests)
+    :reopen(request) => @requests.has(request)
     :take_back(number, wish, answered) =>
       @wordings.has((number, wish)) and @answered_by(wish) == answered
     :issue(edition, sheet) => edition == @edition + 1
       and sheet == @sheet()
-      and @letters.all(it => it.answer is not :waiting)
+      and @requests.all(it => it.answer is not :waiting)
     :mark(motion, none) => @motions.has(motion)
     :mark(motion, some(result)) => @motions.has(motion)
       and result.is_possible()
@@ -179,14 +179,14 @@ fn Model.carried(self) -> List<Wish> {
 pub fn Model.accept(edit self, call: Call) -> Bool {
   if not @allows(call) { return false }
   match call {
-    :ask(letter) => @letters.push(letter)
-    :withdraw(_, number) => @letters.retain(it => it.number != number)
-    :recommend(number, wish, letters) => {
+    :ask(request) => @requests.push(request)
+    :withdraw(_, number) => @requests.retain(it => it.number != number)
+    :recommend(number, wish, requests) => {
       if not @sheet().has(wish) { @wordings.push((number, wish)) }
-      @answer(it => letters.has(it.number), :taken_up(wish))
+      @answer(it => requests.has(it.number), :taken_up(wish))
     }
-    :decline(letters) => @answer(it => letters.has(it.number), :declined)
-    :reopen(letter) => @answer(it => it == letter, :waiting)
+    :decline(requests) => @answer(it => requests.has(it.number), :declined)
+    :reopen(request) => @answer(it => it == request, :waiting)
     :take_back(_, wish, _) => {
       @wordings.retain(it => it.1 != wish)
       @answer(it => it.answer == :taken_up(wish), :waiting)
@@ -219,9 +219,9 @@ pub fn Model.accept(edit self, call: Call) -> Bool {
   true
 }
 
-fn Model.answer(edit self, is_meant: fn(Letter) -> Bool, answer: Answer) {
-  for edit letter in @letters {
-    if is_meant(letter) { letter.answer = answer }
+fn Model.answer(edit self, is_meant: fn(Request) -> Bool, answer: Answer) {
+  for edit request in @requests {
+    if is_meant(request) { request.answer = answer }
   }
 }
 
@@ -237,7 +237,7 @@ pub data Screens {
 }
 
 pub fn Model.screens(self) -> Screens {
-  letters = @letters.map(
+  requests = @requests.map(
     it => "{it.from.name}: {it.wish.label()}: " + match it.answer {
       :waiting => "waiting"
       :declined => "declined"
@@ -250,22 +250,22 @@ pub fn Model.screens(self) -> Screens {
     edition_days: @edition_days,
     approved: @approved_text(),
     results: if @stage is :approved { @business() } else { [] },
-    told: @letters
+    told: @requests
       .map(it => "{it.from.name}: {it.wish.label()}: {@told(it)}{@told_of_floor(it.wish)}")
       .sorted(),
-    margin: letters.sorted() + @sheet().map(it => "{it.label()} for {@answered_by(it)}"),
+    margin: requests.sorted() + @sheet().map(it => "{it.label()} for {@answered_by(it)}"),
     tally: if @stage is :issued { @business() } else { [] },
   }
 }
 
-fn Model.told(self, letter: Letter) -> Text {
+fn Model.told(self, request: Request) -> Text {
   if @stage is :in_review { return "waiting" }
-  :taken_up(wish) = letter.answer else return "declined"
+  :taken_up(wish) = request.answer else return "declined"
   at = @sheet().find(wish) else never
   outcome = if @stage is :approved { @motions[at].result?.outcome } else { none }
   var likeness = "elsewhere"
-  if wish.overlaps(letter.wish) { likeness = "reworded" }
-  if wish == letter.wish { likeness = "as_asked" }
+  if wish.overlaps(request.wish) { likeness = "reworded" }
+  if wish == request.wish { likeness = "as_asked" }
   "amendment {at + 1}, {likeness}, {outcome?.name else "to come"}"
 }
 

@@ -26,12 +26,12 @@ test "the clerk annotates and corrects other words, and is warned if she names a
     expect not tab.is_visible(warning)
     tab.click("Recommend as your own correction")
     expect tab.texts(css(".recommended .redline")) == ["Moss Mosse"]
-    expect tab.texts(css(".jotting")) == ["Check the register."]
+    expect tab.texts(css(".note-text")) == ["Check the register."]
 
     tab.click("Open “Cllr. Pike and…”")
     tab.click("Delete the note")
     tab.click("Delete it")
-    expect tab.count(css(".jotting")) == 0
+    expect tab.count(css(".note-text")) == 0
   })
 }
 

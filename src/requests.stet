@@ -5,7 +5,7 @@ import server/private_rows { Private }
 import ../share/amending { Change }
 import ../share/basis { Basis }
 import ../share/paragraphs { Passage, words_in }
-import ./access { paper_at }
+import ./access { sent_request_at }
 import ./calendar
 import ./correction { Explanation, Request, Wording, checked_change }
 import ./standing { MeetingRequests, OwnRequest, by_meeting, described }
@@ -19,14 +19,14 @@ const most_for_one_meeting = 25
 export query mine(user: User, db: State) -> List<MeetingRequests> {
   claim succeeds and every it in result { are_requests_of(it.requests, db, user.id, it.meeting_id) }
   claim succeeds and every key: Key {
-    if paper_at(db, user.id, key) is not none {
+    if sent_request_at(db, user.id, key) is not none {
       any it in result { it.meeting_id == key.0 }
     }
   }
 
   claim succeeds and result.all_distinct(it => it.meeting_id)
 
-  by_meeting(db.meetings, access.own_papers(db, user))
+  by_meeting(db.meetings, access.sent_by(db, user))
 }
 
 // A public screen asks for these, so a visitor gets an empty list and not a refusal.
@@ -41,18 +41,18 @@ export query mine_on(user: User?, db: State, meeting_id: Text) -> List<OwnReques
   }
 
   resident = user else return []
-  described(access.own_papers(db, resident), meeting_id, access.published(db, meeting_id))
+  described(access.sent_by(db, resident), meeting_id, access.published(db, meeting_id))
 }
 
 // These are all of that resident's requests on those minutes, each once, and nobody else's.
 spec fn are_requests_of(found: [OwnRequest], db: State, owner: Text, meeting_id: Text) -> Bool {
   meeting = db.meetings.row(meeting_id) else return false
   are_theirs = every it in found {
-    paper_at(db, owner, (meeting_id, it.id)) is some(paper) and it.tells(paper, meeting)
+    sent_request_at(db, owner, (meeting_id, it.id)) is some(sent) and it.tells(sent, meeting)
   }
 
   are_all = every key: Key {
-    if key.0 == meeting_id and paper_at(db, owner, key) is not none {
+    if key.0 == meeting_id and sent_request_at(db, owner, key) is not none {
       any it in found { it.id == key.1 }
     }
   }
@@ -70,7 +70,7 @@ export mutation send(
   basis: Basis,
   explanation: Explanation,
 ) {
-  spec sent_before = access.own_papers(old db, user).filter(it => it.meeting_id == meeting_id)
+  spec sent_before = access.sent_by(old db, user).filter(it => it.meeting_id == meeting_id)
   claim succeeds
     == (old db.meetings.row(meeting_id) is some(saved)
       and saved.stage is :in_review
@@ -102,7 +102,7 @@ export mutation send(
   }
 
   change = checked_change(meeting.draft, passage, wording)
-  earlier = access.own_papers(db, user).filter(it => it.meeting_id == meeting_id)
+  earlier = access.sent_by(db, user).filter(it => it.meeting_id == meeting_id)
   if earlier.any(other => other.request.change.passage.touches(passage)) {
     fail calls.invalid(
       "You've already asked about some of these words. Withdraw that request first."

@@ -24,7 +24,8 @@ export query workloads(_: Staff, db: State, now: Now) -> List<Workload> {
   })
 }
 
-// One resident's request, with the clerk's ruling if she has made one.
+// A request as the clerk reads it, with its sender and any ruling. Her screen calls these
+// "memories", as the spec does, and they're sent under that name.
 pub data Memory {
   key id: Text,
   name: Text,
@@ -36,10 +37,10 @@ pub data Memory {
 }
 
 pub data Recommended { key id: Text, change: Change, request_count: Int }
-pub data Jotting { key id: Text, passage: Passage, text: Text }
+pub data ShownNote { key id: Text, passage: Passage, text: Text }
 
 // All that goes in the margin of one set of minutes.
-pub data Margin { memories: List<Memory>, recommended: List<Recommended>, notes: List<Jotting> }
+pub data Margin { memories: List<Memory>, recommended: List<Recommended>, notes: List<ShownNote> }
 
 // The addresses are in the accounts, which a query that takes `db` can't read. So an open page
 // follows this one every two seconds, and not at each save.
@@ -53,7 +54,7 @@ fn margin_of(db: State, accounts: Members, clerk: Staff, meeting_id: Text) -> Ma
   notes = db.notes.all().under(meeting_id).map(row => {
     stored = row.value()
     note = access.as_clerk(clerk, stored)
-    Jotting { id: row.key().1, passage: note.passage, text: note.text }
+    ShownNote { id: row.key().1, passage: note.passage, text: note.text }
   })
 
   Margin {

@@ -12,7 +12,7 @@ import ./access
 import ./approval { approved }
 import ./calendar
 import ./correction { Decision, Note, Request, Ruling }
-import ./marrowby/stories { Letter, Moved, Rewording, Story }
+import ./marrowby/stories { Moved, Rewording, SampleRequest, Story }
 import ./meeting { Meeting, Occasion, Timetable }
 import ./settling
 import ./soundness { is_sound }
@@ -37,7 +37,7 @@ export mutation load(clerk: Staff, edit db: State, edit tx: Tx) {
 
   // The proof of the rules doesn't read the stories, so it relies on this.
   if db.meetings.all().keys().any(id => db.is_past_review(id) and db.count_unsettled(id) != 0) {
-    panic("a story with a sheet answers every letter")
+    panic("a story with a sheet answers every request")
   }
 }
 
@@ -70,7 +70,7 @@ fn add_story(edit db: State, clerk: Staff, story: Story, monday: Date, now: Mome
   db.meetings.insert(story.id, meeting)
   changes = story.wordings.map(it => change_of(meeting.draft, it))
   add_wordings(edit db, clerk, story.id, changes)
-  add_private_papers(edit db, story, meeting.draft, changes, now)
+  add_private_rows(edit db, story, meeting.draft, changes, now)
 
   if story.ending is :in_review { return }
 
@@ -127,7 +127,7 @@ fn add_wordings(edit db: State, clerk: Staff, id: Text, changes: [Change]) {
   for at, change in changes { settling.add_wording(edit db, clerk, (id, "{at}"), change) }
 }
 
-fn add_private_papers(
+fn add_private_rows(
   edit db: State,
   story: Story,
   draft: [Paragraph],
@@ -144,14 +144,14 @@ fn add_private_papers(
     and identical(db.tallies, old db.tallies)
   claim if is_sound(old db) { is_sound(db) }
 
-  for at, letter in story.letters {
+  for at, sample in story.requests {
     invariant adds_only_invented_requests(old db, db)
     invariant identical(db.meetings, old db.meetings)
       and identical(db.recommendations, old db.recommendations)
       and identical(db.tallies, old db.tallies)
     invariant if is_sound(old db) { is_sound(db) }
 
-    add_letter(edit db, draft, changes, (story.id, "{at}"), letter, now)
+    add_request(edit db, draft, changes, (story.id, "{at}"), sample, now)
   }
 
   for at, (words, text) in story.notes {
@@ -162,21 +162,21 @@ fn add_private_papers(
   }
 }
 
-fn add_letter(
+fn add_request(
   edit db: State,
   draft: [Paragraph],
   changes: [Change],
   key: Key,
-  letter: Letter,
+  sample: SampleRequest,
   now: Moment,
 ) {
-  sender = sample_prefix + letter.from
-  change = change_of(draft, letter.wants)
-  request = Request { change, basis: letter.basis, explanation: letter.says, sent_at: now }
-  db.names.put(sender, letter.from)
+  sender = sample_prefix + sample.from
+  change = change_of(draft, sample.wants)
+  request = Request { change, basis: sample.basis, explanation: sample.says, sent_at: now }
+  db.names.put(sender, sample.from)
   db.requests.insert(key, Private(sender, request))
 
-  ruling: Ruling = match letter.reply {
+  ruling: Ruling = match sample.reply {
     :waiting => return
     :taken_up(at) => :taken_up(changes[at])
     :declined(reason) => :declined(reason)

@@ -3,7 +3,7 @@ import server/backend { Now, Tx, User }
 import ../share/amending { Change }
 import ../share/basis { Basis }
 import ../share/paragraphs { Passage }
-import ./access { OwnPaper, are_papers_of }
+import ./access { SentRequest, are_sent_by }
 import ./correction { Explanation, Wording }
 import ./minutes
 import ./requests
@@ -86,8 +86,8 @@ pub fn own_pages_keep_secrets(user: User, db: State, other: State, id: Text) -> 
     fails nothing {
   claim result
 
-  spec papers = (access.own_papers(db, user), access.own_papers(other, user))
-  proof same_papers(db, other, user.id, papers.0, papers.1)
+  spec all_sent = (access.sent_by(db, user), access.sent_by(other, user))
+  proof same_requests(db, other, user.id, all_sent.0, all_sent.1)
   lists = (reply(() => requests.mine(user, db)), reply(() => requests.mine(user, other)))
   margins =
     (reply(() => requests.mine_on(user, db, id)), reply(() => requests.mine_on(user, other, id)))
@@ -108,8 +108,8 @@ pub fn sending_keeps_secrets(
 ) -> ProofOnly<Bool> fails nothing {
   claim result
 
-  spec papers = (access.own_papers(db, user), access.own_papers(other, user))
-  proof same_papers(db, other, user.id, papers.0, papers.1)
+  spec all_sent = (access.sent_by(db, user), access.sent_by(other, user))
+  proof same_requests(db, other, user.id, all_sent.0, all_sent.1)
   (id, passage, wording, basis, why) = form
   first = reply(() => requests.send(user, edit db, edit tx, id, passage, wording, basis, why))
   second = reply(() => requests.send(user, edit other, edit tx, id, passage, wording, basis, why))
@@ -130,17 +130,17 @@ pub fn withdrawing_keeps_secrets(
   proof_only(if look_alike(old db, old other, user.id) { identical(first, second) })
 }
 
-proof fn same_papers(
+proof fn same_requests(
   db: State,
   other: State,
   resident: Text,
-  papers: [OwnPaper],
-  others: [OwnPaper],
+  all_sent: [SentRequest],
+  others: [SentRequest],
 ) {
-  require are_papers_of(papers, db, resident), are_papers_of(others, other, resident)
-  claim if look_alike(db, other, resident) { identical(papers, others) }
+  require are_sent_by(all_sent, db, resident), are_sent_by(others, other, resident)
+  claim if look_alike(db, other, resident) { identical(all_sent, others) }
 
   if look_alike(db, other, resident) {
-    same_members_sorted(papers, others, (a, b) => (a.meeting_id, a.id) < (b.meeting_id, b.id))
+    same_members_sorted(all_sent, others, (a, b) => (a.meeting_id, a.id) < (b.meeting_id, b.id))
   }
 }

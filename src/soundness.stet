@@ -4,7 +4,7 @@ import ./meeting { Meeting }
 import ./state { Key, State }
 import ./terms { fits, inside, is_recommended, on_sheet, wording_at }
 
-pub spec fn is_sound(db: State) -> Bool { passages_fit(db) and papers_agree(db) }
+pub spec fn is_sound(db: State) -> Bool { passages_fit(db) and rulings_agree(db) }
 
 pub proof fn a_new_server_is_sound() { claim is_sound(State {}) }
 
@@ -53,7 +53,7 @@ pub spec fn tallies_fit(db: State) -> Bool {
 
 // ## The rulings, the recommended wordings and the sheet agree
 
-pub spec fn papers_agree(db: State) -> Bool {
+pub spec fn rulings_agree(db: State) -> Bool {
   rulings_are_backed(db)
     and wordings_differ(db)
     and wordings_are_on_sheets(db)

@@ -1,4 +1,4 @@
-// Tells a resident where their requests stand. It's given only their papers and the public record.
+// Tells a resident where their requests stand. It's given only those and the public record.
 // The functions that could panic are `inline`, so that answering.stet can prove that they don't.
 import time { Date }
 import server/store
@@ -8,7 +8,7 @@ import ../share/paragraphs { Passage }
 import ../share/quoting { Quote, quote }
 import ../share/sheet { Amendment, Sheet }
 import ../share/votes { Outcome, Vote }
-import ./access { OwnPaper }
+import ./access { SentRequest }
 import ./calendar
 import ./correction { Ruling }
 import ./meeting { Meeting, Occasion }
@@ -44,15 +44,15 @@ pub data OwnRequest {
 
 pub data MeetingRequests { key meeting_id: Text, occasion: Occasion, requests: List<OwnRequest> }
 
-pub spec fn OwnRequest.tells(self, paper: OwnPaper, meeting: Meeting) -> Bool {
-  @id == paper.id
-    and @meeting_id == paper.meeting_id
-    and @passage == paper.request.change.passage
-    and @quote.states(meeting.draft, paper.request.change)
-    and @basis == paper.request.basis
-    and @explanation == paper.request.explanation
-    and @standing.tells(paper.request.change, paper.ruling, meeting)
-    and are_carried_over(@from_the_floor, paper.request.change, meeting)
+pub spec fn OwnRequest.tells(self, sent: SentRequest, meeting: Meeting) -> Bool {
+  @id == sent.id
+    and @meeting_id == sent.meeting_id
+    and @passage == sent.request.change.passage
+    and @quote.states(meeting.draft, sent.request.change)
+    and @basis == sent.request.basis
+    and @explanation == sent.request.explanation
+    and @standing.tells(sent.request.change, sent.ruling, meeting)
+    and are_carried_over(@from_the_floor, sent.request.change, meeting)
 }
 
 // These are all the floor amendments that carried and touch the words, and no others.
@@ -95,37 +95,37 @@ pub spec fn Standing.tells(self, asked: Change, ruling: Ruling?, meeting: Meetin
 
 pub inline fn by_meeting(
   meetings: store.Table<Text, Meeting>,
-  papers: [OwnPaper],
+  all_sent: [SentRequest],
 ) -> List<MeetingRequests> {
   claim every it in result {
     meetings.row(it.meeting_id) is some(meeting)
-      and tell_all(it.requests, papers, it.meeting_id, meeting)
+      and tell_all(it.requests, all_sent, it.meeting_id, meeting)
   }
 
-  claim every paper in papers {
-    any it in result { it.meeting_id == paper.meeting_id }
+  claim every sent in all_sent {
+    any it in result { it.meeting_id == sent.meeting_id }
   }
 
   claim result.all_distinct(it => it.meeting_id)
 
-  found = meetings_in(papers).map(meeting_id => {
+  found = meetings_in(all_sent).map(meeting_id => {
     meeting = meetings.get(meeting_id) else panic("a request is about published minutes")
-    requests = described(papers, meeting_id, meeting)
+    requests = described(all_sent, meeting_id, meeting)
     MeetingRequests { meeting_id, occasion: meeting.occasion, requests }
   })
 
   latest_first(found)
 }
 
-fn meetings_in(papers: [OwnPaper]) -> List<Text> {
-  claim every paper in papers { result.has(paper.meeting_id) }
+fn meetings_in(all_sent: [SentRequest]) -> List<Text> {
+  claim every sent in all_sent { result.has(sent.meeting_id) }
   claim every id in result {
-    any paper in papers { paper.meeting_id == id }
+    any sent in all_sent { sent.meeting_id == id }
   }
 
   claim result.all_distinct(id => id)
 
-  Set.of(papers.map(it => it.meeting_id)).keys()
+  Set.of(all_sent.map(it => it.meeting_id)).keys()
 }
 
 fn latest_first(found: [MeetingRequests]) -> List<MeetingRequests> {
@@ -136,43 +136,43 @@ fn latest_first(found: [MeetingRequests]) -> List<MeetingRequests> {
 
 pub spec fn tell_all(
   found: [OwnRequest],
-  papers: [OwnPaper],
+  all_sent: [SentRequest],
   meeting_id: Text,
   meeting: Meeting,
 ) -> Bool {
   are_right = every it in found {
-    any paper in papers { paper.meeting_id == meeting_id and it.tells(paper, meeting) }
+    any sent in all_sent { sent.meeting_id == meeting_id and it.tells(sent, meeting) }
   }
 
-  are_all = every paper in papers {
-    if paper.meeting_id == meeting_id {
-      any it in found { it.id == paper.id }
+  are_all = every sent in all_sent {
+    if sent.meeting_id == meeting_id {
+      any it in found { it.id == sent.id }
     }
   }
 
   are_right
     and are_all
-    and if papers.all_distinct(it => (it.meeting_id, it.id)) { found.all_distinct(it => it.id) }
+    and if all_sent.all_distinct(it => (it.meeting_id, it.id)) { found.all_distinct(it => it.id) }
 }
 
 // These are in the order of the text.
 pub inline fn described(
-  papers: [OwnPaper],
+  all_sent: [SentRequest],
   meeting_id: Text,
   meeting: Meeting,
 ) -> List<OwnRequest> {
-  claim tell_all(result, papers, meeting_id, meeting)
+  claim tell_all(result, all_sent, meeting_id, meeting)
 
   sheet = Sheet(meeting.draft, meeting.stage.changes(), meeting.editions)
-  here = papers.filter(it => it.meeting_id == meeting_id)
-  here.map(paper => describe(paper, meeting, sheet)).sorted_by(it => it.passage)
+  here = all_sent.filter(it => it.meeting_id == meeting_id)
+  here.map(sent => describe(sent, meeting, sheet)).sorted_by(it => it.passage)
 }
 
-inline fn describe(paper: OwnPaper, meeting: Meeting, sheet: Sheet) -> OwnRequest {
+inline fn describe(sent: SentRequest, meeting: Meeting, sheet: Sheet) -> OwnRequest {
   proved require sheet.states(meeting.draft, on_sheet(meeting.stage))
-  claim result.tells(paper, meeting)
+  claim result.tells(sent, meeting)
 
-  OwnPaper { meeting_id, id, request, ruling } = paper
+  SentRequest { meeting_id, id, request, ruling } = sent
   OwnRequest {
     id,
     meeting_id,

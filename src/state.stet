@@ -35,7 +35,7 @@ pub type State {
   pub requests: store.Table<Key, Private<Request>, store.InMemory, RequestIndexes> = store.Table(),
   pub decisions: store.Table<Key, Private<Decision>> = store.Table(),
 
-  // The clerk's own papers.
+  // These are the clerk's alone.
   pub manuscripts: store.Table<Text, Private<SavedManuscript>> = store.Table(),
   pub recommendations: store.Table<Key, Private<Recommendation>> = store.Table(),
   pub notes: store.Table<Key, Private<Note>> = store.Table(),
@@ -186,7 +186,7 @@ pub State is saved_state.Stored {
       soundness.passages_fit(after)
     }
 
-    all_agree = before.meetings.size() > 0 or audit.papers_agree(after)
+    all_agree = before.meetings.size() > 0 or audit.rulings_agree(after)
     checks.guard_rule("the rulings, the wordings and the sheet agree", all_agree)
     proved require if is_sound(before) and checks.have_passed() and all_fit and all_agree {
       is_sound(after)

@@ -18,15 +18,15 @@ data Settling { passage: Passage, strike: Passage }
 
 view ReviewScreen(id: Text) at "/minutes/{id}/review" in MeetingPage {
   live record = await Server.minutes.record(id)
-  live papers = await Server.review.margin(id)
-  live marked = passages_in(@papers)
+  live margin = await Server.review.margin(id)
+  live marked = passages_in(@margin)
   live disputes = disputed_sentences(@record.draft, @marked)
   live is_in_review = @record.sheet is none
   live chooser = word_chooser(@record.draft, is_open: @is_in_review)
   var settling: Settling? = none
 
   fn settle(sentences: Passage) {
-    strike = unsettled(gathered_at(@papers, sentences)).first()?.change.passage else sentences
+    strike = unsettled(gathered_at(@margin, sentences)).first()?.change.passage else sentences
     @settling = Settling { passage: sentences, strike }
     @chooser.supply(none)
   }
@@ -37,8 +37,8 @@ view ReviewScreen(id: Text) at "/minutes/{id}/review" in MeetingPage {
   }
 
   <div class="toolbar">
-    <Progress margin={@papers}/>
-    if @disputes.first_where(it => not unsettled(gathered_at(@papers, it)).is_empty())
+    <Progress margin={@margin}/>
+    if @disputes.first_where(it => not unsettled(gathered_at(@margin, it)).is_empty())
         is some(next) {
       <button on.click={settle(next)}>"Settle the next passage"</button>
     } else if @is_in_review {
@@ -54,7 +54,7 @@ view ReviewScreen(id: Text) at "/minutes/{id}/review" in MeetingPage {
           <Dispute
             draft={@record.draft}
             sentences={sentences}
-            gathered={gathered_at(@papers, sentences)}
+            gathered={gathered_at(@margin, sentences)}
             on.open={settle(sentences)}
           />
         }
@@ -64,7 +64,7 @@ view ReviewScreen(id: Text) at "/minutes/{id}/review" in MeetingPage {
   if @settling is some(Settling { passage, strike }) {
     <SettleDialog
       record={@record}
-      margin={@papers}
+      margin={@margin}
       passage={passage}
       strike={strike}
       on.close={@settling = none}
@@ -124,7 +124,7 @@ view Dispute(draft: [Paragraph], sentences: Passage, gathered: Margin, on.open) 
         <ShortRedline quote={quote(draft, wording.change)}/>
       </div>
     }
-    for note in gathered.notes { <p class="jotting">{note.text}</p> }
+    for note in gathered.notes { <p class="note-text">{note.text}</p> }
   </div>
 }
 

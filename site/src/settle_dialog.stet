@@ -8,7 +8,7 @@ import ../../share/paragraphs { Passage }
 import ../../share/quoting { quote, whole_sentences }
 import ../../share/tidying { plain }
 import ../../src/minutes { Record }
-import ../../src/review { Jotting, Margin, Memory, Recommended }
+import ../../src/review { Margin, Memory, Recommended, ShownNote }
 import ../../src/settling
 import ./badges { BasisBadge, RulingBadge }
 import ./chooser { word_chooser }
@@ -152,7 +152,7 @@ view RecommendedCard(record: Record, wording: Recommended, on.adopt) {
   </div>
 }
 
-view Notes(meeting_id: Text, passage: Passage, notes: [Jotting]) {
+view Notes(meeting_id: Text, passage: Passage, notes: [ShownNote]) {
   fn remove(id: Text) {
     if await dialog.confirm("Delete this note?", accept: "Delete it", is_destructive: true) {
       await Server.settling.remove_note(meeting_id, id)
@@ -161,7 +161,7 @@ view Notes(meeting_id: Text, passage: Passage, notes: [Jotting]) {
 
   for note in notes {
     <div class="note">
-      <p class="jotting">{note.text}</p>
+      <p class="note-text">{note.text}</p>
       <button
         class="ghost icon small"
         aria-label="Delete the note"

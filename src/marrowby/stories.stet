@@ -9,7 +9,7 @@ pub data Rewording { strike: Text, insert: Text }
 // A request that's taken up has the position of its amendment among the story's `wordings`.
 pub type Reply = waiting | taken_up(Size) | declined(Text)
 
-pub data Letter {
+pub data SampleRequest {
   from: Text,
   basis: Basis,
   wants: Rewording,
@@ -27,7 +27,7 @@ pub data Story {
   place: Text = "The Corn Hall, Market Street",
   days_before_monday: Int,  // This is counted from the week in which the samples are loaded.
   text: Text,
-  letters: List<Letter> = [],
+  requests: List<SampleRequest> = [],
   wordings: List<Rewording> = [],  // in the order of the text
   notes: List<(Text, Text)> = [],  // the words, and the note on them
   floor: List<Moved> = [],         // for a story that ends in approval
@@ -52,51 +52,51 @@ const clock = Story {
   body: "Full Council",
   days_before_monday: 6,
   text: clock_text,
-  letters: [
-    Letter {
+  requests: [
+    SampleRequest {
       from: "Winnie Lovage",
       basis: :attended,
       wants: swap("Apologies were received from Cllr. Lovage.", "Cllr. Lovage was also present."),
       says: "I was behind the pillar, and abstained. I have never apologised for anything.",
     },
-    Letter {
+    SampleRequest {
       from: "Gerald Thrupp",
       basis: :spoke,
       wants: swap("should move to", "might find it quieter in"),
       says: "It was friendly advice. I have a cousin there.",
     },
-    Letter {
+    SampleRequest {
       from: "Odile Fenn",
       basis: :attended,
       wants: swap("should move to", "could clear off to"),
       says: "I was in the second row, and wrote it on my hand.",
     },
-    Letter {
+    SampleRequest {
       from: "Tomasz Wren",
       basis: :attended,
       wants: swap("anyone", "any newcomer"),
       says: "He was looking at me. I have lived here for nineteen years.",
     },
-    Letter {
+    SampleRequest {
       from: "Hattie Oyelaran",
       basis: :attended,
       wants: swap("Upper Marrowby.", "Upper Marrowby, a remark that he later withdrew."),
       says: "He did take it back, but nobody could hear by then.",
     },
-    Letter {
+    SampleRequest {
       from: "Col Pettifer",
       basis: :secondhand,
       wants: swap("Upper Marrowby.", "the moon."),
       says: "That is how it was told in the Wheatsheaf.",
     },
-    Letter {
+    SampleRequest {
       from: "Ines Ferrow",
       basis: :spoke,
       wants: swap("£4,800", "£1,480"),
       says: "I keep the clock. For £4,800 I would climb up and hold the hammer myself.",
       reply: :taken_up(0),
     },
-    Letter {
+    SampleRequest {
       from: "Odile Fenn",
       basis: :spoke,
       wants: swap(
@@ -105,7 +105,7 @@ const clock = Story {
       ),
       says: "I was being sarcastic.",
     },
-    Letter {
+    SampleRequest {
       from: "Col Pettifer",
       basis: :secondhand,
       wants: swap("£18", "£12"),
@@ -129,29 +129,29 @@ const marrow = Story {
   place: "The Scout Hall, Tanner’s Ford",
   days_before_monday: 33,
   text: marrow_text,
-  letters: [
-    Letter {
+  requests: [
+    SampleRequest {
       from: "Bram Sallow",
       basis: :spoke,
       wants: swap("have been filled with water.", "contain an unusual amount of water."),
       says: "It was a wet year. Nobody proved that anything was filled.",
       reply: :taken_up(0),
     },
-    Letter {
+    SampleRequest {
       from: "Hattie Oyelaran",
       basis: :attended,
       wants: swap("water.", "water and sealed with a cork."),
       says: "The cork was passed round.",
       reply: :taken_up(1),
     },
-    Letter {
+    SampleRequest {
       from: "Tomasz Wren",
       basis: :attended,
       wants: swap("is a shed.", "is not a shed."),
       says: "A small word, but it was the whole point.",
       reply: :taken_up(2),
     },
-    Letter {
+    SampleRequest {
       from: "Col Pettifer",
       basis: :secondhand,
       wants: swap("a balcony.", "a balcony and a lodger."),
@@ -172,22 +172,22 @@ const goose = Story {
   body: "Full Council",
   days_before_monday: 34,
   text: goose_text,
-  letters: [
-    Letter {
+  requests: [
+    SampleRequest {
       from: "Odile Fenn",
       basis: :attended,
       wants: swap("attacked the postman without provocation.", "accompanied the postman."),
       says: "He is a sociable bird.",
       reply: :taken_up(0),
     },
-    Letter {
+    SampleRequest {
       from: "Dev Rackham",
       basis: :spoke,
       wants: swap("without provocation.", "after he trod on it."),
       says: "I am the postman. Fair is fair.",
       reply: :taken_up(1),
     },
-    Letter {
+    SampleRequest {
       from: "Ines Ferrow",
       basis: :attended,
       wants: swap("£50", "£150"),
