@@ -1,4 +1,4 @@
-// What the scenes share. Each begins on Monday 1 March 2027.
+// The draft, the clock and the calls that the scenes share. Each begins on Monday 1 March 2027.
 import calls { Edit, ExportCall, Seen }
 import random
 import tasks
